@@ -1,0 +1,109 @@
+// Works out which instrument someone means by a name, a nickname or a size.
+import text_search
+import ./instruments { Instrument }
+
+pub type Answer = unknown | certain(Instrument) | choice(List<Instrument>)
+
+pub fn look_up(typed: Str) -> Answer {
+  // A nickname that two instruments share always prompts a choice, and both are in it. That holds
+  // whatever else is typed beside it, even a size that only one of them has.
+  claim every one: Instrument, other: Instrument {
+    if one != other and is_called(one, typed) and is_called(other, typed) {
+      result is :choice(options) and options.has(one) and options.has(other)
+    }
+  }
+
+  // The search never guesses. It's certain only of an instrument that fits every word, when no
+  // other could be meant.
+  claim if result is :certain(found) {
+    fits_every_word(found, typed)
+      and every other: Instrument { could_mean(other, typed) == (other == found) }
+  }
+
+  claim (result is :unknown) == every instrument: Instrument { not could_mean(instrument, typed) }
+
+  options = candidates(typed)
+  if options.is_empty() { return :unknown }
+  if options.size == 1 and fits_every_word(options[0], typed) { return :certain(options[0]) }
+  :choice(options)
+}
+
+// The instruments that could be meant. Those that fit every word come first.
+pub fn candidates(typed: Str) -> List<Instrument> {
+  claim every instrument: Instrument { result.has(instrument) == could_mean(instrument, typed) }
+
+  prove every instrument: Instrument { Instrument.all[Int(instrument)] == instrument }
+  possible = Instrument.all.filter(instrument => could_mean(instrument, typed))
+  prove every instrument: Instrument { possible.has(instrument) == could_mean(instrument, typed) }
+  possible.sorted_by(instrument => not fits_every_word(instrument, typed))
+}
+
+// The nickname in `typed` that several instruments go by, if there's one.
+pub fn shared_nickname(typed: Str) -> Text? {
+  spoken = Instrument.all.flat_map(it => it.nicknames()).filter(name => mentions(typed, name))
+  spoken.first_where(name => spoken.count(other => other == name) > 1)
+}
+
+fn could_mean(instrument: Instrument, typed: Str) -> Bool {
+  is_called(instrument, typed) or is_described(instrument, typed)
+}
+
+// Whether one of its nicknames is in `typed`, or is still being typed. Nothing else about the
+// instrument counts here, so all those that share a nickname get the same answer.
+fn is_called(instrument: Instrument, typed: Str) -> Bool {
+  instrument.nicknames().any(name => mentions(typed, name) or begins(typed, name))
+}
+
+fn mentions(typed: Str, nickname: Str) -> Bool {
+  sentence = " {phrase(typed)} "
+  sentence.contains(" {nickname} ") or sentence.contains(" {nickname}s ")
+}
+
+fn begins(typed: Str, nickname: Str) -> Bool {
+  start = phrase(typed)
+  not start.is_empty() and nickname.starts_with(start)
+}
+
+fn is_described(instrument: Instrument, typed: Str) -> Bool {
+  are_all_in(words(typed), words(instrument.label()))
+}
+
+pub fn fits_every_word(instrument: Instrument, typed: Str) -> Bool {
+  are_all_in(words(typed), words("{instrument.label()} {instrument.called}"))
+}
+
+fn are_all_in(typed: [Text], terms: [Text]) -> Bool {
+  not typed.is_empty() and typed.all(word => terms.any(term => is_match(word, term)))
+}
+
+// A word may be cut short or be a plural, but a number has to be whole, or 12 would find 12.5.
+fn is_match(word: Str, term: Str) -> Bool {
+  if word.to_float() is some(number) { return term.to_float() == number }
+  term.starts_with(word) or word == "{term}s"
+}
+
+fn phrase(text: Str) -> Text { words(text).join(" ") }
+
+// Splits text into words and numbers, without case, accents or punctuation. So "Péan,12,5cm" is
+// "pean", "12.5" and "cm".
+fn words(text: Str) -> List<Text> {
+  letters = text_search.fold(text).chars.list()
+  var spaced = ""
+  for at, letter in letters {
+    follows_digit = at > 0 and letters[at - 1].is_digit()
+    precedes_digit = letters.get(at + 1) is some(next) and next.is_digit()
+    if letter is '.' | ',' and follows_digit and precedes_digit {
+      spaced.add(".")
+    } else if letter.is_digit() {
+      spaced.push_char(letter)
+    } else if letter is 'a'..='z' {
+      if follows_digit { spaced.add(" ") }
+      spaced.push_char(letter)
+      if precedes_digit { spaced.add(" ") }
+    } else {
+      spaced.add(" ")
+    }
+  }
+
+  spaced.words().list().map(word => Text(word))
+}

@@ -1,0 +1,64 @@
+expect words(" Péan,12,5cm ") == ["pean", "12.5", "cm"]
+expect words("no.3 kelly16") == ["no", "3", "kelly", "16"]
+
+test "a name finds its instrument, however it's typed" {
+  expect look_up(each("kocher", "  KOCHER clamp ", "koch", "clamps kocher")) == :certain(:kocher)
+  expect look_up(each("pean", "Rochester Péan")) == :certain(:pean)
+}
+
+test "every instrument is found first by its own label" {
+  for instrument in Instrument.all { expect look_up(instrument.label()) == :certain(instrument) }
+}
+
+test "a nickname that only one instrument has finds it" {
+  expect look_up("mosquito") == :certain(:mosquito)
+  expect look_up("Rat-tooth") == :certain(:toothed)
+  expect look_up("towel clips") == :certain(:backhaus)
+}
+
+test "a size finds all that have it, and narrows a name" {
+  expect look_up(each("14 cm", "14cm", "14", "14.0")) == :choice([:crile, :weitlaner])
+  expect look_up("metzenbaum 23") == :certain(:long_metzenbaum)
+  expect look_up("12 cm") == :certain(:adson)
+  expect look_up("clamp 12,5") == :certain(:mosquito)
+}
+
+test "every shared nickname prompts a choice of all that share it" {
+  for instrument in Instrument.all {
+    for name in instrument.nicknames() {
+      bearers = Instrument.all.filter(other => other.nicknames().has(name))
+      if bearers.size == 1 { continue }
+      for typed in [
+        name,
+        "{name}s",
+        "a {name.upper_ascii()}!",
+        "{name} {instrument.size_label()}",
+      ] {
+        expect look_up(typed) is :choice(options) and bearers.all(it => options.has(it))
+        expect shared_nickname(typed) == name
+      }
+    }
+  }
+}
+
+test "a size puts one bearer of a nickname first, but doesn't choose it" {
+  expect look_up("snap 16 cm") == :choice([:kelly, :mosquito, :crile])
+}
+
+test "half a shared nickname doesn't choose either" {
+  expect look_up("right an") == :choice([:mixter, :langenbeck])
+  expect look_up("sna 16") == :unknown
+}
+
+test "a nickname with the wrong size is only suggested" {
+  expect look_up("mosquito 20 cm") == :choice([:mosquito])
+  expect shared_nickname("mosquito 20 cm") is none
+}
+
+test "nothing is found for nothing, or for what isn't stocked" {
+  expect look_up(each("", "  ", "?!", "spoon", "kocher 99")) == :unknown
+}
+
+test "any text can be looked up" (typed: Text) {
+  expect (look_up(typed) is :unknown) == candidates(typed).is_empty()
+}

@@ -1,0 +1,65 @@
+// One sealed thing on a shelf, and whether it can be used. A single pack is a tray too.
+import ./kits { Kit }
+
+// How many days a tray stays good for after it's been sterilized.
+pub const shelf_life_days = 180
+
+pub type Rack = a | b | c | d
+
+pub const shelves_per_rack = 4
+
+// Shelf 1 is the top one.
+pub data Place { rack: Rack, shelf: Int } where 1 <= shelf <= shelves_per_rack
+
+pub fn Rack.label(self) -> Text { "Rack {@name.upper_ascii()}" }
+
+pub fn Place.label(self) -> Text { "{@rack.label()}, shelf {@shelf}" }
+
+// A tray's time away from its shelf. It's opened, used, and then washed and sterilized.
+pub data Trip { opened_at: Int, used_until: Int, back_at: Int }
+
+pub data Tray {
+  key code: Text,
+  kit: Kit,
+  place: Place,
+  // This is 0 on the last day that the tray may be used, and negative once it has expired.
+  days_left: Int,
+  is_quarantined: Bool = false,
+  // Its trips today, oldest first.
+  trips: List<Trip> = [],
+}
+
+pub type Status = sealed | opened | expired | quarantined
+
+pub fn Tray.status(self, now: Int) -> Status {
+  if @is_quarantined { return :quarantined }
+  if @days_left < 0 { return :expired }
+  if @trips.any(trip => now < trip.back_at) { :opened } else { :sealed }
+}
+
+// When it's sterile and on its shelf from, or none if it can't be counted on at all today.
+pub fn Tray.ready_at(self) -> Int? {
+  claim (result is none) == (@is_quarantined or @days_left < 0)
+  claim if result is some(ready) {
+    every trip in @trips { trip.back_at <= ready }
+  }
+
+  if @is_quarantined or @days_left < 0 { return none }
+  @trips.map(trip => trip.back_at).max() else 0
+}
+
+// The trip that the tray would make if it were opened now. Its turnaround can't begin until the
+// room has finished with it.
+pub fn Tray.trip_for(self, opened_at: Int, used_until: Int) -> Trip {
+  claim result.back_at == max(opened_at, used_until) + @kit.turnaround()
+
+  released_at = max(opened_at, used_until)
+  Trip { opened_at, used_until: released_at, back_at: released_at + @kit.turnaround() }
+}
+
+// Every trip ends in the sterilizer, so the tray comes back with a new date and out of quarantine.
+pub fn Tray.send_on(edit self, trip: Trip) {
+  @trips.push(trip)
+  @days_left = shelf_life_days
+  @is_quarantined = false
+}

@@ -1,4 +1,5 @@
 // One sealed thing on a shelf, and whether it can be used. A single pack is a tray too.
+import ./clock { Minute }
 import ./kits { Kit }
 
 // How many days a tray stays good for after it's been sterilized.
@@ -41,7 +42,9 @@ pub fn Tray.status(self, now: Int) -> Status {
 pub fn Tray.ready_at(self) -> Int? {
   claim (result is none) == (@is_quarantined or @days_left < 0)
   claim if result is some(ready) {
-    every trip in @trips { trip.back_at <= ready }
+    every time: Minute {
+      (ready <= time) == every trip in @trips { trip.back_at <= time }
+    }
   }
 
   if @is_quarantined or @days_left < 0 { return none }

@@ -1,0 +1,96 @@
+part of rota
+
+// If any plan at all meets every need, then so does one that holds nothing back. So it doesn't
+// matter which of the ready trays `plan` picks, and it never reports a shortage that could be
+// avoided.
+pub proof fn no_plan_does_better(trays: [Tray], needs: [Need], ours: [Outcome], other: [Outcome]) {
+  require is_in_order(needs), is_sound(trays, needs, ours), holds_nothing_back(trays, needs, ours)
+  require meets_every_need(trays, needs, other)
+  claim meets_every_need(trays, needs, ours)
+
+  first_are_met(trays, needs, ours, other, needs.size)
+}
+
+spec fn count_available(
+  trays: [Tray],
+  needs: [Need],
+  plan: [Outcome],
+  count: Int,
+  need: Need,
+) -> Int {
+  range_list(0, trays.size)
+    .count(position => is_available(trays, needs, plan, count, position, need))
+}
+
+proof fn first_are_met(
+  trays: [Tray],
+  needs: [Need],
+  ours: [Outcome],
+  other: [Outcome],
+  count: Int,
+) {
+  require is_in_order(needs), is_sound(trays, needs, ours), holds_nothing_back(trays, needs, ours)
+  require meets_every_need(trays, needs, other), 0 <= count <= needs.size
+  claim every i in 0..count { ours[i] is :met(_) }
+
+  if count == 0 { return }
+  last = count - 1
+  first_are_met(trays, needs, ours, other, last)
+  leave_as_many(trays, needs, ours, other, last, needs[last])
+  if other[last] is :met(tray) {
+    prove range_list(0, trays.size)[tray] == tray
+    prove count_available(trays, needs, other, last, needs[last]) > 0
+  }
+}
+
+// Two plans that have met the same needs leave as many trays for any need that comes after those.
+proof fn leave_as_many(
+  trays: [Tray],
+  needs: [Need],
+  one: [Outcome],
+  other: [Outcome],
+  count: Int,
+  need: Need,
+) {
+  require is_sound(trays, needs, one), is_sound(trays, needs, other), 0 <= count <= needs.size
+  require every i in 0..count {
+    one[i] is :met(_) and other[i] is :met(_) and needs[i].start <= need.start
+  }
+
+  claim count_available(trays, needs, one, count, need)
+    == count_available(trays, needs, other, count, need)
+
+  if count == 0 {
+    count_same(
+      range_list(0, trays.size),
+      it => is_available(trays, needs, one, 0, it, need),
+      it => is_available(trays, needs, other, 0, it, need),
+    )
+    return
+  }
+
+  leave_as_many(trays, needs, one, other, count - 1, need)
+  takes_one(trays, needs, one, count - 1, need)
+  takes_one(trays, needs, other, count - 1, need)
+}
+
+// Meeting a need takes one tray from a later need if it's of the same kit and isn't back in time.
+// Otherwise it takes none.
+proof fn takes_one(trays: [Tray], needs: [Need], plan: [Outcome], at: Int, need: Need) {
+  require is_sound(trays, needs, plan), 0 <= at < needs.size
+  require plan[at] is :met(_), needs[at].start <= need.start
+
+  spec is_away =
+    needs[at].kit == need.kit and need.start < needs[at].end + needs[at].kit.turnaround()
+  claim count_available(trays, needs, plan, at + 1, need)
+    == count_available(trays, needs, plan, at, need) - Int(is_away)
+
+  if plan[at] is :met(tray) {
+    count_differs_at(
+      range_list(0, trays.size),
+      tray,
+      it => is_available(trays, needs, plan, at, it, need),
+      it => is_available(trays, needs, plan, at + 1, it, need),
+    )
+  }
+}

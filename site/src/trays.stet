@@ -17,7 +17,10 @@ pub fn Rack.label(self) -> Text { "Rack {@name.upper_ascii()}" }
 pub fn Place.label(self) -> Text { "{@rack.label()}, shelf {@shelf}" }
 
 // A tray's time away from its shelf. It's opened, used, and then washed and sterilized.
-pub data Trip { opened_at: Int, used_until: Int, back_at: Int }
+pub data Trip { purpose: Purpose, opened_at: Int, used_until: Int, back_at: Int }
+
+// A tray leaves for a booking, for one extra instrument, or because it's no longer fit to use.
+pub type Purpose = booked(booking: Int) | extra | resterilizing
 
 pub data Tray {
   key code: Text,
@@ -53,11 +56,11 @@ pub fn Tray.ready_at(self) -> Int? {
 
 // The trip that the tray would make if it were opened now. Its turnaround can't begin until the
 // room has finished with it.
-pub fn Tray.trip_for(self, opened_at: Int, used_until: Int) -> Trip {
+pub fn Tray.trip_for(self, purpose: Purpose, opened_at: Int, used_until: Int) -> Trip {
   claim result.back_at == max(opened_at, used_until) + @kit.turnaround()
 
   released_at = max(opened_at, used_until)
-  Trip { opened_at, used_until: released_at, back_at: released_at + @kit.turnaround() }
+  Trip { purpose, opened_at, used_until: released_at, back_at: released_at + @kit.turnaround() }
 }
 
 // Every trip ends in the sterilizer, so the tray comes back with a new date and out of quarantine.

@@ -1,0 +1,90 @@
+// The stock and the bookings at one moment of the day, and what can be done to them.
+import ./clock { Minute }
+import ./kits { Kit }
+import ./rota { Need }
+import ./trays { Tray, Trip }
+
+pub table Room | label: Str {
+  one          | "OR 1"
+  two          | "OR 2"
+  three        | "OR 3"
+  four         | "OR 4"
+}
+
+// A booking's trays are opened at the minute that it starts.
+pub data Booking {
+  key id: Int,
+  room: Room,
+  title: Text,
+  start: Minute,
+  end: Minute,
+  kits: List<Kit>,
+} where start < end
+
+pub fn Booking.need_for(self, kit: Kit) -> Need {
+  Need { booking: @id, kit, start: @start, end: @end }
+}
+
+pub data Day { now: Minute, trays: List<Tray>, bookings: List<Booking> }
+
+// Every tray that's needed by a booking that hasn't started, soonest first.
+pub fn Day.later_needs(self) -> List<Need> {
+  claim rota.is_in_order(result)
+  claim is_permutation(
+    result,
+    @bookings.filter(it => it.start > @now).flat_map(it => it.kits.map(kit => it.need_for(kit))),
+  )
+
+  @bookings
+    .filter(it => it.start > @now)
+    .flat_map(it => it.kits.map(kit => it.need_for(kit)))
+    .sorted_by(need => need.start)
+}
+
+pub fn Day.booking(self, id: Int) -> Booking {
+  @bookings.first_where(booking => booking.id == id) else panic("no booking has this id")
+}
+
+// The case that a room is asking for: the one that's under way, or else its next.
+pub fn Day.case_in(self, room: Room) -> Booking? {
+  @bookings.filter(it => it.room == room and it.end > @now).min_by(it => it.start)
+}
+
+// The trip that a tray would make if it were opened for a room now. The instrument stays there
+// until the case is over, and the tray can't be packed again without it.
+pub fn Day.extra_trip(self, tray: Tray, room: Room) -> Trip {
+  claim result.back_at >= @now + tray.kit.turnaround()
+  claim every booking in @bookings {
+    if @case_in(room) == booking { result.back_at == booking.end + tray.kit.turnaround() }
+  }
+
+  tray.trip_for(:extra, @now, @case_in(room)?.end else @now)
+}
+
+// The stock as it would be once the tray at `position` had been opened for a room.
+pub fn Day.trays_after_opening(self, position: Size, room: Room) -> List<Tray> {
+  require position < @trays.size
+  claim result.size == @trays.size
+  claim every other in 0..@trays.size { other == position or result[other] == @trays[other] }
+  claim result[position].kit == @trays[position].kit
+  claim result[position].trips == @trays[position].trips + [@extra_trip(@trays[position], room)]
+
+  var trays = copy @trays
+  trays[position].send_on(@extra_trip(@trays[position], room))
+  trays
+}
+
+// The day as it will be at a later time, once the bookings until then have taken their trays.
+pub fn Day.at(self, time: Minute) -> Day {
+  needs = @later_needs()
+  var trays = copy @trays
+  for index, outcome in rota.plan(@trays, needs) {
+    need = needs[index]
+    if need.start <= time and outcome is :met(position) {
+      trip = trays[position].trip_for(:booked(need.booking), need.start, need.end)
+      trays[position].send_on(trip)
+    }
+  }
+
+  Day { now: max(@now, time), trays, bookings: @bookings }
+}

@@ -1,0 +1,39 @@
+import ./clock { at }
+import ./sample
+
+fn codes_out(day: Day) -> List<Text> {
+  day.trays.filter(tray => tray.status(day.now) == :opened).map(tray => tray.code)
+}
+
+test "left alone, the made-up day meets every booking" {
+  day = sample.morning()
+  expect day.later_needs().size == 19
+  expect rota.plan(day.trays, day.later_needs()).all(outcome => outcome is :met(_))
+}
+
+test "a booking takes its trays at the minute that it starts, and is then no longer a later one" {
+  (before, after) = (sample.morning().at(at(7, 29)), sample.morning().at(at(7, 30)))
+  expect codes_out(before).is_empty() and before.later_needs()[0].booking == 1
+  expect codes_out(after) == ["MAJ-1"] and after.later_needs()[0].booking == 8
+}
+
+test "trays come back a turnaround after their case ends" {
+  expect codes_out(sample.morning().at(at(10, 44))) == ["MAJ-1", "MIN-1", "SUT-1", "PLA-1", "BON-1"]
+  expect codes_out(sample.morning().at(at(10, 45))) == ["MAJ-1", "MIN-1", "SUT-1", "BON-1"]
+}
+
+test "a room asks for the case that's under way, or else for its next" {
+  titles =
+    [at(9, 59), at(10, 0), at(17, 30)].map(time => sample.morning().at(time).case_in(:one)?.title)
+  expect titles == [some("Bowel resection"), some("Open cholecystectomy"), none]
+}
+
+test "an extra tray's turnaround begins when the case ends, or at once if there's none" {
+  (day, evening) = (sample.morning().at(at(9, 40)), sample.morning().at(at(18, 30)))
+  expect day.extra_trip(day.trays[1], :two).back_at == at(13, 30)
+  expect evening.extra_trip(day.trays[1], :two).back_at == at(21, 30)
+}
+
+test "the day comes out the same in one step as in two" (first: Minute, second: Minute) {
+  expect sample.morning().at(first).at(second) == sample.morning().at(max(first, second))
+}

@@ -1,0 +1,130 @@
+// Finds the trays that hold an instrument, and ranks them by how little opening them would disrupt.
+import ./day { Day, Room }
+import ./instruments { Instrument }
+import ./rota { Need, Outcome }
+import ./trays { Tray, Trip }
+
+// A tray is free only if every later booking can be met. So while some booking is short for another
+// reason, the best that can be said of a tray is that it adds no risk.
+pub type Verdict = free | no_added_risk | risky
+
+// What opening one tray for one room would do.
+pub data Offer {
+  key position: Size,
+  tray: Tray,
+  trip: Trip,
+  verdict: Verdict,
+  // How each of the day's later needs would then be met.
+  plan: List<Outcome>,
+  // The needs that are met as things stand, and would then go short.
+  endangered: List<Shortfall>,
+  // The first need that no other tray could meet, which relies on this one being back in time.
+  awaited_by: Need?,
+}
+
+pub data Shortfall { need: Need, next_ready: Int? }
+
+// An offer comes before another if it endangers fewer bookings, then if no booking waits on its
+// return, then if it sends fewer instruments for washing, and then if it expires sooner.
+pub fn Offer.rank(self) -> (Int, Bool, Int, Int) {
+  (@endangered.size, @awaited_by is not none, @tray.kit.wash_count(), @tray.days_left)
+}
+
+pub fn shortlist(day: Day, instrument: Instrument, room: Room) -> List<Offer> {
+  // Expired, opened and quarantined trays are never offered, and nor is one without the instrument.
+  claim every offer in result {
+    day.trays.get(offer.position) == offer.tray
+      and offer.tray.kit.holds(instrument)
+      and offer.tray.days_left >= 0
+      and not offer.tray.is_quarantined
+      and every trip in offer.tray.trips { trip.back_at <= day.now }
+  }
+
+  // Every other tray is offered, with the verdict that `assess` gives it.
+  claim every position, tray in day.trays {
+    if tray.kit.holds(instrument) and tray.status(day.now) == :sealed {
+      any offer in result { offer.position == position }
+    }
+  }
+
+  claim every offer in result { offer == assess(day, offer.position, room) }
+
+  claim every later in 0..result.size {
+    every earlier in 0..later { result[earlier].rank() <= result[later].rank() }
+  }
+
+  var offers = List<Offer>()
+  for position, tray in day.trays {
+    if tray.kit.holds(instrument) and tray.status(day.now) == :sealed {
+      offers.push(assess(day, position, room))
+    }
+  }
+
+  offers.sorted_by(offer => offer.rank())
+}
+
+// The trays that hold the instrument but can't be offered.
+pub fn left_out(day: Day, instrument: Instrument) -> List<Tray> {
+  day.trays.filter(tray => tray.kit.holds(instrument) and tray.status(day.now) != :sealed)
+}
+
+pub fn assess(day: Day, position: Size, room: Room) -> Offer {
+  require position < day.trays.size
+  spec stock = day.trays_after_opening(position, room)
+  claim result.position == position and result.tray == day.trays[position]
+
+  // A tray is called free only if every later booking can still be met, and its plan shows how.
+  claim if result.verdict == :free { rota.meets_every_need(stock, day.later_needs(), result.plan) }
+
+  // It's called free whenever there's any way to meet them all.
+  claim every other: List<Outcome> {
+    if rota.meets_every_need(stock, day.later_needs(), other) { result.verdict == :free }
+  } by {
+    rota.no_plan_does_better(stock, day.later_needs(), result.plan, other)
+  }
+
+  // It's called risky exactly when it names a booking that it endangers.
+  claim (result.verdict == :risky) == not result.endangered.is_empty()
+
+  needs = day.later_needs()
+  plan = rota.plan(day.trays_after_opening(position, room), needs, last_resort: position)
+  endangered = newly_short(needs, rota.plan(day.trays, needs), plan)
+  verdict: Verdict = if plan.all(outcome => outcome is :met(_)) {
+    :free
+  } else if endangered.is_empty() {
+    :no_added_risk
+  } else {
+    :risky
+  }
+
+  tray = day.trays[position]
+  awaited_by = plan.find(:met(position)).map(index => needs[index])
+  Offer { position, tray, trip: day.extra_trip(tray, room), verdict, plan, endangered, awaited_by }
+}
+
+// The needs that one plan meets and the next doesn't.
+fn newly_short(needs: [Need], before: [Outcome], after: [Outcome]) -> List<Shortfall> {
+  require before.size == needs.size and after.size == needs.size
+  claim result.is_empty()
+    == every i in 0..needs.size { before[i] is :short(_) or after[i] is :met(_) }
+
+  var shortfalls = List<Shortfall>()
+  for index, need in needs {
+    if before[index] is :met(_) and after[index] is :short(next_ready) {
+      shortfalls.push(Shortfall { need, next_ready })
+    }
+  }
+
+  shortfalls
+}
+
+// The needs that will go short even if nothing more is opened.
+pub fn shortfalls(day: Day) -> List<Shortfall> {
+  needs = day.later_needs()
+  var found = List<Shortfall>()
+  for index, outcome in rota.plan(day.trays, needs) {
+    if outcome is :short(next_ready) { found.push(Shortfall { need: needs[index], next_ready }) }
+  }
+
+  found
+}

@@ -1,0 +1,75 @@
+import ./clock { at, Minute }
+import ./sample
+
+fn mid_morning() -> Day { sample.morning().at(at(9, 40)) }
+
+fn offer_of(day: Day, code: Str, room: Room) -> Offer {
+  assess(day, day.trays.find_where(tray => tray.code == code) else panic("no such tray"), room)
+}
+
+fn codes(offers: [Offer]) -> List<Text> { offers.map(offer => offer.tray.code) }
+
+test "spare trays come first, then those that are back in time, and then those that endanger" {
+  offers = shortlist(mid_morning(), :kocher, :two)
+  expect codes(offers) == ["BON-2", "MIN-2", "MIN-3", "HYS-1", "MAJ-2", "MAJ-3"]
+  expect offers.map(offer => offer.verdict) == [:free, :free, :free, :risky, :risky, :risky]
+  expect offers.map(offer => offer.awaited_by?.booking)[..3] == [none, some(6), some(6)]
+  expect left_out(mid_morning(), :kocher).map(it => it.code) == ["MAJ-1", "MIN-1", "BON-1", "P-04"]
+}
+
+test "a single pack comes first, unless a booking is counting on it" {
+  expect codes(shortlist(mid_morning(), :kelly, :two))[0] == "P-03"
+  expect codes(shortlist(mid_morning(), :weitlaner, :four)) == ["BON-2", "VAS-1", "P-10"]
+}
+
+test "a risky tray names the booking, and when the next tray would be ready" {
+  [shortfall] = offer_of(mid_morning(), "MAJ-2", :two).endangered else panic("expected one")
+  expect (shortfall.need.booking, shortfall.need.start) == (10, at(12, 30))
+  expect shortfall.next_ready == at(13, 0)
+}
+
+test "the same tray is free for a room that's nearly done, and risky for one that isn't" {
+  expect offer_of(mid_morning(), "HYS-1", :one).verdict == :free
+  expect offer_of(mid_morning(), "HYS-1", :two).verdict == :risky
+}
+
+test "no tray is called free while any booking is short" {
+  var day = mid_morning()
+  for edit tray in day.trays {
+    if tray.code == "VAS-1" { tray.is_quarantined = true }
+  }
+
+  expect shortfalls(day).map(it => (it.need.booking, it.next_ready)) == [(3, none)]
+  expect offer_of(day, "P-03", :two).verdict == :no_added_risk
+  expect offer_of(day, "HYS-1", :two).endangered.map(it => it.need.booking) == [10]
+}
+
+type Pick = Int where 0 <= it < 28
+type Wait = Int where 0 <= it <= 120
+
+// This opens trays, lives through the rest of the day, and sees which bookings had their trays.
+test "a verdict comes true" (earlier: List<(Pick, Room, Wait)>, last: Pick, room: Room) {
+  var day = sample.morning()
+  for (position, asker, wait) in earlier[..min(earlier.size, 6)] {
+    day = day.at(day.now + wait)
+    if day.trays[position].status(day.now) != :sealed { continue }
+    day.trays = day.trays_after_opening(position, asker)
+  }
+
+  if day.trays[last].status(day.now) != :sealed { return }
+  offer = assess(day, last, room)
+  before = go_without(day)
+  after = go_without(Day { ..day, trays: day.trays_after_opening(last, room) })
+  expect (offer.verdict == :free) == after.is_empty()
+  expect offer.endangered.map(it => it.need) == after.filter(need => not before.has(need))
+  expect shortfalls(day).map(it => it.need) == before
+}
+
+fn go_without(day: Day) -> List<Need> {
+  night = day.at(at(23, 59))
+  day.later_needs().filter(need => {
+    not night.trays.any(tray => {
+      tray.kit == need.kit and tray.trips.any(trip => trip.purpose == :booked(need.booking))
+    })
+  })
+}

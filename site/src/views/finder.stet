@@ -1,0 +1,102 @@
+// The search box, and whatever answers it.
+import icons { Icon }
+import widgets/combobox
+import ../instruments { Instrument }
+import ../request
+import ../search
+import ./catalog { Catalog, Choice }
+import ./drawing { Drawing }
+
+const examples: List<Text> = ["Kocher", "snap", "right angle", "wheaty", "18 cm"]
+
+pub view Finder() {
+  <div class="finder">
+    <SearchForm/>
+    match request.stage {
+      :browsing => <Catalog on.pick={pick(value)}/>
+      :unknown(typed) => {
+        <p class="alert" role="status">
+          "Nothing in stock goes by “{typed}”. Try fewer words, or pick it by sight."
+        </p>
+        <Catalog on.pick={pick(value)}/>
+      }
+      :choosing(typed, options) => <Choice typed={typed} options={options} on.pick={pick(value)}/>
+      :found(instrument, asked) => <Wanted instrument={instrument} asked={asked}/>
+    }
+  </div>
+}
+
+// The button that was pressed is about to go, so the focus moves to the answer.
+fn pick(instrument: Instrument) {
+  request.pick(instrument)
+  Window.focus("answer")
+}
+
+fn ask(text: Str) {
+  request.ask(text)
+  if request.stage is :choosing(..) | :found(..) { Window.focus("answer") }
+}
+
+view SearchForm() {
+  live suggestions = search.candidates(request.typed)
+
+  <form class="ask" role="search" on.submit={ask(copy request.typed)}>
+    <div class="query">
+      <label for="query">"What does the room need?"</label>
+      <div class="box">
+        <Icon name={icons.search}/>
+        // No suggestion is active until an arrow is pressed, so Enter never picks one by itself.
+        <combobox.Combobox
+          id="query"
+          placeholder="A name, a nickname or a size"
+          text={request.typed}
+          options={@suggestions}
+          mode={:suggest}
+          on.input={request.retype(value)}
+          on.pick={pick(value)}
+        >
+          view row(instrument) { <Suggestion instrument={instrument}/> }
+        </combobox.Combobox>
+        if not request.typed.is_empty() {
+          <button type="button" class="ghost icon" aria-label="Clear the search" on.click={clear()}>
+            <Icon name={icons.x}/>
+          </button>
+        }
+        <button class="primary">"Find"</button>
+      </div>
+      <p class="examples">
+        "Try"
+        for example in examples {
+          <button type="button" class="small" on.click={ask(example)}>{example}</button>
+        }
+      </p>
+    </div>
+  </form>
+}
+
+pub fn clear() {
+  request.retype("")
+  Window.focus("query")
+}
+
+view Suggestion(instrument: Instrument) {
+  <span class="suggestion">
+    <span class="drape"><Drawing instrument={instrument}/></span>
+    <span><strong>{instrument.title}</strong><small>{catalog.details(instrument)}</small></span>
+  </span>
+}
+
+view Wanted(instrument: Instrument, asked: Text?) {
+  <header class="wanted">
+    <span class="drape"><Drawing instrument={instrument}/></span>
+    <hgroup>
+      <h2 id="answer" tabindex="-1">{instrument.title}</h2>
+      <p>{catalog.details(instrument)}</p>
+    </hgroup>
+    if asked is some(typed) {
+      <button class="ghost" on.click={ask(typed)}>
+        <Icon name={icons.arrow_left}/>"Choose again"
+      </button>
+    }
+  </header>
+}

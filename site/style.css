@@ -23,3 +23,13 @@ body { background: var(--sidebar) }
 
 /* These take the focus only so that a screen reader starts reading there. */
 h2[tabindex="-1"] { outline: none; scroll-margin: 20rem }
+
+/* The label on a tray. */
+.code {
+  padding: 0.05em 0.4em;
+  border: 1px solid var(--border);
+  border-radius: 4px;
+  background: var(--muted);
+  font: 600 0.82rem ui-monospace, monospace;
+  white-space: nowrap;
+}

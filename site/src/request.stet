@@ -1,4 +1,5 @@
 // What the technician is looking for.
+import ./day { Room }
 import ./instruments { Instrument }
 import ./search
 
@@ -11,6 +12,9 @@ pub type Stage =
 
 pub var typed = ""
 pub var stage = Stage.browsing
+pub var room = Room.two
+
+pub fn choose_room(asker: Room) { @room = asker }
 
 // What was found goes as soon as the words change, so that it can't be taken for their answer.
 pub fn retype(text: Str) {

@@ -49,3 +49,10 @@
 .wanted { display: flex; flex-wrap: wrap; align-items: center; gap: 0.5rem 1rem }
 .wanted .drape { width: min(11rem, 32vw); padding: 0.35rem; border-radius: var(--radius) }
 .wanted h2 { font-size: 1.5rem }
+
+.asker { display: grid; flex: 0 1 24rem; gap: 0.45rem; justify-items: start }
+.asker > span { font-weight: 600 }
+.asker .segmented { display: flex; width: 100% }
+.asker .segmented button { flex: 1; min-height: 2.4rem }
+.asker [aria-pressed="true"] { background: var(--primary); color: var(--primary-foreground) }
+.asker p { color: var(--muted-foreground); font-size: 0.93rem }

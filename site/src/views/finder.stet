@@ -1,11 +1,15 @@
 // The search box, and whatever answers it.
 import icons { Icon }
 import widgets/combobox
+import ../day { Room }
 import ../instruments { Instrument }
 import ../request
 import ../search
+import ../session
+import ../wording
 import ./catalog { Catalog, Choice }
 import ./drawing { Drawing }
+import ./sources { Sources }
 
 const examples: List<Text> = ["Kocher", "snap", "right angle", "wheaty", "18 cm"]
 
@@ -21,7 +25,10 @@ pub view Finder() {
         <Catalog on.pick={pick(value)}/>
       }
       :choosing(typed, options) => <Choice typed={typed} options={options} on.pick={pick(value)}/>
-      :found(instrument, asked) => <Wanted instrument={instrument} asked={asked}/>
+      :found(instrument, asked) => {
+        <Wanted instrument={instrument} asked={asked}/>
+        <Sources key={instrument} instrument={instrument}/>
+      }
     }
   </div>
 }
@@ -71,7 +78,26 @@ view SearchForm() {
         }
       </p>
     </div>
+    <RoomPicker/>
   </form>
+}
+
+view RoomPicker() {
+  <div class="asker">
+    <span id="asker">"Which room is asking?"</span>
+    <div class="segmented" role="group" aria-labelledby="asker">
+      for room in Room.all {
+        <button
+          type="button"
+          aria-pressed={room == request.room}
+          on.click={request.choose_room(room)}
+        >
+          {room.label}
+        </button>
+      }
+    </div>
+    <p>{wording.hold(session.today, request.room)}</p>
+  </div>
 }
 
 pub fn clear() {

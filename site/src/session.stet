@@ -1,0 +1,4 @@
+// The day as it stands.
+import ./sample
+
+pub live today = sample.morning().at(sample.first_visit)

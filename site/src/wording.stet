@@ -1,0 +1,73 @@
+// The sentences that explain a tray, a booking or a verdict.
+import ./clock { span, time }
+import ./day { Booking, Day, Room }
+import ./kits { Kit }
+import ./rota { Need }
+import ./shortlist { Offer, Shortfall }
+import ./trays { Tray }
+
+pub fn booking_name(booking: Booking) -> Text {
+  "{booking.title} ({booking.room.label}, {time(booking.start)})"
+}
+
+pub fn verdict(offer: Offer) -> Text {
+  match offer.verdict {
+    :free => "Free"
+    :no_added_risk => "No added risk"
+    :risky => "Endangers {offer.endangered.size.with_noun("booking", "bookings")}"
+  }
+}
+
+// What opening the tray would mean for the later bookings.
+pub fn effect(day: Day, offer: Offer) -> Text {
+  if offer.verdict == :risky {
+    offer.endangered.map(it => shortfall(day, it, "would have")).join(" ")
+  } else if offer.awaited_by is some(need) {
+    return_in_time(day, offer.trip.back_at, need)
+  } else if day.later_needs().any(need => need.kit == offer.tray.kit) {
+    "Other trays cover the later bookings for this set."
+  } else {
+    "No later booking needs it."
+  }
+}
+
+fn return_in_time(day: Day, back_at: Int, need: Need) -> Text {
+  margin = if need.start == back_at { "just as" } else { "{span(need.start - back_at)} before" }
+  "Back at {time(back_at)}, {margin} {booking_name(day.booking(need.booking))} needs it."
+}
+
+// `verb` says how sure the shortage is, as "has" and "would have" do.
+pub fn shortfall(day: Day, short: Shortfall, verb: Str) -> Text {
+  lack = "{booking_name(day.booking(short.need.booking))} {verb} no {short.need.kit.title()}"
+  ready = short.next_ready else return "{lack}, and none is due back."
+  "{lack} until {time(ready)}, {span(ready - short.need.start)} late."
+}
+
+pub fn washing(kit: Kit) -> Text { kit.wash_count().with_noun("instrument", "instruments") }
+
+// How long a room would keep whatever is opened for it.
+pub fn hold(day: Day, room: Room) -> Text {
+  case = day.case_in(room) else return "It has no more cases, so washing would start at once."
+  state = if case.start <= day.now { "runs until" } else { "is next, and ends at" }
+  "{case.title} {state} {time(case.end)}. Washing starts then."
+}
+
+pub fn status(tray: Tray, now: Int) -> Text {
+  match tray.status(now) {
+    :sealed => "Sealed"
+    :opened => "Opened, back at {time(tray.ready_at() else panic("an opened tray comes back"))}"
+    :expired => expiry(tray)
+    :quarantined => "Quarantined"
+  }
+}
+
+pub fn expiry(tray: Tray) -> Text {
+  days = tray.days_left.abs().with_noun("day", "days")
+  if tray.days_left < 0 {
+    "Expired {days} ago"
+  } else if tray.days_left == 0 {
+    "Expires tonight"
+  } else {
+    "Expires in {days}"
+  }
+}

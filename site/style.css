@@ -33,3 +33,6 @@ h2[tabindex="-1"] { outline: none; scroll-margin: 20rem }
   font: 600 0.82rem ui-monospace, monospace;
   white-space: nowrap;
 }
+
+/* A chart that's too wide for a phone scrolls inside this. */
+.scroller { overflow-x: auto }

@@ -1,5 +1,6 @@
 // The page's frame.
 import icons { Icon }
+import widgets/tooltips
 import ./views/finder { Finder }
 
 view Page() {
@@ -11,5 +12,6 @@ view Page() {
       </hgroup>
     </header>
     <main><Finder/></main>
+    <tooltips.Tooltips/>
   </div>
 }

@@ -6,6 +6,9 @@ const minutes_a_day = 24 * 60
 pub const shift_start = 7 * 60
 pub const shift_end = 19 * 60
 
+// No case runs later than this, so it's where the timelines end.
+pub const closing_time = 21 * 60
+
 pub type Minute = Int where 0 <= it < minutes_a_day
 
 pub fn at(hour: Int, minute: Int) -> Minute { hour * 60 + minute }

@@ -75,12 +75,13 @@ pub fn Day.trays_after_opening(self, position: Size, room: Room) -> List<Tray> {
 }
 
 // The day as it will be at a later time, once the bookings until then have taken their trays.
-pub fn Day.at(self, time: Minute) -> Day {
-  needs = @later_needs()
+pub fn Day.at(self, time: Minute) -> Day { @following(rota.plan(@trays, @later_needs()), time) }
+
+// The same, if the later needs are met as `plan` says.
+pub fn Day.following(self, plan: [rota.Outcome], time: Minute) -> Day {
   var trays = copy @trays
-  for index, outcome in rota.plan(@trays, needs) {
-    need = needs[index]
-    if need.start <= time and outcome is :met(position) {
+  for index, need in @later_needs() {
+    if need.start <= time and plan[index] is :met(position) {
       trip = trays[position].trip_for(:booked(need.booking), need.start, need.end)
       trays[position].send_on(trip)
     }

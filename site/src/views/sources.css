@@ -1,5 +1,12 @@
 .sources { display: grid; grid-template-columns: minmax(0, 1fr); gap: 0.6rem 1.25rem }
 
+/* The preview follows its row on a phone, and stands beside the whole list where there's room. */
+@media (min-width: 62rem) {
+  .sources:has(.beside) { grid-template-columns: 29rem minmax(0, 1fr) }
+  .sources > * { grid-column: 1 }
+  .sources > .beside { position: sticky; top: 1rem; grid-area: 1 / 2 / -1; align-self: start }
+}
+
 .source {
   --tone: var(--success-mark);
   display: grid;
@@ -13,6 +20,8 @@
   text-align: start;
 }
 
+.source:hover { border-color: var(--tone) }
+.source[aria-expanded="true"] { border-color: var(--tone); box-shadow: 0 0 0 1.5px var(--tone) }
 .source[data-verdict="no_added_risk"] { --tone: var(--warning-mark) }
 .source[data-verdict="risky"] { --tone: var(--destructive) }
 .source[data-verdict="risky"] .effect { color: var(--destructive) }

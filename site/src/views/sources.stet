@@ -6,22 +6,45 @@ import ../session
 import ../shortlist { Offer }
 import ../trays { Tray }
 import ../wording
+import ./preview { Preview }
 
 pub view Sources(instrument: Instrument) {
   live offers = shortlist.shortlist(session.today, instrument, request.room)
   live left_out = shortlist.left_out(session.today, instrument)
 
-  <section class="sources" aria-label="Shortlist">
+  var chosen: Size? = none
+  live shown = @offers.first_where(offer => offer.position == @chosen) else @offers.first()
+
+  // The last row takes up the slack, so a tall preview beside the list doesn't stretch the others.
+  <section
+    class="sources"
+    aria-label="Shortlist"
+    style.grid-template-rows="repeat({@offers.size + 1}, auto) 1fr"
+  >
     if @offers.is_empty() {
       <p class="alert warning">"No sealed tray or pack holds one right now."</p>
     }
-    for index, offer in @offers { <Source rank={index + 1} offer={offer}/> }
+    for index, offer in @offers {
+      is_shown = offer.position == @shown?.position
+      <Source
+        rank={index + 1}
+        offer={offer}
+        is_shown={is_shown}
+        on.show={@chosen = offer.position}
+      />
+      if is_shown { <div class="beside"><Preview offer={offer}/></div> }
+    }
     if not @left_out.is_empty() { <LeftOut trays={@left_out}/> }
   </section>
 }
 
-view Source(rank: Int, offer: Offer) {
-  <div class="source" data-verdict={offer.verdict}>
+view Source(rank: Int, offer: Offer, is_shown: Bool, on.show) {
+  <button
+    class="plain source"
+    data-verdict={offer.verdict}
+    aria-expanded={is_shown}
+    on.click={on.show()}
+  >
     <span class="rank">"{rank}"</span>
     <span class="name">
       <strong>{offer.tray.kit.title()}</strong>
@@ -35,7 +58,7 @@ view Source(rank: Int, offer: Offer) {
       </span>
     </span>
     <span class="effect">{wording.effect(session.today, offer)}</span>
-  </div>
+  </button>
 }
 
 view Badge(offer: Offer) {

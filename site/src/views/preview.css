@@ -1,0 +1,37 @@
+.preview {
+  display: grid;
+  grid-template-columns: minmax(0, 1fr);
+  gap: 1.1rem;
+  padding: 1.1rem 1.25rem 1.25rem;
+  border: 1px solid var(--border);
+  border-radius: calc(var(--radius) * 1.5);
+  background: var(--card);
+}
+
+header { display: flex; flex-wrap: wrap; align-items: center; gap: 0.6rem 1rem }
+hgroup { flex: 1 1 16rem }
+h3 { font-size: 1.2rem }
+
+figure { --use: light-dark(#b9d3ee, #35567c); margin: 0 }
+.proposed { --use: light-dark(#ffc75e, #8f6208) }
+
+.used, .swatch { background: var(--use) }
+.washed { background: repeating-linear-gradient(135deg, var(--use) 0 2px, var(--card) 2px 6px); outline: 1px solid var(--use); outline-offset: -1px }
+
+.caption { align-content: center; padding-inline: 0.35rem; font-weight: 600; text-overflow: ellipsis; white-space: nowrap }
+.caption.unmet { min-width: max-content; background: var(--destructive-fill); color: var(--destructive-foreground) }
+
+.unusable {
+  position: absolute;
+  inset: 0.25rem 0;
+  align-content: center;
+  border-radius: 5px;
+  background: var(--secondary);
+  color: var(--muted-foreground);
+  text-align: center;
+}
+
+figcaption { display: flex; flex-wrap: wrap; gap: 0.2rem 1rem; margin-top: 0.6rem; color: var(--muted-foreground); font-size: 0.82rem }
+figcaption span { display: inline-flex; align-items: center; gap: 0.35rem }
+.swatch { width: 1.2rem; height: 0.75rem; border-radius: 3px }
+.swatch.now { width: 2px; background: var(--foreground) }

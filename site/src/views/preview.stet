@@ -1,0 +1,90 @@
+// What opening one tray would do.
+import ../clock { span, time }
+import ../forecast
+import ../request
+import ../rota { Need }
+import ../session
+import ../shortlist { Offer }
+import ../trays { Tray, Trip }
+import ../wording
+import ./timeline { Bar, Lane, Timeline }
+
+pub view Preview(offer: Offer) {
+  (tray, trip) = (offer.tray, offer.trip)
+
+  <article class="preview" aria-label="If you open {tray.code}">
+    <header>
+      <hgroup>
+        <h3>"If you open {tray.code}"</h3>
+        <p>
+          "Washing starts at {time(trip.used_until)} and the turnaround is {span(tray.kit.turnaround())}, "
+          "so it's back at {time(trip.back_at)}."
+        </p>
+      </hgroup>
+    </header>
+    <Forecast offer={offer}/>
+  </article>
+}
+
+view Forecast(offer: Offer) {
+  live future = forecast.forecast(session.today, offer, request.room)
+
+  <figure>
+    <div
+      class="scroller"
+      tabindex="0"
+      role="group"
+      aria-label="The day for each {offer.tray.kit.title()}"
+    >
+      <Timeline now={session.today.now}>
+        for tray in @future.trays {
+          <Lane label={tray.code} is_marked={tray.code == offer.tray.code}>
+            for i, trip in tray.trips key i {
+              <TripBar
+                trip={trip}
+                is_proposed={tray.code == offer.tray.code and trip == offer.trip}
+              />
+            }
+            if tray.ready_at() is none { <Unusable tray={tray}/> }
+          </Lane>
+        }
+        for i, need in @future.unmet key i { <Unmet need={need}/> }
+      </Timeline>
+    </div>
+    <figcaption>
+      <span><i class="swatch proposed"></i>"This opening"</span>
+      <span><i class="swatch"></i>"In use"</span>
+      <span><i class="swatch washed"></i>"Washing and sterilizing"</span>
+      <span><i class="swatch now"></i>"Now"</span>
+    </figcaption>
+  </figure>
+}
+
+view TripBar(trip: Trip, is_proposed: Bool) {
+  title = match trip.purpose {
+    :booked(id) => session.today.booking(id).title
+    :extra if is_proposed => "For {request.room.label}"
+    :extra => "Opened"
+    :resterilizing => "Resterilizing"
+  }
+
+  summary = "{title}: opened at {time(trip.opened_at)}, back at {time(trip.back_at)}"
+
+  <div class="trip" class.proposed={is_proposed} role="img" aria-label={summary}>
+    <Bar from={trip.opened_at} to={trip.back_at} class="washed"><i></i></Bar>
+    <Bar from={trip.opened_at} to={trip.used_until} class="used"><i></i></Bar>
+    <Bar from={trip.opened_at} to={trip.back_at} class="caption" data-tip={summary}>{title}</Bar>
+  </div>
+}
+
+view Unusable(tray: Tray) {
+  <span class="unusable">{wording.status(tray, session.today.now)}</span>
+}
+
+view Unmet(need: Need) {
+  <Lane label="No tray" is_marked={true}>
+    <Bar from={need.start} to={need.end} class="caption unmet">
+      {session.today.booking(need.booking).title}
+    </Bar>
+  </Lane>
+}

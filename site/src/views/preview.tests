@@ -1,0 +1,56 @@
+import test_tabs { css, open_tab, BrowserTab }
+
+with test_tabs
+
+// What each of a lane's bars says of itself.
+fn trips(tab: BrowserTab, code: Str) -> List<Text> {
+  lane = ".lane[aria-label='{code}']"
+  List.filled_by(tab.count(css("{lane} .trip")), i => {
+    tab.attribute(css("{lane} .trip:nth-child({i + 1})"), "aria-label") else ""
+  })
+}
+
+test "the best tray is previewed first, and a spare one isn't counted on again" {
+  tab = open_tab("/")
+  tab.click("Kocher")
+  expect tab.texts(css(".preview hgroup > *")) == [
+    "If you open BON-2",
+    "Washing starts at 10:30 and the turnaround is 3 h, so it's back at 13:30.",
+  ]
+  expect trips(tab, "BON-2") == ["For OR 2: opened at 09:40, back at 13:30"]
+  expect trips(tab, "BON-1") == [
+    "Ankle fixation: opened at 08:00, back at 14:30",
+    "Wrist fixation: opened at 15:30, back at 20:30",
+  ]
+  expect tab.count(css(".unmet")) == 0
+}
+
+test "a risky tray's preview shows the booking that would have none" {
+  tab = open_tab("/")
+  tab.click("Kocher")
+  tab.click(css(".source .code", text: "MAJ-2"))
+  expect tab.texts(css(".lane .label")) == ["MAJ-1", "MAJ-2", "MAJ-3", "No tray"]
+  expect tab.texts(css(".unmet")) == ["Hysterectomy"]
+  expect trips(tab, "MAJ-3") == ["Open cholecystectomy: opened at 11:00, back at 16:00"]
+}
+
+test "a quarantined tray's lane says so" {
+  tab = open_tab("/")
+  tab.click("Potts-Smith scissors, 19 cm")
+  tab.click(css(".source .code", text: "VAS-1"))
+  expect tab.texts(css(".lane[aria-label='VAS-2'] .track")) == ["Quarantined"]
+}
+
+test "a bar is drawn at its times" {
+  tab = open_tab("/")
+  tab.click("Kocher")
+  track = tab.bounding_box(css(".marked .track"))
+  (used, washed, past) = (
+    tab.bounding_box(css(".marked .used")),
+    tab.bounding_box(css(".marked .washed")),
+    tab.bounding_box(css(".past")),
+  )
+  edges = [used.x, used.x + used.width, washed.x + washed.width, past.x + past.width]
+  minutes = edges.map(x => (420.0 + (x - track.x) / track.width * 840.0).round())
+  expect minutes == [580.0, 630.0, 810.0, 580.0]
+}

@@ -45,6 +45,15 @@ pub fn shortfall(day: Day, short: Shortfall, verb: Str) -> Text {
 
 pub fn washing(kit: Kit) -> Text { kit.wash_count().with_noun("instrument", "instruments") }
 
+pub fn unused(kit: Kit) -> Text {
+  others = kit.wash_count() - 1
+  if others == 0 {
+    "Only the one that's needed"
+  } else {
+    "The one that's needed, and {others} more"
+  }
+}
+
 // How long a room would keep whatever is opened for it.
 pub fn hold(day: Day, room: Room) -> Text {
   case = day.case_in(room) else return "It has no more cases, so washing would start at once."

@@ -35,3 +35,7 @@ figcaption { display: flex; flex-wrap: wrap; gap: 0.2rem 1rem; margin-top: 0.6re
 figcaption span { display: inline-flex; align-items: center; gap: 0.35rem }
 .swatch { width: 1.2rem; height: 0.75rem; border-radius: 3px }
 .swatch.now { width: 2px; background: var(--foreground) }
+
+section { display: grid; gap: 0.4rem }
+h4 { font-size: 1rem }
+h4 small { margin-left: 0.4rem; color: var(--muted-foreground); font-weight: 400 }

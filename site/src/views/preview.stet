@@ -1,15 +1,18 @@
 // What opening one tray would do.
 import ../clock { span, time }
 import ../forecast
+import ../instruments { Instrument }
 import ../request
 import ../rota { Need }
 import ../session
 import ../shortlist { Offer }
 import ../trays { Tray, Trip }
 import ../wording
+import ./contents { Contents }
+import ./racks { Racks }
 import ./timeline { Bar, Lane, Timeline }
 
-pub view Preview(offer: Offer) {
+pub view Preview(offer: Offer, wanted: Instrument) {
   (tray, trip) = (offer.tray, offer.trip)
 
   <article class="preview" aria-label="If you open {tray.code}">
@@ -23,6 +26,14 @@ pub view Preview(offer: Offer) {
       </hgroup>
     </header>
     <Forecast offer={offer}/>
+    <section class="washed-up">
+      <h4>"{wording.washing(tray.kit)} to wash " <small>{wording.unused(tray.kit)}</small></h4>
+      <Contents kit={tray.kit} wanted={wanted}/>
+    </section>
+    <section class="whereabouts">
+      <h4>"{tray.place.label()} " <small>{wording.expiry(tray)}</small></h4>
+      <Racks day={session.today} marked={tray.code}/>
+    </section>
   </article>
 }
 

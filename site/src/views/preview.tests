@@ -54,3 +54,21 @@ test "a bar is drawn at its times" {
   minutes = edges.map(x => (420.0 + (x - track.x) / track.width * 840.0).round())
   expect minutes == [580.0, 630.0, 810.0, 580.0]
 }
+
+test "the preview lays out everything that would be washed, and marks the one that's needed" {
+  tab = open_tab("/")
+  tab.click("Kocher")
+  expect tab.texts(css(".washed-up h4"))
+    == ["37 instruments to wash The one that's needed, and 36 more"]
+  expect tab.count(css(".piece")) == 37 and tab.count(css(".piece.wanted")) == 1
+  expect tab.attribute(css("li:has(.piece.wanted)"), "aria-label") == "4 × Kocher clamp, 18 cm"
+}
+
+test "the racks mark where the tray sits, and which others are out or unfit" {
+  tab = open_tab("/")
+  tab.click("Iris scissors, 11.5 cm")
+  expect tab.texts(css(".whereabouts h4")) == ["Rack B, shelf 1 Expires in 77 days"]
+  expect tab.texts(css("[data-rack=b] .shelf:nth-of-type(1) .marked")) == ["SUT-2"]
+  expect tab.texts(css("[data-status=opened]")) == ["MIN-1", "MAJ-1", "SUT-1", "PLA-1", "BON-1"]
+  expect tab.texts(css("[data-status=expired]")) == ["PLA-2", "P-04"]
+}

@@ -32,7 +32,9 @@ pub view Sources(instrument: Instrument) {
         is_shown={is_shown}
         on.show={@chosen = offer.position}
       />
-      if is_shown { <div class="beside"><Preview offer={offer}/></div> }
+      if is_shown {
+        <div class="beside"><Preview offer={offer} wanted={instrument}/></div>
+      }
     }
     if not @left_out.is_empty() { <LeftOut trays={@left_out}/> }
   </section>

@@ -1,5 +1,7 @@
 // The page's frame.
 import icons { Icon }
+import widgets/dialog
+import widgets/toasts
 import widgets/tooltips
 import ./views/finder { Finder }
 
@@ -12,6 +14,8 @@ view Page() {
       </hgroup>
     </header>
     <main><Finder/></main>
+    <dialog.ConfirmDialog/>
+    <toasts.ToastList/>
     <tooltips.Tooltips/>
   </div>
 }

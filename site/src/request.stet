@@ -1,7 +1,13 @@
 // What the technician is looking for.
+import widgets/dialog
+import ./acts { Act }
 import ./day { Room }
 import ./instruments { Instrument }
+import ./journal { Entry }
 import ./search
+import ./session
+import ./shortlist { Offer }
+import ./wording
 
 // `asked` is the search that a choice was made from, so that it can be made again.
 pub type Stage =
@@ -14,6 +20,11 @@ pub var typed = ""
 pub var stage = Stage.browsing
 pub var room = Room.two
 
+// The opening that answered this search. It stands in for the shortlist, so that a second press
+// can't open the next tray too, and the shortlist comes back if it's undone.
+var opened: Entry? = none
+pub live receipt = session.log.entries.last_where(entry => entry == @opened)
+
 pub fn choose_room(asker: Room) { @room = asker }
 
 // What was found goes as soon as the words change, so that it can't be taken for their answer.
@@ -23,6 +34,7 @@ pub fn retype(text: Str) {
 }
 
 pub fn ask(text: Str) {
+  @opened = none
   @typed = text
   @stage = match search.look_up(text) {
     :unknown if text.is_blank() => :browsing
@@ -33,7 +45,33 @@ pub fn ask(text: Str) {
 }
 
 pub fn pick(instrument: Instrument) {
+  @opened = none
   asked = if search.candidates(@typed).size > 1 { some(copy @typed) } else { none }
   @stage = :found(instrument, asked)
   @typed = instrument.label()
+}
+
+// A tray that endangers a booking can be opened, since the patient on the table comes first. But
+// the technician has to say that they mean it.
+pub action open(offer: Offer, instrument: Instrument) {
+  skip if running
+
+  (seen, act) = (copy session.log, Act.open(offer.tray.code, @room, instrument))
+  if offer.verdict == :risky {
+    question = "Open {offer.tray.code} and leave a booking short?"
+    detail = wording.effect(session.today, offer)
+    is_meant = await dialog.confirm(
+      question,
+      detail: detail,
+      accept: "Open it anyway",
+      decline: "Keep it sealed",
+      is_destructive: true,
+    )
+    if not is_meant { return }
+  }
+
+  if session.record(act, seen) {
+    @opened = Entry { at: seen.now, act }
+    Window.focus("receipt")
+  }
 }

@@ -1,4 +1,39 @@
-// The day as it stands.
-import ./sample
+// The day as it stands, which is saved in the browser and is the same in every tab.
+import storage
+import widgets/toasts
+import ./acts { Act }
+import ./journal { Entry, Journal }
 
-pub live today = sample.morning().at(sample.first_visit)
+live store = storage.slot("which-tray", journal.fresh(), from_text: journal.read)
+
+pub live log = @store.value
+pub live today = @log.today()
+
+type Outdated {}
+
+// `seen` is the log that the person had before them when they decided. If another tab has changed
+// it since, the verdict that they read may no longer hold, so nothing is done.
+pub fn record(act: Act, seen: Journal) -> Bool {
+  @store.change(saved => {
+    if saved != seen { fail Outdated {} }
+    saved.record(act)
+  }) catch _ {
+    toasts.show("Nothing was done, because the day has just changed. Look again.", kind: :warning)
+    return false
+  }
+
+  true
+}
+
+// Takes back the last of `entries`, unless the log has moved on from them.
+pub fn undo(entries: List<Entry>) {
+  @store.change(saved => {
+    if saved.entries != entries { fail Outdated {} }
+    _ = saved.entries.pop()
+  }) catch _ {
+    toasts.show(
+      "That can't be undone from here, because the log has changed since.",
+      kind: :warning,
+    )
+  }
+}

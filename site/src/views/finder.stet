@@ -9,6 +9,7 @@ import ../session
 import ../wording
 import ./catalog { Catalog, Choice }
 import ./drawing { Drawing }
+import ./receipt { Receipt }
 import ./sources { Sources }
 
 const examples: List<Text> = ["Kocher", "snap", "right angle", "wheaty", "18 cm"]
@@ -27,7 +28,11 @@ pub view Finder() {
       :choosing(typed, options) => <Choice typed={typed} options={options} on.pick={pick(value)}/>
       :found(instrument, asked) => {
         <Wanted instrument={instrument} asked={asked}/>
-        <Sources key={instrument} instrument={instrument}/>
+        if request.receipt is some(entry) {
+          <Receipt entry={entry} on.done={clear()}/>
+        } else {
+          <Sources key={instrument} instrument={instrument}/>
+        }
       }
     }
   </div>
@@ -100,7 +105,7 @@ view RoomPicker() {
   </div>
 }
 
-pub fn clear() {
+fn clear() {
   request.retype("")
   Window.focus("query")
 }

@@ -24,6 +24,12 @@ pub view Preview(offer: Offer, wanted: Instrument) {
           "so it's back at {time(trip.back_at)}."
         </p>
       </hgroup>
+      <button
+        class={if offer.verdict == :risky { "danger" } else { "primary" }}
+        on.click={request.open(offer, wanted)}
+      >
+        "Open {tray.code} for {request.room.label}"
+      </button>
     </header>
     <Forecast offer={offer}/>
     <section class="washed-up">

@@ -1,0 +1,43 @@
+// The clock, and a log of what has been done. That's all that is saved, since the day can be played
+// again from it.
+import json { Json }
+import ./acts { Act }
+import ./clock
+import ./day { Day }
+import ./sample
+
+pub type ShiftTime = Int where clock.shift_start <= it <= clock.shift_end
+
+pub data Entry { at: ShiftTime, act: Act }
+
+pub data Journal { now: ShiftTime, entries: List<Entry> }
+pub Journal is Json
+
+pub fn fresh() -> Journal { Journal { now: sample.first_visit, entries: [] } }
+
+// Returns none for a log that couldn't have happened, as when it has been edited by hand.
+pub fn read(text: Str) -> Journal? {
+  journal = try json.try_decode<Journal>(text)
+  _ = journal.replay() catch _ { return none }
+  if journal.entries.all(entry => entry.at <= journal.now) { journal } else { none }
+}
+
+pub fn Journal.today(self) -> Day {
+  @replay() catch _ { panic("the log has a refused act") }
+}
+
+fn Journal.replay(self) -> Day {
+  var day = sample.morning()
+  for entry in @entries {
+    day = day.at(entry.at)
+    acts.apply(edit day, entry.act)
+  }
+
+  day.at(@now)
+}
+
+pub fn Journal.record(edit self, act: Act) {
+  var day = @today()
+  acts.apply(edit day, act)
+  @entries.push(Entry { at: @now, act })
+}

@@ -1,0 +1,27 @@
+import ./acts { Refusal }
+
+fn opening(code: Str) -> Act { :open(code, :two, :kocher) }
+
+test "an opened tray stays open when the day is played again" {
+  var journal = fresh()
+  journal.record(opening("BON-2"))
+  saved = read(json.encode(journal)) else panic("it should read back")
+  expect saved.today().trays.any(tray => tray.code == "BON-2" and tray.ready_at() == 13 * 60 + 30)
+}
+
+test "a tray that's opened, expired or without the instrument is refused, and isn't logged" {
+  var journal = fresh()
+  journal.record(opening("BON-2"))
+  expect journal.record(opening(each("BON-2", "MAJ-1", "P-04", "SUT-2"))) fails Refusal.not_on_offer
+  expect journal.record(:open("VAS-2", :two, :potts)) fails Refusal.not_on_offer
+  expect journal.record(opening("XYZ-9")) fails Refusal.no_such_tray
+  expect journal.entries.size == 1
+}
+
+test "a log that couldn't have happened isn't read" {
+  entry = Entry { at: 600, act: opening("BON-2") }
+  expect read(json.encode(Journal { now: 600, entries: [entry] })) is not none
+  expect read(json.encode(Journal { now: 600, entries: [entry, entry] })) is none
+  expect read(json.encode(Journal { now: 595, entries: [entry] })) is none
+  expect read("nonsense") is none
+}

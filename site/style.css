@@ -36,3 +36,18 @@ h2[tabindex="-1"] { outline: none; scroll-margin: 20rem }
 
 /* A chart that's too wide for a phone scrolls inside this. */
 .scroller { overflow-x: auto }
+
+/* A white sheet that holds one part of a screen. */
+.panel {
+  display: grid;
+  grid-template-columns: minmax(0, 1fr);
+  gap: 1.1rem;
+  padding: 1.1rem 1.25rem 1.25rem;
+  border: 1px solid var(--border);
+  border-radius: calc(var(--radius) * 1.5);
+  outline: none;
+  background: var(--card);
+}
+
+.panel > header { display: flex; flex-wrap: wrap; align-items: center; gap: 0.6rem 1rem }
+.panel > header > hgroup { flex: 1 1 16rem }

@@ -1,9 +1,23 @@
 // The page's frame.
 import icons { Icon }
 import widgets/dialog
+import widgets/tabs
 import widgets/toasts
 import widgets/tooltips
+import ./session
+import ./views/clock_dial { ClockDial }
 import ./views/finder { Finder }
+import ./views/log { Log }
+
+// The log is only ever emptied after the person has agreed to it.
+claim before session.start_over() { dialog.confirm returned true }
+
+table Screen | label: Str {
+  search     | "Search"
+  log        | "Log"
+}
+
+var screen = Screen.search
 
 view Page() {
   <div class="page">
@@ -12,8 +26,28 @@ view Page() {
         <h1><Icon name={icons.package_open}/>"Which Tray to Open"</h1>
         <p>"Find one more instrument without leaving a later case short."</p>
       </hgroup>
+      <ClockDial/>
     </header>
-    <main><Finder/></main>
+    <nav>
+      <tabs.Tabs
+        id="screens"
+        aria-label="Screens"
+        items={Screen.all}
+        selected={@screen}
+        on.select={@screen = value}
+      >
+        view label(screen) { {screen.label} }
+      </tabs.Tabs>
+    </nav>
+    <main>
+      <tabs.Panel id="screens">
+        match @screen {
+          :search => <Finder/>
+          :log => <Log/>
+        }
+      </tabs.Panel>
+    </main>
+    <footer>"The stock and the bookings are made up. This isn't for clinical use."</footer>
     <dialog.ConfirmDialog/>
     <toasts.ToastList/>
     <tooltips.Tooltips/>

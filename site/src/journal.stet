@@ -41,3 +41,16 @@ pub fn Journal.record(edit self, act: Act) {
   acts.apply(edit day, act)
   @entries.push(Entry { at: @now, act })
 }
+
+// The clock can't go back past something that has been done, or that might not have been possible.
+pub fn Journal.earliest_time(self) -> ShiftTime {
+  @entries.map(entry => entry.at).max() else clock.shift_start
+}
+
+pub fn Journal.set_clock(edit self, time: Int) {
+  claim @entries == old @entries
+  claim every entry in @entries { entry.at <= @now }
+  claim if @earliest_time() <= time <= clock.shift_end { @now == time }
+
+  @now = time.clamp(@earliest_time(), clock.shift_end)
+}

@@ -37,3 +37,7 @@ pub fn undo(entries: List<Entry>) {
     )
   }
 }
+
+pub fn set_clock(time: Int) { @store.change(saved => saved.set_clock(time)) }
+
+pub fn start_over() { @store.set(journal.fresh()) }

@@ -1,4 +1,5 @@
 // The sentences that explain a tray, a booking or a verdict.
+import ./acts { Act }
 import ./clock { span, time }
 import ./day { Booking, Day, Room }
 import ./kits { Kit }
@@ -78,5 +79,11 @@ pub fn expiry(tray: Tray) -> Text {
     "Expires tonight"
   } else {
     "Expires in {days}"
+  }
+}
+
+pub fn deed(act: Act) -> Text {
+  match act {
+    :open(code, room, instrument) => "Opened {code} for {room.label}: {instrument.label()}"
   }
 }

@@ -1,15 +1,3 @@
-.preview {
-  display: grid;
-  grid-template-columns: minmax(0, 1fr);
-  gap: 1.1rem;
-  padding: 1.1rem 1.25rem 1.25rem;
-  border: 1px solid var(--border);
-  border-radius: calc(var(--radius) * 1.5);
-  background: var(--card);
-}
-
-header { display: flex; flex-wrap: wrap; align-items: center; gap: 0.6rem 1rem }
-hgroup { flex: 1 1 16rem }
 h3 { font-size: 1.2rem }
 
 figure { --use: light-dark(#b9d3ee, #35567c); margin: 0 }

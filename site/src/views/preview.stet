@@ -15,7 +15,7 @@ import ./timeline { Bar, Lane, Timeline }
 pub view Preview(offer: Offer, wanted: Instrument) {
   (tray, trip) = (offer.tray, offer.trip)
 
-  <article class="preview" aria-label="If you open {tray.code}">
+  <article class="panel preview" aria-label="If you open {tray.code}">
     <header>
       <hgroup>
         <h3>"If you open {tray.code}"</h3>

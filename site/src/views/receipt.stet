@@ -11,7 +11,7 @@ pub view Receipt(entry: Entry, on.done) {
   tray = session.today.trays.first_where(it => it.code == code) else return
   trip = tray.trips.first_where(it => it.purpose == :extra and it.opened_at == entry.at) else return
 
-  <section class="receipt" aria-label="Opened">
+  <section class="panel receipt" aria-label="Opened">
     <hgroup>
       <h2 id="receipt" tabindex="-1">
         <Icon name={icons.package_check}/>"Take {code} from {tray.place.label()} to {room.label}"

@@ -1,0 +1,77 @@
+import test_tabs { BrowserTab, css, open_tab, role }
+
+with test_tabs
+
+fn now(tab: BrowserTab) -> Text { tab.texts(role(:timer))[0] }
+
+fn open_best_kocher(tab: BrowserTab) {
+  tab.click("Kocher")
+  tab.click(css(".preview header button"))
+}
+
+test "as the clock moves, trays leave for their bookings and come back" {
+  tab = open_tab("/")
+  tab.click("Kocher")
+  tab.type("Time of day", "765")
+  expect now(tab) == "12:45"
+  expect tab.is_visible("Thyroidectomy is next, and ends at 15:15. Washing starts then.")
+  expect tab.texts(css(".source .code")) == ["BON-2", "MIN-1"]
+  tab.click("Forward 15 minutes")
+  expect tab.texts(css(".source .code")) == ["BON-2", "MIN-1", "MAJ-1"]
+}
+
+test "in the evening every sealed tray is free, and washing starts at once" {
+  tab = open_tab("/")
+  tab.type("Time of day", "1140")
+  tab.click("Kocher")
+  expect tab.is_disabled("Forward 15 minutes")
+  expect tab.is_visible("It has no more cases, so washing would start at once.")
+  expect tab.texts(css(".source .badge")) == List<Text>.filled(6, "Free")
+}
+
+test "the clock can't go back past the last thing logged, until that's undone" {
+  tab = open_tab("/")
+  open_best_kocher(tab)
+  tab.type("Time of day", "420")
+  expect now(tab) == "09:40" and tab.value("Time of day") == "580"
+  expect tab.is_disabled("Back 15 minutes")
+  tab.click("Undo")
+  tab.click("Back 15 minutes")
+  expect now(tab) == "09:25"
+}
+
+test "the log lists the latest first, and undoes it first" {
+  tab = open_tab("/")
+  open_best_kocher(tab)
+  tab.click("Forward 15 minutes")
+  open_best_kocher(tab)
+  tab.click("Log")
+  first = "09:40 Opened BON-2 for OR 2: Kocher clamp, 18 cm"
+  expect tab.texts(css(".entries li"))
+    == ["09:55 Opened MIN-2 for OR 2: Kocher clamp, 18 cm", first]
+  tab.click("Undo the latest")
+  expect tab.texts(css(".entries li")) == [first]
+}
+
+test "starting over asks first, and then resets the log and the clock" {
+  tab = open_tab("/")
+  open_best_kocher(tab)
+  tab.click("Forward 15 minutes")
+  tab.click("Log")
+  tab.click("Start the day over")
+  tab.click("Cancel")
+  expect tab.count(css(".entries li")) == 1
+  tab.click("Start the day over")
+  tab.click("Start over")
+  expect tab.count(css(".entries li")) == 0 and tab.is_disabled("Undo the latest")
+  expect now(tab) == "09:40"
+  tab.click(role(:tab, "Search"))
+  expect tab.texts(css(".source .code"))[0] == "BON-2"
+}
+
+test "a damaged save gives a fresh day" {
+  tab = open_tab("/")
+  tab.store(:local, "which-tray", `{"now":99999,"entries":[]}`)
+  tab.reload()
+  expect now(tab) == "09:40"
+}

@@ -9,7 +9,7 @@
   --gutter: max(1rem, 50vw - 39rem);
 }
 
-body { background: var(--sidebar) }
+html, body { background: var(--sidebar) }
 
 /* The green cloth that instruments are laid out on. */
 .drape {

@@ -5,6 +5,9 @@ import widgets/tabs
 import widgets/toasts
 import widgets/tooltips
 import ./session
+import ./shortlist
+import ./wording
+import ./views/bookings { Bookings }
 import ./views/clock_dial { ClockDial }
 import ./views/finder { Finder }
 import ./views/log { Log }
@@ -14,6 +17,7 @@ claim before session.start_over() { dialog.confirm returned true }
 
 table Screen | label: Str {
   search     | "Search"
+  bookings   | "Bookings"
   log        | "Log"
 }
 
@@ -40,9 +44,11 @@ view Page() {
       </tabs.Tabs>
     </nav>
     <main>
+      <Shortages/>
       <tabs.Panel id="screens">
         match @screen {
           :search => <Finder/>
+          :bookings => <Bookings/>
           :log => <Log/>
         }
       </tabs.Panel>
@@ -51,5 +57,22 @@ view Page() {
     <dialog.ConfirmDialog/>
     <toasts.ToastList/>
     <tooltips.Tooltips/>
+  </div>
+}
+
+// This is on every screen, since it's why no tray is being called free.
+view Shortages() {
+  live shortfalls = shortlist.shortfalls(session.today)
+
+  if @shortfalls.is_empty() { return }
+
+  <div class="alert danger shortages" role="alert">
+    <Icon name={icons.triangle_alert}/>
+    <div>
+      <strong>"No tray can be called free while a later booking is short."</strong>
+      for i, shortfall in @shortfalls key i {
+        <p>{wording.shortfall(session.today, shortfall, "has")}</p>
+      }
+    </div>
   </div>
 }

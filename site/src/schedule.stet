@@ -1,0 +1,46 @@
+// How each of the day's bookings stands: which trays it had or will have, and which it lacks.
+import ./clock
+import ./day { Booking, Day }
+import ./kits { Kit }
+
+pub table Standing | label: Str {
+  covered          | "Covered"
+  short            | "Will be short"
+  under_way        | "Under way"
+  done             | "Done"
+  went_short       | "Started short"
+}
+
+// `code` names the tray, and is none if there wasn't or won't be one.
+pub data Supply { kit: Kit, code: Text? }
+
+pub data Listing { booking: Booking, supplies: List<Supply>, standing: Standing }
+
+// Every booking, in the order that they start.
+pub fn listings(day: Day) -> List<Listing> {
+  night = day.at(clock.closing_time)
+  day.bookings.sorted_by(booking => (booking.start, Int(booking.room))).map(booking => {
+    supplies = booking.kits.map(kit => supply(night, booking, kit))
+    is_supplied = supplies.all(it => it.code is not none)
+    Listing {
+      booking,
+      supplies,
+      standing: standing(is_supplied, booking.start <= day.now, booking.end <= day.now),
+    }
+  })
+}
+
+fn supply(night: Day, booking: Booking, kit: Kit) -> Supply {
+  tray = night.trays.first_where(
+    it => it.kit == kit and it.trips.any(trip => trip.purpose == :booked(booking.id))
+  )
+  Supply { kit, code: tray?.code }
+}
+
+table standing(is_supplied: Bool, has_started: Bool, has_ended: Bool) -> Standing {
+  false | false | _     => :short
+  false | true  | _     => :went_short
+  true  | false | _     => :covered
+  true  | true  | false => :under_way
+  true  | true  | true  => :done
+}

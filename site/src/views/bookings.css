@@ -1,0 +1,19 @@
+.board { --lane-height: 3.1rem; --timeline-width: 62rem }
+
+.case {
+  align-content: center;
+  padding-inline: 0.4rem;
+  border: 1px solid var(--success-mark);
+  background: var(--success-soft);
+  font-weight: 600;
+  line-height: 1.15;
+}
+
+.case[data-standing="under_way"] { border-color: var(--primary); background: var(--primary); color: var(--primary-foreground) }
+.case[data-standing="done"] { border-color: var(--input); background: var(--secondary); color: var(--muted-foreground) }
+
+.case:is([data-standing="short"], [data-standing="went_short"]) {
+  border-color: var(--destructive-fill);
+  background: var(--destructive-fill);
+  color: var(--destructive-foreground);
+}

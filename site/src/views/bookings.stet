@@ -1,0 +1,99 @@
+// The day's bookings, by room on a timeline and by time in a table.
+import fields
+import extra/data_table
+import ../clock { time }
+import ../day { Room }
+import ../schedule { Listing, Standing }
+import ../session
+import ./timeline { Bar, Lane, Timeline }
+
+live listings = schedule.listings(session.today)
+
+pub view Bookings() {
+  <section class="panel" tabindex="-1">
+    <header>
+      <hgroup>
+        <h2>"Today's bookings"</h2>
+        <p>
+          "A case takes its trays when it starts. Later cases show the trays that they're due to get."
+        </p>
+      </hgroup>
+    </header>
+    <Board/>
+    <BookingTable/>
+  </section>
+}
+
+view Board() {
+  <div class="scroller board" tabindex="0" role="group" aria-label="The day in each room">
+    <Timeline now={session.today.now}>
+      for room in Room.all {
+        <Lane label={room.label}>
+          for listing in @listings.filter(it => it.booking.room == room) key listing.booking.id {
+            booking = listing.booking
+            tip = "{booking.title}, {hours(listing)}: {listing.standing.label}"
+            <Bar
+              from={booking.start}
+              to={booking.end}
+              class="case"
+              data-standing={listing.standing}
+              data-tip={tip}
+            >
+              {booking.title}
+            </Bar>
+          }
+        </Lane>
+      }
+    </Timeline>
+  </div>
+}
+
+fn hours(listing: Listing) -> Text { "{time(listing.booking.start)}–{time(listing.booking.end)}" }
+
+data Row { id: Int, title: Text, hours: Text, room: Text, trays: Text, standing: Standing }
+Row is fields.Fields
+
+fn row_of(listing: Listing) -> Row {
+  booking = listing.booking
+  trays = listing.supplies.map(it => "{it.kit.title()} ({it.code else "none"})").join(", ")
+  Row {
+    id: booking.id,
+    title: booking.title,
+    hours: hours(listing),
+    room: booking.room.label,
+    trays,
+    standing: listing.standing,
+  }
+}
+
+view BookingTable() {
+  live columns = [
+    data_table.column("title", "Procedure", width: 220, cell_class: "wrap"),
+    data_table.column("hours", "Time", width: 130),
+    data_table.column("room", "Room", width: 90),
+    data_table.column("trays", "Trays", sortable: false, cell_class: "wrap"),
+    data_table.column("standing", "Status", width: 140),
+  ]
+  live rows = @listings.map(row_of)
+  live table = data_table.table(@rows, row => "{row.id}", @columns, is_paged: false)
+
+  <data_table.Table table={@table} label="Bookings" empty="Nothing is booked.">
+    view cell(row, field) {
+      match field {
+        "standing" => <StandingBadge standing={row.standing}/>
+        else => "{@table.cell_text(row, field)}"
+      }
+    }
+  </data_table.Table>
+}
+
+view StandingBadge(standing: Standing) {
+  <span
+    class="badge"
+    class.success={standing == :covered}
+    class.primary={standing == :under_way}
+    class.danger={standing is :short | :went_short}
+  >
+    {standing.label}
+  </span>
+}

@@ -51,3 +51,6 @@ h2[tabindex="-1"] { outline: none; scroll-margin: 20rem }
 
 .panel > header { display: flex; flex-wrap: wrap; align-items: center; gap: 0.6rem 1rem }
 .panel > header > hgroup { flex: 1 1 16rem }
+
+/* At the right, a toast would cover the buttons in a table's rows. */
+.toasts { --toasts-inset: auto auto 1rem 1rem }

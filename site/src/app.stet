@@ -11,6 +11,7 @@ import ./views/bookings { Bookings }
 import ./views/clock_dial { ClockDial }
 import ./views/finder { Finder }
 import ./views/log { Log }
+import ./views/stock { Stock }
 
 // The log is only ever emptied after the person has agreed to it.
 claim before session.start_over() { dialog.confirm returned true }
@@ -18,6 +19,7 @@ claim before session.start_over() { dialog.confirm returned true }
 table Screen | label: Str {
   search     | "Search"
   bookings   | "Bookings"
+  stock      | "Stock"
   log        | "Log"
 }
 
@@ -49,6 +51,7 @@ view Page() {
         match @screen {
           :search => <Finder/>
           :bookings => <Bookings/>
+          :stock => <Stock/>
           :log => <Log/>
         }
       </tabs.Panel>

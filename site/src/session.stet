@@ -3,6 +3,7 @@ import storage
 import widgets/toasts
 import ./acts { Act }
 import ./journal { Entry, Journal }
+import ./wording
 
 live store = storage.slot("which-tray", journal.fresh(), from_text: journal.read)
 
@@ -23,6 +24,14 @@ pub fn record(act: Act, seen: Journal) -> Bool {
   }
 
   true
+}
+
+pub action record_with_undo(act: Act) {
+  restart if running
+
+  if not record(act, copy @log) { return }
+  entries = copy @log.entries
+  if await toasts.show_with_button(wording.deed(act), "Undo") { undo(entries) }
 }
 
 // Takes back the last of `entries`, unless the log has moved on from them.

@@ -85,5 +85,7 @@ pub fn expiry(tray: Tray) -> Text {
 pub fn deed(act: Act) -> Text {
   match act {
     :open(code, room, instrument) => "Opened {code} for {room.label}: {instrument.label()}"
+    :quarantine(code) => "Quarantined {code}"
+    :resterilize(code) => "Sent {code} to be sterilized again"
   }
 }

@@ -1,4 +1,4 @@
-.racks { display: grid; grid-template-columns: repeat(2, 1fr); gap: 0.6rem }
+.racks { display: grid; grid-template-columns: repeat(2, 1fr); gap: 0.6rem; max-width: 56rem }
 
 @media (min-width: 44rem) {
   .racks { grid-template-columns: repeat(4, 1fr) }

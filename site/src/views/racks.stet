@@ -2,7 +2,7 @@
 import ../day { Day }
 import ../trays { Place, Rack, shelves_per_rack }
 
-pub view Racks(day: Day, marked: Str) {
+pub view Racks(day: Day, marked: Str = "") {
   <div class="racks" aria-hidden="true">
     for rack in Rack.all {
       <div class="rack" data-rack={rack}>

@@ -1,0 +1,102 @@
+// Every tray and pack, with the buttons that take one out of use or bring it back.
+import fields
+import extra/data_table { DataTable }
+import ../clock { span }
+import ../session
+import ../trays { Status, Tray }
+import ../wording
+import ./racks { Racks }
+
+data Row {
+  code: Text,
+  title: Text,
+  place: Text,
+  instruments: Int,
+  turnaround: Int,
+  days_left: Int,
+  status: Status,
+  state: Text,
+}
+
+Row is fields.Fields
+
+fn row_of(tray: Tray, now: Int) -> Row {
+  Row {
+    code: tray.code,
+    title: tray.kit.title(),
+    place: tray.place.label(),
+    instruments: tray.kit.wash_count(),
+    turnaround: tray.kit.turnaround(),
+    days_left: tray.days_left,
+    status: tray.status(now),
+    state: wording.status(tray, now),
+  }
+}
+
+pub view Stock() {
+  live columns = [
+    data_table.column("code", "Label", width: 90),
+    data_table.column("title", "Tray or pack", cell_class: "wrap"),
+    data_table.column("place", "Place", width: 140),
+    data_table.column("instruments", "Instruments", width: 125),
+    data_table.column("turnaround", "Turnaround", width: 125),
+    data_table.column("days_left", "Days left", width: 105),
+    data_table.column("status", "Status", filter: true, width: 230, also_shows: ["state"]),
+    data_table.actions_column("Action", width: 130),
+  ]
+  live rows = session.today.trays.map(tray => row_of(tray, session.today.now))
+  live table = data_table.table(@rows, row => row.code, @columns, is_paged: false)
+
+  <section class="panel">
+    <hgroup>
+      <h2>"The sterile store"</h2>
+      <p>
+        "Quarantine a tray that's torn or wet. One that's expired or in quarantine has to be "
+        "sterilized again before it's offered."
+      </p>
+    </hgroup>
+    <Racks day={session.today}/>
+    <DataTable table={@table} label="Stock">
+      view cell(row, field) {
+        match field {
+          "turnaround" => "{span(row.turnaround)}"
+          "days_left" if row.status == :opened => "–"
+          "status" => <StatusBadge row={row}/>
+          "actions" => <RowButton row={row}/>
+          else => "{@table.cell_text(row, field)}"
+        }
+      }
+    </DataTable>
+  </section>
+}
+
+view StatusBadge(row: Row) {
+  <span
+    class="badge"
+    class.success={row.status == :sealed}
+    class.danger={row.status is :expired | :quarantined}
+  >
+    {row.state}
+  </span>
+}
+
+view RowButton(row: Row) {
+  if row.status == :opened { return }
+
+  is_sealed = row.status == :sealed
+  verb = if is_sealed { "Quarantine" } else { "Resterilize" }
+
+  // The button changes its job at the first click, so the second of a double click is ignored.
+  <button
+    class="small"
+    aria-label="{verb} {row.code}"
+    on.click={
+      if event.click_count > 1 { return }
+      session.record_with_undo(
+        if is_sealed { :quarantine(row.code) } else { :resterilize(row.code) }
+      )
+    }
+  >
+    {verb}
+  </button>
+}

@@ -1,0 +1,74 @@
+import test_tabs { BrowserTab, css, open_tab, role }
+
+with test_tabs
+
+// The text of each cell in the table's row for a tray.
+fn row(tab: BrowserTab, code: Str) -> List<Text> {
+  cells = tab.texts(css("tbody td"))
+  start = cells.find(code) else return []
+  cells[start..start + 7]
+}
+
+fn open_stock() -> BrowserTab {
+  tab = open_tab("/")
+  tab.click("Stock")
+  tab
+}
+
+fn best_kocher(tab: BrowserTab) -> Text {
+  tab.click(role(:tab, "Search"))
+  tab.click("Kocher")
+  tab.texts(css(".source .code"))[0]
+}
+
+test "the stock lists each tray's place, size, turnaround, date and state" {
+  tab = open_stock()
+  expect row(tab, "VAS-1")
+    == ["VAS-1", "Vascular set", "Rack B, shelf 3", "28", "2 h 30 min", "88", "Sealed"]
+  expect row(tab, "MAJ-1")[6] == "Opened, back at 13:00"
+  expect row(tab, "PLA-2")[6] == "Expired 3 days ago"
+  expect not tab.is_visible("Quarantine MAJ-1") and tab.is_visible("Quarantine MAJ-2")
+}
+
+test "a quarantined tray isn't offered, until that's undone" {
+  tab = open_stock()
+  tab.click("Quarantine BON-2")
+  expect best_kocher(tab) == "MIN-2"
+  tab.click("Undo")
+  expect best_kocher(tab) == "BON-2"
+}
+
+test "a double click on Quarantine doesn't also resterilize" {
+  tab = open_stock()
+  tab.double_click("Quarantine BON-2")
+  expect row(tab, "BON-2")[6] == "Quarantined"
+}
+
+test "a resterilized pack is offered once its turnaround is over, and no sooner" {
+  tab = open_stock()
+  tab.click("Resterilize P-04")
+  tab.type("Time of day", "650")
+  expect best_kocher(tab) != "P-04"
+  tab.type("Time of day", "655")
+  expect best_kocher(tab) == "P-04"
+}
+
+test "resterilizing a spare mends a shortage" {
+  tab = open_stock()
+  tab.click("Quarantine VAS-1")
+  expect tab.texts(css(".shortages p"))
+    == ["Liver resection (OR 1, 14:00) has no Vascular set, and none is due back."]
+  tab.click("Resterilize VAS-2")
+  expect tab.count(css(".shortages")) == 0
+}
+
+test "an old Undo doesn't take back something newer" {
+  tab = open_stock()
+  tab.click("Quarantine THO-1")
+  _ = best_kocher(tab)
+  tab.click("Open BON-2 for OR 2")
+  tab.click(css(".toast button", text: "Undo"))
+  expect tab.is_visible("That can't be undone from here, because the log has changed since.")
+  tab.click("Log")
+  expect tab.count(css(".entries li")) == 2
+}

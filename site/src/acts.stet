@@ -1,14 +1,25 @@
 // What a technician can do to the day, and when it's refused.
 import ./clock { Minute }
-import ./day { Day, Room }
+import ./day { Booking, Day, Room }
 import ./instruments { Instrument }
 
 pub type Act =
   | open(code: Text, room: Room, instrument: Instrument)
   | quarantine(code: Text)
   | resterilize(code: Text)
+  | book(Booking)
+  | cancel(Booking)
 
-pub type Refusal = no_such_tray | not_on_offer | not_sealed | not_unfit
+pub type Refusal =
+  | no_such_tray
+  | not_on_offer
+  | not_sealed
+  | not_unfit
+  | no_such_booking
+  | id_taken
+  | already_started
+  | ends_too_late
+  | room_taken(by: Booking)
 
 pub fn apply(edit day: Day, act: Act) {
   claim if fails { identical(day, old day) }
@@ -17,6 +28,8 @@ pub fn apply(edit day: Day, act: Act) {
     :open(code, room, instrument) => open(edit day, position_of(day, code), room, instrument)
     :quarantine(code) => quarantine(edit day, position_of(day, code))
     :resterilize(code) => resterilize(edit day, position_of(day, code))
+    :book(booking) => book(edit day, booking)
+    :cancel(booking) => cancel(edit day, booking)
   }
 }
 
@@ -61,6 +74,27 @@ fn resterilize(edit day: Day, position: Size) {
   if day.trays[position].status(day.now) is :sealed | :opened { fail Refusal.not_unfit }
   trip = day.trays[position].trip_for(:resterilizing, day.now, day.now)
   day.trays[position].send_on(trip)
+}
+
+// A case that would leave some booking short is still accepted, since an emergency can't be turned
+// away. The page then warns of the shortage.
+fn book(edit day: Day, booking: Booking) {
+  if day.bookings.any(other => other.id == booking.id) { fail Refusal.id_taken }
+  if booking.start <= day.now { fail Refusal.already_started }
+  if booking.end > clock.closing_time { fail Refusal.ends_too_late }
+  for other in day.bookings {
+    if other.room == booking.room and other.start < booking.end and booking.start < other.end {
+      fail Refusal.room_taken(other)
+    }
+  }
+
+  day.bookings.push(booking)
+}
+
+fn cancel(edit day: Day, booking: Booking) {
+  position = day.bookings.find(booking) else fail Refusal.no_such_booking
+  if booking.start <= day.now { fail Refusal.already_started }
+  day.bookings.remove(position)
 }
 
 fn position_of(day: Day, code: Str) -> Size {

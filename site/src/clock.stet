@@ -20,6 +20,13 @@ pub fn time(minute: Int) -> Text {
   if minute < minutes_a_day { digits } else { "{digits} tomorrow" }
 }
 
+// Reads a time such as "09:05".
+pub fn parse(text: Str) -> Minute? {
+  (hours, some(minutes)) = text.cut(':') else return none
+  (hour, minute) = (try hours.to_int(), try minutes.to_int())
+  if 0 <= hour < 24 and 0 <= minute < 60 { at(hour, minute) } else { none }
+}
+
 // A length of time, such as "45 min", "2 h" or "2 h 30 min".
 pub fn span(minutes: Int) -> Text {
   match (minutes / 60, minutes % 60) {
@@ -32,3 +39,5 @@ pub fn span(minutes: Int) -> Text {
 expect time(at(9, 5)) == "09:05"
 expect time(24 * 60 + 30) == "00:30 tomorrow"
 expect [span(0), span(45), span(120), span(150)] == ["0 min", "45 min", "2 h", "2 h 30 min"]
+expect parse("09:05") == 545
+expect parse(each("", "9", "24:00", "09:60", "-1:00")) is none

@@ -87,5 +87,7 @@ pub fn deed(act: Act) -> Text {
     :open(code, room, instrument) => "Opened {code} for {room.label}: {instrument.label()}"
     :quarantine(code) => "Quarantined {code}"
     :resterilize(code) => "Sent {code} to be sterilized again"
+    :book(booking) => "Booked {booking_name(booking)}"
+    :cancel(booking) => "Canceled {booking_name(booking)}"
   }
 }

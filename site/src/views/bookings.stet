@@ -1,15 +1,19 @@
 // The day's bookings, by room on a timeline and by time in a table.
 import fields
+import icons { Icon }
 import extra/data_table
 import ../clock { time }
 import ../day { Room }
 import ../schedule { Listing, Standing }
 import ../session
+import ./new_case { NewCase }
 import ./timeline { Bar, Lane, Timeline }
 
 live listings = schedule.listings(session.today)
 
 pub view Bookings() {
+  var is_adding = false
+
   <section class="panel" tabindex="-1">
     <header>
       <hgroup>
@@ -18,9 +22,13 @@ pub view Bookings() {
           "A case takes its trays when it starts. Later cases show the trays that they're due to get."
         </p>
       </hgroup>
+      <button class="primary" on.click={@is_adding = true}>
+        <Icon name={icons.plus}/>"Add a case"
+      </button>
     </header>
     <Board/>
     <BookingTable/>
+    if @is_adding { <NewCase on.close={@is_adding = false}/> }
   </section>
 }
 
@@ -72,7 +80,8 @@ view BookingTable() {
     data_table.column("hours", "Time", width: 130),
     data_table.column("room", "Room", width: 90),
     data_table.column("trays", "Trays", sortable: false, cell_class: "wrap"),
-    data_table.column("standing", "Status", width: 140),
+    data_table.column("standing", "Status", width: 160),
+    data_table.actions_column("Action", width: 100),
   ]
   live rows = @listings.map(row_of)
   live table = data_table.table(@rows, row => "{row.id}", @columns, is_paged: false)
@@ -81,6 +90,7 @@ view BookingTable() {
     view cell(row, field) {
       match field {
         "standing" => <StandingBadge standing={row.standing}/>
+        "actions" => <CancelButton row={row}/>
         else => "{@table.cell_text(row, field)}"
       }
     }
@@ -96,4 +106,20 @@ view StandingBadge(standing: Standing) {
   >
     {standing.label}
   </span>
+}
+
+view CancelButton(row: Row) {
+  if row.standing is not (:covered | :short) { return }
+
+  // The next row moves up under the pointer, so the second of a double click is ignored.
+  <button
+    class="small"
+    aria-label="Cancel {row.title}"
+    on.click={
+      if event.click_count > 1 { return }
+      session.record_with_undo(:cancel(session.today.booking(row.id)))
+    }
+  >
+    "Cancel"
+  </button>
 }

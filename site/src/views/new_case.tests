@@ -1,0 +1,64 @@
+import test_tabs { BrowserTab, css, open_tab, role }
+
+with test_tabs
+
+fn open_form() -> BrowserTab {
+  tab = open_tab("/")
+  tab.click("Bookings")
+  tab.click("Add a case")
+  tab
+}
+
+// Submits the form with these times, and returns what it complains of.
+fn try_times(tab: BrowserTab, start: Str, end: Str) -> List<Text> {
+  tab.type("Starts", start)
+  tab.type("Ends", end)
+  tab.click("Book it")
+  tab.texts(css("form .alert"))
+}
+
+test "a new case makes a free tray risky, and canceling it frees the tray again" {
+  tab = open_form()
+  tab.type("Procedure", "Femur nailing")
+  tab.click("Bone set")
+  expect try_times(tab, "11:30", "12:30").is_empty()
+  tab.click(role(:tab, "Search"))
+  tab.click("Kocher")
+  expect tab.texts(css(".source .effect"))
+    .has("Femur nailing (OR 4, 11:30) would have no Bone set until 13:30, 2 h late.")
+  tab.click("Bookings")
+  tab.double_click("Cancel Femur nailing")
+  expect tab.count(css(".case")) == 14
+  tab.click(role(:tab, "Search"))
+  expect tab.texts(css(".source .code"))[0] == "BON-2"
+}
+
+test "the form says what's wrong, and keeps what was typed" {
+  tab = open_form()
+  expect try_times(tab, "", "") == ["Give the procedure a name."]
+  tab.type("Procedure", "Appendectomy")
+  expect try_times(tab, "", "") == ["Say when it starts."]
+  expect try_times(tab, "14:00", "") == ["Say when it ends."]
+  expect try_times(tab, "14:00", "14:00") == ["It has to end after it starts."]
+  expect try_times(tab, "09:40", "10:00") == ["It has to start after 09:40, which is now."]
+  expect try_times(tab, "20:00", "21:01") == ["It has to end by 21:00."]
+  expect try_times(tab, "13:44", "15:00") == ["OR 4 has Node biopsy from 12:30 to 13:45."]
+  expect try_times(tab, "13:45", "15:30") == ["Tick the sets that it needs."]
+  tab.click("Suture set")
+  expect try_times(tab, "13:45", "15:30").is_empty() and tab.count(css(".case")) == 15
+}
+
+test "a form that's left half filled books nothing, and starts empty the next time" {
+  tab = open_form()
+  tab.type("Procedure", "Appendectomy")
+  tab.press("escape")
+  expect tab.count(css(".case")) == 14
+  tab.click("Add a case")
+  expect tab.value("Procedure") == ""
+}
+
+test "only a case that hasn't started can be canceled" {
+  tab = open_tab("/")
+  tab.click("Bookings")
+  expect tab.is_visible("Cancel Lumpectomy") and not tab.is_visible("Cancel Hernia repair")
+}

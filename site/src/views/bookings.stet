@@ -6,6 +6,7 @@ import ../clock { time }
 import ../day { Room }
 import ../schedule { Listing, Standing }
 import ../session
+import ./clicks { is_stray }
 import ./new_case { NewCase }
 import ./timeline { Bar, Lane, Timeline }
 
@@ -111,12 +112,11 @@ view StandingBadge(standing: Standing) {
 view CancelButton(row: Row) {
   if row.standing is not (:covered | :short) { return }
 
-  // The next row moves up under the pointer, so the second of a double click is ignored.
   <button
     class="small"
     aria-label="Cancel {row.title}"
     on.click={
-      if event.click_count > 1 { return }
+      if is_stray(event) { return }
       session.record_with_undo(:cancel(session.today.booking(row.id)))
     }
   >

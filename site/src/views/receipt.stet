@@ -4,6 +4,7 @@ import ../clock { time }
 import ../journal { Entry }
 import ../session
 import ../wording
+import ./clicks { is_stray }
 import ./racks { Racks }
 
 pub view Receipt(entry: Entry, on.done) {
@@ -25,7 +26,9 @@ pub view Receipt(entry: Entry, on.done) {
     <div class="row">
       <button class="primary" on.click={on.done()}>"Find another instrument"</button>
       if session.log.entries.last() == entry {
-        <button on.click={undo()}><Icon name={icons.undo_2}/>"Undo"</button>
+        <button on.click={if not is_stray(event) { undo() }}>
+          <Icon name={icons.undo_2}/>"Undo"
+        </button>
       }
     </div>
   </section>

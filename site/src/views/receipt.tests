@@ -91,3 +91,18 @@ test "the shortlist says so when no tray is left" {
   tab.click("Heaney clamp, 21 cm")
   expect tab.is_visible("No sealed tray or pack holds one right now.") and offered(tab).is_empty()
 }
+
+test "a double click on an instrument doesn't open a tray with the button that appears under it" {
+  tab = open_tab("/")
+  tab.resize(1360, 900)
+  tab.click("Allis clamp, 15 cm")
+  button = tab.bounding_box(css(".preview header button"))
+  tab.click("Clear the search")
+  tile = tab.bounding_box("Allis clamp, 15 cm")
+  (x, y) = (button.x + button.width / 2.0, button.y + button.height / 2.0)
+  expect tile.x < x < tile.x + tile.width and tile.y < y < tile.y + tile.height
+
+  tab.point_at("Allis clamp, 15 cm", x - tile.x, y - tile.y)
+  tab.double_click("Allis clamp, 15 cm")
+  expect tab.texts(css("#answer")) == ["Allis clamp"] and tab.count(css("#receipt")) == 0
+}

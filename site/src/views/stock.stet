@@ -5,6 +5,7 @@ import ../clock { span }
 import ../session
 import ../trays { Status, Tray }
 import ../wording
+import ./clicks { is_stray }
 import ./racks { Racks }
 
 data Row {
@@ -86,12 +87,11 @@ view RowButton(row: Row) {
   is_sealed = row.status == :sealed
   verb = if is_sealed { "Quarantine" } else { "Resterilize" }
 
-  // The button changes its job at the first click, so the second of a double click is ignored.
   <button
     class="small"
     aria-label="{verb} {row.code}"
     on.click={
-      if event.click_count > 1 { return }
+      if is_stray(event) { return }
       session.record_with_undo(
         if is_sealed { :quarantine(row.code) } else { :resterilize(row.code) }
       )

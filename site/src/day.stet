@@ -87,5 +87,5 @@ pub fn Day.following(self, plan: [rota.Outcome], time: Minute) -> Day {
     }
   }
 
-  Day { now: max(@now, time), trays, bookings: @bookings }
+  Day { now: max(@now, time), trays, bookings: copy @bookings }
 }

@@ -31,10 +31,12 @@ pub fn listings(day: Day) -> List<Listing> {
 }
 
 fn supply(night: Day, booking: Booking, kit: Kit) -> Supply {
-  tray = night.trays.first_where(
-    it => it.kit == kit and it.trips.any(trip => trip.purpose == :booked(booking.id))
-  )
-  Supply { kit, code: tray?.code }
+  for tray in night.trays {
+    was_sent = tray.trips.any(trip => trip.purpose == :booked(booking.id))
+    if tray.kit == kit and was_sent { return Supply { kit, code: tray.code } }
+  }
+
+  Supply { kit, code: none }
 }
 
 table standing(is_supplied: Bool, has_started: Bool, has_ended: Bool) -> Standing {

@@ -11,6 +11,18 @@ pub fn booking_name(booking: Booking) -> Text {
   "{booking.title} ({booking.room.label}, {time(booking.start)})"
 }
 
+pub fn hours(booking: Booking) -> Text { "{time(booking.start)}–{time(booking.end)}" }
+
+// When a room is taken, from now on.
+pub fn booked_hours(day: Day, room: Room) -> Text {
+  cases = day.bookings.filter(it => it.room == room and it.end > day.now).sorted_by(it => it.start)
+  if cases.is_empty() {
+    "It has no more cases."
+  } else {
+    "It's taken {cases.map(hours).join(", ")}."
+  }
+}
+
 pub fn verdict(offer: Offer) -> Text {
   match offer.verdict {
     :free => "Free"

@@ -2,10 +2,10 @@
 import fields
 import icons { Icon }
 import extra/data_table
-import ../clock { time }
 import ../day { Room }
 import ../schedule { Listing, Standing }
 import ../session
+import ../wording
 import ./clicks { is_stray }
 import ./new_case { NewCase }
 import ./timeline { Bar, Lane, Timeline }
@@ -40,7 +40,7 @@ view Board() {
         <Lane label={room.label}>
           for listing in @listings.filter(it => it.booking.room == room) key listing.booking.id {
             booking = listing.booking
-            tip = "{booking.title}, {hours(listing)}: {listing.standing.label}"
+            tip = "{booking.title}, {wording.hours(booking)}: {listing.standing.label}"
             <Bar
               from={booking.start}
               to={booking.end}
@@ -57,8 +57,6 @@ view Board() {
   </div>
 }
 
-fn hours(listing: Listing) -> Text { "{time(listing.booking.start)}–{time(listing.booking.end)}" }
-
 data Row { id: Int, title: Text, hours: Text, room: Text, trays: Text, standing: Standing }
 Row is fields.Fields
 
@@ -68,7 +66,7 @@ fn row_of(listing: Listing) -> Row {
   Row {
     id: booking.id,
     title: booking.title,
-    hours: hours(listing),
+    hours: wording.hours(booking),
     room: booking.room.label,
     trays,
     standing: listing.standing,

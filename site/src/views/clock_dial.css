@@ -13,5 +13,5 @@
 }
 
 strong { grid-row: span 2; margin-right: 0.5rem; font-size: 2rem; font-variant-numeric: tabular-nums }
-input { width: 100%; max-width: none; accent-color: #ffc75e }
+input { width: 100%; max-width: none }
 small { grid-column: 2 / -1; margin-top: -0.3rem; color: #b5dcd8; text-align: center }

@@ -40,7 +40,7 @@ pub view ClockDial() {
       if session.log.entries.is_empty() {
         "Drag through a made-up day"
       } else {
-        "Goes back to {time(earliest)}, the last thing logged"
+        "No earlier than {time(earliest)}, the last log entry"
       }
     </small>
   </div>

@@ -1,15 +1,12 @@
 .laid-out {
-  display: flex;
-  flex-wrap: wrap;
-  justify-content: center;
-  gap: 0 0.1rem;
   margin: 0;
   padding: 0.4rem 0.6rem 0.7rem;
   border-radius: var(--radius);
-  list-style: none;
+  text-align: center;
+  text-wrap: balance;
 }
 
-.laid-out li { display: flex }
+.laid-out li { display: inline-flex; vertical-align: bottom }
 
 /* Instruments of one kind overlap, as they do on a stringer. */
 .piece { width: 2.1rem }

@@ -1,4 +1,4 @@
-.finder { display: grid; grid-template-columns: minmax(0, 1fr); gap: 1.5rem }
+.finder { display: grid; grid-template-columns: minmax(0, 1fr); gap: 1.1rem }
 
 .ask {
   display: flex;
@@ -48,7 +48,13 @@
 
 .wanted { display: flex; flex-wrap: wrap; align-items: center; gap: 0.5rem 1rem }
 .wanted .drape { width: min(11rem, 32vw); padding: 0.35rem; border-radius: var(--radius) }
-.wanted h2 { font-size: 1.5rem }
+.wanted hgroup { flex: 0 1 auto; max-width: 50vw }
+.wanted h2 { font-size: clamp(1.2rem, 4vw, 1.5rem) }
+.order { max-width: 27rem; color: var(--muted-foreground); font-size: 0.93rem }
+
+@media (min-width: 62rem) {
+  .order { margin-inline-start: auto; text-align: end }
+}
 
 .asker { display: grid; flex: 0 1 24rem; gap: 0.45rem; justify-items: start }
 .asker > span { font-weight: 600 }

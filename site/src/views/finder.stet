@@ -129,5 +129,11 @@ view Wanted(instrument: Instrument, asked: Text?) {
         <Icon name={icons.arrow_left}/>"Choose again"
       </button>
     }
+    if request.receipt is none {
+      <p class="order">
+        "Trays that no booking relies on come first, with the least washing at the top. "
+        "Pick one to see what opening it would do."
+      </p>
+    }
   </header>
 }

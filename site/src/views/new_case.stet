@@ -4,6 +4,7 @@ import ../case_form { CaseForm }
 import ../day { Room }
 import ../kits { TraySet }
 import ../session
+import ../wording
 
 pub view NewCase(on.close) {
   var form = CaseForm {}
@@ -24,21 +25,22 @@ pub view NewCase(on.close) {
     <form on.submit={submit()} on.input={@problem = none}>
       <h2>"Add a case"</h2>
       <label>
-        "Procedure" <input maxlength="40" placeholder="Appendectomy" value={edit @form.title}/>
+        "Procedure" <input maxlength="40" value={edit @form.title}/>
       </label>
-      <div class="when">
-        <label>
-          "Room"
-          <select value={edit @form.room}>
-            for room in Room.all { <option value={room.name}>{room.label}</option> }
-          </select>
-        </label>
+      <label>
+        "Room"
+        <select value={edit @form.room}>
+          for room in Room.all { <option value={room.name}>{room.label}</option> }
+        </select>
+        <small>{wording.booked_hours(session.today, @form.room)}</small>
+      </label>
+      <div class="pairs">
         <label>"Starts" <input type="time" value={edit @form.start}/></label>
         <label>"Ends" <input type="time" value={edit @form.end}/></label>
       </div>
       <fieldset>
         <legend>"Sets that it needs"</legend>
-        <div class="sets">
+        <div class="pairs">
           for set in TraySet.all {
             <label>
               <input

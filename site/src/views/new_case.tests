@@ -35,6 +35,7 @@ test "a new case makes a free tray risky, and canceling it frees the tray again"
 
 test "the form says what's wrong, and keeps what was typed" {
   tab = open_form()
+  expect tab.is_visible("It's taken 08:00–11:30, 12:30–13:45, 15:30–17:30.")
   expect try_times(tab, "", "") == ["Give the procedure a name."]
   tab.type("Procedure", "Appendectomy")
   expect try_times(tab, "", "") == ["Say when it starts."]

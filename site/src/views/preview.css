@@ -25,5 +25,5 @@ figcaption span { display: inline-flex; align-items: center; gap: 0.35rem }
 .swatch.now { width: 2px; background: var(--foreground) }
 
 section { display: grid; gap: 0.4rem }
-h4 { font-size: 1rem }
-h4 small { margin-left: 0.4rem; color: var(--muted-foreground); font-weight: 400 }
+h4 { display: flex; flex-wrap: wrap; align-items: baseline; gap: 0 0.6rem; font-size: 1rem }
+h4 small { color: var(--muted-foreground); font-weight: 400 }

@@ -7,6 +7,11 @@
   .sources > .beside { position: sticky; top: 1rem; grid-area: 1 / 2 / -1; align-self: start }
 }
 
+/* On a phone the preview waits for a tap, or it would push the rest of the list out of sight. */
+@media not (min-width: 62rem) {
+  .unasked { display: none }
+}
+
 .source {
   --tone: var(--success-mark);
   display: grid;
@@ -21,7 +26,7 @@
 }
 
 .source:hover { border-color: var(--tone) }
-.source[aria-expanded="true"] { border-color: var(--tone); box-shadow: 0 0 0 1.5px var(--tone) }
+.source[aria-current="true"] { border-color: var(--tone); box-shadow: 0 0 0 1.5px var(--tone) }
 .source[data-verdict="no_added_risk"] { --tone: var(--warning-mark) }
 .source[data-verdict="risky"] { --tone: var(--destructive) }
 .source[data-verdict="risky"] .effect { color: var(--destructive) }

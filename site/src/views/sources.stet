@@ -33,7 +33,9 @@ pub view Sources(instrument: Instrument) {
         on.show={@chosen = offer.position}
       />
       if is_shown {
-        <div class="beside"><Preview offer={offer} wanted={instrument}/></div>
+        <div class="beside" class.unasked={offer.position != @chosen}>
+          <Preview offer={offer} wanted={instrument}/>
+        </div>
       }
     }
     if not @left_out.is_empty() { <LeftOut trays={@left_out}/> }
@@ -44,7 +46,7 @@ view Source(rank: Int, offer: Offer, is_shown: Bool, on.show) {
   <button
     class="plain source"
     data-verdict={offer.verdict}
-    aria-expanded={is_shown}
+    aria-current={is_shown}
     on.click={on.show()}
   >
     <span class="rank">"{rank}"</span>

@@ -1,0 +1,36 @@
+import test_tabs { css, open_tab }
+
+with test_tabs
+
+test "every screen fits a phone" {
+  tab = open_tab("/")
+  tab.resize(360, 800)
+  for step in [
+    css(".examples button", text: "Kocher"),
+    css(".source .code", text: "MAJ-2"),
+    "Bookings",
+    "Stock",
+    "Log",
+  ] {
+    expect not tab.overflows_horizontally(css("html"))
+    tab.click(step)
+  }
+
+  expect not tab.overflows_horizontally(css("html"))
+}
+
+test "on a phone the whole shortlist shows first, and a tap brings up a tray's preview" {
+  tab = open_tab("/")
+  tab.resize(360, 800)
+  tab.click("Kocher")
+  expect not tab.is_visible("Open BON-2 for OR 2")
+  tab.click(css(".source .code", text: "BON-2"))
+  expect tab.is_visible("Open BON-2 for OR 2")
+}
+
+test "clicking and typing at random never breaks the page" {
+  set_time_limit(120s)
+  tab = open_tab("/")
+  tab.click(each("Kocher", "Bookings", "Stock"))
+  tab.run_random_steps(60)
+}

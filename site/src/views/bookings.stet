@@ -6,7 +6,6 @@ import ../day { Room }
 import ../schedule { Listing, Standing }
 import ../session
 import ../wording
-import ./clicks { is_stray }
 import ./new_case { NewCase }
 import ./timeline { Bar, Lane, Timeline }
 
@@ -113,10 +112,7 @@ view CancelButton(row: Row) {
   <button
     class="small"
     aria-label="Cancel {row.title}"
-    on.click={
-      if is_stray(event) { return }
-      session.record_with_undo(:cancel(session.today.booking(row.id)))
-    }
+    on.click={session.record_with_undo(:cancel(session.today.booking(row.id)))}
   >
     "Cancel"
   </button>

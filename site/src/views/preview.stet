@@ -8,7 +8,6 @@ import ../session
 import ../shortlist { Offer }
 import ../trays { Tray, Trip }
 import ../wording
-import ./clicks { is_stray }
 import ./contents { Contents }
 import ./racks { Racks }
 import ./timeline { Bar, Lane, Timeline }
@@ -27,7 +26,7 @@ pub view Preview(offer: Offer, wanted: Instrument) {
       </hgroup>
       <button
         class={if offer.verdict == :risky { "danger" } else { "primary" }}
-        on.click={if not is_stray(event) { request.open(offer, wanted) }}
+        on.click={request.open(offer, wanted)}
       >
         "Open {tray.code} for {request.room.label}"
       </button>

@@ -4,7 +4,6 @@ import ../clock { time }
 import ../journal { Entry }
 import ../session
 import ../wording
-import ./clicks { is_stray }
 import ./racks { Racks }
 
 pub view Receipt(entry: Entry, on.done) {
@@ -26,7 +25,7 @@ pub view Receipt(entry: Entry, on.done) {
     <div class="row">
       <button class="primary" on.click={on.done()}>"Find another instrument"</button>
       if session.log.entries.last() == entry {
-        <button on.click={if not is_stray(event) { undo() }}>
+        <button on.click={undo()}>
           <Icon name={icons.undo_2}/>"Undo"
         </button>
       }

@@ -5,7 +5,6 @@ import ../clock { span }
 import ../session
 import ../trays { Status, Tray }
 import ../wording
-import ./clicks { is_stray }
 import ./racks { Racks }
 
 data Row {
@@ -87,11 +86,12 @@ view RowButton(row: Row) {
   is_sealed = row.status == :sealed
   verb = if is_sealed { "Quarantine" } else { "Resterilize" }
 
+  // The button changes its job at the first click, so the second of a double click is ignored.
   <button
     class="small"
     aria-label="{verb} {row.code}"
     on.click={
-      if is_stray(event) { return }
+      if event.click_count > 1 { return }
       session.record_with_undo(
         if is_sealed { :quarantine(row.code) } else { :resterilize(row.code) }
       )

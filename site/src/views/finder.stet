@@ -60,7 +60,7 @@ view SearchForm() {
         // No suggestion is active until an arrow is pressed, so Enter never picks one by itself.
         <combobox.Combobox
           id="query"
-          placeholder="A name, a nickname or a size"
+          placeholder="Name, nickname or size"
           text={request.typed}
           options={@suggestions}
           mode={:suggest}

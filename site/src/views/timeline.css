@@ -3,8 +3,18 @@
 .hours { position: relative; height: 1.4rem; margin-left: var(--label-width); color: var(--muted-foreground) }
 .hours span { position: absolute; translate: -50% }
 
-.lane { display: grid; grid-template-columns: var(--label-width) 1fr; align-items: center }
-.label { color: var(--muted-foreground); font-weight: 600 }
+.lane { display: grid; grid-template-columns: var(--label-width) 1fr }
+/* The label stays in sight while the chart scrolls sideways. */
+.label {
+  position: sticky;
+  left: 0;
+  z-index: 1;
+  align-content: center;
+  background: var(--card);
+  color: var(--muted-foreground);
+  font-weight: 600;
+}
+
 .marked .label { color: var(--foreground); font-weight: 800 }
 
 /* There's a line for each of the 14 hours. */

@@ -30,6 +30,14 @@ pub data Day { now: Minute, trays: List<Tray>, bookings: List<Booking> }
 // Every tray that's needed by a booking that hasn't started, soonest first.
 pub fn Day.later_needs(self) -> List<Need> {
   claim rota.is_in_order(result)
+  claim every booking in @bookings {
+    every kit in booking.kits {
+      if booking.start > @now {
+        result.has(Need { booking: booking.id, kit, start: booking.start, end: booking.end })
+      }
+    }
+  }
+
   claim is_permutation(
     result,
     @bookings.filter(it => it.start > @now).flat_map(it => it.kits.map(kit => it.need_for(kit))),

@@ -83,8 +83,15 @@ pub fn assess(day: Day, position: Size, room: Room) -> Offer {
     rota.no_plan_does_better(stock, day.later_needs(), result.plan, other)
   }
 
-  // It's called risky exactly when it names a booking that it endangers.
+  // Opening it never costs a booking its tray without saying so, and never blames it for nothing.
   claim (result.verdict == :risky) == not result.endangered.is_empty()
+  claim names_the_losers(
+    day.later_needs(),
+    rota.plan(day.trays, day.later_needs()),
+    result.plan,
+    result.endangered,
+  )
+  claim rota.is_sound(stock, day.later_needs(), result.plan)
 
   needs = day.later_needs()
   plan = rota.plan(day.trays_after_opening(position, room), needs, last_resort: position)
@@ -102,11 +109,24 @@ pub fn assess(day: Day, position: Size, room: Room) -> Offer {
   Offer { position, tray, trip: day.extra_trip(tray, room), verdict, plan, endangered, awaited_by }
 }
 
-// The needs that one plan meets and the next doesn't.
+// `named` has the needs that one plan meets and the next doesn't, and no others.
+spec fn names_the_losers(
+  needs: [Need],
+  before: [Outcome],
+  after: [Outcome],
+  named: [Shortfall],
+) -> Bool {
+  before.size == needs.size and after.size == needs.size and every need: Need {
+    (any shortfall in named { shortfall.need == need }) == any i in 0..needs.size {
+      needs[i] == need and before[i] is :met(_) and after[i] is :short(_)
+    }
+  }
+}
+
 fn newly_short(needs: [Need], before: [Outcome], after: [Outcome]) -> List<Shortfall> {
   require before.size == needs.size and after.size == needs.size
-  claim result.is_empty()
-    == every i in 0..needs.size { before[i] is :short(_) or after[i] is :met(_) }
+  claim names_the_losers(needs, before, after, result)
+  claim if after.all(outcome => outcome is :met(_)) { result.is_empty() }
 
   var shortfalls = List<Shortfall>()
   for index, need in needs {

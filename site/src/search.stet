@@ -24,6 +24,7 @@ pub fn look_up(typed: Str) -> Answer {
 
   options = candidates(typed)
   if options.is_empty() { return :unknown }
+  prove options.has(options[0]) and could_mean(options[0], typed)
   if options.size == 1 and fits_every_word(options[0], typed) { return :certain(options[0]) }
   :choice(options)
 }

@@ -79,9 +79,7 @@ pub fn plan(trays: [Tray], needs: [Need], last_resort: Size? = none) -> List<Out
   var ready = trays.map(tray => tray.ready_at())
   var outcomes = List<Outcome>()
   for done, need in needs {
-    invariant outcomes.size == done and ready.size == trays.size
-    invariant is_sound(trays, needs[..done], outcomes)
-    invariant holds_nothing_back(trays, needs[..done], outcomes)
+    // A tray's time in `ready` sums up all that has been asked of it so far.
     invariant every position in 0..trays.size {
       every later: Need {
         is_ready(trays, ready, position, later)

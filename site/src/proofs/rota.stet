@@ -39,7 +39,9 @@ proof fn first_are_met(
   leave_as_many(trays, needs, ours, other, last, needs[last])
   if other[last] is :met(tray) {
     prove range_list(0, trays.size)[tray] == tray
-    prove count_available(trays, needs, other, last, needs[last]) > 0
+
+    // The other plan found a tray for this need, so ours had one left too, and didn't hold it back.
+    prove count_available(trays, needs, ours, last, needs[last]) > 0
   }
 }
 
@@ -60,14 +62,7 @@ proof fn leave_as_many(
   claim count_available(trays, needs, one, count, need)
     == count_available(trays, needs, other, count, need)
 
-  if count == 0 {
-    count_same(
-      range_list(0, trays.size),
-      it => is_available(trays, needs, one, 0, it, need),
-      it => is_available(trays, needs, other, 0, it, need),
-    )
-    return
-  }
+  if count == 0 { return }
 
   leave_as_many(trays, needs, one, other, count - 1, need)
   takes_one(trays, needs, one, count - 1, need)

@@ -1,4 +1,5 @@
 import test_tabs { BrowserTab, css, open_tab }
+import ./charts { drawn_span }
 
 with test_tabs
 
@@ -38,4 +39,12 @@ test "a booking that's left short is flagged until it starts, and then goes on r
   expect tab.texts(css(".case[data-standing=short]")) == ["Hysterectomy"]
   tab.type("Time of day", "750")
   expect row(tab, "Hysterectomy")[4] == "Started short" and tab.count(css(".shortages")) == 0
+}
+
+test "a case is drawn at its times, and is done at the minute that it ends" {
+  tab = open_tab("/")
+  tab.click("Bookings")
+  expect drawn_span(tab, ".case[data-standing=done]") == [465.0, 555.0]
+  tab.type("Time of day", "600")
+  expect tab.texts(css(".case[data-standing=done]")) == ["Bowel resection", "Skin graft"]
 }

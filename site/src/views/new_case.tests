@@ -44,6 +44,7 @@ test "the form says what's wrong, and keeps what was typed" {
   expect try_times(tab, "09:40", "10:00") == ["It has to start after 09:40, which is now."]
   expect try_times(tab, "20:00", "21:01") == ["It has to end by 21:00."]
   expect try_times(tab, "13:44", "15:00") == ["OR 4 has Node biopsy from 12:30 to 13:45."]
+  for _ in 0..2 { tab.click("Major set") }
   expect try_times(tab, "13:45", "15:30") == ["Tick the sets that it needs."]
   tab.click("Suture set")
   expect try_times(tab, "13:45", "15:30").is_empty() and tab.count(css(".case")) == 15

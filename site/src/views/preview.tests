@@ -1,4 +1,5 @@
-import test_tabs { css, open_tab, BrowserTab }
+import test_tabs { css, open_tab, role, BrowserTab }
+import ./charts { drawn_span }
 
 with test_tabs
 
@@ -44,15 +45,11 @@ test "a quarantined tray's lane says so" {
 test "a bar is drawn at its times" {
   tab = open_tab("/")
   tab.click("Kocher")
-  track = tab.bounding_box(css(".marked .track"))
-  (used, washed, past) = (
-    tab.bounding_box(css(".marked .used")),
-    tab.bounding_box(css(".marked .washed")),
-    tab.bounding_box(css(".past")),
-  )
-  edges = [used.x, used.x + used.width, washed.x + washed.width, past.x + past.width]
-  minutes = edges.map(x => (420.0 + (x - track.x) / track.width * 840.0).round())
-  expect minutes == [580.0, 630.0, 810.0, 580.0]
+  expect drawn_span(tab, ".past") == [420.0, 580.0]
+  expect drawn_span(tab, ".marked .used") == [580.0, 630.0]
+  expect drawn_span(tab, ".marked .washed") == [580.0, 810.0]
+  tab.click(css(".source .code", text: "MAJ-2"))
+  expect drawn_span(tab, ".unmet") == [750.0, 900.0]
 }
 
 test "the preview lays out everything that would be washed, and marks the one that's needed" {
@@ -71,4 +68,21 @@ test "the racks mark where the tray sits, and which others are out or unfit" {
   expect tab.texts(css("[data-rack=b] .shelf:nth-of-type(1) .marked")) == ["SUT-2"]
   expect tab.texts(css("[data-status=opened]")) == ["MIN-1", "MAJ-1", "SUT-1", "PLA-1", "BON-1"]
   expect tab.texts(css("[data-status=expired]")) == ["PLA-2", "P-04"]
+}
+
+test "another kit's shortage isn't drawn against this tray" {
+  tab = open_tab("/")
+  tab.click("Stock")
+  tab.click("Quarantine VAS-1")
+  tab.click(role(:tab, "Search"))
+  tab.click("Kocher")
+  expect tab.texts(css(".lane .label")) == ["BON-1", "BON-2"]
+}
+
+test "a tray on its last day is still offered, ahead of its twin" {
+  tab = open_tab("/")
+  tab.type("Time of day", "480")
+  tab.click("Iris scissors, 11.5 cm")
+  expect tab.texts(css(".source .code")) == ["SUT-1", "SUT-2"]
+  expect tab.texts(css(".whereabouts small"))[0] == "Expires tonight"
 }

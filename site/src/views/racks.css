@@ -1,6 +1,7 @@
+.store { container-type: inline-size }
 .racks { display: grid; grid-template-columns: repeat(2, 1fr); gap: 0.6rem; max-width: 56rem }
 
-@media (min-width: 44rem) {
+@container (min-width: 40rem) {
   .racks { grid-template-columns: repeat(4, 1fr) }
 }
 

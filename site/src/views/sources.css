@@ -2,7 +2,7 @@
 
 /* The preview follows its row on a phone, and stands beside the whole list where there's room. */
 @media (min-width: 62rem) {
-  .sources:has(.beside) { grid-template-columns: 29rem minmax(0, 1fr) }
+  .sources:has(.beside) { grid-template-columns: minmax(0, 5fr) minmax(0, 8fr) }
   .sources > * { grid-column: 1 }
   .sources > .beside { position: sticky; top: 1rem; grid-area: 1 / 2 / -1; align-self: start }
 }

@@ -34,18 +34,21 @@ fn row_of(tray: Tray, now: Int) -> Row {
 }
 
 pub view Stock() {
+  // One page holds the whole stock.
+  var query = data_table.Query { page_size: 50 }
+
   live columns = [
-    data_table.column("code", "Label", width: 90),
-    data_table.column("title", "Tray or pack", cell_class: "wrap"),
-    data_table.column("place", "Place", width: 140),
-    data_table.column("instruments", "Instruments", width: 125),
-    data_table.column("turnaround", "Turnaround", width: 125),
-    data_table.column("days_left", "Days left", width: 105),
-    data_table.column("status", "Status", filter: true, width: 230, also_shows: ["state"]),
+    data_table.column("code", "Label"),
+    data_table.column("title", "Tray or pack"),
+    data_table.column("place", "Place"),
+    data_table.column("instruments", "Instruments"),
+    data_table.column("turnaround", "Turnaround"),
+    data_table.column("days_left", "Days left"),
+    data_table.column("status", "Status", filter: true, also_shows: ["state"]),
     data_table.actions_column("Action", width: 130),
   ]
   live rows = session.today.trays.map(tray => row_of(tray, session.today.now))
-  live table = data_table.table(@rows, row => row.code, @columns, is_paged: false)
+  live table = data_table.table(@rows, row => row.code, @columns, @query, on.query: @query = value)
 
   <section class="panel">
     <hgroup>

@@ -36,6 +36,9 @@ pub data Tray {
 pub type Status = sealed | opened | expired | quarantined
 
 pub fn Tray.status(self, now: Int) -> Status {
+  spec is_back = every trip in @trips { trip.back_at <= now }
+  claim (result == :sealed) == (is_back and @days_left >= 0 and not @is_quarantined)
+
   if @is_quarantined { return :quarantined }
   if @days_left < 0 { return :expired }
   if @trips.any(trip => now < trip.back_at) { :opened } else { :sealed }

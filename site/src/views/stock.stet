@@ -39,13 +39,13 @@ pub view Stock() {
 
   live columns = [
     data_table.column("code", "Label"),
-    data_table.column("title", "Tray or pack"),
+    data_table.column("title", "Tray or pack", cell_class: "wrap"),
     data_table.column("place", "Place"),
-    data_table.column("instruments", "Instruments"),
+    data_table.column("instruments", "Items"),
     data_table.column("turnaround", "Turnaround"),
     data_table.column("days_left", "Days left"),
     data_table.column("status", "Status", filter: true, also_shows: ["state"]),
-    data_table.actions_column("Action", width: 130),
+    data_table.actions_column("Action", width: 112),
   ]
   live rows = session.today.trays.map(tray => row_of(tray, session.today.now))
   live table = data_table.table(@rows, row => row.code, @columns, @query, on.query: @query = value)

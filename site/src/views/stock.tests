@@ -72,3 +72,10 @@ test "an old Undo doesn't take back something newer" {
   tab.click("Log")
   expect tab.count(css(".entries li")) == 2
 }
+
+test "a row's button is in sight on a small laptop" {
+  tab = open_stock()
+  tab.resize(1024, 768)
+  (button, panel) = (tab.bounding_box("Quarantine MAJ-2"), tab.bounding_box(css(".panel")))
+  expect button.x + button.width < panel.x + panel.width
+}

@@ -2,6 +2,7 @@
 import ./clock { Minute }
 import ./day { Booking, Day, Room }
 import ./instruments { Instrument }
+import ./trays { Tray }
 
 pub type Act =
   | open(code: Text, room: Room, instrument: Instrument)
@@ -55,6 +56,20 @@ fn open(edit day: Day, position: Size, room: Room, instrument: Instrument) {
 
 // For a sealed tray that's found torn or wet.
 fn quarantine(edit day: Day, position: Size) {
+  require position < day.trays.size
+  spec tray = (old day).trays[position]
+  claim succeeds == (tray.status(day.now) == :sealed)
+  claim if succeeds {
+    changes_one_tray(old day, day, position, Tray { ..tray, is_quarantined: true })
+  }
+
+  claim if fails { identical(day, old day) }
+
+  // A tray that's out in a room or in the wash can't be struck off the plan from here.
+  claim if succeeds {
+    every trip in tray.trips { trip.back_at <= day.now }
+  }
+
   if day.trays[position].status(day.now) != :sealed { fail Refusal.not_sealed }
   day.trays[position].is_quarantined = true
 }
@@ -62,6 +77,13 @@ fn quarantine(edit day: Day, position: Size) {
 // This is the only way back into use for a tray that has expired or is in quarantine.
 fn resterilize(edit day: Day, position: Size) {
   require position < day.trays.size
+  spec tray = (old day).trays[position]
+  claim succeeds == (tray.is_quarantined or tray.days_left < 0)
+  claim if succeeds {
+    changes_one_tray(old day, day, position, day.trays[position])
+      and day.trays[position].was_sent_on(tray, tray.trip_for(:resterilizing, day.now, day.now))
+  }
+
   claim if fails { identical(day, old day) }
 
   // It isn't sealed again until it has had its whole turnaround.
@@ -79,6 +101,24 @@ fn resterilize(edit day: Day, position: Size) {
 // A case that would leave some booking short is still accepted, since an emergency can't be turned
 // away. The page then warns of the shortage.
 fn book(edit day: Day, booking: Booking) {
+  spec is_new = every other in (old day).bookings { other.id != booking.id }
+  spec is_room_free = every other in (old day).bookings { other.is_clear_of(booking) }
+  claim succeeds == (is_new and is_room_free and day.now < booking.start and booking.end <= 21 * 60)
+  claim if succeeds {
+    day == Day { ..old day, bookings: (old day).bookings + [booking] }
+  }
+
+  claim if fails { identical(day, old day) }
+
+  // There's no minute at which the room would have two patients.
+  claim every other in (old day).bookings {
+    every time: Minute {
+      if succeeds and other.room == booking.room {
+        not (other.start <= time < other.end and booking.start <= time < booking.end)
+      }
+    }
+  }
+
   if day.bookings.any(other => other.id == booking.id) { fail Refusal.id_taken }
   if booking.start <= day.now { fail Refusal.already_started }
   if booking.end > clock.closing_time { fail Refusal.ends_too_late }
@@ -92,9 +132,31 @@ fn book(edit day: Day, booking: Booking) {
 }
 
 fn cancel(edit day: Day, booking: Booking) {
+  claim succeeds == ((old day).bookings.has(booking) and day.now < booking.start)
+  claim if succeeds {
+    any position, listed in (old day).bookings {
+      listed == booking and day == Day { ..old day, bookings: (old day).bookings.without(position) }
+    }
+  }
+
+  claim if fails { identical(day, old day) }
+
+  // A case that has started stays on the books, since its trays are out under its name.
+  claim every other in (old day).bookings {
+    if other.start <= day.now { day.bookings.has(other) }
+  }
+
   position = day.bookings.find(booking) else fail Refusal.no_such_booking
   if booking.start <= day.now { fail Refusal.already_started }
   day.bookings.remove(position)
+}
+
+// The clock, the bookings and the other trays are as they were.
+spec fn changes_one_tray(before: Day, after: Day, position: Int, tray: Tray) -> Bool {
+  0 <= position < before.trays.size
+    and after.now == before.now
+    and after.bookings == before.bookings
+    and after.trays == before.trays.with_item_at(position, tray)
 }
 
 fn position_of(day: Day, code: Str) -> Size {

@@ -25,6 +25,11 @@ pub fn Booking.need_for(self, kit: Kit) -> Need {
   Need { booking: @id, kit, start: @start, end: @end }
 }
 
+// The two are in different rooms, or else one has ended by the time that the other starts.
+pub spec fn Booking.is_clear_of(self, other: Booking) -> Bool {
+  @room != other.room or @end <= other.start or other.end <= @start
+}
+
 pub data Day { now: Minute, trays: List<Tray>, bookings: List<Booking> }
 
 // Every tray that's needed by a booking that hasn't started, soonest first.

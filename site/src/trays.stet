@@ -66,6 +66,16 @@ pub fn Tray.trip_for(self, purpose: Purpose, opened_at: Int, used_until: Int) ->
   Trip { purpose, opened_at, used_until: released_at, back_at: released_at + @kit.turnaround() }
 }
 
+// This is the same tray as `before`, with one more trip and a new date, and out of quarantine.
+pub spec fn Tray.was_sent_on(self, before: Tray, trip: Trip) -> Bool {
+  @code == before.code
+    and @kit == before.kit
+    and @place == before.place
+    and @trips == before.trips + [trip]
+    and @days_left == shelf_life_days
+    and not @is_quarantined
+}
+
 // Every trip ends in the sterilizer, so the tray comes back with a new date and out of quarantine.
 pub fn Tray.send_on(edit self, trip: Trip) {
   @trips.push(trip)

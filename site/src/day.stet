@@ -58,9 +58,44 @@ pub fn Day.booking(self, id: Int) -> Booking {
   @bookings.first_where(booking => booking.id == id) else panic("no booking has this id")
 }
 
+// The booking is one of the room's that haven't ended, and none of those starts before it.
+pub spec fn Day.is_asking_for(self, room: Room, booking: Booking) -> Bool {
+  booking.room == room and @now < booking.end and every other in @bookings {
+    other.room != room or other.end <= @now or booking.start <= other.start
+  }
+}
+
+pub spec fn Day.has_finished(self, room: Room) -> Bool {
+  every booking in @bookings { booking.room != room or booking.end <= @now }
+}
+
+// No room has two cases at once.
+pub spec fn Day.has_no_clash(self) -> Bool {
+  every later in 0..@bookings.size {
+    every earlier in 0..later { @bookings[earlier].is_clear_of(@bookings[later]) }
+  }
+}
+
 // The case that a room is asking for: the one that's under way, or else its next.
 pub fn Day.case_in(self, room: Room) -> Booking? {
+  claim (result is none) == @has_finished(room)
+  claim if result is some(booking) { @bookings.has(booking) and @is_asking_for(room, booking) }
+
   @bookings.filter(it => it.room == room and it.end > @now).min_by(it => it.start)
+}
+
+// The tray is opened now, stays in the room until its case ends, and then has its turnaround.
+pub spec fn Day.is_extra_trip(self, trip: Trip, kit: Kit, room: Room) -> Bool {
+  trip.purpose == :extra
+    and trip.opened_at == @now
+    and trip.back_at == trip.used_until + kit.turnaround()
+    and if @has_finished(room) {
+      trip.used_until == @now
+    } else {
+      any booking in @bookings {
+        @is_asking_for(room, booking) and trip.used_until == booking.end
+      }
+    }
 }
 
 // The trip that a tray would make if it were opened for a room now. The instrument stays there
@@ -71,6 +106,15 @@ pub fn Day.extra_trip(self, tray: Tray, room: Room) -> Trip {
     if @case_in(room) == booking { result.back_at == booking.end + tray.kit.turnaround() }
   }
 
+  claim @is_extra_trip(result, tray.kit, room)
+
+  // The tray is never counted on to be in the wash while the patient is still on the table.
+  claim every booking in @bookings {
+    if @has_no_clash() and booking.room == room and booking.start <= @now {
+      result.back_at >= booking.end + tray.kit.turnaround()
+    }
+  }
+
   tray.trip_for(:extra, @now, @case_in(room)?.end else @now)
 }
 
@@ -79,8 +123,7 @@ pub fn Day.trays_after_opening(self, position: Size, room: Room) -> List<Tray> {
   require position < @trays.size
   claim result.size == @trays.size
   claim every other in 0..@trays.size { other == position or result[other] == @trays[other] }
-  claim result[position].kit == @trays[position].kit
-  claim result[position].trips == @trays[position].trips + [@extra_trip(@trays[position], room)]
+  claim result[position].was_sent_on(@trays[position], @extra_trip(@trays[position], room))
 
   var trays = copy @trays
   trays[position].send_on(@extra_trip(@trays[position], room))

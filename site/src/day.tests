@@ -28,6 +28,17 @@ test "a room asks for the case that's under way, or else for its next" {
   expect titles == [some("Bowel resection"), some("Open cholecystectomy"), none]
 }
 
+test "a room asks for its earliest case, even if that was added last" {
+  // OR 4 is idle from 11:30, and the sample's next case there is from 12:30 to 13:45.
+  var day = sample.morning().at(at(11, 30))
+  added = Booking { id: 15, room: :four, title: "", start: at(11, 45), end: at(12, 15), kits: [] }
+  day.bookings.push(added)
+  expect day.at(each(at(11, 30), at(11, 45), at(12, 14))).case_in(:four) == added
+  expect day.at(at(12, 15)).case_in(:four)?.title == "Node biopsy"
+  expect day.extra_trip(day.trays[1], :four)
+    == Trip { purpose: :extra, opened_at: at(11, 30), used_until: at(12, 15), back_at: at(15, 15) }
+}
+
 test "an extra tray's turnaround begins when the case ends, or at once if there's none" {
   (day, evening) = (sample.morning().at(at(9, 40)), sample.morning().at(at(18, 30)))
   expect day.extra_trip(day.trays[1], :two).back_at == at(13, 30)

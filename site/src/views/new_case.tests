@@ -33,6 +33,21 @@ test "a new case makes a free tray risky, and canceling it frees the tray again"
   expect tab.texts(css(".source .code"))[0] == "BON-2"
 }
 
+test "a case that's added ahead of a room's next one decides when a tray would be back" {
+  tab = open_form()
+  tab.type("Procedure", "Wound washout")
+  tab.type(css("dialog select"), "OR 1")
+  tab.click("Thoracic set")
+  expect try_times(tab, "10:20", "10:50").is_empty()
+  tab.type("Time of day", "600")
+  tab.click(role(:tab, "Search"))
+  tab.click("OR 1")
+  tab.click("Heaney clamp, 21 cm")
+  expect tab.is_visible("Wound washout is next, and ends at 10:50. Washing starts then.")
+  expect tab.texts(css(".source .effect"))
+    == ["Hysterectomy (OR 3, 12:30) would have no Hysterectomy set until 13:20, 50 min late."]
+}
+
 test "the form says what's wrong, and keeps what was typed" {
   tab = open_form()
   expect tab.is_visible("It's taken 08:00–11:30, 12:30–13:45, 15:30–17:30.")
@@ -44,6 +59,7 @@ test "the form says what's wrong, and keeps what was typed" {
   expect try_times(tab, "09:40", "10:00") == ["It has to start after 09:40, which is now."]
   expect try_times(tab, "20:00", "21:01") == ["It has to end by 21:00."]
   expect try_times(tab, "13:44", "15:00") == ["OR 4 has Node biopsy from 12:30 to 13:45."]
+  expect try_times(tab, "12:00", "12:31") == ["OR 4 has Node biopsy from 12:30 to 13:45."]
   for _ in 0..2 { tab.click("Major set") }
   expect try_times(tab, "13:45", "15:30") == ["Tick the sets that it needs."]
   tab.click("Suture set")

@@ -30,6 +30,19 @@ pub fn Offer.rank(self) -> (Int, Bool, Int, Int) {
   (@endangered.size, @awaited_by is not none, @tray.kit.wash_count(), @tray.days_left)
 }
 
+// The order as README.md gives it. It's written apart from `rank`, so that a slip there shows.
+spec fn may_come_before(one: Offer, other: Offer) -> Bool {
+  if one.endangered.size != other.endangered.size {
+    one.endangered.size < other.endangered.size
+  } else if (one.awaited_by is none) != (other.awaited_by is none) {
+    one.awaited_by is none
+  } else if one.tray.kit.wash_count() != other.tray.kit.wash_count() {
+    one.tray.kit.wash_count() < other.tray.kit.wash_count()
+  } else {
+    one.tray.days_left <= other.tray.days_left
+  }
+}
+
 pub fn shortlist(day: Day, instrument: Instrument, room: Room) -> List<Offer> {
   // Expired, opened and quarantined trays are never offered, and nor is one without the instrument.
   claim every offer in result {
@@ -50,11 +63,20 @@ pub fn shortlist(day: Day, instrument: Instrument, room: Room) -> List<Offer> {
   claim every offer in result { offer == assess(day, offer.position, room) }
 
   claim every later in 0..result.size {
-    every earlier in 0..later { result[earlier].rank() <= result[later].rank() }
+    every earlier in 0..later { may_come_before(result[earlier], result[later]) }
+  }
+
+  // A risky tray is never put above one that isn't.
+  claim every later in 0..result.size {
+    every earlier in 0..later {
+      if result[earlier].verdict == :risky { result[later].verdict == :risky }
+    }
   }
 
   var offers = List<Offer>()
   for position, tray in day.trays {
+    invariant every offer in offers { (offer.verdict == :risky) == (offer.endangered.size > 0) }
+
     if tray.kit.holds(instrument) and tray.status(day.now) == :sealed {
       offers.push(assess(day, position, room))
     }
@@ -109,18 +131,22 @@ pub fn assess(day: Day, position: Size, room: Room) -> Offer {
   Offer { position, tray, trip: day.extra_trip(tray, room), verdict, plan, endangered, awaited_by }
 }
 
-// `named` has the needs that one plan meets and the next doesn't, and no others.
+// `named` has the needs that one plan meets and the next doesn't, each of them once, and no others.
 spec fn names_the_losers(
   needs: [Need],
   before: [Outcome],
   after: [Outcome],
   named: [Shortfall],
 ) -> Bool {
-  before.size == needs.size and after.size == needs.size and every need: Need {
-    (any shortfall in named { shortfall.need == need }) == any i in 0..needs.size {
-      needs[i] == need and before[i] is :met(_) and after[i] is :short(_)
+  before.size == needs.size
+    and after.size == needs.size
+    and named.size
+      == range_list(0, needs.size).count(i => before[i] is :met(_) and after[i] is :short(_))
+    and every need: Need {
+      (any shortfall in named { shortfall.need == need }) == any i in 0..needs.size {
+        needs[i] == need and before[i] is :met(_) and after[i] is :short(_)
+      }
     }
-  }
 }
 
 fn newly_short(needs: [Need], before: [Outcome], after: [Outcome]) -> List<Shortfall> {

@@ -1,5 +1,8 @@
 import ./clock { at, Minute }
+import ./day { Booking }
+import ./kits { Kit, TraySet }
 import ./sample
+import ./trays { Place }
 
 fn mid_morning() -> Day { sample.morning().at(at(9, 40)) }
 
@@ -15,6 +18,45 @@ test "spare trays come first, then those that are back in time, and then those t
   expect offers.map(offer => offer.verdict) == [:free, :free, :free, :risky, :risky, :risky]
   expect offers.map(offer => offer.awaited_by?.booking)[..3] == [none, some(6), some(6)]
   expect left_out(mid_morning(), :kocher).map(it => it.code) == ["MAJ-1", "MIN-1", "BON-1", "P-04"]
+}
+
+fn tray(code: Str, set: TraySet, days_left: Int = 9) -> Tray {
+  Tray { code, kit: :set(set), place: Place { rack: :a, shelf: 1 }, days_left }
+}
+
+fn case(id: Int, room: Room, start: Minute, end: Minute, sets: [TraySet]) -> Booking {
+  Booking { id, room, title: "", start, end, kits: sets.map(set => Kit.set(set)) }
+}
+
+test "a tray that endangers two bookings comes after one that endangers one, though it's smaller" {
+  day = Day {
+    now: at(7, 0),
+    trays: [tray("SUT", :suture), tray("MIN", :minor)],
+    bookings: [
+      case(1, :one, at(7, 0), at(14, 0), []),
+      case(2, :two, at(8, 0), at(8, 30), [:suture]),
+      case(3, :two, at(10, 0), at(10, 30), [:suture, :minor]),
+    ],
+  }
+
+  offers = shortlist(day, :mosquito, :one)
+  expect codes(offers) == ["MIN", "SUT"]
+  expect offers.map(offer => offer.endangered.map(it => it.need.booking)) == [[3], [2, 3]]
+}
+
+test "the soonest to expire breaks a tie, wherever it's listed, but doesn't outrank less washing" {
+  stock: List<Tray> = [
+    tray("MIN-LATE", :minor, days_left: 50),
+    tray("MIN-TONIGHT", :minor, days_left: 0),
+    tray("SUT", :suture, days_left: 99),
+    tray("MIN-SOON", :minor, days_left: 3),
+  ]
+  expect codes(shortlist(Day { now: at(7, 0), trays: stock, bookings: [] }, :mosquito, :one))
+    == ["SUT", "MIN-TONIGHT", "MIN-SOON", "MIN-LATE"]
+}
+
+test "an empty store offers nothing" {
+  expect shortlist(Day { ..mid_morning(), trays: [] }, :kocher, :two).is_empty()
 }
 
 test "a single pack comes first, unless a booking is counting on it" {

@@ -64,6 +64,21 @@ pub spec fn holds_nothing_back(trays: [Tray], needs: [Need], plan: [Outcome]) ->
   }
 }
 
+// The plan only hands out the tray at `spared` when no other is left.
+pub spec fn spares(trays: [Tray], needs: [Need], plan: [Outcome], spared: Int) -> Bool {
+  plan.size == needs.size and every i in 0..needs.size {
+    if plan[i] is :met(tray) and tray == spared {
+      every position in 0..trays.size {
+        position == spared or not is_available(trays, needs, plan, i, position, needs[i])
+      }
+    }
+  }
+}
+
+pub spec fn never_uses(plan: [Outcome], position: Int) -> Bool {
+  every outcome in plan { not (outcome is :met(tray) and tray == position) }
+}
+
 pub spec fn is_in_order(needs: [Need]) -> Bool {
   every later in 0..needs.size {
     every earlier in 0..later { needs[earlier].start <= needs[later].start }
@@ -75,6 +90,7 @@ pub spec fn is_in_order(needs: [Need]) -> Bool {
 pub fn plan(trays: [Tray], needs: [Need], last_resort: Size? = none) -> List<Outcome> {
   claim is_sound(trays, needs, result)
   claim holds_nothing_back(trays, needs, result)
+  claim if last_resort is some(spared) { spares(trays, needs, result, spared) }
 
   var ready = trays.map(tray => tray.ready_at())
   var outcomes = List<Outcome>()
@@ -104,6 +120,12 @@ fn choose(trays: [Tray], ready: [Int?], need: Need, last_resort: Size?) -> Outco
   claim match result {
     :met(position) => position < trays.size and is_ready(trays, ready, position, need)
     :short(_) => every position in 0..trays.size { not is_ready(trays, ready, position, need) }
+  }
+
+  claim if result is :met(chosen) and last_resort == chosen {
+    every position in 0..trays.size {
+      position == chosen or not is_ready(trays, ready, position, need)
+    }
   }
 
   positions = List.filled_by(trays.size, position => Size(position))

@@ -60,6 +60,8 @@ pub fn shortlist(day: Day, instrument: Instrument, room: Room) -> List<Offer> {
     }
   }
 
+  claim result.size
+    == day.trays.count(it => it.kit.holds(instrument) and it.status(day.now) == :sealed)
   claim every offer in result { offer == assess(day, offer.position, room) }
 
   claim every later in 0..result.size {
@@ -114,6 +116,37 @@ pub fn assess(day: Day, position: Size, room: Room) -> Offer {
     result.endangered,
   )
   claim rota.is_sound(stock, day.later_needs(), result.plan)
+
+  // The trip that's shown is the one that the verdict was worked out from.
+  claim day.is_extra_trip(result.trip, result.tray.kit, room)
+  claim stock[position].was_sent_on(result.tray, result.trip)
+
+  // The booking that's said to wait on it is the first that the plan gives it to. It's back by
+  // then, and no other tray would do.
+  claim (result.awaited_by is none) == rota.never_uses(result.plan, position)
+  claim rota.spares(stock, day.later_needs(), result.plan, position)
+  claim if result.awaited_by is some(need) {
+    need.kit == result.tray.kit
+      and result.trip.back_at <= need.start
+      and any index, listed in day.later_needs() {
+        listed == need
+          and result.plan[index] == :met(position)
+          and rota.never_uses(result.plan[..index], position)
+      }
+  }
+
+  // So no booking is said to wait on a free tray if there's any way to get through the day without
+  // it.
+  claim every other: List<Outcome> {
+    if rota.meets_every_need(stock, day.later_needs(), other) and rota.never_uses(other, position) {
+      result.awaited_by is none
+    }
+  } by {
+    rota.no_plan_does_better(stock, day.later_needs(), result.plan, other)
+    if result.plan.find(:met(position)) is some(index) {
+      rota.no_plan_does_without(stock, day.later_needs(), result.plan, other, position, index)
+    }
+  }
 
   needs = day.later_needs()
   plan = rota.plan(day.trays_after_opening(position, room), needs, last_resort: position)

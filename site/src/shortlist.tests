@@ -55,6 +55,28 @@ test "the soonest to expire breaks a tie, wherever it's listed, but doesn't outr
     == ["SUT", "MIN-TONIGHT", "MIN-SOON", "MIN-LATE"]
 }
 
+test "a tray is awaited by the first booking that no other could meet" {
+  var day = Day {
+    now: at(7, 0),
+    trays: [tray("SUT-1", :suture), tray("SUT-2", :suture)],
+    bookings: [
+      case(1, :one, at(7, 0), at(7, 30), []),
+      case(2, :two, at(9, 0), at(9, 30), [:suture]),
+    ],
+  }
+
+  expect offer_of(day, "SUT-1", :one).awaited_by is none
+
+  // SUT-2 is away from 09:00 to 11:00, and again from 13:00.
+  day.bookings.push(case(3, :two, at(13, 0), at(15, 0), [:suture]))
+  day.bookings.push(case(4, :three, at(14, 0), at(15, 0), [:suture]))
+  day.bookings.push(case(5, :three, at(10, 59), at(11, 30), [:suture]))
+  offer = offer_of(day, "SUT-1", :one)
+  expect offer.verdict == :free and offer.awaited_by?.booking == 5
+  expect offer.trip
+    == Trip { purpose: :extra, opened_at: at(7, 0), used_until: at(7, 30), back_at: at(9, 0) }
+}
+
 test "an empty store offers nothing" {
   expect shortlist(Day { ..mid_morning(), trays: [] }, :kocher, :two).is_empty()
 }

@@ -11,6 +11,44 @@ pub proof fn no_plan_does_better(trays: [Tray], needs: [Need], ours: [Outcome], 
   first_are_met(trays, needs, ours, other, needs.size)
 }
 
+// If a plan that spares a tray still has to use it, then so does any plan that meets every need.
+pub proof fn no_plan_does_without(
+  trays: [Tray],
+  needs: [Need],
+  ours: [Outcome],
+  other: [Outcome],
+  spared: Size,
+  at: Int,
+) {
+  require is_in_order(needs), meets_every_need(trays, needs, ours), spares(trays, needs, ours, spared)
+  require meets_every_need(trays, needs, other), 0 <= at < needs.size, ours[at] == :met(spared)
+  claim not never_uses(other, spared)
+
+  if not never_uses(other, spared) { return }
+  leave_as_many(trays, needs, ours, other, at, needs[at])
+
+  // Ours had just that tray left. The other plan would have had it too, beside the one that it chose.
+  if other[at] is :met(chosen) {
+    count_differs_at(
+      range_list(0, trays.size),
+      spared,
+      it => is_available(trays, needs, ours, at, it, needs[at]),
+      it => false,
+    )
+    count_differs_at(
+      range_list(0, trays.size),
+      spared,
+      it => is_available(trays, needs, other, at, it, needs[at]),
+      it => it != spared and is_available(trays, needs, other, at, it, needs[at]),
+    )
+    prove range_list(0, trays.size)[chosen] == chosen
+    prove range_list(0, trays.size)[spared] == spared
+    prove count_available(trays, needs, ours, at, needs[at]) == 1
+    prove range_list(0, trays.size).count(it => it != spared and is_available(trays, needs, other, at, it, needs[at])) > 0
+    prove count_available(trays, needs, other, at, needs[at]) > 1
+  }
+}
+
 spec fn count_available(
   trays: [Tray],
   needs: [Need],

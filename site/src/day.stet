@@ -4,6 +4,8 @@ import ./kits { Kit }
 import ./rota { Need }
 import ./trays { Tray, Trip }
 
+part proofs/day
+
 pub table Room | label: Str {
   one          | "OR 1"
   two          | "OR 2"
@@ -76,6 +78,34 @@ pub spec fn Day.has_no_clash(self) -> Bool {
   }
 }
 
+// What's true of any day that could have happened.
+pub spec fn Day.is_consistent(self) -> Bool {
+  @has_no_clash() and @has_opened_its_trays() and every tray in @trays {
+    tray.is_in_one_place() and every trip in tray.trips { trip.opened_at <= @now }
+  }
+}
+
+// Each case that has started has a trip on record for each of its kits, unless no tray was to be
+// had.
+pub spec fn Day.has_opened_its_trays(self) -> Bool {
+  every booking in @bookings {
+    every kit in booking.kits {
+      if booking.start <= @now { is_accounted_for(@trays, booking.need_for(kit)) }
+    }
+  }
+}
+
+pub spec fn is_accounted_for(trays: [Tray], need: Need) -> Bool {
+  was_supplied(trays, need)
+    or every tray in trays { tray.kit != need.kit or tray.was_out_of_use(need.start) }
+}
+
+pub spec fn was_supplied(trays: [Tray], need: Need) -> Bool {
+  any tray in trays {
+    tray.kit == need.kit and any trip in tray.trips { need.is_met_by(trip) }
+  }
+}
+
 // The case that a room is asking for: the one that's under way, or else its next.
 pub fn Day.case_in(self, room: Room) -> Booking? {
   claim (result is none) == @has_finished(room)
@@ -131,12 +161,40 @@ pub fn Day.trays_after_opening(self, position: Size, room: Room) -> List<Tray> {
 }
 
 // The day as it will be at a later time, once the bookings until then have taken their trays.
-pub fn Day.at(self, time: Minute) -> Day { @following(rota.plan(@trays, @later_needs()), time) }
+pub fn Day.at(self, time: Minute) -> Day {
+  claim result.now == max(@now, time) and result.bookings == @bookings
+  claim has_sent(
+    @trays,
+    result.trays,
+    @later_needs(),
+    rota.plan(@trays, @later_needs()),
+    @later_needs().size,
+    time,
+  )
+  claim if @is_consistent() { result.is_consistent() }
+
+  needs = @later_needs()
+  plan = rota.plan(@trays, needs)
+  later = @following(plan, time)
+  proof if @is_consistent() { stays_consistent(self, later, needs, plan, time) }
+  later
+}
 
 // The same, if the later needs are met as `plan` says.
 pub fn Day.following(self, plan: [rota.Outcome], time: Minute) -> Day {
+  claim result.now == max(@now, time) and result.bookings == @bookings
+  claim if rota.is_sound(@trays, @later_needs(), plan) {
+    has_sent(@trays, result.trays, @later_needs(), plan, plan.size, time)
+  }
+
+  needs = @later_needs()
   var trays = copy @trays
-  for index, need in @later_needs() {
+  for index, need in needs {
+    invariant trays.size == @trays.size
+    invariant if rota.is_sound(@trays, needs, plan) {
+      has_sent(@trays, trays, needs, plan, index, time)
+    }
+
     if need.start <= time and plan[index] is :met(position) {
       trip = trays[position].trip_for(:booked(need.booking), need.start, need.end)
       trays[position].send_on(trip)
@@ -144,4 +202,42 @@ pub fn Day.following(self, plan: [rota.Outcome], time: Minute) -> Day {
   }
 
   Day { now: max(@now, time), trays, bookings: copy @bookings }
+}
+
+// `after` is the stock once the plan has met those of its first `count` needs that start by `time`.
+pub spec fn has_sent(
+  before: [Tray],
+  after: [Tray],
+  needs: [Need],
+  plan: [rota.Outcome],
+  count: Int,
+  time: Int,
+) -> Bool {
+  if after.size != before.size or plan.size != needs.size or count > needs.size { return false }
+
+  // Each of those needs has put its trip on its tray.
+  has_every_trip = every i in 0..count {
+    if needs[i].start <= time and plan[i] is :met(position) {
+      position < after.size and any trip in after[position].trips { needs[i].is_met_by(trip) }
+    }
+  }
+
+  // There are no other new trips.
+  has_no_others = every position, tray in after {
+    every trip in tray.trips {
+      before[position].trips.has(trip) or any i in 0..count {
+        needs[i].start <= time
+          and plan[i] is :met(met)
+          and met == position
+          and needs[i].is_met_by(trip)
+      }
+    }
+  }
+
+  // A trip gives a tray a new date, so one that's expired or in quarantine mustn't be sent.
+  has_every_trip and has_no_others and every position, tray in before {
+    after[position].continues(tray)
+      and (if tray.is_unfit() { after[position] == tray } else { not after[position].is_unfit() })
+      and if tray.is_in_one_place() { after[position].is_in_one_place() }
+  }
 }

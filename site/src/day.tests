@@ -22,6 +22,16 @@ test "trays come back a turnaround after their case ends" {
   expect codes_out(sample.morning().at(at(10, 45))) == ["MAJ-1", "MIN-1", "SUT-1", "BON-1"]
 }
 
+test "a case with no fit tray takes none, even when one comes back while it's under way" {
+  // Liver resection needs a vascular set from 14:00 to 17:30, and VAS-2 is in quarantine.
+  var day = sample.morning().at(at(12, 0))
+  (fit, unfit) = (10, 11)
+  day.trays[fit].send_on(day.trays[fit].trip_for(:extra, at(12, 0), at(12, 0)))
+  evening = day.at(at(14, 0)).at(at(19, 0))
+  expect evening.trays[fit..=unfit].map(tray => tray.code) == ["VAS-1", "VAS-2"]
+  expect evening.trays[fit..=unfit] == day.trays[fit..=unfit]
+}
+
 test "a room asks for the case that's under way, or else for its next" {
   titles =
     [at(9, 59), at(10, 0), at(17, 30)].map(time => sample.morning().at(time).case_in(:one)?.title)

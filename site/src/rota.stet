@@ -1,7 +1,7 @@
 // Shares out the trays among the bookings that are still to start.
 import ./clock { Minute }
 import ./kits { Kit }
-import ./trays { Tray }
+import ./trays { Tray, Trip }
 
 part proofs/rota
 
@@ -9,6 +9,14 @@ part proofs/rota
 pub data Need { booking: Int, kit: Kit, start: Minute, end: Minute } where start < end
 
 pub fn Need.back_at(self) -> Int { @end + @kit.turnaround() }
+
+// The trip begins with the case, and ends a turnaround after it.
+pub spec fn Need.is_met_by(self, trip: Trip) -> Bool {
+  trip.purpose == :booked(@booking)
+    and trip.opened_at == @start
+    and trip.used_until == @end
+    and trip.back_at == @end + @kit.turnaround()
+}
 
 // A need is met by the tray at some position in the stock, or else it goes short. Then `next_ready`
 // is the soonest that a tray of its kit comes back, if one does.

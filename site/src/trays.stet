@@ -76,6 +76,31 @@ pub spec fn Tray.was_sent_on(self, before: Tray, trip: Trip) -> Bool {
     and not @is_quarantined
 }
 
+// This is the same tray as `before`, and none of its trips has been lost.
+pub spec fn Tray.continues(self, before: Tray) -> Bool {
+  @code == before.code
+    and @kit == before.kit
+    and @place == before.place
+    and every trip in before.trips { @trips.has(trip) }
+}
+
+pub spec fn Tray.is_unfit(self) -> Bool { @is_quarantined or @days_left < 0 }
+
+// It couldn't have been taken off its shelf at a time that has now come. One that has been
+// resterilized since then may have been unfit.
+pub spec fn Tray.was_out_of_use(self, time: Int) -> Bool {
+  @is_unfit() or any trip in @trips {
+    time < trip.back_at and (trip.opened_at <= time or trip.purpose == :resterilizing)
+  }
+}
+
+// It never left on a trip before it was back from the others.
+pub spec fn Tray.is_in_one_place(self) -> Bool {
+  every later in 0..@trips.size {
+    every earlier in 0..later { @trips[earlier].back_at <= @trips[later].opened_at }
+  }
+}
+
 // Every trip ends in the sterilizer, so the tray comes back with a new date and out of quarantine.
 pub fn Tray.send_on(edit self, trip: Trip) {
   @trips.push(trip)

@@ -20,14 +20,17 @@ pub proof fn no_plan_does_without(
   spared: Size,
   at: Int,
 ) {
-  require is_in_order(needs), meets_every_need(trays, needs, ours), spares(trays, needs, ours, spared)
+  require is_in_order(needs),
+    meets_every_need(trays, needs, ours),
+    spares(trays, needs, ours, spared)
   require meets_every_need(trays, needs, other), 0 <= at < needs.size, ours[at] == :met(spared)
   claim not never_uses(other, spared)
 
   if not never_uses(other, spared) { return }
   leave_as_many(trays, needs, ours, other, at, needs[at])
 
-  // Ours had just that tray left. The other plan would have had it too, beside the one that it chose.
+  // Ours had just that tray left. The other plan would have had it too, beside the one that it
+  // chose.
   if other[at] is :met(chosen) {
     count_differs_at(
       range_list(0, trays.size),
@@ -44,7 +47,9 @@ pub proof fn no_plan_does_without(
     prove range_list(0, trays.size)[chosen] == chosen
     prove range_list(0, trays.size)[spared] == spared
     prove count_available(trays, needs, ours, at, needs[at]) == 1
-    prove range_list(0, trays.size).count(it => it != spared and is_available(trays, needs, other, at, it, needs[at])) > 0
+    prove range_list(0, trays.size)
+        .count(it => it != spared and is_available(trays, needs, other, at, it, needs[at]))
+      > 0
     prove count_available(trays, needs, other, at, needs[at]) > 1
   }
 }

@@ -24,6 +24,8 @@ pub type Refusal =
 
 pub fn apply(edit day: Day, act: Act) {
   claim if fails { identical(day, old day) }
+  claim if succeeds { has_done(old day, day, act) }
+  claim if (old day).is_consistent() { day.is_consistent() }
 
   match act {
     :open(code, room, instrument) => open(edit day, position_of(day, code), room, instrument)
@@ -31,6 +33,37 @@ pub fn apply(edit day: Day, act: Act) {
     :resterilize(code) => resterilize(edit day, position_of(day, code))
     :book(booking) => book(edit day, booking)
     :cancel(booking) => cancel(edit day, booking)
+  }
+}
+
+// The act has left its mark on the tray that it names, and on no other.
+pub spec fn has_done(before: Day, after: Day, act: Act) -> Bool {
+  after.now == before.now and after.trays.size == before.trays.size and match act {
+    :open(code, room, _) => any position, tray in before.trays {
+      tray.code == code
+        and tray.status(before.now) == :sealed
+        and changes_one_tray(before, after, position, after.trays[position])
+        and any trip in after.trays[position].trips {
+          before.is_extra_trip(trip, tray.kit, room)
+            and after.trays[position].was_sent_on(tray, trip)
+        }
+    }
+    :quarantine(code) => any position, tray in before.trays {
+      tray.code == code
+        and changes_one_tray(before, after, position, Tray { ..tray, is_quarantined: true })
+    }
+    :resterilize(code) => any position, tray in before.trays {
+      tray.code == code
+        and changes_one_tray(before, after, position, after.trays[position])
+        and after.trays[position].was_sent_on(
+          tray,
+          tray.trip_for(:resterilizing, before.now, before.now),
+        )
+    }
+    :book(booking) => after.trays == before.trays and after.bookings == before.bookings + [booking]
+    :cancel(booking) => after.trays == before.trays and any position, listed in before.bookings {
+      listed == booking and after.bookings == before.bookings.without(position)
+    }
   }
 }
 
@@ -152,7 +185,7 @@ fn cancel(edit day: Day, booking: Booking) {
 }
 
 // The clock, the bookings and the other trays are as they were.
-spec fn changes_one_tray(before: Day, after: Day, position: Int, tray: Tray) -> Bool {
+pub spec fn changes_one_tray(before: Day, after: Day, position: Int, tray: Tray) -> Bool {
   0 <= position < before.trays.size
     and after.now == before.now
     and after.bookings == before.bookings

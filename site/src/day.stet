@@ -81,7 +81,9 @@ pub spec fn Day.has_no_clash(self) -> Bool {
 // What's true of any day that could have happened.
 pub spec fn Day.is_consistent(self) -> Bool {
   @has_no_clash() and @has_opened_its_trays() and every tray in @trays {
-    tray.is_in_one_place() and every trip in tray.trips { trip.opened_at <= @now }
+    tray.is_in_one_place() and every trip in tray.trips {
+      trip.opened_at <= @now and (trip.back_at <= @now or not tray.is_unfit())
+    }
   }
 }
 

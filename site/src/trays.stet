@@ -60,6 +60,8 @@ pub fn Tray.ready_at(self) -> Int? {
 // The trip that the tray would make if it were opened now. Its turnaround can't begin until the
 // room has finished with it.
 pub fn Tray.trip_for(self, purpose: Purpose, opened_at: Int, used_until: Int) -> Trip {
+  claim result.purpose == purpose and result.opened_at == opened_at
+  claim result.used_until == max(opened_at, used_until)
   claim result.back_at == max(opened_at, used_until) + @kit.turnaround()
 
   released_at = max(opened_at, used_until)

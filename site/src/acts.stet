@@ -18,6 +18,7 @@ pub type Refusal =
   | not_unfit
   | no_such_booking
   | id_taken
+  | kit_repeated
   | already_started
   | ends_too_late
   | room_taken(by: Booking)
@@ -136,7 +137,8 @@ fn resterilize(edit day: Day, position: Size) {
 fn book(edit day: Day, booking: Booking) {
   spec is_new = every other in (old day).bookings { other.id != booking.id }
   spec is_room_free = every other in (old day).bookings { other.is_clear_of(booking) }
-  claim succeeds == (is_new and is_room_free and day.now < booking.start and booking.end <= 21 * 60)
+  spec is_in_hours = (old day).now < booking.start and booking.end <= 21 * 60
+  claim succeeds == (is_new and is_room_free and is_in_hours and not booking.repeats_a_kit())
   claim if succeeds {
     day == Day { ..old day, bookings: (old day).bookings + [booking] }
   }
@@ -153,6 +155,7 @@ fn book(edit day: Day, booking: Booking) {
   }
 
   if day.bookings.any(other => other.id == booking.id) { fail Refusal.id_taken }
+  if booking.repeats_a_kit() { fail Refusal.kit_repeated }
   if booking.start <= day.now { fail Refusal.already_started }
   if booking.end > clock.closing_time { fail Refusal.ends_too_late }
   for other in day.bookings {

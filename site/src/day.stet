@@ -27,6 +27,18 @@ pub fn Booking.need_for(self, kit: Kit) -> Need {
   Need { booking: @id, kit, start: @start, end: @end }
 }
 
+// A case takes one tray of each kit. A need is known by its booking and kit, so two of the same
+// would be taken for one.
+pub fn Booking.repeats_a_kit(self) -> Bool {
+  claim result == any later in 0..@kits.size { any earlier in 0..later { @kits[earlier] == @kits[later] } }
+
+  for index, kit in @kits {
+    if @kits[..index].has(kit) { return true }
+  }
+
+  false
+}
+
 // The two are in different rooms, or else one has ended by the time that the other starts.
 pub spec fn Booking.is_clear_of(self, other: Booking) -> Bool {
   @room != other.room or @end <= other.start or other.end <= @start

@@ -13,22 +13,25 @@ pub data Entry { at: ShiftTime, act: Act }
 pub data Journal { now: ShiftTime, entries: List<Entry> }
 pub Journal is Json
 
+type OutOfOrder {}
+
 pub fn fresh() -> Journal { Journal { now: sample.first_visit, entries: [] } }
 
 // Returns none for a log that couldn't have happened, as when it has been edited by hand.
 pub fn read(text: Str) -> Journal? {
   journal = try json.try_decode<Journal>(text)
   _ = journal.replay() catch _ { return none }
-  if journal.entries.all(entry => entry.at <= journal.now) { journal } else { none }
+  journal
 }
 
 pub fn Journal.today(self) -> Day {
-  @replay() catch _ { panic("the log has a refused act") }
+  @replay() catch _ { panic("the log couldn't have happened") }
 }
 
 fn Journal.replay(self) -> Day {
   var day = sample.morning()
   for entry in @entries {
+    if entry.at < day.now or entry.at > @now { fail OutOfOrder {} }
     day = day.at(entry.at)
     acts.apply(edit day, entry.act)
   }

@@ -1,4 +1,6 @@
 import ./acts { Refusal }
+import ./day { Booking }
+import ./kits { Kit }
 
 fn opening(code: Str) -> Act { :open(code, :two, :kocher) }
 
@@ -24,4 +26,28 @@ test "a log that couldn't have happened isn't read" {
   expect read(json.encode(Journal { now: 600, entries: [entry, entry] })) is none
   expect read(json.encode(Journal { now: 595, entries: [entry] })) is none
   expect read("nonsense") is none
+}
+
+test "a log whose times go backward isn't read" {
+  (is_read, second_at) = each((true, 600), (false, 599))
+  entries: List<Entry> = [
+    Entry { at: 600, act: opening("BON-2") },
+    Entry { at: second_at, act: opening("MIN-2") },
+  ]
+  expect (read(json.encode(Journal { now: 600, entries })) is not none) == is_read
+}
+
+test "a log with a case that lists one kit twice isn't read" {
+  (is_read, second) = each((true, Kit.set(:bone)), (false, Kit.set(:thoracic)))
+  booking = Booking {
+    id: 15,
+    room: :one,
+    title: "Lobectomy",
+    start: 1080,
+    end: 1200,
+    kits: [:set(:thoracic), second],
+  }
+
+  text = json.encode(Journal { now: 600, entries: [Entry { at: 600, act: :book(booking) }] })
+  expect (read(text) is not none) == is_read
 }

@@ -30,7 +30,9 @@ pub fn Booking.need_for(self, kit: Kit) -> Need {
 // A case takes one tray of each kit. A need is known by its booking and kit, so two of the same
 // would be taken for one.
 pub fn Booking.repeats_a_kit(self) -> Bool {
-  claim result == any later in 0..@kits.size { any earlier in 0..later { @kits[earlier] == @kits[later] } }
+  claim result == any later in 0..@kits.size {
+    any earlier in 0..later { @kits[earlier] == @kits[later] }
+  }
 
   for index, kit in @kits {
     if @kits[..index].has(kit) { return true }
@@ -92,11 +94,21 @@ pub spec fn Day.has_no_clash(self) -> Bool {
 
 // What's true of any day that could have happened.
 pub spec fn Day.is_consistent(self) -> Bool {
-  @has_no_clash() and @has_opened_its_trays() and every tray in @trays {
+  @has_no_clash() and @has_no_twins() and @has_opened_its_trays() and every tray in @trays {
     tray.is_in_one_place() and every trip in tray.trips {
       trip.opened_at <= @now and (trip.back_at <= @now or not tray.is_unfit())
     }
   }
+}
+
+// A code names one tray, and an id names one booking.
+pub spec fn Day.has_no_twins(self) -> Bool {
+  (every later in 0..@trays.size {
+    every earlier in 0..later { @trays[earlier].code != @trays[later].code }
+  })
+    and every later in 0..@bookings.size {
+      every earlier in 0..later { @bookings[earlier].id != @bookings[later].id }
+    }
 }
 
 // Each case that has started has a trip on record for each of its kits, unless no tray was to be

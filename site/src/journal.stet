@@ -3,8 +3,11 @@
 import json { Json }
 import ./acts { Act }
 import ./clock
-import ./day { Day }
+import ./day { Day, Room }
+import ./instruments { Instrument }
 import ./sample
+import ./shortlist
+import ./trays { Tray }
 
 pub type ShiftTime = Int where clock.shift_start <= it <= clock.shift_end
 
@@ -19,18 +22,45 @@ pub fn fresh() -> Journal { Journal { now: sample.first_visit, entries: [] } }
 
 // Returns none for a log that couldn't have happened, as when it has been edited by hand.
 pub fn read(text: Str) -> Journal? {
+  claim if result is some(journal) { journal.is_in_order() }
+
   journal = try json.try_decode<Journal>(text)
-  _ = journal.replay() catch _ { return none }
+  _ = journal.replay(sample.morning()) catch _ { return none }
   journal
 }
 
-pub fn Journal.today(self) -> Day {
-  @replay() catch _ { panic("the log couldn't have happened") }
+// No entry is earlier than the one before it, or later than the clock.
+spec fn Journal.is_in_order(self) -> Bool {
+  every later, entry in @entries {
+    entry.at <= @now and every earlier in 0..later { @entries[earlier].at <= entry.at }
+  }
 }
 
-fn Journal.replay(self) -> Day {
-  var day = sample.morning()
-  for entry in @entries {
+pub fn Journal.today(self) -> Day {
+  claim result.now == @now and result.is_consistent()
+  claim is_played_out(@entries, sample.morning(), result)
+
+  @replay(sample.morning()) catch _ { panic("the log couldn't have happened") }
+}
+
+fn Journal.replay(self, morning: Day) -> Day {
+  require morning.now == clock.shift_start
+  proved require morning.is_consistent()
+  claim if succeeds {
+    result.now == @now and result.is_consistent() and is_played_out(@entries, morning, result)
+  }
+
+  claim if succeeds { @is_in_order() }
+
+  var day = copy morning
+  for done, entry in @entries {
+    invariant day.now <= @now and day.is_consistent()
+    invariant is_played_out(@entries[..done], morning, day)
+    invariant every later in 0..done {
+      @entries[later].at <= day.now
+        and every earlier in 0..later { @entries[earlier].at <= @entries[later].at }
+    }
+
     if entry.at < day.now or entry.at > @now { fail OutOfOrder {} }
     day = day.at(entry.at)
     acts.apply(edit day, entry.act)
@@ -39,7 +69,83 @@ fn Journal.replay(self) -> Day {
   day.at(@now)
 }
 
+// Nothing in the log has been forgotten by `day`.
+pub spec fn is_played_out(entries: [Entry], morning: Day, day: Day) -> Bool {
+  has_every_opening(entries, day)
+    and keeps_unfit_trays_out(entries, morning, day)
+    and has_every_booking(entries, morning, day)
+}
+
+spec fn has_every_opening(entries: [Entry], day: Day) -> Bool {
+  every entry in entries {
+    every tray in day.trays {
+      if entry.act is :open(code, _, _) and code == tray.code {
+        any trip in tray.trips {
+          trip.purpose == :extra
+            and trip.opened_at == entry.at
+            and trip.back_at >= entry.at + tray.kit.turnaround()
+        }
+      }
+    }
+  }
+}
+
+// Only resterilizing it brings back a tray that was unfit in the morning, or was quarantined since.
+spec fn keeps_unfit_trays_out(entries: [Entry], morning: Day, day: Day) -> Bool {
+  day.trays.size == morning.trays.size and every position, tray in day.trays {
+    tray.code == morning.trays[position].code
+      and (if morning.trays[position].is_unfit() {
+        tray.is_unfit() or is_logged(entries, 0, :resterilize(tray.code))
+      })
+      and every index, entry in entries {
+        if entry.act == :quarantine(tray.code) {
+          tray.is_quarantined or is_logged(entries, index, :resterilize(tray.code))
+        }
+      }
+  }
+}
+
+// Only canceling it takes a case off the books.
+spec fn has_every_booking(entries: [Entry], morning: Day, day: Day) -> Bool {
+  (every booking in morning.bookings {
+    day.bookings.has(booking) or is_logged(entries, 0, :cancel(booking))
+  })
+    and every index, entry in entries {
+      if entry.act is :book(booking) {
+        day.bookings.has(booking) or is_logged(entries, index, :cancel(booking))
+      }
+    }
+}
+
+spec fn is_logged(entries: [Entry], from: Int, act: Act) -> Bool {
+  any index, entry in entries { index >= from and entry.act == act }
+}
+
+// Whatever is in the log, no tray is offered while it's away, or after it was found to be unfit.
+pub proof fn offers_follow_the_log(journal: Journal, instrument: Instrument, room: Room) {
+  claim if journal.today() returns today {
+    every offer in shortlist.shortlist(today, instrument, room) { journal.allows(offer.tray) }
+  }
+}
+
+// It has had its turnaround since each opening, and has been resterilized since it was last unfit.
+spec fn Journal.allows(self, tray: Tray) -> Bool {
+  was_unfit = any first in sample.morning().trays { first.code == tray.code and first.is_unfit() }
+  (if was_unfit { is_logged(@entries, 0, :resterilize(tray.code)) })
+    and every index, entry in @entries {
+      match entry.act {
+        :open(code, _, _) if code == tray.code => entry.at + tray.kit.turnaround() <= @now
+        :quarantine(code) if code == tray.code => is_logged(@entries, index, :resterilize(code))
+        else => true
+      }
+    }
+}
+
 pub fn Journal.record(edit self, act: Act) {
+  claim @now == old @now
+  claim if succeeds { @entries == old @entries + [Entry { at: @now, act }] }
+  claim if fails { identical(self, old self) }
+
   var day = @today()
   acts.apply(edit day, act)
   @entries.push(Entry { at: @now, act })

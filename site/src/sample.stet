@@ -8,6 +8,8 @@ import ./trays { Place, Rack, Tray }
 pub const first_visit: Minute = at(9, 40)
 
 pub fn morning() -> Day {
+  claim result.now == clock.shift_start and result.is_consistent()
+
   Day { now: clock.shift_start, trays: sets() + packs(), bookings: cases() }
 }
 

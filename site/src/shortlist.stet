@@ -1,4 +1,5 @@
 // Finds the trays that hold an instrument, and ranks them by how little opening them would disrupt.
+import ./clock { Minute }
 import ./day { Day, Room }
 import ./instruments { Instrument }
 import ./rota { Need, Outcome }
@@ -116,6 +117,7 @@ pub fn assess(day: Day, position: Size, room: Room) -> Offer {
     result.endangered,
   )
   claim rota.is_sound(stock, day.later_needs(), result.plan)
+  claim rota.holds_nothing_back(stock, day.later_needs(), result.plan)
 
   // The trip that's shown is the one that the verdict was worked out from.
   claim day.is_extra_trip(result.trip, result.tray.kit, room)
@@ -162,6 +164,41 @@ pub fn assess(day: Day, position: Size, room: Room) -> Offer {
   tray = day.trays[position]
   awaited_by = plan.find(:met(position)).map(index => needs[index])
   Offer { position, tray, trip: day.extra_trip(tray, room), verdict, plan, endangered, awaited_by }
+}
+
+// Open the tray and move the clock on, and a later case gets its tray if the offer said it would.
+pub proof fn verdict_comes_true(today: Day, position: Size, room: Room, time: Minute) {
+  require position < today.trays.size
+
+  spec offer = assess(today, position, room)
+  spec opened = Day { ..today, trays: today.trays_after_opening(position, room) }
+  spec needs = today.later_needs()
+
+  // After a free tray, that's every kit of every case.
+  claim every booking in today.bookings {
+    every kit in booking.kits {
+      if offer.verdict == :free and today.now < booking.start <= time {
+        day.was_supplied(opened.at(time).trays, booking.need_for(kit))
+      }
+    }
+  }
+
+  // After any other, it's every need that was being met and wasn't named as endangered.
+  claim every index, need in needs {
+    if need.start <= time and rota.plan(today.trays, needs)[index] is :met(_) {
+      day.was_supplied(opened.at(time).trays, need)
+        or any it in offer.endangered { it.need == need }
+    }
+  }
+
+  prove opened.later_needs() == needs
+  rota.same_needs_are_met(
+    opened.trays,
+    needs,
+    offer.plan,
+    rota.plan(opened.trays, needs),
+    needs.size,
+  )
 }
 
 // `named` has the needs that one plan meets and the next doesn't, each of them once, and no others.

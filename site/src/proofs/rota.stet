@@ -8,7 +8,37 @@ pub proof fn no_plan_does_better(trays: [Tray], needs: [Need], ours: [Outcome], 
   require meets_every_need(trays, needs, other)
   claim meets_every_need(trays, needs, ours)
 
-  first_are_met(trays, needs, ours, other, needs.size)
+  same_needs_are_met(trays, needs, ours, other, needs.size)
+}
+
+// Which needs go short doesn't depend on which of the ready trays a plan picks.
+pub proof fn same_needs_are_met(
+  trays: [Tray],
+  needs: [Need],
+  one: [Outcome],
+  other: [Outcome],
+  count: Int,
+) {
+  require is_in_order(needs), 0 <= count <= needs.size
+  require is_sound(trays, needs, one), holds_nothing_back(trays, needs, one)
+  require is_sound(trays, needs, other), holds_nothing_back(trays, needs, other)
+  claim every i in 0..count { (one[i] is :met(_)) == (other[i] is :met(_)) }
+
+  if count == 0 { return }
+  last = count - 1
+  same_needs_are_met(trays, needs, one, other, last)
+  leave_as_many(trays, needs, one, other, last, needs[last])
+
+  // If either plan found a tray for this need, the other had one left too, and didn't hold it back.
+  if one[last] is :met(tray) {
+    prove range_list(0, trays.size)[tray] == tray
+    prove count_available(trays, needs, other, last, needs[last]) > 0
+  }
+
+  if other[last] is :met(tray) {
+    prove range_list(0, trays.size)[tray] == tray
+    prove count_available(trays, needs, one, last, needs[last]) > 0
+  }
 }
 
 // If a plan that spares a tray still has to use it, then so does any plan that meets every need.
@@ -65,29 +95,6 @@ spec fn count_available(
     .count(position => is_available(trays, needs, plan, count, position, need))
 }
 
-proof fn first_are_met(
-  trays: [Tray],
-  needs: [Need],
-  ours: [Outcome],
-  other: [Outcome],
-  count: Int,
-) {
-  require is_in_order(needs), is_sound(trays, needs, ours), holds_nothing_back(trays, needs, ours)
-  require meets_every_need(trays, needs, other), 0 <= count <= needs.size
-  claim every i in 0..count { ours[i] is :met(_) }
-
-  if count == 0 { return }
-  last = count - 1
-  first_are_met(trays, needs, ours, other, last)
-  leave_as_many(trays, needs, ours, other, last, needs[last])
-  if other[last] is :met(tray) {
-    prove range_list(0, trays.size)[tray] == tray
-
-    // The other plan found a tray for this need, so ours had one left too, and didn't hold it back.
-    prove count_available(trays, needs, ours, last, needs[last]) > 0
-  }
-}
-
 // Two plans that have met the same needs leave as many trays for any need that comes after those.
 proof fn leave_as_many(
   trays: [Tray],
@@ -99,7 +106,7 @@ proof fn leave_as_many(
 ) {
   require is_sound(trays, needs, one), is_sound(trays, needs, other), 0 <= count <= needs.size
   require every i in 0..count {
-    one[i] is :met(_) and other[i] is :met(_) and needs[i].start <= need.start
+    (one[i] is :met(_)) == (other[i] is :met(_)) and needs[i].start <= need.start
   }
 
   claim count_available(trays, needs, one, count, need)
@@ -113,13 +120,14 @@ proof fn leave_as_many(
 }
 
 // Meeting a need takes one tray from a later need if it's of the same kit and isn't back in time.
-// Otherwise it takes none.
+// Otherwise it takes none, and nor does a need that goes short.
 proof fn takes_one(trays: [Tray], needs: [Need], plan: [Outcome], at: Int, need: Need) {
   require is_sound(trays, needs, plan), 0 <= at < needs.size
-  require plan[at] is :met(_), needs[at].start <= need.start
+  require needs[at].start <= need.start
 
-  spec is_away =
-    needs[at].kit == need.kit and need.start < needs[at].end + needs[at].kit.turnaround()
+  spec is_away = plan[at] is :met(_)
+    and needs[at].kit == need.kit
+    and need.start < needs[at].end + needs[at].kit.turnaround()
   claim count_available(trays, needs, plan, at + 1, need)
     == count_available(trays, needs, plan, at, need) - Int(is_away)
 

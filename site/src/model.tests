@@ -1,0 +1,279 @@
+// Lives through generated days twice, in the page's own code and in a plain model, and compares.
+//
+// The model is written from README.md. It steps through the minutes and keeps no trips or plans. It
+// shares only the sample and the kits' tables with the code that it checks, and should stay that
+// way.
+import json
+import ./acts { Act }
+import ./clock { Minute }
+import ./day { Booking, Day, Room }
+import ./forecast
+import ./instruments { Instrument }
+import ./journal { Journal }
+import ./kits { Kit, TraySet }
+import ./sample
+import ./schedule
+import ./shortlist { Shortfall }
+
+const first_minute = 7 * 60
+const last_minute = 19 * 60
+const closing_minute = 21 * 60
+
+data Item { code: Text, kit: Kit, days_left: Int, is_quarantined: Bool, away_until: Int = 0 }
+
+// What became of one kit of one case as it started. If it got no tray, one may have been due back.
+data Handout { booking: Int, kit: Kit, code: Text?, next_ready: Int? }
+
+data Model { now: Int, items: List<Item>, cases: List<Booking>, handouts: List<Handout> = [] }
+
+fn morning() -> Model {
+  start = sample.morning()
+  items = start.trays.map(it => {
+    Item { code: it.code, kit: it.kit, days_left: it.days_left, is_quarantined: it.is_quarantined }
+  })
+
+  Model { now: first_minute, items, cases: start.bookings }
+}
+
+fn Item.is_fit(self) -> Bool { @days_left >= 0 and not @is_quarantined }
+
+fn Item.is_sealed(self, now: Int) -> Bool { @is_fit() and @away_until <= now }
+
+fn Item.wash_from(edit self, minute: Int) {
+  @away_until = minute + @kit.turnaround()
+  @days_left = 180
+  @is_quarantined = false
+}
+
+fn Model.at(self, until: Int) -> Model {
+  var later = copy self
+  while later.now < until {
+    later.now += 1
+    for case in @cases {
+      if case.start != later.now { continue }
+      for kit in case.kits { later.hand_out(case, kit) }
+    }
+  }
+
+  later
+}
+
+fn Model.hand_out(edit self, case: Booking, kit: Kit) {
+  first = @items.filter(it => it.kit == kit and it.is_fit()).min_by(it => it.away_until)
+  if first is some(item) and item.away_until <= @now {
+    @handouts.push(Handout { booking: case.id, kit, code: item.code, next_ready: none })
+    @items[@index_of(item.code)].wash_from(case.end)
+  } else {
+    @handouts.push(Handout { booking: case.id, kit, code: none, next_ready: first?.away_until })
+  }
+}
+
+fn Model.index_of(self, code: Str) -> Size {
+  @items.find_where(it => it.code == code) else panic("no such tray")
+}
+
+// Looks ahead a minute at a time for a patient in the room.
+fn Model.released_at(self, room: Room) -> Int {
+  for minute in @now..closing_minute {
+    for case in @cases {
+      if case.room == room and case.start <= minute < case.end { return case.end }
+    }
+  }
+
+  @now
+}
+
+// Returns none if the act is refused.
+fn Model.after(self, act: Act) -> Model? {
+  var next = copy self
+  match act {
+    :open(code, room, instrument) => {
+      edit item = next.items[@index_of(code)]
+      if not (item.is_sealed(@now) and holds(item.kit, instrument)) { return none }
+      item.wash_from(@released_at(room))
+    }
+    :quarantine(code) => {
+      edit item = next.items[@index_of(code)]
+      if not item.is_sealed(@now) { return none }
+      item.is_quarantined = true
+    }
+    :resterilize(code) => {
+      edit item = next.items[@index_of(code)]
+      if item.is_fit() { return none }
+      item.wash_from(@now)
+    }
+    :book(case) => {
+      if case.start <= @now or case.end > closing_minute { return none }
+      for minute in case.start..case.end {
+        if @cases.any(it => it.room == case.room and it.start <= minute < it.end) { return none }
+      }
+
+      next.cases.push(case)
+    }
+    :cancel(case) => {
+      if case.start <= @now { return none }
+      next.cases.retain(it => it.id != case.id)
+    }
+  }
+
+  next
+}
+
+fn holds(kit: Kit, instrument: Instrument) -> Bool {
+  kit.contents().any(line => line.instrument == instrument)
+}
+
+// The later cases that get no tray, if nothing more is done.
+fn Model.shortages(self) -> List<Handout> {
+  @at(closing_minute).handouts[@handouts.size..].filter(it => it.code is none)
+}
+
+fn beyond(shortages: [Handout], known: [Handout]) -> List<Handout> {
+  shortages.filter(
+    it => not known.any(other => other.booking == it.booking and other.kit == it.kit)
+  )
+}
+
+fn as_handout(short: Shortfall) -> Handout {
+  need = short.need
+  Handout { booking: need.booking, kit: need.kit, code: none, next_ready: short.next_ready }
+}
+
+fn expect_same_day(today: Day, model: Model) {
+  expect today.now == model.now and today.bookings == model.cases
+  expect today.trays.size == model.items.size
+  for index, tray in today.trays {
+    item = model.items[index]
+    expect (tray.code, tray.days_left, tray.is_quarantined)
+      == (item.code, item.days_left, item.is_quarantined)
+    expect (tray.status(today.now) == :sealed) == item.is_sealed(model.now)
+    expect tray.ready_at() == if item.is_fit() { some(item.away_until) } else { none }
+  }
+
+  expect shortlist.shortfalls(today).map(as_handout) == model.shortages()
+
+  night = model.at(closing_minute)
+  listings = schedule.listings(today)
+  expect listings.map(it => it.booking)
+    == model.cases.sorted_by(it => (it.start, it.room.label[..]))
+  for listing in listings {
+    handouts = night.handouts.filter(it => it.booking == listing.booking.id)
+    expect listing.supplies.map(it => (it.kit, it.code)) == handouts.map(it => (it.kit, it.code))
+    expect (listing.standing is :short | :went_short) == handouts.any(it => it.code is none)
+  }
+}
+
+// Opens each tray in a copy of the model, and sees what comes of it.
+fn expect_same_shortlist(today: Day, model: Model, instrument: Instrument, room: Room) {
+  (offers, known) = (shortlist.shortlist(today, instrument, room), model.shortages())
+  var ranks = List<((Int, Bool, Int, Int), Text)>(), left_out = List<Text>()
+  for index, item in model.items {
+    if not holds(item.kit, instrument) { continue }
+    opened = model.after(:open(item.code, room, instrument)) else {
+      left_out.push(item.code)
+      continue
+    }
+
+    // A case waits on the tray if it would go short, were the tray never to come back.
+    var lost = copy model
+    lost.items[index].is_quarantined = true
+    short = opened.shortages()
+    (endangered, waiting) = (beyond(short, known), beyond(lost.shortages(), short).first()?.booking)
+    bookings = Set.of(endangered.map(it => it.booking)).size
+    washing = item.kit.contents().sum(line => line.count)
+    ranks.push(((bookings, waiting is not none, washing, item.days_left), item.code))
+
+    offer = offers.first_where(it => it.tray.code == item.code) else panic("it isn't offered")
+    expect (offer.verdict == :free) == short.is_empty()
+    expect (offer.verdict == :risky) == (bookings > 0)
+    expect offer.endangered.map(as_handout) == endangered
+    expect offer.awaited_by?.booking == waiting
+    expect offer.trip.back_at == opened.items[index].away_until
+    expect forecast.forecast(today, offer, room).unmet.map(it => it.booking)
+      == short.filter(it => it.kit == item.kit).map(it => it.booking)
+  }
+
+  expect offers.map(it => it.tray.code) == ranks.sorted_by(it => it.0).map(it => it.1)
+  expect shortlist.left_out(today, instrument).map(it => it.code) == left_out
+}
+
+// The sample's times are on the quarter hour, so these fall on them, or a minute to either side.
+type Quarters = Int where 0 <= it <= 16
+type Nudge = Int where -1 <= it <= 1
+type Pick = Int where 0 <= it < 28
+type Gap = Int where 0 <= it <= 40
+
+type Step =
+  | wait(Quarters, Nudge)
+  | rewind(Quarters)
+  | open(Pick, Room)
+  | quarantine(Pick)
+  | resterilize(Pick)
+  | resterilize_unfit(Pick)
+  | book(room: Room, starts_in: Gap, lasts: Quarters, nudge: Nudge, sets: [TraySet; 2])
+  | cancel(Pick)
+  | undo
+
+// The act that a step stands for, if any. It may well be one that's refused.
+fn act_for(step: Step, model: Model) -> Act? {
+  match step {
+    :open(pick, asker) => {
+      item = model.items[pick]
+      :open(item.code, asker, item.kit.contents()[0].instrument)
+    }
+    :quarantine(pick) => :quarantine(model.items[pick].code)
+    :resterilize(pick) => :resterilize(model.items[pick].code)
+    :resterilize_unfit(pick) => {
+      unfit = model.items.filter(it => not it.is_fit())
+      :resterilize((try unfit.get(pick % max(unfit.size, 1))).code)
+    }
+    :book(room, starts_in, lasts, nudge, sets) => {
+      start = try Minute.of((model.now / 15 + starts_in) * 15 + nudge)
+      end = try Minute.of(start + 15 + lasts * 15)
+      id = (model.cases.map(it => it.id).max() else 0) + 1
+      kits = Set.of(sets).map(set => Kit.set(set))
+      :book(Booking { id, room, title: "Added", start, end, kits })
+    }
+    :cancel(pick) => :cancel(try model.cases.get(pick % max(model.cases.size, 1)))
+    :wait(..) | :rewind(_) | :undo => none
+  }
+}
+
+test "any day's work comes out as it does in a plain model" (
+  begins: Quarters,
+  steps: [(Step, Instrument, Room); 16],
+) {
+  set_time_limit(120s)
+  var log = Journal { now: first_minute + begins * 15, entries: [] }, now = Int(log.now)
+
+  // The model as it was in the morning, and just after each act that hasn't been undone.
+  var history: List<Model> = [morning()]
+  for (step, instrument, room) in steps {
+    latest = copy history[history.size - 1]
+    match step {
+      :wait(quarters, nudge) => now = (now / 15 + quarters) * 15 + nudge
+      :rewind(quarters) => now -= quarters * 15
+      :undo => if log.entries.pop() is not none { _ = history.pop() }
+      else => {}
+    }
+
+    if step is :wait(..) | :rewind(_) {
+      log.set_clock(now)
+      now = min(max(now, latest.now), last_minute)
+    }
+
+    if act_for(step, latest.at(now)) is some(act) {
+      if latest.at(now).after(act) is some(next) {
+        log.record(act)
+        history.push(next)
+      } else {
+        expect log.record(act) fails _
+      }
+    }
+
+    expect journal.read(json.encode(log)) == log
+    (today, model) = (log.today(), history[history.size - 1].at(now))
+    expect_same_day(today, model)
+    expect_same_shortlist(today, model, instrument, room)
+  }
+}

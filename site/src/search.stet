@@ -2,6 +2,8 @@
 import text_search
 import ./instruments { Instrument }
 
+part proofs/search
+
 pub type Answer = unknown | certain(Instrument) | choice(List<Instrument>)
 
 pub fn look_up(typed: Str) -> Answer {
@@ -11,6 +13,20 @@ pub fn look_up(typed: Str) -> Answer {
     if one != other and is_called(one, typed) and is_called(other, typed) {
       result is :choice(options) and options.has(one) and options.has(other)
     }
+  }
+
+  // The same, from the catalog and the typed words alone, so that a slip in `is_called` shows.
+  claim every one: Instrument, other: Instrument {
+    every nickname in one.nicknames() {
+      if one != other and other.nicknames().has(nickname) and is_among(nickname, words(typed)) {
+        result is :choice(options) and options.has(one) and options.has(other)
+      }
+    }
+  } by {
+    is_mentioned(typed, nickname)
+
+    // This leads back to the claim above, and saves a long search.
+    prove is_called(one, typed) and is_called(other, typed)
   }
 
   // The search never guesses. It's certain only of an instrument that fits every word, when no
@@ -27,6 +43,15 @@ pub fn look_up(typed: Str) -> Answer {
   prove options.has(options[0]) and could_mean(options[0], typed)
   if options.size == 1 and fits_every_word(options[0], typed) { return :certain(options[0]) }
   :choice(options)
+}
+
+// Some of the words in a row spell the nickname, or its plural.
+spec fn is_among(nickname: Str, said: [Text]) -> Bool {
+  any from in 0..said.size {
+    any to in from + 1..=said.size {
+      said[from..to].join(" ") == nickname or said[from..to].join(" ") == "{nickname}s"
+    }
+  }
 }
 
 // The instruments that could be meant. Those that fit every word come first.

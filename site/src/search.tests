@@ -41,6 +41,60 @@ test "every shared nickname prompts a choice of all that share it" {
   }
 }
 
+// These are written out by hand, so that they don't depend on how the code reads the catalog.
+const shared_nicknames: List<(Text, List<Instrument>)> = [
+  ("snap", [:mosquito, :crile, :kelly]),
+  ("hemostat", [:crile, :kelly]),
+  ("right angle", [:mixter, :langenbeck]),
+  ("heavies", [:mayo_straight, :mayo_curved]),
+  ("metz", [:metzenbaum, :long_metzenbaum]),
+  ("pickups", [:adson, :debakey, :toothed]),
+  ("rake", [:senn, :volkmann]),
+  ("driver", [:mayo_hegar, :webster]),
+  ("sucker", [:yankauer, :frazier]),
+]
+
+test "a shared nickname offers just those that go by it, and no nickname is left off the list" {
+  for (name, bearers) in shared_nicknames { expect look_up(name) == :choice(bearers) }
+  for name in Instrument.all.flat_map(it => it.nicknames()) {
+    expect (look_up(name) is :certain(_)) != shared_nicknames.any(it => it.0 == name)
+  }
+}
+
+test "a shared nickname prompts a choice beside the full name of any instrument" {
+  (name, bearers) = shared_nicknames[each(0..shared_nicknames.size)]
+  for instrument in Instrument.all {
+    for typed in ["{instrument.label()} {name}", "{name}, {instrument.title}"] {
+      expect look_up(typed) is :choice(options) and bearers.all(it => options.has(it))
+    }
+  }
+}
+
+type Gap = Int where 0 <= it < gaps.size
+const gaps: List<Text> = [" ", "  ", "-", "\t", ", ", "/", "’", "\u{a0}", "…", "(", "."]
+
+test "a shared nickname prompts a choice amid any text, in any case and with any punctuation" (
+  pick: u8,
+  around: (Text, Text),
+  between: [Gap; 3],
+  capitals: [Bool; 12],
+  is_plural: Bool,
+) {
+  (name, bearers) = shared_nicknames[Int(pick) % shared_nicknames.size]
+  var typed = "{around.0}{gaps[between[0]]}"
+  for at, letter in name.chars.list() {
+    plain = if letter == ' ' { gaps[between[1]] } else { "{letter}" }
+    typed.add(if capitals[at] { plain.upper_ascii() } else { plain })
+  }
+
+  typed.add("{if is_plural { "s" } else { "" }}{gaps[between[2]]}{around.1}")
+  expect look_up(typed) is :choice(options) and bearers.all(it => options.has(it))
+}
+
+test "a size can touch a shared nickname, and an accent doesn't hide it" {
+  expect look_up(each("snap16", "16snap", "Snáp 16cm")) == :choice([:kelly, :mosquito, :crile])
+}
+
 test "a size puts one bearer of a nickname first, but doesn't choose it" {
   expect look_up("snap 16 cm") == :choice([:kelly, :mosquito, :crile])
 }

@@ -27,6 +27,27 @@ test "a shared nickname prompts a choice, however often Enter is pressed" {
   expect tab.texts(css(".choice strong")) == ["Kelly clamp", "Halsted clamp", "Crile clamp"]
 }
 
+test "each shared nickname is asked about, and no tray is shown until it's answered" {
+  tab = open_tab("/")
+  for (nickname, count) in [
+    ("snap", 3), ("hemostat", 2), ("right angle", 2), ("heavies", 2), ("metz", 2), ("pickups", 3),
+    ("rake", 2), ("driver", 2), ("sucker", 2),
+  ] {
+    tab.type(query, nickname)
+    tab.click("Find")
+    expect tab.texts(css("#answer")) == ["Which “{nickname}” do they mean?"]
+    expect tab.count(css(".choice .tile")) == count and tab.count(css(".source")) == 0
+  }
+}
+
+test "a size that several instruments have prompts a choice too" {
+  tab = open_tab("/")
+  tab.type(query, "14 cm")
+  tab.click("Find")
+  expect tab.texts(css("#answer")) == ["Which one do they mean?"]
+  expect tab.texts(css(".choice strong")) == ["Crile clamp", "Weitlaner retractor"]
+}
+
 test "a choice can be made again, and isn't remembered" {
   tab = open_tab("/")
   tab.click("right angle")

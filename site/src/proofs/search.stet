@@ -1,0 +1,34 @@
+part of search
+
+proof fn is_mentioned(typed: Str, nickname: Str) {
+  claim if is_among(nickname, words(typed)) { mentions(typed, nickname) }
+
+  said = words(typed)
+  prove every from in 0..said.size {
+    every to in from + 1..=said.size {
+      " {said.join(" ")} ".contains(" {said[from..to].join(" ")} ")
+    }
+  } by {
+    has_its_phrases(said, from, to)
+  }
+}
+
+// With a space at each end, a sentence contains any run of its words.
+proof fn has_its_phrases(said: [Text], from: Int, to: Int) {
+  require 0 <= from < to <= said.size
+  claim " {said.join(" ")} ".contains(" {said[from..to].join(" ")} ")
+
+  joins_at(said, to)
+  joins_at(said[..to], from)
+  prove said[..to][from..] == said[from..to]
+  start = if from == 0 { 0 } else { said[..from].join(" ").size + 1 }
+  prove appears_at(" {said.join(" ")} ", " {said[from..to].join(" ")} ", start)
+}
+
+proof fn joins_at(said: [Text], at: Int) {
+  claim if 0 < at < said.size {
+    said.join(" ") == "{said[..at].join(" ")} {said[at..].join(" ")}"
+  }
+
+  if 0 < at < said.size - 1 { joins_at(said[..said.size - 1], at) }
+}

@@ -4,6 +4,7 @@ import widgets/dialog
 import widgets/tabs
 import widgets/toasts
 import widgets/tooltips
+import ./request
 import ./session
 import ./shortlist
 import ./wording
@@ -15,6 +16,15 @@ import ./views/stock { Stock }
 
 // The log is only ever emptied after the person has agreed to it.
 claim before session.start_over() { dialog.confirm returned true }
+
+// A risky tray is only ever opened after the person has agreed to it, and no button goes around
+// that.
+claim before request.log_opening(offer, _, _, _) {
+  offer.verdict != :risky or dialog.confirm returned true
+}
+
+claim before session.record_with_undo(act) { act is not :open(..) }
+claim never uses session.record except [request.log_opening, session.record_with_undo]
 
 table Screen | label: Str {
   search     | "Search"

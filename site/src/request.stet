@@ -3,7 +3,7 @@ import widgets/dialog
 import ./acts { Act }
 import ./day { Room }
 import ./instruments { Instrument }
-import ./journal { Entry }
+import ./journal { Entry, Journal }
 import ./search
 import ./session
 import ./shortlist { Offer }
@@ -56,7 +56,7 @@ pub fn pick(instrument: Instrument) {
 pub action open(offer: Offer, instrument: Instrument) {
   skip if running
 
-  (seen, act) = (copy session.log, Act.open(offer.tray.code, @room, instrument))
+  (seen, asker) = (copy session.log, copy @room)
   if offer.verdict == :risky {
     question = "Open {offer.tray.code} and leave a booking short?"
     detail = wording.effect(session.today, offer)
@@ -70,6 +70,12 @@ pub action open(offer: Offer, instrument: Instrument) {
     if not is_meant { return }
   }
 
+  log_opening(offer, instrument, asker, seen)
+}
+
+// The claims in app.stet say when this may be called.
+pub fn log_opening(offer: Offer, instrument: Instrument, asker: Room, seen: Journal) {
+  act = Act.open(offer.tray.code, asker, instrument)
   if session.record(act, seen) {
     @opened = Entry { at: seen.now, act }
     Window.focus("receipt")

@@ -21,6 +21,14 @@ pub fn CaseForm.choose(edit self, set: TraySet, is_needed: Bool) {
 }
 
 pub fn CaseForm.booking(self, day: Day) -> Booking {
+  // The case that's booked is the one that was typed, with every set that was ticked.
+  claim if succeeds {
+    result.room == @room
+      and clock.parse(@start) == result.start
+      and clock.parse(@end) == result.end
+      and result.kits == @sets.map(set => Kit.set(set))
+  }
+
   title = unicode.trim(@title)
   if title.is_empty() { refuse("Give the procedure a name.") }
   start = clock.parse(@start) else refuse("Say when it starts.")

@@ -1,0 +1,40 @@
+import ./clock { at }
+import ./sample
+
+fn lobectomy(start: Str, end: Str) -> CaseForm {
+  CaseForm { title: " Lobectomy ", room: :three, start, end, sets: [:thoracic, :major] }
+}
+
+test "a booking has all that was typed and ticked" {
+  expect lobectomy("18:00", "19:05").booking(sample.morning()) == Booking {
+    id: 15,
+    room: :three,
+    title: "Lobectomy",
+    start: at(18, 0),
+    end: at(19, 5),
+    kits: [:set(:thoracic), :set(:major)],
+  }
+}
+
+test "cases can be added one after another, and after one has been canceled" {
+  var day = sample.morning()
+  acts.apply(edit day, :cancel(day.booking(5)))
+  for (start, end) in [("18:00", "19:00"), ("19:00", "20:00"), ("20:00", "21:00")] {
+    acts.apply(edit day, :book(lobectomy(start, end).booking(day)))
+  }
+
+  expect day.bookings[13..].map(booking => booking.id) == [15, 16, 17]
+}
+
+test "a case can be added to a day that has none" {
+  expect lobectomy("18:00", "19:00").booking(Day { ..sample.morning(), bookings: [] }).id == 1
+}
+
+test "a set is listed once if it was last ticked, however often" (ticks: List<(TraySet, Bool)>) {
+  var form = CaseForm {}
+  for (set, is_needed) in ticks { form.choose(set, is_needed) }
+  for set in TraySet.all {
+    is_ticked = ticks.last_where(tick => tick.0 == set) == (set, true)
+    expect form.sets.count(it => it == set) == Int(is_ticked)
+  }
+}

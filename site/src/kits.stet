@@ -99,6 +99,12 @@ test "a set sends all that it holds for washing, and a single pack sends one" {
   expect Kit.single(:kelly).wash_count() == 1
 }
 
+test "each kit has its own turnaround" {
+  expect TraySet.all.map(set => Int(Kit.set(set).turnaround()))
+    == [90, 120, 180, 90, 150, 180, 150, 210]
+  expect Kit.single(:kelly).turnaround() == 75
+}
+
 test "a kit holds only what's on its count sheet, in that size" {
   expect Kit.set(:major).count_of(:kelly) == 6
   expect Kit.set(:minor).holds(:metzenbaum) and not Kit.set(:minor).holds(:long_metzenbaum)

@@ -82,6 +82,40 @@ test "a warning that another tab has made out of date opens nothing" {
   expect offered(tab).has("MAJ-2") and not offered(tab).has("MAJ-3")
 }
 
+test "a warning opens nothing once another tab has moved the clock" {
+  (tab, other) = (open_tab("/"), open_tab("/"))
+  preview(tab, "MAJ-2")
+  tab.click("Open MAJ-2 for OR 2")
+  other.click("Forward 15 minutes")
+  tab.click("Open it anyway")
+  expect tab.is_visible("Nothing was done, because the day has just changed. Look again.")
+  expect offered(tab).has("MAJ-2")
+}
+
+test "a risky tray is opened for the room that asked" {
+  tab = open_tab("/")
+  tab.click("OR 4")
+  preview(tab, "HYS-1")
+  tab.click("Open HYS-1 for OR 4")
+  tab.click("Open it anyway")
+  expect tab.texts(css(".receipt hgroup > *")) == [
+    "Take HYS-1 from Rack C, shelf 1 to OR 4",
+    "It's logged as opened at 09:40. That sends 26 instruments for washing at 11:30, and it's back at 14:00.",
+  ]
+}
+
+test "a tray that's opened a second time gets a receipt with its new times" {
+  tab = open_tab("/")
+  preview(tab, "BON-2")
+  tab.click("Open BON-2 for OR 2")
+  tab.type("Time of day", "810")
+  preview(tab, "BON-2")
+  tab.click("Open BON-2 for OR 2")
+  expect tab.texts(css(".receipt hgroup > p")) == [
+    "It's logged as opened at 13:30. That sends 37 instruments for washing at 15:15, and it's back at 18:15.",
+  ]
+}
+
 test "the shortlist says so when no tray is left" {
   tab = open_tab("/")
   tab.click("OR 1")

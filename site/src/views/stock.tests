@@ -73,6 +73,18 @@ test "an old Undo doesn't take back something newer" {
   expect tab.count(css(".entries li")) == 2
 }
 
+test "an old Undo doesn't take back what another tab has logged in its place" {
+  (tab, other) = (open_stock(), open_tab("/"))
+  tab.click("Quarantine THO-1")
+  other.click("Log")
+  other.click("Undo the latest")
+  other.click("Stock")
+  other.click("Quarantine BON-2")
+  tab.click(css(".toast button", text: "Undo"))
+  expect tab.is_visible("That can't be undone from here, because the log has changed since.")
+  expect row(tab, "BON-2")[6] == "Quarantined" and row(tab, "THO-1")[6] == "Sealed"
+}
+
 test "a row's button is in sight on a small laptop" {
   tab = open_stock()
   tab.resize(1024, 768)

@@ -1,0 +1,46 @@
+import ./clock { at }
+import ./sample
+
+test "a tray that endangers two bookings names both" {
+  // A long case would keep the only plastics set until 17:30.
+  var day = sample.morning().at(at(11, 0))
+  day.bookings.retain(booking => booking.room != :one)
+  day.bookings.push(Booking {
+    id: 15,
+    room: :one,
+    title: "Whipple",
+    start: at(11, 5),
+    end: at(16, 0),
+    kits: [],
+  })
+
+  offer = shortlist.shortlist(day, :iris, :one).last() else panic("a tray is sealed")
+  expect offer.tray.code == "PLA-1" and verdict(offer) == "Endangers 2 bookings"
+  expect effect(day, offer)
+    == [
+      "Lumpectomy (OR 2, 11:15) would have no Plastics set until 17:30, 6 h 15 min late.",
+      "Carpal tunnel (OR 3, 16:00) would have no Plastics set until 17:30, 1 h 30 min late.",
+    ].join(" ")
+}
+
+test "a case is under way from the minute that it starts" {
+  expect hold(sample.morning().at(at(10, 59)), :one)
+    == "Open cholecystectomy is next, and ends at 13:00. Washing starts then."
+  expect hold(sample.morning().at(at(11, 0)), :one)
+    == "Open cholecystectomy runs until 13:00. Washing starts then."
+}
+
+test "a room's hours are in order, whenever its cases were added, and leave out those that are over" {
+  var day = sample.morning().at(at(11, 30))
+  day.bookings.push(Booking {
+    id: 15,
+    room: :four,
+    title: "",
+    start: at(14, 0),
+    end: at(15, 0),
+    kits: [],
+  })
+
+  expect booked_hours(day, :four) == "It's taken 12:30–13:45, 14:00–15:00, 15:30–17:30."
+  expect booked_hours(day.at(at(17, 30)), :four) == "It has no more cases."
+}

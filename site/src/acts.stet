@@ -188,7 +188,7 @@ fn cancel(edit day: Day, booking: Booking) {
 }
 
 // The clock, the bookings and the other trays are as they were.
-pub spec fn changes_one_tray(before: Day, after: Day, position: Int, tray: Tray) -> Bool {
+spec fn changes_one_tray(before: Day, after: Day, position: Int, tray: Tray) -> Bool {
   0 <= position < before.trays.size
     and after.now == before.now
     and after.bookings == before.bookings

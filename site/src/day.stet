@@ -216,7 +216,6 @@ pub fn Day.following(self, plan: [rota.Outcome], time: Minute) -> Day {
   needs = @later_needs()
   var trays = copy @trays
   for index, need in needs {
-    invariant trays.size == @trays.size
     invariant if rota.is_sound(@trays, needs, plan) {
       has_sent(@trays, trays, needs, plan, index, time)
     }

@@ -44,8 +44,7 @@ pub fn Journal.today(self) -> Day {
 }
 
 fn Journal.replay(self, morning: Day) -> Day {
-  require morning.now == clock.shift_start
-  proved require morning.is_consistent()
+  proved require morning.now == clock.shift_start and morning.is_consistent()
   claim if succeeds {
     result.now == @now and result.is_consistent() and is_played_out(@entries, morning, result)
   }
@@ -121,7 +120,7 @@ spec fn is_logged(entries: [Entry], from: Int, act: Act) -> Bool {
   any index, entry in entries { index >= from and entry.act == act }
 }
 
-// Whatever is in the log, no tray is offered while it's away, or after it was found to be unfit.
+// The first rule, from end to end: no tray is offered that the log says is opened or unfit.
 pub proof fn offers_follow_the_log(journal: Journal, instrument: Instrument, room: Room) {
   claim if journal.today() returns today {
     every offer in shortlist.shortlist(today, instrument, room) { journal.allows(offer.tray) }

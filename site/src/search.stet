@@ -15,20 +15,6 @@ pub fn look_up(typed: Str) -> Answer {
     }
   }
 
-  // The same, from the catalog and the typed words alone, so that a slip in `is_called` shows.
-  claim every one: Instrument, other: Instrument {
-    every nickname in one.nicknames() {
-      if one != other and other.nicknames().has(nickname) and is_among(nickname, words(typed)) {
-        result is :choice(options) and options.has(one) and options.has(other)
-      }
-    }
-  } by {
-    is_mentioned(typed, nickname)
-
-    // This leads back to the claim above, and saves a long search.
-    prove is_called(one, typed) and is_called(other, typed)
-  }
-
   // The search never guesses. It's certain only of an instrument that fits every word, when no
   // other could be meant.
   claim if result is :certain(found) {
@@ -43,6 +29,24 @@ pub fn look_up(typed: Str) -> Answer {
   prove options.has(options[0]) and could_mean(options[0], typed)
   if options.size == 1 and fits_every_word(options[0], typed) { return :certain(options[0]) }
   :choice(options)
+}
+
+// The rule on shared nicknames again, but from the catalog and the typed words alone, so that a
+// slip in `is_called` shows.
+pub proof fn shared_nickname_prompts(
+  one: Instrument,
+  other: Instrument,
+  nickname: Str,
+  typed: Str,
+) {
+  require one != other, one.nicknames().has(nickname), other.nicknames().has(nickname)
+  require is_among(nickname, words(typed))
+  claim look_up(typed) is :choice(options) and options.has(one) and options.has(other)
+
+  is_mentioned(typed, nickname)
+
+  // This leads back to the claim in `look_up`.
+  prove is_called(one, typed) and is_called(other, typed)
 }
 
 // Some of the words in a row spell the nickname, or its plural.

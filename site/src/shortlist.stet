@@ -144,6 +144,7 @@ pub fn assess(day: Day, position: Size, room: Room) -> Offer {
       result.awaited_by is none
     }
   } by {
+    // The offer's own plan meets every need too, and only uses the tray as a last resort.
     rota.no_plan_does_better(stock, day.later_needs(), result.plan, other)
     if result.plan.find(:met(position)) is some(index) {
       rota.no_plan_does_without(stock, day.later_needs(), result.plan, other, position, index)

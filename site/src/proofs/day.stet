@@ -1,5 +1,6 @@
 part of day
 
+// Moving the clock by a plan that holds nothing back leaves a day that could have happened.
 proof fn stays_consistent(
   before: Day,
   after: Day,
@@ -20,37 +21,19 @@ proof fn stays_consistent(
   require after.now == max(before.now, time), after.bookings == before.bookings
   claim after.is_consistent()
 
-  prove after.has_no_clash()
-  prove every tray in after.trays { tray.is_in_one_place() }
-  prove every tray in after.trays {
-    every trip in tray.trips { trip.opened_at <= after.now }
-  }
-
   prove every booking in after.bookings {
     every kit in booking.kits {
       if booking.start <= after.now { is_accounted_for(after.trays, booking.need_for(kit)) }
     }
   } by {
-    need = booking.need_for(kit)
-    if booking.start <= before.now {
-      stays_accounted_for(before.trays, after.trays, need)
-    } else if needs.find(need) is some(index) {
+    // A case that had already started keeps its record. Any other is one of the plan's needs.
+    if booking.start > before.now and needs.find(booking.need_for(kit)) is some(index) {
       is_met_or_has_no_tray(before, after.trays, needs, plan, time, index)
     }
   }
 }
 
-// What's on record about a case isn't undone by later trips.
-pub proof fn stays_accounted_for(before: [Tray], after: [Tray], need: Need) {
-  require is_accounted_for(before, need), after.size == before.size
-  require every position, tray in before {
-    after[position].continues(tray)
-      and if tray.is_unfit() { after[position].was_out_of_use(need.start) }
-  }
-
-  claim is_accounted_for(after, need)
-}
-
+// A need only goes short if each tray of its kit is unfit, or is away on an old trip or a new one.
 proof fn is_met_or_has_no_tray(
   before: Day,
   after: [Tray],

@@ -35,6 +35,7 @@ pub proof fn same_needs_are_met(
     prove count_available(trays, needs, other, last, needs[last]) > 0
   }
 
+  // And the same the other way around.
   if other[last] is :met(tray) {
     prove range_list(0, trays.size)[tray] == tray
     prove count_available(trays, needs, one, last, needs[last]) > 0

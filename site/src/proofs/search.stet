@@ -20,7 +20,6 @@ proof fn has_its_phrases(said: [Text], from: Int, to: Int) {
 
   joins_at(said, to)
   joins_at(said[..to], from)
-  prove said[..to][from..] == said[from..to]
   start = if from == 0 { 0 } else { said[..from].join(" ").size + 1 }
   prove appears_at(" {said.join(" ")} ", " {said[from..to].join(" ")} ", start)
 }

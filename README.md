@@ -28,34 +28,64 @@ Where the brief was silent, the page does this:
 - **The order** is fewest bookings endangered, then trays whose return no booking waits on, then fewest instruments to wash, then soonest to expire.
 - **A size doesn't settle a shared nickname.** "snap 16 cm" puts the Kelly first, and still asks.
 - **A risky tray can be opened,** after a warning that names the booking.
-- Only a tray of the same kit can stand in for another. When there are too few, the earlier booking gets one.
+- Only a tray of the same kit can stand in for another. A case takes the one that has waited longest on its shelf. When there are too few, the case that starts first gets one, or in a tie, the one that was booked first. A case that starts short doesn't take a tray later.
 - A booking takes its trays at the minute that it starts, and a tray that's back on that minute is in time. There's no allowance for a case that overruns.
 - A tray is good through its last day. One that has been sterilized again is sealed, with a new date, and is offered again.
-- The clock runs from 07:00 to 19:00, and can't go back before the last entry in the log. A new case has to end by 21:00, in a room that's free.
+- The clock runs from 07:00 to 19:00, and can't go back before the last entry in the log. A new case has to start after now and end by 21:00, in a room that's free, and takes one tray of each kit.
+- Only a case that hasn't started can be canceled, only a sealed tray quarantined, and only an expired or quarantined one resterilized.
 
 ## What's proved
 
-For any stock and bookings, and for calls that return:
+Each proof is about the calls that return. They all take the kits' contents and turnarounds as given, and none says what a view draws.
 
-- The shortlist has no tray that's expired, in quarantine or not yet back from being opened, and has every other tray that holds the instrument, in order of rank. (`shortlist`)
+**What's offered,** for any stock and bookings:
+
+- The shortlist has no tray that's expired, in quarantine or not yet back from a trip, and has every other tray that holds the instrument, once. (`shortlist`)
+- It's in the order that's given above, and a risky tray is never above one that isn't. The first key counts the kits that cases would lack. That this is the number of bookings is only tested. (`shortlist`)
+
+**The day on record,** for any log that can be played over the sample day:
+
+- A case that has started has a tray of each of its kits on record as away until a turnaround after it ends. The exception is a kit whose trays were all away when it started, or are unfit now, or have been resterilized since. Moving the clock sends no other tray away, and never one that's unfit. (`Day.at`, `Journal.today`)
+- A tray that's logged as opened isn't offered for at least its turnaround. One that was unfit in the morning, or has been quarantined, isn't offered unless the log resterilizes it afterward. (`offers_follow_the_log`)
+- No tray leaves before it's back, no room has two cases at once, and a case stays booked unless the log cancels it. (`Journal.today`)
+
+**The verdict,** for any stock and bookings:
+
 - A tray is called free **exactly when** there's some way to give every later booking a usable tray of each kit that it needs, with this one away until its turnaround is over. (`assess`, `rota.plan`, `no_plan_does_better`)
-- The bookings that a tray is said to endanger are just those that the page's plan meets before it's opened and not after. (`assess`)
-- Only a sealed tray can be opened, and the stock then changes just as was forecast. A resterilized tray isn't sealed until its whole turnaround is over. (acts.stet)
+- That turnaround starts when the room's earliest unfinished case ends, or at once if it has none. The offer's return time is the one that the verdict used. (`case_in`, `extra_trip`, `assess`)
+- The bookings that a tray is said to endanger are just those that the page's plan meets before it's opened and not after. Which ready tray the plan picks makes no difference to that. (`assess`, `same_needs_are_met`)
+- A booking that's said to wait on a tray starts once it's back, and is the first that the plan has no other tray for. None is said to wait on a free tray if the day could do without it. (`assess`)
+- If a free tray is opened and the clock is moved on, each case that starts gets its trays. After any other tray, a case loses none unless it was named. That's for one move of the clock, with nothing else done. (`verdict_comes_true`)
 
-For any text:
+**What can be done:**
 
-- If it's recognized as a nickname of two instruments, the answer is a choice that has both. The search is certain only when no other instrument matches. (`look_up`)
+- Opening, quarantining, resterilizing, booking and canceling are each accepted exactly when the rules above allow, and change only the tray or the case that's named. One that's refused changes nothing. Finding a tray by its code is only tested. (acts.stet)
+- A resterilized tray isn't sealed until its whole turnaround is over. (`resterilize`)
+- The form books the room, times and sets that it was given. Reading a time is only tested. (`CaseForm.booking`)
+- A tray that was shown as risky is only opened after a yes in a dialog, and the same goes for starting the day over. What the dialog says is only tested. These rest on Stet's experimental model of pages. (app.stet)
+
+**The search,** for any text:
+
+- If some of its words in a row spell a nickname that two instruments share, or its plural, the answer is a choice that has both. Splitting the text into words, and the catalog's rows into nicknames, is only tested. (`shared_nickname_prompts`)
+- The search is certain only when no other instrument matches. What counts as a match for a name or a size is only tested. (`look_up`)
+
+## What's checked as it runs
+
+- A saved log is played through before it's used, and gives way to a fresh day if its times go backward or an act is refused. That the page only saves logs which pass is tested, and not proved.
+- An act or an Undo is dropped if another tab has changed the log since it was seen.
 
 ## What's only tested
 
-- Recognizing names, nicknames and sizes in what's typed. Every shared nickname in the catalog is tried.
-- What a kit holds, its washing count, what goes into a tray's rank, and the minutes early or late.
-- Which case a room is asking for, and which trays earlier cases have opened as the clock moves. One test opens trays at random, plays out the day, and checks that the verdict came true.
-- Adding and canceling cases, quarantine, saving, Undo, and two tabs at once.
+- Whole days. model.tests generates days of openings, quarantines, resterilizings, added and canceled cases, Undo and clock moves both ways. After each step it compares the stock, the bookings, the shortages and a shortlist with a plain model, which steps through the minutes and shares only the sample and the kits' tables with the page.
+- Which tray a case takes, how each booking stands, the warning of shortages, the trays that are left out, and the minutes early or late.
+- The preview's timeline. It holds the opened tray back where another would do, so a later case may in fact take a different tray of the same kit.
+- Recognizing what's typed. Every shared nickname is tried beside each instrument's name, and amid generated text, capitals and punctuation.
+- What a kit holds, its washing count and its turnaround.
+- Saving, Undo, and two tabs at once.
 - The page itself: its controls, and what it draws and says. Page tests read back the lists, figures and timelines.
 
 ## The code
 
-The rules are in site/src, in files that have no vars or views: `search` finds the instrument, `rota` shares out the trays, `shortlist` gives the verdicts, and `journal` replays the log over the day in `sample`. The state is in `session` and `request`, and the views are in site/src/views.
+The rules are in site/src, in files that have no vars or views: `search` finds the instrument, `rota` shares out the trays, `shortlist` gives the verdicts, and `journal` replays the log over the day in `sample`. The longer proofs are in site/src/proofs. The state is in `session` and `request`, and the views are in site/src/views.
 
 It uses Stet's look, icons, combobox, tabs, dialog, toasts, tooltips and data_table. The shortlist isn't a data_table, because its order is the answer and mustn't be sorted away. Undo doesn't use extra/undo, which keeps its history in memory, because the saved log is already that history. There's no widgets/shortcuts, since the page has no shortcuts.

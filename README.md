@@ -59,7 +59,7 @@ Each proof is about the calls that return. They all take the kits' contents and 
 
 **What can be done:**
 
-- Opening, quarantining, resterilizing, booking and canceling are each accepted exactly when the rules above allow, and change only the tray or the case that's named. One that's refused changes nothing. Finding a tray by its code is only tested. (acts.stet)
+- Opening, quarantining, resterilizing, booking and canceling are each accepted exactly when the rules above allow, and change only the tray or the case that's named. One that's refused changes nothing. Getting an allowed act to its rule, which includes finding the tray by its code, is only tested. (acts.stet)
 - A resterilized tray isn't sealed until its whole turnaround is over. (`resterilize`)
 - The form books the room, times and sets that it was given. Reading a time is only tested. (`CaseForm.booking`)
 - A tray that was shown as risky is only opened after a yes in a dialog, and the same goes for starting the day over. What the dialog says is only tested. These rest on Stet's experimental model of pages. (app.stet)

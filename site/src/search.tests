@@ -116,3 +116,20 @@ test "nothing is found for nothing, or for what isn't stocked" {
 test "any text can be looked up" (typed: Text) {
   expect (look_up(typed) is :unknown) == candidates(typed).is_empty()
 }
+
+test "a size is never taken for a different one" {
+  (typed, answer) = each(
+    ("12½ cm", Answer.certain(:mosquito)),
+    ("11 ½", Answer.certain(:iris)),
+    ("11\"", Answer.unknown),
+    ("#11", Answer.unknown),
+    ("3 cm", Answer.unknown),
+    ("鉗子 23", Answer.unknown),
+  )
+  expect look_up(typed) == answer
+}
+
+test "a handle is found by its number, and quotation marks aren't inches" {
+  expect look_up(each("#3", "no. 3", "scalpel 3", "knife #3 12.5cm")) == :certain(:scalpel)
+  expect look_up(each("\"kocher 18\"", "“kocher 18”")) == :certain(:kocher)
+}

@@ -1,3 +1,5 @@
+import unicode
+
 expect words(" Péan,12,5cm ") == ["pean", "12.5", "cm"]
 expect words("no.3 kelly16") == ["no", "3", "kelly", "16"]
 
@@ -132,4 +134,36 @@ test "a size is never taken for a different one" {
 test "a handle is found by its number, and quotation marks aren't inches" {
   expect look_up(each("#3", "no. 3", "scalpel 3", "knife #3 12.5cm")) == :certain(:scalpel)
   expect look_up(each("\"kocher 18\"", "“kocher 18”")) == :certain(:kocher)
+}
+
+test "a length finds just the instruments that are that long, however it's written" {
+  millimeters = each(1..=64) * 5
+  whole = millimeters / 10
+  spellings: List<Text> = if millimeters % 10 == 0 {
+    ["{whole}", "{whole}.0"]
+  } else {
+    ["{whole}.5", "{whole},50", "{whole}½", "{whole} ½"]
+  }
+
+  for number in spellings {
+    for typed in ["{number} cm", "{number}CM"] {
+      expect candidates(typed) == Instrument.all.filter(it => it.millimeters == millimeters)
+    }
+  }
+}
+
+test "a number that's marked as something else isn't taken for centimeters" {
+  number = Instrument.all[each(0..Instrument.all.size)].centimeters()
+  for mark in ["\"", "”", "\u{2033}", "''", " \"", " inches", " mm", "¼", "¾ cm"] {
+    expect look_up("{number}{mark}") == :unknown
+  }
+
+  for mark in ["#", "# ", "\u{2116}"] { expect look_up("{mark}{number}") == :unknown }
+}
+
+test "a word in any script counts, though no instrument has it" (letter: Char, named: Instrument) {
+  is_foreign = text_search.fold("{letter}").chars.any(it => it > 'z' and unicode.is_letter(it))
+  if is_foreign {
+    expect look_up("{letter} {named.label()}") is not :certain(_)
+  }
 }

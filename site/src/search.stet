@@ -1,5 +1,6 @@
 // Works out which instrument someone means by a name, a nickname or a size.
 import text_search
+import unicode
 import ./instruments { Instrument }
 
 part proofs/search
@@ -103,7 +104,23 @@ pub fn fits_every_word(instrument: Instrument, typed: Str) -> Bool {
 }
 
 fn are_all_in(typed: [Text], terms: [Text]) -> Bool {
-  not typed.is_empty() and typed.all(word => terms.any(term => is_match(word, term)))
+  not typed.is_empty()
+    and typed.all(word => terms.any(term => is_match(word, term)))
+    and measures(typed).all(measure => measures(terms).has(measure))
+}
+
+// A number that says what it is. Handle no. 3 isn't 3 cm long.
+type Measure = length(F64) | model(F64)
+
+fn measures(said: [Text]) -> List<Measure> {
+  var found = List<Measure>()
+  for at, word in said {
+    number = word.to_float() else continue
+    if said.get(at + 1) == "cm" { found.push(:length(number)) }
+    if at > 0 and said[at - 1] == "no" { found.push(:model(number)) }
+  }
+
+  found
 }
 
 // A word may be cut short or be a plural, but a number has to be whole, or 12 would find 12.5.
@@ -115,9 +132,10 @@ fn is_match(word: Str, term: Str) -> Bool {
 fn phrase(text: Str) -> Text { words(text).join(" ") }
 
 // Splits text into words and numbers, without case, accents or punctuation. So "Péan,12,5cm" is
-// "pean", "12.5" and "cm".
+// "pean", "12.5" and "cm". Whatever could change the meaning is kept, even if nothing matches it,
+// or the search would be sure of an answer to the rest.
 fn words(text: Str) -> List<Text> {
-  letters = text_search.fold(text).chars.list()
+  letters = text_search.fold(text).replace(" ½", "½").replace("½", ".5").chars.list()
   var spaced = ""
   for at, letter in letters {
     follows_digit = at > 0 and letters[at - 1].is_digit()
@@ -130,10 +148,24 @@ fn words(text: Str) -> List<Text> {
       if follows_digit { spaced.add(" ") }
       spaced.push_char(letter)
       if precedes_digit { spaced.add(" ") }
+    } else if letter is '#' | '№' {
+      spaced.add(" no ")
+    } else if is_inch_mark(letter, letters[..at]) {
+      spaced.add(" inches ")
+    } else if unicode.is_word_char(letter) or unicode.category(letter) == :other_number {
+      spaced.add(" {letter} ")
     } else {
       spaced.add(" ")
     }
   }
 
   spaced.words().list().map(word => Text(word))
+}
+
+// A quotation mark that follows a number, and has no earlier one to close.
+fn is_inch_mark(mark: Char, before: [Char]) -> Bool {
+  mark is '"' | '\''
+    and not before.has(mark)
+    and before.last_where(it => it != ' ') is some(last)
+    and last.is_digit()
 }

@@ -121,7 +121,7 @@ test "any text can be looked up" (typed: Text) {
 
 test "a size is never taken for a different one" {
   (typed, answer) = each(
-    ("12½ cm", Answer.certain(:mosquito)),
+    ("12½ cm", Answer.choice([:mosquito, :scalpel])),
     ("11 ½", Answer.certain(:iris)),
     ("11\"", Answer.unknown),
     ("#11", Answer.unknown),

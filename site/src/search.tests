@@ -167,3 +167,13 @@ test "a word in any script counts, though no instrument has it" (letter: Char, n
     expect look_up("{letter} {named.label()}") is not :certain(_)
   }
 }
+
+test "any word of a nickname finds those that go by it" {
+  (typed, answer) = each(
+    ("angle", Answer.choice([:mixter, :potts, :langenbeck])),
+    ("curve", Answer.choice([:pean, :mayo_curved])),
+    ("clip", Answer.certain(:backhaus)),
+    ("pickup 20 cm", Answer.choice([:debakey, :adson, :toothed])),
+  )
+  expect look_up(typed) == answer
+}

@@ -25,6 +25,13 @@ pub fn look_up(typed: Str) -> Answer {
 
   claim (result is :unknown) == every instrument: Instrument { not could_mean(instrument, typed) }
 
+  // An instrument that fits every word is never passed over for another, or said not to be stocked.
+  claim every instrument: Instrument {
+    if fits_every_word(instrument, typed) {
+      result == :certain(instrument) or (result is :choice(options) and options.has(instrument))
+    }
+  }
+
   options = candidates(typed)
   if options.is_empty() { return :unknown }
   prove options.has(options[0]) and could_mean(options[0], typed)

@@ -177,3 +177,19 @@ test "any word of a nickname finds those that go by it" {
   )
   expect look_up(typed) == answer
 }
+
+test "any piece of a shared nickname prompts a choice, even beside one bearer's name or size" {
+  (name, bearers) = shared_nicknames[each(0..shared_nicknames.size)]
+  for word in name.words() {
+    for length in 3..=word.size {
+      for bearer in bearers {
+        // "met" is as much the start of a name as of a nickname.
+        if bearer.title.lower_ascii().contains(word[..length]) { continue }
+        for rest in [bearer.title, bearer.size_label()[..]] {
+          expect look_up("{word[..length]} {rest}") is :choice(options)
+            and bearers.all(it => options.has(it))
+        }
+      }
+    }
+  }
+}

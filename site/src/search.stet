@@ -83,13 +83,14 @@ pub fn shared_nickname(typed: Str) -> Text? {
 }
 
 fn could_mean(instrument: Instrument, typed: Str) -> Bool {
-  is_called(instrument, typed) or is_described(instrument, typed)
+  is_called(instrument, typed) or fits_every_word(instrument, typed)
 }
 
-// Whether one of its nicknames is in `typed`, or is still being typed. Nothing else about the
+// Whether one of its nicknames is in `typed`, whole or in part. Nothing else about the
 // instrument counts here, so all those that share a nickname get the same answer.
 fn is_called(instrument: Instrument, typed: Str) -> Bool {
-  instrument.nicknames().any(name => mentions(typed, name) or begins(typed, name))
+  instrument.nicknames()
+    .any(name => mentions(typed, name) or begins(typed, name) or leans_on(typed, name))
 }
 
 fn mentions(typed: Str, nickname: Str) -> Bool {
@@ -100,6 +101,14 @@ fn mentions(typed: Str, nickname: Str) -> Bool {
 fn begins(typed: Str, nickname: Str) -> Bool {
   start = phrase(typed)
   not start.is_empty() and nickname.starts_with(start)
+}
+
+// The words fit an instrument only with the help of a piece of this nickname, as in "pickup 20 cm".
+fn leans_on(typed: Str, nickname: Str) -> Bool {
+  words(typed).any(word => words(nickname).any(term => is_match(word, term)))
+    and Instrument.all.any(it => {
+      it.nicknames().has(nickname) and fits_every_word(it, typed) and not is_described(it, typed)
+    })
 }
 
 fn is_described(instrument: Instrument, typed: Str) -> Bool {

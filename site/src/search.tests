@@ -103,7 +103,7 @@ test "a size puts one bearer of a nickname first, but doesn't choose it" {
 
 test "half a shared nickname doesn't choose either" {
   expect look_up("right an") == :choice([:mixter, :langenbeck])
-  expect look_up("sna 16") == :unknown
+  expect look_up("sna 16") == :choice([:kelly, :mosquito, :crile])
 }
 
 test "a nickname with the wrong size is only suggested" {

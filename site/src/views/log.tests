@@ -75,3 +75,11 @@ test "a damaged save gives a fresh day" {
   tab.reload()
   expect now(tab) == "09:40"
 }
+
+test "a double click on Undo takes back one entry" {
+  tab = open_tab("/")
+  for _ in 0..2 { open_best_kocher(tab) }
+  tab.click("Log")
+  tab.double_click("Undo the latest")
+  expect tab.texts(css(".entries li")) == ["09:40 Opened BON-2 for OR 2: Kocher clamp, 18 cm"]
+}

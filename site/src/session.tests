@@ -1,0 +1,49 @@
+import json
+import test_tabs { BrowserTab, open_tab, wait }
+
+with test_tabs
+
+// What to click to reach each button that changes the log, ending with that button.
+fn ways_to_change_the_log() -> List<List<Text>> {
+  [
+    ["Kocher", "Open BON-2 for OR 2"],
+    ["Kocher", "Open BON-2 for OR 2", "Undo"],
+    ["Heaney clamp, 21 cm", "Open HYS-1 for OR 2", "Open it anyway"],
+    ["Stock", "Quarantine THO-1"],
+    ["Stock", "Quarantine THO-1", "Undo"],
+    ["Stock", "Resterilize PLA-2"],
+    ["Bookings", "Cancel Lumpectomy"],
+    ["Log", "Undo the latest"],
+    ["Log", "Start the day over", "Start over"],
+  ]
+}
+
+// A tab whose log has two entries, with every step taken but the last.
+fn about_to_finish(steps: [Text], browser: Str = "tab") -> BrowserTab {
+  tab = open_tab("/", browser: browser)
+  var saved = journal.fresh()
+  for code in ["P-01", "P-02"] { saved.record(:quarantine(code)) }
+  tab.store(:local, "which-tray", json.encode(saved))
+  for step in steps[..steps.size - 1] {
+    tab.click(step)
+    wait(1s)
+  }
+
+  tab
+}
+
+fn saved_acts(tab: BrowserTab) -> List<Act> {
+  text = tab.stored(:local, "which-tray") else panic("nothing is saved")
+  (journal.read(text) else panic("the save can't be read")).entries.map(entry => entry.act)
+}
+
+test "a double click changes the log just as one click does" {
+  set_time_limit(120s)
+  steps = ways_to_change_the_log()[each(0..ways_to_change_the_log().size)]
+  (once, twice) = (about_to_finish(steps), about_to_finish(steps, browser: "other"))
+  before = saved_acts(once)
+  once.click(steps[steps.size - 1])
+  twice.double_click(steps[steps.size - 1])
+  expect saved_acts(once) != before
+  expect saved_acts(twice) == saved_acts(once)
+}

@@ -13,9 +13,10 @@ pub view Log() {
         <p>"It's kept in this browser, and goes nowhere else."</p>
       </hgroup>
       <div class="row">
+        // There's no redo, so the second click of a double click is ignored.
         <button
           disabled={session.log.entries.is_empty()}
-          on.click={session.undo(copy session.log.entries)}
+          on.click={if event.click_count <= 1 { session.undo(copy session.log.entries) }}
         >
           <Icon name={icons.undo_2}/>"Undo the latest"
         </button>

@@ -83,3 +83,13 @@ test "a double click on Undo takes back one entry" {
   tab.double_click("Undo the latest")
   expect tab.texts(css(".entries li")) == ["09:40 Opened BON-2 for OR 2: Kocher clamp, 18 cm"]
 }
+
+test "starting over doesn't erase what another tab logged while it was asking" {
+  (tab, other) = (open_tab("/"), open_tab("/"))
+  tab.click("Log")
+  tab.click("Start the day over")
+  open_best_kocher(other)
+  tab.click("Start over")
+  expect tab.texts(css(".entries li")) == ["09:40 Opened BON-2 for OR 2: Kocher clamp, 18 cm"]
+  expect tab.is_visible("Nothing was done, because the day has just changed. Look again.")
+}

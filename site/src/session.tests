@@ -47,3 +47,18 @@ test "a double click changes the log just as one click does" {
   expect saved_acts(once) != before
   expect saved_acts(twice) == saved_acts(once)
 }
+
+test "a question or an Undo that has been left waiting never erases another tab's entry" {
+  set_time_limit(120s)
+  steps: List<Text> = each(
+    ["Heaney clamp, 21 cm", "Open HYS-1 for OR 2", "Open it anyway"],
+    ["Stock", "Quarantine THO-1", "Undo"],
+    ["Log", "Start the day over", "Start over"],
+  )
+  (tab, other) = (about_to_finish(steps), open_tab("/"))
+  other.click("Stock")
+  other.click("Quarantine BON-2")
+  before = saved_acts(other)
+  tab.click(steps[steps.size - 1])
+  expect before.has(:quarantine("BON-2")) and saved_acts(tab) == before
+}

@@ -14,8 +14,8 @@ import ./views/finder { Finder }
 import ./views/log { Log }
 import ./views/stock { Stock }
 
-// The log is only ever emptied after the person has agreed to it.
-claim before session.start_over() { dialog.confirm returned true }
+// The day is only ever started over after the person has agreed to it.
+claim before session.start_over(_) { dialog.confirm returned true }
 
 // A risky tray is only ever opened after the person has agreed to it, and no button goes around
 // that.

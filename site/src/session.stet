@@ -19,7 +19,7 @@ pub fn record(act: Act, seen: Journal) -> Bool {
     if saved != seen { fail Outdated {} }
     saved.record(act)
   }) catch _ {
-    toasts.show("Nothing was done, because the day has just changed. Look again.", kind: :warning)
+    say_nothing_was_done()
     return false
   }
 
@@ -49,4 +49,16 @@ pub fn undo(entries: List<Entry>) {
 
 pub fn set_clock(time: Int) { @store.change(saved => saved.set_clock(time)) }
 
-pub fn start_over() { @store.set(journal.fresh()) }
+// Erases `entries`, unless the log has moved on from them.
+pub fn start_over(entries: List<Entry>) {
+  @store.change(saved => {
+    if saved.entries != entries { fail Outdated {} }
+    saved = journal.fresh()
+  }) catch _ {
+    say_nothing_was_done()
+  }
+}
+
+fn say_nothing_was_done() {
+  toasts.show("Nothing was done, because the day has just changed. Look again.", kind: :warning)
+}

@@ -40,6 +40,7 @@ pub view Log() {
 action start_over() {
   skip if running
 
+  entries = copy session.log.entries
   detail = "This empties the log, and puts the stock, the bookings and the clock back as they were."
   if await dialog.confirm(
     "Start the day over?",
@@ -47,6 +48,6 @@ action start_over() {
     accept: "Start over",
     is_destructive: true,
   ) {
-    session.start_over()
+    session.start_over(entries)
   }
 }

@@ -93,3 +93,15 @@ test "starting over doesn't erase what another tab logged while it was asking" {
   expect tab.texts(css(".entries li")) == ["09:40 Opened BON-2 for OR 2: Kocher clamp, 18 cm"]
   expect tab.is_visible("Nothing was done, because the day has just changed. Look again.")
 }
+
+test "a damaged save is owned up to, until the day is started over" {
+  tab = open_tab("/")
+  open_best_kocher(tab)
+  tab.store(:local, "which-tray", (tab.stored(:local, "which-tray") else "").first_bytes(40))
+  tab.reload()
+  expect tab.is_visible("The saved day couldn't be read, so this is a fresh one.")
+  tab.click("Log")
+  tab.click("Start the day over")
+  tab.click("Start over")
+  expect not tab.is_visible("The saved day couldn't be read, so this is a fresh one.")
+}

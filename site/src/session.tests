@@ -1,5 +1,5 @@
 import json
-import test_tabs { BrowserTab, open_tab, wait }
+import test_tabs { BrowserTab, css, open_tab, wait }
 
 with test_tabs
 
@@ -61,4 +61,23 @@ test "a question or an Undo that has been left waiting never erases another tab'
   before = saved_acts(other)
   tab.click(steps[steps.size - 1])
   expect before.has(:quarantine("BON-2")) and saved_acts(tab) == before
+}
+
+test "a saved entry is either in the log, or the page says that the save couldn't be read" {
+  good = `{"now":600,"entries":[{"at":590,"act":{"quarantine":"BON-2"}}]}`
+  text = each(
+    good,
+    good[..30],
+    good.replace("600", "9999"),
+    good.replace("590", "610"),
+    good.replace("quarantine", "recall"),
+    good.replace("BON-2", "BON-9"),
+    good.replace("BON-2", "BON-1"),
+  )
+  tab = open_tab("/")
+  tab.store(:local, "which-tray", text)
+  if each(false, true) { tab.reload() }
+  tab.click("Log")
+  expect tab.count(css(".entries li")) == Int(text == good)
+  expect tab.is_visible("The saved day couldn't be read, so this is a fresh one.") == (text != good)
 }

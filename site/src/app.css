@@ -18,6 +18,6 @@ nav :global([role="tablist"]) { border: 0; box-shadow: none }
 main { display: grid; grid-template-columns: minmax(0, 1fr); gap: 1rem; padding: 1rem var(--gutter) }
 main :global([role="tabpanel"]) { margin: 0; padding: 0 }
 
-.shortages p { margin: 0.2rem 0 0 }
+.alert p { margin: 0.2rem 0 0 }
 
 footer { padding: 1rem var(--gutter) 2rem; color: var(--muted-foreground); font-size: 0.87rem; text-align: center }

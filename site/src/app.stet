@@ -56,6 +56,7 @@ view Page() {
       </tabs.Tabs>
     </nav>
     <main>
+      if session.is_save_unreadable { <LostSave/> }
       <Shortages/>
       <tabs.Panel id="screens">
         match @screen {
@@ -70,6 +71,16 @@ view Page() {
     <dialog.ConfirmDialog/>
     <toasts.ToastList/>
     <tooltips.Tooltips/>
+  </div>
+}
+
+view LostSave() {
+  <div class="alert warning" role="alert">
+    <Icon name={icons.triangle_alert}/>
+    <div>
+      <strong>"The saved day couldn't be read, so this is a fresh one."</strong>
+      <p>"Trays that you opened or quarantined will show as sealed until you log them again."</p>
+    </div>
   </div>
 }
 

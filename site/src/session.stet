@@ -5,10 +5,13 @@ import ./acts { Act }
 import ./journal { Entry, Journal }
 import ./wording
 
-live store = storage.slot("which-tray", journal.fresh(), from_text: journal.read)
+const save_key = "which-tray"
+
+live store = storage.slot(save_key, journal.fresh(), from_text: journal.read)
 
 pub live log = @store.value
 pub live today = @log.today()
+pub live is_save_unreadable = @store.is_unreadable
 
 type Outdated {}
 
@@ -56,7 +59,11 @@ pub fn start_over(entries: List<Entry>) {
     saved = journal.fresh()
   }) catch _ {
     say_nothing_was_done()
+    return
   }
+
+  // An unreadable save already reads as a fresh day, so the slot has seen no need to replace it.
+  if @store.is_unreadable { _ = Storage.set(:local, save_key, none) }
 }
 
 fn say_nothing_was_done() {

@@ -86,3 +86,16 @@ test "a tray on its last day is still offered, ahead of its twin" {
   expect tab.texts(css(".source .code")) == ["SUT-1", "SUT-2"]
   expect tab.texts(css(".whereabouts small"))[0] == "Expires tonight"
 }
+
+test "a tray's contents and a bar's times can be read with the keys alone" {
+  tab = open_tab("/")
+  tab.press_in("Kocher", "enter")
+  tab.press_in(css("summary", text: "Count sheet"), "enter")
+  expect tab.is_visible(css("details li", text: "2 × Freer elevator, 18 cm"))
+  tab.press_in(css("summary", text: "Exact times"), "enter")
+  expect tab.texts(css(".times li")) == [
+    "BON-1 Ankle fixation: opened at 08:00, back at 14:30",
+    "BON-1 Wrist fixation: opened at 15:30, back at 20:30",
+    "BON-2 For OR 2: opened at 09:40, back at 13:30",
+  ]
+}

@@ -99,3 +99,14 @@ test "a tray's contents and a bar's times can be read with the keys alone" {
     "BON-2 For OR 2: opened at 09:40, back at 13:30",
   ]
 }
+
+test "whatever a tooltip in the preview says, the keys can bring up as text" {
+  tab = open_tab("/")
+  tab.click("Kocher")
+  tab.click(css(".source .code", text: each("BON-2", "MIN-2", "MAJ-2")))
+  for title in tab.texts(css("summary")) { tab.press_in(css("summary", text: title), "enter") }
+  lines = tab.texts(css("details li, details span"))
+  unsaid = lines.map(line => ":not([data-tip='{line}'])").join("")
+  expect tab.count(css(".preview [data-tip]")) > 0
+  expect tab.count(css(".preview [data-tip]{unsaid}")) == 0
+}

@@ -12,3 +12,5 @@
 .piece { width: 2.1rem }
 .piece + .piece { margin-left: -1.3rem }
 .wanted { --steel: #ffc75e; filter: drop-shadow(0 0 5px #ffc75eaa) }
+
+.sheet { columns: 17rem; padding: 0; list-style: none }

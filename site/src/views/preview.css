@@ -24,6 +24,8 @@ figcaption span { display: inline-flex; align-items: center; gap: 0.35rem }
 .swatch { width: 1.2rem; height: 0.75rem; border-radius: 3px }
 .swatch.now { width: 2px; background: var(--foreground) }
 
+.times { display: grid; gap: 0.25rem; padding: 0; list-style: none }
+
 section { display: grid; gap: 0.4rem }
 h4 { display: flex; flex-wrap: wrap; align-items: baseline; gap: 0 0.6rem; font-size: 1rem }
 h4 small { color: var(--muted-foreground); font-weight: 400 }

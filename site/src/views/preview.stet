@@ -57,10 +57,7 @@ view Forecast(offer: Offer) {
         for tray in @future.trays {
           <Lane label={tray.code} is_marked={tray.code == offer.tray.code}>
             for i, trip in tray.trips key i {
-              <TripBar
-                trip={trip}
-                is_proposed={tray.code == offer.tray.code and trip == offer.trip}
-              />
+              <TripBar trip={trip} is_proposed={proposes(offer, tray, trip)}/>
             }
             if tray.ready_at() is none { <Unusable tray={tray}/> }
           </Lane>
@@ -75,17 +72,40 @@ view Forecast(offer: Offer) {
       <span><i class="swatch now"></i>"Now"</span>
     </figcaption>
   </figure>
+  <details>
+    <summary>"Exact times"</summary>
+    <ul class="times">
+      for tray in @future.trays {
+        for i, trip in tray.trips key i {
+          <li>
+            <span class="code">{tray.code}</span>" "
+            <span>{describe(trip, proposes(offer, tray, trip))}</span>
+          </li>
+        }
+      }
+    </ul>
+  </details>
 }
 
-view TripBar(trip: Trip, is_proposed: Bool) {
-  title = match trip.purpose {
+fn proposes(offer: Offer, tray: Tray, trip: Trip) -> Bool {
+  tray.code == offer.tray.code and trip == offer.trip
+}
+
+fn caption(trip: Trip, is_proposed: Bool) -> Text {
+  match trip.purpose {
     :booked(id) => session.today.booking(id).title
     :extra if is_proposed => "For {request.room.label}"
     :extra => "Opened"
     :resterilizing => "Resterilizing"
   }
+}
 
-  summary = "{title}: opened at {time(trip.opened_at)}, back at {time(trip.back_at)}"
+fn describe(trip: Trip, is_proposed: Bool) -> Text {
+  "{caption(trip, is_proposed)}: opened at {time(trip.opened_at)}, back at {time(trip.back_at)}"
+}
+
+view TripBar(trip: Trip, is_proposed: Bool) {
+  (title, summary) = (caption(trip, is_proposed), describe(trip, is_proposed))
 
   <div class="trip" class.proposed={is_proposed} role="img" aria-label={summary}>
     <Bar from={trip.opened_at} to={trip.back_at} class="washed"><i></i></Bar>

@@ -1,4 +1,4 @@
-import test_tabs { css, open_tab }
+import test_tabs { BrowserTab, css, open_tab, role }
 
 with test_tabs
 
@@ -33,4 +33,22 @@ test "clicking and typing at random never breaks the page" {
   tab = open_tab("/")
   tab.click(each("Kocher", "Bookings", "Stock"))
   tab.run_random_steps(60)
+}
+
+// The case goes short, so its name is on every screen.
+fn book_on_a_phone(title: Str) -> BrowserTab {
+  tab = open_tab("/")
+  tab.resize(360, 800)
+  for step in ["Bookings", "Add a case", "Vascular set"] { tab.click(step) }
+  tab.type("Procedure", title)
+  tab.type("Starts", "18:00")
+  tab.type("Ends", "19:00")
+  tab.click("Book it")
+  tab
+}
+
+test "a long name doesn't push Undo off a phone" {
+  tab = book_on_a_phone("Pancreaticoduodenectomy/cholangiography")
+  undo = tab.bounding_box("Undo")
+  expect undo.x + undo.width <= 360.0
 }

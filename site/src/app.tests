@@ -52,3 +52,22 @@ test "a long name doesn't push Undo off a phone" {
   undo = tab.bounding_box("Undo")
   expect undo.x + undo.width <= 360.0
 }
+
+test "the widest word that can be typed fits a phone, wherever it's shown" {
+  set_time_limit(120s)
+  word = "W".repeat(40)
+  tab = book_on_a_phone(word)
+  for step in ["Log", "Stock", "Bookings", role(:tab, "Search")] {
+    tab.click(step)
+    expect not tab.overflows_horizontally(css("html"))
+  }
+
+  for typed in [word[..], "mosquito {word}", "satinsky"] {
+    tab.type("What does the room need?", typed)
+    tab.press("enter")
+    expect not tab.overflows_horizontally(css("html"))
+  }
+
+  tab.press_in(css(".source", showing: "VAS-1"), "enter")
+  expect not tab.overflows_horizontally(css("html"))
+}

@@ -54,3 +54,6 @@ h2[tabindex="-1"] { outline: none; scroll-margin: 20rem }
 
 /* At the right, a toast would cover the buttons in a table's rows. */
 .toasts { --toasts-inset: auto auto 1rem 1rem }
+
+/* These can hold a word that someone typed, which may be wider than a phone. */
+p, h2, li, td, .toast, .source { overflow-wrap: anywhere }

@@ -38,3 +38,9 @@ test "a set is listed once if it was last ticked, however often" (ticks: List<(T
     expect form.sets.count(it => it == set) == Int(is_ticked)
   }
 }
+
+test "a case can be added after one that has the largest id" {
+  var day = sample.morning()
+  day.bookings[0].id = Int.max_value()
+  expect lobectomy("18:00", "19:00").booking(day).title == "Lobectomy"
+}

@@ -44,3 +44,13 @@ test "a case can be added after one that has the largest id" {
   day.bookings[0].id = Int.max_value()
   expect lobectomy("18:00", "19:00").booking(day).title == "Lobectomy"
 }
+
+type LowId = Int where 0 <= it <= 6
+
+test "a new case gets an id of its own, whichever are taken" (low: [LowId; 3], others: [Int; 2]) {
+  ids = Set.of(low.map(id => Int(id)) + others).map(id => id)
+  var day = sample.morning()
+  day.bookings.truncate(ids.size)
+  for index, id in ids { day.bookings[index].id = id }
+  expect not ids.has(lobectomy("18:00", "19:00").booking(day).id)
+}

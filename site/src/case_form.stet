@@ -35,7 +35,8 @@ pub fn CaseForm.booking(self, day: Day) -> Booking {
   end = clock.parse(@end) else refuse("Say when it ends.")
   if end <= start { refuse("It has to end after it starts.") }
 
-  id = (day.bookings.map(it => it.id).max() else 0) + 1
+  var id = day.bookings.size + 1
+  while day.bookings.any(it => it.id == id) { id += 1 }
   booking = Booking { id, room: @room, title, start, end, kits: @sets.map(set => Kit.set(set)) }
   var trial = copy day
   acts.apply(edit trial, :book(booking)) catch refusal { refuse(explain(refusal, day)) }

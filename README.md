@@ -2,7 +2,7 @@
 
 An operating room needs one more clamp, and opening a sealed tray sends everything in it for washing. This page finds the trays and single packs that hold the instrument, and ranks them by how little opening each would disrupt the rest of the day. The stock and the bookings are made up, and it isn't for clinical use.
 
-- **Search** by name, nickname or size, or pick an instrument by sight, and say which room is asking. The shortlist shows where each tray sits, how many instruments it sends for washing and which booking it endangers. Pick one to see the day that would follow, and to open it.
+- **Search** by name, nickname or size, or pick an instrument by sight, and say which room is asking. The shortlist shows where each tray sits, how many instruments it sends for washing and which booking it endangers. Pick one to see what it holds and how the later bookings could be met, and to open it.
 - **The clock** starts at 09:40. Drag it, and trays leave for their cases and come back.
 - **Bookings** adds or cancels a case, **Stock** quarantines or resterilizes a tray, and **Log** undoes things or starts the day over. The day is saved in your browser.
 
@@ -26,7 +26,8 @@ Where the brief was silent, the page does this:
 - **Turnaround starts when the asking room's case ends,** since the instrument is there until then. An idle room is taken to be asking for its next case. If it has none, washing starts at once.
 - **While any later booking is short, no tray is called free,** even one that has nothing to do with it. Such a tray says "No added risk".
 - **The order** is fewest bookings endangered, then trays whose return no booking waits on, then fewest instruments to wash, then soonest to expire.
-- **A size doesn't settle a shared nickname.** "snap 16 cm" puts the Kelly first, and still asks.
+- **A size doesn't settle a shared nickname.** "snap 16 cm" puts the Kelly first, and still asks. So does a piece of one, as in "sna 16".
+- **Sizes are in centimeters,** as 12.5, 12,5 or 12½. One in inches or millimeters finds nothing, and "#3" is a handle's number.
 - **A risky tray can be opened,** after a warning that names the booking.
 - Only a tray of the same kit can stand in for another. A case takes the one that has waited longest on its shelf. When there are too few, the case that starts first gets one, or in a tie, the one that was booked first. A case that starts short doesn't take a tray later.
 - A booking takes its trays at the minute that it starts, and a tray that's back on that minute is in time. There's no allowance for a case that overruns.
@@ -53,7 +54,7 @@ Each proof is about the calls that return. They all take the kits' contents and 
 
 - A tray is called free **exactly when** there's some way to give every later booking a usable tray of each kit that it needs, with this one away until its turnaround is over. (`assess`, `rota.plan`, `no_plan_does_better`)
 - That turnaround starts when the room's earliest unfinished case ends, or at once if it has none. The offer's return time is the one that the verdict used. (`case_in`, `extra_trip`, `assess`)
-- The bookings that a tray is said to endanger are just those that the page's plan meets before it's opened and not after. Which ready tray the plan picks makes no difference to that. (`assess`, `same_needs_are_met`)
+- The bookings that a tray is said to endanger are just those that the page's plan meets before it's opened and not after. Which ready tray the plan picks makes no difference to that. When some case has to go short, the plan may leave more short than another would. (`assess`, `same_needs_are_met`)
 - A booking that's said to wait on a tray starts once it's back, and is the first that the plan has no other tray for. None is said to wait on a free tray if the day could do without it. (`assess`)
 - If a free tray is opened and the clock is moved on, each case that starts gets its trays. After any other tray, a case loses none unless it was named. That's for one move of the clock, with nothing else done. (`verdict_comes_true`)
 
@@ -62,30 +63,30 @@ Each proof is about the calls that return. They all take the kits' contents and 
 - Opening, quarantining, resterilizing, booking and canceling are each accepted exactly when the rules above allow, and change only the tray or the case that's named. One that's refused changes nothing. Getting an allowed act to its rule, which includes finding the tray by its code, is only tested. (acts.stet)
 - A resterilized tray isn't sealed until its whole turnaround is over. (`resterilize`)
 - The form books the room, times and sets that it was given. Reading a time is only tested. (`CaseForm.booking`)
-- A tray that was shown as risky is only opened after a yes in a dialog, and the same goes for starting the day over. What the dialog says is only tested. These rest on Stet's experimental model of pages. (app.stet)
+- A tray that was shown as risky is only opened after a yes in a dialog, and the same goes for starting the day over. What the dialog says, and that the tray which is logged is the one that was shown, are only tested. These rest on Stet's experimental model of pages. (app.stet)
 
 **The search,** for any text:
 
 - If some of its words in a row spell a nickname that two instruments share, or its plural, the answer is a choice that has both. Splitting the text into words, and the catalog's rows into nicknames, is only tested. (`shared_nickname_prompts`)
-- The search is certain only when no other instrument matches. What counts as a match for a name or a size is only tested. (`look_up`)
+- An instrument that fits every typed word is always in the answer, and the search is certain only when just one does. What counts as fitting a name, a nickname or a size is only tested, and so is the page's asking when the answer is a choice. (`look_up`)
 
 ## What's checked as it runs
 
-- A saved log is played through before it's used, and gives way to a fresh day if its times go backward or an act is refused. That the page only saves logs which pass is tested, and not proved.
-- An act or an Undo is dropped if another tab has changed the log since it was seen.
+- A saved log is played through before it's used, and gives way to a fresh day if its times go backward or an act is refused. The page says so, until something new is saved. That the page only saves logs which pass is tested, and not proved.
+- An act, an Undo or starting over is dropped if another tab has changed the log since it was seen.
 
 ## What's only tested
 
 - Whole days. model.tests generates days of openings, quarantines, resterilizings, added and canceled cases, Undo and clock moves both ways. After each step it compares the stock, the bookings, the shortages and a shortlist with a plain model, which steps through the minutes and shares only the sample and the kits' tables with the page.
 - Which tray a case takes, how each booking stands, the warning of shortages, the trays that are left out, and the minutes early or late.
 - The preview's timeline. It holds the opened tray back where another would do, so a later case may in fact take a different tray of the same kit.
-- Recognizing what's typed. Every shared nickname is tried beside each instrument's name, and amid generated text, capitals and punctuation.
+- Recognizing what's typed. Every shared nickname is tried beside each instrument's name, and amid generated text, capitals and punctuation. Every length is tried in each spelling.
 - What a kit holds, its washing count and its turnaround.
-- Saving, Undo, and two tabs at once.
+- Saving, Undo, double clicks, and two tabs at once.
 - The page itself: its controls, and what it draws and says. Page tests read back the lists, figures and timelines.
 
 ## The code
 
 The rules are in site/src, in files that have no vars or views: `search` finds the instrument, `rota` shares out the trays, `shortlist` gives the verdicts, and `journal` replays the log over the day in `sample`. The longer proofs are in site/src/proofs. The state is in `session` and `request`, and the views are in site/src/views.
 
-It uses Stet's look, icons, combobox, tabs, dialog, toasts, tooltips and data_table. The shortlist isn't a data_table, because its order is the answer and mustn't be sorted away. Undo doesn't use extra/undo, which keeps its history in memory, because the saved log is already that history. There's no widgets/shortcuts, since the page has no shortcuts.
+It uses Stet's look, icons, combobox, tabs, dialog, toasts, tooltips and data_table. The shortlist isn't a data_table, because its order is the answer and mustn't be sorted away. The preview's count sheet and times are plain lists of its tooltips. Undo doesn't use extra/undo, which keeps its history in memory, because the saved log is already that history. There's no widgets/shortcuts, since the page has no shortcuts.

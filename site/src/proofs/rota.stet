@@ -1,8 +1,7 @@
 part of rota
 
-// If any plan at all meets every need, then so does one that holds nothing back. So it doesn't
-// matter which of the ready trays `plan` picks, and it never reports a shortage that could be
-// avoided.
+// If any plan at all meets every need, then so does one that holds nothing back. So `plan` only
+// reports a shortage if every plan has one, though another might leave fewer needs short.
 pub proof fn no_plan_does_better(trays: [Tray], needs: [Need], ours: [Outcome], other: [Outcome]) {
   require is_in_order(needs), is_sound(trays, needs, ours), holds_nothing_back(trays, needs, ours)
   require meets_every_need(trays, needs, other)

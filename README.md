@@ -15,6 +15,20 @@ It's written in Stet, whose pages are experimental. It needs Node 22.15 or later
     stet prove          # proves the claims
     stet release        # writes the site to site/dist
 
+## Open questions for the owner
+
+The brief doesn't settle these, and every proof allows them. The first three can call a tray free that someone needs or has opened, so they should be answered before a release.
+
+1. **Does a case that starts short wait for its tray?** Open HYS-1 for OR 2, and the Hysterectomy's set is said to be "30 min late". But the case is never given it, and at 13:00 HYS-1 is "Free. No later booking needs it". Nor does a warning name the next case that would go short if the late one did take a tray. The page could instead hold a returning tray for a case that's under way.
+2. **Should Undo work once the clock has moved on?** It does, and it rewrites the hours since. A tray that was opened at 09:40 is sealed again by an Undo at noon, and so are the trays of an added case that's under way. It could ask first, or refuse.
+3. **Should an opened tray follow its case?** Its return is fixed when it's opened. Open P-03 for OR 1's 11:00 case, cancel that and book it an hour later, and P-03 is offered 15 minutes after the new case ends. That needs a way to move a case, or to log a tray's return.
+4. **Should "free" need a margin?** HYS-1 is free for OR 1 at 09:40, and a one-minute overrun would leave the Hysterectomy without it.
+5. **Who gets the last tray?** It's the case that starts first, and then the one booked first. So an emergency that's added at 14:00 loses the Vascular set to the Liver resection, and one long case can leave two short. Cases could have priorities.
+6. **Can a tray that's opened early serve its own case?** At noon, opening HYS-1 for OR 3 is said to endanger OR 3's Hysterectomy, which is the case that asked for it.
+7. **Should the preview show the trays that cases will really take?** It gives the Wrist fixation BON-1, to show that BON-2 is spare. Open BON-2, and Bookings gives it BON-2. The same cases go short either way.
+8. **Should Escape keep a half-filled case?** It empties the form.
+9. **Which other spellings should be known?** "pick-ups", "Kelly forceps" and "140 mm" find nothing.
+
 ## The rules that it keeps
 
 1. Expired, opened or quarantined trays are never offered.

@@ -48,3 +48,14 @@ test "a case is drawn at its times, and is done at the minute that it ends" {
   tab.type("Time of day", "600")
   expect tab.texts(css(".case[data-standing=done]")) == ["Bowel resection", "Skin graft"]
 }
+
+test "a tray that comes back late goes to the case that's waiting, and isn't offered" {
+  tab = open_tab("/")
+  leave_hysterectomy_short(tab)
+  tab.click("Find another instrument")
+  tab.type("Time of day", "780")
+  tab.click("OR 1")
+  tab.click("Heaney clamp, 21 cm")
+  expect tab.texts(css(".source .badge")).is_empty()
+  expect tab.texts(css(".left-out li")) == ["HYS-1 Opened, back at 17:30"]
+}

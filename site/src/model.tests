@@ -14,6 +14,7 @@ import ./kits { Kit, TraySet }
 import ./sample
 import ./schedule
 import ./shortlist { Shortfall }
+import ./trays { Place, Tray }
 
 const first_minute = 7 * 60
 const last_minute = 19 * 60
@@ -21,13 +22,23 @@ const closing_minute = 21 * 60
 
 data Item { code: Text, kit: Kit, days_left: Int, is_quarantined: Bool, away_until: Int = 0 }
 
-// What became of one kit of one case as it started. If it got no tray, one may have been due back.
-data Handout { booking: Int, kit: Kit, code: Text?, next_ready: Int? }
+// A tray that a case has had, and the minute that it came.
+data Handout { booking: Int, kit: Kit, code: Text, at: Int }
 
-data Model { now: Int, items: List<Item>, cases: List<Booking>, handouts: List<Handout> = [] }
+// A kit that a case lacks at its start. `until` is when it comes, or none if the case goes without.
+data Lack { booking: Int, kit: Kit, until: Int? }
 
-fn morning() -> Model {
-  start = sample.morning()
+data Model {
+  now: Int,
+  items: List<Item>,
+  cases: List<Booking>,
+  handouts: List<Handout> = [],
+  // The kits that cases under way are waiting for, in the order that they began to wait.
+  queue: List<(Booking, Kit)> = [],
+}
+
+// `start` is a day on which nothing has happened yet.
+fn model_of(start: Day) -> Model {
   items = start.trays.map(it => {
     Item { code: it.code, kit: it.kit, days_left: it.days_left, is_quarantined: it.is_quarantined }
   })
@@ -51,21 +62,30 @@ fn Model.at(self, until: Int) -> Model {
     later.now += 1
     for case in @cases {
       if case.start != later.now { continue }
-      for kit in case.kits { later.hand_out(case, kit) }
+      for kit in case.kits { later.queue.push((case, kit)) }
+    }
+
+    for (case, kit) in replace(edit later.queue, []) {
+      if later.now < case.end { later.serve(case, kit) }
     }
   }
 
   later
 }
 
-fn Model.hand_out(edit self, case: Booking, kit: Kit) {
-  first = @items.filter(it => it.kit == kit and it.is_fit()).min_by(it => it.away_until)
-  if first is some(item) and item.away_until <= @now {
-    @handouts.push(Handout { booking: case.id, kit, code: item.code, next_ready: none })
+// The case takes the tray that has waited longest on its shelf, or else goes on waiting.
+fn Model.serve(edit self, case: Booking, kit: Kit) {
+  first = @items.filter(it => it.kit == kit and it.is_sealed(@now)).min_by(it => it.away_until)
+  if first is some(item) {
+    @handouts.push(Handout { booking: case.id, kit, code: item.code, at: @now })
     @items[@index_of(item.code)].wash_from(case.end)
   } else {
-    @handouts.push(Handout { booking: case.id, kit, code: none, next_ready: first?.away_until })
+    @queue.push((case, kit))
   }
+}
+
+fn Model.handout(self, case: Booking, kit: Kit) -> Handout? {
+  @handouts.first_where(it => it.booking == case.id and it.kit == kit)
 }
 
 fn Model.index_of(self, code: Str) -> Size {
@@ -123,20 +143,33 @@ fn holds(kit: Kit, instrument: Instrument) -> Bool {
   kit.contents().any(line => line.instrument == instrument)
 }
 
-// The later cases that get no tray, if nothing more is done.
-fn Model.shortages(self) -> List<Handout> {
-  @at(closing_minute).handouts[@handouts.size..].filter(it => it.code is none)
+// What the later cases will lack when they start, if nothing more is done.
+fn Model.shortages(self) -> List<Lack> {
+  night = @at(closing_minute)
+  var lacks = List<Lack>()
+  for case in @cases.filter(it => it.start > @now).sorted_by(it => it.start) {
+    for kit in case.kits {
+      until = night.handout(case, kit)?.at
+      if (until else closing_minute) > case.start {
+        lacks.push(Lack { booking: case.id, kit, until })
+      }
+    }
+  }
+
+  lacks
 }
 
-fn beyond(shortages: [Handout], known: [Handout]) -> List<Handout> {
-  shortages.filter(
-    it => not known.any(other => other.booking == it.booking and other.kit == it.kit)
-  )
+// The shortages that are new, or that last longer than they were known to.
+fn beyond(shortages: [Lack], known: [Lack]) -> List<Lack> {
+  shortages.filter(it => {
+    before = known.first_where(other => other.booking == it.booking and other.kit == it.kit)
+      else return true
+    (it.until else closing_minute) > (before.until else closing_minute)
+  })
 }
 
-fn as_handout(short: Shortfall) -> Handout {
-  need = short.need
-  Handout { booking: need.booking, kit: need.kit, code: none, next_ready: short.next_ready }
+fn as_lack(short: Shortfall) -> Lack {
+  Lack { booking: short.need.booking, kit: short.need.kit, until: short.next_ready }
 }
 
 fn expect_same_day(today: Day, model: Model) {
@@ -150,16 +183,19 @@ fn expect_same_day(today: Day, model: Model) {
     expect tray.ready_at() == if item.is_fit() { some(item.away_until) } else { none }
   }
 
-  expect shortlist.shortfalls(today).map(as_handout) == model.shortages()
+  expect shortlist.shortfalls(today).map(as_lack) == model.shortages()
 
   night = model.at(closing_minute)
   listings = schedule.listings(today)
   expect listings.map(it => it.booking)
     == model.cases.sorted_by(it => (it.start, it.room.label[..]))
   for listing in listings {
-    handouts = night.handouts.filter(it => it.booking == listing.booking.id)
-    expect listing.supplies.map(it => (it.kit, it.code)) == handouts.map(it => (it.kit, it.code))
-    expect (listing.standing is :short | :went_short) == handouts.any(it => it.code is none)
+    case = listing.booking
+    handouts = case.kits.map(kit => night.handout(case, kit))
+    expect listing.supplies.map(it => it.kit) == case.kits
+    expect listing.supplies.map(it => it.code) == handouts.map(it => it?.code)
+    expect (listing.standing is :short | :went_short)
+      == handouts.any(it => (it?.at else closing_minute) > case.start)
   }
 }
 
@@ -174,19 +210,20 @@ fn expect_same_shortlist(today: Day, model: Model, instrument: Instrument, room:
       continue
     }
 
-    // A case waits on the tray if it would go short, were the tray never to come back.
-    var lost = copy model
+    // A case waits on the tray if it would be worse off, were the tray never to come back.
+    var lost = copy opened
     lost.items[index].is_quarantined = true
     short = opened.shortages()
     (endangered, waiting) = (beyond(short, known), beyond(lost.shortages(), short).first()?.booking)
-    bookings = Set.of(endangered.map(it => it.booking)).size
+    bookings = Set.of(endangered.map(it => it.booking))
+    is_awaited = waiting is some(booking) and not bookings.has(booking)
     washing = item.kit.contents().sum(line => line.count)
-    ranks.push(((bookings, waiting is not none, washing, item.days_left), item.code))
+    ranks.push(((bookings.size, is_awaited, washing, item.days_left), item.code))
 
     offer = offers.first_where(it => it.tray.code == item.code) else panic("it isn't offered")
     expect (offer.verdict == :free) == short.is_empty()
-    expect (offer.verdict == :risky) == (bookings > 0)
-    expect offer.endangered.map(as_handout) == endangered
+    expect (offer.verdict == :risky) == (bookings.size > 0)
+    expect offer.endangered.map(as_lack) == endangered
     expect offer.awaited_by?.booking == waiting
     expect offer.trip.back_at == opened.items[index].away_until
     expect forecast.forecast(today, offer, room).unmet.map(it => it.booking)
@@ -216,13 +253,14 @@ type Step =
 
 // The act that a step stands for, if any. It may well be one that's refused.
 fn act_for(step: Step, model: Model) -> Act? {
+  stock = model.items
   match step {
     :open(pick, asker) => {
-      item = model.items[pick]
+      item = stock[pick % stock.size]
       :open(item.code, asker, item.kit.contents()[0].instrument)
     }
-    :quarantine(pick) => :quarantine(model.items[pick].code)
-    :resterilize(pick) => :resterilize(model.items[pick].code)
+    :quarantine(pick) => :quarantine(stock[pick % stock.size].code)
+    :resterilize(pick) => :resterilize(stock[pick % stock.size].code)
     :resterilize_unfit(pick) => {
       unfit = model.items.filter(it => not it.is_fit())
       :resterilize((try unfit.get(pick % max(unfit.size, 1))).code)
@@ -247,7 +285,7 @@ test "any day's work comes out as it does in a plain model" (
   var log = Journal { now: first_minute + begins * 15, entries: [] }, now = Int(log.now)
 
   // The model as it was in the morning, and just after each act that hasn't been undone.
-  var history: List<Model> = [morning()]
+  var history: List<Model> = [model_of(sample.morning())]
   for (step, instrument, room) in steps {
     latest = copy history[history.size - 1]
     match step {
@@ -275,5 +313,50 @@ test "any day's work comes out as it does in a plain model" (
     (today, model) = (log.today(), history[history.size - 1].at(now))
     expect_same_day(today, model)
     expect_same_shortlist(today, model, instrument, room)
+  }
+}
+
+// Both of these sets hold a Halsted clamp.
+const scarce: List<Kit> = [:set(:suture), :set(:minor)]
+
+type Scarce = Int where 0 <= it <= 2
+type Pause = Int where 0 <= it <= 4
+
+// Five trays, one of them in quarantine, and eight short cases that take one set or both.
+fn crowded_day(cases: [(Quarters, Quarters, Scarce)]) -> Day {
+  place = Place { rack: :a, shelf: 1 }
+  stock = List.filled_by(5, i => {
+    Tray { code: "T{i}", kit: scarce[i % 2], place, days_left: 9, is_quarantined: i == 4 }
+  })
+
+  var bookings = List<Booking>(), free_from = [first_minute; 4]
+  for id, (gap, lasts, sets) in cases {
+    start = free_from[id % 4] + 15 + gap / 2 * 15
+    end = start + 15 + lasts * 15
+    kits = if sets == 2 { copy scarce } else { [scarce[sets]] }
+    bookings.push(Booking { id, room: Room.all[id % 4], title: "", start, end, kits })
+    free_from[id % 4] = end
+  }
+
+  Day { now: first_minute, trays: stock, bookings }
+}
+
+// The sample has trays to spare, so its cases seldom wait, and hardly ever for the same kit.
+test "a day with too few trays comes out as it does in a plain model" (
+  cases: [(Quarters, Quarters, Scarce); 8],
+  steps: [(Pause, Step, Room); 10],
+) {
+  set_time_limit(120s)
+  var today = crowded_day(cases)
+  var model = model_of(today)
+  for (quarters, step, room) in steps {
+    (today, model) = (today.at(today.now + quarters * 15), model.at(model.now + quarters * 15))
+    if act_for(step, model) is some(act) and model.after(act) is some(next) {
+      acts.apply(edit today, act)
+      model = next
+    }
+
+    expect_same_day(today, model)
+    expect_same_shortlist(today, model, :mosquito, room)
   }
 }

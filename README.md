@@ -19,7 +19,6 @@ It's written in Stet, whose pages are experimental. It needs Node 22.15 or later
 
 The brief doesn't settle these, and every proof allows them. The first three can call a tray free that someone needs or has opened, so they should be answered before a release.
 
-1. **Does a case that starts short wait for its tray?** Open HYS-1 for OR 2, and the Hysterectomy's set is said to be "30 min late". But the case is never given it, and at 13:00 HYS-1 is "Free. No later booking needs it". Nor does a warning name the next case that would go short if the late one did take a tray. The page could instead hold a returning tray for a case that's under way.
 2. **Should Undo work once the clock has moved on?** It does, and it rewrites the hours since. A tray that was opened at 09:40 is sealed again by an Undo at noon, and so are the trays of an added case that's under way. It could ask first, or refuse.
 3. **Should an opened tray follow its case?** Its return is fixed when it's opened. Open P-03 for OR 1's 11:00 case, cancel that and book it an hour later, and P-03 is offered 15 minutes after the new case ends. That needs a way to move a case, or to log a tray's return.
 4. **Should "free" need a margin?** HYS-1 is free for OR 1 at 09:40, and a one-minute overrun would leave the Hysterectomy without it.
@@ -38,12 +37,14 @@ The brief doesn't settle these, and every proof allows them. The first three can
 Where the brief was silent, the page does this:
 
 - **Turnaround starts when the asking room's case ends,** since the instrument is there until then. An idle room is taken to be asking for its next case. If it has none, washing starts at once.
-- **While any later booking is short, no tray is called free,** even one that has nothing to do with it. Such a tray says "No added risk".
-- **The order** is fewest bookings endangered, then trays whose return no booking waits on, then fewest instruments to wash, then soonest to expire.
+- **While any later booking is short, no tray is called free,** even one that has nothing to do with it. Such a tray says "No added risk". A booking is short even if its tray is only late, but a case that's already waiting isn't a later booking.
+- **The order** is fewest bookings endangered, then trays whose return no booking waits on, then fewest instruments to wash, then soonest to expire. A booking that's counted as endangered isn't counted again as waiting.
 - **A size doesn't settle a shared nickname.** "snap 16 cm" puts the Kelly first, and still asks. So does a piece of one, as in "sna 16".
 - **Sizes are in centimeters,** as 12.5, 12,5 or 12½. One in inches or millimeters finds nothing, and "#3" is a handle's number.
 - **A risky tray can be opened,** after a warning that names the booking.
-- Only a tray of the same kit can stand in for another. A case takes the one that has waited longest on its shelf. When there are too few, the case that starts first gets one, or in a tie, the one that was booked first. A case that starts short doesn't take a tray later.
+- Only a tray of the same kit can stand in for another. A case takes the one that has waited longest on its shelf. When there are too few, the case that starts first gets one, or in a tie, the one that was booked first.
+- **A case that starts without a kit waits,** and takes the first tray of it that's back before the case ends, ahead of every case that starts after it. If none is, it goes without. Its booked times don't move, and the tray is away until a turnaround after it ends.
+- **A tray endangers each later booking that it would keep waiting longer.** That's one which would get a tray late or go without, and also one that's late already and would be later still.
 - A booking takes its trays at the minute that it starts, and a tray that's back on that minute is in time. There's no allowance for a case that overruns.
 - A tray is good through its last day. One that has been sterilized again is sealed, with a new date, and is offered again.
 - The clock runs from 07:00 to 19:00, and can't go back before the last entry in the log. A new case has to start after now and end by 21:00, in a room that's free, and takes one tray of each kit.

@@ -95,7 +95,7 @@ view Shortages() {
     <div>
       <strong>"No tray can be called free while a later booking is short."</strong>
       for i, shortfall in @shortfalls key i {
-        <p>{wording.shortfall(session.today, shortfall, "has")}</p>
+        <p>{wording.shortfall(session.today, shortfall, :will)}</p>
       }
     </div>
   </div>

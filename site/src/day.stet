@@ -13,7 +13,7 @@ pub table Room | label: Str {
   four         | "OR 4"
 }
 
-// A booking's trays are opened at the minute that it starts.
+// A booking's trays are opened at the minute that it starts. It waits for any that isn't there.
 pub data Booking {
   key id: Int,
   room: Room,
@@ -48,12 +48,12 @@ pub spec fn Booking.is_clear_of(self, other: Booking) -> Bool {
 
 pub data Day { now: Minute, trays: List<Tray>, bookings: List<Booking> }
 
-// Every tray that's needed by a booking that hasn't started, soonest first.
-pub fn Day.later_needs(self) -> List<Need> {
+// Every tray that's needed by a booking that hasn't ended, in the order that they're served.
+pub fn Day.needs(self) -> List<Need> {
   claim rota.is_in_order(result)
   claim every booking in @bookings {
     every kit in booking.kits {
-      if booking.start > @now {
+      if booking.end > @now {
         result.has(Need { booking: booking.id, kit, start: booking.start, end: booking.end })
       }
     }
@@ -61,11 +61,11 @@ pub fn Day.later_needs(self) -> List<Need> {
 
   claim is_permutation(
     result,
-    @bookings.filter(it => it.start > @now).flat_map(it => it.kits.map(kit => it.need_for(kit))),
+    @bookings.filter(it => it.end > @now).flat_map(it => it.kits.map(kit => it.need_for(kit))),
   )
 
   @bookings
-    .filter(it => it.start > @now)
+    .filter(it => it.end > @now)
     .flat_map(it => it.kits.map(kit => it.need_for(kit)))
     .sorted_by(need => need.start)
 }
@@ -111,24 +111,27 @@ pub spec fn Day.has_no_twins(self) -> Bool {
     }
 }
 
-// Each case that has started has a trip on record for each of its kits, unless no tray was to be
-// had.
+// Each case that has started has a trip on record for each of its kits, unless no tray has been to
+// be had at any minute of it so far.
 pub spec fn Day.has_opened_its_trays(self) -> Bool {
   every booking in @bookings {
-    every kit in booking.kits {
-      if booking.start <= @now { is_accounted_for(@trays, booking.need_for(kit)) }
+    every kit in booking.kits { is_accounted_for(@trays, booking.need_for(kit), @now) }
+  }
+}
+
+pub spec fn is_accounted_for(trays: [Tray], need: Need, now: Int) -> Bool {
+  need.has_a_tray(trays) or every time: Minute {
+    if need.start <= time <= now and time < need.end {
+      every tray in trays { tray.kit != need.kit or tray.was_out_of_use(time) }
     }
   }
 }
 
-pub spec fn is_accounted_for(trays: [Tray], need: Need) -> Bool {
-  was_supplied(trays, need)
-    or every tray in trays { tray.kit != need.kit or tray.was_out_of_use(need.start) }
-}
-
-pub spec fn was_supplied(trays: [Tray], need: Need) -> Bool {
+// A tray of its kit was opened for it at just that minute.
+pub spec fn was_supplied(trays: [Tray], need: Need, minute: Int) -> Bool {
   any tray in trays {
-    tray.kit == need.kit and any trip in tray.trips { need.is_met_by(trip) }
+    tray.kit == need.kit
+      and any trip in tray.trips { need.is_served_by(trip) and trip.opened_at == minute }
   }
 }
 
@@ -189,39 +192,33 @@ pub fn Day.trays_after_opening(self, position: Size, room: Room) -> List<Tray> {
 // The day as it will be at a later time, once the bookings until then have taken their trays.
 pub fn Day.at(self, time: Minute) -> Day {
   claim result.now == max(@now, time) and result.bookings == @bookings
-  claim has_sent(
-    @trays,
-    result.trays,
-    @later_needs(),
-    rota.plan(@trays, @later_needs()),
-    @later_needs().size,
-    time,
-  )
+  claim has_sent(@trays, result.trays, @needs(), rota.plan(@trays, @needs()), @needs().size, time)
   claim if @is_consistent() { result.is_consistent() }
 
-  needs = @later_needs()
+  needs = @needs()
   plan = rota.plan(@trays, needs)
   later = @following(plan, time)
   proof if @is_consistent() { stays_consistent(self, later, needs, plan, time) }
   later
 }
 
-// The same, if the later needs are met as `plan` says.
+// The same, if the needs are served as `plan` says.
 pub fn Day.following(self, plan: [rota.Outcome], time: Minute) -> Day {
   claim result.now == max(@now, time) and result.bookings == @bookings
-  claim if rota.is_sound(@trays, @later_needs(), plan) {
-    has_sent(@trays, result.trays, @later_needs(), plan, plan.size, time)
+  claim if rota.is_sound(@trays, @needs(), plan) {
+    has_sent(@trays, result.trays, @needs(), plan, plan.size, time)
   }
 
-  needs = @later_needs()
+  needs = @needs()
   var trays = copy @trays
   for index, need in needs {
     invariant if rota.is_sound(@trays, needs, plan) {
       has_sent(@trays, trays, needs, plan, index, time)
     }
 
-    if need.start <= time and plan[index] is :met(position) {
-      trip = trays[position].trip_for(:booked(need.booking), need.start, need.end)
+    opened_at = need.waits_until(plan[index])
+    if opened_at <= time and plan[index].tray() is some(position) {
+      trip = trays[position].trip_for(:booked(need.booking), opened_at, need.end)
       trays[position].send_on(trip)
     }
   }
@@ -229,7 +226,8 @@ pub fn Day.following(self, plan: [rota.Outcome], time: Minute) -> Day {
   Day { now: max(@now, time), trays, bookings: copy @bookings }
 }
 
-// `after` is the stock once the plan has met those of its first `count` needs that start by `time`.
+// `after` is the stock once the plan has served those of its first `count` needs that it can by
+// `time`.
 pub spec fn has_sent(
   before: [Tray],
   after: [Tray],
@@ -242,8 +240,10 @@ pub spec fn has_sent(
 
   // Each of those needs has put its trip on its tray.
   has_every_trip = every i in 0..count {
-    if needs[i].start <= time and plan[i] is :met(position) {
-      position < after.size and any trip in after[position].trips { needs[i].is_met_by(trip) }
+    if needs[i].waits_until(plan[i]) <= time and plan[i].tray() is some(position) {
+      position < after.size and any trip in after[position].trips {
+        needs[i].is_served_by(trip) and trip.opened_at == needs[i].waits_until(plan[i])
+      }
     }
   }
 
@@ -251,10 +251,11 @@ pub spec fn has_sent(
   has_no_others = every position, tray in after {
     every trip in tray.trips {
       before[position].trips.has(trip) or any i in 0..count {
-        needs[i].start <= time
-          and plan[i] is :met(met)
-          and met == position
-          and needs[i].is_met_by(trip)
+        trip.opened_at == needs[i].waits_until(plan[i])
+          and trip.opened_at <= time
+          and plan[i].tray() is some(given)
+          and given == position
+          and needs[i].is_served_by(trip)
       }
     }
   }

@@ -7,14 +7,14 @@ fn codes_out(day: Day) -> List<Text> {
 
 test "left alone, the made-up day meets every booking" {
   day = sample.morning()
-  expect day.later_needs().size == 19
-  expect rota.plan(day.trays, day.later_needs()).all(outcome => outcome is :met(_))
+  expect day.needs().size == 19
+  expect rota.plan(day.trays, day.needs()).all(outcome => outcome is :met(_))
 }
 
-test "a booking takes its trays at the minute that it starts, and is then no longer a later one" {
+test "a booking takes its trays at the minute that it starts, and takes no more after that" {
   (before, after) = (sample.morning().at(at(7, 29)), sample.morning().at(at(7, 30)))
-  expect codes_out(before).is_empty() and before.later_needs()[0].booking == 1
-  expect codes_out(after) == ["MAJ-1"] and after.later_needs()[0].booking == 8
+  expect codes_out(before).is_empty() and rota.plan(before.trays, before.needs())[0] == :met(0)
+  expect codes_out(after) == ["MAJ-1"] and rota.plan(after.trays, after.needs())[0] == :held
 }
 
 test "trays come back a turnaround after their case ends" {
@@ -22,14 +22,17 @@ test "trays come back a turnaround after their case ends" {
   expect codes_out(sample.morning().at(at(10, 45))) == ["MAJ-1", "MIN-1", "SUT-1", "BON-1"]
 }
 
-test "a case with no fit tray takes none, even when one comes back while it's under way" {
+test "a waiting case takes a tray that comes back while it's under way, and never an unfit one" {
   // Liver resection needs a vascular set from 14:00 to 17:30, and VAS-2 is in quarantine.
   var day = sample.morning().at(at(12, 0))
   (fit, unfit) = (10, 11)
   day.trays[fit].send_on(day.trays[fit].trip_for(:extra, at(12, 0), at(12, 0)))
   evening = day.at(at(14, 0)).at(at(19, 0))
   expect evening.trays[fit..=unfit].map(tray => tray.code) == ["VAS-1", "VAS-2"]
-  expect evening.trays[fit..=unfit] == day.trays[fit..=unfit]
+  expect evening.trays[fit].trips[1..] == [
+    Trip { purpose: :booked(3), opened_at: at(14, 30), used_until: at(17, 30), back_at: at(20, 0) },
+  ]
+  expect evening.trays[unfit] == day.trays[unfit]
 }
 
 test "a room asks for the case that's under way, or else for its next" {

@@ -169,7 +169,11 @@ fn beyond(shortages: [Lack], known: [Lack]) -> List<Lack> {
 }
 
 fn as_lack(short: Shortfall) -> Lack {
-  Lack { booking: short.need.booking, kit: short.need.kit, until: short.next_ready }
+  Lack {
+    booking: short.need.booking,
+    kit: short.need.kit,
+    until: short.arrives_at.map(minute => Int(minute)),
+  }
 }
 
 fn expect_same_day(today: Day, model: Model) {
@@ -193,7 +197,8 @@ fn expect_same_day(today: Day, model: Model) {
     case = listing.booking
     handouts = case.kits.map(kit => night.handout(case, kit))
     expect listing.supplies.map(it => it.kit) == case.kits
-    expect listing.supplies.map(it => it.code) == handouts.map(it => it?.code)
+    expect listing.supplies.map(it => (it.handout?.code, it.handout?.at))
+      == handouts.map(it => (it?.code, it?.at))
     expect (listing.standing is :short | :went_short)
       == handouts.any(it => (it?.at else closing_minute) > case.start)
   }
@@ -226,8 +231,8 @@ fn expect_same_shortlist(today: Day, model: Model, instrument: Instrument, room:
     expect offer.endangered.map(as_lack) == endangered
     expect offer.awaited_by?.booking == waiting
     expect offer.trip.back_at == opened.items[index].away_until
-    expect forecast.forecast(today, offer, room).unmet.map(it => it.booking)
-      == short.filter(it => it.kit == item.kit).map(it => it.booking)
+    expect forecast.forecast(today, offer, room).unmet.map(as_lack)
+      == short.filter(it => it.kit == item.kit)
   }
 
   expect offers.map(it => it.tray.code) == ranks.sorted_by(it => it.0).map(it => it.1)

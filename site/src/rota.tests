@@ -14,17 +14,33 @@ fn need(start: Minute, end: Minute, kit: Kit = suture) -> Need {
 
 test "a tray serves again if it's back on the minute, and not a minute later" {
   expect plan([tray(suture)], [need(0, 30), need(120, 150)]) == [:met(0), :met(0)]
-  expect plan([tray(suture)], [need(0, 30), need(119, 150)]) == [:met(0), :short(120)]
+  expect plan([tray(suture)], [need(0, 30), need(119, 150)]) == [:met(0), :late(0, 120)]
+}
+
+test "a late tray is taken if it's back before the case ends, and not as it ends" {
+  expect plan([tray(suture, back_at: 129)], [need(100, 130)]) == [:late(0, 129)]
+  expect plan([tray(suture, back_at: 130)], [need(100, 130)]) == [:without]
+}
+
+test "a waiting case goes ahead of one that starts as the tray comes back" {
+  expect plan([tray(suture, back_at: 120)], [need(100, 130), need(120, 300)])
+    == [:late(0, 120), :late(0, 220)]
+}
+
+test "a case waits for the first tray back, even if that's the last resort" {
+  trays = [tray(suture, back_at: 121), tray(suture, back_at: 120), tray(suture, back_at: 120)]
+  expect plan(trays[..2], [need(100, 130)], last_resort: 1) == [:late(1, 120)]
+  expect plan(trays, [need(100, 130)], last_resort: 1) == [:late(2, 120)]
 }
 
 test "one spare tray can't cover two bookings at once" {
   trays = [tray(suture, back_at: 200), tray(suture)]
-  expect plan(trays, [need(100, 130), need(110, 140)]) == [:met(1), :short(200)]
+  expect plan(trays, [need(100, 130), need(110, 140)]) == [:met(1), :without]
 }
 
 test "a tray that's expired, quarantined or of another kit covers nothing" {
   trays = [tray(suture, days_left: -1), tray(suture, is_quarantined: true), tray(:set(:minor))]
-  expect plan(trays, [need(100, 130)]) == [:short(none)]
+  expect plan(trays, [need(100, 130)]) == [:without]
 }
 
 test "the tray that has waited longest goes first, and the last resort goes last" {

@@ -11,8 +11,11 @@ pub table Standing | label: Str {
   went_short       | "Started short"
 }
 
-// `code` names the tray, and is none if there wasn't or won't be one.
-pub data Supply { kit: Kit, code: Text? }
+// The tray that a case had or will have, and the minute at which it's opened.
+pub data Handout { code: Text, at: Int }
+
+// `handout` is none if the case goes without.
+pub data Supply { kit: Kit, handout: Handout? }
 
 pub data Listing { booking: Booking, supplies: List<Supply>, standing: Standing }
 
@@ -21,7 +24,7 @@ pub fn listings(day: Day) -> List<Listing> {
   night = day.at(clock.closing_time)
   day.bookings.sorted_by(booking => (booking.start, Int(booking.room))).map(booking => {
     supplies = booking.kits.map(kit => supply(night, booking, kit))
-    is_supplied = supplies.all(it => it.code is not none)
+    is_supplied = supplies.all(it => it.handout is some(handout) and handout.at <= booking.start)
     Listing {
       booking,
       supplies,
@@ -32,11 +35,13 @@ pub fn listings(day: Day) -> List<Listing> {
 
 fn supply(night: Day, booking: Booking, kit: Kit) -> Supply {
   for tray in night.trays {
-    was_sent = tray.trips.any(trip => trip.purpose == :booked(booking.id))
-    if tray.kit == kit and was_sent { return Supply { kit, code: tray.code } }
+    if tray.kit == kit
+        and tray.trips.first_where(it => it.purpose == :booked(booking.id)) is some(trip) {
+      return Supply { kit, handout: Handout { code: tray.code, at: trip.opened_at } }
+    }
   }
 
-  Supply { kit, code: none }
+  Supply { kit, handout: none }
 }
 
 table standing(is_supplied: Bool, has_started: Bool, has_ended: Bool) -> Standing {

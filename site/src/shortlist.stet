@@ -15,28 +15,39 @@ pub data Offer {
   tray: Tray,
   trip: Trip,
   verdict: Verdict,
-  // How each of the day's later needs would then be met.
+  // What would then become of each of the day's needs.
   plan: List<Outcome>,
-  // The needs that are met as things stand, and would then go short.
+  // The later needs that would then go short, or would wait longer than they do as things stand.
   endangered: List<Shortfall>,
-  // The first need that no other tray could meet, which relies on this one being back in time.
+  // The first need that no other tray could serve as soon, which relies on this one's return.
   awaited_by: Need?,
 }
 
-pub data Shortfall { need: Need, next_ready: Int? }
+// A need that has no tray at its start. `arrives_at` is none if the case goes without.
+pub data Shortfall { need: Need, arrives_at: Minute? }
 
-// An offer comes before another if it endangers fewer bookings, then if no booking waits on its
-// return, then if it sends fewer instruments for washing, and then if it expires sooner.
+fn shortfall_of(need: Need, outcome: Outcome) -> Shortfall {
+  Shortfall { need, arrives_at: if outcome is :late(_, at) { at } else { none } }
+}
+
+// A booking that's endangered isn't counted again, or a tray that it would get late would rank
+// below one that it would never get.
+fn Offer.is_awaited(self) -> Bool {
+  @awaited_by is some(need) and not @endangered.any(it => it.need == need)
+}
+
+// An offer comes before another if it endangers fewer bookings, then if no other booking waits on
+// its return, then if it sends fewer instruments for washing, and then if it expires sooner.
 pub fn Offer.rank(self) -> (Int, Bool, Int, Int) {
-  (@endangered.size, @awaited_by is not none, @tray.kit.wash_count(), @tray.days_left)
+  (@endangered.size, @is_awaited(), @tray.kit.wash_count(), @tray.days_left)
 }
 
 // The order as README.md gives it. It's written apart from `rank`, so that a slip there shows.
 spec fn may_come_before(one: Offer, other: Offer) -> Bool {
   if one.endangered.size != other.endangered.size {
     one.endangered.size < other.endangered.size
-  } else if (one.awaited_by is none) != (other.awaited_by is none) {
-    one.awaited_by is none
+  } else if one.is_awaited() != other.is_awaited() {
+    other.is_awaited()
   } else if one.tray.kit.wash_count() != other.tray.kit.wash_count() {
     one.tray.kit.wash_count() < other.tray.kit.wash_count()
   } else {
@@ -99,62 +110,65 @@ pub fn assess(day: Day, position: Size, room: Room) -> Offer {
   claim result.position == position and result.tray == day.trays[position]
 
   // A tray is called free only if every later booking can still be met, and its plan shows how.
-  claim if result.verdict == :free { rota.meets_every_need(stock, day.later_needs(), result.plan) }
+  claim if result.verdict == :free {
+    rota.meets_later_needs(stock, day.needs(), result.plan, day.now)
+  }
 
   // It's called free whenever there's any way to meet them all.
   claim every other: List<Outcome> {
-    if rota.meets_every_need(stock, day.later_needs(), other) { result.verdict == :free }
+    if rota.meets_later_needs(stock, day.needs(), other, day.now) { result.verdict == :free }
   } by {
-    rota.no_plan_does_better(stock, day.later_needs(), result.plan, other)
+    rota.no_plan_does_better(stock, day.needs(), result.plan, other, day.now)
   }
 
-  // Opening it never costs a booking its tray without saying so, and never blames it for nothing.
+  // Opening it never keeps a booking waiting any longer without saying so, and never blames it for
+  // nothing.
   claim (result.verdict == :risky) == not result.endangered.is_empty()
   claim names_the_losers(
-    day.later_needs(),
-    rota.plan(day.trays, day.later_needs()),
+    day.now,
+    day.needs(),
+    rota.plan(day.trays, day.needs()),
     result.plan,
     result.endangered,
   )
-  claim rota.is_sound(stock, day.later_needs(), result.plan)
-  claim rota.holds_nothing_back(stock, day.later_needs(), result.plan)
+  claim rota.is_sound(stock, day.needs(), result.plan)
+  claim rota.holds_nothing_back(stock, day.needs(), result.plan)
 
   // The trip that's shown is the one that the verdict was worked out from.
   claim day.is_extra_trip(result.trip, result.tray.kit, room)
   claim stock[position].was_sent_on(result.tray, result.trip)
 
   // The booking that's said to wait on it is the first that the plan gives it to. It's back by
-  // then, and no other tray would do.
+  // then, and no other tray would be.
   claim (result.awaited_by is none) == rota.never_uses(result.plan, position)
-  claim rota.spares(stock, day.later_needs(), result.plan, position)
+  claim rota.spares(stock, day.needs(), result.plan, position)
   claim if result.awaited_by is some(need) {
-    need.kit == result.tray.kit
-      and result.trip.back_at <= need.start
-      and any index, listed in day.later_needs() {
-        listed == need
-          and result.plan[index] == :met(position)
-          and rota.never_uses(result.plan[..index], position)
-      }
+    need.kit == result.tray.kit and any index, listed in day.needs() {
+      listed == need
+        and result.plan[index].tray() == position
+        and result.trip.back_at <= need.waits_until(result.plan[index])
+        and rota.never_uses(result.plan[..index], position)
+    }
   }
 
   // So no booking is said to wait on a free tray if there's any way to get through the day without
   // it.
   claim every other: List<Outcome> {
-    if rota.meets_every_need(stock, day.later_needs(), other) and rota.never_uses(other, position) {
+    if rota.meets_later_needs(stock, day.needs(), other, day.now)
+        and rota.never_uses(other, position) {
       result.awaited_by is none
     }
   } by {
-    // The offer's own plan meets every need too, and only uses the tray as a last resort.
-    rota.no_plan_does_better(stock, day.later_needs(), result.plan, other)
-    if result.plan.find(:met(position)) is some(index) {
-      rota.no_plan_does_without(stock, day.later_needs(), result.plan, other, position, index)
+    // The offer's own plan only uses the tray as a last resort.
+    if result.plan.find_where(outcome => outcome.tray() == position) is some(index) {
+      rota.no_plan_does_without(stock, day.needs(), result.plan, other, position, index)
     }
   }
 
-  needs = day.later_needs()
+  needs = day.needs()
   plan = rota.plan(day.trays_after_opening(position, room), needs, last_resort: position)
-  endangered = newly_short(needs, rota.plan(day.trays, needs), plan)
-  verdict: Verdict = if plan.all(outcome => outcome is :met(_)) {
+  endangered = worse_off(day.now, needs, rota.plan(day.trays, needs), plan)
+  verdict: Verdict = if shortfalls_in(day, plan).is_empty() {
     :free
   } else if endangered.is_empty() {
     :no_added_risk
@@ -163,37 +177,38 @@ pub fn assess(day: Day, position: Size, room: Room) -> Offer {
   }
 
   tray = day.trays[position]
-  awaited_by = plan.find(:met(position)).map(index => needs[index])
+  awaited_by = plan.find_where(outcome => outcome.tray() == position).map(index => needs[index])
   Offer { position, tray, trip: day.extra_trip(tray, room), verdict, plan, endangered, awaited_by }
 }
 
-// Open the tray and move the clock on, and a later case gets its tray if the offer said it would.
+// Open the tray and move the clock on, and each later case gets its tray when the offer said it
+// would.
 pub proof fn verdict_comes_true(today: Day, position: Size, room: Room, time: Minute) {
   require position < today.trays.size
 
   spec offer = assess(today, position, room)
   spec opened = Day { ..today, trays: today.trays_after_opening(position, room) }
-  spec needs = today.later_needs()
+  spec needs = today.needs()
 
-  // After a free tray, that's every kit of every case.
+  // After a free tray, that's every kit of every case, by its start.
   claim every booking in today.bookings {
     every kit in booking.kits {
       if offer.verdict == :free and today.now < booking.start <= time {
-        day.was_supplied(opened.at(time).trays, booking.need_for(kit))
+        booking.need_for(kit).has_a_tray(opened.trays)
+          or day.was_supplied(opened.at(time).trays, booking.need_for(kit), booking.start)
       }
     }
   }
 
-  // After any other, it's every need that was being met and wasn't named as endangered.
-  claim every index, need in needs {
-    if need.start <= time and rota.plan(today.trays, needs)[index] is :met(_) {
-      day.was_supplied(opened.at(time).trays, need)
-        or any it in offer.endangered { it.need == need }
+  // A booking that was said to get its tray late gets it at just that minute.
+  claim every named in offer.endangered {
+    if named.arrives_at is some(told) and told <= time {
+      day.was_supplied(opened.at(time).trays, named.need, told)
     }
   }
 
-  prove opened.later_needs() == needs
-  rota.same_needs_are_met(
+  prove opened.needs() == needs
+  rota.waits_are_the_same(
     opened.trays,
     needs,
     offer.plan,
@@ -202,8 +217,10 @@ pub proof fn verdict_comes_true(today: Day, position: Size, room: Room, time: Mi
   )
 }
 
-// `named` has the needs that one plan meets and the next doesn't, each of them once, and no others.
+// `named` has the later needs that wait longer in one plan than in the one before, each of them
+// once with what it then comes to, and no others.
 spec fn names_the_losers(
+  now: Int,
   needs: [Need],
   before: [Outcome],
   after: [Outcome],
@@ -212,35 +229,45 @@ spec fn names_the_losers(
   before.size == needs.size
     and after.size == needs.size
     and named.size
-      == range_list(0, needs.size).count(i => before[i] is :met(_) and after[i] is :short(_))
-    and every need: Need {
-      (any shortfall in named { shortfall.need == need }) == any i in 0..needs.size {
-        needs[i] == need and before[i] is :met(_) and after[i] is :short(_)
+      == range_list(0, needs.size).count(i => loses(now, needs[i], before[i], after[i]))
+    and every shortfall: Shortfall {
+      named.has(shortfall) == any i in 0..needs.size {
+        loses(now, needs[i], before[i], after[i]) and shortfall == shortfall_of(needs[i], after[i])
       }
     }
 }
 
-fn newly_short(needs: [Need], before: [Outcome], after: [Outcome]) -> List<Shortfall> {
+spec fn loses(now: Int, need: Need, before: Outcome, after: Outcome) -> Bool {
+  now < need.start and need.waits_until(before) < need.waits_until(after)
+}
+
+fn worse_off(now: Int, needs: [Need], before: [Outcome], after: [Outcome]) -> List<Shortfall> {
   require before.size == needs.size and after.size == needs.size
-  claim names_the_losers(needs, before, after, result)
-  claim if after.all(outcome => outcome is :met(_)) { result.is_empty() }
+  claim names_the_losers(now, needs, before, after, result)
 
   var shortfalls = List<Shortfall>()
   for index, need in needs {
-    if before[index] is :met(_) and after[index] is :short(next_ready) {
-      shortfalls.push(Shortfall { need, next_ready })
+    if need.start > now and need.waits_until(after[index]) > need.waits_until(before[index]) {
+      shortfalls.push(shortfall_of(need, after[index]))
     }
   }
 
   shortfalls
 }
 
-// The needs that will go short even if nothing more is opened.
+// The later needs that will go short even if nothing more is opened.
 pub fn shortfalls(day: Day) -> List<Shortfall> {
-  needs = day.later_needs()
+  shortfalls_in(day, rota.plan(day.trays, day.needs()))
+}
+
+// The same, if the needs are served as `plan` says. A case that's already waiting isn't a later
+// one.
+pub fn shortfalls_in(day: Day, plan: [Outcome]) -> List<Shortfall> {
   var found = List<Shortfall>()
-  for index, outcome in rota.plan(day.trays, needs) {
-    if outcome is :short(next_ready) { found.push(Shortfall { need: needs[index], next_ready }) }
+  for index, need in day.needs() {
+    if need.start > day.now and plan[index].is_short() {
+      found.push(shortfall_of(need, plan[index]))
+    }
   }
 
   found

@@ -86,10 +86,43 @@ test "a single pack comes first, unless a booking is counting on it" {
   expect codes(shortlist(mid_morning(), :weitlaner, :four)) == ["BON-2", "VAS-1", "P-10"]
 }
 
-test "a risky tray names the booking, and when the next tray would be ready" {
-  [shortfall] = offer_of(mid_morning(), "MAJ-2", :two).endangered else panic("expected one")
-  expect (shortfall.need.booking, shortfall.need.start) == (10, at(12, 30))
-  expect shortfall.next_ready == at(13, 0)
+test "a risky tray names each booking, and when it would get a tray" {
+  expect offer_of(mid_morning(), "MAJ-2", :two).endangered.map(told) == [(10, some(at(13, 0)))]
+  expect offer_of(mid_morning(), "MAJ-2", :four).endangered.map(told)
+    == [(10, some(at(13, 0))), (3, some(at(14, 30)))]
+}
+
+fn told(short: Shortfall) -> (Int, Minute?) { (short.need.booking, short.arrives_at) }
+
+test "a booking that's short already is endangered if it would wait longer, or go without" {
+  (end, arrives_at) = each<(Minute, Minute?)>((at(12, 0), some(at(10, 30))), (at(10, 30), none))
+  day = Day {
+    now: at(7, 0),
+    trays: [tray("SUT", :suture)],
+    bookings: [
+      case(1, :one, at(7, 0), at(9, 0), []),
+      case(2, :two, at(7, 30), at(8, 0), [:suture]),
+      case(3, :three, at(9, 0), end, [:suture]),
+    ],
+  }
+
+  expect shortfalls(day).map(told) == [(3, some(at(9, 30)))]
+  expect offer_of(day, "SUT", :one).endangered.map(told) == [(2, none), (3, arrives_at)]
+}
+
+test "a tray that a booking would get late doesn't rank below one that it would never get" {
+  day = Day {
+    now: at(7, 0),
+    trays: [tray("MIN", :minor), tray("SUT", :suture)],
+    bookings: [
+      case(1, :one, at(7, 0), at(8, 0), []),
+      case(2, :two, at(9, 0), at(10, 0), [:suture, :minor]),
+    ],
+  }
+
+  offers = shortlist(day, :mosquito, :one)
+  expect codes(offers) == ["SUT", "MIN"]
+  expect offers.flat_map(it => it.endangered.map(told)) == [(2, some(at(9, 30))), (2, none)]
 }
 
 test "the same tray is free for a room that's nearly done, and risky for one that isn't" {
@@ -103,7 +136,7 @@ test "no tray is called free while any booking is short" {
     if tray.code == "VAS-1" { tray.is_quarantined = true }
   }
 
-  expect shortfalls(day).map(it => (it.need.booking, it.next_ready)) == [(3, none)]
+  expect shortfalls(day).map(told) == [(3, none)]
   expect offer_of(day, "P-03", :two).verdict == :no_added_risk
   expect offer_of(day, "HYS-1", :two).endangered.map(it => it.need.booking) == [10]
 }
@@ -111,7 +144,7 @@ test "no tray is called free while any booking is short" {
 type Pick = Int where 0 <= it < 28
 type Wait = Int where 0 <= it <= 120
 
-// This opens trays, lives through the rest of the day, and sees which bookings had their trays.
+// This opens trays, lives through the rest of the day, and sees when each booking had its trays.
 test "a verdict comes true" (earlier: List<(Pick, Room, Wait)>, last: Pick, room: Room) {
   var day = sample.morning()
   for (position, asker, wait) in earlier[..min(earlier.size, 6)] {
@@ -122,18 +155,30 @@ test "a verdict comes true" (earlier: List<(Pick, Room, Wait)>, last: Pick, room
 
   if day.trays[last].status(day.now) != :sealed { return }
   offer = assess(day, last, room)
-  before = go_without(day)
-  after = go_without(Day { ..day, trays: day.trays_after_opening(last, room) })
-  expect (offer.verdict == :free) == after.is_empty()
-  expect offer.endangered.map(it => it.need) == after.filter(need => not before.has(need))
-  expect shortfalls(day).map(it => it.need) == before
+  before = waits(day)
+  after = waits(Day { ..day, trays: day.trays_after_opening(last, room) })
+  expect (offer.verdict == :free) == after.all(it => it.need.start <= day.now)
+  expect shortfalls(day) == before.filter(it => it.need.start > day.now)
+
+  // That goes for the cases which are waiting already, too.
+  expect offer.endangered == after.filter(short => {
+    not before.any(it => it.need == short.need and wait_of(it) >= wait_of(short))
+  })
 }
 
-fn go_without(day: Day) -> List<Need> {
+fn wait_of(short: Shortfall) -> Int { (short.arrives_at else short.need.end) - short.need.start }
+
+// The needs that have no tray at their start, going by the trips on record when the day is over.
+fn waits(day: Day) -> List<Shortfall> {
   night = day.at(at(23, 59))
-  day.later_needs().filter(need => {
-    not night.trays.any(tray => {
-      tray.kit == need.kit and tray.trips.any(trip => trip.purpose == :booked(need.booking))
-    })
+  day.needs().filter_map(need => {
+    trips = night.trays.filter(tray => tray.kit == need.kit).flat_map(tray => tray.trips)
+    trip = trips.first_where(it => it.purpose == :booked(need.booking))
+      else return Shortfall { need, arrives_at: none }
+    if trip.opened_at > need.start {
+      Shortfall { need, arrives_at: Minute.of(trip.opened_at) }
+    } else {
+      none
+    }
   })
 }

@@ -34,10 +34,10 @@ pub fn verdict(offer: Offer) -> Text {
 // What opening the tray would mean for the later bookings.
 pub fn effect(day: Day, offer: Offer) -> Text {
   if offer.verdict == :risky {
-    offer.endangered.map(it => shortfall(day, it, "would have")).join(" ")
+    offer.endangered.map(it => shortfall(day, it, :would)).join(" ")
   } else if offer.awaited_by is some(need) {
     return_in_time(day, offer.trip.back_at, need)
-  } else if day.later_needs().any(need => need.kit == offer.tray.kit) {
+  } else if day.needs().any(need => need.kit == offer.tray.kit and need.start > day.now) {
     "Other trays cover the later bookings for this set."
   } else {
     "No later booking needs it."
@@ -49,11 +49,20 @@ fn return_in_time(day: Day, back_at: Int, need: Need) -> Text {
   "Back at {time(back_at)}, {margin} {booking_name(day.booking(need.booking))} needs it."
 }
 
-// `verb` says how sure the shortage is, as "has" and "would have" do.
-pub fn shortfall(day: Day, short: Shortfall, verb: Str) -> Text {
-  lack = "{booking_name(day.booking(short.need.booking))} {verb} no {short.need.kit.title()}"
-  ready = short.next_ready else return "{lack}, and none is due back."
-  "{lack} until {time(ready)}, {span(ready - short.need.start)} late."
+// How sure a shortage is.
+pub table Mood | has: Str     | goes: Str {
+  will         | "has"        | "will go"
+  would        | "would have" | "would go"
+}
+
+pub fn shortfall(day: Day, short: Shortfall, mood: Mood) -> Text {
+  need = short.need
+  lack = "{booking_name(day.booking(need.booking))} {mood.has} no {need.kit.title()}"
+  if short.arrives_at is some(minute) {
+    "{lack} until {time(minute)}, {span(minute - need.start)} late."
+  } else {
+    "{lack} before it ends at {time(need.end)}, and {mood.goes} without."
+  }
 }
 
 pub fn washing(kit: Kit) -> Text { kit.wash_count().with_noun("instrument", "instruments") }

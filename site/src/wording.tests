@@ -18,8 +18,8 @@ test "a tray that endangers two bookings names both" {
   expect offer.tray.code == "PLA-1" and verdict(offer) == "Endangers 2 bookings"
   expect effect(day, offer)
     == [
-      "Lumpectomy (OR 2, 11:15) would have no Plastics set until 17:30, 6 h 15 min late.",
-      "Carpal tunnel (OR 3, 16:00) would have no Plastics set until 17:30, 1 h 30 min late.",
+      "Lumpectomy (OR 2, 11:15) would have no Plastics set before it ends at 12:30, and would go without.",
+      "Carpal tunnel (OR 3, 16:00) would have no Plastics set before it ends at 17:15, and would go without.",
     ].join(" ")
 }
 

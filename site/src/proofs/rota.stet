@@ -1,17 +1,23 @@
 part of rota
 
-// If any plan at all meets every need, then so does one that holds nothing back. So `plan` only
-// reports a shortage if every plan has one, though another might leave fewer needs short.
-pub proof fn no_plan_does_better(trays: [Tray], needs: [Need], ours: [Outcome], other: [Outcome]) {
+// If any plan meets every later need, then so does each that holds nothing back. So `plan` only
+// reports a shortage if every plan has one.
+pub proof fn no_plan_does_better(
+  trays: [Tray],
+  needs: [Need],
+  ours: [Outcome],
+  other: [Outcome],
+  now: Int,
+) {
   require is_in_order(needs), is_sound(trays, needs, ours), holds_nothing_back(trays, needs, ours)
-  require meets_every_need(trays, needs, other)
-  claim meets_every_need(trays, needs, ours)
+  require meets_later_needs(trays, needs, other, now)
+  claim meets_later_needs(trays, needs, ours, now)
 
-  same_needs_are_met(trays, needs, ours, other, needs.size)
+  waits_are_the_same(trays, needs, ours, other, needs.size)
 }
 
-// Which needs go short doesn't depend on which of the ready trays a plan picks.
-pub proof fn same_needs_are_met(
+// How long each need waits doesn't depend on which of the ready trays a plan picks.
+pub proof fn waits_are_the_same(
   trays: [Tray],
   needs: [Need],
   one: [Outcome],
@@ -21,27 +27,37 @@ pub proof fn same_needs_are_met(
   require is_in_order(needs), 0 <= count <= needs.size
   require is_sound(trays, needs, one), holds_nothing_back(trays, needs, one)
   require is_sound(trays, needs, other), holds_nothing_back(trays, needs, other)
-  claim every i in 0..count { (one[i] is :met(_)) == (other[i] is :met(_)) }
+  claim every i in 0..count {
+    needs[i].waits_until(one[i]) == needs[i].waits_until(other[i])
+  }
 
   if count == 0 { return }
   last = count - 1
-  same_needs_are_met(trays, needs, one, other, last)
-  leave_as_many(trays, needs, one, other, last, needs[last])
+  waits_are_the_same(trays, needs, one, other, last)
+  waits_no_longer(trays, needs, one, other, last)
+  waits_no_longer(trays, needs, other, one, last)
+}
 
-  // If either plan found a tray for this need, the other had one left too, and didn't hold it back.
-  if one[last] is :met(tray) {
-    prove range_list(0, trays.size)[tray] == tray
-    prove count_available(trays, needs, other, last, needs[last]) > 0
+// If one plan found a tray for a need, the other had one left by then too, and didn't hold it back.
+proof fn waits_no_longer(trays: [Tray], needs: [Need], one: [Outcome], other: [Outcome], at: Int) {
+  require is_in_order(needs), 0 <= at < needs.size
+  require is_sound(trays, needs, one), holds_nothing_back(trays, needs, one)
+  require is_sound(trays, needs, other), holds_nothing_back(trays, needs, other)
+  require every i in 0..at {
+    needs[i].waits_until(one[i]) == needs[i].waits_until(other[i])
   }
 
-  // And the same the other way around.
-  if other[last] is :met(tray) {
+  claim needs[at].waits_until(other[at]) <= needs[at].waits_until(one[at])
+
+  (kit, time) = (needs[at].kit, needs[at].waits_until(one[at]))
+  if one[at].tray() is some(tray) {
+    leave_as_many(trays, needs, one, other, at, kit, time)
     prove range_list(0, trays.size)[tray] == tray
-    prove count_available(trays, needs, one, last, needs[last]) > 0
+    prove count_available(trays, needs, other, at, kit, time) > 0
   }
 }
 
-// If a plan that spares a tray still has to use it, then so does any plan that meets every need.
+// If a plan that spares a tray still has to use it, then so does any that holds nothing back.
 pub proof fn no_plan_does_without(
   trays: [Tray],
   needs: [Need],
@@ -50,37 +66,39 @@ pub proof fn no_plan_does_without(
   spared: Size,
   at: Int,
 ) {
-  require is_in_order(needs),
-    meets_every_need(trays, needs, ours),
-    spares(trays, needs, ours, spared)
-  require meets_every_need(trays, needs, other), 0 <= at < needs.size, ours[at] == :met(spared)
+  require is_in_order(needs), spares(trays, needs, ours, spared)
+  require is_sound(trays, needs, ours), holds_nothing_back(trays, needs, ours)
+  require is_sound(trays, needs, other), holds_nothing_back(trays, needs, other)
+  require 0 <= at < needs.size, ours[at].tray() == spared
   claim not never_uses(other, spared)
 
   if not never_uses(other, spared) { return }
-  leave_as_many(trays, needs, ours, other, at, needs[at])
+  (kit, time) = (needs[at].kit, needs[at].waits_until(ours[at]))
+  waits_are_the_same(trays, needs, ours, other, needs.size)
+  leave_as_many(trays, needs, ours, other, at, kit, time)
 
   // Ours had just that tray left. The other plan would have had it too, beside the one that it
   // chose.
-  if other[at] is :met(chosen) {
+  if other[at].tray() is some(chosen) {
     count_differs_at(
       range_list(0, trays.size),
       spared,
-      it => is_available(trays, needs, ours, at, it, needs[at]),
+      it => is_available(trays, needs, ours, at, it, kit, time),
       it => false,
     )
     count_differs_at(
       range_list(0, trays.size),
       spared,
-      it => is_available(trays, needs, other, at, it, needs[at]),
-      it => it != spared and is_available(trays, needs, other, at, it, needs[at]),
+      it => is_available(trays, needs, other, at, it, kit, time),
+      it => it != spared and is_available(trays, needs, other, at, it, kit, time),
     )
     prove range_list(0, trays.size)[chosen] == chosen
     prove range_list(0, trays.size)[spared] == spared
-    prove count_available(trays, needs, ours, at, needs[at]) == 1
+    prove count_available(trays, needs, ours, at, kit, time) == 1
     prove range_list(0, trays.size)
-        .count(it => it != spared and is_available(trays, needs, other, at, it, needs[at]))
+        .count(it => it != spared and is_available(trays, needs, other, at, it, kit, time))
       > 0
-    prove count_available(trays, needs, other, at, needs[at]) > 1
+    prove count_available(trays, needs, other, at, kit, time) > 1
   }
 }
 
@@ -89,54 +107,61 @@ spec fn count_available(
   needs: [Need],
   plan: [Outcome],
   count: Int,
-  need: Need,
+  kit: Kit,
+  time: Int,
 ) -> Int {
   range_list(0, trays.size)
-    .count(position => is_available(trays, needs, plan, count, position, need))
+    .count(position => is_available(trays, needs, plan, count, position, kit, time))
 }
 
-// Two plans that have met the same needs leave as many trays for any need that comes after those.
+// Two plans that have served the same needs at the same times leave as many trays for any time
+// after those.
 proof fn leave_as_many(
   trays: [Tray],
   needs: [Need],
   one: [Outcome],
   other: [Outcome],
   count: Int,
-  need: Need,
+  kit: Kit,
+  time: Int,
 ) {
   require is_sound(trays, needs, one), is_sound(trays, needs, other), 0 <= count <= needs.size
   require every i in 0..count {
-    (one[i] is :met(_)) == (other[i] is :met(_)) and needs[i].start <= need.start
+    needs[i].waits_until(one[i]) == needs[i].waits_until(other[i])
+      and if needs[i].kit == kit and one[i].tray() is not none {
+        needs[i].waits_until(one[i]) <= time
+      }
   }
 
-  claim count_available(trays, needs, one, count, need)
-    == count_available(trays, needs, other, count, need)
+  claim count_available(trays, needs, one, count, kit, time)
+    == count_available(trays, needs, other, count, kit, time)
 
   if count == 0 { return }
 
-  leave_as_many(trays, needs, one, other, count - 1, need)
-  takes_one(trays, needs, one, count - 1, need)
-  takes_one(trays, needs, other, count - 1, need)
+  leave_as_many(trays, needs, one, other, count - 1, kit, time)
+  takes_one(trays, needs, one, count - 1, kit, time)
+  takes_one(trays, needs, other, count - 1, kit, time)
 }
 
-// Meeting a need takes one tray from a later need if it's of the same kit and isn't back in time.
-// Otherwise it takes none, and nor does a need that goes short.
-proof fn takes_one(trays: [Tray], needs: [Need], plan: [Outcome], at: Int, need: Need) {
+// Serving a need takes one tray of its kit, from then until that's back. A need that's given no
+// tray takes none.
+proof fn takes_one(trays: [Tray], needs: [Need], plan: [Outcome], at: Int, kit: Kit, time: Int) {
   require is_sound(trays, needs, plan), 0 <= at < needs.size
-  require needs[at].start <= need.start
 
-  spec is_away = plan[at] is :met(_)
-    and needs[at].kit == need.kit
-    and need.start < needs[at].end + needs[at].kit.turnaround()
-  claim count_available(trays, needs, plan, at + 1, need)
-    == count_available(trays, needs, plan, at, need) - Int(is_away)
+  spec is_taken = plan[at].tray() is not none and needs[at].kit == kit
 
-  if plan[at] is :met(tray) {
+  require if is_taken { needs[at].waits_until(plan[at]) <= time }
+
+  claim count_available(trays, needs, plan, at + 1, kit, time)
+    == count_available(trays, needs, plan, at, kit, time)
+      - Int(is_taken and time < needs[at].end + kit.turnaround())
+
+  if plan[at].tray() is some(tray) {
     count_differs_at(
       range_list(0, trays.size),
       tray,
-      it => is_available(trays, needs, plan, at, it, need),
-      it => is_available(trays, needs, plan, at + 1, it, need),
+      it => is_available(trays, needs, plan, at, it, kit, time),
+      it => is_available(trays, needs, plan, at + 1, it, kit, time),
     )
   }
 }

@@ -61,7 +61,7 @@ Row is fields.Fields
 
 fn row_of(listing: Listing) -> Row {
   booking = listing.booking
-  trays = listing.supplies.map(it => "{it.kit.title()} ({it.code else "none"})").join(", ")
+  trays = listing.supplies.map(it => "{it.kit.title()} ({it.handout?.code else "none"})").join(", ")
   Row {
     id: booking.id,
     title: booking.title,

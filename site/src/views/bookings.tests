@@ -35,7 +35,7 @@ test "a booking that's left short is flagged until it starts, and then goes on r
   expect tab.texts(css(".shortages p"))
     == ["Hysterectomy (OR 3, 12:30) has no Hysterectomy set until 13:00, 30 min late."]
   expect row(tab, "Hysterectomy")[3..]
-    == ["Major set (MAJ-3), Hysterectomy set (none)", "Will be short"]
+    == ["Major set (MAJ-3), Hysterectomy set (HYS-1)", "Will be short"]
   expect tab.texts(css(".case[data-standing=short]")) == ["Hysterectomy"]
   tab.type("Time of day", "750")
   expect row(tab, "Hysterectomy")[4] == "Started short" and tab.count(css(".shortages")) == 0

@@ -24,8 +24,9 @@ test "a new case makes a free tray risky, and canceling it frees the tray again"
   expect try_times(tab, "11:30", "12:30").is_empty()
   tab.click(role(:tab, "Search"))
   tab.click("Kocher")
-  expect tab.texts(css(".source .effect"))
-    .has("Femur nailing (OR 4, 11:30) would have no Bone set until 13:30, 2 h late.")
+  expect tab.texts(css(".source .effect")).has(
+    "Femur nailing (OR 4, 11:30) would have no Bone set before it ends at 12:30, and would go without."
+  )
   tab.click("Bookings")
   tab.double_click("Cancel Femur nailing")
   expect tab.count(css(".case")) == 14

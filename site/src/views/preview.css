@@ -7,7 +7,8 @@ figure { --use: light-dark(#b9d3ee, #35567c); margin: 0 }
 .washed { background: repeating-linear-gradient(135deg, var(--use) 0 2px, var(--card) 2px 6px); outline: 1px solid var(--use); outline-offset: -1px }
 
 .caption { align-content: center; padding-inline: 0.35rem; font-weight: 600; text-overflow: ellipsis; white-space: nowrap }
-.caption.unmet { min-width: max-content; background: var(--destructive-fill); color: var(--destructive-foreground) }
+/* The bar is as long as the wait, which may be too short to hold a title, so that goes after it. */
+.caption.unmet { overflow: visible; padding: 0; background: var(--destructive-fill); text-indent: calc(100% + 0.35rem) }
 
 .unusable {
   position: absolute;

@@ -3,9 +3,8 @@ import ../clock { span, time }
 import ../forecast
 import ../instruments { Instrument }
 import ../request
-import ../rota { Need }
 import ../session
-import ../shortlist { Offer }
+import ../shortlist { Offer, Shortfall }
 import ../trays { Tray, Trip }
 import ../wording
 import ./contents { Contents }
@@ -62,7 +61,7 @@ view Forecast(offer: Offer) {
             if tray.ready_at() is none { <Unusable tray={tray}/> }
           </Lane>
         }
-        for i, need in @future.unmet key i { <Unmet need={need}/> }
+        for i, short in @future.unmet key i { <Unmet short={short}/> }
       </Timeline>
     </div>
     <figcaption>
@@ -118,9 +117,11 @@ view Unusable(tray: Tray) {
   <span class="unusable">{wording.status(tray, session.today.now)}</span>
 }
 
-view Unmet(need: Need) {
+view Unmet(short: Shortfall) {
+  need = short.need
+
   <Lane label="No tray" is_marked={true}>
-    <Bar from={need.start} to={need.end} class="caption unmet">
+    <Bar from={need.start} to={short.arrives_at else need.end} class="caption unmet">
       {session.today.booking(need.booking).title}
     </Bar>
   </Lane>

@@ -49,7 +49,7 @@ test "a bar is drawn at its times" {
   expect drawn_span(tab, ".marked .used") == [580.0, 630.0]
   expect drawn_span(tab, ".marked .washed") == [580.0, 810.0]
   tab.click(css(".source .code", text: "MAJ-2"))
-  expect drawn_span(tab, ".unmet") == [750.0, 900.0]
+  expect drawn_span(tab, ".unmet") == [750.0, 780.0]
 }
 
 test "the preview lays out everything that would be washed, and marks the one that's needed" {

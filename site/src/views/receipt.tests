@@ -29,8 +29,9 @@ test "opening one of two free trays makes the other risky" {
   preview(tab, "MIN-2")
   tab.click("Open MIN-2 for OR 2")
   tab.click("Kocher")
-  expect tab.texts(css(".source .effect"))
-    .has("Lumpectomy (OR 2, 11:15) would have no Minor set until 12:30, 1 h 15 min late.")
+  expect tab.texts(css(".source .effect")).has(
+    "Lumpectomy (OR 2, 11:15) would have no Minor set before it ends at 12:30, and would go without."
+  )
 }
 
 test "a double click opens one tray" {

@@ -56,8 +56,9 @@ test "a resterilized pack is offered once its turnaround is over, and no sooner"
 test "resterilizing a spare mends a shortage" {
   tab = open_stock()
   tab.click("Quarantine VAS-1")
-  expect tab.texts(css(".shortages p"))
-    == ["Liver resection (OR 1, 14:00) has no Vascular set, and none is due back."]
+  expect tab.texts(css(".shortages p")) == [
+    "Liver resection (OR 1, 14:00) has no Vascular set before it ends at 17:30, and will go without.",
+  ]
   tab.click("Resterilize VAS-2")
   expect tab.count(css(".shortages")) == 0
 }

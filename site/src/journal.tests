@@ -51,3 +51,12 @@ test "a log with a case that lists one kit twice isn't read" {
   text = json.encode(Journal { now: 600, entries: [Entry { at: 600, act: :book(booking) }] })
   expect (read(text) is not none) == is_read
 }
+
+test "an older save isn't read if it opened a tray that a waiting case now takes" {
+  (is_read, again_at) = each((false, 780), (true, 1050))
+  entries: List<Entry> = [
+    Entry { at: 580, act: opening("HYS-1") },
+    Entry { at: again_at, act: opening("HYS-1") },
+  ]
+  expect (read(json.encode(Journal { now: 1050, entries })) is not none) == is_read
+}

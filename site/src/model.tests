@@ -199,8 +199,10 @@ fn expect_same_day(today: Day, model: Model) {
     expect listing.supplies.map(it => it.kit) == case.kits
     expect listing.supplies.map(it => (it.handout?.code, it.handout?.at))
       == handouts.map(it => (it?.code, it?.at))
-    expect (listing.standing is :short | :went_short)
+    expect (listing.standing is :short | :waiting | :went_short)
       == handouts.any(it => (it?.at else closing_minute) > case.start)
+    expect (listing.standing == :waiting)
+      == model.queue.any(((waiter, kit)) => waiter == case and night.handout(case, kit) is not none)
   }
 }
 

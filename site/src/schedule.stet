@@ -6,6 +6,7 @@ import ./kits { Kit }
 pub table Standing | label: Str {
   covered          | "Covered"
   short            | "Will be short"
+  waiting          | "Waiting"
   under_way        | "Under way"
   done             | "Done"
   went_short       | "Started short"
@@ -24,12 +25,7 @@ pub fn listings(day: Day) -> List<Listing> {
   night = day.at(clock.closing_time)
   day.bookings.sorted_by(booking => (booking.start, Int(booking.room))).map(booking => {
     supplies = booking.kits.map(kit => supply(night, booking, kit))
-    is_supplied = supplies.all(it => it.handout is some(handout) and handout.at <= booking.start)
-    Listing {
-      booking,
-      supplies,
-      standing: standing(is_supplied, booking.start <= day.now, booking.end <= day.now),
-    }
+    Listing { booking, supplies, standing: standing(booking, supplies, day.now) }
   })
 }
 
@@ -44,10 +40,17 @@ fn supply(night: Day, booking: Booking, kit: Kit) -> Supply {
   Supply { kit, handout: none }
 }
 
-table standing(is_supplied: Bool, has_started: Bool, has_ended: Bool) -> Standing {
-  false | false | _     => :short
-  false | true  | _     => :went_short
-  true  | false | _     => :covered
-  true  | true  | false => :under_way
-  true  | true  | true  => :done
+fn standing(booking: Booking, supplies: [Supply], now: Int) -> Standing {
+  is_supplied = supplies.all(it => it.handout is some(handout) and handout.at <= booking.start)
+  is_awaiting = supplies.any(it => it.handout is some(handout) and handout.at > now)
+  standing_by(is_supplied, is_awaiting, booking.start <= now, booking.end <= now)
+}
+
+table standing_by(is_supplied: Bool, is_awaiting: Bool, has_started: Bool, has_ended: Bool) -> Standing {
+  false | _     | false | _     => :short
+  false | true  | true  | _     => :waiting
+  false | false | true  | _     => :went_short
+  true  | _     | false | _     => :covered
+  true  | _     | true  | false => :under_way
+  true  | _     | true  | true  => :done
 }

@@ -4,6 +4,7 @@ import ./clock { span, time }
 import ./day { Booking, Day, Room }
 import ./kits { Kit }
 import ./rota { Need }
+import ./schedule { Supply }
 import ./shortlist { Offer, Shortfall }
 import ./trays { Tray }
 
@@ -63,6 +64,19 @@ pub fn shortfall(day: Day, short: Shortfall, mood: Mood) -> Text {
   } else {
     "{lack} before it ends at {time(need.end)}, and {mood.goes} without."
   }
+}
+
+// Which tray of a kit a booking gets, and when, if that isn't at its start.
+pub fn supply(supplied: Supply, booking: Booking, now: Int) -> Text {
+  source = match supplied.handout {
+    none if booking.end <= now => "went without"
+    none => "goes without"
+    some(tray) if tray.at == booking.start => tray.code
+    some(tray) if booking.start <= now < tray.at => "waiting for {tray.code} until {time(tray.at)}"
+    some(tray) => "{tray.code} at {time(tray.at)}, {span(tray.at - booking.start)} late"
+  }
+
+  "{supplied.kit.title()} ({source})"
 }
 
 pub fn washing(kit: Kit) -> Text { kit.wash_count().with_noun("instrument", "instruments") }

@@ -12,7 +12,7 @@
 .case[data-standing="under_way"] { border-color: var(--primary); background: var(--primary); color: var(--primary-foreground) }
 .case[data-standing="done"] { border-color: var(--input); background: var(--secondary); color: var(--muted-foreground) }
 
-.case:is([data-standing="short"], [data-standing="went_short"]) {
+.case:is([data-standing="short"], [data-standing="waiting"], [data-standing="went_short"]) {
   border-color: var(--destructive-fill);
   background: var(--destructive-fill);
   color: var(--destructive-foreground);

@@ -19,7 +19,8 @@ pub view Bookings() {
       <hgroup>
         <h2>"Today's bookings"</h2>
         <p>
-          "A case takes its trays when it starts. Later cases show the trays that they're due to get."
+          "A case takes its trays when it starts, and waits for any that's late. "
+          "Later cases show the trays that they're due to get."
         </p>
       </hgroup>
       <button class="primary" on.click={@is_adding = true}>
@@ -59,9 +60,9 @@ view Board() {
 data Row { id: Int, title: Text, hours: Text, room: Text, trays: Text, standing: Standing }
 Row is fields.Fields
 
-fn row_of(listing: Listing) -> Row {
+fn row_of(listing: Listing, now: Int) -> Row {
   booking = listing.booking
-  trays = listing.supplies.map(it => "{it.kit.title()} ({it.handout?.code else "none"})").join(", ")
+  trays = listing.supplies.map(it => wording.supply(it, booking, now)).join(", ")
   Row {
     id: booking.id,
     title: booking.title,
@@ -81,7 +82,7 @@ view BookingTable() {
     data_table.column("standing", "Status", width: 160),
     data_table.actions_column("Action", width: 100),
   ]
-  live rows = @listings.map(row_of)
+  live rows = @listings.map(listing => row_of(listing, session.today.now))
   live table = data_table.table(@rows, row => "{row.id}", @columns, is_paged: false)
 
   <data_table.Table table={@table} label="Bookings" empty="Nothing is booked.">
@@ -100,7 +101,7 @@ view StandingBadge(standing: Standing) {
     class="badge"
     class.success={standing == :covered}
     class.primary={standing == :under_way}
-    class.danger={standing is :short | :went_short}
+    class.danger={standing is :short | :waiting | :went_short}
   >
     {standing.label}
   </span>

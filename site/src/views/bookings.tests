@@ -28,17 +28,20 @@ test "each booking shows its room, its trays and how it stands" {
   expect tab.count(css(".case")) == 14 and tab.count(css(".shortages")) == 0
 }
 
-test "a booking that's left short is flagged until it starts, and then goes on record" {
+test "a booking that's left short is flagged until it starts, waits for its tray, and then goes on record" {
   tab = open_tab("/")
   leave_hysterectomy_short(tab)
   tab.click("Bookings")
   expect tab.texts(css(".shortages p"))
     == ["Hysterectomy (OR 3, 12:30) has no Hysterectomy set until 13:00, 30 min late."]
   expect row(tab, "Hysterectomy")[3..]
-    == ["Major set (MAJ-3), Hysterectomy set (HYS-1)", "Will be short"]
+    == ["Major set (MAJ-3), Hysterectomy set (HYS-1 at 13:00, 30 min late)", "Will be short"]
   expect tab.texts(css(".case[data-standing=short]")) == ["Hysterectomy"]
   tab.type("Time of day", "750")
-  expect row(tab, "Hysterectomy")[4] == "Started short" and tab.count(css(".shortages")) == 0
+  expect row(tab, "Hysterectomy")[4] == "Waiting" and tab.count(css(".shortages")) == 0
+  tab.type("Time of day", "780")
+  expect row(tab, "Hysterectomy")[3..]
+    == ["Major set (MAJ-3), Hysterectomy set (HYS-1 at 13:00, 30 min late)", "Started short"]
 }
 
 test "a case is drawn at its times, and is done at the minute that it ends" {
@@ -58,4 +61,72 @@ test "a tray that comes back late goes to the case that's waiting, and isn't off
   tab.click("Heaney clamp, 21 cm")
   expect tab.texts(css(".source .badge")).is_empty()
   expect tab.texts(css(".left-out li")) == ["HYS-1 Opened, back at 17:30"]
+}
+
+test "a waiting case shows which tray it waits for, and doesn't stop another from being free" {
+  tab = open_tab("/")
+  leave_hysterectomy_short(tab)
+  tab.click("Find another instrument")
+  tab.type("Time of day", "765")
+  tab.click("OR 1")
+  tab.click("Potts-Smith scissors, 19 cm")
+  expect (tab.texts(css(".source .code"))[0], tab.texts(css(".source .badge"))[0])
+    == ("THO-1", "Free")
+  tab.click("Bookings")
+  expect row(tab, "Hysterectomy")[3..]
+    == ["Major set (MAJ-3), Hysterectomy set (waiting for HYS-1 until 13:00)", "Waiting"]
+  expect not tab.is_visible("Cancel Hysterectomy")
+}
+
+test "a late case makes the next one late, and each gets its tray at the minute that was told" {
+  tab = open_tab("/")
+  tab.click("OR 4")
+  tab.click("Babcock clamp, 20 cm")
+  expect tab.texts(css(".source .code")) == ["HYS-1", "MAJ-2", "MAJ-3"]
+  expect tab.texts(css(".source .badge"))
+    == ["Endangers 1 booking", "Endangers 2 bookings", "Endangers 2 bookings"]
+  expect tab.texts(css(".source .effect"))[..2] == [
+    "Hysterectomy (OR 3, 12:30) would have no Hysterectomy set until 14:00, 1 h 30 min late.",
+    "Hysterectomy (OR 3, 12:30) would have no Major set until 13:00, 30 min late. "
+      + "Liver resection (OR 1, 14:00) would have no Major set until 14:30, 30 min late.",
+  ]
+  for step in [css(".source .code", text: "MAJ-2"), "Open MAJ-2 for OR 4", "Open it anyway"] {
+    tab.click(step)
+  }
+
+  tab.type("Time of day", "870")
+  tab.click("Bookings")
+  expect row(tab, "Hysterectomy")[1..4]
+    == ["12:30–15:00", "OR 3", "Major set (MAJ-1 at 13:00, 30 min late), Hysterectomy set (HYS-1)"]
+  expect row(tab, "Liver resection")[3]
+    == "Major set (MAJ-2 at 14:30, 30 min late), Vascular set (VAS-1)"
+  tab.click("Stock")
+  expect tab.texts(css("tbody .badge"))[..2] == ["Opened, back at 18:00", "Opened, back at 20:30"]
+}
+
+test "a case goes without if no tray is back before it ends" {
+  tab = open_tab("/")
+  tab.type("Time of day", "720")
+  tab.click("OR 1")
+  tab.click("Heaney clamp, 21 cm")
+  expect tab.has_text(css(".preview hgroup"), "so it's back at 15:30.")
+  expect tab.texts(css(".source .effect")) == [
+    "Hysterectomy (OR 3, 12:30) would have no Hysterectomy set before it ends at 15:00, and would go without.",
+  ]
+  expect drawn_span(tab, ".unmet") == [750.0, 900.0]
+  for step in ["Open HYS-1 for OR 1", "Open it anyway", "Bookings"] { tab.click(step) }
+  for (minute, fate) in [("895", "goes without"), ("900", "went without")] {
+    tab.type("Time of day", minute)
+    expect row(tab, "Hysterectomy")[3..]
+      == ["Major set (MAJ-3), Hysterectomy set ({fate})", "Started short"]
+  }
+}
+
+test "a case that was going without takes a tray that's resterilized in time" {
+  tab = open_tab("/")
+  for step in ["Stock", "Quarantine VAS-1"] { tab.click(step) }
+  tab.type("Time of day", "870")
+  for step in ["Resterilize VAS-2", "Bookings"] { tab.click(step) }
+  expect row(tab, "Liver resection")[3..]
+    == ["Major set (MAJ-1), Vascular set (waiting for VAS-2 until 17:00)", "Waiting"]
 }

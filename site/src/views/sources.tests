@@ -58,3 +58,11 @@ test "a single pack that nobody has booked comes first" {
   expect tab.texts(css(".source .washing"))[0] == "1 instrument to wash"
   expect tab.texts(css(".source .effect"))[0] == "No later booking needs it."
 }
+
+test "a tray that's opened for a case which is setting up doesn't endanger that case" {
+  tab = open_tab("/")
+  tab.type("Time of day", "720")
+  tab.click("OR 3")
+  tab.click("Heaney clamp, 21 cm")
+  expect tab.texts(css(".source .badge")) == ["Free"]
+}

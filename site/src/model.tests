@@ -62,7 +62,9 @@ fn Model.at(self, until: Int) -> Model {
     later.now += 1
     for case in @cases {
       if case.start != later.now { continue }
-      for kit in case.kits { later.queue.push((case, kit)) }
+      for kit in case.kits {
+        if later.handout(case, kit) is none { later.queue.push((case, kit)) }
+      }
     }
 
     for (case, kit) in replace(edit later.queue, []) {
@@ -93,14 +95,14 @@ fn Model.index_of(self, code: Str) -> Size {
 }
 
 // Looks ahead a minute at a time for a patient in the room.
-fn Model.released_at(self, room: Room) -> Int {
+fn Model.patient_in(self, room: Room) -> Booking? {
   for minute in @now..closing_minute {
     for case in @cases {
-      if case.room == room and case.start <= minute < case.end { return case.end }
+      if case.room == room and case.start <= minute < case.end { return case }
     }
   }
 
-  @now
+  none
 }
 
 // Returns none if the act is refused.
@@ -110,7 +112,13 @@ fn Model.after(self, act: Act) -> Model? {
     :open(code, room, instrument) => {
       edit item = next.items[@index_of(code)]
       if not (item.is_sealed(@now) and holds(item.kit, instrument)) { return none }
-      item.wash_from(@released_at(room))
+      item.wash_from(@patient_in(room)?.end else @now)
+      if @patient_in(room) is some(case)
+          and case.start > @now
+          and case.kits.has(item.kit)
+          and @handout(case, item.kit) is none {
+        next.handouts.push(Handout { booking: case.id, kit: item.kit, code, at: @now })
+      }
     }
     :quarantine(code) => {
       edit item = next.items[@index_of(code)]
@@ -133,6 +141,7 @@ fn Model.after(self, act: Act) -> Model? {
     :cancel(case) => {
       if case.start <= @now { return none }
       next.cases.retain(it => it.id != case.id)
+      next.handouts.retain(it => it.booking != case.id)
     }
   }
 
@@ -320,6 +329,23 @@ test "any day's work comes out as it does in a plain model" (
     (today, model) = (log.today(), history[history.size - 1].at(now))
     expect_same_day(today, model)
     expect_same_shortlist(today, model, instrument, room)
+  }
+}
+
+// A new case can have a canceled one's id, and can be the same in every other way too.
+test "any tray that's opened ahead of any case, which is then canceled and booked again" {
+  case = sample.morning().bookings[each(0..sample.morning().bookings.size)]
+  for tray in sample.morning().trays {
+    if not case.kits.has(tray.kit) { continue }
+    var today = sample.morning().at(case.start - 10)
+    var model = model_of(sample.morning()).at(case.start - 10)
+    instrument = tray.kit.contents()[0].instrument
+    for act in [Act.open(tray.code, case.room, instrument), :cancel(case), :book(case)] {
+      model = model.after(act) else break
+      acts.apply(edit today, act)
+      expect_same_day(today, model)
+      expect_same_shortlist(today, model, instrument, case.room)
+    }
   }
 }
 

@@ -23,7 +23,6 @@ The brief doesn't settle these, and every proof allows them. The first three can
 3. **Should an opened tray follow its case?** Its return is fixed when it's opened. Open P-03 for OR 1's 11:00 case, cancel that and book it an hour later, and P-03 is offered 15 minutes after the new case ends. That needs a way to move a case, or to log a tray's return.
 4. **Should "free" need a margin?** HYS-1 is free for OR 1 at 09:40, and a one-minute overrun would leave the Hysterectomy without it.
 5. **Who gets the last tray?** It's the case that starts first, and then the one booked first. So an emergency that's added at 14:00 loses the Vascular set to the Liver resection, and one long case can leave two short. Cases could have priorities.
-6. **Can a tray that's opened early serve its own case?** At noon, opening HYS-1 for OR 3 is said to endanger OR 3's Hysterectomy, which is the case that asked for it.
 7. **Should the preview show the trays that cases will really take?** It gives the Wrist fixation BON-1, to show that BON-2 is spare. Open BON-2, and Bookings gives it BON-2. The same cases go short either way.
 8. **Should Escape keep a half-filled case?** It empties the form.
 9. **Which other spellings should be known?** "pick-ups", "Kelly forceps" and "140 mm" find nothing.
@@ -44,6 +43,7 @@ Where the brief was silent, the page does this:
 - **A risky tray can be opened,** after a warning that names the booking.
 - Only a tray of the same kit can stand in for another. A case takes the one that has waited longest on its shelf. When there are too few, the case that starts first gets one, or in a tie, the one that was booked first.
 - **A case that starts without a kit waits,** and takes the first tray of it that's back before the case ends, ahead of every case that starts after it. If none is, it goes without. Its booked times don't move, and the tray is away until a turnaround after it ends.
+- **A tray that's opened for an idle room is its next case's own,** if that case is booked for the kit and has none yet. The case takes no other of that kit, and a second one is an extra. It's still risky if another booking would lose it.
 - **A tray endangers each later booking that it would keep waiting longer.** That's one which would get a tray late or go without, and also one that's late already and would be later still.
 - A booking takes its trays at the minute that it starts, and a tray that's back on that minute is in time. There's no allowance for a case that overruns.
 - A tray is good through its last day. One that has been sterilized again is sealed, with a new date, and is offered again.

@@ -45,7 +45,7 @@ pub spec fn has_done(before: Day, after: Day, act: Act) -> Bool {
         and tray.status(before.now) == :sealed
         and changes_one_tray(before, after, position, after.trays[position])
         and any trip in after.trays[position].trips {
-          before.is_extra_trip(trip, tray.kit, room)
+          before.is_opening_trip(trip, tray.kit, room)
             and after.trays[position].was_sent_on(tray, trip)
         }
     }
@@ -62,9 +62,7 @@ pub spec fn has_done(before: Day, after: Day, act: Act) -> Bool {
         )
     }
     :book(booking) => after.trays == before.trays and after.bookings == before.bookings + [booking]
-    :cancel(booking) => after.trays == before.trays and any position, listed in before.bookings {
-      listed == booking and after.bookings == before.bookings.without(position)
-    }
+    :cancel(booking) => has_canceled(before, after, booking)
   }
 }
 
@@ -145,6 +143,11 @@ fn book(edit day: Day, booking: Booking) {
 
   claim if fails { identical(day, old day) }
 
+  // A new case never begins with a tray that was opened for another.
+  claim every kit in booking.kits {
+    if succeeds and (old day).is_consistent() { not booking.need_for(kit).has_a_tray(day.trays) }
+  }
+
   // There's no minute at which the room would have two patients.
   claim every other in (old day).bookings {
     every time: Minute {
@@ -169,12 +172,7 @@ fn book(edit day: Day, booking: Booking) {
 
 fn cancel(edit day: Day, booking: Booking) {
   claim succeeds == ((old day).bookings.has(booking) and day.now < booking.start)
-  claim if succeeds {
-    any position, listed in (old day).bookings {
-      listed == booking and day == Day { ..old day, bookings: (old day).bookings.without(position) }
-    }
-  }
-
+  claim if succeeds { has_canceled(old day, day, booking) }
   claim if fails { identical(day, old day) }
 
   // A case that has started stays on the books, since its trays are out under its name.
@@ -185,6 +183,18 @@ fn cancel(edit day: Day, booking: Booking) {
   position = day.bookings.find(booking) else fail Refusal.no_such_booking
   if booking.start <= day.now { fail Refusal.already_started }
   day.bookings.remove(position)
+
+  // A case that's booked later may be given this id, and mustn't inherit a tray with it.
+  day.trays = day.trays.map(tray => tray.disowned_by(booking.id))
+}
+
+// The case is off the books, and any tray that was opened for it is no longer its own.
+spec fn has_canceled(before: Day, after: Day, booking: Booking) -> Bool {
+  after.now == before.now
+    and after.trays == before.trays.map(tray => tray.disowned_by(booking.id))
+    and any position, listed in before.bookings {
+      listed == booking and after.bookings == before.bookings.without(position)
+    }
 }
 
 // The clock, the bookings and the other trays are as they were.

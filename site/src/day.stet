@@ -13,7 +13,8 @@ pub table Room | label: Str {
   four         | "OR 4"
 }
 
-// A booking's trays are opened at the minute that it starts. It waits for any that isn't there.
+// A booking's trays are opened at the minute that it starts, unless its room asked for one sooner.
+// It waits for any that isn't there.
 pub data Booking {
   key id: Int,
   room: Room,
@@ -94,11 +95,15 @@ pub spec fn Day.has_no_clash(self) -> Bool {
 
 // What's true of any day that could have happened.
 pub spec fn Day.is_consistent(self) -> Bool {
-  @has_no_clash() and @has_no_twins() and @has_opened_its_trays() and every tray in @trays {
-    tray.is_in_one_place() and every trip in tray.trips {
-      trip.opened_at <= @now and (trip.back_at <= @now or not tray.is_unfit())
+  @has_no_clash()
+    and @has_no_twins()
+    and @has_opened_its_trays()
+    and @has_no_strays()
+    and every tray in @trays {
+      tray.is_in_one_place() and every trip in tray.trips {
+        trip.opened_at <= @now and (trip.back_at <= @now or not tray.is_unfit())
+      }
     }
-  }
 }
 
 // A code names one tray, and an id names one booking.
@@ -109,6 +114,17 @@ pub spec fn Day.has_no_twins(self) -> Bool {
     and every later in 0..@bookings.size {
       every earlier in 0..later { @bookings[earlier].id != @bookings[later].id }
     }
+}
+
+// A tray is only ever out in the name of a case that's on the books, and until that case is over.
+pub spec fn Day.has_no_strays(self) -> Bool {
+  every tray in @trays {
+    every trip in tray.trips {
+      if trip.purpose is :booked(_) {
+        any booking in @bookings { booking.need_for(tray.kit).is_served_by(trip) }
+      }
+    }
+  }
 }
 
 // Each case that has started has a trip on record for each of its kits, unless no tray has been to
@@ -143,29 +159,37 @@ pub fn Day.case_in(self, room: Room) -> Booking? {
   @bookings.filter(it => it.room == room and it.end > @now).min_by(it => it.start)
 }
 
-// The tray is opened now, stays in the room until its case ends, and then has its turnaround.
-pub spec fn Day.is_extra_trip(self, trip: Trip, kit: Kit, room: Room) -> Bool {
-  trip.purpose == :extra
-    and trip.opened_at == @now
+// The case hasn't started, and is booked for a kit that it has no tray of yet.
+pub fn Day.is_setting_up(self, booking: Booking, kit: Kit) -> Bool {
+  @now < booking.start and booking.kits.has(kit) and not booking.need_for(kit).has_a_tray(@trays)
+}
+
+// The tray is opened now, stays in the room until its case ends, and then has its turnaround. It's
+// that case's own if the case is setting up for its kit, and otherwise an extra.
+pub spec fn Day.is_opening_trip(self, trip: Trip, kit: Kit, room: Room) -> Bool {
+  trip.opened_at == @now
     and trip.back_at == trip.used_until + kit.turnaround()
     and if @has_finished(room) {
-      trip.used_until == @now
+      trip.used_until == @now and trip.purpose == :extra
     } else {
       any booking in @bookings {
-        @is_asking_for(room, booking) and trip.used_until == booking.end
+        @is_asking_for(room, booking)
+          and trip.used_until == booking.end
+          and trip.purpose
+            == if @is_setting_up(booking, kit) { :booked(booking.id) } else { :extra }
       }
     }
 }
 
 // The trip that a tray would make if it were opened for a room now. The instrument stays there
 // until the case is over, and the tray can't be packed again without it.
-pub fn Day.extra_trip(self, tray: Tray, room: Room) -> Trip {
+pub fn Day.opening_trip(self, tray: Tray, room: Room) -> Trip {
   claim result.back_at >= @now + tray.kit.turnaround()
   claim every booking in @bookings {
     if @case_in(room) == booking { result.back_at == booking.end + tray.kit.turnaround() }
   }
 
-  claim @is_extra_trip(result, tray.kit, room)
+  claim @is_opening_trip(result, tray.kit, room)
 
   // The tray is never counted on to be in the wash while the patient is still on the table.
   claim every booking in @bookings {
@@ -174,7 +198,12 @@ pub fn Day.extra_trip(self, tray: Tray, room: Room) -> Trip {
     }
   }
 
-  tray.trip_for(:extra, @now, @case_in(room)?.end else @now)
+  case = @case_in(room) else return tray.trip_for(:extra, @now, @now)
+  tray.trip_for(
+    if @is_setting_up(case, tray.kit) { :booked(case.id) } else { :extra },
+    @now,
+    case.end,
+  )
 }
 
 // The stock as it would be once the tray at `position` had been opened for a room.
@@ -182,10 +211,10 @@ pub fn Day.trays_after_opening(self, position: Size, room: Room) -> List<Tray> {
   require position < @trays.size
   claim result.size == @trays.size
   claim every other in 0..@trays.size { other == position or result[other] == @trays[other] }
-  claim result[position].was_sent_on(@trays[position], @extra_trip(@trays[position], room))
+  claim result[position].was_sent_on(@trays[position], @opening_trip(@trays[position], room))
 
   var trays = copy @trays
-  trays[position].send_on(@extra_trip(@trays[position], room))
+  trays[position].send_on(@opening_trip(@trays[position], room))
   trays
 }
 

@@ -48,16 +48,27 @@ test "a room asks for its earliest case, even if that was added last" {
   day.bookings.push(added)
   expect day.at(each(at(11, 30), at(11, 45), at(12, 14))).case_in(:four) == added
   expect day.at(at(12, 15)).case_in(:four)?.title == "Node biopsy"
-  expect day.extra_trip(day.trays[1], :four)
+  expect day.opening_trip(day.trays[1], :four)
     == Trip { purpose: :extra, opened_at: at(11, 30), used_until: at(12, 15), back_at: at(15, 15) }
 }
 
 test "an extra tray's turnaround begins when the case ends, or at once if there's none" {
   (day, evening) = (sample.morning().at(at(9, 40)), sample.morning().at(at(18, 30)))
-  expect day.extra_trip(day.trays[1], :two).back_at == at(13, 30)
-  expect evening.extra_trip(day.trays[1], :two).back_at == at(21, 30)
+  expect day.opening_trip(day.trays[1], :two).back_at == at(13, 30)
+  expect evening.opening_trip(day.trays[1], :two).back_at == at(21, 30)
 }
 
 test "the day comes out the same in one step as in two" (first: Minute, second: Minute) {
   expect sample.morning().at(first).at(second) == sample.morning().at(max(first, second))
+}
+
+test "a tray is a case's own only if the room is idle, and the case needs one and has none" {
+  // OR 3 is idle from 11:00, and its Hysterectomy needs a major set from 12:30.
+  day = sample.morning().at(at(12, 0))
+  (major, minor) = (day.trays[2], day.trays[5])
+  expect day.opening_trip(major, :three).purpose == :booked(10)
+  expect day.opening_trip(minor, :three).purpose == :extra
+  expect day.at(at(12, 30)).opening_trip(major, :three).purpose == :extra
+  opened = Day { ..day, trays: day.trays_after_opening(2, :three) }
+  expect opened.opening_trip(major, :three).purpose == :extra
 }

@@ -80,7 +80,7 @@ spec fn has_every_opening(entries: [Entry], day: Day) -> Bool {
     every tray in day.trays {
       if entry.act is :open(code, _, _) and code == tray.code {
         any trip in tray.trips {
-          trip.purpose == :extra
+          trip.purpose != :resterilizing
             and trip.opened_at == entry.at
             and trip.back_at >= entry.at + tray.kit.turnaround()
         }

@@ -46,7 +46,12 @@ fn standing(booking: Booking, supplies: [Supply], now: Int) -> Standing {
   standing_by(is_supplied, is_awaiting, booking.start <= now, booking.end <= now)
 }
 
-table standing_by(is_supplied: Bool, is_awaiting: Bool, has_started: Bool, has_ended: Bool) -> Standing {
+table standing_by(
+  is_supplied: Bool,
+  is_awaiting: Bool,
+  has_started: Bool,
+  has_ended: Bool,
+) -> Standing {
   false | _     | false | _     => :short
   false | true  | true  | _     => :waiting
   false | false | true  | _     => :went_short

@@ -135,7 +135,7 @@ pub fn assess(day: Day, position: Size, room: Room) -> Offer {
   claim rota.holds_nothing_back(stock, day.needs(), result.plan)
 
   // The trip that's shown is the one that the verdict was worked out from.
-  claim day.is_extra_trip(result.trip, result.tray.kit, room)
+  claim day.is_opening_trip(result.trip, result.tray.kit, room)
   claim stock[position].was_sent_on(result.tray, result.trip)
 
   // The booking that's said to wait on it is the first that the plan gives it to. It's back by
@@ -178,7 +178,15 @@ pub fn assess(day: Day, position: Size, room: Room) -> Offer {
 
   tray = day.trays[position]
   awaited_by = plan.find_where(outcome => outcome.tray() == position).map(index => needs[index])
-  Offer { position, tray, trip: day.extra_trip(tray, room), verdict, plan, endangered, awaited_by }
+  Offer {
+    position,
+    tray,
+    trip: day.opening_trip(tray, room),
+    verdict,
+    plan,
+    endangered,
+    awaited_by,
+  }
 }
 
 // Open the tray and move the clock on, and each later case gets its tray when the offer said it

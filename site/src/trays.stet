@@ -68,6 +68,20 @@ pub fn Tray.trip_for(self, purpose: Purpose, opened_at: Int, used_until: Int) ->
   Trip { purpose, opened_at, used_until: released_at, back_at: released_at + @kit.turnaround() }
 }
 
+// The tray once that booking is off the books. If it was opened for the case, it's now an extra.
+pub fn Tray.disowned_by(self, booking: Int) -> Tray {
+  claim result == Tray { ..self, trips: result.trips } and result.trips.size == @trips.size
+  claim every index, trip in result.trips {
+    trip.purpose != :booked(booking) and trip == Trip { ..@trips[index], purpose: trip.purpose }
+  }
+
+  trips = @trips.map(trip => {
+    Trip { ..trip, purpose: if trip.purpose == :booked(booking) { :extra } else { trip.purpose } }
+  })
+
+  Tray { ..self, trips }
+}
+
 // This is the same tray as `before`, with one more trip and a new date, and out of quarantine.
 pub spec fn Tray.was_sent_on(self, before: Tray, trip: Trip) -> Bool {
   @code == before.code

@@ -34,19 +34,33 @@ pub fn verdict(offer: Offer) -> Text {
 
 // What opening the tray would mean for the later bookings.
 pub fn effect(day: Day, offer: Offer) -> Text {
+  var sentences = List<Text>()
+  if offer.trip.purpose is :booked(id) {
+    sentences.push("{booking_name(day.booking(id))} would use it as its own tray.")
+  }
+
   if offer.verdict == :risky {
-    offer.endangered.map(it => shortfall(day, it, :would)).join(" ")
+    sentences.append(offer.endangered.map(it => shortfall(day, it, :would)))
   } else if offer.awaited_by is some(need) {
-    return_in_time(day, offer.trip.back_at, need)
-  } else if day.needs().any(need => need.kit == offer.tray.kit and need.start > day.now) {
+    sentences.push(return_for(day, offer.trip.back_at, need))
+  }
+
+  if not sentences.is_empty() {
+    sentences.join(" ")
+  } else if day.needs().any(it => it.kit == offer.tray.kit and not it.has_a_tray(day.trays)) {
     "Other trays cover the later bookings for this set."
   } else {
     "No later booking needs it."
   }
 }
 
-fn return_in_time(day: Day, back_at: Int, need: Need) -> Text {
-  margin = if need.start == back_at { "just as" } else { "{span(need.start - back_at)} before" }
+fn return_for(day: Day, back_at: Int, need: Need) -> Text {
+  margin = match need.start - back_at {
+    0 => "just as"
+    early if early > 0 => "{span(early)} before"
+    early => "{span(-early)} after"
+  }
+
   "Back at {time(back_at)}, {margin} {booking_name(day.booking(need.booking))} needs it."
 }
 
@@ -71,6 +85,7 @@ pub fn supply(supplied: Supply, booking: Booking, now: Int) -> Text {
   source = match supplied.handout {
     none if booking.end <= now => "went without"
     none => "goes without"
+    some(tray) if tray.at < booking.start => "{tray.code}, its own tray since {time(tray.at)}"
     some(tray) if tray.at == booking.start => tray.code
     some(tray) if booking.start <= now < tray.at => "waiting for {tray.code} until {time(tray.at)}"
     some(tray) => "{tray.code} at {time(tray.at)}, {span(tray.at - booking.start)} late"

@@ -44,3 +44,25 @@ test "a room's hours are in order, whenever its cases were added, and leave out 
   expect booked_hours(day, :four) == "It's taken 12:30–13:45, 14:00–15:00, 15:30–17:30."
   expect booked_hours(day.at(at(17, 30)), :four) == "It has no more cases."
 }
+
+test "a case's own tray names the booking that waits on its return" {
+  (start, badge, margin) = each(
+    (at(18, 0), "Free", "30 min before Myomectomy (OR 4, 18:00)"),
+    (at(17, 0), "No added risk", "30 min after Myomectomy (OR 4, 17:00)"),
+  )
+  var day = sample.morning().at(at(12, 0))
+  day.bookings.retain(booking => booking.room != :four)
+  day.bookings.push(Booking {
+    id: 15,
+    room: :four,
+    title: "Myomectomy",
+    start,
+    end: at(20, 0),
+    kits: [:set(:hysterectomy)],
+  })
+
+  [offer] = shortlist.shortlist(day, :heaney, :three) else panic("one tray holds it")
+  expect verdict(offer) == badge
+  expect effect(day, offer)
+    == "Hysterectomy (OR 3, 12:30) would use it as its own tray. Back at 17:30, {margin} needs it."
+}

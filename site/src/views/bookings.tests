@@ -1,4 +1,4 @@
-import test_tabs { BrowserTab, css, open_tab }
+import test_tabs { BrowserTab, css, open_tab, role }
 import ./charts { drawn_span }
 
 with test_tabs
@@ -129,4 +129,80 @@ test "a case that was going without takes a tray that's resterilized in time" {
   for step in ["Resterilize VAS-2", "Bookings"] { tab.click(step) }
   expect row(tab, "Liver resection")[3..]
     == ["Major set (MAJ-1), Vascular set (waiting for VAS-2 until 17:00)", "Waiting"]
+}
+
+test "a case that has its own tray takes no other when it starts" {
+  tab = open_tab("/")
+  tab.type("Time of day", "720")
+  tab.click("OR 3")
+  tab.click("Babcock clamp, 20 cm")
+  expect tab.texts(css(".source .code")) == ["HYS-1", "MAJ-3"]
+  expect tab.texts(css(".source .badge")) == ["Free", "Free"]
+  expect tab.texts(css(".source .effect"))
+    == List<Text>.filled(2, "Hysterectomy (OR 3, 12:30) would use it as its own tray.")
+  tab.click(css(".source .code", text: "MAJ-3"))
+  tab.click("Open MAJ-3 for OR 3")
+  expect tab.has_text(css(".receipt hgroup"), "at 15:00, and it's back at 18:00.")
+  expect tab.count(css(".shortages")) == 0
+  tab.click("Bookings")
+  trays = "Major set (MAJ-3, its own tray since 12:00), Hysterectomy set (HYS-1)"
+  expect row(tab, "Hysterectomy")[3..] == [trays, "Covered"]
+  tab.type("Time of day", "840")
+  expect row(tab, "Hysterectomy")[3..] == [trays, "Under way"]
+  expect row(tab, "Liver resection")[3..]
+    == ["Major set (MAJ-1), Vascular set (VAS-1)", "Under way"]
+}
+
+fn book(tab: BrowserTab, title: Str, room: Str, hours: (Str, Str), set: Str) {
+  tab.click("Add a case")
+  tab.type("Procedure", title)
+  tab.type(css("dialog select"), room)
+  tab.type("Starts", hours.0)
+  tab.type("Ends", hours.1)
+  tab.click(set)
+  tab.click("Book it")
+}
+
+test "a canceled case's own tray keeps its return time, and isn't the next case's" {
+  tab = open_tab("/")
+  tab.type("Time of day", "720")
+  for step in [
+    "OR 3",
+    "Heaney clamp, 21 cm",
+    "Open HYS-1 for OR 3",
+    "Bookings",
+    "Cancel Hysterectomy",
+  ] {
+    tab.click(step)
+  }
+
+  book(tab, "Myomectomy", "OR 3", ("13:30", "15:30"), "Hysterectomy set")
+  expect row(tab, "Myomectomy")[3..] == ["Hysterectomy set (goes without)", "Will be short"]
+  tab.click("Stock")
+  expect tab.texts(css("tbody .badge"))[12] == "Opened, back at 17:30"
+}
+
+test "a case's own tray is still risky if another booking would lose it" {
+  tab = open_tab("/")
+  tab.type("Time of day", "825")
+  tab.click("Bookings")
+  book(tab, "Emergency", "OR 4", ("14:00", "15:00"), "Vascular set")
+  expect row(tab, "Emergency")[4] == "Will be short"
+  for step in [role(:tab, "Search"), "OR 4", "Potts-Smith scissors, 19 cm"] { tab.click(step) }
+  expect tab.texts(css(".source .code")) == ["THO-1", "VAS-1"]
+  expect tab.texts(css(".source .badge")) == ["No added risk", "Endangers 1 booking"]
+  expect tab.texts(css(".source .effect"))[1]
+    == "Emergency (OR 4, 14:00) would use it as its own tray. "
+      + "Liver resection (OR 1, 14:00) would have no Vascular set before it ends at 17:30, and would go without."
+  for step in [
+    css(".source .code", text: "VAS-1"),
+    "Open VAS-1 for OR 4",
+    "Open it anyway",
+    "Bookings",
+  ] {
+    tab.click(step)
+  }
+
+  expect row(tab, "Emergency")[3..] == ["Vascular set (VAS-1, its own tray since 13:45)", "Covered"]
+  expect tab.texts(css(".case[data-standing=short]")) == ["Liver resection"]
 }

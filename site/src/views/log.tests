@@ -15,9 +15,9 @@ test "as the clock moves, trays leave for their bookings and come back" {
   tab.type("Time of day", "765")
   expect now(tab) == "12:45"
   expect tab.is_visible("Thyroidectomy is next, and ends at 15:15. Washing starts then.")
-  expect tab.texts(css(".source .code")) == ["BON-2", "MIN-1"]
+  expect tab.texts(css(".source .code")) == ["MIN-1", "BON-2"]
   tab.click("Forward 15 minutes")
-  expect tab.texts(css(".source .code")) == ["BON-2", "MIN-1", "MAJ-1"]
+  expect tab.texts(css(".source .code")) == ["MIN-1", "BON-2", "MAJ-1"]
 }
 
 test "in the evening every sealed tray is free, and washing starts at once" {

@@ -9,7 +9,7 @@ import ./racks { Racks }
 pub view Receipt(entry: Entry, on.done) {
   :open(code, room, _) = entry.act else return
   tray = session.today.trays.first_where(it => it.code == code) else return
-  trip = tray.trips.first_where(it => it.purpose == :extra and it.opened_at == entry.at) else return
+  trip = tray.trips.first_where(it => it.opened_at == entry.at) else return
 
   <section class="panel receipt" aria-label="Opened">
     <hgroup>

@@ -117,3 +117,16 @@ test "with no room to save, the page says so, and a day can still be logged and 
   tab.click("Start over")
   expect tab.count(css(".entries li")) == 0 and tab.count(css(".toast")) == 0
 }
+
+test "Undo doesn't reseal a tray hours later, and says where the clock has to go" {
+  tab = open_tab("/")
+  open_best_kocher(tab)
+  tab.type("Time of day", "720")
+  tab.click("Undo")
+  expect tab.texts(css("#receipt")) == ["Take BON-2 from Rack C, shelf 4 to OR 2"]
+  expect tab.is_visible("To undo that, the clock has to go back to 09:40.")
+  expect tab.is_focused("Undo")
+  tab.type("Time of day", "580")
+  tab.click("Undo")
+  expect tab.texts(css(".source .code"))[0] == "BON-2"
+}

@@ -32,10 +32,12 @@ fn about_to_finish(steps: [Text], browser: Str = "tab") -> BrowserTab {
   tab
 }
 
-fn saved_acts(tab: BrowserTab) -> List<Act> {
+fn saved_log(tab: BrowserTab) -> Journal {
   text = tab.stored(:local, "which-tray") else panic("nothing is saved")
-  (journal.read(text) else panic("the save can't be read")).entries.map(entry => entry.act)
+  journal.read(text) else panic("the save can't be read")
 }
+
+fn saved_acts(tab: BrowserTab) -> List<Act> { saved_log(tab).entries.map(entry => entry.act) }
 
 test "a double click changes the log just as one click does" {
   set_time_limit(120s)
@@ -80,4 +82,24 @@ test "a saved entry is either in the log, or the page says that the save couldn'
   tab.click("Log")
   expect tab.count(css(".entries li")) == Int(text == good)
   expect tab.is_visible("The saved day couldn't be read, so this is a fresh one.") == (text != good)
+}
+
+test "no Undo changes the day unless the clock is at the minute of the latest entry" {
+  set_time_limit(120s)
+  undos = ways_to_change_the_log().filter(it => it[it.size - 1].starts_with("Undo"))
+  steps = undos[each(0..undos.size)]
+  (now, is_moved_here) = each((580, true), (581, false), (585, true), (1140, false))
+  tab = about_to_finish(steps)
+  var moved = saved_log(tab)
+  moved.set_clock(now)
+  if is_moved_here {
+    tab.type("Time of day", "{now}")
+  } else {
+    tab.store(:local, "which-tray", json.encode(moved))
+  }
+
+  tab.click(steps[steps.size - 1])
+  if now == 580 { _ = moved.entries.pop() }
+  expect saved_log(tab) == moved
+  expect tab.is_visible("To undo that, the clock has to go back to 09:40.") == (now != 580)
 }

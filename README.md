@@ -19,7 +19,6 @@ It's written in Stet, whose pages are experimental. It needs Node 22.15 or later
 
 The brief doesn't settle these, and every proof allows them. The first three can call a tray free that someone needs or has opened, so they should be answered before a release.
 
-2. **Should Undo work once the clock has moved on?** It does, and it rewrites the hours since. A tray that was opened at 09:40 is sealed again by an Undo at noon, and so are the trays of an added case that's under way. It could ask first, or refuse.
 3. **Should an opened tray follow its case?** Its return is fixed when it's opened. Open P-03 for OR 1's 11:00 case, cancel that and book it an hour later, and P-03 is offered 15 minutes after the new case ends. That needs a way to move a case, or to log a tray's return.
 4. **Should "free" need a margin?** HYS-1 is free for OR 1 at 09:40, and a one-minute overrun would leave the Hysterectomy without it.
 5. **Who gets the last tray?** It's the case that starts first, and then the one booked first. So an emergency that's added at 14:00 loses the Vascular set to the Liver resection, and one long case can leave two short. Cases could have priorities.
@@ -48,6 +47,7 @@ Where the brief was silent, the page does this:
 - A booking takes its trays at the minute that it starts, and a tray that's back on that minute is in time. There's no allowance for a case that overruns.
 - A tray is good through its last day. One that has been sterilized again is sealed, with a new date, and is offered again.
 - The clock runs from 07:00 to 19:00, and can't go back before the last entry in the log. A new case has to start after now and end by 21:00, in a room that's free, and takes one tray of each kit.
+- **Undo works only while the clock is at the minute of the latest entry.** At any other time it changes nothing, and says which time the clock has to go back to.
 - Only a case that hasn't started can be canceled, only a sealed tray quarantined, and only an expired or quarantined one resterilized.
 
 ## What's proved

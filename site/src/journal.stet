@@ -150,6 +150,25 @@ pub fn Journal.record(edit self, act: Act) {
   @entries.push(Entry { at: @now, act })
 }
 
+// The clock has moved on from the latest entry, which was made at this time.
+pub data TooLate { at: ShiftTime }
+
+// Takes back the latest entry, if there's one.
+pub fn Journal.undo(edit self) {
+  spec size = (old @entries).size
+  claim fails == (size > 0 and (old @entries)[size - 1].at != @now)
+  claim if succeeds { @now == old @now and @entries == (old @entries)[..max(size - 1, 0)] }
+  claim if fails { identical(self, old self) }
+
+  // What was done before this minute stays done.
+  claim every entry in old @entries {
+    if entry.at < @now { @entries.has(entry) }
+  }
+
+  if @entries.last() is some(latest) and latest.at != @now { fail TooLate { at: latest.at } }
+  _ = @entries.pop()
+}
+
 // The clock can't go back past something that has been done, or that might not have been possible.
 pub fn Journal.earliest_time(self) -> ShiftTime {
   @entries.map(entry => entry.at).max() else clock.shift_start

@@ -9,7 +9,7 @@ import ./clock { Minute }
 import ./day { Booking, Day, Room }
 import ./forecast
 import ./instruments { Instrument }
-import ./journal { Journal }
+import ./journal { Journal, TooLate }
 import ./kits { Kit, TraySet }
 import ./sample
 import ./schedule
@@ -307,7 +307,11 @@ test "any day's work comes out as it does in a plain model" (
     match step {
       :wait(quarters, nudge) => now = (now / 15 + quarters) * 15 + nudge
       :rewind(quarters) => now -= quarters * 15
-      :undo => if log.entries.pop() is not none { _ = history.pop() }
+      :undo if history.size > 1 and latest.now != now => { expect log.undo() fails TooLate { .. } }
+      :undo => {
+        log.undo()
+        history.truncate(max(history.size - 1, 1))
+      }
       else => {}
     }
 

@@ -2,7 +2,8 @@
 import storage
 import widgets/toasts
 import ./acts { Act }
-import ./journal { Entry, Journal }
+import ./clock
+import ./journal { Entry, Journal, TooLate }
 import ./wording
 
 const save_key = "which-tray"
@@ -34,20 +35,25 @@ pub action record_with_undo(act: Act) {
 
   if not record(act, copy @log) { return }
   entries = copy @log.entries
-  if await toasts.show_with_button(wording.deed(act), "Undo") { undo(entries) }
+  if await toasts.show_with_button(wording.deed(act), "Undo") { _ = undo(entries) }
 }
 
-// Takes back the last of `entries`, unless the log has moved on from them.
-pub fn undo(entries: List<Entry>) {
+// Takes back the last of `entries`, unless the log or the clock has moved on from them.
+pub fn undo(entries: List<Entry>) -> Bool {
   @store.change(saved => {
     if saved.entries != entries { fail Outdated {} }
-    _ = saved.entries.pop()
-  }) catch _ {
-    toasts.show(
-      "That can't be undone from here, because the log has changed since.",
-      kind: :warning,
-    )
+    saved.undo()
+  }) catch refusal {
+    reason = match refusal {
+      Outdated(_) => "That can't be undone from here, because the log has changed since."
+      TooLate(entry) => "To undo that, the clock has to go back to {clock.time(entry.at)}."
+    }
+
+    toasts.show(reason, kind: :warning)
+    return false
   }
+
+  true
 }
 
 pub fn set_clock(time: Int) { @store.change(saved => saved.set_clock(time)) }

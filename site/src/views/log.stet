@@ -16,7 +16,7 @@ pub view Log() {
         // There's no redo, so the second click of a double click is ignored.
         <button
           disabled={session.log.entries.is_empty()}
-          on.click={if event.click_count <= 1 { session.undo(copy session.log.entries) }}
+          on.click={if event.click_count <= 1 { _ = session.undo(copy session.log.entries) }}
         >
           <Icon name={icons.undo_2}/>"Undo the latest"
         </button>

@@ -51,6 +51,9 @@ test "the log lists the latest first, and undoes it first" {
     == ["09:55 Opened MIN-2 for OR 2: Kocher clamp, 18 cm", first]
   tab.click("Undo the latest")
   expect tab.texts(css(".entries li")) == [first]
+  tab.press_in("Undo the latest", "enter")
+  expect tab.texts(css(".entries li")) == [first]
+  expect tab.is_visible("To undo that, the clock has to go back to 09:40.")
 }
 
 test "starting over asks first, and then resets the log and the clock" {

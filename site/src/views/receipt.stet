@@ -34,6 +34,5 @@ pub view Receipt(entry: Entry, on.done) {
 }
 
 fn undo() {
-  session.undo(copy session.log.entries)
-  Window.focus("answer")
+  if session.undo(copy session.log.entries) { Window.focus("answer") }
 }

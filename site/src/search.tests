@@ -193,3 +193,18 @@ test "any piece of a shared nickname prompts a choice, even beside one bearer's 
     }
   }
 }
+
+test "everyday spellings find what's in stock" {
+  (typed, answer) = each(
+    ("Kelly forceps", Answer.certain(:kelly)),
+    ("mosquito forceps", Answer.certain(:mosquito)),
+    ("Metzenbaum 230 mm", Answer.certain(:long_metzenbaum)),
+    ("snap forceps", Answer.choice([:mosquito, :crile, :kelly])),
+    ("pick-ups", Answer.choice([:adson, :debakey, :toothed])),
+    ("pick ups 200 mm", Answer.choice([:debakey, :adson, :toothed])),
+    ("140 mm", Answer.choice([:crile, :weitlaner])),
+    ("Deaver forceps", Answer.unknown),
+    ("14 mm", Answer.unknown),
+  )
+  expect look_up(typed) == answer
+}

@@ -56,15 +56,18 @@ const shared_nicknames: List<(Text, List<Instrument>)> = [
   ("sucker", [:yankauer, :frazier]),
 ]
 
+const shared_spellings: List<(Text, List<Instrument>)> =
+  shared_nicknames + [("pick ups", [:adson, :debakey, :toothed])]
+
 test "a shared nickname offers just those that go by it, and no nickname is left off the list" {
-  for (name, bearers) in shared_nicknames { expect look_up(name) == :choice(bearers) }
+  for (name, bearers) in shared_spellings { expect look_up(name) == :choice(bearers) }
   for name in Instrument.all.flat_map(it => it.nicknames()) {
     expect (look_up(name) is :certain(_)) != shared_nicknames.any(it => it.0 == name)
   }
 }
 
 test "a shared nickname prompts a choice beside the full name of any instrument" {
-  (name, bearers) = shared_nicknames[each(0..shared_nicknames.size)]
+  (name, bearers) = shared_spellings[each(0..shared_spellings.size)]
   for instrument in Instrument.all {
     for typed in ["{instrument.label()} {name}", "{name}, {instrument.title}"] {
       expect look_up(typed) is :choice(options) and bearers.all(it => options.has(it))
@@ -82,7 +85,7 @@ test "a shared nickname prompts a choice amid any text, in any case and with any
   capitals: [Bool; 12],
   is_plural: Bool,
 ) {
-  (name, bearers) = shared_nicknames[Int(pick) % shared_nicknames.size]
+  (name, bearers) = shared_spellings[Int(pick) % shared_spellings.size]
   var typed = "{around.0}{gaps[between[0]]}"
   for at, letter in name.chars.list() {
     plain = if letter == ' ' { gaps[between[1]] } else { "{letter}" }
@@ -207,4 +210,43 @@ test "everyday spellings find what's in stock" {
     ("14 mm", Answer.unknown),
   )
   expect look_up(typed) == answer
+}
+
+test "any length in millimeters finds just the instruments that are that long" {
+  millimeters = each(0..=320)
+  for typed in ["{millimeters} mm", "{millimeters}MM", "{millimeters},0 mm"] {
+    expect candidates(typed) == Instrument.all.filter(it => it.millimeters == millimeters)
+  }
+}
+
+test "a size means the same in millimeters, beside any name or nickname" {
+  instrument = Instrument.all[each(0..Instrument.all.size)]
+  for name in instrument.nicknames() + [instrument.title] {
+    expect look_up("{name} {instrument.millimeters} mm")
+      == look_up("{name} {instrument.size_label()}")
+  }
+}
+
+test "a clamp is forceps beside any word of its name or nickname, and nothing else becomes so" {
+  instrument = Instrument.all[each(0..Instrument.all.size)]
+  for word in "{instrument.title} {instrument.called}".words() {
+    for typed in ["{word} forceps", "Forceps, {word}, {instrument.size_label()}"] {
+      expect fits_every_word(instrument, typed) == (instrument.family is :clamps | :forceps)
+    }
+  }
+}
+
+test "forceps finds no more clamps by itself, or beside just a size" {
+  expect look_up("forceps") == :choice([:foerster, :adson, :debakey, :toothed])
+  expect look_up(each("forceps 16 cm", "160 mm forceps")) == :certain(:toothed)
+  expect look_up("forceps 14 cm") == :unknown
+}
+
+test "a shared nickname prompts a choice beside forceps, and beside a size in millimeters" {
+  (name, bearers) = shared_spellings[each(0..shared_spellings.size)]
+  for bearer in bearers {
+    for rest in ["forceps", "{bearer.millimeters}mm", "forceps {bearer.millimeters} mm"] {
+      expect look_up("{name} {rest}") is :choice(options) and bearers.all(it => options.has(it))
+    }
+  }
 }

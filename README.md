@@ -24,7 +24,6 @@ The brief doesn't settle these, and every proof allows them. The first three can
 5. **Who gets the last tray?** It's the case that starts first, and then the one booked first. So an emergency that's added at 14:00 loses the Vascular set to the Liver resection, and one long case can leave two short. Cases could have priorities.
 7. **Should the preview show the trays that cases will really take?** It gives the Wrist fixation BON-1, to show that BON-2 is spare. Open BON-2, and Bookings gives it BON-2. The same cases go short either way.
 8. **Should Escape keep a half-filled case?** It empties the form.
-9. **Which other spellings should be known?** "pick-ups", "Kelly forceps" and "140 mm" find nothing.
 
 ## The rules that it keeps
 
@@ -38,7 +37,8 @@ Where the brief was silent, the page does this:
 - **While any later booking is short, no tray is called free,** even one that has nothing to do with it. Such a tray says "No added risk". A booking is short even if its tray is only late, but a case that's already waiting isn't a later booking.
 - **The order** is fewest bookings endangered, then trays whose return no booking waits on, then fewest instruments to wash, then soonest to expire. A booking that's counted as endangered isn't counted again as waiting.
 - **A size doesn't settle a shared nickname.** "snap 16 cm" puts the Kelly first, and still asks. So does a piece of one, as in "sna 16".
-- **Sizes are in centimeters,** as 12.5, 12,5 or 12½. One in inches or millimeters finds nothing, and "#3" is a handle's number.
+- **Sizes are in centimeters,** as 12.5, 12,5 or 12½, or in millimeters with "mm". One in inches finds nothing, and "#3" is a handle's number.
+- **A clamp also answers to "forceps"** beside a word of its name or nickname, but not to that alone or with just a size. "pick-ups" and "pick ups" mean "pickups".
 - **A risky tray can be opened,** after a warning that names the booking.
 - Only a tray of the same kit can stand in for another. A case takes the one that has waited longest on its shelf. When there are too few, the case that starts first gets one, or in a tie, the one that was booked first.
 - **A case that starts without a kit waits,** and takes the first tray of it that's back before the case ends, ahead of every case that starts after it. If none is, it goes without. Its booked times don't move, and the tray is away until a turnaround after it ends.

@@ -116,7 +116,15 @@ fn is_described(instrument: Instrument, typed: Str) -> Bool {
 }
 
 pub fn fits_every_word(instrument: Instrument, typed: Str) -> Bool {
-  are_all_in(words(typed), words("{instrument.label()} {instrument.called}"))
+  synonym = if may_be_called_forceps(instrument, typed) { "forceps" } else { "" }
+  are_all_in(words(typed), words("{instrument.label()} {instrument.called} {synonym}"))
+}
+
+// A clamp may, but only beside a word of its own, or "forceps" would find every clamp.
+fn may_be_called_forceps(instrument: Instrument, typed: Str) -> Bool {
+  own_words = words("{instrument.title} {instrument.called}")
+  instrument.family == :clamps
+    and words(typed).any(word => own_words.any(term => is_match(word, term)))
 }
 
 fn are_all_in(typed: [Text], terms: [Text]) -> Bool {
@@ -175,7 +183,24 @@ fn words(text: Str) -> List<Text> {
     }
   }
 
-  spaced.words().list().map(word => Text(word))
+  as_in_catalog(spaced.words().list())
+}
+
+// Respells "pick ups" as "pickups", and "140 mm" as "14 cm".
+fn as_in_catalog(said: [Str]) -> List<Text> {
+  var respelled = List<Text>()
+  for word in said {
+    if respelled.last() == "pick" and is_match(word, "ups") {
+      respelled[respelled.size - 1].add(word)
+    } else if word == "mm" and respelled.last()?.to_float() is some(millimeters) {
+      respelled[respelled.size - 1] = "{millimeters / 10.0}"
+      respelled.push("cm")
+    } else {
+      respelled.push(word)
+    }
+  }
+
+  respelled
 }
 
 // A quotation mark that follows a number, and has no earlier one to close.

@@ -40,6 +40,15 @@ test "each shared nickname is asked about, and no tray is shown until it's answe
   }
 }
 
+test "a shared nickname is asked about in its other spellings too" {
+  (typed, nickname) = each(("pick-ups", "pickups"), ("snap forceps 160 mm", "snap"))
+  tab = open_tab("/")
+  tab.type(query, typed)
+  tab.click("Find")
+  expect tab.texts(css("#answer")) == ["Which “{nickname}” do they mean?"]
+  expect tab.count(css(".choice .tile")) == 3
+}
+
 test "a size that several instruments have prompts a choice too" {
   tab = open_tab("/")
   tab.type(query, "14 cm")

@@ -60,6 +60,12 @@ pub fn Day.needs(self) -> List<Need> {
     }
   }
 
+  claim every need in result {
+    @now < need.end and any booking in @bookings {
+      booking.kits.has(need.kit) and booking.need_for(need.kit) == need
+    }
+  }
+
   claim is_permutation(
     result,
     @bookings.filter(it => it.end > @now).flat_map(it => it.kits.map(kit => it.need_for(kit))),

@@ -157,7 +157,10 @@ pub data TooLate { at: ShiftTime }
 pub fn Journal.undo(edit self) {
   spec size = (old @entries).size
   claim fails == (size > 0 and (old @entries)[size - 1].at != @now)
-  claim if succeeds { @now == old @now and @entries == (old @entries)[..max(size - 1, 0)] }
+  claim if succeeds {
+    @now == old @now and @entries == (old @entries)[..max(size - 1, 0)]
+  }
+
   claim if fails { identical(self, old self) }
 
   // What was done before this minute stays done.

@@ -134,6 +134,15 @@ pub spec fn is_in_order(needs: [Need]) -> Bool {
   }
 }
 
+// No booking is down for the same kit twice.
+pub spec fn are_distinct(needs: [Need]) -> Bool {
+  every later in 0..needs.size {
+    every earlier in 0..later {
+      needs[earlier].booking != needs[later].booking or needs[earlier].kit != needs[later].kit
+    }
+  }
+}
+
 // Serves the needs in turn, each with the tray that has waited longest on its shelf, or else with
 // the first to come back. The tray at `last_resort` is only used when no other would do as well, so
 // the plan shows whether it's relied on.

@@ -189,7 +189,7 @@ pub fn assess(day: Day, position: Size, room: Room) -> Offer {
   }
 }
 
-// Open the tray and move the clock on, and each later case gets its tray when the offer said it
+// Open the tray and move the clock on, and each case gets its tray when the offer said that it
 // would.
 pub proof fn verdict_comes_true(today: Day, position: Size, room: Room, time: Minute) {
   require position < today.trays.size
@@ -197,32 +197,65 @@ pub proof fn verdict_comes_true(today: Day, position: Size, room: Room, time: Mi
   spec offer = assess(today, position, room)
   spec opened = Day { ..today, trays: today.trays_after_opening(position, room) }
   spec needs = today.needs()
+  spec before = rota.plan(today.trays, needs)
+  spec later = opened.at(time).trays
 
-  // After a free tray, that's every kit of every case, by its start.
+  require assess(today, position, room) returns _, opened.at(time) returns _
+
+  // After a free tray, that's every kit of every later case, by its start.
   claim every booking in today.bookings {
     every kit in booking.kits {
       if offer.verdict == :free and today.now < booking.start <= time {
         booking.need_for(kit).has_a_tray(opened.trays)
-          or day.was_supplied(opened.at(time).trays, booking.need_for(kit), booking.start)
+          or day.was_supplied(later, booking.need_for(kit), booking.start)
       }
+    }
+  } by {
+    if needs.find(booking.need_for(kit)) is some(index) {
+      prove offer.plan[index] is :held | :met(_)
     }
   }
 
-  // A booking that was said to get its tray late gets it at just that minute.
+  // A booking that was named gets its tray at just the minute that was told, or else never does.
   claim every named in offer.endangered {
-    if named.arrives_at is some(told) and told <= time {
-      day.was_supplied(opened.at(time).trays, named.need, told)
+    if named.arrives_at is some(told) {
+      time < told or day.was_supplied(later, named.need, told)
+    } else {
+      not rota.are_distinct(needs) or not named.need.has_a_tray(later)
     }
+  } by {
+    prove offer.endangered.has(named)
+    prove any i, need in needs {
+      offer.plan[i].is_short() and named == shortfall_of(need, offer.plan[i])
+    }
+  }
+
+  // One that wasn't named gets its tray no later than it would have. On a real day, so does a case
+  // that's waiting already.
+  spec is_real = today.is_consistent() and today.trays[position].status(today.now) == :sealed
+  claim every index, need in needs {
+    due = need.waits_until(before[index])
+    if (today.now < need.start or is_real) and before[index] is not :without and due <= time {
+      offer.endangered.has(shortfall_of(need, offer.plan[index]))
+        or need.has_a_tray(opened.trays)
+        or any minute: Minute { minute <= due and day.was_supplied(later, need, minute) }
+    }
+  } by {
+    // Nobody is waiting for a kit that's on its shelf, and other kits go on as they would have.
+    if need.start <= today.now and not need.has_a_tray(today.trays) and is_real {
+      prove day.is_accounted_for(today.trays, need, today.now)
+      prove not today.trays[position].was_out_of_use(today.now)
+      prove need.kit != today.trays[position].kit
+      rota.kit_waits_the_same(
+        today.trays, opened.trays, needs, before, offer.plan, need.kit, needs.size,
+      )
+    }
+
+    prove if need.has_a_tray(today.trays) { need.has_a_tray(opened.trays) }
   }
 
   prove opened.needs() == needs
-  rota.waits_are_the_same(
-    opened.trays,
-    needs,
-    offer.plan,
-    rota.plan(opened.trays, needs),
-    needs.size,
-  )
+  day.follows_any_plan(opened.trays, later, needs, rota.plan(opened.trays, needs), offer.plan, time)
 }
 
 // `named` has the later needs that wait longer in one plan than in the one before, each of them
@@ -271,6 +304,10 @@ pub fn shortfalls(day: Day) -> List<Shortfall> {
 // The same, if the needs are served as `plan` says. A case that's already waiting isn't a later
 // one.
 pub fn shortfalls_in(day: Day, plan: [Outcome]) -> List<Shortfall> {
+  require plan.size == day.needs().size
+  claim result.is_empty()
+    == every index, need in day.needs() { need.start <= day.now or plan[index] is :held | :met(_) }
+
   var found = List<Shortfall>()
   for index, need in day.needs() {
     if need.start > day.now and plan[index].is_short() {

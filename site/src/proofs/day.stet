@@ -15,6 +15,10 @@ proof fn stays_consistent(
     }
   }
 
+  require every need in needs {
+    any booking in before.bookings { booking.need_for(need.kit) == need }
+  }
+
   require rota.is_sound(before.trays, needs, plan),
     rota.holds_nothing_back(before.trays, needs, plan)
   require has_sent(before.trays, after.trays, needs, plan, needs.size, time)
@@ -52,4 +56,77 @@ proof fn is_served_or_has_no_tray(
     rota.holds_nothing_back(before.trays, needs, plan)
   require has_sent(before.trays, after, needs, plan, needs.size, time)
   claim is_accounted_for(after, needs[index], max(before.now, time))
+
+  need = needs[index]
+  prove every minute: Minute {
+    every position in 0..after.size {
+      if not need.has_a_tray(after)
+          and need.start <= minute <= max(before.now, time)
+          and minute < need.end
+          and after[position].kit == need.kit {
+        after[position].was_out_of_use(minute)
+      }
+    }
+  } by {
+    if minute > before.now {
+      prove minute < need.waits_until(plan[index])
+      is_out_of_use(before, after, needs, plan, time, index, position, minute)
+    }
+  }
+}
+
+// If the plan can't count on a tray at some minute, then it really is off its shelf. It may be
+// promised to an earlier need that takes it later, but then that need couldn't count on it either.
+proof fn is_out_of_use(
+  before: Day,
+  after: [Tray],
+  needs: [Need],
+  plan: [rota.Outcome],
+  time: Minute,
+  count: Int,
+  position: Int,
+  minute: Minute,
+) {
+  require 0 <= count <= needs.size, 0 <= position < before.trays.size, before.now < minute <= time
+  require every i in 0..count { needs[i].start <= minute }
+  require every trip in before.trays[position].trips { trip.opened_at <= before.now }
+  require rota.is_sound(before.trays, needs, plan),
+    rota.holds_nothing_back(before.trays, needs, plan)
+  require has_sent(before.trays, after, needs, plan, needs.size, time)
+  claim after[position].was_out_of_use(minute)
+    or rota.is_available(before.trays, needs, plan, count, position, after[position].kit, minute)
+
+  if count > 0 {
+    is_out_of_use(before, after, needs, plan, time, count - 1, position, minute)
+  }
+}
+
+// The clock follows `ours`. That does what any plan says which holds nothing back, though maybe
+// with other trays.
+pub proof fn follows_any_plan(
+  before: [Tray],
+  after: [Tray],
+  needs: [Need],
+  ours: [rota.Outcome],
+  plan: [rota.Outcome],
+  time: Minute,
+) {
+  require rota.is_in_order(needs), has_sent(before, after, needs, ours, needs.size, time)
+  require rota.is_sound(before, needs, ours), rota.holds_nothing_back(before, needs, ours)
+  require rota.is_sound(before, needs, plan), rota.holds_nothing_back(before, needs, plan)
+  claim every i, need in needs {
+    if plan[i].tray() is not none and need.waits_until(plan[i]) <= time {
+      was_supplied(after, need, need.waits_until(plan[i]))
+    }
+  }
+
+  claim every i, need in needs {
+    if plan[i] is :without and rota.are_distinct(needs) { not need.has_a_tray(after) }
+  }
+
+  rota.waits_are_the_same(before, needs, plan, ours)
+  prove every i in 0..needs.size {
+    (ours[i] is :without) == (plan[i] is :without)
+      and (ours[i].tray() is none) == (plan[i].tray() is none)
+  }
 }

@@ -66,15 +66,15 @@ pub fn Day.needs(self) -> List<Need> {
     }
   }
 
+  claim if @has_no_twins() { rota.are_distinct(result) }
   claim is_permutation(
     result,
     @bookings.filter(it => it.end > @now).flat_map(it => it.kits.map(kit => it.need_for(kit))),
   )
 
-  @bookings
-    .filter(it => it.end > @now)
-    .flat_map(it => it.kits.map(kit => it.need_for(kit)))
-    .sorted_by(need => need.start)
+  needs = @bookings.filter(it => it.end > @now).flat_map(it => it.kits.map(kit => it.need_for(kit)))
+  proof if @has_no_twins() { lists_each_need_once(@bookings.filter(it => it.end > @now)) }
+  needs.sorted_by(need => need.start)
 }
 
 pub fn Day.booking(self, id: Int) -> Booking {
@@ -112,7 +112,7 @@ pub spec fn Day.is_consistent(self) -> Bool {
     }
 }
 
-// A code names one tray, and an id names one booking.
+// A code names one tray, an id names one booking, and a booking lists a kit once.
 pub spec fn Day.has_no_twins(self) -> Bool {
   (every later in 0..@trays.size {
     every earlier in 0..later { @trays[earlier].code != @trays[later].code }
@@ -120,6 +120,7 @@ pub spec fn Day.has_no_twins(self) -> Bool {
     and every later in 0..@bookings.size {
       every earlier in 0..later { @bookings[earlier].id != @bookings[later].id }
     }
+    and every booking in @bookings { not booking.repeats_a_kit() }
 }
 
 // A tray is only ever out in the name of a case that's on the books, and until that case is over.

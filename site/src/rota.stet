@@ -136,11 +136,7 @@ pub spec fn is_in_order(needs: [Need]) -> Bool {
 
 // No booking is down for the same kit twice.
 pub spec fn are_distinct(needs: [Need]) -> Bool {
-  every later in 0..needs.size {
-    every earlier in 0..later {
-      needs[earlier].booking != needs[later].booking or needs[earlier].kit != needs[later].kit
-    }
-  }
+  needs.all_distinct(need => (need.booking, need.kit))
 }
 
 // Serves the needs in turn, each with the tray that has waited longest on its shelf, or else with

@@ -221,7 +221,7 @@ pub proof fn verdict_comes_true(today: Day, position: Size, room: Room, time: Mi
     if named.arrives_at is some(told) {
       time < told or day.was_supplied(later, named.need, told)
     } else {
-      not rota.are_distinct(needs) or not named.need.has_a_tray(later)
+      if today.is_consistent() { not named.need.has_a_tray(later) }
     }
   } by {
     prove offer.endangered.has(named)

@@ -130,3 +130,11 @@ pub proof fn follows_any_plan(
       and (ours[i].tray() is none) == (plan[i].tray() is none)
   }
 }
+
+proof fn lists_each_need_once(bookings: [Booking]) {
+  require bookings.all_distinct(it => it.id),
+    every booking in bookings { not booking.repeats_a_kit() }
+  claim rota.are_distinct(bookings.flat_map(it => it.kits.map(kit => it.need_for(kit))))
+
+  if bookings.size > 0 { lists_each_need_once(bookings[..bookings.size - 1]) }
+}

@@ -167,7 +167,7 @@ pub fn Day.case_in(self, room: Room) -> Booking? {
 }
 
 // The case hasn't started, and is booked for a kit that it has no tray of yet.
-pub fn Day.is_setting_up(self, booking: Booking, kit: Kit) -> Bool {
+pub spec fn Day.is_setting_up(self, booking: Booking, kit: Kit) -> Bool {
   @now < booking.start and booking.kits.has(kit) and not booking.need_for(kit).has_a_tray(@trays)
 }
 
@@ -206,11 +206,9 @@ pub fn Day.opening_trip(self, tray: Tray, room: Room) -> Trip {
   }
 
   case = @case_in(room) else return tray.trip_for(:extra, @now, @now)
-  tray.trip_for(
-    if @is_setting_up(case, tray.kit) { :booked(case.id) } else { :extra },
-    @now,
-    case.end,
-  )
+  is_own =
+    case.start > @now and case.kits.has(tray.kit) and not case.need_for(tray.kit).has_a_tray(@trays)
+  tray.trip_for(if is_own { :booked(case.id) } else { :extra }, @now, case.end)
 }
 
 // The stock as it would be once the tray at `position` had been opened for a room.

@@ -12,6 +12,12 @@ pub fn Need.back_at(self) -> Int { @end + @kit.turnaround() }
 
 // A tray of its kit has already been opened for its booking.
 pub fn Need.has_a_tray(self, trays: [Tray]) -> Bool {
+  claim result == any tray in trays {
+    any trip in tray.trips {
+      tray.kit == @kit and trip.purpose is :booked(id) and id == @booking
+    }
+  }
+
   trays.any(tray => tray.kit == @kit and tray.trips.any(trip => trip.purpose == :booked(@booking)))
 }
 

@@ -46,13 +46,17 @@ pub fn Offer.rank(self) -> (Int, Bool, Int, Int) {
 spec fn may_come_before(one: Offer, other: Offer) -> Bool {
   if one.endangered.size != other.endangered.size {
     one.endangered.size < other.endangered.size
-  } else if one.is_awaited() != other.is_awaited() {
-    other.is_awaited()
+  } else if nobody_else_waits(one) != nobody_else_waits(other) {
+    nobody_else_waits(one)
   } else if one.tray.kit.wash_count() != other.tray.kit.wash_count() {
     one.tray.kit.wash_count() < other.tray.kit.wash_count()
   } else {
     one.tray.days_left <= other.tray.days_left
   }
+}
+
+spec fn nobody_else_waits(offer: Offer) -> Bool {
+  offer.awaited_by is none or any named in offer.endangered { offer.awaited_by == named.need }
 }
 
 pub fn shortlist(day: Day, instrument: Instrument, room: Room) -> List<Offer> {
@@ -63,6 +67,17 @@ pub fn shortlist(day: Day, instrument: Instrument, room: Room) -> List<Offer> {
       and offer.tray.days_left >= 0
       and not offer.tray.is_quarantined
       and every trip in offer.tray.trips { trip.back_at <= day.now }
+  }
+
+  // Nor is a tray offered while a case that's under way is without one of its kit.
+  claim every offer in result {
+    every booking in day.bookings {
+      if day.is_consistent()
+          and booking.start <= day.now < booking.end
+          and booking.kits.has(offer.tray.kit) {
+        booking.need_for(offer.tray.kit).has_a_tray(day.trays)
+      }
+    }
   }
 
   // Every other tray is offered, with the verdict that `assess` gives it.
@@ -133,6 +148,11 @@ pub fn assess(day: Day, position: Size, room: Room) -> Offer {
   )
   claim rota.is_sound(stock, day.needs(), result.plan)
   claim rota.holds_nothing_back(stock, day.needs(), result.plan)
+
+  // A case is never said to lack the kit whose tray is being opened for it.
+  claim every named in result.endangered {
+    result.trip.purpose != :booked(named.need.booking) or named.need.kit != result.tray.kit
+  }
 
   // The trip that's shown is the one that the verdict was worked out from.
   claim day.is_opening_trip(result.trip, result.tray.kit, room)

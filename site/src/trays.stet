@@ -72,7 +72,8 @@ pub fn Tray.trip_for(self, purpose: Purpose, opened_at: Int, used_until: Int) ->
 pub fn Tray.disowned_by(self, booking: Int) -> Tray {
   claim result == Tray { ..self, trips: result.trips } and result.trips.size == @trips.size
   claim every index, trip in result.trips {
-    trip.purpose != :booked(booking) and trip == Trip { ..@trips[index], purpose: trip.purpose }
+    was = @trips[index]
+    trip == if was.purpose == :booked(booking) { Trip { ..was, purpose: :extra } } else { was }
   }
 
   trips = @trips.map(trip => {

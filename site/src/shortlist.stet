@@ -230,10 +230,6 @@ pub proof fn verdict_comes_true(today: Day, position: Size, room: Room, time: Mi
           or day.was_supplied(later, booking.need_for(kit), booking.start)
       }
     }
-  } by {
-    if needs.find(booking.need_for(kit)) is some(index) {
-      prove offer.plan[index] is :held | :met(_)
-    }
   }
 
   // A booking that was named gets its tray at just the minute that was told, or else never does.
@@ -245,9 +241,6 @@ pub proof fn verdict_comes_true(today: Day, position: Size, room: Room, time: Mi
     }
   } by {
     prove offer.endangered.has(named)
-    prove any i, need in needs {
-      offer.plan[i].is_short() and named == shortfall_of(need, offer.plan[i])
-    }
   }
 
   // One that wasn't named gets its tray no later than it would have. On a real day, so does a case
@@ -270,8 +263,6 @@ pub proof fn verdict_comes_true(today: Day, position: Size, room: Room, time: Mi
         today.trays, opened.trays, needs, before, offer.plan, need.kit, needs.size,
       )
     }
-
-    prove if need.has_a_tray(today.trays) { need.has_a_tray(opened.trays) }
   }
 
   prove opened.needs() == needs

@@ -69,7 +69,6 @@ proof fn is_served_or_has_no_tray(
     }
   } by {
     if minute > before.now {
-      prove minute < need.waits_until(plan[index])
       is_out_of_use(before, after, needs, plan, time, index, position, minute)
     }
   }
@@ -125,10 +124,6 @@ pub proof fn follows_any_plan(
   }
 
   rota.waits_are_the_same(before, needs, plan, ours)
-  prove every i in 0..needs.size {
-    (ours[i] is :without) == (plan[i] is :without)
-      and (ours[i].tray() is none) == (plan[i].tray() is none)
-  }
 }
 
 proof fn lists_each_need_once(bookings: [Booking]) {

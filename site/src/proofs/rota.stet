@@ -53,7 +53,6 @@ pub proof fn kit_waits_the_same(
   last = count - 1
   kit_waits_the_same(trays, others, needs, one, other, kit, last)
   if needs[last].kit == kit {
-    prove needs[last].has_a_tray(trays) == needs[last].has_a_tray(others)
     waits_no_longer(trays, others, needs, one, other, last)
     waits_no_longer(others, trays, needs, other, one, last)
   }
@@ -96,6 +95,8 @@ proof fn waits_no_longer(
   if one[at].tray() is some(tray) {
     leave_as_many(trays, others, needs, one, other, at, kit, time)
     prove range_list(0, trays.size)[tray] == tray
+
+    // The first plan had that tray, so the other had one too.
     prove count_available(others, needs, other, at, kit, time) > 0
   }
 }

@@ -15,40 +15,40 @@ It's written in Stet, whose pages are experimental. It needs Node 22.15 or later
     stet prove          # proves the claims
     stet release        # writes the site to site/dist
 
-## Open questions for the owner
-
-The brief doesn't settle these, and every proof allows them. The first three can call a tray free that someone needs or has opened, so they should be answered before a release.
-
-3. **Should an opened tray follow its case?** Its return is fixed when it's opened. Open P-03 for OR 1's 11:00 case, cancel that and book it an hour later, and P-03 is offered 15 minutes after the new case ends. That needs a way to move a case, or to log a tray's return.
-4. **Should "free" need a margin?** HYS-1 is free for OR 1 at 09:40, and a one-minute overrun would leave the Hysterectomy without it.
-5. **Who gets the last tray?** It's the case that starts first, and then the one booked first. So an emergency that's added at 14:00 loses the Vascular set to the Liver resection, and one long case can leave two short. Cases could have priorities.
-7. **Should the preview show the trays that cases will really take?** It gives the Wrist fixation BON-1, to show that BON-2 is spare. Open BON-2, and Bookings gives it BON-2. The same cases go short either way.
-8. **Should Escape keep a half-filled case?** It empties the form.
-
 ## The rules that it keeps
 
 1. Expired, opened or quarantined trays are never offered.
-2. A tray is called free only if every later booking can still be met, by another tray or by its return in time.
-3. A nickname shared by different instruments always prompts a choice.
+2. A tray is called free only if every later booking can have its trays at its start, after waiting cases have taken theirs. Another tray may meet it, or this one's return in time.
+3. A nickname shared by different instruments always prompts a choice, in every spelling that's known.
+4. If a tray is opened and then only the clock is moved, each booking that was named gets its tray at the minute that was told, or goes without if that was told, and no other booking loses one.
 
-Where the brief was silent, the page does this:
+Beyond the brief, the page does this:
 
 - **Turnaround starts when the asking room's case ends,** since the instrument is there until then. An idle room is taken to be asking for its next case. If it has none, washing starts at once.
 - **While any later booking is short, no tray is called free,** even one that has nothing to do with it. Such a tray says "No added risk". A booking is short even if its tray is only late, but a case that's already waiting isn't a later booking.
-- **The order** is fewest bookings endangered, then trays whose return no booking waits on, then fewest instruments to wash, then soonest to expire. A booking that's counted as endangered isn't counted again as waiting.
+- **The order** is fewest bookings endangered, then trays whose return no booking waits on, then fewest instruments to wash, then soonest to expire. A booking that's counted as endangered isn't counted again as waiting, and a case doesn't wait on its own tray.
 - **A size doesn't settle a shared nickname.** "snap 16 cm" puts the Kelly first, and still asks. So does a piece of one, as in "sna 16".
 - **Sizes are in centimeters,** as 12.5, 12,5 or 12½, or in millimeters with "mm". One in inches finds nothing, and "#3" is a handle's number.
 - **A clamp also answers to "forceps"** beside a word of its name or nickname, but not to that alone or with just a size. "pick-ups" and "pick ups" mean "pickups".
 - **A risky tray can be opened,** after a warning that names the booking.
-- Only a tray of the same kit can stand in for another. A case takes the one that has waited longest on its shelf. When there are too few, the case that starts first gets one, or in a tie, the one that was booked first.
+- Only a tray of the same kit can stand in for another. A case takes the one that has waited longest on its shelf.
 - **A case that starts without a kit waits,** and takes the first tray of it that's back before the case ends, ahead of every case that starts after it. If none is, it goes without. Its booked times don't move, and the tray is away until a turnaround after it ends.
 - **A tray that's opened for an idle room is its next case's own,** if that case is booked for the kit and has none yet. The case takes no other of that kit, and a second one is an extra. It's still risky if another booking would lose it.
 - **A tray endangers each later booking that it would keep waiting longer.** That's one which would get a tray late or go without, and also one that's late already and would be later still.
-- A booking takes its trays at the minute that it starts, and a tray that's back on that minute is in time. There's no allowance for a case that overruns.
+- A booking takes its trays at the minute that it starts, and a tray that's back on that minute is in time. One that's back on the minute that it ends is too late.
 - A tray is good through its last day. One that has been sterilized again is sealed, with a new date, and is offered again.
 - The clock runs from 07:00 to 19:00, and can't go back before the last entry in the log. A new case has to start after now and end by 21:00, in a room that's free, and takes one tray of each kit.
 - **Undo works only while the clock is at the minute of the latest entry.** At any other time it changes nothing, and says which time the clock has to go back to.
 - Only a case that hasn't started can be canceled, only a sealed tray quarantined, and only an expired or quarantined one resterilized.
+- A save from an older version is played under today's rules. If they refuse it, it's unreadable.
+
+These are its limits:
+
+- **A canceled case's opened tray keeps its return time,** and belongs to no case that's booked afterward. There's no way to move a case, or to log a tray's return.
+- **"Free" has no margin** for a case that overruns.
+- **Cases have no priorities.** The last tray goes to the case that starts first, then to the one booked first, even if the other is an emergency.
+- **The preview may draw another tray of the same kit than a case takes,** since it holds the opened tray back where another would do. The same cases wait, for just as long.
+- **Escape empties a half-filled case form.**
 
 ## What's proved
 
@@ -57,33 +57,37 @@ Each proof is about the calls that return. They all take the kits' contents and 
 **What's offered,** for any stock and bookings:
 
 - The shortlist has no tray that's expired, in quarantine or not yet back from a trip, and has every other tray that holds the instrument, once. (`shortlist`)
-- It's in the order that's given above, and a risky tray is never above one that isn't. The first key counts the kits that cases would lack. That this is the number of bookings is only tested. (`shortlist`)
+- On any day that a log can give, no tray is offered while a case that's under way is without one of its kit. (`shortlist`)
+- It's in the order that's given above, and a risky tray is never above one that isn't. The first key counts the kits that cases would wait longer for. That this is the number of bookings is only tested. (`shortlist`)
 
 **The day on record,** for any log that can be played over the sample day:
 
-- A case that has started has a tray of each of its kits on record as away until a turnaround after it ends. The exception is a kit whose trays were all away when it started, or are unfit now, or have been resterilized since. Moving the clock sends no other tray away, and never one that's unfit. (`Day.at`, `Journal.today`)
+- A case that has started has a tray of each of its kits on record as away until a turnaround after it ends. The exception is a kit whose trays have all been away at every minute of the case so far, or are unfit now, or have been resterilized since. Moving the clock sends no other tray away, never one that's unfit, and none to a case that has one of that kit already. (`Day.at`, `Journal.today`)
+- A tray is only out in the name of a case that's on the books, so a new case never inherits a canceled one's. (`Journal.today`, `book`)
 - A tray that's logged as opened isn't offered for at least its turnaround. One that was unfit in the morning, or has been quarantined, isn't offered unless the log resterilizes it afterward. (`offers_follow_the_log`)
 - No tray leaves before it's back, no room has two cases at once, and a case stays booked unless the log cancels it. (`Journal.today`)
 
 **The verdict,** for any stock and bookings:
 
-- A tray is called free **exactly when** there's some way to give every later booking a usable tray of each kit that it needs, with this one away until its turnaround is over. (`assess`, `rota.plan`, `no_plan_does_better`)
-- That turnaround starts when the room's earliest unfinished case ends, or at once if it has none. The offer's return time is the one that the verdict used. (`case_in`, `extra_trip`, `assess`)
-- The bookings that a tray is said to endanger are just those that the page's plan meets before it's opened and not after. Which ready tray the plan picks makes no difference to that. When some case has to go short, the plan may leave more short than another would. (`assess`, `same_needs_are_met`)
-- A booking that's said to wait on a tray starts once it's back, and is the first that the plan has no other tray for. None is said to wait on a free tray if the day could do without it. (`assess`)
-- If a free tray is opened and the clock is moved on, each case that starts gets its trays. After any other tray, a case loses none unless it was named. That's for one move of the clock, with nothing else done. (`verdict_comes_true`)
+- A tray is called free **exactly when** there's some way to give every later booking a usable tray of each kit by its start, with this one away until its turnaround is over, and with waiting cases taking the first trays back. (`assess`, `rota.plan`, `no_plan_does_better`)
+- That turnaround starts when the room's earliest unfinished case ends, or at once if it has none. The offer's return time is the one that the verdict used. (`case_in`, `opening_trip`, `assess`)
+- It's that case's own tray exactly when the case hasn't started, is booked for the kit and has none. It's then never said to leave that case without the kit. (`opening_trip`, `assess`)
+- The bookings that a tray is said to endanger are just the later ones that would wait longer once it's opened, when cases are served in the order that they start. Which ready tray each takes makes no difference to that. Another order might leave fewer short. That a tie goes to the case booked first is only tested. (`assess`, `waits_are_the_same`)
+- A booking that's said to wait on a tray is the first that the plan has no other tray for as soon, and takes it once it's back. None is said to wait on a free tray if the day could do without it. (`assess`)
+- If a free tray is opened and the clock is moved on, each case that starts has its trays by then. After any tray, a booking that was named as late gets its tray at just that minute, and one that wasn't named gets it no later than it would have. On any day that a log can give, one that was said to go without does, and a case that was already waiting waits no longer. That's for one move of the clock with nothing else done, which is how the page plays the time since the last entry. Putting those minutes into words is only tested. (`verdict_comes_true`)
 
 **What can be done:**
 
-- Opening, quarantining, resterilizing, booking and canceling are each accepted exactly when the rules above allow, and change only the tray or the case that's named. One that's refused changes nothing. Getting an allowed act to its rule, which includes finding the tray by its code, is only tested. (acts.stet)
+- Opening, quarantining, resterilizing, booking and canceling are each accepted exactly when the rules above allow, and change only the tray or the case that's named, except that a canceled case's own trays become extras. One that's refused changes nothing. Getting an allowed act to its rule, which includes finding the tray by its code, is only tested. (acts.stet)
+- Undo takes back the latest entry exactly when the clock is at its minute, and otherwise changes nothing. That each button goes through it, and the time that the page names, are only tested. (`Journal.undo`)
 - A resterilized tray isn't sealed until its whole turnaround is over. (`resterilize`)
 - The form books the room, times and sets that it was given. Reading a time is only tested. (`CaseForm.booking`)
 - A tray that was shown as risky is only opened after a yes in a dialog, and the same goes for starting the day over. What the dialog says, and that the tray which is logged is the one that was shown, are only tested. These rest on Stet's experimental model of pages. (app.stet)
 
 **The search,** for any text:
 
-- If some of its words in a row spell a nickname that two instruments share, or its plural, the answer is a choice that has both. Splitting the text into words, and the catalog's rows into nicknames, is only tested. (`shared_nickname_prompts`)
-- An instrument that fits every typed word is always in the answer, and the search is certain only when just one does. What counts as fitting a name, a nickname or a size is only tested, and so is the page's asking when the answer is a choice. (`look_up`)
+- If some of its words in a row spell a nickname that two instruments share, or its plural, the answer is a choice that has both. Splitting the text into words, respelling "pick ups" and millimeters, and splitting the catalog's rows into nicknames are only tested. (`shared_nickname_prompts`)
+- An instrument that fits every typed word is always in the answer, and the search is certain only when just one does. What counts as fitting a name, a nickname, a size or "forceps" is only tested, and so is the page's asking when the answer is a choice. (`look_up`)
 
 ## What's checked as it runs
 
@@ -92,12 +96,12 @@ Each proof is about the calls that return. They all take the kits' contents and 
 
 ## What's only tested
 
-- Whole days. model.tests generates days of openings, quarantines, resterilizings, added and canceled cases, Undo and clock moves both ways. After each step it compares the stock, the bookings, the shortages and a shortlist with a plain model, which steps through the minutes and shares only the sample and the kits' tables with the page.
-- Which tray a case takes, how each booking stands, the warning of shortages, the trays that are left out, and the minutes early or late.
-- The preview's timeline. It holds the opened tray back where another would do, so a later case may in fact take a different tray of the same kit.
+- Whole days. model.tests generates days of openings, quarantines, resterilizings, added and canceled cases, Undo and clock moves both ways. After each step it compares the stock, the bookings, the shortages and a shortlist with a plain model, which steps through the minutes and shares only the sample and the kits' tables with the page. It also generates days with too few trays, on which many cases wait.
+- Which tray a case takes, how each booking stands, the warning of shortages, the trays that are left out, and how many minutes early or late a tray is said to be.
+- The preview's timeline.
 - Recognizing what's typed. Every shared nickname is tried beside each instrument's name, and amid generated text, capitals and punctuation. Every length is tried in each spelling.
 - What a kit holds, its washing count and its turnaround.
-- Saving, Undo, double clicks, and two tabs at once.
+- Saving, the Undo buttons, double clicks, and two tabs at once.
 - The page itself: its controls, and what it draws and says. Page tests read back the lists, figures and timelines.
 
 ## The code

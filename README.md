@@ -4,7 +4,7 @@ An operating room needs one more clamp, and opening a sealed tray sends everythi
 
 - **Search** by name, nickname or size, or pick an instrument by sight, and say which room is asking. The shortlist shows where each tray sits, how many instruments it sends for washing and which booking it endangers. Pick one to see what it holds and how the later bookings could be met, and to open it.
 - **The clock** starts at 09:40. Drag it, and trays leave for their cases and come back.
-- **Bookings** adds or cancels a case, **Stock** quarantines or resterilizes a tray, and **Log** undoes things or starts the day over. The day is saved in your browser.
+- **Bookings** adds a case, cancels one or changes its times, **Stock** quarantines or resterilizes a tray, and **Log** undoes things or starts the day over. The day is saved in your browser.
 
 Try "Kocher", and then change the room from OR 2 to OR 1: the Hysterectomy set turns from risky to free.
 
@@ -21,6 +21,9 @@ It's written in Stet, whose pages are experimental. It needs Node 22.15 or later
 2. A tray is called free only if every later booking can have its trays at its start, after waiting cases have taken theirs. Another tray may meet it, or this one's return in time.
 3. A nickname shared by different instruments always prompts a choice, in every spelling that's known.
 4. If a tray is opened and then only the clock is moved, each booking that was named gets its tray at the minute that was told, or goes without if that was told, and no other booking loses one.
+5. A tray that's been opened for a case is never offered, or counted on for another, until a turnaround after that case ends, however its times have changed.
+6. If a change of times is confirmed and then only the clock is moved, each case that was named as lacking a tray gets it at the minute that was told, or goes without if that was told, and no other lacks one.
+7. No room ever has two cases at once.
 
 Beyond the brief, the page does this:
 
@@ -42,13 +45,25 @@ Beyond the brief, the page does this:
 - Only a case that hasn't started can be canceled, only a sealed tray quarantined, and only an expired or quarantined one resterilized.
 - A save from an older version is played under today's rules. If they refuse it, it's unreadable.
 
+Any case that hasn't ended can have its times changed:
+
+- **One that hasn't started** can have a new start, after now, and a new end. The start can't fall within another case in its room, but may be the minute that one ends. **One that has started,** waiting or not, can only have a new end, now or later. The end has to be after the start, so a case can't be finished at the minute that it starts, and the times have to differ from the present ones.
+- Its room and kits stay, and so does its place among cases that start together.
+- **The room's later cases that it runs into are pushed back in turn,** just far enough, and keep their lengths. Nothing is pulled earlier. The change is refused if any case would end after 21:00, and the refusal names the first that would.
+- **Trays follow their case.** Each that's been opened for a changed or pushed case is back a turnaround after its new end. An extra goes with the case that the room was asking for when it was opened, and a case's own tray stays its own.
+- A case that's still without a kit waits until its new end. One that's finished at the very minute that it took a late tray has had that tray, which goes for washing.
+- **The form shows what the typed times would do:** the cases that are pushed, the opened trays whose return moves, every later or waiting case that would lack a tray, even one that lacks it already, and every later case that would stop being short. A waiting case that's finished now is named as going without. A shortage never stops a change.
+- The change and its pushes are one entry in the log, which gives the old and new times of each.
+- **A later booking that's short gets a suggested start.** It's the first five-minute mark after its present start at which, keeping its length, the change is allowed, the booking has all its trays at its start, and no booking that's covered now becomes short. If there's none today, the page says so.
+
 These are its limits:
 
-- **A canceled case's opened tray keeps its return time,** and belongs to no case that's booked afterward. There's no way to move a case, or to log a tray's return.
-- **"Free" has no margin** for a case that overruns.
+- **A canceled case's opened tray keeps its return time,** and belongs to no case that's booked afterward. There's no way to move a case to another room, to change one that has ended, or to log a tray's return.
+- **"Free" has no margin** for a case that overruns. The page only knows of an overrun once the end is changed, which has to be done before the clock reaches the old end.
+- **A suggested start mends one booking.** It may push others, or keep one that's short already waiting longer. The form shows that before it's confirmed.
 - **Cases have no priorities.** The last tray goes to the case that starts first, then to the one booked first, even if the other is an emergency.
 - **The preview may draw another tray of the same kit than a case takes,** since it holds the opened tray back where another would do. The same cases wait, for just as long.
-- **Escape empties a half-filled case form.**
+- **Escape empties a half-filled case form,** and drops times that haven't been confirmed.
 
 ## What's proved
 

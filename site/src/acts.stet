@@ -188,7 +188,7 @@ fn cancel(edit day: Day, booking: Booking) {
   day.trays = day.trays.map(tray => tray.disowned_by(booking.id))
 }
 
-// The case is off the books, and any tray that was opened for it is no longer its own.
+// The case is off the books, and any tray that was opened for it no longer goes with it.
 spec fn has_canceled(before: Day, after: Day, booking: Booking) -> Bool {
   after.now == before.now
     and after.trays == before.trays.map(tray => tray.disowned_by(booking.id))

@@ -55,6 +55,14 @@ test "a case can be canceled until the minute that it starts" {
   ) fails Refusal.already_started
 }
 
+test "a canceled case's extra keeps its return time, and goes with no case" {
+  opened = after(sample.morning().at(at(12, 0)), :open("P-05", :three, :allis))
+  canceled = after(opened, :cancel(opened.booking(10)))
+  trips = [opened, canceled].flat_map(day => day.trays[position_of(day, "P-05")].trips)
+  expect trips.map(trip => (trip.purpose.case(), trip.back_at))
+    == [(some(10), at(16, 15)), (none, at(16, 15))]
+}
+
 test "a case isn't canceled in the place of another that had its id" {
   other = Booking { ..mid_morning().booking(5), title: "Appendectomy" }
   expect after(mid_morning(), :cancel(other)) fails Refusal.no_such_booking

@@ -127,8 +127,13 @@ pub spec fn Day.has_no_twins(self) -> Bool {
 pub spec fn Day.has_no_strays(self) -> Bool {
   every tray in @trays {
     every trip in tray.trips {
-      if trip.purpose is :booked(_) {
-        any booking in @bookings { booking.need_for(tray.kit).is_served_by(trip) }
+      if trip.purpose.case() is some(id) {
+        any booking in @bookings {
+          booking.id == id
+            and trip.opened_at < booking.end
+            and trip.used_until == booking.end
+            and trip.back_at == booking.end + tray.kit.turnaround()
+        }
       }
     }
   }
@@ -177,13 +182,13 @@ pub spec fn Day.is_opening_trip(self, trip: Trip, kit: Kit, room: Room) -> Bool 
   trip.opened_at == @now
     and trip.back_at == trip.used_until + kit.turnaround()
     and if @has_finished(room) {
-      trip.used_until == @now and trip.purpose == :extra
+      trip.used_until == @now and trip.purpose == :extra(none)
     } else {
       any booking in @bookings {
         @is_asking_for(room, booking)
           and trip.used_until == booking.end
           and trip.purpose
-            == if @is_setting_up(booking, kit) { :booked(booking.id) } else { :extra }
+            == if @is_setting_up(booking, kit) { :booked(booking.id) } else { :extra(booking.id) }
       }
     }
 }
@@ -205,10 +210,10 @@ pub fn Day.opening_trip(self, tray: Tray, room: Room) -> Trip {
     }
   }
 
-  case = @case_in(room) else return tray.trip_for(:extra, @now, @now)
+  case = @case_in(room) else return tray.trip_for(:extra(none), @now, @now)
   is_own =
     case.start > @now and case.kits.has(tray.kit) and not case.need_for(tray.kit).has_a_tray(@trays)
-  tray.trip_for(if is_own { :booked(case.id) } else { :extra }, @now, case.end)
+  tray.trip_for(if is_own { :booked(case.id) } else { :extra(case.id) }, @now, case.end)
 }
 
 // The stock as it would be once the tray at `position` had been opened for a room.

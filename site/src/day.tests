@@ -26,7 +26,7 @@ test "a waiting case takes a tray that comes back while it's under way, and neve
   // Liver resection needs a vascular set from 14:00 to 17:30, and VAS-2 is in quarantine.
   var day = sample.morning().at(at(12, 0))
   (fit, unfit) = (10, 11)
-  day.trays[fit].send_on(day.trays[fit].trip_for(:extra, at(12, 0), at(12, 0)))
+  day.trays[fit].send_on(day.trays[fit].trip_for(:extra(none), at(12, 0), at(12, 0)))
   evening = day.at(at(14, 0)).at(at(19, 0))
   expect evening.trays[fit..=unfit].map(tray => tray.code) == ["VAS-1", "VAS-2"]
   expect evening.trays[fit].trips[1..] == [
@@ -48,14 +48,20 @@ test "a room asks for its earliest case, even if that was added last" {
   day.bookings.push(added)
   expect day.at(each(at(11, 30), at(11, 45), at(12, 14))).case_in(:four) == added
   expect day.at(at(12, 15)).case_in(:four)?.title == "Node biopsy"
-  expect day.opening_trip(day.trays[1], :four)
-    == Trip { purpose: :extra, opened_at: at(11, 30), used_until: at(12, 15), back_at: at(15, 15) }
+  expect day.opening_trip(day.trays[1], :four) == Trip {
+    purpose: :extra(15),
+    opened_at: at(11, 30),
+    used_until: at(12, 15),
+    back_at: at(15, 15),
+  }
 }
 
 test "an extra tray's turnaround begins when the case ends, or at once if there's none" {
   (day, evening) = (sample.morning().at(at(9, 40)), sample.morning().at(at(18, 30)))
   expect day.opening_trip(day.trays[1], :two).back_at == at(13, 30)
   expect evening.opening_trip(day.trays[1], :two).back_at == at(21, 30)
+  expect [day, evening].map(it => it.opening_trip(day.trays[1], :two).purpose.case())
+    == [some(4), none]
 }
 
 test "the day comes out the same in one step as in two" (first: Minute, second: Minute) {
@@ -67,8 +73,8 @@ test "a tray is a case's own only if the room is idle, and the case needs one an
   day = sample.morning().at(at(12, 0))
   (major, minor) = (day.trays[2], day.trays[5])
   expect day.opening_trip(major, :three).purpose == :booked(10)
-  expect day.opening_trip(minor, :three).purpose == :extra
-  expect day.at(at(12, 30)).opening_trip(major, :three).purpose == :extra
+  expect day.opening_trip(minor, :three).purpose == :extra(10)
+  expect day.at(at(12, 30)).opening_trip(major, :three).purpose == :extra(10)
   opened = Day { ..day, trays: day.trays_after_opening(2, :three) }
-  expect opened.opening_trip(major, :three).purpose == :extra
+  expect opened.opening_trip(major, :three).purpose == :extra(10)
 }

@@ -4,7 +4,7 @@ import ./trays { Place, Trip }
 const suture = Kit.set(:suture)
 
 fn tray(kit: Kit, back_at: Int = 0, days_left: Int = 9, is_quarantined: Bool = false) -> Tray {
-  trips: List<Trip> = [Trip { purpose: :extra, opened_at: 0, used_until: 0, back_at }]
+  trips: List<Trip> = [Trip { purpose: :extra(none), opened_at: 0, used_until: 0, back_at }]
   Tray { code: "", kit, place: Place { rack: :a, shelf: 1 }, days_left, is_quarantined, trips }
 }
 

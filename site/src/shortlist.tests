@@ -74,7 +74,7 @@ test "a tray is awaited by the first booking that no other could meet" {
   offer = offer_of(day, "SUT-1", :one)
   expect offer.verdict == :free and offer.awaited_by?.booking == 5
   expect offer.trip
-    == Trip { purpose: :extra, opened_at: at(7, 0), used_until: at(7, 30), back_at: at(9, 0) }
+    == Trip { purpose: :extra(1), opened_at: at(7, 0), used_until: at(7, 30), back_at: at(9, 0) }
 }
 
 test "an empty store offers nothing" {

@@ -20,7 +20,17 @@ pub fn Place.label(self) -> Text { "{@rack.label()}, shelf {@shelf}" }
 pub data Trip { purpose: Purpose, opened_at: Int, used_until: Int, back_at: Int }
 
 // A tray leaves for a booking, for one extra instrument, or because it's no longer fit to use.
-pub type Purpose = booked(booking: Int) | extra | resterilizing
+// An extra goes with the case that its room was asking for, if there was one.
+pub type Purpose = booked(booking: Int) | extra(booking: Int?) | resterilizing
+
+// The id of the case that the tray stays with.
+pub fn Purpose.case(self) -> Int? {
+  match self {
+    :booked(id) => id
+    :extra(id) => id
+    :resterilizing => none
+  }
+}
 
 pub data Tray {
   key code: Text,
@@ -68,16 +78,16 @@ pub fn Tray.trip_for(self, purpose: Purpose, opened_at: Int, used_until: Int) ->
   Trip { purpose, opened_at, used_until: released_at, back_at: released_at + @kit.turnaround() }
 }
 
-// The tray once that booking is off the books. If it was opened for the case, it's now an extra.
+// The tray once that booking is off the books. If it was opened for the case, it's now nobody's.
 pub fn Tray.disowned_by(self, booking: Int) -> Tray {
   claim result == Tray { ..self, trips: result.trips } and result.trips.size == @trips.size
   claim every index, trip in result.trips {
     was = @trips[index]
-    trip == if was.purpose == :booked(booking) { Trip { ..was, purpose: :extra } } else { was }
+    trip == if was.purpose.case() == booking { Trip { ..was, purpose: :extra(none) } } else { was }
   }
 
   trips = @trips.map(trip => {
-    Trip { ..trip, purpose: if trip.purpose == :booked(booking) { :extra } else { trip.purpose } }
+    if trip.purpose.case() == booking { Trip { ..trip, purpose: :extra(none) } } else { copy trip }
   })
 
   Tray { ..self, trips }

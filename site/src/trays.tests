@@ -18,18 +18,18 @@ test "a quarantined tray can't be counted on" {
 
 test "an opened tray is away until a turnaround after the room is done with it" {
   var tray = minor_tray(5)
-  tray.send_on(tray.trip_for(:extra, 600, 630))
+  tray.send_on(tray.trip_for(:extra(none), 600, 630))
   expect tray.ready_at() == 750
   expect [600, 749, 750].map(now => tray.status(now)) == [:opened, :opened, :sealed]
 }
 
 test "a turnaround never begins before the tray is opened" {
-  expect minor_tray(5).trip_for(:extra, 600, 0)
-    == Trip { purpose: :extra, opened_at: 600, used_until: 600, back_at: 720 }
+  expect minor_tray(5).trip_for(:extra(none), 600, 0)
+    == Trip { purpose: :extra(none), opened_at: 600, used_until: 600, back_at: 720 }
 }
 
 test "an expired and quarantined tray is good again once it has been sterilized" {
   var tray = Tray { ..minor_tray(-9), is_quarantined: true }
-  tray.send_on(tray.trip_for(:extra, 600, 600))
+  tray.send_on(tray.trip_for(:extra(none), 600, 600))
   expect [719, 720].map(now => tray.status(now)) == [:opened, :sealed]
 }

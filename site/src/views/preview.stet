@@ -93,8 +93,8 @@ fn proposes(offer: Offer, tray: Tray, trip: Trip) -> Bool {
 fn caption(trip: Trip, is_proposed: Bool) -> Text {
   match trip.purpose {
     :booked(id) => session.today.booking(id).title
-    :extra if is_proposed => "For {request.room.label}"
-    :extra => "Opened"
+    :extra(_) if is_proposed => "For {request.room.label}"
+    :extra(_) => "Opened"
     :resterilizing => "Resterilizing"
   }
 }

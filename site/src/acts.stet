@@ -2,6 +2,7 @@
 import ./clock { Minute }
 import ./day { Booking, Day, Room }
 import ./instruments { Instrument }
+import ./moves { Move }
 import ./trays { Tray }
 
 pub type Act =
@@ -10,6 +11,8 @@ pub type Act =
   | resterilize(code: Text)
   | book(Booking)
   | cancel(Booking)
+  // The pushes follow from the move. They're kept so that the log can tell them.
+  | retime(move: Move, pushes: List<Move>)
 
 pub type Refusal =
   | no_such_tray
@@ -22,6 +25,12 @@ pub type Refusal =
   | already_started
   | ends_too_late
   | room_taken(by: Booking)
+  | already_ended
+  | start_is_fixed
+  | ends_before_now
+  | same_times
+  | pushed_too_late(case: Booking, until: Int)
+  | wrong_pushes
 
 pub fn apply(edit day: Day, act: Act) {
   claim if fails { identical(day, old day) }
@@ -34,6 +43,7 @@ pub fn apply(edit day: Day, act: Act) {
     :resterilize(code) => resterilize(edit day, position_of(day, code))
     :book(booking) => book(edit day, booking)
     :cancel(booking) => cancel(edit day, booking)
+    :retime(move, pushes) => retime(edit day, move, pushes)
   }
 }
 
@@ -63,6 +73,7 @@ pub spec fn has_done(before: Day, after: Day, act: Act) -> Bool {
     }
     :book(booking) => after.trays == before.trays and after.bookings == before.bookings + [booking]
     :cancel(booking) => has_canceled(before, after, booking)
+    :retime(move, pushes) => after == moves.carry_out(before, [move] + pushes)
   }
 }
 
@@ -195,6 +206,12 @@ spec fn has_canceled(before: Day, after: Day, booking: Booking) -> Bool {
     and any position, listed in before.bookings {
       listed == booking and after.bookings == before.bookings.without(position)
     }
+}
+
+// A shortage never stops this, since an overrun is a fact.
+fn retime(edit day: Day, move: Move, pushes: [Move]) {
+  if moves.pushes_for(day, move) != pushes { fail Refusal.wrong_pushes }
+  day = moves.carry_out(day, [move] + pushes)
 }
 
 // The clock, the bookings and the other trays are as they were.

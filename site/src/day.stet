@@ -24,6 +24,8 @@ pub data Booking {
   kits: List<Kit>,
 } where start < end
 
+pub fn Booking.length(self) -> Int { @end - @start }
+
 pub fn Booking.need_for(self, kit: Kit) -> Need {
   Need { booking: @id, kit, start: @start, end: @end }
 }
@@ -124,13 +126,14 @@ pub spec fn Day.has_no_twins(self) -> Bool {
 }
 
 // A tray is only ever out in the name of a case that's on the books, and until that case is over.
+// A case may be finished at the very minute that a tray was opened for it.
 pub spec fn Day.has_no_strays(self) -> Bool {
   every tray in @trays {
     every trip in tray.trips {
       if trip.purpose.case() is some(id) {
         any booking in @bookings {
           booking.id == id
-            and trip.opened_at < booking.end
+            and trip.opened_at <= booking.end
             and trip.used_until == booking.end
             and trip.back_at == booking.end + tray.kit.turnaround()
         }

@@ -11,6 +11,7 @@ import ./forecast
 import ./instruments { Instrument }
 import ./journal { Journal, TooLate }
 import ./kits { Kit, TraySet }
+import ./moves { Move }
 import ./sample
 import ./schedule
 import ./shortlist { Shortfall }
@@ -20,7 +21,15 @@ const first_minute = 7 * 60
 const last_minute = 19 * 60
 const closing_minute = 21 * 60
 
-data Item { code: Text, kit: Kit, days_left: Int, is_quarantined: Bool, away_until: Int = 0 }
+// `opened_for` is the case that it last left its shelf for.
+data Item {
+  code: Text,
+  kit: Kit,
+  days_left: Int,
+  is_quarantined: Bool,
+  away_until: Int = 0,
+  opened_for: Int? = none,
+}
 
 // A tray that a case has had, and the minute that it came.
 data Handout { booking: Int, kit: Kit, code: Text, at: Int }
@@ -54,6 +63,12 @@ fn Item.wash_from(edit self, minute: Int) {
   @away_until = minute + @kit.turnaround()
   @days_left = 180
   @is_quarantined = false
+  @opened_for = none
+}
+
+fn Item.go_with(edit self, case: Booking) {
+  @wash_from(case.end)
+  @opened_for = case.id
 }
 
 fn Model.at(self, until: Int) -> Model {
@@ -80,7 +95,7 @@ fn Model.serve(edit self, case: Booking, kit: Kit) {
   first = @items.filter(it => it.kit == kit and it.is_sealed(@now)).min_by(it => it.away_until)
   if first is some(item) {
     @handouts.push(Handout { booking: case.id, kit, code: item.code, at: @now })
-    @items[@index_of(item.code)].wash_from(case.end)
+    @items[@index_of(item.code)].go_with(case)
   } else {
     @queue.push((case, kit))
   }
@@ -112,7 +127,7 @@ fn Model.after(self, act: Act) -> Model? {
     :open(code, room, instrument) => {
       edit item = next.items[@index_of(code)]
       if not (item.is_sealed(@now) and holds(item.kit, instrument)) { return none }
-      item.wash_from(@patient_in(room)?.end else @now)
+      if @patient_in(room) is some(case) { item.go_with(case) } else { item.wash_from(@now) }
       if @patient_in(room) is some(case)
           and case.start > @now
           and case.kits.has(item.kit)
@@ -142,10 +157,56 @@ fn Model.after(self, act: Act) -> Model? {
       if case.start <= @now { return none }
       next.cases.retain(it => it.id != case.id)
       next.handouts.retain(it => it.booking != case.id)
+      for edit item in next.items {
+        if item.opened_for == case.id { item.opened_for = none }
+      }
+    }
+    :retime(move, _) => {
+      for push in [move] + try @pushes(move) { next.set_times(push) }
     }
   }
 
   next
+}
+
+// Slides each later case along, a minute at a time, until the room is empty for all of it. Returns
+// none if the change is refused.
+fn Model.pushes(self, move: Move) -> List<Move>? {
+  (was, start, end) = (move.was, move.start, move.end)
+  is_in_time = if was.start > @now { start > @now } else { start == was.start and end >= @now }
+  if was.end <= @now or not is_in_time or (start, end) == (was.start, was.end) { return none }
+  if end > closing_minute { return none }
+
+  var pushes = List<Move>(), taken = List.filled_by(24 * 60, minute => start <= minute < end)
+  for case in @cases.filter(it => it.room == was.room and it != was).sorted_by(it => it.start) {
+    if case.start <= start < case.end { return none }
+    var delay = 0
+    while taken[case.start + delay..case.end + delay].has(true) {
+      delay += 1
+      if case.end + delay > closing_minute { return none }
+    }
+
+    taken[case.start + delay..case.end + delay].fill(true)
+    if delay > 0 {
+      pushes.push(Move { was: case, start: case.start + delay, end: case.end + delay })
+    }
+  }
+
+  pushes
+}
+
+fn Model.set_times(edit self, move: Move) {
+  case = Booking { ..move.was, start: move.start, end: move.end }
+  @cases = @cases.map(it => if it.id == case.id { copy case } else { copy it })
+  for edit item in @items {
+    if item.opened_for == case.id { item.go_with(case) }
+  }
+
+  for edit waiter in @queue {
+    if waiter.0.id == case.id { waiter.0 = case }
+  }
+
+  @queue.retain(((waiter, _)) => waiter.end > @now)
 }
 
 fn holds(kit: Kit, instrument: Instrument) -> Bool {
@@ -255,6 +316,7 @@ type Quarters = Int where 0 <= it <= 16
 type Nudge = Int where -1 <= it <= 1
 type Pick = Int where 0 <= it < 28
 type Gap = Int where 0 <= it <= 40
+type Shift = Int where -12 <= it <= 12
 
 type Step =
   | wait(Quarters, Nudge)
@@ -265,6 +327,8 @@ type Step =
   | resterilize_unfit(Pick)
   | book(room: Room, starts_in: Gap, lasts: Quarters, nudge: Nudge, sets: [TraySet; 2])
   | cancel(Pick)
+  | move(Pick, start_by: Shift, end_by: Shift, nudge: Nudge)
+  | end_in(Room, Quarters, Nudge)
   | undo
 
 // The act that a step stands for, if any. It may well be one that's refused.
@@ -289,7 +353,31 @@ fn act_for(step: Step, model: Model) -> Act? {
       :book(Booking { id, room, title: "Added", start, end, kits })
     }
     :cancel(pick) => :cancel(try model.cases.get(pick % max(model.cases.size, 1)))
+    :move(pick, start_by, end_by, nudge) => {
+      case = try model.cases.get(pick % max(model.cases.size, 1))
+      start = case.start + start_by * 15 + nudge
+      retiming(model, case, start, case.end + start_by * 15 + end_by / 2 * 15)
+    }
+    :end_in(room, quarters, nudge) => {
+      case = try model.patient_in(room)
+      retiming(model, case, case.start, max(case.start, model.now) + quarters * 15 + nudge)
+    }
     :wait(..) | :rewind(_) | :undo => none
+  }
+}
+
+fn retiming(model: Model, was: Booking, start: Int, end: Int) -> Act? {
+  if end <= start { return none }
+  move = Move { was, start: try Minute.of(start), end: try Minute.of(end) }
+  :retime(move, model.pushes(move) else [])
+}
+
+// The page's own code pushes the same cases, and refuses the same changes.
+fn expect_same_change(today: Day, model: Model, move: Move) {
+  if model.pushes(move) is some(pushes) {
+    expect moves.pushes_for(today, move) == pushes
+  } else {
+    expect moves.pushes_for(today, move) fails _
   }
 }
 
@@ -321,6 +409,7 @@ test "any day's work comes out as it does in a plain model" (
     }
 
     if act_for(step, latest.at(now)) is some(act) {
+      if act is :retime(move, _) { expect_same_change(log.today(), latest.at(now), move) }
       if latest.at(now).after(act) is some(next) {
         log.record(act)
         history.push(next)
@@ -388,6 +477,7 @@ test "a day with too few trays comes out as it does in a plain model" (
   var model = model_of(today)
   for (quarters, step, room) in steps {
     (today, model) = (today.at(today.now + quarters * 15), model.at(model.now + quarters * 15))
+    if act_for(step, model) is some(:retime(move, _)) { expect_same_change(today, model, move) }
     if act_for(step, model) is some(act) and model.after(act) is some(next) {
       acts.apply(edit today, act)
       model = next

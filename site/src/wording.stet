@@ -3,6 +3,7 @@ import ./acts { Act }
 import ./clock { span, time }
 import ./day { Booking, Day, Room }
 import ./kits { Kit }
+import ./moves { Move }
 import ./rota { Need }
 import ./schedule { Supply }
 import ./shortlist { Offer, Shortfall }
@@ -139,5 +140,12 @@ pub fn deed(act: Act) -> Text {
     :resterilize(code) => "Sent {code} to be sterilized again"
     :book(booking) => "Booked {booking_name(booking)}"
     :cancel(booking) => "Canceled {booking_name(booking)}"
+    :retime(move, pushes) => {
+      change = "Changed {move.was.title} ({move.was.room.label}) {old_and_new_hours(move)}"
+      pushed = pushes.map(push => "{push.was.title} {old_and_new_hours(push)}").join(" and ")
+      if pushes.is_empty() { change } else { "{change}, which pushed {pushed}" }
+    }
   }
 }
+
+pub fn old_and_new_hours(move: Move) -> Text { "from {hours(move.was)} to {hours(move.booking())}" }

@@ -8,6 +8,7 @@ import ./acts { Act }
 import ./clock { Minute }
 import ./day { Booking, Day, Room }
 import ./forecast
+import ./impact
 import ./instruments { Instrument }
 import ./journal { Journal, TooLate }
 import ./kits { Kit, TraySet }
@@ -214,13 +215,16 @@ fn holds(kit: Kit, instrument: Instrument) -> Bool {
 }
 
 // What the later cases will lack when they start, if nothing more is done.
-fn Model.shortages(self) -> List<Lack> {
+fn Model.shortages(self) -> List<Lack> { @lacks_of(@cases.filter(it => it.start > @now)) }
+
+// What these cases lack now, or will when they start.
+fn Model.lacks_of(self, cases: [Booking]) -> List<Lack> {
   night = @at(closing_minute)
   var lacks = List<Lack>()
-  for case in @cases.filter(it => it.start > @now).sorted_by(it => it.start) {
+  for case in cases.sorted_by(it => it.start) {
     for kit in case.kits {
       until = night.handout(case, kit)?.at
-      if (until else closing_minute) > case.start {
+      if (until else closing_minute) > max(case.start, @now) {
         lacks.push(Lack { booking: case.id, kit, until })
       }
     }
@@ -228,6 +232,8 @@ fn Model.shortages(self) -> List<Lack> {
 
   lacks
 }
+
+fn Model.short_cases(self) -> Set<Int> { Set.of(@shortages().map(it => it.booking)) }
 
 // The shortages that are new, or that last longer than they were known to.
 fn beyond(shortages: [Lack], known: [Lack]) -> List<Lack> {
@@ -372,13 +378,29 @@ fn retiming(model: Model, was: Booking, start: Int, end: Int) -> Act? {
   :retime(move, model.pushes(move) else [])
 }
 
-// The page's own code pushes the same cases, and refuses the same changes.
+// Makes the change in a copy of the model, and sees that what comes of it is what the page tells.
 fn expect_same_change(today: Day, model: Model, move: Move) {
-  if model.pushes(move) is some(pushes) {
-    expect moves.pushes_for(today, move) == pushes
-  } else {
-    expect moves.pushes_for(today, move) fails _
+  next = model.after(:retime(move, [])) else {
+    expect impact.of(today, move) fails _
+    return
   }
+
+  told = impact.of(today, move)
+  expect told.pushes == model.pushes(move)
+  expect told.returns.map(it => (it.code, it.was, it.back_at))
+    == next.items
+      .map(it => (it.code, model.items[model.index_of(it.code)].away_until, it.away_until))
+      .filter(it => it.1 != it.2)
+
+  unfinished = next.cases.filter(it => it.end > next.now or it.id == move.was.id)
+  expect told.lacks.map(as_lack).sorted_by(it => it.booking)
+    == next.lacks_of(unfinished).sorted_by(it => it.booking)
+
+  (was_short, is_short) = (model.short_cases(), next.short_cases())
+  expect told.relieved
+    == next.cases
+      .filter(it => was_short.has(it.id) and not is_short.has(it.id))
+      .sorted_by(it => it.start)
 }
 
 test "any day's work comes out as it does in a plain model" (

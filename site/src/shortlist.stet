@@ -26,7 +26,7 @@ pub data Offer {
 // A need that has no tray at its start. `arrives_at` is none if the case goes without.
 pub data Shortfall { need: Need, arrives_at: Minute? }
 
-fn shortfall_of(need: Need, outcome: Outcome) -> Shortfall {
+pub fn shortfall_of(need: Need, outcome: Outcome) -> Shortfall {
   Shortfall { need, arrives_at: if outcome is :late(_, at) { at } else { none } }
 }
 

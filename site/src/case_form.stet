@@ -46,12 +46,19 @@ pub fn CaseForm.booking(self, day: Day) -> Booking {
 
 fn refuse(message: Str) -> never { fail Problem { message } }
 
-fn explain(refusal: Refusal, day: Day) -> Text {
+// Why a case can't have the times that were typed, whether it's new or is being changed.
+pub fn explain(refusal: Refusal, day: Day) -> Text {
   match refusal {
     :already_started => "It has to start after {time(day.now)}, which is now."
     :ends_too_late => "It has to end by {time(clock.closing_time)}."
     :room_taken(other) =>
       "{other.room.label} has {other.title} from {time(other.start)} to {time(other.end)}."
-    else => panic("a new booking can't be refused for this")
+    :pushed_too_late(other, until) => "That would push {other.title} to end at {time(until)}, and every case has to end by {time(clock.closing_time)}."
+    :start_is_fixed => "It has started, so its start can't change."
+    :ends_before_now => "It can't end before {time(day.now)}, which is now."
+    :same_times => "Those are its present times."
+    :already_ended => "It has ended, so it can't be changed."
+    :no_such_booking => "It has just been changed or canceled. Close this, and look again."
+    else => panic("a case's times can't be refused for this")
   }
 }

@@ -35,7 +35,7 @@ pub action record_with_undo(act: Act) {
 
   if not record(act, copy @log) { return }
   entries = copy @log.entries
-  if await toasts.show_with_button(wording.deed(act), "Undo") { _ = undo(entries) }
+  if await toasts.show_with_button(wording.notice(act), "Undo") { _ = undo(entries) }
 }
 
 // Takes back the last of `entries`, unless the log or the clock has moved on from them.

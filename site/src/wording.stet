@@ -2,6 +2,7 @@
 import ./acts { Act }
 import ./clock { span, time }
 import ./day { Booking, Day, Room }
+import ./impact { Return }
 import ./kits { Kit }
 import ./moves { Move }
 import ./rota { Need }
@@ -95,6 +96,10 @@ pub fn supply(supplied: Supply, booking: Booking, now: Int) -> Text {
   "{supplied.kit.title()} ({source})"
 }
 
+pub fn moved_return(moved: Return) -> Text {
+  "{moved.code} would be back at {time(moved.back_at)}, instead of {time(moved.was)}."
+}
+
 pub fn washing(kit: Kit) -> Text { kit.wash_count().with_noun("instrument", "instruments") }
 
 pub fn unused(kit: Kit) -> Text {
@@ -145,6 +150,15 @@ pub fn deed(act: Act) -> Text {
       pushed = pushes.map(push => "{push.was.title} {old_and_new_hours(push)}").join(" and ")
       if pushes.is_empty() { change } else { "{change}, which pushed {pushed}" }
     }
+  }
+}
+
+// A toast only counts the pushes, since a list of them could cover a phone's screen.
+pub fn notice(act: Act) -> Text {
+  match act {
+    :retime(move, pushes) if not pushes.is_empty() =>
+      "{deed(:retime(move, []))}, which pushed {pushes.size.with_noun("case", "cases")}"
+    else => deed(act)
   }
 }
 

@@ -17,3 +17,5 @@
   background: var(--destructive-fill);
   color: var(--destructive-foreground);
 }
+
+.buttons { display: flex; gap: 0.4rem }

@@ -5,7 +5,9 @@ import extra/data_table
 import ../day { Room }
 import ../schedule { Listing, Standing }
 import ../session
+import ../times_form { TimesForm }
 import ../wording
+import ./change_times { ChangeTimes }
 import ./new_case { NewCase }
 import ./timeline { Bar, Lane, Timeline }
 
@@ -13,6 +15,7 @@ live listings = schedule.listings(session.today)
 
 pub view Bookings() {
   var is_adding = false
+  var changing: TimesForm? = none
 
   <section class="panel" tabindex="-1">
     <header>
@@ -28,8 +31,9 @@ pub view Bookings() {
       </button>
     </header>
     <Board/>
-    <BookingTable/>
+    <BookingTable on.retime={@changing = value}/>
     if @is_adding { <NewCase on.close={@is_adding = false}/> }
+    if @changing is some(form) { <ChangeTimes first={form} on.close={@changing = none}/> }
   </section>
 }
 
@@ -57,7 +61,16 @@ view Board() {
   </div>
 }
 
-data Row { id: Int, title: Text, hours: Text, room: Text, trays: Text, standing: Standing }
+data Row {
+  id: Int,
+  title: Text,
+  hours: Text,
+  room: Text,
+  trays: Text,
+  standing: Standing,
+  has_ended: Bool,
+}
+
 Row is fields.Fields
 
 fn row_of(listing: Listing, now: Int) -> Row {
@@ -70,17 +83,18 @@ fn row_of(listing: Listing, now: Int) -> Row {
     room: booking.room.label,
     trays,
     standing: listing.standing,
+    has_ended: booking.end <= now,
   }
 }
 
-view BookingTable() {
+view BookingTable(on.retime: TimesForm) {
   live columns = [
     data_table.column("title", "Procedure", width: 220, cell_class: "wrap"),
     data_table.column("hours", "Time", width: 130),
     data_table.column("room", "Room", width: 90),
     data_table.column("trays", "Trays", sortable: false, cell_class: "wrap"),
     data_table.column("standing", "Status", width: 160),
-    data_table.actions_column("Action", width: 100),
+    data_table.actions_column("Action", width: 210),
   ]
   live rows = @listings.map(listing => row_of(listing, session.today.now))
   live table = data_table.table(@rows, row => "{row.id}", @columns, is_paged: false)
@@ -89,7 +103,7 @@ view BookingTable() {
     view cell(row, field) {
       match field {
         "standing" => <StandingBadge standing={row.standing}/>
-        "actions" => <CancelButton row={row}/>
+        "actions" => <RowButtons row={row} on.retime={on.retime(value)}/>
         else => "{@table.cell_text(row, field)}"
       }
     }
@@ -105,6 +119,21 @@ view StandingBadge(standing: Standing) {
   >
     {standing.label}
   </span>
+}
+
+view RowButtons(row: Row, on.retime: TimesForm) {
+  if row.has_ended { return }
+
+  <div class="buttons">
+    <button
+      class="small"
+      aria-label="Change times of {row.title}"
+      on.click={on.retime(TimesForm(session.today.booking(row.id)))}
+    >
+      "Change times"
+    </button>
+    <CancelButton row={row}/>
+  </div>
 }
 
 view CancelButton(row: Row) {

@@ -4,7 +4,7 @@ import ./charts { drawn_span }
 with test_tabs
 
 // The text of each cell in the table's row for a procedure.
-fn row(tab: BrowserTab, title: Str) -> List<Text> {
+pub fn row(tab: BrowserTab, title: Str) -> List<Text> {
   cells = tab.texts(css("tbody td"))
   start = cells.find(title) else return []
   cells[start..start + 5]

@@ -1,0 +1,25 @@
+// Turns the times that have been typed for a case into what they'd do, or says what's wrong.
+import ./case_form
+import ./clock { time }
+import ./day { Booking, Day }
+import ./impact { Impact }
+import ./moves { Move }
+
+// `case` is as it was when the form was opened, so that no other can be changed in its place.
+pub data TimesForm { case: Booking, start: Text, end: Text }
+
+pub type Review = allowed(Impact) | refused(reason: Text)
+
+pub fn TimesForm.new(case: Booking) -> TimesForm {
+  TimesForm { case, start: time(case.start), end: time(case.end) }
+}
+
+pub fn TimesForm.review(self, day: Day) -> Review {
+  start = clock.parse(@start) else return :refused("Say when it starts.")
+  end = clock.parse(@end) else return :refused("Say when it ends.")
+  if end <= start { return :refused("It has to end after it starts.") }
+
+  :allowed(impact.of(day, Move { was: @case, start, end }) catch refusal {
+    return :refused(case_form.explain(refusal, day))
+  })
+}

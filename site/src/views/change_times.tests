@@ -1,0 +1,232 @@
+import test_tabs { BrowserTab, css, open_tab, role }
+import ./bookings
+
+with test_tabs
+
+fn set_clock(tab: BrowserTab, hour: Int, minute: Int) {
+  tab.type("Time of day", "{hour * 60 + minute}")
+}
+
+fn search(tab: BrowserTab, instrument: Str, room: Str) {
+  tab.click(role(:tab, "Search"))
+  tab.click(room)
+  tab.type("What does the room need?", instrument)
+  tab.press("enter")
+}
+
+fn open_tray(tab: BrowserTab, code: Str, instrument: Str, room: Str) {
+  search(tab, instrument, room)
+  tab.click(css(".source .code", text: code))
+  tab.click("Open {code} for {room}")
+  if tab.is_visible("Open it anyway") { tab.click("Open it anyway") }
+}
+
+fn open_form(tab: BrowserTab, title: Str) {
+  tab.click("Bookings")
+  tab.click("Change times of {title}")
+}
+
+fn type_times(tab: BrowserTab, start: Str, end: Str) {
+  tab.type("Starts", start)
+  tab.type("Ends", end)
+}
+
+// All that the form says about the times that are in it.
+fn review(tab: BrowserTab) -> List<Text> { tab.texts(css(".review :is(li, p)")) }
+
+fn hours(tab: BrowserTab, titles: [Text]) -> List<Text> {
+  tab.click("Bookings")
+  titles.map(title => bookings.row(tab, title)[1])
+}
+
+fn stock_status(tab: BrowserTab, code: Str) -> Text {
+  tab.click("Stock")
+  cells = tab.texts(css("tbody td"))
+  cells[(cells.find(code) else panic("no such tray")) + 6]
+}
+
+fn entries(tab: BrowserTab) -> List<Text> {
+  tab.click("Log")
+  tab.texts(css(".entries li"))
+}
+
+const in_or_2: List<Text> = ["Hernia repair", "Lumpectomy", "Thyroidectomy", "Port placement"]
+const as_booked: List<Text> = ["08:45–10:30", "11:15–12:30", "13:15–15:15", "16:30–18:00"]
+
+test "an overrun is shown first, and then is one entry that's saved and undone" {
+  set_time_limit(120s)
+  tab = open_tab("/")
+  open_form(tab, "Hernia repair")
+  tab.type("Ends", "12:30")
+  expect review(tab) == [
+    "Lumpectomy, from 11:15–12:30 to 12:30–13:45",
+    "Thyroidectomy, from 13:15–15:15 to 13:45–15:45",
+    "MIN-1 would be back at 14:30, instead of 12:30.",
+    "Thyroidectomy (OR 2, 13:45) would have no Minor set until 14:30, 45 min late.",
+  ]
+  tab.click("Close")
+  expect hours(tab, in_or_2) == as_booked and entries(tab).is_empty()
+
+  open_form(tab, "Hernia repair")
+  expect tab.value("Ends") == "10:30"
+  tab.type("Ends", "12:30")
+  tab.click("Confirm")
+  tab.reload()
+  expect hours(tab, in_or_2) == ["08:45–12:30", "12:30–13:45", "13:45–15:45", "16:30–18:00"]
+  expect tab.texts(css(".shortages p"))
+    == ["Thyroidectomy (OR 2, 13:45) has no Minor set until 14:30, 45 min late."]
+  search(tab, "Kelly", "OR 1")
+  expect (tab.texts(css(".source .code"))[0], tab.texts(css(".source .badge"))[0])
+    == ("P-03", "No added risk")
+  expect entries(tab) == [
+    "09:40 Changed Hernia repair (OR 2) from 08:45–10:30 to 08:45–12:30, which pushed Lumpectomy "
+      + "from 11:15–12:30 to 12:30–13:45 and Thyroidectomy from 13:15–15:15 to 13:45–15:45",
+  ]
+
+  tab.click("Undo the latest")
+  expect hours(tab, in_or_2) == as_booked
+  expect stock_status(tab, "MIN-1") == "Opened, back at 12:30"
+}
+
+test "an extra follows its case, and isn't offered until a turnaround after the new end" {
+  set_time_limit(120s)
+  tab = open_tab("/")
+  open_tray(tab, "P-03", "Kelly", "OR 2")
+  expect stock_status(tab, "P-03") == "Opened, back at 11:45"
+  open_form(tab, "Hernia repair")
+  tab.type("Ends", "11:00")
+  expect review(tab) == [
+    "No case would be pushed back.",
+    "MIN-1 would be back at 13:00, instead of 12:30.",
+    "P-03 would be back at 12:15, instead of 11:45.",
+    "No case would lack a tray.",
+  ]
+  tab.click("Confirm")
+  set_clock(tab, 12, 10)
+  search(tab, "Kelly", "OR 1")
+  expect tab.texts(css(".left-out li")).has("P-03 Opened, back at 12:15")
+  set_clock(tab, 12, 15)
+  expect (tab.texts(css(".source .code"))[0], tab.texts(css(".source .badge"))[0])
+    == ("P-03", "Free")
+}
+
+test "finishing now brings trays back sooner, and pulls no case earlier" {
+  set_time_limit(120s)
+  tab = open_tab("/")
+  open_tray(tab, "HYS-1", "Heaney", "OR 2")
+  set_clock(tab, 10, 0)
+  open_form(tab, "Hernia repair")
+  tab.click("Finish now")
+  expect tab.value("Ends") == "10:00"
+  expect review(tab) == [
+    "No case would be pushed back.",
+    "MIN-1 would be back at 12:00, instead of 12:30.",
+    "HYS-1 would be back at 12:30, instead of 13:00.",
+    "No case would lack a tray.",
+    "Hysterectomy (OR 3, 12:30) would stop being short.",
+  ]
+  tab.click("Confirm")
+  expect hours(tab, in_or_2[..2]) == ["08:45–10:00", "11:15–12:30"]
+  expect bookings.row(tab, "Hernia repair")[4] == "Done" and tab.count(css(".shortages")) == 0
+  search(tab, "Kelly", "OR 2")
+  expect tab.is_visible("Lumpectomy is next, and ends at 12:30. Washing starts then.")
+}
+
+test "a case that's moved ahead of another pushes it, with its own tray and its extra" {
+  set_time_limit(120s)
+  tab = open_tab("/")
+  set_clock(tab, 12, 0)
+  for code in ["HYS-1", "P-05"] { open_tray(tab, code, "Allis", "OR 3") }
+  open_form(tab, "Carpal tunnel")
+  type_times(tab, "12:15", "13:30")
+  expect review(tab) == [
+    "Hysterectomy, from 12:30–15:00 to 13:30–16:00",
+    "HYS-1 would be back at 18:30, instead of 17:30.",
+    "P-05 would be back at 17:15, instead of 16:15.",
+    "Carpal tunnel (OR 3, 12:15) would have no Plastics set before it ends at 13:30, and would go without.",
+  ]
+  tab.click("Confirm")
+  expect bookings.row(tab, "Hysterectomy")[1..4] == [
+    "13:30–16:00",
+    "OR 3",
+    "Major set (MAJ-3), Hysterectomy set (HYS-1, its own tray since 12:00)",
+  ]
+  expect bookings.row(tab, "Carpal tunnel")[3..] == ["Plastics set (goes without)", "Will be short"]
+}
+
+test "a case that was going without takes its tray once it runs long enough" {
+  set_time_limit(120s)
+  tab = open_tab("/")
+  set_clock(tab, 12, 0)
+  open_tray(tab, "HYS-1", "Heaney", "OR 1")
+  set_clock(tab, 13, 0)
+  open_form(tab, "Hysterectomy")
+  tab.type("Ends", "16:00")
+  expect review(tab) == [
+    "No case would be pushed back.",
+    "MAJ-3 would be back at 19:00, instead of 18:00.",
+    "Hysterectomy (OR 3, 12:30) would have no Hysterectomy set until 15:30, 3 h late.",
+  ]
+  tab.click("Confirm")
+  expect bookings.row(tab, "Hysterectomy")[3..]
+    == ["Major set (MAJ-3), Hysterectomy set (waiting for HYS-1 until 15:30)", "Waiting"]
+  set_clock(tab, 15, 30)
+  search(tab, "Heaney", "OR 1")
+  expect tab.count(css(".source")) == 0
+  expect tab.texts(css(".left-out li")) == ["HYS-1 Opened, back at 18:30"]
+}
+
+test "a case that has ended can't be changed, and nor can the start of one that's under way" {
+  tab = open_tab("/")
+  open_form(tab, "Lumpectomy")
+  expect not tab.is_disabled("Starts") and not tab.is_visible("Finish now")
+  tab.click("Close")
+  expect not tab.is_visible("Change times of Skin graft")
+  tab.click("Change times of Hernia repair")
+  expect tab.is_disabled("Starts") and tab.is_visible("Finish now")
+  expect review(tab) == ["Type new times to see what they would do."]
+}
+
+test "each refusal gives its reason, names the case that's in the way, and changes nothing" {
+  set_time_limit(120s)
+  tab = open_tab("/")
+  for (title, start, end, reason) in [
+    ("Hernia repair", "08:45", "09:35", "It can't end before 09:40, which is now."),
+    ("Lumpectomy", "09:40", "10:55", "It has to start after 09:40, which is now."),
+    ("Lumpectomy", "10:15", "11:30", "OR 2 has Hernia repair from 08:45 to 10:30."),
+    ("Lumpectomy", "13:15", "14:30", "OR 2 has Thyroidectomy from 13:15 to 15:15."),
+    ("Lumpectomy", "11:15", "12:30", "Those are its present times."),
+    ("Lumpectomy", "11:15", "11:15", "It has to end after it starts."),
+    ("Lumpectomy", "", "12:30", "Say when it starts."),
+    ("Lumpectomy", "11:15", "", "Say when it ends."),
+    ("Port placement", "16:30", "21:05", "It has to end by 21:00."),
+    (
+      "Thyroidectomy",
+      "13:15",
+      "19:35",
+      "That would push Port placement to end at 21:05, and every case has to end by 21:00.",
+    ),
+  ] {
+    open_form(tab, title)
+    if start != tab.value("Starts") { tab.type("Starts", start) }
+    tab.type("Ends", end)
+    tab.click("Confirm")
+    expect review(tab) == [reason]
+    tab.click("Close")
+  }
+
+  expect hours(tab, in_or_2) == as_booked and entries(tab).is_empty()
+}
+
+test "a push can end at 21:00, and the toast's Undo takes it back" {
+  tab = open_tab("/")
+  open_form(tab, "Thyroidectomy")
+  tab.type("Ends", "19:30")
+  tab.click("Confirm")
+  expect hours(tab, in_or_2[2..]) == ["13:15–19:30", "19:30–21:00"]
+  expect tab.is_visible(
+    "Changed Thyroidectomy (OR 2) from 13:15–15:15 to 13:15–19:30, which pushed 1 case"
+  )
+  tab.click("Undo")
+  expect hours(tab, in_or_2) == as_booked
+}

@@ -16,6 +16,7 @@ import ./moves { Move }
 import ./sample
 import ./schedule
 import ./shortlist { Shortfall }
+import ./suggestion
 import ./trays { Place, Tray }
 
 const first_minute = 7 * 60
@@ -317,6 +318,29 @@ fn expect_same_shortlist(today: Day, model: Model, instrument: Instrument, room:
   expect shortlist.left_out(today, instrument).map(it => it.code) == left_out
 }
 
+// Makes the change at each later mark in a copy of the model, until one works.
+fn Model.start_that_works(self, case: Booking) -> Move? {
+  covered = @cases.filter(it => not @short_cases().has(it.id))
+  for start in first_minute..closing_minute by 5 {
+    if start <= case.start { continue }
+    move = Move { was: case, start, end: try Minute.of(start + case.end - case.start) }
+    short = (@after(:retime(move, [])) else continue).short_cases()
+    if not short.has(case.id) and not covered.any(it => short.has(it.id)) { return move }
+  }
+
+  none
+}
+
+// The model is slow at this, so only the picked booking's start is compared.
+fn expect_same_suggestion(today: Day, model: Model, pick: Int) {
+  (suggestions, short) = (suggestion.suggestions(today), model.short_cases())
+  expect suggestions.map(it => it.case)
+    == model.cases.filter(it => short.has(it.id)).sorted_by(it => it.start)
+  if suggestions.get(pick % max(suggestions.size, 1)) is some(suggested) {
+    expect suggested.move == model.start_that_works(suggested.case)
+  }
+}
+
 // The sample's times are on the quarter hour, so these fall on them, or a minute to either side.
 type Quarters = Int where 0 <= it <= 16
 type Nudge = Int where -1 <= it <= 1
@@ -508,4 +532,23 @@ test "a day with too few trays comes out as it does in a plain model" (
     expect_same_day(today, model)
     expect_same_shortlist(today, model, :mosquito, room)
   }
+}
+
+test "a day with too few trays gets the starts that a plain model suggests" (
+  cases: [(Quarters, Quarters, Scarce); 8],
+  steps: [(Pause, Step); 3],
+  pick: Pick,
+) {
+  set_time_limit(120s)
+  var today = crowded_day(cases)
+  var model = model_of(today)
+  for (quarters, step) in steps {
+    (today, model) = (today.at(today.now + quarters * 15), model.at(model.now + quarters * 15))
+    if act_for(step, model) is some(act) and model.after(act) is some(next) {
+      acts.apply(edit today, act)
+      model = next
+    }
+  }
+
+  expect_same_suggestion(today, model, pick)
 }

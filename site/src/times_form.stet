@@ -14,6 +14,10 @@ pub fn TimesForm.new(case: Booking) -> TimesForm {
   TimesForm { case, start: time(case.start), end: time(case.end) }
 }
 
+pub fn TimesForm.of(move: Move) -> TimesForm {
+  TimesForm { case: move.was, start: time(move.start), end: time(move.end) }
+}
+
 pub fn TimesForm.review(self, day: Day) -> Review {
   start = clock.parse(@start) else return :refused("Say when it starts.")
   end = clock.parse(@end) else return :refused("Say when it ends.")

@@ -8,6 +8,7 @@ import ./moves { Move }
 import ./rota { Need }
 import ./schedule { Supply }
 import ./shortlist { Offer, Shortfall }
+import ./suggestion { Suggestion }
 import ./trays { Tray }
 
 pub fn booking_name(booking: Booking) -> Text {
@@ -98,6 +99,12 @@ pub fn supply(supplied: Supply, booking: Booking, now: Int) -> Text {
 
 pub fn moved_return(moved: Return) -> Text {
   "{moved.code} would be back at {time(moved.back_at)}, instead of {time(moved.was)}."
+}
+
+pub fn suggested_start(suggested: Suggestion) -> Text {
+  name = booking_name(suggested.case)
+  move = suggested.move else return "No start today works for {name}."
+  "{name} would have all its trays if it started at {time(move.start)}."
 }
 
 pub fn washing(kit: Kit) -> Text { kit.wash_count().with_noun("instrument", "instruments") }

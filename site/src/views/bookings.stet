@@ -9,6 +9,7 @@ import ../times_form { TimesForm }
 import ../wording
 import ./change_times { ChangeTimes }
 import ./new_case { NewCase }
+import ./suggestions { Suggestions }
 import ./timeline { Bar, Lane, Timeline }
 
 live listings = schedule.listings(session.today)
@@ -30,6 +31,7 @@ pub view Bookings() {
         <Icon name={icons.plus}/>"Add a case"
       </button>
     </header>
+    <Suggestions on.fill_in={@changing = value}/>
     <Board/>
     <BookingTable on.retime={@changing = value}/>
     if @is_adding { <NewCase on.close={@is_adding = false}/> }

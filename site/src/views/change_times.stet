@@ -5,6 +5,7 @@ import ../impact { Impact }
 import ../session
 import ../times_form { TimesForm }
 import ../wording
+import ./suggestions { SuggestionFor }
 
 pub view ChangeTimes(first: TimesForm, on.close) {
   var form = copy first
@@ -43,6 +44,7 @@ pub view ChangeTimes(first: TimesForm, on.close) {
           <small>"It has started, so only its end can change."</small>
         </div>
       }
+      <SuggestionFor booking={case.id} on.fill_in={@form = value}/>
       <div class="review" role="status">
         match @review {
           :allowed(impact) => <Effects impact={impact}/>

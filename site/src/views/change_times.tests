@@ -3,7 +3,7 @@ import ./bookings
 
 with test_tabs
 
-fn set_clock(tab: BrowserTab, hour: Int, minute: Int) {
+pub fn set_clock(tab: BrowserTab, hour: Int, minute: Int) {
   tab.type("Time of day", "{hour * 60 + minute}")
 }
 
@@ -14,25 +14,25 @@ fn search(tab: BrowserTab, instrument: Str, room: Str) {
   tab.press("enter")
 }
 
-fn open_tray(tab: BrowserTab, code: Str, instrument: Str, room: Str) {
+pub fn open_tray(tab: BrowserTab, code: Str, instrument: Str, room: Str) {
   search(tab, instrument, room)
   tab.click(css(".source .code", text: code))
   tab.click("Open {code} for {room}")
   if tab.is_visible("Open it anyway") { tab.click("Open it anyway") }
 }
 
-fn open_form(tab: BrowserTab, title: Str) {
+pub fn open_form(tab: BrowserTab, title: Str) {
   tab.click("Bookings")
   tab.click("Change times of {title}")
 }
 
-fn type_times(tab: BrowserTab, start: Str, end: Str) {
+pub fn type_times(tab: BrowserTab, start: Str, end: Str) {
   tab.type("Starts", start)
   tab.type("Ends", end)
 }
 
 // All that the form says about the times that are in it.
-fn review(tab: BrowserTab) -> List<Text> { tab.texts(css(".review :is(li, p)")) }
+pub fn review(tab: BrowserTab) -> List<Text> { tab.texts(css(".review :is(li, p)")) }
 
 fn hours(tab: BrowserTab, titles: [Text]) -> List<Text> {
   tab.click("Bookings")
@@ -152,6 +152,7 @@ test "a case that's moved ahead of another pushes it, with its own tray and its 
     "Major set (MAJ-3), Hysterectomy set (HYS-1, its own tray since 12:00)",
   ]
   expect bookings.row(tab, "Carpal tunnel")[3..] == ["Plastics set (goes without)", "Will be short"]
+  expect tab.is_visible("Try 16:00 for Carpal tunnel")
 }
 
 test "a case that was going without takes its tray once it runs long enough" {

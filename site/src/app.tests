@@ -71,3 +71,15 @@ test "the widest word that can be typed fits a phone, wherever it's shown" {
   tab.press_in(css(".source", showing: "VAS-1"), "enter")
   expect not tab.overflows_horizontally(css("html"))
 }
+
+test "a suggested start and all that it would do fit a phone, even with the widest name" {
+  set_time_limit(120s)
+  word = "W".repeat(40)
+  tab = book_on_a_phone(word)
+  tab.click("Try 20:00 for {word}")
+  expect tab.has_text(css("dialog"), "would stop being short.")
+  expect not tab.overflows_horizontally(css("dialog"))
+    and not tab.overflows_horizontally(css("html"))
+  tab.click("Confirm")
+  expect tab.count(css("dialog")) == 0 and tab.count(css(".shortages")) == 0
+}

@@ -60,3 +60,14 @@ test "an older save isn't read if it opened a tray that a waiting case now takes
   ]
   expect (read(json.encode(Journal { now: 1050, entries })) is not none) == is_read
 }
+
+test "a save from before times could be changed plays as it did" {
+  text = `{"now":720,"entries":[{"at":720,"act":{"open":["HYS-1","three","allis"]}},`
+    + `{"at":720,"act":{"open":["P-05","three","allis"]}},{"at":720,"act":{"cancel":{"id":10,`
+    + `"room":"three","title":"Hysterectomy","start":750,"end":900,`
+    + `"kits":[{"set":"major"},{"set":"hysterectomy"}]}}}]}`
+  saved = read(text) else panic("it should read back")
+  trays = saved.today().trays.filter(tray => ["HYS-1", "P-05"].has(tray.code))
+  expect trays.map(tray => tray.ready_at()) == [some(17 * 60 + 30), some(16 * 60 + 15)]
+  expect saved.today().bookings.size == 13
+}

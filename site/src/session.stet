@@ -38,6 +38,9 @@ pub action record_with_undo(act: Act) {
   if await toasts.show_with_button(wording.notice(act), "Undo") { _ = undo(entries) }
 }
 
+// Removes the latest act's toast. The act can still be undone from the log.
+pub fn dismiss_undo() { record_with_undo.stop() }
+
 // Takes back the last of `entries`, unless the log or the clock has moved on from them.
 pub fn undo(entries: List<Entry>) -> Bool {
   @store.change(saved => {

@@ -13,6 +13,8 @@ fn ways_to_change_the_log() -> List<List<Text>> {
     ["Stock", "Quarantine THO-1", "Undo"],
     ["Stock", "Resterilize PLA-2"],
     ["Bookings", "Cancel Lumpectomy"],
+    ["Bookings", "Change times of Hernia repair", "Finish now", "Confirm"],
+    ["Bookings", "Change times of Hernia repair", "Finish now", "Confirm", "Undo"],
     ["Log", "Undo the latest"],
     ["Log", "Start the day over", "Start over"],
   ]

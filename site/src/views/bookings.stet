@@ -18,6 +18,12 @@ pub view Bookings() {
   var is_adding = false
   var changing: TimesForm? = none
 
+  fn change(form: TimesForm) {
+    // On a phone, a toast would put its Undo over the form's Confirm.
+    session.dismiss_undo()
+    @changing = form
+  }
+
   <section class="panel" tabindex="-1">
     <header>
       <hgroup>
@@ -31,9 +37,9 @@ pub view Bookings() {
         <Icon name={icons.plus}/>"Add a case"
       </button>
     </header>
-    <Suggestions on.fill_in={@changing = value}/>
+    <Suggestions on.fill_in={change(value)}/>
     <Board/>
-    <BookingTable on.retime={@changing = value}/>
+    <BookingTable on.retime={change(value)}/>
     if @is_adding { <NewCase on.close={@is_adding = false}/> }
     if @changing is some(form) { <ChangeTimes first={form} on.close={@changing = none}/> }
   </section>

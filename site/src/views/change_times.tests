@@ -231,3 +231,66 @@ test "a push can end at 21:00, and the toast's Undo takes it back" {
   tab.click("Undo")
   expect hours(tab, in_or_2) == as_booked
 }
+
+test "a case can be finished by keyboard, and Escape changes nothing" {
+  set_time_limit(120s)
+  tab = open_tab("/")
+  tab.click("Bookings")
+  tab.press_in("Change times of Hernia repair", "enter")
+  expect tab.is_focused("Ends")
+  tab.type("Ends", "11:00")
+  tab.press("escape")
+  expect tab.is_focused("Change times of Hernia repair") and hours(tab, in_or_2) == as_booked
+
+  tab.press_in("Change times of Hernia repair", "enter")
+  tab.press_in("Finish now", "enter")
+  expect bookings.row(tab, "Hernia repair")[1] == "08:45–10:30"
+  for _ in 0..2 { tab.press("tab") }
+  expect tab.is_focused("Confirm")
+  tab.press("enter")
+  expect bookings.row(tab, "Hernia repair")[1] == "08:45–09:40"
+  expect tab.count(css(".panel:focus-within")) == 1
+}
+
+test "an open form tells what its times would do after another tab's changes" {
+  set_time_limit(120s)
+  (tab, other) = (open_tab("/"), open_tab("/"))
+  open_form(tab, "Hernia repair")
+  tab.type("Ends", "11:30")
+  expect review(tab)[0] == "Lumpectomy, from 11:15–12:30 to 11:30–12:45"
+  other.click("Bookings")
+  other.click("Cancel Lumpectomy")
+  expect review(tab)[0] == "No case would be pushed back."
+  tab.click("Confirm")
+  expect entries(other)[0] == "09:40 Changed Hernia repair (OR 2) from 08:45–10:30 to 08:45–11:30"
+}
+
+type Meanwhile = canceled | pushed | started | ended
+
+test "a form is refused if another tab has canceled, pushed, started or ended its case" {
+  set_time_limit(120s)
+  (meanwhile, reason) = each(
+    (Meanwhile.canceled, "It has just been changed or canceled. Close this, and look again."),
+    (:pushed, "It has just been changed or canceled. Close this, and look again."),
+    (:started, "It has started, so its start can't change."),
+    (:ended, "It has ended, so it can't be changed."),
+  )
+  (tab, other) = (open_tab("/"), open_tab("/"))
+  open_form(tab, "Lumpectomy")
+  type_times(tab, "11:30", "12:45")
+  other.click("Bookings")
+  match meanwhile {
+    :canceled => other.click("Cancel Lumpectomy")
+    :pushed => {
+      open_form(other, "Hernia repair")
+      other.type("Ends", "11:20")
+      other.click("Confirm")
+    }
+    :started => set_clock(other, 11, 15)
+    :ended => set_clock(other, 12, 30)
+  }
+
+  before = entries(other)
+  tab.click("Confirm")
+  expect review(tab) == [reason] and not tab.is_disabled("Starts") and entries(other) == before
+}

@@ -54,3 +54,15 @@ test "the page says so if no start today works" {
   expect suggested(tab) == ["No start today works for Liver resection (OR 1, 14:00)."]
   expect tab.count(css(".suggestions button")) == 0
 }
+
+test "a suggestion can be taken by keyboard, and the focus stays in Bookings once it has gone" {
+  set_time_limit(120s)
+  tab = open_tab("/")
+  open_tray(tab, "HYS-1", "Heaney", "OR 2")
+  tab.click("Bookings")
+  tab.press_in("Try 13:00 for Hysterectomy", "enter")
+  expect tab.is_focused("Starts")
+  tab.press("enter")
+  expect bookings.row(tab, "Hysterectomy")[1] == "13:00–15:30"
+  expect tab.count(css(".suggestions")) == 0 and tab.count(css(".panel:focus-within")) == 1
+}

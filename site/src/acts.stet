@@ -37,6 +37,16 @@ pub fn apply(edit day: Day, act: Act) {
   claim if succeeds { has_done(old day, day, act) }
   claim if (old day).is_consistent() { day.is_consistent() }
 
+  // A booking stays just as it is unless the act names it, and then has the times that the act
+  // gives.
+  claim every booking in (old day).bookings {
+    if (old day).is_consistent() { day.bookings.has(booking) or replaces(act, booking) }
+  }
+
+  claim if succeeds and (old day).is_consistent() and act is :retime(move, pushes) {
+    day.bookings.has(move.booking()) and every push in pushes { day.bookings.has(push.booking()) }
+  }
+
   match act {
     :open(code, room, instrument) => open(edit day, position_of(day, code), room, instrument)
     :quarantine(code) => quarantine(edit day, position_of(day, code))
@@ -44,6 +54,15 @@ pub fn apply(edit day: Day, act: Act) {
     :book(booking) => book(edit day, booking)
     :cancel(booking) => cancel(edit day, booking)
     :retime(move, pushes) => retime(edit day, move, pushes)
+  }
+}
+
+// The act cancels the booking, or gives it new times.
+pub spec fn replaces(act: Act, booking: Booking) -> Bool {
+  match act {
+    :cancel(canceled) => canceled == booking
+    :retime(move, pushes) => move.was == booking or any push in pushes { push.was == booking }
+    else => false
   }
 }
 
@@ -73,7 +92,8 @@ pub spec fn has_done(before: Day, after: Day, act: Act) -> Bool {
     }
     :book(booking) => after.trays == before.trays and after.bookings == before.bookings + [booking]
     :cancel(booking) => has_canceled(before, after, booking)
-    :retime(move, pushes) => after == moves.carry_out(before, [move] + pushes)
+    :retime(move, pushes) =>
+      moves.is_allowed(before, move, pushes) and moves.has_moved(before, after, [move] + pushes)
   }
 }
 
@@ -185,6 +205,7 @@ fn cancel(edit day: Day, booking: Booking) {
   claim succeeds == ((old day).bookings.has(booking) and day.now < booking.start)
   claim if succeeds { has_canceled(old day, day, booking) }
   claim if fails { identical(day, old day) }
+  claim if (old day).is_consistent() { day.is_consistent() }
 
   // A case that has started stays on the books, since its trays are out under its name.
   claim every other in (old day).bookings {
@@ -197,6 +218,11 @@ fn cancel(edit day: Day, booking: Booking) {
 
   // A case that's booked later may be given this id, and mustn't inherit a tray with it.
   day.trays = day.trays.map(tray => tray.disowned_by(booking.id))
+  prove every index, tray in (old day).trays {
+    every time: Minute {
+      if tray.was_out_of_use(time) { day.trays[index].was_out_of_use(time) }
+    }
+  }
 }
 
 // The case is off the books, and any tray that was opened for it no longer goes with it.
@@ -210,8 +236,25 @@ spec fn has_canceled(before: Day, after: Day, booking: Booking) -> Bool {
 
 // A shortage never stops this, since an overrun is a fact.
 fn retime(edit day: Day, move: Move, pushes: [Move]) {
+  claim succeeds == (moves.pushes_for(old day, move) returns found and found == pushes)
+  claim if succeeds {
+    moves.is_allowed(old day, move, pushes) and moves.has_moved(old day, day, [move] + pushes)
+  }
+
+  claim if succeeds { day == moves.carry_out(old day, [move] + pushes) }
+  claim if succeeds and (old day).is_consistent() {
+    day.bookings.has(move.booking()) and every push in pushes { day.bookings.has(push.booking()) }
+  }
+
+  claim if fails { identical(day, old day) }
+  claim if (old day).is_consistent() { day.is_consistent() }
+
   if moves.pushes_for(day, move) != pushes { fail Refusal.wrong_pushes }
   day = moves.carry_out(day, [move] + pushes)
+  proof if (old day).is_consistent() {
+    moves.stays_consistent(old day, day, move, pushes)
+    moves.moves_each_case(old day, day, move, pushes)
+  }
 }
 
 // The clock, the bookings and the other trays are as they were.

@@ -3,7 +3,7 @@
 import json { Json }
 import ./acts { Act }
 import ./clock
-import ./day { Day, Room }
+import ./day { Booking, Day, Room }
 import ./instruments { Instrument }
 import ./sample
 import ./shortlist
@@ -104,16 +104,23 @@ spec fn keeps_unfit_trays_out(entries: [Entry], morning: Day, day: Day) -> Bool 
   }
 }
 
-// Only canceling it takes a case off the books.
+// Only canceling it takes a case off the books, and only a change in the log gives it new times.
 spec fn has_every_booking(entries: [Entry], morning: Day, day: Day) -> Bool {
-  (every booking in morning.bookings {
-    day.bookings.has(booking) or is_logged(entries, 0, :cancel(booking))
-  })
+  (every booking in morning.bookings { stands(booking, entries, 0, day) })
     and every index, entry in entries {
-      if entry.act is :book(booking) {
-        day.bookings.has(booking) or is_logged(entries, index, :cancel(booking))
+      match entry.act {
+        :book(booking) => stands(booking, entries, index, day)
+        :retime(move, pushes) => stands(move.booking(), entries, index, day)
+          and every push in pushes { stands(push.booking(), entries, index, day) }
+        else => true
       }
     }
+}
+
+// The booking is on the books just as it is, unless an entry from this one on cancels or moves it.
+spec fn stands(booking: Booking, entries: [Entry], from: Int, day: Day) -> Bool {
+  day.bookings.has(booking)
+    or any index, entry in entries { index >= from and acts.replaces(entry.act, booking) }
 }
 
 spec fn is_logged(entries: [Entry], from: Int, act: Act) -> Bool {

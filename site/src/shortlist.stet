@@ -269,6 +269,44 @@ pub proof fn verdict_comes_true(today: Day, position: Size, room: Room, time: Mi
   day.follows_any_plan(opened.trays, later, needs, rota.plan(opened.trays, needs), offer.plan, time)
 }
 
+// However a case's times have changed, a tray that was opened for it is neither offered nor counted
+// on, by the day's plan or by an offer's, until a turnaround after the case ends.
+pub proof fn trays_stay_with_their_case(
+  today: Day,
+  position: Size,
+  instrument: Instrument,
+  room: Room,
+) {
+  require today.is_consistent(), position < today.trays.size
+  require shortlist(today, instrument, room) returns _, assess(today, position, room) returns _
+  require rota.plan(today.trays, today.needs()) returns _
+
+  claim every offer in shortlist(today, instrument, room) {
+    is_done_with(today, offer.tray, today.now)
+  }
+
+  claim waits_for_cases(today, rota.plan(today.trays, today.needs()))
+  claim waits_for_cases(today, assess(today, position, room).plan)
+}
+
+// By then, each case that the tray was opened for has been over for a turnaround.
+spec fn is_done_with(day: Day, tray: Tray, time: Int) -> Bool {
+  every trip in tray.trips {
+    every case in day.bookings {
+      if trip.purpose.case() == case.id { case.end + tray.kit.turnaround() <= time }
+    }
+  }
+}
+
+spec fn waits_for_cases(day: Day, plan: [Outcome]) -> Bool {
+  plan.size == day.needs().size and every index, need in day.needs() {
+    if plan[index].tray() is some(position) {
+      position < day.trays.size
+        and is_done_with(day, day.trays[position], need.waits_until(plan[index]))
+    }
+  }
+}
+
 // `named` has the later needs that wait longer in one plan than in the one before, each of them
 // once with what it then comes to, and no others.
 spec fn names_the_losers(

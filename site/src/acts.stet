@@ -241,7 +241,7 @@ fn retime(edit day: Day, move: Move, pushes: [Move]) {
     moves.is_allowed(old day, move, pushes) and moves.has_moved(old day, day, [move] + pushes)
   }
 
-  claim if succeeds { day == moves.carry_out(old day, [move] + pushes) }
+  claim if succeeds { day == moves.carry_out(old day, move, pushes) }
   claim if succeeds and (old day).is_consistent() {
     day.bookings.has(move.booking()) and every push in pushes { day.bookings.has(push.booking()) }
   }
@@ -250,7 +250,7 @@ fn retime(edit day: Day, move: Move, pushes: [Move]) {
   claim if (old day).is_consistent() { day.is_consistent() }
 
   if moves.pushes_for(day, move) != pushes { fail Refusal.wrong_pushes }
-  day = moves.carry_out(day, [move] + pushes)
+  day = moves.carry_out(day, move, pushes)
   proof if (old day).is_consistent() {
     moves.stays_consistent(old day, day, move, pushes)
     moves.moves_each_case(old day, day, move, pushes)

@@ -1,8 +1,12 @@
 // What a change of times would do to the day, before it's confirmed.
+import ./clock { Minute }
 import ./day { Booking, Day }
+import ./kits { Kit }
 import ./moves { Move }
 import ./rota
 import ./shortlist { Shortfall }
+
+part proofs/impact
 
 // An opened tray that would be back at another time.
 pub data Return { key code: Text, was: Int, back_at: Int }
@@ -21,8 +25,32 @@ pub data Impact {
 
 // Fails if the move isn't allowed.
 pub fn of(day: Day, move: Move) -> Impact {
+  claim succeeds == (moves.pushes_for(day, move) returns _)
+
+  // Confirming it is accepted, and gives just the day that was shown.
+  claim if succeeds {
+    result.move == move
+      and result.pushes == moves.pushes_for(day, move)
+      and result.after == moves.carry_out(day, move, result.pushes)
+  }
+
+  claim if succeeds { are_moved_returns(day, result.after, result.returns) }
+  claim if succeeds {
+    result.lacks == given_up(result.after, move.booking()) + lacks_of(result.after)
+  }
+
+  claim if succeeds {
+    every case: Booking {
+      result.relieved.has(case)
+        == (result.after.bookings.has(case)
+          and day.now < case.start
+          and is_lacking(day, case.id)
+          and not is_lacking(result.after, case.id))
+    }
+  }
+
   pushes = moves.pushes_for(day, move)
-  after = moves.carry_out(day, [move] + pushes)
+  after = moves.carry_out(day, move, pushes)
   (before, lacks) = (lacks_of(day), lacks_of(after))
   relieved = after.bookings.filter(case => {
     case.start > day.now and names(before, case.id) and not names(lacks, case.id)
@@ -38,8 +66,66 @@ pub fn of(day: Day, move: Move) -> Impact {
   }
 }
 
+// Confirm the change and move the clock on. Each case that was named gets its tray at the minute
+// that was told, or goes without if that was told, and no other lacks one.
+pub proof fn impact_comes_true(today: Day, move: Move, time: Minute) {
+  require today.is_consistent(), today.now <= time, of(today, move) returns _
+
+  spec told = of(today, move)
+  spec after = told.after
+
+  require after.at(time) returns _
+
+  spec later = after.at(time).trays
+
+  claim every named in told.lacks {
+    if named.arrives_at is some(minute) {
+      day.was_supplied(later, named.need, minute) or time < minute
+    } else {
+      not named.need.has_a_tray(later)
+    }
+  }
+
+  // Any other has its tray already, or is still to start and takes one at that minute.
+  claim every case in after.bookings {
+    every kit in case.kits {
+      need = case.need_for(kit)
+      if today.now < case.end or case == move.booking() {
+        (any named in told.lacks { named.need == need })
+          or need.has_a_tray(after.trays)
+          or (today.now < case.start
+            and (time < case.start or day.was_supplied(later, need, case.start)))
+      }
+    }
+  }
+
+  moves.stays_consistent(today, after, move, told.pushes)
+  lacks_come_true(after, time)
+  prove after.bookings.has(move.booking())
+  if move.end <= after.now { gets_nothing_more(after, move.booking(), time) }
+}
+
+// The case is waiting for a tray, or will lack one at its start.
+spec fn is_lacking(day: Day, booking: Int) -> Bool {
+  plan = rota.plan(day.trays, day.needs())
+  any index, need in day.needs() { need.booking == booking and plan[index].is_short() }
+}
+
 // What the cases that haven't ended are waiting for, or will lack at their start.
 fn lacks_of(day: Day) -> List<Shortfall> {
+  spec outcomes = rota.plan(day.trays, day.needs())
+  claim every id: Int { names(result, id) == is_lacking(day, id) } by {
+    prove every index, need in day.needs() {
+      if outcomes[index].is_short() { result.has(shortlist.shortfall_of(need, outcomes[index])) }
+    }
+  }
+
+  claim every lack: Shortfall {
+    result.has(lack) == any index, need in day.needs() {
+      outcomes[index].is_short() and lack == shortlist.shortfall_of(need, outcomes[index])
+    }
+  }
+
   needs = day.needs()
   plan = rota.plan(day.trays, needs)
   var lacks = List<Shortfall>()
@@ -52,6 +138,19 @@ fn lacks_of(day: Day) -> List<Shortfall> {
 
 // A case that's finished now has no more needs, and goes without whatever it was waiting for.
 fn given_up(day: Day, case: Booking) -> List<Shortfall> {
+  claim every lack in result {
+    case.end <= day.now
+      and lack.arrives_at is none
+      and lack.need == case.need_for(lack.need.kit)
+      and not lack.need.has_a_tray(day.trays)
+  }
+
+  claim every kit in case.kits {
+    if case.end <= day.now and not case.need_for(kit).has_a_tray(day.trays) {
+      any lack in result { lack.need == case.need_for(kit) }
+    }
+  }
+
   if case.end > day.now { return [] }
   unmet = case.kits.map(kit => case.need_for(kit)).filter(need => not need.has_a_tray(day.trays))
   unmet.map(need => Shortfall { need, arrives_at: none })
@@ -59,7 +158,22 @@ fn given_up(day: Day, case: Booking) -> List<Shortfall> {
 
 fn names(lacks: [Shortfall], booking: Int) -> Bool { lacks.any(it => it.need.booking == booking) }
 
+// `returns` has each tray that would be ready at another time, and no others.
+spec fn are_moved_returns(before: Day, after: Day, returns: [Return]) -> Bool {
+  before.trays.size == after.trays.size and every listed: Return {
+    returns.has(listed) == any position, tray in before.trays {
+      tray.code == listed.code
+        and tray.ready_at() == listed.was
+        and after.trays[position].ready_at() == listed.back_at
+        and listed.was != listed.back_at
+    }
+  }
+}
+
 fn moved_returns(before: Day, after: Day) -> List<Return> {
+  require before.trays.size == after.trays.size
+  claim are_moved_returns(before, after, result)
+
   var returns = List<Return>()
   for position, tray in before.trays {
     if (tray.ready_at(), after.trays[position].ready_at()) is (some(was), some(back_at))

@@ -148,9 +148,10 @@ fn check_times(day: Day, move: Move) {
 
 // The day once these cases have their new times. Each keeps its place in the books, which is what
 // settles a tie for a tray.
-pub fn carry_out(day: Day, moves: [Move]) -> Day {
-  claim has_moved(day, result, moves)
+pub fn carry_out(day: Day, move: Move, pushes: [Move]) -> Day {
+  claim has_moved(day, result, [move] + pushes)
 
+  moves = [move] + pushes
   bookings = day.bookings.map(booking => move_of(moves, booking.id)?.booking() else copy booking)
   trays = day.trays.map(tray => {
     Tray { ..tray, trips: tray.trips.map(trip => trip_after(moves, trip, tray.kit)) }

@@ -356,6 +356,11 @@ pub fn shortfalls_in(day: Day, plan: [Outcome]) -> List<Shortfall> {
   require plan.size == day.needs().size
   claim result.is_empty()
     == every index, need in day.needs() { need.start <= day.now or plan[index] is :held | :met(_) }
+  claim every short: Shortfall {
+    result.has(short) == any index, need in day.needs() {
+      day.now < need.start and plan[index].is_short() and short == shortfall_of(need, plan[index])
+    }
+  }
 
   var found = List<Shortfall>()
   for index, need in day.needs() {

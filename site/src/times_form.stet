@@ -19,6 +19,14 @@ pub fn TimesForm.of(move: Move) -> TimesForm {
 }
 
 pub fn TimesForm.review(self, day: Day) -> Review {
+  // What's shown is for the form's own case, at the times that were typed.
+  claim if result is :allowed(told) {
+    told.move.was == @case
+      and clock.parse(@start) == told.move.start
+      and clock.parse(@end) == told.move.end
+      and told == impact.of(day, told.move)
+  }
+
   start = clock.parse(@start) else return :refused("Say when it starts.")
   end = clock.parse(@end) else return :refused("Say when it ends.")
   if end <= start { return :refused("It has to end after it starts.") }

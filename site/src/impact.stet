@@ -114,11 +114,7 @@ spec fn is_lacking(day: Day, booking: Int) -> Bool {
 // What the cases that haven't ended are waiting for, or will lack at their start.
 fn lacks_of(day: Day) -> List<Shortfall> {
   spec outcomes = rota.plan(day.trays, day.needs())
-  claim every id: Int { names(result, id) == is_lacking(day, id) } by {
-    prove every index, need in day.needs() {
-      if outcomes[index].is_short() { result.has(shortlist.shortfall_of(need, outcomes[index])) }
-    }
-  }
+  claim every id: Int { names(result, id) == is_lacking(day, id) }
 
   claim every lack: Shortfall {
     result.has(lack) == any index, need in day.needs() {

@@ -100,7 +100,6 @@ pub fn pushes_for(day: Day, move: Move) -> List<Move> {
 
     if next.start >= free_from { break }
     end = free_from + next.length()
-    proof fits_so_far(later, done)
     if end > clock.closing_time { fail Refusal.pushed_too_late(next, end) }
     pushes.push(Move { was: next, start: free_from, end })
     free_from = end

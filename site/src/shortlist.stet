@@ -265,7 +265,6 @@ pub proof fn verdict_comes_true(today: Day, position: Size, room: Room, time: Mi
     }
   }
 
-  prove opened.needs() == needs
   day.follows_any_plan(opened.trays, later, needs, rota.plan(opened.trays, needs), offer.plan, time)
 }
 

@@ -52,6 +52,4 @@ proof fn gets_nothing_more(today: Day, case: Booking, time: Minute) {
       case.need_for(kit).has_a_tray(today.trays)
     }
   }
-
-  prove every need in today.needs() { need.booking != case.id }
 }

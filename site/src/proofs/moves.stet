@@ -34,16 +34,6 @@ proof fn keeps_the_record(before: Day, after: Day, moves: [Move]) {
   claim after.is_consistent()
 }
 
-proof fn fits_so_far(cases: [Booking], index: Int) {
-  require 0 <= index < cases.size
-  claim cases[..index].sum(it => it.length()) + cases[index].length()
-    <= cases.sum(it => it.length())
-
-  prove cases == cases[..index + 1] + cases[index + 1..]
-
-  sum_join(cases[..index + 1], cases[index + 1..], it => it.length())
-}
-
 // No case is named twice, so each ends up with the times that its own move gives.
 pub proof fn moves_each_case(before: Day, after: Day, move: Move, pushes: [Move]) {
   require is_allowed(before, move, pushes), pushes.all_distinct(push => push.was.id)
@@ -52,8 +42,5 @@ pub proof fn moves_each_case(before: Day, after: Day, move: Move, pushes: [Move]
   claim every index, push in pushes { after.bookings.has(push.booking()) } by {
     prove ([move] + pushes)[index + 1] == push
     prove ([move] + pushes).first_where(it => it.was.id == push.was.id) == push
-    if before.bookings.find(push.was) is some(position) {
-      prove after.bookings[position] == push.booking()
-    }
   }
 }

@@ -47,6 +47,8 @@ pub fn apply(edit day: Day, act: Act) {
     day.bookings.has(move.booking()) and every push in pushes { day.bookings.has(push.booking()) }
   }
 
+  claim if (old day).is_consistent() { keeps_every_trip(old day, day) }
+
   match act {
     :open(code, room, instrument) => open(edit day, position_of(day, code), room, instrument)
     :quarantine(code) => quarantine(edit day, position_of(day, code))
@@ -54,6 +56,22 @@ pub fn apply(edit day: Day, act: Act) {
     :book(booking) => book(edit day, booking)
     :cancel(booking) => cancel(edit day, booking)
     :retime(move, pushes) => retime(edit day, move, pushes)
+  }
+}
+
+// Each trip stays on record. If its return moves, that's still a whole turnaround from now.
+pub spec fn keeps_every_trip(before: Day, after: Day) -> Bool {
+  after.trays.size == before.trays.size and every position, tray in after.trays {
+    was = before.trays[position]
+    tray.code == was.code
+      and tray.kit == was.kit
+      and was.trips.size <= tray.trips.size
+      and every index, trip in was.trips {
+        kept = tray.trips[index]
+        kept.opened_at == trip.opened_at
+          and (kept.purpose == trip.purpose or kept.purpose == :extra(none))
+          and (kept.back_at == trip.back_at or kept.back_at >= before.now + tray.kit.turnaround())
+      }
   }
 }
 

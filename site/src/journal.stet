@@ -63,6 +63,11 @@ fn Journal.replay(self, morning: Day) -> Day {
     if entry.at < day.now or entry.at > @now { fail OutOfOrder {} }
     day = day.at(entry.at)
     acts.apply(edit day, entry.act)
+
+    // The search is much quicker if it takes these one at a time.
+    prove has_every_opening(@entries[..done + 1], day)
+    prove keeps_unfit_trays_out(@entries[..done + 1], morning, day)
+    prove has_every_booking(@entries[..done + 1], morning, day)
   }
 
   day.at(@now)

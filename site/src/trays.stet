@@ -25,6 +25,10 @@ pub type Purpose = booked(booking: Int) | extra(booking: Int?) | resterilizing
 
 // The id of the case that the tray stays with.
 pub fn Purpose.case(self) -> Int? {
+  claim every id: Int {
+    (result == id) == (self == :booked(id) or self == :extra(id))
+  }
+
   match self {
     :booked(id) => id
     :extra(id) => id

@@ -32,6 +32,15 @@ proof fn keeps_the_record(before: Day, after: Day, moves: [Move]) {
   require before.is_consistent(), leave_the_past(before, moves), has_moved(before, after, moves)
   require after.has_no_clash()
   claim after.is_consistent()
+
+  // A tray that was off its shelf at some minute so far still was.
+  prove every position, tray in before.trays {
+    every time: Minute {
+      if time <= before.now and tray.was_out_of_use(time) {
+        after.trays[position].was_out_of_use(time)
+      }
+    }
+  }
 }
 
 // No case is named twice, so each ends up with the times that its own move gives.

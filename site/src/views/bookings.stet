@@ -97,12 +97,12 @@ fn row_of(listing: Listing, now: Int) -> Row {
 
 view BookingTable(on.retime: TimesForm) {
   live columns = [
-    data_table.column("title", "Procedure", width: 220, cell_class: "wrap"),
-    data_table.column("hours", "Time", width: 130),
-    data_table.column("room", "Room", width: 90),
+    data_table.column("title", "Procedure", width: 185, cell_class: "wrap"),
+    data_table.column("hours", "Time", width: 115),
+    data_table.column("room", "Room", width: 80),
     data_table.column("trays", "Trays", sortable: false, cell_class: "wrap"),
-    data_table.column("standing", "Status", width: 160),
-    data_table.actions_column("Action", width: 210),
+    data_table.column("standing", "Status", width: 125),
+    data_table.actions_column("Action", width: 205),
   ]
   live rows = @listings.map(listing => row_of(listing, session.today.now))
   live table = data_table.table(@rows, row => "{row.id}", @columns, is_paged: false)

@@ -53,7 +53,8 @@ Any case that hasn't ended can have its times changed:
 - **Trays follow their case.** Each that's been opened for a changed or pushed case is back a turnaround after its new end. An extra goes with the case that the room was asking for when it was opened, and a case's own tray stays its own.
 - A case that's still without a kit waits until its new end. One that's finished at the very minute that it took a late tray has had that tray, which goes for washing.
 - **The form shows what the typed times would do:** the cases that are pushed, the opened trays whose return moves, every later or waiting case that would lack a tray, even one that lacks it already, and every later case that would stop being short. A waiting case that's finished now is named as going without. A shortage never stops a change.
-- The change and its pushes are one entry in the log, which gives the old and new times of each.
+- The change and its pushes are one entry in the log, which gives the old and new times of each. Opening the form dismisses the last act's toast, and that act can still be undone from Log.
+- An open form follows what another tab does, and is refused if its own case has been changed or canceled there.
 - **A later booking that's short gets a suggested start.** It's the first five-minute mark after its present start at which, keeping its length, the change is allowed, the booking has all its trays at its start, and no booking that's covered now becomes short. If there's none today, the page says so.
 
 These are its limits:
@@ -61,6 +62,7 @@ These are its limits:
 - **A canceled case's opened tray keeps its return time,** and belongs to no case that's booked afterward. There's no way to move a case to another room, to change one that has ended, or to log a tray's return.
 - **"Free" has no margin** for a case that overruns. The page only knows of an overrun once the end is changed, which has to be done before the clock reaches the old end.
 - **A suggested start mends one booking.** It may push others, or keep one that's short already waiting longer. The form shows that before it's confirmed.
+- **Suggestions slow Bookings down if hundreds of cases are short.** A move of the clock there took about 0.03 s with 20 short, 0.7 s with 200 and 4 s with 600.
 - **Cases have no priorities.** The last tray goes to the case that starts first, then to the one booked first, even if the other is an emergency.
 - **The preview may draw another tray of the same kit than a case takes,** since it holds the opened tray back where another would do. The same cases wait, for just as long.
 - **Escape empties a half-filled case form,** and drops times that haven't been confirmed.
@@ -80,7 +82,8 @@ Each proof is about the calls that return. They all take the kits' contents and 
 - A case that has started has a tray of each of its kits on record as away until a turnaround after it ends. The exception is a kit whose trays have all been away at every minute of the case so far, or are unfit now, or have been resterilized since. Moving the clock sends no other tray away, never one that's unfit, and none to a case that has one of that kit already. (`Day.at`, `Journal.today`)
 - A tray is only out in the name of a case that's on the books, so a new case never inherits a canceled one's. (`Journal.today`, `book`)
 - A tray that's logged as opened isn't offered for at least its turnaround. One that was unfit in the morning, or has been quarantined, isn't offered unless the log resterilizes it afterward. (`offers_follow_the_log`)
-- No tray leaves before it's back, no room has two cases at once, and a case stays booked unless the log cancels it. (`Journal.today`)
+- A tray that's been opened for a case that's still booked, as its own or as an extra, isn't offered until a turnaround after that case's present end. Nor is it counted on before then, by the day's plan or by any offer's. (`trays_stay_with_their_case`)
+- No tray leaves before it's back, and no room has two cases at once. A case stays booked unless the log cancels it, at the times that the log last gave it. (`Journal.today`)
 
 **The verdict,** for any stock and bookings:
 
@@ -93,11 +96,20 @@ Each proof is about the calls that return. They all take the kits' contents and 
 
 **What can be done:**
 
-- Opening, quarantining, resterilizing, booking and canceling are each accepted exactly when the rules above allow, and change only the tray or the case that's named, except that a canceled case's own trays become extras. One that's refused changes nothing. Getting an allowed act to its rule, which includes finding the tray by its code, is only tested. (acts.stet)
+- Opening, quarantining, resterilizing, booking and canceling are each accepted exactly when the rules above allow, and change only the tray or the case that's named, except that a canceled case's trays no longer go with any case. One that's refused changes nothing. Getting an allowed act to its rule, which includes finding the tray by its code, is only tested. (acts.stet)
 - Undo takes back the latest entry exactly when the clock is at its minute, and otherwise changes nothing. That each button goes through it, and the time that the page names, are only tested. (`Journal.undo`)
 - A resterilized tray isn't sealed until its whole turnaround is over. (`resterilize`)
 - The form books the room, times and sets that it was given. Reading a time is only tested. (`CaseForm.booking`)
 - A tray that was shown as risky is only opened after a yes in a dialog, and the same goes for starting the day over. What the dialog says, and that the tray which is logged is the one that was shown, are only tested. These rest on Stet's experimental model of pages. (app.stet)
+
+**A change of times:**
+
+- It's only accepted if the rules above allow it, and no case that it moves ends after 21:00. It's always accepted if they do and the room's later cases could follow it back to back by 21:00. One that's refused changes nothing. Which reason is given, and which case it names, are only tested. (`pushes_for`, `retime`)
+- The cases that are pushed are just those of its room that it runs into, directly or through another. Each starts at the minute that the one before it ends, and keeps its length and its turn. (`pushes_for`)
+- Every tray that was opened for a changed or pushed case is back a turnaround after its new end, and stays that case's own or its extra. No other tray or case changes, and each case keeps its place in the books. (`carry_out`)
+- The form works on its own case and the times that were typed. It finds exactly the trays whose return would move and the later cases that would stop being short, on the day that logging the change gives. That Confirm logs the change that's shown is only tested. (`TimesForm.review`, `impact.of`, `retime`)
+- On any day that a log can give, if the change is made and the clock is moved on, each case that was named gets its tray at just the minute that was told, or never does if that was told. Every other kit of a case that hadn't ended has been opened for it already, or is opened at its start. That's for one move of the clock, as above. (`impact_comes_true`)
+- Just the later bookings that are short get a suggestion. It's the first later five-minute mark that works, and there's none only if no mark does. "Short" there is what the day's plan says. Filling it in is only tested. (`suggestions`, `first_that_works`)
 
 **The search,** for any text:
 
@@ -111,16 +123,16 @@ Each proof is about the calls that return. They all take the kits' contents and 
 
 ## What's only tested
 
-- Whole days. model.tests generates days of openings, quarantines, resterilizings, added and canceled cases, Undo and clock moves both ways. After each step it compares the stock, the bookings, the shortages and a shortlist with a plain model, which steps through the minutes and shares only the sample and the kits' tables with the page. It also generates days with too few trays, on which many cases wait.
+- Whole days. model.tests generates days of openings, quarantines, resterilizings, added, canceled and changed cases, Undo and clock moves both ways. After each step it compares the stock, the bookings, the shortages and a shortlist with a plain model, which steps through the minutes and shares only the sample and the kits' tables with the page. It also generates days with too few trays, on which many cases wait. What each change is said to do is compared with the model too, and so are the suggested starts on those crowded days.
 - Which tray a case takes, how each booking stands, the warning of shortages, the trays that are left out, and how many minutes early or late a tray is said to be.
 - The preview's timeline.
 - Recognizing what's typed. Every shared nickname is tried beside each instrument's name, and amid generated text, capitals and punctuation. Every length is tried in each spelling.
 - What a kit holds, its washing count and its turnaround.
 - Saving, the Undo buttons, double clicks, and two tabs at once.
-- The page itself: its controls, and what it draws and says. Page tests read back the lists, figures and timelines.
+- The page itself: its controls, the keyboard, its fit on a phone, and what it draws and says. Page tests read back the lists, figures and timelines.
 
 ## The code
 
-The rules are in site/src, in files that have no vars or views: `search` finds the instrument, `rota` shares out the trays, `shortlist` gives the verdicts, and `journal` replays the log over the day in `sample`. The longer proofs are in site/src/proofs. The state is in `session` and `request`, and the views are in site/src/views.
+The rules are in site/src, in files that have no vars or views: `search` finds the instrument, `rota` shares out the trays, `shortlist` gives the verdicts, `moves` changes a case's times, `impact` tells what that would do, `suggestion` finds a start that works, and `journal` replays the log over the day in `sample`. The longer proofs are in site/src/proofs. The state is in `session` and `request`, and the views are in site/src/views.
 
-It uses Stet's look, icons, combobox, tabs, dialog, toasts, tooltips and data_table. The shortlist isn't a data_table, because its order is the answer and mustn't be sorted away. The preview's count sheet and times are plain lists of its tooltips. Undo doesn't use extra/undo, which keeps its history in memory, because the saved log is already that history. There's no widgets/shortcuts, since the page has no shortcuts.
+It uses Stet's look, icons, combobox, tabs, dialog, toasts, tooltips and data_table. The shortlist isn't a data_table, because its order is the answer and mustn't be sorted away. The preview's count sheet and times are plain lists of its tooltips. The suggested starts and what a change would do are sentences, so they aren't tables either. Undo doesn't use extra/undo, which keeps its history in memory, because the saved log is already that history. There's no widgets/shortcuts, since the page has no shortcuts.

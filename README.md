@@ -3,6 +3,7 @@
 An operating room needs one more clamp, and opening a sealed tray sends everything in it for washing. This page finds the trays and single packs that hold the instrument, and ranks them by how little opening each would disrupt the rest of the day. The stock and the bookings are made up, and it isn't for clinical use.
 
 - **Search** by name, nickname or size, or pick an instrument by sight, and say which room is asking. The shortlist shows where each tray sits, how many instruments it sends for washing and which booking it endangers. Pick one to see what it holds and how the later bookings could be met, and to open it.
+- **Add a nickname** beside the name of an instrument that's been found, and that word finds it from then on.
 - **The clock** starts at 09:40. Drag it, and trays leave for their cases and come back.
 - **Bookings** adds a case, cancels one or changes its times, **Stock** quarantines or resterilizes a tray, and **Log** undoes things or starts the day over. The day is saved in your browser.
 
@@ -19,11 +20,14 @@ It's written in Stet, whose pages are experimental. It needs Node 22.15 or later
 
 1. Expired, opened or quarantined trays are never offered.
 2. A tray is called free only if every later booking can have its trays at its start, after waiting cases have taken theirs. Another tray may meet it, or this one's return in time.
-3. A nickname shared by different instruments always prompts a choice, in every spelling that's known.
+3. A nickname shared by different instruments always prompts a choice, in every spelling that's known, whether it's the page's or yours.
 4. If a tray is opened and then only the clock is moved, each booking that was named gets its tray at the minute that was told, or goes without if that was told, and no other booking loses one.
 5. A tray that's been opened for a case is never offered, or counted on for another, until a turnaround after that case ends, however its times have changed.
 6. If a change of times is confirmed and then only the clock is moved, each case that was named as lacking a tray gets it at the minute that was told, or goes without if that was told, and no other lacks one.
 7. No room ever has two cases at once.
+8. A nickname that you've added finds its instrument until you remove it.
+9. With none of yours, the search answers as it did before nicknames could be added.
+10. Adding or removing a nickname changes no tray, booking or verdict.
 
 Beyond the brief, the page does this:
 
@@ -43,6 +47,7 @@ Beyond the brief, the page does this:
 - The clock runs from 07:00 to 19:00, and can't go back before the last entry in the log. A new case has to start after now and end by 21:00, in a room that's free, and takes one tray of each kit.
 - **Undo works only while the clock is at the minute of the latest entry.** At any other time it changes nothing, and says which time the clock has to go back to.
 - Only a case that hasn't started can be canceled, only a sealed tray quarantined, and only an expired or quarantined one resterilized.
+- Opening Add a case dismisses the last act's toast, and that act can still be undone from Log.
 - A save from an older version is played under today's rules. If they refuse it, it's unreadable.
 
 Any case that hasn't ended can have its times changed:
@@ -56,6 +61,17 @@ Any case that hasn't ended can have its times changed:
 - The change and its pushes are one entry in the log, which gives the old and new times of each. Opening the form dismisses the last act's toast, and that act can still be undone from Log.
 - An open form follows what another tab does, and is refused if its own case has been changed or canceled there.
 - **A later booking that's short gets a suggested start.** It's the first five-minute mark after its present start at which, keeping its length, the change is allowed, the booking has all its trays at its start, and no booking that's covered now becomes short. If there's none today, the page says so.
+
+An instrument that's been found can be given nicknames of your own:
+
+- **A nickname is trimmed, and has 2 to 24 characters,** with at least one plain letter from a to z, in either case. A letter with its accent is one character, and so is an emoji. An instrument can have five of yours. Each refusal gives its reason, and changes nothing.
+- **One that the instrument already has is refused,** ignoring capitals, accents and punctuation. So after "Whale-Tail", both "whale tail" and "whaletail" are refused, and both find it.
+- **One that another instrument has is accepted, and then prompts a choice,** even if the two are spaced or punctuated differently. So does one that's another instrument's name.
+- It's shown as it was typed, after the page's own, in the heading, the tiles and the suggestions. Only yours can be removed.
+- The search finds it as it does the page's own: in any capitals, with an "s" added, cut short or beside a size.
+- **They're saved in this browser, apart from the day,** and are the same in every tab. They aren't in the log, and Undo and starting the day over leave them alone.
+- If another tab changes them, a choice or a search that found nothing is answered again. An instrument that's been found stays on the screen.
+- If they can't be read, the page says so and goes on without any of them, until a new one is added. The day is kept.
 
 These are its limits:
 

@@ -18,8 +18,13 @@ pub view Bookings() {
   var is_adding = false
   var changing: TimesForm? = none
 
+  // On a phone, a toast would put its Undo over either form's last button.
+  fn add() {
+    session.dismiss_undo()
+    @is_adding = true
+  }
+
   fn change(form: TimesForm) {
-    // On a phone, a toast would put its Undo over the form's Confirm.
     session.dismiss_undo()
     @changing = form
   }
@@ -33,7 +38,7 @@ pub view Bookings() {
           "Later cases show the trays that they're due to get."
         </p>
       </hgroup>
-      <button class="primary" on.click={@is_adding = true}>
+      <button class="primary" on.click={add()}>
         <Icon name={icons.plus}/>"Add a case"
       </button>
     </header>

@@ -81,3 +81,17 @@ test "only a case that hasn't started can be canceled" {
   tab.click("Bookings")
   expect tab.is_visible("Cancel Lumpectomy") and not tab.is_visible("Cancel Hernia repair")
 }
+
+test "on a short phone the last act's toast doesn't cover Book it, and Log can still undo the act" {
+  set_time_limit(120s)
+  tab = open_tab("/")
+  tab.resize(375, 667)
+  for step in ["Bookings", "Cancel Port placement"] { tab.click(step) }
+  expect tab.count(css(".toast")) == 1
+  tab.click("Add a case")
+  expect tab.count(css(".toast")) == 0
+  tab.click("Book it")
+  expect tab.texts(css("form .alert")) == ["Give the procedure a name."]
+  for step in ["Close", "Log", "Undo the latest", "Bookings"] { tab.click(step) }
+  expect tab.is_visible("Cancel Port placement")
+}

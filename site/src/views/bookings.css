@@ -19,3 +19,9 @@
 }
 
 .buttons { display: flex; gap: 0.4rem }
+
+/* A long word needs a card's whole top line, and a wider bar than the chart would give it. */
+@media (max-width: 30rem) {
+  .panel :global(td):has(.buttons) { order: 9; flex-basis: 100%; margin: 0.3rem 0 0 }
+  .board { --timeline-width: 74rem }
+}

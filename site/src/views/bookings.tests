@@ -206,3 +206,18 @@ test "a case's own tray is still risky if another booking would lose it" {
   expect row(tab, "Emergency")[3..] == ["Vascular set (VAS-1, its own tray since 13:45)", "Covered"]
   expect tab.texts(css(".case[data-standing=short]")) == ["Liver resection"]
 }
+
+test "on a phone no procedure is broken within a word, on its card or on the chart" {
+  set_time_limit(120s)
+  tab = open_tab("/")
+  tab.resize(each(390, 320), 800)
+  tab.click("Bookings")
+  names = tab.bounding_boxes(css("tbody td:first-child"))
+  one_line = tab.bounding_box(css("td", text: "Skin graft")).height
+  expect names.map(name => name.height) == List.filled(14, one_line)
+  for title in tab.texts(css(".case")) {
+    expect not tab.overflows_horizontally(css(".case", text: title))
+  }
+
+  expect not tab.overflows_horizontally(css("html"))
+}

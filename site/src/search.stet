@@ -153,7 +153,7 @@ fn is_match(word: Str, term: Str) -> Bool {
   term.starts_with(word) or word == "{term}s"
 }
 
-fn phrase(text: Str) -> Text { words(text).join(" ") }
+pub fn phrase(text: Str) -> Text { words(text).join(" ") }
 
 // Splits text into words and numbers, without case, accents or punctuation. So "Péan,12,5cm" is
 // "pean", "12.5" and "cm". Whatever could change the meaning is kept, even if nothing matches it,

@@ -2,16 +2,20 @@
 import text_search
 import unicode
 import ./instruments { Instrument }
+import ./nicknames { Nickname }
 
 part proofs/search
 
 pub type Answer = unknown | certain(Instrument) | choice(List<Instrument>)
 
-pub fn look_up(typed: Str) -> Answer {
+// `own` has the nicknames that have been added to the catalog's.
+pub fn look_up(typed: Str, own: [Nickname] = []) -> Answer {
+  spec called = called_by(typed, own)
+
   // A nickname that two instruments share always prompts a choice, and both are in it. That holds
   // whatever else is typed beside it, even a size that only one of them has.
   claim every one: Instrument, other: Instrument {
-    if one != other and is_called(one, typed) and is_called(other, typed) {
+    if one != other and called.has(one) and called.has(other) {
       result is :choice(options) and options.has(one) and options.has(other)
     }
   }
@@ -19,42 +23,44 @@ pub fn look_up(typed: Str) -> Answer {
   // The search never guesses. It's certain only of an instrument that fits every word, when no
   // other could be meant.
   claim if result is :certain(found) {
-    fits_every_word(found, typed)
-      and every other: Instrument { could_mean(other, typed) == (other == found) }
+    fits_every_word(found, typed, own)
+      and every other: Instrument { could_mean(other, typed, own) == (other == found) }
   }
 
-  claim (result is :unknown) == every instrument: Instrument { not could_mean(instrument, typed) }
+  claim (result is :unknown)
+    == every instrument: Instrument { not could_mean(instrument, typed, own) }
 
   // An instrument that fits every word is never passed over for another, or said not to be stocked.
   claim every instrument: Instrument {
-    if fits_every_word(instrument, typed) {
+    if fits_every_word(instrument, typed, own) {
       result == :certain(instrument) or (result is :choice(options) and options.has(instrument))
     }
   }
 
-  options = candidates(typed)
+  options = candidates(typed, own)
   if options.is_empty() { return :unknown }
-  prove options.has(options[0]) and could_mean(options[0], typed)
-  if options.size == 1 and fits_every_word(options[0], typed) { return :certain(options[0]) }
+  prove options.has(options[0]) and could_mean(options[0], typed, own)
+  if options.size == 1 and fits_every_word(options[0], typed, own) { return :certain(options[0]) }
   :choice(options)
 }
 
 // The rule on shared nicknames again, but from the catalog and the typed words alone, so that a
-// slip in `is_called` shows.
+// slip in `called_by` shows.
 pub proof fn shared_nickname_prompts(
   one: Instrument,
   other: Instrument,
   nickname: Str,
   typed: Str,
+  own: [Nickname],
 ) {
   require one != other, one.nicknames().has(nickname), other.nicknames().has(nickname)
   require is_among(nickname, words(typed))
-  claim look_up(typed) is :choice(options) and options.has(one) and options.has(other)
+  claim look_up(typed, own) is :choice(options) and options.has(one) and options.has(other)
 
   is_mentioned(typed, nickname)
 
   // This leads back to the claim in `look_up`.
-  prove is_called(one, typed) and is_called(other, typed)
+  prove called_by(typed, own).has(one) and called_by(typed, own).has(other)
 }
 
 // Some of the words in a row spell the nickname, or its plural.
@@ -67,30 +73,66 @@ spec fn is_among(nickname: Str, said: [Text]) -> Bool {
 }
 
 // The instruments that could be meant. Those that fit every word come first.
-pub fn candidates(typed: Str) -> List<Instrument> {
-  claim every instrument: Instrument { result.has(instrument) == could_mean(instrument, typed) }
+pub fn candidates(typed: Str, own: [Nickname] = []) -> List<Instrument> {
+  claim every instrument: Instrument {
+    result.has(instrument) == could_mean(instrument, typed, own)
+  }
 
   prove every instrument: Instrument { Instrument.all[Int(instrument)] == instrument }
-  possible = Instrument.all.filter(instrument => could_mean(instrument, typed))
-  prove every instrument: Instrument { possible.has(instrument) == could_mean(instrument, typed) }
-  possible.sorted_by(instrument => not fits_every_word(instrument, typed))
+  called = called_by(typed, own)
+  possible = Instrument.all.filter(it => called.has(it) or fits_every_word(it, typed, own))
+  prove every instrument: Instrument {
+    possible.has(instrument) == could_mean(instrument, typed, own)
+  }
+
+  possible.sorted_by(instrument => not fits_every_word(instrument, typed, own))
 }
 
 // The nickname in `typed` that several instruments go by, if there's one.
-pub fn shared_nickname(typed: Str) -> Text? {
-  spoken = Instrument.all.flat_map(it => it.nicknames()).filter(name => mentions(typed, name))
-  spoken.first_where(name => spoken.count(other => other == name) > 1)
+pub fn shared_nickname(typed: Str, own: [Nickname] = []) -> Text? {
+  known = spellings(own)
+  shared = known.first_where(it => {
+    mentions(typed, it.phrase)
+      and known.any(other => other.bearer != it.bearer and other.letters == it.letters)
+  })
+
+  shared?.shown
 }
 
-fn could_mean(instrument: Instrument, typed: Str) -> Bool {
-  is_called(instrument, typed) or fits_every_word(instrument, typed)
+spec fn could_mean(instrument: Instrument, typed: Str, own: [Nickname]) -> Bool {
+  called_by(typed, own).has(instrument) or fits_every_word(instrument, typed, own)
 }
 
-// Whether one of its nicknames is in `typed`, whole or in part. Nothing else about the
-// instrument counts here, so all those that share a nickname get the same answer.
-fn is_called(instrument: Instrument, typed: Str) -> Bool {
-  instrument.nicknames()
-    .any(name => mentions(typed, name) or begins(typed, name) or leans_on(typed, name))
+// One way to type a nickname. Those that have the same `letters` are the same nickname, since
+// nobody can hear a space or a hyphen.
+data Spelling { bearer: Instrument, shown: Text, phrase: Text, letters: Text }
+
+fn spelling(bearer: Instrument, shown: Str, phrase: Str) -> Spelling {
+  Spelling { bearer, shown, phrase, letters: phrase.replace(" ", "") }
+}
+
+fn spellings(own: [Nickname]) -> List<Spelling> {
+  Instrument.all.flat_map(it => it.nicknames().map(name => spelling(it, name, name)))
+    + own.flat_map(
+      it => readings(it.text).map(said => spelling(it.instrument, it.text, said.join(" ")))
+    )
+}
+
+// An added nickname may be typed word by word, or run together as one.
+fn readings(nickname: Str) -> List<List<Text>> {
+  said = words(nickname)
+  if said.size > 1 { [said, [said.join("")]] } else { [said] }
+}
+
+// The instruments that have a nickname in `typed`, whole or in part. Nothing else about them
+// counts here, so all those that share a nickname get the same answer.
+fn called_by(typed: Str, own: [Nickname]) -> List<Instrument> {
+  known = spellings(own)
+  heard = known.filter(it => {
+    mentions(typed, it.phrase) or begins(typed, it.phrase) or leans_on(typed, it, own)
+  })
+
+  known.filter(it => heard.any(other => other.letters == it.letters)).map(it => it.bearer)
 }
 
 fn mentions(typed: Str, nickname: Str) -> Bool {
@@ -103,34 +145,38 @@ fn begins(typed: Str, nickname: Str) -> Bool {
   not start.is_empty() and nickname.starts_with(start)
 }
 
-// The words fit an instrument only with the help of a piece of this nickname, as in "pickup 20 cm".
-fn leans_on(typed: Str, nickname: Str) -> Bool {
-  words(typed).any(word => words(nickname).any(term => is_match(word, term)))
-    and Instrument.all.any(it => {
-      it.nicknames().has(nickname) and fits_every_word(it, typed) and not is_described(it, typed)
-    })
+// The words fit its bearer only with the help of a piece of this nickname, as in "pickup 20 cm".
+fn leans_on(typed: Str, nickname: Spelling, own: [Nickname]) -> Bool {
+  words(typed).any(word => words(nickname.phrase).any(term => is_match(word, term)))
+    and fits_every_word(nickname.bearer, typed, own)
+    and not is_described(nickname.bearer, typed)
 }
 
 fn is_described(instrument: Instrument, typed: Str) -> Bool {
-  are_all_in(words(typed), words(instrument.label()))
+  are_all_in(words(typed), [words(instrument.label())])
 }
 
-pub fn fits_every_word(instrument: Instrument, typed: Str) -> Bool {
-  synonym = if may_be_called_forceps(instrument, typed) { "forceps" } else { "" }
-  are_all_in(words(typed), words("{instrument.label()} {instrument.called} {synonym}"))
+pub fn fits_every_word(instrument: Instrument, typed: Str, own: [Nickname] = []) -> Bool {
+  added = nicknames.given_to(instrument, own).flat_map(text => readings(text))
+  synonym = if may_be_called_forceps(instrument, typed, added) { "forceps" } else { "" }
+  are_all_in(words(typed), [words("{instrument.label()} {instrument.called} {synonym}")] + added)
 }
 
 // A clamp may, but only beside a word of its own, or "forceps" would find every clamp.
-fn may_be_called_forceps(instrument: Instrument, typed: Str) -> Bool {
-  own_words = words("{instrument.title} {instrument.called}")
-  instrument.family == :clamps
-    and words(typed).any(word => own_words.any(term => is_match(word, term)))
+fn may_be_called_forceps(instrument: Instrument, typed: Str, added: [List<Text>]) -> Bool {
+  names = [words("{instrument.title} {instrument.called}")] + added
+  instrument.family == :clamps and words(typed).any(word => is_in(word, names))
 }
 
-fn are_all_in(typed: [Text], terms: [Text]) -> Bool {
+// The names are kept apart, so that the end of one and the start of the next don't make a size.
+fn are_all_in(typed: [Text], names: [List<Text>]) -> Bool {
   not typed.is_empty()
-    and typed.all(word => terms.any(term => is_match(word, term)))
-    and measures(typed).all(measure => measures(terms).has(measure))
+    and typed.all(word => is_in(word, names))
+    and measures(typed).all(measure => names.any(terms => measures(terms).has(measure)))
+}
+
+fn is_in(word: Str, names: [List<Text>]) -> Bool {
+  names.any(terms => terms.any(term => is_match(word, term)))
 }
 
 // A number that says what it is. Handle no. 3 isn't 3 cm long.

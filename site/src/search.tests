@@ -250,3 +250,106 @@ test "a shared nickname prompts a choice beside forceps, and beside a size in mi
     }
   }
 }
+
+fn given(pairs: [(Instrument, Text)]) -> List<Nickname> {
+  pairs.map(((instrument, text)) => Nickname { instrument, text })
+}
+
+test "an added nickname is found in every way that wheaty is" {
+  own = given([(:weitlaner, "Crícket!")])
+  form =
+    each("*", "*S", "“*”", "* 14 cm", "140mm *", "* 16 cm", "* retractor", "* forceps", "the *")
+  (added, listed) = each(("cricket", "wheaty"), ("CRICK", "WHEAT"))
+  expect look_up(form.replace("*", added), own) == look_up(form.replace("*", listed))
+}
+
+test "an added nickname is found by its words, in any order or run together" {
+  own = given([(:kocher, "gator"), (:deaver, "Whale-Tail"), (:allis, "Bob's #2, 6\" pick up")])
+  (typed, answer) = each(
+    ("gator forceps", Answer.certain(:kocher)),
+    ("gator 16 cm", Answer.choice([:kocher])),
+    ("whale tails", Answer.certain(:deaver)),
+    ("tail 30 cm", Answer.certain(:deaver)),
+    ("WhaleTail", Answer.certain(:deaver)),
+    ("bobs", Answer.certain(:allis)),
+    ("gator whale tail", Answer.choice([:kocher, :deaver])),
+  )
+  expect look_up(typed, own) == answer
+  expect look_up(typed) == :unknown
+}
+
+test "an added nickname that another instrument has prompts a choice, in any spelling or piece" {
+  (second, piece) = each(("whale tail", "tail"), ("WHALETAIL", "whalet"))
+  own = given([(:kocher, "Whale-Tail"), (:deaver, second)])
+  expect look_up("tail 18 cm", own) == :choice([:kocher, :deaver])
+  for word in ["whale tail", "whaletails", "whal", piece] {
+    for rest in ["", "18 cm", "300 mm", "Deaver", "Kocher forceps"] {
+      expect look_up("{word} {rest}", own) is :choice(options)
+        and options.sorted_by(it => Int(it)) == [:kocher, :deaver]
+    }
+  }
+}
+
+test "an added nickname that's the page's own for another instrument prompts a choice" {
+  (added, typed, options, heading): (Text, Text, List<Instrument>, Text) = each(
+    ("Wheaty!", "wheaty 14 cm", [Instrument.weitlaner, :kocher], "wheaty"),
+    ("Pick-Ups", "pickups 18 cm", [Instrument.kocher, :adson, :debakey, :toothed], "pickups"),
+    ("CatPaw", "catpaw", [Instrument.kocher, :senn], "CatPaw"),
+    ("CatPaw", "cat paw", [Instrument.senn, :kocher], "cat paw"),
+  )
+  own = given([(:kocher, added)])
+  expect look_up(typed, own) == :choice(options) and shared_nickname(typed, own) == heading
+}
+
+test "a nickname isn't shared by being spelled twice for one instrument" {
+  own = given([(:senn, "catpaw")])
+  expect look_up(each("catpaw", "cat paw"), own) == :certain(:senn)
+  expect shared_nickname("catpaw", own) is none
+}
+
+test "an added nickname that's another instrument's name prompts a choice" {
+  own = given([(:kocher, "Kelly")])
+  expect look_up("kelly", own) == :choice([:kelly, :kocher])
+  expect look_up("Kelly clamp, 16 cm", own) == :choice([:kelly, :kocher])
+}
+
+test "a number in an added nickname isn't taken for a length" {
+  own = given([(:kocher, "big 16"), (:kocher, "cm marks")])
+  expect look_up("big 16", own) == :certain(:kocher)
+  expect look_up("16 cm", own) == look_up("16 cm")
+}
+
+// These are the words and marks that the search treats specially, and some that it doesn't.
+const pieces: List<Text> = [
+  "gator", "Snap", "kelly", "clamp", "forceps", "pick", "ups", "no", "cm", "mm", "s", "16", "12,5",
+  "½", "#", "\"", "'", "-", " ", " ", "é", "鉗",
+]
+
+fn spell(picks: [u8]) -> Text {
+  picks[..min(picks.size, 5)].map(pick => pieces[Int(pick) % pieces.size]).join("")
+}
+
+test "each nickname that's accepted finds its instrument, and none hides one that was found before" (
+  tries: List<(Instrument, List<u8>)>,
+  asked: List<u8>,
+) {
+  var own = nicknames.Nicknames()
+  for (instrument, picks) in tries[..min(tries.size, 8)] {
+    own.add(instrument, spell(picks)) catch _ { continue }
+  }
+
+  for nickname in own.added {
+    expect fits_every_word(nickname.instrument, nickname.text, own.added)
+    expect candidates(nickname.text, own.added).has(nickname.instrument)
+  }
+
+  expect candidates(spell(asked)).all(it => candidates(spell(asked), own.added).has(it))
+}
+
+test "a nickname of any characters is certain of its instrument, unless another fits" (text: Text) {
+  var own = nicknames.Nicknames()
+  own.add(:freer, "zq{text}") catch _ { return }
+  found = look_up("zq{text}", own.added)
+  expect found == :certain(:freer)
+    or (found is :choice(options) and options.size > 1 and options[0] == :freer)
+}

@@ -2,6 +2,7 @@
 import widgets/dialog
 import ./acts { Act }
 import ./day { Room }
+import ./glossary
 import ./instruments { Instrument }
 import ./journal { Entry, Journal }
 import ./search
@@ -36,7 +37,7 @@ pub fn retype(text: Str) {
 pub fn ask(text: Str) {
   @opened = none
   @typed = text
-  @stage = match search.look_up(text) {
+  @stage = match search.look_up(text, glossary.own) {
     :unknown if text.is_blank() => :browsing
     :unknown => :unknown(text.trim())
     :certain(instrument) => :found(instrument, none)
@@ -46,7 +47,7 @@ pub fn ask(text: Str) {
 
 pub fn pick(instrument: Instrument) {
   @opened = none
-  asked = if search.candidates(@typed).size > 1 { some(copy @typed) } else { none }
+  asked = if search.candidates(@typed, glossary.own).size > 1 { some(copy @typed) } else { none }
   @stage = :found(instrument, asked)
   @typed = instrument.label()
 }

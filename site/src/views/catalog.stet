@@ -1,5 +1,7 @@
 // Instruments to pick by sight: all of them, or just those that a search could mean.
+import ../glossary
 import ../instruments { Family, Instrument }
+import ../nicknames
 import ../search
 import ./drawing { Drawing }
 
@@ -30,16 +32,16 @@ pub view Choice(typed: Str, options: [Instrument], on.pick: Instrument) {
   <section class="choice" aria-label="Choose an instrument">
     <hgroup>
       <h2 id="answer" tabindex="-1">
-        if search.shared_nickname(typed) is some(nickname) {
+        if search.shared_nickname(typed, glossary.own) is some(nickname) {
           "Which “{nickname}” do they mean?"
-        } else if options.any(it => search.fits_every_word(it, typed)) {
+        } else if options.any(it => search.fits_every_word(it, typed, glossary.own)) {
           "Which one do they mean?"
         } else {
           "Nothing fits “{typed}” exactly"
         }
       </h2>
       <p>
-        if search.shared_nickname(typed) is not none {
+        if search.shared_nickname(typed, glossary.own) is not none {
           "Different instruments go by that nickname. Check with the room before you open anything."
         } else {
           "Pick the instrument, and check its size."
@@ -66,10 +68,6 @@ view Tile(instrument: Instrument, on.pick) {
 
 // Its size and its nicknames, such as "14 cm · “snap”, “hemostat”".
 pub fn details(instrument: Instrument) -> Text {
-  nicknames = instrument.nicknames().map(name => "“{name}”").join(", ")
-  if nicknames.is_empty() {
-    instrument.size_label()
-  } else {
-    "{instrument.size_label()} · {nicknames}"
-  }
+  quoted = nicknames.shown(instrument, glossary.own).map(name => "“{name}”").join(", ")
+  if quoted.is_empty() { instrument.size_label() } else { "{instrument.size_label()} · {quoted}" }
 }

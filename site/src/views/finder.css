@@ -44,12 +44,10 @@
 
 .suggestion { display: flex; align-items: center; gap: 0.75rem }
 .suggestion .drape { flex: none; width: 6rem; padding: 0.15rem; border-radius: 6px }
-.suggestion small { display: block; color: var(--muted-foreground) }
+.suggestion small { display: block; max-width: min(28rem, 100vw - 11rem); color: var(--muted-foreground); overflow-wrap: anywhere; white-space: normal }
 
 .wanted { display: flex; flex-wrap: wrap; align-items: center; gap: 0.5rem 1rem }
 .wanted .drape { width: min(11rem, 32vw); padding: 0.35rem; border-radius: var(--radius) }
-.wanted hgroup { flex: 0 1 auto; max-width: 50vw }
-.wanted h2 { font-size: clamp(1.2rem, 4vw, 1.5rem) }
 .order { max-width: 27rem; color: var(--muted-foreground); font-size: 0.93rem }
 
 @media (min-width: 62rem) {

@@ -2,6 +2,7 @@
 import icons { Icon }
 import widgets/combobox
 import ../day { Room }
+import ../glossary
 import ../instruments { Instrument }
 import ../request
 import ../search
@@ -9,6 +10,7 @@ import ../session
 import ../wording
 import ./catalog { Catalog, Choice }
 import ./drawing { Drawing }
+import ./nameplate { Nameplate }
 import ./receipt { Receipt }
 import ./sources { Sources }
 
@@ -50,7 +52,7 @@ fn ask(text: Str) {
 }
 
 view SearchForm() {
-  live suggestions = search.candidates(request.typed)
+  live suggestions = search.candidates(request.typed, glossary.own)
 
   <form class="ask" role="search" on.submit={ask(copy request.typed)}>
     <div class="query">
@@ -120,10 +122,7 @@ view Suggestion(instrument: Instrument) {
 view Wanted(instrument: Instrument, asked: Text?) {
   <header class="wanted">
     <span class="drape"><Drawing instrument={instrument}/></span>
-    <hgroup>
-      <h2 id="answer" tabindex="-1">{instrument.title}</h2>
-      <p>{catalog.details(instrument)}</p>
-    </hgroup>
+    <Nameplate key={instrument} instrument={instrument}/>
     if asked is some(typed) {
       <button class="ghost" on.click={ask(typed)}>
         <Icon name={icons.arrow_left}/>"Choose again"

@@ -1,0 +1,144 @@
+import test_tabs { BrowserTab, css, open_tab, role }
+
+with test_tabs
+
+const query = "What does the room need?"
+
+// Returns the answer's heading, or what the page says in its place.
+pub fn find(tab: BrowserTab, typed: Str) -> Text {
+  tab.type(query, typed)
+  tab.press("enter")
+  tab.texts(css("#answer, .finder > .alert")).join("")
+}
+
+pub fn nothing_for(typed: Str) -> Text {
+  "Nothing in stock goes by “{typed}”. Try fewer words, or pick it by sight."
+}
+
+// Tries a nickname for the instrument that's showing, and returns why it's refused.
+pub fn add(tab: BrowserTab, typed: Str) -> List<Text> {
+  if not tab.is_visible("Nickname") { tab.press_in("Add a nickname", "enter") }
+  tab.type("Nickname", typed)
+  tab.press("enter")
+  tab.texts(css(".new-nickname .alert"))
+}
+
+pub fn details(tab: BrowserTab) -> Text { tab.texts(css(".wanted hgroup p"))[0] }
+
+pub fn with_gator() -> BrowserTab {
+  tab = open_tab("/")
+  tab.click("Kocher")
+  expect add(tab, "gator").is_empty()
+  tab
+}
+
+fn first_source(tab: BrowserTab) -> (Text, Text) {
+  (tab.texts(css(".source .code"))[0], tab.texts(css(".source .badge"))[0])
+}
+
+test "a nickname is shown after the page's own, and leads to its instrument's shortlist" {
+  tab = open_tab("/")
+  expect find(tab, "gator") == nothing_for("gator")
+  tab.click("Kocher")
+  tab.click("Add a nickname")
+  tab.type("Nickname", "gator")
+  tab.click("Add")
+  line = "18 cm · “ochsner”, “gator”"
+  expect details(tab) == line
+  tab.click("Clear the search")
+  expect tab.texts(css(".tile[aria-label^=Kocher] small")) == [line]
+  tab.type(query, "GAT")
+  expect tab.texts(css(".suggestion small")) == [line]
+  expect find(tab, "gator") == "Kocher clamp" and first_source(tab) == ("BON-2", "Free")
+}
+
+test "it's found in capitals, in the plural, cut short or beside its size, and suggested for another" {
+  tab = with_gator()
+  for typed in ["GATORS", "gat", "gator 18 cm"] {
+    expect find(tab, typed) == "Kocher clamp" and first_source(tab) == ("BON-2", "Free")
+  }
+
+  expect find(tab, "gator 16 cm") == "Nothing fits “gator 16 cm” exactly"
+  expect tab.texts(css(".choice strong")) == ["Kocher clamp"]
+}
+
+test "a nickname is trimmed, shown as it was typed, and found without its hyphen" {
+  tab = with_gator()
+  expect find(tab, "Deaver") == "Deaver retractor"
+  expect add(tab, "  Whale-Tail ").is_empty()
+  expect details(tab) == "30 cm · “question mark”, “Whale-Tail”"
+  expect find(tab, "whale tail") == "Deaver retractor" and first_source(tab).0 == "THO-1"
+  expect find(tab, "gator") == "Kocher clamp"
+}
+
+test "each refusal gives its reason and changes nothing, and a sixth is refused" {
+  tab = with_gator()
+  for (typed, reason) in [
+    ("", "A nickname needs at least 2 characters."),
+    ("g", "A nickname needs at least 2 characters."),
+    ("18", "A nickname needs a letter from a to z."),
+    ("abcdefghijklmnopqrstuvwxy", "A nickname can have at most 24 characters."),
+    ("Gator!", "It already goes by “gator”."),
+    ("OCHSNER", "It already goes by “ochsner”."),
+  ] {
+    expect add(tab, typed) == [reason] and tab.value("Nickname") == typed
+    expect details(tab) == "18 cm · “ochsner”, “gator”"
+  }
+
+  for typed in ["lobster", "nipper", "duckbill", "penguin"] { expect add(tab, typed).is_empty() }
+  expect add(tab, "toothy") == ["It already has 5 nicknames of yours. Remove one first."]
+  expect details(tab) == "18 cm · “ochsner”, “gator”, “lobster”, “nipper”, “duckbill”, “penguin”"
+}
+
+test "a nickname that's given to a second instrument prompts a choice, until one is removed" {
+  tab = with_gator()
+  expect find(tab, "allis") == "Allis clamp"
+  expect add(tab, "Gator!").is_empty() and details(tab) == "15 cm · “Gator!”"
+  expect find(tab, "gators 15 cm") == "Which “gator” do they mean?"
+  expect tab.texts(css(".choice small")) == ["15 cm · “Gator!”", "18 cm · “ochsner”, “gator”"]
+  tab.click("Allis clamp, 15 cm")
+  expect tab.is_visible("Choose again")
+  tab.click("Remove “Gator!”")
+  expect details(tab) == "15 cm" and find(tab, "gator") == "Kocher clamp"
+}
+
+test "a nickname can be added and removed by keyboard, and Escape adds nothing" {
+  tab = open_tab("/")
+  expect find(tab, "kocher") == "Kocher clamp"
+  for key in ["tab", "enter"] { tab.press(key) }
+  expect tab.is_focused("Nickname")
+  tab.type("Nickname", "lobster")
+  tab.press("escape")
+  expect tab.is_focused("Add a nickname") and details(tab) == "18 cm · “ochsner”"
+
+  tab.press("enter")
+  expect tab.value("Nickname") == ""
+  tab.type("Nickname", "gator")
+  tab.press("enter")
+  expect tab.is_focused("Add a nickname") and tab.has_text(css(".wanted"), "Added “gator”.")
+  for key in ["tab", "enter"] { tab.press(key) }
+  expect tab.is_focused("Add a nickname") and details(tab) == "18 cm · “ochsner”"
+}
+
+test "a half-typed nickname isn't carried over to another instrument" {
+  tab = with_gator()
+  expect add(tab, "g").size == 1
+  tab.click("wheaty")
+  expect not tab.is_visible("Nickname") and details(tab) == "14 cm · “wheaty”"
+}
+
+test "five of the widest nicknames fit a phone, wherever they're shown" {
+  set_time_limit(120s)
+  tab = open_tab("/")
+  tab.resize(360, 800)
+  tab.click("Kocher")
+  for last in ["A", "B", "C", "D", "E"] { expect add(tab, "{"W".repeat(23)}{last}").is_empty() }
+  expect add(tab, "{"W".repeat(23)}A").size == 1
+  expect not tab.overflows_horizontally(css("html"))
+  tab.type(query, "www")
+  expect not tab.overflows_horizontally(css("html"))
+    and not tab.overflows_horizontally(css(".tile[aria-label^=Kocher]"))
+    and not tab.overflows_horizontally(role(:option))
+  popup = tab.bounding_box(role(:option))
+  expect popup.x >= 0.0 and popup.x + popup.width <= 360.0
+}

@@ -4,6 +4,7 @@ import widgets/dialog
 import widgets/tabs
 import widgets/toasts
 import widgets/tooltips
+import ./glossary
 import ./request
 import ./session
 import ./shortlist
@@ -57,6 +58,7 @@ view Page() {
     </nav>
     <main>
       if session.is_save_unreadable { <LostSave/> }
+      if glossary.is_unreadable { <LostNicknames/> }
       <Shortages/>
       <tabs.Panel id="screens">
         match @screen {
@@ -80,6 +82,16 @@ view LostSave() {
     <div>
       <strong>"The saved day couldn't be read, so this is a fresh one."</strong>
       <p>"Trays that you opened or quarantined will show as sealed until you log them again."</p>
+    </div>
+  </div>
+}
+
+view LostNicknames() {
+  <div class="alert warning" role="alert">
+    <Icon name={icons.triangle_alert}/>
+    <div>
+      <strong>"Your nicknames couldn't be read, so the search goes on without them."</strong>
+      <p>"You can add them again. This doesn't affect the day."</p>
     </div>
   </div>
 }

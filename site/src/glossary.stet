@@ -7,6 +7,7 @@ import ./nicknames { Nickname, Nicknames }
 live store = storage.slot("which-tray-nicknames", Nicknames())
 
 pub live own = @store.value.added
+pub live is_unreadable = @store.is_unreadable
 
 pub fn add(instrument: Instrument, typed: Str) {
   @store.change(saved => saved.add(instrument, typed))

@@ -18,6 +18,8 @@ pub type Nicknames { pub readonly added: List<Nickname> }
   claim every instrument in Instrument.all {
     @added.count(it => it.instrument == instrument) <= most_each
   }
+  // allow(slow-guard): the claim above keeps the list short.
+  claim every later, nickname in @added { not @added[..later].has(nickname) }
 
 pub Nicknames is Json
 

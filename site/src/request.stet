@@ -45,6 +45,14 @@ pub fn ask(text: Str) {
   }
 }
 
+// Another tab's nickname can make a choice wrong, or answer a search that found nothing. What's
+// been found stays, since one of its trays may be about to be opened.
+task follow_nicknames {
+  restart on glossary.own
+
+  if @stage is :unknown(_) | :choosing(..) { ask(copy @typed) }
+}
+
 pub fn pick(instrument: Instrument) {
   @opened = none
   asked = if search.candidates(@typed, glossary.own).size > 1 { some(copy @typed) } else { none }

@@ -16,7 +16,7 @@ pub fn nothing_for(typed: Str) -> Text {
 }
 
 // Tries a nickname for the instrument that's showing, and returns why it's refused.
-pub fn add(tab: BrowserTab, typed: Str) -> List<Text> {
+pub fn add_nickname(tab: BrowserTab, typed: Str) -> List<Text> {
   if not tab.is_visible("Nickname") { tab.press_in("Add a nickname", "enter") }
   tab.type("Nickname", typed)
   tab.press("enter")
@@ -28,7 +28,7 @@ pub fn details(tab: BrowserTab) -> Text { tab.texts(css(".wanted hgroup p"))[0] 
 pub fn with_gator() -> BrowserTab {
   tab = open_tab("/")
   tab.click("Kocher")
-  expect add(tab, "gator").is_empty()
+  expect add_nickname(tab, "gator").is_empty()
   tab
 }
 
@@ -65,7 +65,7 @@ test "it's found in capitals, in the plural, cut short or beside its size, and s
 test "a nickname is trimmed, shown as it was typed, and found without its hyphen" {
   tab = with_gator()
   expect find(tab, "Deaver") == "Deaver retractor"
-  expect add(tab, "  Whale-Tail ").is_empty()
+  expect add_nickname(tab, "  Whale-Tail ").is_empty()
   expect details(tab) == "30 cm · “question mark”, “Whale-Tail”"
   expect find(tab, "whale tail") == "Deaver retractor" and first_source(tab).0 == "THO-1"
   expect find(tab, "gator") == "Kocher clamp"
@@ -81,19 +81,19 @@ test "each refusal gives its reason and changes nothing, and a sixth is refused"
     ("Gator!", "It already goes by “gator”."),
     ("OCHSNER", "It already goes by “ochsner”."),
   ] {
-    expect add(tab, typed) == [reason] and tab.value("Nickname") == typed
+    expect add_nickname(tab, typed) == [reason] and tab.value("Nickname") == typed
     expect details(tab) == "18 cm · “ochsner”, “gator”"
   }
 
-  for typed in ["lobster", "nipper", "duckbill", "penguin"] { expect add(tab, typed).is_empty() }
-  expect add(tab, "toothy") == ["It already has 5 nicknames of yours. Remove one first."]
+  for typed in ["lobster", "nipper", "duckbill", "penguin"] { expect add_nickname(tab, typed).is_empty() }
+  expect add_nickname(tab, "toothy") == ["It already has 5 nicknames of yours. Remove one first."]
   expect details(tab) == "18 cm · “ochsner”, “gator”, “lobster”, “nipper”, “duckbill”, “penguin”"
 }
 
 test "a nickname that's given to a second instrument prompts a choice, until one is removed" {
   tab = with_gator()
   expect find(tab, "allis") == "Allis clamp"
-  expect add(tab, "Gator!").is_empty() and details(tab) == "15 cm · “Gator!”"
+  expect add_nickname(tab, "Gator!").is_empty() and details(tab) == "15 cm · “Gator!”"
   expect find(tab, "gators 15 cm") == "Which “gator” do they mean?"
   expect tab.texts(css(".choice small")) == ["15 cm · “Gator!”", "18 cm · “ochsner”, “gator”"]
   tab.click("Allis clamp, 15 cm")
@@ -122,7 +122,7 @@ test "a nickname can be added and removed by keyboard, and Escape adds nothing" 
 
 test "a half-typed nickname isn't carried over to another instrument" {
   tab = with_gator()
-  expect add(tab, "g").size == 1
+  expect add_nickname(tab, "g").size == 1
   tab.click("wheaty")
   expect not tab.is_visible("Nickname") and details(tab) == "14 cm · “wheaty”"
 }
@@ -132,8 +132,8 @@ test "five of the widest nicknames fit a phone, wherever they're shown" {
   tab = open_tab("/")
   tab.resize(360, 800)
   tab.click("Kocher")
-  for last in ["A", "B", "C", "D", "E"] { expect add(tab, "{"W".repeat(23)}{last}").is_empty() }
-  expect add(tab, "{"W".repeat(23)}A").size == 1
+  for last in ["A", "B", "C", "D", "E"] { expect add_nickname(tab, "{"W".repeat(23)}{last}").is_empty() }
+  expect add_nickname(tab, "{"W".repeat(23)}A").size == 1
   expect not tab.overflows_horizontally(css("html"))
   tab.type(query, "www")
   expect not tab.overflows_horizontally(css("html"))

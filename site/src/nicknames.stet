@@ -29,15 +29,40 @@ pub type Refusal = too_short | too_long | no_letter | known(Text) | too_many
 pub fn Nicknames.new() -> Nicknames { Nicknames { added: [] } }
 
 pub fn Nicknames.add(edit self, instrument: Instrument, typed: Str) {
+  spec wanted = unicode.trim(typed)
+  spec is_new = (every listed in instrument.nicknames() { not are_the_same(listed, wanted) })
+    and every other in old @added {
+      other.instrument != instrument or not are_the_same(other.text, wanted)
+    }
+
+  claim succeeds
+    == (2 <= unicode.grapheme_count(wanted) <= 24
+      and (any byte in wanted.bytes { 'a' <= byte <= 'z' or 'A' <= byte <= 'Z' })
+      and is_new
+      and (old @added).count(it => it.instrument == instrument) < 5)
+
+  // The others stay, in their order.
+  claim if fails {
+    identical(self, old self)
+  } else {
+    @added == old @added + [Nickname { instrument, text: wanted }]
+  }
+
   text = unicode.trim(typed)
   if flaw_in(text) is some(flaw) { fail flaw }
   twin = shown(instrument, @added).first_where(other => are_the_same(other, text))
   if twin is some(known) { fail Refusal.known(known) }
-  if given_to(instrument, @added).size >= most_each { fail Refusal.too_many }
+  if @added.count(it => it.instrument == instrument) >= most_each { fail Refusal.too_many }
   @added.push(Nickname { instrument, text })
 }
 
-pub fn Nicknames.remove(edit self, nickname: Nickname) { @added.retain(other => other != nickname) }
+pub fn Nicknames.remove(edit self, nickname: Nickname) {
+  claim every other: Nickname {
+    @added.has(other) == ((old @added).has(other) and other != nickname)
+  }
+
+  @added.retain(other => other != nickname)
+}
 
 pub fn given_to(instrument: Instrument, added: [Nickname]) -> List<Text> {
   added.filter(it => it.instrument == instrument).map(it => it.text)

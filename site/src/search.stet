@@ -37,6 +37,10 @@ pub fn look_up(typed: Str, own: [Nickname] = []) -> Answer {
     }
   }
 
+  claim every instrument: Instrument {
+    is_offered(instrument, result) == could_mean(instrument, typed, own)
+  }
+
   options = candidates(typed, own)
   if options.is_empty() { return :unknown }
   prove options.has(options[0]) and could_mean(options[0], typed, own)
@@ -44,23 +48,49 @@ pub fn look_up(typed: Str, own: [Nickname] = []) -> Answer {
   :choice(options)
 }
 
-// The rule on shared nicknames again, but from the catalog and the typed words alone, so that a
-// slip in `called_by` shows.
+// The rule on shared nicknames again, but from the nicknames and the typed words alone, so that a
+// slip in `called_by` shows. `other` may space the nickname differently.
 pub proof fn shared_nickname_prompts(
   one: Instrument,
   other: Instrument,
   nickname: Str,
+  respaced: Str,
   typed: Str,
   own: [Nickname],
 ) {
-  require one != other, one.nicknames().has(nickname), other.nicknames().has(nickname)
+  require one != other, goes_by(one, nickname, own), goes_by(other, respaced, own)
+  require nickname.replace(" ", "") == respaced.replace(" ", "")
   require is_among(nickname, words(typed))
   claim look_up(typed, own) is :choice(options) and options.has(one) and options.has(other)
 
   is_mentioned(typed, nickname)
+  is_spelled(one, nickname, own)
+  is_spelled(other, respaced, own)
 
   // This leads back to the claim in `look_up`.
   prove called_by(typed, own).has(one) and called_by(typed, own).has(other)
+}
+
+// An added nickname finds its instrument, by itself or amid other words, whatever else is added.
+pub proof fn added_nickname_finds(nickname: Nickname, typed: Str, own: [Nickname]) {
+  require own.has(nickname)
+  require words(typed) == words(nickname.text) or is_among(phrase(nickname.text), words(typed))
+  claim is_offered(nickname.instrument, look_up(typed, own))
+
+  is_mentioned(typed, phrase(nickname.text))
+  known = spelling(nickname.instrument, nickname.text, phrase(nickname.text))
+  prove spellings(own).has(known) and mentions(typed, known.phrase)
+  prove if called_by(typed, own) returns called { called.has(known.bearer) }
+}
+
+spec fn is_offered(instrument: Instrument, answer: Answer) -> Bool {
+  answer == :certain(instrument) or (answer is :choice(options) and options.has(instrument))
+}
+
+spec fn goes_by(instrument: Instrument, nickname: Str, own: [Nickname]) -> Bool {
+  instrument.nicknames().has(nickname) or any added in own {
+    added.instrument == instrument and phrase(added.text) == nickname
+  }
 }
 
 // Some of the words in a row spell the nickname, or its plural.
@@ -112,10 +142,55 @@ fn spelling(bearer: Instrument, shown: Str, phrase: Str) -> Spelling {
 }
 
 fn spellings(own: [Nickname]) -> List<Spelling> {
-  Instrument.all.flat_map(it => it.nicknames().map(name => spelling(it, name, name)))
-    + own.flat_map(
-      it => readings(it.text).map(said => spelling(it.instrument, it.text, said.join(" ")))
-    )
+  claim every bearer: Instrument {
+    every name in bearer.nicknames() { result.has(spelling(bearer, name, name)) }
+  }
+
+  claim every it in own { phrase(it.text) returns _ }
+  claim every it in own {
+    result.has(spelling(it.instrument, it.text, phrase(it.text)))
+  }
+
+  listed = Instrument.all.flat_map(it => listed_spellings(it))
+  added = own.flat_map(it => added_spellings(it))
+  prove every bearer: Instrument { Instrument.all[Int(bearer)] == bearer }
+  prove every bearer in Instrument.all {
+    every it in listed_spellings(bearer) { listed.has(it) }
+  }
+
+  prove every nickname in own {
+    every it in added_spellings(nickname) { added.has(it) }
+  }
+
+  prove every bearer in Instrument.all {
+    every name in bearer.nicknames() { listed_spellings(bearer).has(spelling(bearer, name, name)) }
+  }
+
+  prove every bearer in Instrument.all {
+    every name in bearer.nicknames() { listed.has(spelling(bearer, name, name)) }
+  }
+
+  prove every it in own {
+    added_spellings(it).has(spelling(it.instrument, it.text, phrase(it.text)))
+  }
+
+  prove every it in own { added.has(spelling(it.instrument, it.text, phrase(it.text))) }
+  listed + added
+}
+
+fn listed_spellings(bearer: Instrument) -> List<Spelling> {
+  claim every name in bearer.nicknames() { result.has(spelling(bearer, name, name)) }
+
+  bearer.nicknames().map(name => spelling(bearer, name, name))
+}
+
+fn added_spellings(added: Nickname) -> List<Spelling> {
+  claim phrase(added.text) returns _
+  claim result.has(spelling(added.instrument, added.text, phrase(added.text)))
+
+  found = readings(added.text).map(said => spelling(added.instrument, added.text, said.join(" ")))
+  prove found[0] == spelling(added.instrument, added.text, phrase(added.text))
+  found
 }
 
 // An added nickname may be typed word by word, or run together as one.
@@ -127,6 +202,12 @@ fn readings(nickname: Str) -> List<List<Text>> {
 // The instruments that have a nickname in `typed`, whole or in part. Nothing else about them
 // counts here, so all those that share a nickname get the same answer.
 fn called_by(typed: Str, own: [Nickname]) -> List<Instrument> {
+  claim every one in spellings(own) {
+    every other in spellings(own) {
+      if mentions(typed, one.phrase) and one.letters == other.letters { result.has(other.bearer) }
+    }
+  }
+
   known = spellings(own)
   heard = known.filter(it => {
     mentions(typed, it.phrase) or begins(typed, it.phrase) or leans_on(typed, it, own)

@@ -31,3 +31,13 @@ proof fn joins_at(said: [Text], at: Int) {
 
   if 0 < at < said.size - 1 { joins_at(said[..said.size - 1], at) }
 }
+
+proof fn is_spelled(instrument: Instrument, nickname: Str, own: [Nickname]) {
+  claim if spellings(own) returns all and goes_by(instrument, nickname, own) {
+    any known in all {
+      known.bearer == instrument
+        and known.phrase == nickname
+        and known.letters == nickname.replace(" ", "")
+    }
+  }
+}

@@ -85,7 +85,10 @@ test "each refusal gives its reason and changes nothing, and a sixth is refused"
     expect details(tab) == "18 cm · “ochsner”, “gator”"
   }
 
-  for typed in ["lobster", "nipper", "duckbill", "penguin"] { expect add_nickname(tab, typed).is_empty() }
+  for typed in ["lobster", "nipper", "duckbill", "penguin"] {
+    expect add_nickname(tab, typed).is_empty()
+  }
+
   expect add_nickname(tab, "toothy") == ["It already has 5 nicknames of yours. Remove one first."]
   expect details(tab) == "18 cm · “ochsner”, “gator”, “lobster”, “nipper”, “duckbill”, “penguin”"
 }
@@ -132,7 +135,10 @@ test "five of the widest nicknames fit a phone, wherever they're shown" {
   tab = open_tab("/")
   tab.resize(360, 800)
   tab.click("Kocher")
-  for last in ["A", "B", "C", "D", "E"] { expect add_nickname(tab, "{"W".repeat(23)}{last}").is_empty() }
+  for last in ["A", "B", "C", "D", "E"] {
+    expect add_nickname(tab, "{"W".repeat(23)}{last}").is_empty()
+  }
+
   expect add_nickname(tab, "{"W".repeat(23)}A").size == 1
   expect not tab.overflows_horizontally(css("html"))
   tab.type(query, "www")

@@ -87,9 +87,9 @@ test "whatever is accepted is read back from a save" (tries: List<(Instrument, T
 }
 
 test "a save that breaks the limits can't be read" {
-  (text, count) = each(("gator", 5), ("gator", 6), ("g", 1), ("18", 1))
-  entries =
-    List.filled_by(count, n => "\{\"instrument\":\"kocher\",\"text\":\"{text.repeat(n % 4 + 1)}\"}")
+  five: List<Text> = ["gator", "lobster", "nipper", "duckbill", "penguin"]
+  texts: List<Text> = each(five, five + ["toothy"], ["g"], ["18"], ["gator", "gator"])
+  entries = texts.map(text => "\{\"instrument\":\"kocher\",\"text\":\"{text}\"}")
   saved = json.try_decode<Nicknames>("\{\"added\":[{entries.join(",")}]}")
-  expect (saved is not none) == (count == 5)
+  expect (saved is not none) == (texts == five)
 }

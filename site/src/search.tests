@@ -353,3 +353,71 @@ test "a nickname of any characters is certain of its instrument, unless another 
   expect found == :certain(:freer)
     or (found is :choice(options) and options.size > 1 and options[0] == :freer)
 }
+
+// The search as it was before nicknames could be added, with the heading that a choice had.
+fn catalog_answer(typed: Str) -> (Answer, Text?) {
+  fitting = Instrument.all.filter(it => fits_catalog(it, typed))
+  leaning = fitting.filter(it => not are_catalog_terms(typed, it.label()))
+  others = Instrument.all.filter(instrument => {
+    not fitting.has(instrument) and instrument.nicknames().any(name => {
+      mentions(typed, name)
+        or begins(typed, name)
+        or (has_a_word_of(typed, name) and leaning.any(it => it.nicknames().has(name)))
+    })
+  })
+
+  spoken = Instrument.all.flat_map(it => it.nicknames()).filter(name => mentions(typed, name))
+  shared = spoken.first_where(name => spoken.count(other => other == name) > 1)
+  match (fitting.size, others.size) {
+    (0, 0) => (:unknown, shared)
+    (1, 0) => (:certain(fitting[0]), shared)
+    else => (:choice(fitting + others), shared)
+  }
+}
+
+fn fits_catalog(instrument: Instrument, typed: Str) -> Bool {
+  is_forceps =
+    instrument.family == :clamps and has_a_word_of(typed, "{instrument.title} {instrument.called}")
+  are_catalog_terms(
+    typed,
+    "{instrument.label()} {instrument.called} {if is_forceps { "forceps" } else { "" }}",
+  )
+}
+
+fn has_a_word_of(typed: Str, text: Str) -> Bool {
+  words(typed).any(word => words(text).any(term => is_match(word, term)))
+}
+
+fn are_catalog_terms(typed: Str, text: Str) -> Bool {
+  not words(typed).is_empty()
+    and words(typed).all(word => words(text).any(term => is_match(word, term)))
+    and measures(words(typed)).all(measure => measures(words(text)).has(measure))
+}
+
+// Its names whole, run together, word by word, cut short and in the plural.
+fn ways_to_say(instrument: Instrument) -> List<Text> {
+  (instrument.nicknames() + [instrument.title]).flat_map(name => {
+    [name, name.replace(" ", "")]
+      + words(name).flat_map(word => [word, word.first_bytes(2), "{word}s"])
+  })
+}
+
+test "with no nickname added, each way to say an instrument is answered as it was before" {
+  set_time_limit(120s)
+  instrument = Instrument.all[each(0..Instrument.all.size)]
+  for said in Set.of(ways_to_say(instrument)) {
+    for typed in [said, "{said} {instrument.size_label()}", "{said} forceps"] {
+      expect (look_up(typed, []), shared_nickname(typed, [])) == catalog_answer(typed)
+    }
+  }
+}
+
+test "with no nickname added, a mix of names and other text is answered as it was before" (
+  names: [(Instrument, u8); 2],
+  rest: List<u8>,
+) {
+  said = names.map(((it, pick)) => ways_to_say(it)[Int(pick) % ways_to_say(it).size])
+  for typed in [said.join(" "), "{said[0]} {spell(rest)}", spell(rest)] {
+    expect (look_up(typed, []), shared_nickname(typed, [])) == catalog_answer(typed)
+  }
+}

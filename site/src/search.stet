@@ -64,6 +64,8 @@ pub proof fn shared_nickname_prompts(
   claim look_up(typed, own) is :choice(options) and options.has(one) and options.has(other)
 
   is_mentioned(typed, nickname)
+
+  // The search knows each one's spelling of it.
   is_spelled(one, nickname, own)
   is_spelled(other, respaced, own)
 
@@ -153,7 +155,6 @@ fn spellings(own: [Nickname]) -> List<Spelling> {
 
   listed = Instrument.all.flat_map(it => listed_spellings(it))
   added = own.flat_map(it => added_spellings(it))
-  prove every bearer: Instrument { Instrument.all[Int(bearer)] == bearer }
   prove every bearer in Instrument.all {
     every it in listed_spellings(bearer) { listed.has(it) }
   }
@@ -163,15 +164,7 @@ fn spellings(own: [Nickname]) -> List<Spelling> {
   }
 
   prove every bearer in Instrument.all {
-    every name in bearer.nicknames() { listed_spellings(bearer).has(spelling(bearer, name, name)) }
-  }
-
-  prove every bearer in Instrument.all {
     every name in bearer.nicknames() { listed.has(spelling(bearer, name, name)) }
-  }
-
-  prove every it in own {
-    added_spellings(it).has(spelling(it.instrument, it.text, phrase(it.text)))
   }
 
   prove every it in own { added.has(spelling(it.instrument, it.text, phrase(it.text))) }
@@ -188,9 +181,7 @@ fn added_spellings(added: Nickname) -> List<Spelling> {
   claim phrase(added.text) returns _
   claim result.has(spelling(added.instrument, added.text, phrase(added.text)))
 
-  found = readings(added.text).map(said => spelling(added.instrument, added.text, said.join(" ")))
-  prove found[0] == spelling(added.instrument, added.text, phrase(added.text))
-  found
+  readings(added.text).map(said => spelling(added.instrument, added.text, said.join(" ")))
 }
 
 // An added nickname may be typed word by word, or run together as one.

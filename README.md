@@ -66,9 +66,9 @@ An instrument that's been found can be given nicknames of your own:
 
 - **A nickname is trimmed, and has 2 to 24 characters,** with at least one plain letter from a to z, in either case. A letter with its accent is one character, and so is an emoji. An instrument can have five of yours. Each refusal gives its reason, and changes nothing.
 - **One that the instrument already has is refused,** ignoring capitals, accents and punctuation. So after "Whale-Tail", both "whale tail" and "whaletail" are refused, and both find it.
-- **One that another instrument has is accepted, and then prompts a choice,** even if the two are spaced or punctuated differently. So does one that's another instrument's name.
+- **One that another instrument has is accepted, and then prompts a choice,** even if the two are spaced or punctuated differently. So does one that's another instrument's name or a piece of it, so a nickname such as "clamp" makes many searches ask.
 - It's shown as it was typed, after the page's own, in the heading, the tiles and the suggestions. Only yours can be removed.
-- The search finds it as it does the page's own: in any capitals, with an "s" added, cut short or beside a size.
+- The search finds it as it does the page's own: in any capitals, with an "s" added, cut short or beside a size. One of several words is also found by any of them, or run together.
 - **They're saved in this browser, apart from the day,** and are the same in every tab. They aren't in the log, and Undo and starting the day over leave them alone.
 - If another tab changes them, a choice or a search that found nothing is answered again. An instrument that's been found stays on the screen.
 - If they can't be read, the page says so and goes on without any of them, until a new one is added. The day is kept.
@@ -81,7 +81,10 @@ These are its limits:
 - **Suggestions slow Bookings down if hundreds of cases are short.** A move of the clock there took about 0.03 s with 20 short, 0.7 s with 200 and 4 s with 600.
 - **Cases have no priorities.** The last tray goes to the case that starts first, then to the one booked first, even if the other is an emergency.
 - **The preview may draw another tray of the same kit than a case takes,** since it holds the opened tray back where another would do. The same cases wait, for just as long.
-- **Escape empties a half-filled case form,** and drops times that haven't been confirmed.
+- **Escape empties a half-filled case form,** and drops times that haven't been confirmed, or a nickname that hasn't been added.
+- **A plural is only an added "s",** so "pinches" doesn't find "pinch".
+- **Removing a nickname doesn't ask first,** and the only way back is to add it again.
+- **A key in the search box took about 0.08 s longer** with five long nicknames on every instrument, all of which matched.
 
 ## What's proved
 
@@ -127,14 +130,21 @@ Each proof is about the calls that return. They all take the kits' contents and 
 - On any day that a log can give, if the change is made and the clock is moved on, each case that was named gets its tray at just the minute that was told, or never does if that was told. Every other kit of a case that hadn't ended has been opened for it already, or is opened at its start. That's for one move of the clock, as above. (`impact_comes_true`)
 - Just the later bookings that are short get a suggestion. It's the first later five-minute mark that works, and there's none only if no mark does. "Short" there is what the day's plan says. Filling it in is only tested. (`suggestions`, `first_that_works`)
 
-**The search,** for any text:
+**The search,** for any text and any added nicknames:
 
-- If some of its words in a row spell a nickname that two instruments share, or its plural, the answer is a choice that has both. Splitting the text into words, respelling "pick ups" and millimeters, and splitting the catalog's rows into nicknames are only tested. (`shared_nickname_prompts`)
+- If some of its words in a row spell a nickname that two instruments share, or its plural, the answer is a choice that has both. Either may have it from the page or from you, and may space it differently. Splitting the text and your nicknames into words, respelling "pick ups" and millimeters, and splitting the catalog's rows into nicknames are only tested. (`shared_nickname_prompts`)
+- A nickname of yours, typed by itself or amid other words, always has its instrument in the answer. That it goes straight to the shortlist when nothing else could be meant is only tested. (`added_nickname_finds`)
 - An instrument that fits every typed word is always in the answer, and the search is certain only when just one does. What counts as fitting a name, a nickname, a size or "forceps" is only tested, and so is the page's asking when the answer is a choice. (`look_up`)
+
+**Your nicknames:**
+
+- One is accepted exactly when, trimmed, it has 2 to 24 characters and a letter from a to z, is new to its instrument, and would be at most its fifth. It's then kept as it was typed, after the others. One that's refused changes nothing. What counts as the same nickname, and which reason is given, are only tested. (`Nicknames.add`)
+- Removing one takes away just that one. (`Nicknames.remove`)
 
 ## What's checked as it runs
 
 - A saved log is played through before it's used, and gives way to a fresh day if its times go backward or an act is refused. The page says so, until something new is saved. That the page only saves logs which pass is tested, and not proved.
+- Saved nicknames are unreadable if one has the wrong length or no letter, is listed twice, or is an instrument's sixth.
 - An act, an Undo or starting over is dropped if another tab has changed the log since it was seen.
 
 ## What's only tested
@@ -143,12 +153,14 @@ Each proof is about the calls that return. They all take the kits' contents and 
 - Which tray a case takes, how each booking stands, the warning of shortages, the trays that are left out, and how many minutes early or late a tray is said to be.
 - The preview's timeline.
 - Recognizing what's typed. Every shared nickname is tried beside each instrument's name, and amid generated text, capitals and punctuation. Every length is tried in each spelling.
+- That with none of your nicknames the search answers as it did. search.tests keeps the earlier rules as a model, which shares only the splitting and matching of words and sizes. They're compared on every instrument's names, whole and in pieces, and on generated mixes.
+- That adding or removing a nickname changes nothing about the day, and that nicknames outlast a reload, Undo and starting over.
 - What a kit holds, its washing count and its turnaround.
 - Saving, the Undo buttons, double clicks, and two tabs at once.
 - The page itself: its controls, the keyboard, its fit on a phone, and what it draws and says. Page tests read back the lists, figures and timelines.
 
 ## The code
 
-The rules are in site/src, in files that have no vars or views: `search` finds the instrument, `rota` shares out the trays, `shortlist` gives the verdicts, `moves` changes a case's times, `impact` tells what that would do, `suggestion` finds a start that works, and `journal` replays the log over the day in `sample`. The longer proofs are in site/src/proofs. The state is in `session` and `request`, and the views are in site/src/views.
+The rules are in site/src, in files that have no vars or views: `search` finds the instrument, `nicknames` adds and removes yours, `rota` shares out the trays, `shortlist` gives the verdicts, `moves` changes a case's times, `impact` tells what that would do, `suggestion` finds a start that works, and `journal` replays the log over the day in `sample`. The longer proofs are in site/src/proofs. The state is in `session`, `glossary` and `request`, and the views are in site/src/views.
 
-It uses Stet's look, icons, combobox, tabs, dialog, toasts, tooltips and data_table. The shortlist isn't a data_table, because its order is the answer and mustn't be sorted away. The preview's count sheet and times are plain lists of its tooltips. The suggested starts and what a change would do are sentences, so they aren't tables either. Undo doesn't use extra/undo, which keeps its history in memory, because the saved log is already that history. There's no widgets/shortcuts, since the page has no shortcuts.
+It uses Stet's look, icons, combobox, tabs, dialog, toasts, tooltips and data_table. The shortlist isn't a data_table, because its order is the answer and mustn't be sorted away. The preview's count sheet and times are plain lists of its tooltips. The suggested starts and what a change would do are sentences, so they aren't tables either. Undo doesn't use extra/undo, which keeps its history in memory, because the saved log is already that history. Nicknames aren't entered in combobox's MultiSelect, which would split one at a comma, add a half-typed one when the focus leaves, and remove one on Backspace. There's no widgets/shortcuts, since the page has no shortcuts.

@@ -88,37 +88,44 @@ These are its limits:
 
 ## What's proved
 
-Each proof is about the calls that return. They all take the kits' contents and turnarounds as given, and none says what a view draws.
+The proofs are about the answers that the page works out, and don't rule out its failing to give one. They take each kit's contents and turnaround as given. (A kit is a kind of tray, such as the Minor set.) These are only tested, for every rule below:
+
+- That the page asks about the instrument, room and nicknames that you gave it, and shows the answer correctly.
+- That an allowed act gets from its form or button to its rule, which includes reading a time and finding a tray by its code.
 
 **What's offered,** for any stock and bookings:
 
-- The shortlist has no tray that's expired, in quarantine or not yet back from a trip, and has every other tray that holds the instrument, once. (`shortlist`)
+- The shortlist has no tray that's expired, in quarantine or not yet back from being opened or resterilized, and has every other tray that holds the instrument, once. (`shortlist`)
 - On any day that a log can give, no tray is offered while a case that's under way is without one of its kit. (`shortlist`)
-- It's in the order that's given above, and a risky tray is never above one that isn't. The first key counts the kits that cases would wait longer for. That this is the number of bookings is only tested. (`shortlist`)
+- The shortlist is in the order that's given above, and a risky tray is never above one that isn't. The order counts each kit that a booking would wait longer for. That this never counts one booking twice is only tested. (`shortlist`)
 
 **The day on record,** for any log that can be played over the sample day:
 
-- A case that has started has a tray of each of its kits on record as away until a turnaround after it ends. The exception is a kit whose trays have all been away at every minute of the case so far, or are unfit now, or have been resterilized since. Moving the clock sends no other tray away, never one that's unfit, and none to a case that has one of that kit already. (`Day.at`, `Journal.today`)
+- A case that has started has a tray of each of its kits, which is away until a turnaround after the case ends. It lacks one only if, at every minute of the case so far, each tray of that kit was away. A tray that's now expired or in quarantine, or has since been resterilized, counts as away. (`Journal.today`)
+- Moving the clock sends trays only to the cases that need them. It never sends one that's expired or in quarantine, or a second of the same kit. (`Day.at`)
 - A tray is only out in the name of a case that's on the books, so a new case never inherits a canceled one's. (`Journal.today`, `book`)
-- A tray that's logged as opened isn't offered for at least its turnaround. One that was unfit in the morning, or has been quarantined, isn't offered unless the log resterilizes it afterward. (`offers_follow_the_log`)
-- A tray that's been opened for a case that's still booked, as its own or as an extra, isn't offered until a turnaround after that case's present end. Nor is it counted on before then, by the day's plan or by any offer's. (`trays_stay_with_their_case`)
+- A tray that's logged as opened isn't offered for at least its turnaround. One that was expired or in quarantine in the morning, or has been quarantined since, isn't offered unless the log resterilizes it afterward. (`offers_follow_the_log`)
+- A tray that's been opened for a case that's still booked, as its own or as an extra, isn't offered until a turnaround after that case's present end. Nor is any other booking counted on to have it before then. (`trays_stay_with_their_case`)
 - No tray leaves before it's back, and no room has two cases at once. A case stays booked unless the log cancels it, at the times that the log last gave it. (`Journal.today`)
 
 **The verdict,** for any stock and bookings:
 
 - A tray is called free **exactly when** there's some way to give every later booking a usable tray of each kit by its start, with this one away until its turnaround is over, and with waiting cases taking the first trays back. (`assess`, `rota.plan`, `no_plan_does_better`)
-- That turnaround starts when the room's earliest unfinished case ends, or at once if it has none. The offer's return time is the one that the verdict used. (`case_in`, `opening_trip`, `assess`)
-- It's that case's own tray exactly when the case hasn't started, is booked for the kit and has none. It's then never said to leave that case without the kit. (`opening_trip`, `assess`)
+- That turnaround starts when the room's earliest unfinished case ends, or at once if it has none. The return time that's given is the one that the verdict used. (`case_in`, `opening_trip`, `assess`)
+- An opened tray is that case's own exactly when the case hasn't started, is booked for the kit and has none. It's then never said to leave that case without the kit. (`opening_trip`, `assess`)
 - The bookings that a tray is said to endanger are just the later ones that would wait longer once it's opened, when cases are served in the order that they start. Which ready tray each takes makes no difference to that. Another order might leave fewer short. That a tie goes to the case booked first is only tested. (`assess`, `waits_are_the_same`)
-- A booking that's said to wait on a tray is the first that the plan has no other tray for as soon, and takes it once it's back. None is said to wait on a free tray if the day could do without it. (`assess`)
-- If a free tray is opened and the clock is moved on, each case that starts has its trays by then. After any tray, a booking that was named as late gets its tray at just that minute, and one that wasn't named gets it no later than it would have. On any day that a log can give, one that was said to go without does, and a case that was already waiting waits no longer. That's for one move of the clock with nothing else done, which is how the page plays the time since the last entry. Putting those minutes into words is only tested. (`verdict_comes_true`)
+- A booking that's said to wait on a tray is the first that no other tray could serve as soon. None is said to wait on a free tray if the day could do without it. (`assess`)
+- The verdict comes true if the tray is opened and then only the clock is moved. That's proved for one move of the clock, which is how the page plays all the time since the last entry. (`verdict_comes_true`)
+  - After a free tray, each later case has its trays by its start.
+  - After any tray, a booking that was named as late gets its tray at just that minute, and one that wasn't named gets it no later than it would have.
+  - On any day that a log can give, a booking that was said to go without does, and a case that was already waiting is delayed no further.
 
 **What can be done:**
 
-- Opening, quarantining, resterilizing, booking and canceling are each accepted exactly when the rules above allow, and change only the tray or the case that's named, except that a canceled case's trays no longer go with any case. One that's refused changes nothing. Getting an allowed act to its rule, which includes finding the tray by its code, is only tested. (acts.stet)
+- Opening, quarantining, resterilizing, booking and canceling are each accepted exactly when the rules above allow, and change only the tray or the case that's named, except that a canceled case's trays no longer go with any case. One that's refused changes nothing. (acts.stet)
 - Undo takes back the latest entry exactly when the clock is at its minute, and otherwise changes nothing. That each button goes through it, and the time that the page names, are only tested. (`Journal.undo`)
 - A resterilized tray isn't sealed until its whole turnaround is over. (`resterilize`)
-- The form books the room, times and sets that it was given. Reading a time is only tested. (`CaseForm.booking`)
+- A case that Add a case accepts has the room, times and sets that were entered. (`CaseForm.booking`)
 - A tray that was shown as risky is only opened after a yes in a dialog, and the same goes for starting the day over. What the dialog says, and that the tray which is logged is the one that was shown, are only tested. These rest on Stet's experimental model of pages. (app.stet)
 
 **A change of times:**
@@ -126,15 +133,15 @@ Each proof is about the calls that return. They all take the kits' contents and 
 - It's only accepted if the rules above allow it, and no case that it moves ends after 21:00. It's always accepted if they do and the room's later cases could follow it back to back by 21:00. One that's refused changes nothing. Which reason is given, and which case it names, are only tested. (`pushes_for`, `retime`)
 - The cases that are pushed are just those of its room that it runs into, directly or through another. Each starts at the minute that the one before it ends, and keeps its length and its turn. (`pushes_for`)
 - Every tray that was opened for a changed or pushed case is back a turnaround after its new end, and stays that case's own or its extra. No other tray or case changes, and each case keeps its place in the books. (`carry_out`)
-- The form works on its own case and the times that were typed. It finds exactly the trays whose return would move and the later cases that would stop being short, on the day that logging the change gives. That Confirm logs the change that's shown is only tested. (`TimesForm.review`, `impact.of`, `retime`)
+- When Change times shows what a change would do, that's for its own case and the times that were typed. It finds exactly the trays whose return would move, and the later cases that would stop being short. That Confirm logs the change that's shown is only tested. (`TimesForm.review`, `impact.of`, `retime`)
 - On any day that a log can give, if the change is made and the clock is moved on, each case that was named gets its tray at just the minute that was told, or never does if that was told. Every other kit of a case that hadn't ended has been opened for it already, or is opened at its start. That's for one move of the clock, as above. (`impact_comes_true`)
-- Just the later bookings that are short get a suggestion. It's the first later five-minute mark that works, and there's none only if no mark does. "Short" there is what the day's plan says. Filling it in is only tested. (`suggestions`, `first_that_works`)
+- Just the later bookings that are short get a suggestion. It's the first later five-minute mark that works, and there's none only if no mark does. Filling it in is only tested. (`suggestions`, `first_that_works`)
 
-**The search,** for any text and any added nicknames:
+**The search,** for any text and any added nicknames. Reading the page's own nicknames from its catalog is only tested, and so is splitting a search or a nickname into words. Splitting drops capitals, accents and punctuation, and respells "pick ups" and millimeters, so it can hide a nickname. One such as "gator 5" isn't found in "gator 5 mm", which is read as "gator 0.5 cm".
 
-- If some of its words in a row spell a nickname that two instruments share, or its plural, the answer is a choice that has both. Either may have it from the page or from you, and may space it differently. Splitting the text and your nicknames into words, respelling "pick ups" and millimeters, and splitting the catalog's rows into nicknames are only tested. (`shared_nickname_prompts`)
-- A nickname of yours, typed by itself or amid other words, always has its instrument in the answer. That it goes straight to the shortlist when nothing else could be meant is only tested. (`added_nickname_finds`)
-- An instrument that fits every typed word is always in the answer, and the search is certain only when just one does. What counts as fitting a name, a nickname, a size or "forceps" is only tested, and so is the page's asking when the answer is a choice. (`look_up`)
+- If some of the typed words in a row spell a nickname that two instruments share, or its plural, the answer is a choice that has both. Either may have it from the page or from you, and may space it differently. (`shared_nickname_prompts`)
+- A nickname of yours, typed whole, by itself or amid other words, always has its instrument in the answer, which may be a choice. Finding it cut short, and going straight to the shortlist when nothing else could be meant, are only tested. (`added_nickname_finds`)
+- An instrument that fits every typed word is always in the answer, and the search goes straight to a shortlist only when just one does. What counts as fitting a name, a nickname, a size or "forceps" is only tested, and so is the page's asking when the answer is a choice. (`look_up`)
 
 **Your nicknames:**
 

@@ -1,4 +1,5 @@
 import test_tabs { BrowserTab, css, open_tab, role, wait }
+import ./session { dropped, not_saved }
 import ./views/nameplate { add_nickname, details, find, nothing_for, with_gator }
 
 with test_tabs
@@ -120,4 +121,18 @@ test "a day that can't be read doesn't take the nicknames with it" {
   expect tab.count(role(:alert)) == 1 and not tab.is_visible(lost)
   for step in ["Log", "Start the day over", "Start over", role(:tab, "Search")] { tab.click(step) }
   expect find(tab, "gator") == "Kocher clamp"
+}
+
+test "after a failed save, a tab goes on from another tab's nicknames and lists what it dropped" {
+  (tab, other) = (open_tab("/"), open_tab("/"))
+  tab.set_storage_full(true)
+  expect find(tab, "Kocher") == "Kocher clamp" and add_nickname(tab, "gator").is_empty()
+  expect tab.is_visible(not_saved)
+  tab.set_storage_full(false)
+  expect find(other, "Allis") == "Allis clamp" and add_nickname(other, "gator").is_empty()
+  expect find(tab, "gator") == "Allis clamp"
+  expect dropped(tab) == ["Added the nickname “gator” to Kocher clamp, 18 cm"]
+  expect find(tab, "Deaver") == "Deaver retractor" and add_nickname(tab, "whale").is_empty()
+  tab.reload()
+  expect find(tab, "whale") == "Deaver retractor" and find(tab, "gator") == "Allis clamp"
 }

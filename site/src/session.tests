@@ -1,5 +1,7 @@
 import json
-import test_tabs { BrowserTab, css, open_tab, wait }
+import test_tabs { BrowserTab, css, open_tab, role, wait }
+import ./views/change_times { open_tray }
+import ./views/nameplate { find }
 
 with test_tabs
 
@@ -104,4 +106,62 @@ test "no Undo changes the day unless the clock is at the minute of the latest en
   if now == 580 { _ = moved.entries.pop() }
   expect saved_log(tab) == moved
   expect tab.is_visible("To undo that, the clock has to go back to 09:40.") == (now != 580)
+}
+
+pub const not_saved = "Your changes couldn't be saved on this device."
+
+pub fn dropped(tab: BrowserTab) -> List<Text> { tab.texts(css(".dropped li")) }
+
+fn offered(tab: BrowserTab, instrument: Str) -> List<Text> {
+  tab.click(role(:tab, "Search"))
+  _ = find(tab, instrument)
+  tab.texts(css(".source .code"))
+}
+
+fn logged(tab: BrowserTab) -> List<Text> {
+  tab.click("Log")
+  tab.texts(css(".entries li"))
+}
+
+const kelly_opened = "09:40 Opened P-03 for OR 2: Kelly clamp, 16 cm"
+
+// There's room again, but nothing has been changed since.
+fn with_p03_unsaved() -> BrowserTab {
+  tab = open_tab("/")
+  tab.set_storage_full(true)
+  open_tray(tab, "P-03", "Kelly", "OR 2")
+  tab.set_storage_full(false)
+  expect tab.is_visible(not_saved)
+  tab
+}
+
+test "after a failed save, a tab goes on from another tab's save and lists what it dropped" {
+  set_time_limit(120s)
+  (tab, other) = (with_p03_unsaved(), open_tab("/"))
+  for step in ["Stock", "Quarantine BON-2"] { other.click(step) }
+  expect offered(tab, "Kocher") == ["MIN-2", "MIN-3", "HYS-1", "MAJ-2", "MAJ-3"]
+  expect dropped(tab) == [kelly_opened] and not tab.is_visible(not_saved)
+  open_tray(tab, "MIN-2", "Kocher", "OR 2")
+  tab.reload()
+  expect logged(tab)
+    == ["09:40 Opened MIN-2 for OR 2: Kocher clamp, 18 cm", "09:40 Quarantined BON-2"]
+}
+
+test "if no other tab has saved, an unsaved entry is saved with the next change" {
+  tab = with_p03_unsaved()
+  open_tray(tab, "BON-2", "Kocher", "OR 2")
+  expect not tab.is_visible(not_saved) and dropped(tab).is_empty()
+  tab.reload()
+  expect logged(tab) == ["09:40 Opened BON-2 for OR 2: Kocher clamp, 18 cm", kelly_opened]
+}
+
+test "a tray that's quarantined in the saved day isn't offered while its Undo is unsaved" {
+  tab = open_tab("/")
+  for step in ["Stock", "Quarantine BON-2"] { tab.click(step) }
+  tab.set_storage_full(true)
+  tab.click("Undo")
+  expect logged(tab).is_empty() and offered(tab, "Volkmann") == ["THO-1"]
+  tab.set_storage_full(false)
+  tab.click("Forward 15 minutes")
+  expect offered(tab, "Volkmann").has("BON-2")
 }

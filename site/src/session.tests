@@ -112,13 +112,13 @@ pub const not_saved = "Your changes couldn't be saved on this device."
 
 pub fn dropped(tab: BrowserTab) -> List<Text> { tab.texts(css(".dropped li")) }
 
-fn offered(tab: BrowserTab, instrument: Str) -> List<Text> {
+pub fn offered(tab: BrowserTab, instrument: Str) -> List<Text> {
   tab.click(role(:tab, "Search"))
   _ = find(tab, instrument)
   tab.texts(css(".source .code"))
 }
 
-fn logged(tab: BrowserTab) -> List<Text> {
+pub fn logged(tab: BrowserTab) -> List<Text> {
   tab.click("Log")
   tab.texts(css(".entries li"))
 }

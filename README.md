@@ -28,6 +28,8 @@ It's written in Stet, whose pages are experimental. It needs Node 22.15 or later
 8. A nickname that you've added finds its instrument until you remove it.
 9. With none of yours, the search answers as it did before nicknames could be added.
 10. Adding or removing a nickname changes no tray, booking or verdict.
+11. No tab offers a tray that the saved day has as opened or quarantined, even after a failed save.
+12. Nothing that you log or add goes unsaved, or is dropped, without the page saying so.
 
 Beyond the brief, the page does this:
 
@@ -73,6 +75,13 @@ An instrument that's been found can be given nicknames of your own:
 - If another tab changes them, a choice or a search that found nothing is answered again. An instrument that's been found stays on the screen.
 - If they can't be read, the page says so and goes on without any of them, until a new one is added. The day is kept.
 
+If a save fails, as when the browser's storage is full:
+
+- **Every screen says so for as long as anything is unsaved,** and that can't be dismissed. The tab keeps its changes, and saves them with the next one once there's room. The day and the nicknames are saved apart, so each waits for a change of its own.
+- **Once another tab saves, this one goes on from that save,** even if it only moved the clock. The two aren't merged. A save of the day drops only the day's unsaved changes, and a save of the nicknames only theirs.
+- **What's dropped is listed on every screen of that tab until it's dismissed,** even after a reload. The list has the entries and nicknames that were added, and those that were taken back or removed, but no move of the clock.
+- **A tray that the saved day has as opened or quarantined stays off the shortlist** while the Undo, resterilizing or other change that frees it is unsaved, and is named below the list. Stock, Bookings and the other trays' verdicts do follow that change. A tray that the saved day has back by this tab's clock is offered as usual.
+
 These are its limits:
 
 - **A canceled case's opened tray keeps its return time,** and belongs to no case that's booked afterward. There's no way to move a case to another room, to change one that has ended, or to log a tray's return.
@@ -83,6 +92,7 @@ These are its limits:
 - **The preview may draw another tray of the same kit than a case takes,** since it holds the opened tray back where another would do. The same cases wait, for just as long.
 - **Escape empties a half-filled case form,** and drops times that haven't been confirmed, or a nickname that hasn't been added.
 - **A plural is only an added "s",** so "pinches" doesn't find "pinch".
+- **Unsaved changes are lost if the tab is reloaded or closed.** The page warns of that, but the browser doesn't ask first.
 - **Removing a nickname doesn't ask first,** and the only way back is to add it again.
 - **A key in the search box took about 0.08 s longer** with five long nicknames on every instrument, all of which matched.
 
@@ -90,7 +100,7 @@ These are its limits:
 
 The proofs are about the answers that the page works out, and don't rule out its failing to give one. They take each kit's contents and turnaround as given. (A kit is a kind of tray, such as the Minor set.) These are only tested, for every rule below:
 
-- That the page asks about the instrument, room and nicknames that you gave it, and shows the answer correctly.
+- That the page asks about the instrument, room and nicknames that you gave it, and shows the answer correctly. That includes following the saved day, and keeping a tray off the shortlist after a failed save.
 - That an allowed act gets from its form or button to its rule, which includes reading a time and finding a tray by its code.
 
 **What's offered,** for any stock and bookings:
@@ -164,10 +174,11 @@ The proofs are about the answers that the page works out, and don't rule out its
 - That adding or removing a nickname changes nothing about the day, and that nicknames outlast a reload, Undo and starting over.
 - What a kit holds, its washing count and its turnaround.
 - Saving, the Undo buttons, double clicks, and two tabs at once.
+- Failed saves, which are rules 11 and 12. saving.tests has two tabs take random steps while storage fills and empties, and compares each one's log, shortlist, nicknames and warnings with a plain model.
 - The page itself: its controls, the keyboard, its fit on a phone, and what it draws and says. Page tests read back the lists, figures and timelines.
 
 ## The code
 
-The rules are in site/src, in files that have no vars or views: `search` finds the instrument, `nicknames` adds and removes yours, `rota` shares out the trays, `shortlist` gives the verdicts, `moves` changes a case's times, `impact` tells what that would do, `suggestion` finds a start that works, and `journal` replays the log over the day in `sample`. The longer proofs are in site/src/proofs. The state is in `session`, `glossary` and `request`, and the views are in site/src/views.
+The rules are in site/src, in files that have no vars or views: `search` finds the instrument, `nicknames` adds and removes yours, `rota` shares out the trays, `shortlist` gives the verdicts, `moves` changes a case's times, `impact` tells what that would do, `suggestion` finds a start that works, and `journal` replays the log over the day in `sample`. The longer proofs are in site/src/proofs. The state is in `session`, `glossary` and `request`, `saving` deals with a save that fails, and the views are in site/src/views.
 
 It uses Stet's look, icons, combobox, tabs, dialog, toasts, tooltips and data_table. The shortlist isn't a data_table, because its order is the answer and mustn't be sorted away. The preview's count sheet and times are plain lists of its tooltips. The suggested starts and what a change would do are sentences, so they aren't tables either. Undo doesn't use extra/undo, which keeps its history in memory, because the saved log is already that history. Nicknames aren't entered in combobox's MultiSelect, which would split one at a comma, add a half-typed one when the focus leaves, and remove one on Backspace. There's no widgets/shortcuts, since the page has no shortcuts.

@@ -24,6 +24,9 @@ html, body { background: var(--sidebar) }
 /* These take the focus only so that a screen reader starts reading there. */
 h2[tabindex="-1"] { outline: none; scroll-margin: 20rem }
 
+/* The focus mustn't go under a warning that's stuck to the top. */
+html:has(.saving .alert) { scroll-padding-top: 35vh }
+
 /* The label on a tray. */
 .code {
   padding: 0.05em 0.4em;

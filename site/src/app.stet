@@ -6,6 +6,7 @@ import widgets/toasts
 import widgets/tooltips
 import ./glossary
 import ./request
+import ./saving
 import ./session
 import ./shortlist
 import ./wording
@@ -57,6 +58,10 @@ view Page() {
       </tabs.Tabs>
     </nav>
     <main>
+      <div class="saving">
+        if session.is_unsaved or glossary.is_unsaved { <Unsaved/> }
+        if not saving.dropped.is_empty() { <Dropped/> }
+      </div>
       if session.is_save_unreadable { <LostSave/> }
       if glossary.is_unreadable { <LostNicknames/> }
       <Shortages/>
@@ -73,6 +78,32 @@ view Page() {
     <dialog.ConfirmDialog/>
     <toasts.ToastList/>
     <tooltips.Tooltips/>
+  </div>
+}
+
+view Unsaved() {
+  <div class="alert warning" role="alert">
+    <Icon name={icons.triangle_alert}/>
+    <div>
+      <strong>"Your changes couldn't be saved on this device."</strong>
+      if session.is_unsaved { <p>"A reload would lose your changes to the day."</p> }
+      if glossary.is_unsaved {
+        <p>"A reload would lose your changes to the nicknames."</p>
+      }
+    </div>
+  </div>
+}
+
+view Dropped() {
+  <div class="alert danger dropped" role="alert">
+    <Icon name={icons.triangle_alert}/>
+    <div>
+      <strong>"These were dropped when another tab saved. Enter them again if need be."</strong>
+      <ul>
+        for i, line in saving.dropped key i { <li>{line}</li> }
+      </ul>
+      <button class="small" on.click={saving.dismiss_dropped()}>"Dismiss the list"</button>
+    </div>
   </div>
 }
 

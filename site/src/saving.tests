@@ -1,5 +1,6 @@
 // Two tabs change the day and the nicknames while storage fills and empties, beside a plain model
 // of what's saved and what each tab has.
+import random
 import test_tabs { BrowserTab, css, open_tab, role, wait }
 import ./session { dropped, logged, not_saved, offered }
 import ./views/change_times { open_tray }
@@ -113,11 +114,25 @@ fn expect_as_modeled(steps: [Step]) {
   expect logged(fresh) == day.saved.reversed().map(it => it.added)
 }
 
-test "whichever saves fail, no tab offers a tray that's saved as out, or loses work in silence" (
-  steps: [Step; 8],
-) {
+// A step takes over a second, so there are a few long walks and not many generated short ones.
+test "whichever saves fail, no tab offers a tray that's saved as out, or loses work in silence" {
   set_time_limit(120s)
+  var rng = random.new(each(0..6))
+  var steps = List<Step>()
+  for _ in 0..14 {
+    deed = Deed.all[rng.below(Deed.all.size)]
+    steps.push(Step { side: rng.below(2), is_full: rng.below(2) == 0, deed })
+  }
+
   expect_as_modeled(steps)
+}
+
+test "undoing the only unsaved entry saves nothing, so another tab keeps its own" {
+  expect_as_modeled([
+    Step { side: 0, is_full: true, deed: :open },
+    Step { side: 1, is_full: true, deed: :open },
+    Step { side: 0, is_full: false, deed: :undo },
+  ])
 }
 
 test "a tab can lose work twice, and each tab can lose it to the other" {

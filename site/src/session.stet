@@ -4,15 +4,32 @@ import widgets/toasts
 import ./acts { Act }
 import ./clock
 import ./journal { Entry, Journal, TooLate }
+import ./saving
 import ./wording
 
 const save_key = "which-tray"
 
-live store = storage.slot(save_key, journal.fresh(), from_text: journal.read)
+live slot = storage.slot(save_key, journal.fresh(), from_text: journal.read, shows_notice: false)
+
+live store = saving.kept(
+  @slot,
+  save_key,
+  journal.fresh(),
+  journal.read,
+  on.drop: saving.list_as_dropped(wording.log_changes(value.base.entries, value.value.entries)),
+)
 
 pub live log = @store.value
 pub live today = @log.today()
 pub live is_save_unreadable = @store.is_unreadable
+pub live is_unsaved = @store.is_unsaved
+
+// The codes of the trays that only an unsaved change would put on offer.
+pub live withheld = if @is_unsaved and @store.saved is some(saved) {
+  saved.keeps_out(@log.now)
+} else {
+  []
+}
 
 type Outdated {}
 
@@ -72,7 +89,7 @@ pub fn start_over(entries: List<Entry>) {
   }
 
   // An unreadable save already reads as a fresh day, so the slot has seen no need to replace it.
-  if @store.is_unreadable { _ = Storage.set(:local, save_key, none) }
+  if @store.is_unreadable { @store.erase() }
 }
 
 fn say_nothing_was_done() {

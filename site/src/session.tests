@@ -165,3 +165,69 @@ test "a tray that's quarantined in the saved day isn't offered while its Undo is
   tab.click("Forward 15 minutes")
   expect offered(tab, "Volkmann").has("BON-2")
 }
+
+test "what's unsaved, and then what's dropped, is told on every screen until it's dismissed" {
+  set_time_limit(120s)
+  (tab, other) = (with_p03_unsaved(), open_tab("/"))
+  screens = ["Bookings", "Stock", "Log", role(:tab, "Search")]
+  wait(1m)
+  for screen in screens {
+    tab.click(screen)
+    expect tab.is_visible(not_saved)
+  }
+
+  other.click("Forward 15 minutes")
+  tab.click("Forward 15 minutes")
+  tab.reload()
+  for screen in screens {
+    tab.click(screen)
+    expect dropped(tab) == [kelly_opened] and dropped(other).is_empty()
+  }
+
+  tab.click("Dismiss the list")
+  expect tab.count(role(:alert)) == 0
+  tab.reload()
+  expect tab.count(role(:alert)) == 0 and tab.texts(role(:timer)) == ["10:10"]
+}
+
+test "a tab with unsaved work that hasn't heard of another's save doesn't open its tray" {
+  tab = with_p03_unsaved()
+  expect offered(tab, "Kocher")[0] == "BON-2"
+  var saved = journal.fresh()
+  saved.record(:quarantine("BON-2"))
+  tab.store(:local, "which-tray", json.encode(saved), is_heard: false)
+  tab.click("Open BON-2 for OR 2")
+  expect tab.is_visible("Nothing was done, because the day has just changed. Look again.")
+  expect saved_log(tab) == saved and dropped(tab) == [kelly_opened]
+  expect not offered(tab, "Kocher").has("BON-2")
+}
+
+test "a dropped entry can be logged again, even if that gives the very log that wasn't saved" {
+  (tab, other) = (with_p03_unsaved(), open_tab("/"))
+  for step in ["Kocher", "Open BON-2 for OR 2"] { other.click(step) }
+  wait(1s)
+  other.click("Undo")
+  open_tray(tab, "P-03", "Kelly", "OR 2")
+  expect not tab.is_visible(not_saved) and logged(other) == [kelly_opened]
+}
+
+test "a tab with unsaved work says so if the save becomes unreadable, and can start over" {
+  lost = "The saved day couldn't be read, so this is a fresh one."
+  tab = with_p03_unsaved()
+  tab.store(:local, "which-tray", "nonsense")
+  expect tab.is_visible(lost) and dropped(tab) == [kelly_opened] and logged(tab).is_empty()
+  tab.set_storage_full(each(false, true))
+  for step in ["Start the day over", "Start over"] { tab.click(step) }
+  expect not tab.is_visible(lost) and not tab.is_visible(not_saved)
+}
+
+test "an unsaved resterilizing doesn't bring a tray back, but an unsaved move of the clock does" {
+  set_time_limit(120s)
+  tab = open_tab("/")
+  open_tray(tab, "P-03", "Kelly", "OR 2")
+  tab.set_storage_full(true)
+  for step in ["Stock", "Resterilize P-06"] { tab.click(step) }
+  tab.type("Time of day", "720")
+  expect offered(tab, "Kelly").has("P-03") and not offered(tab, "Mixter").has("P-06")
+  expect tab.texts(css(".left-out li")).has("P-06 Opened or quarantined in the saved day")
+}

@@ -3,8 +3,10 @@ import ./acts { Act }
 import ./clock { span, time }
 import ./day { Booking, Day, Room }
 import ./impact { Return }
+import ./journal { Entry }
 import ./kits { Kit }
 import ./moves { Move }
+import ./nicknames { Nickname }
 import ./rota { Need }
 import ./schedule { Supply }
 import ./shortlist { Offer, Shortfall }
@@ -158,6 +160,21 @@ pub fn deed(act: Act) -> Text {
       if pushes.is_empty() { change } else { "{change}, which pushed {pushed}" }
     }
   }
+}
+
+// What was done to turn one log into the other.
+pub fn log_changes(before: [Entry], after: [Entry]) -> List<Text> {
+  var shared = 0
+  while shared < before.size and after.get(shared) == before[shared] { shared += 1 }
+  before[shared..].map(it => "Took back: {time(it.at)} {deed(it.act)}")
+    + after[shared..].map(it => "{time(it.at)} {deed(it.act)}")
+}
+
+pub fn nickname_changes(before: [Nickname], after: [Nickname]) -> List<Text> {
+  (removed, added) =
+    (before.filter(it => not after.has(it)), after.filter(it => not before.has(it)))
+  removed.map(it => "Removed the nickname “{it.text}” from {it.instrument.label()}")
+    + added.map(it => "Added the nickname “{it.text}” to {it.instrument.label()}")
 }
 
 // A toast only counts the pushes, since a list of them could cover a phone's screen.

@@ -9,7 +9,9 @@ import ../wording
 import ./preview { Preview }
 
 pub view Sources(instrument: Instrument) {
-  live offers = shortlist.shortlist(session.today, instrument, request.room)
+  live sealed = shortlist.shortlist(session.today, instrument, request.room)
+  live offers = @sealed.filter(it => not session.withheld.has(it.tray.code))
+  live withheld = @sealed.map(it => it.tray).filter(it => session.withheld.has(it.code))
   live left_out = shortlist.left_out(session.today, instrument)
 
   var chosen: Size? = none
@@ -38,7 +40,7 @@ pub view Sources(instrument: Instrument) {
         </div>
       }
     }
-    if not @left_out.is_empty() { <LeftOut trays={@left_out}/> }
+    if @left_out.size + @withheld.size > 0 { <LeftOut trays={@left_out} withheld={@withheld}/> }
   </section>
 }
 
@@ -77,12 +79,15 @@ view Badge(offer: Offer) {
 }
 
 // These are named so that nobody goes looking for them, but they can't be picked.
-view LeftOut(trays: [Tray]) {
+view LeftOut(trays: [Tray], withheld: [Tray]) {
   <aside class="left-out">
     <h3>"Holds one, but can't be offered"</h3>
     <ul>
       for tray in trays {
         <li><span class="code">{tray.code}</span>" {wording.status(tray, session.today.now)}"</li>
+      }
+      for tray in withheld {
+        <li><span class="code">{tray.code}</span>" Opened or quarantined in the saved day"</li>
       }
     </ul>
   </aside>

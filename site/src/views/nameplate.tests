@@ -148,3 +148,41 @@ test "five of the widest nicknames fit a phone, wherever they're shown" {
   popup = tab.bounding_box(role(:option))
   expect popup.x >= 0.0 and popup.x + popup.width <= 360.0
 }
+
+const shared_warning =
+  "Different instruments go by that nickname. Check with the room before you open anything."
+
+fn with_nicknames(pairs: [(Text, Text)]) -> BrowserTab {
+  tab = open_tab("/")
+  for (name, nickname) in pairs {
+    _ = find(tab, name)
+    expect add_nickname(tab, nickname).is_empty()
+  }
+
+  tab
+}
+
+test "a nickname whose plural is the page's own prompts a choice, even beside a size" {
+  set_time_limit(120s)
+  tab = with_nicknames([("Allis", "pickup")])
+  all: List<Text> = ["Allis clamp", "Adson forceps", "DeBakey forceps", "Toothed tissue forceps"]
+  for typed in ["pickup", "pickups", "pickup 15 cm", "pick 15"] {
+    _ = find(tab, typed)
+    expect tab.texts(css(".choice strong")) == all
+    expect tab.is_visible(shared_warning) == (typed != "pick 15")
+  }
+
+  expect find(tab, "Allis 15 cm") == "Allis clamp"
+}
+
+test "two nicknames that differ only by an s are one shared nickname" {
+  set_time_limit(120s)
+  tab = with_nicknames([("Kocher", "gator"), ("Allis", "gators")])
+  for typed in ["gator", "gators", "gator 18 cm", "gat", "gat 15"] {
+    is_whole = typed.starts_with("gator")
+    expect find(tab, typed)
+      == if is_whole { "Which “gator” do they mean?" } else { "Which one do they mean?" }
+    expect tab.texts(css(".choice strong")).sorted() == ["Allis clamp", "Kocher clamp"]
+    expect tab.is_visible(shared_warning) == is_whole
+  }
+}

@@ -49,7 +49,8 @@ pub fn look_up(typed: Str, own: [Nickname] = []) -> Answer {
 }
 
 // The rule on shared nicknames again, but from the nicknames and the typed words alone, so that a
-// slip in `called_by` shows. `other` may space the nickname differently.
+// slip in `called_by` shows. `other` may space the nickname differently, and either may have it
+// in the plural.
 pub proof fn shared_nickname_prompts(
   one: Instrument,
   other: Instrument,
@@ -59,7 +60,7 @@ pub proof fn shared_nickname_prompts(
   own: [Nickname],
 ) {
   require one != other, goes_by(one, nickname, own), goes_by(other, respaced, own)
-  require nickname.replace(" ", "") == respaced.replace(" ", "")
+  require differ_at_most_by_s(nickname.replace(" ", ""), respaced.replace(" ", ""))
   require is_among(nickname, words(typed))
   claim look_up(typed, own) is :choice(options) and options.has(one) and options.has(other)
 
@@ -83,6 +84,10 @@ pub proof fn added_nickname_finds(nickname: Nickname, typed: Str, own: [Nickname
   known = spelling(nickname.instrument, nickname.text, phrase(nickname.text))
   prove spellings(own).has(known) and mentions(typed, known.phrase)
   prove if called_by(typed, own) returns called { called.has(known.bearer) }
+}
+
+spec fn differ_at_most_by_s(one: Str, other: Str) -> Bool {
+  one == other or one == "{other}s" or other == "{one}s"
 }
 
 spec fn is_offered(instrument: Instrument, answer: Answer) -> Bool {

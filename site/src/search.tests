@@ -301,6 +301,66 @@ test "an added nickname that's the page's own for another instrument prompts a c
   expect look_up(typed, own) == :choice(options) and shared_nickname(typed, own) == heading
 }
 
+// The text cut short at each place after its first letter, and whole.
+fn cuts_of(text: Str) -> List<Text> {
+  var start = "", cuts = List<Text>()
+  for letter in text.chars {
+    start.push_char(letter)
+    if start.bytes.any(it => it is 'a'..='z' | 'A'..='Z') { cuts.push(start) }
+  }
+
+  cuts
+}
+
+fn expect_always_asked(singular: Str, bearers: [Instrument], own: [Nickname]) {
+  for rest in [Text("")] + bearers.map(it => it.size_label()) {
+    for said in cuts_of("{singular}s") {
+      expect look_up("{said} {rest}", own) is :choice(options)
+        and bearers.all(it => options.has(it))
+    }
+
+    for said in [singular, "{singular}s"] {
+      expect shared_nickname("{said} {rest}", own) is not none
+    }
+  }
+}
+
+test "a nickname that any two share, as a singular or a plural, always prompts a choice" (
+  one: Instrument,
+  other: Instrument,
+  are_plural: [Bool; 2],
+  pick: u8,
+) {
+  if one == other { return }
+  singulars: List<Text> = ["zip", "Quill-Tail", "zass", "q2"]
+  singular = singulars[Int(pick) % singulars.size]
+  texts = are_plural.map(is_plural => if is_plural { "{singular}s" } else { singular })
+  expect_always_asked(singular, [one, other], given([(one, texts[0]), (other, texts[1])]))
+}
+
+test "the singular or plural of one of the page's own is shared with all that have it" {
+  bearer = Instrument.all[each(0..Instrument.all.size)]
+  for name in bearer.nicknames() {
+    added = name.strip_suffix("s") else "{name}s"
+    own = given([(:allis, added)])
+    for typed in [name, added] {
+      for size in [bearer.size_label(), "15 cm"] {
+        expect look_up("{typed} {size}", own) is :choice(options)
+          and options.has(bearer)
+          and options.has(:allis)
+        expect shared_nickname("{typed} {size}", own) is not none
+      }
+    }
+  }
+}
+
+test "one instrument's singular and plural aren't shared, and nor are two that differ by more" {
+  own = given([(:kocher, "gator"), (:kocher, "gators"), (:allis, "zo"), (:deaver, "zoss")])
+  expect look_up(each("gator", "gators 18 cm"), own) == :certain(:kocher)
+  expect look_up("zoss", own) == :certain(:deaver)
+  expect shared_nickname(each("gators", "zo", "zoss"), own) is none
+}
+
 test "a nickname isn't shared by being spelled twice for one instrument" {
   own = given([(:senn, "catpaw")])
   expect look_up(each("catpaw", "cat paw"), own) == :certain(:senn)

@@ -20,7 +20,7 @@ It's written in Stet, whose pages are experimental. It needs Node 22.15 or later
 
 1. Expired, opened or quarantined trays are never offered.
 2. A tray is called free only if every later booking can have its trays at its start, after waiting cases have taken theirs. Another tray may meet it, or this one's return in time.
-3. A nickname shared by different instruments always prompts a choice, in every spelling that's known, whether it's the page's or yours.
+3. A nickname shared by different instruments always prompts a choice, in every spelling that's known, as a singular or a plural, whether it's the page's or yours.
 4. If a tray is opened and then only the clock is moved, each booking that was named gets its tray at the minute that was told, or goes without if that was told, and no other booking loses one.
 5. A tray that's been opened for a case is never offered, or counted on for another, until a turnaround after that case ends, however its times have changed.
 6. If a change of times is confirmed and then only the clock is moved, each case that was named as lacking a tray gets it at the minute that was told, or goes without if that was told, and no other lacks one.
@@ -69,6 +69,7 @@ An instrument that's been found can be given nicknames of your own:
 - **A nickname is trimmed, and has 2 to 24 characters,** with at least one plain letter from a to z, in either case. A letter with its accent is one character, and so is an emoji. An instrument can have five of yours. Each refusal gives its reason, and changes nothing.
 - **One that the instrument already has is refused,** ignoring capitals, accents and punctuation. So after "Whale-Tail", both "whale tail" and "whaletail" are refused, and both find it.
 - **One that another instrument has is accepted, and then prompts a choice,** even if the two are spaced or punctuated differently. So does one that's another instrument's name or a piece of it, so a nickname such as "clamp" makes many searches ask.
+- **Two that differ only by an added "s" are one shared nickname.** With "pickup" on the Allis, "pickup", "pickups", "pickup 15 cm" and "pick 15" all ask among it and the three forceps. Typed whole, it gets the warning that different instruments go by it. One instrument can still have both forms.
 - It's shown as it was typed, after the page's own, in the heading, the tiles and the suggestions. Only yours can be removed.
 - The search finds it as it does the page's own: in any capitals, with an "s" added, cut short or beside a size. One of several words is also found by any of them, or run together.
 - **They're saved in this browser, apart from the day,** and are the same in every tab. They aren't in the log, and Undo and starting the day over leave them alone.
@@ -149,7 +150,7 @@ The proofs are about the answers that the page works out, and don't rule out its
 
 **The search,** for any text and any added nicknames. Reading the page's own nicknames from its catalog is only tested, and so is splitting a search or a nickname into words. Splitting drops capitals, accents and punctuation, and respells "pick ups" and millimeters, so it can hide a nickname. One such as "gator 5" isn't found in "gator 5 mm", which is read as "gator 0.5 cm".
 
-- If some of the typed words in a row spell a nickname that two instruments share, or its plural, the answer is a choice that has both. Either may have it from the page or from you, and may space it differently. (`shared_nickname_prompts`)
+- If some of the typed words in a row spell a nickname that two instruments share, or its plural, the answer is a choice that has both. Either may have it from the page or from you, and may space it differently or have it in the plural. That it also asks when the nickname is cut short, and the warning that it's shared, are only tested. (`shared_nickname_prompts`)
 - A nickname of yours, typed whole, by itself or amid other words, always has its instrument in the answer, which may be a choice. Finding it cut short, and going straight to the shortlist when nothing else could be meant, are only tested. (`added_nickname_finds`)
 - An instrument that fits every typed word is always in the answer, and the search goes straight to a shortlist only when just one does. What counts as fitting a name, a nickname, a size or "forceps" is only tested, and so is the page's asking when the answer is a choice. (`look_up`)
 

@@ -130,7 +130,7 @@ pub fn shared_nickname(typed: Str, own: [Nickname] = []) -> Text? {
   known = spellings(own)
   shared = known.first_where(it => {
     mentions(typed, it.phrase)
-      and known.any(other => other.bearer != it.bearer and other.letters == it.letters)
+      and known.any(other => other.bearer != it.bearer and are_one_nickname(it, other))
   })
 
   shared?.shown
@@ -140,9 +140,15 @@ spec fn could_mean(instrument: Instrument, typed: Str, own: [Nickname]) -> Bool 
   called_by(typed, own).has(instrument) or fits_every_word(instrument, typed, own)
 }
 
-// One way to type a nickname. Those that have the same `letters` are the same nickname, since
-// nobody can hear a space or a hyphen.
+// One way to type a nickname.
 data Spelling { bearer: Instrument, shown: Text, phrase: Text, letters: Text }
+
+// Nobody can hear a space or a hyphen, and a room may ask for one or for several.
+fn are_one_nickname(one: Spelling, other: Spelling) -> Bool {
+  one.letters == other.letters
+    or one.letters.strip_suffix("s") == other.letters
+    or other.letters.strip_suffix("s") == one.letters
+}
 
 fn spelling(bearer: Instrument, shown: Str, phrase: Str) -> Spelling {
   Spelling { bearer, shown, phrase, letters: phrase.replace(" ", "") }
@@ -200,7 +206,7 @@ fn readings(nickname: Str) -> List<List<Text>> {
 fn called_by(typed: Str, own: [Nickname]) -> List<Instrument> {
   claim every one in spellings(own) {
     every other in spellings(own) {
-      if mentions(typed, one.phrase) and one.letters == other.letters { result.has(other.bearer) }
+      if mentions(typed, one.phrase) and are_one_nickname(one, other) { result.has(other.bearer) }
     }
   }
 
@@ -209,7 +215,7 @@ fn called_by(typed: Str, own: [Nickname]) -> List<Instrument> {
     mentions(typed, it.phrase) or begins(typed, it.phrase) or leans_on(typed, it, own)
   })
 
-  known.filter(it => heard.any(other => other.letters == it.letters)).map(it => it.bearer)
+  known.filter(it => heard.any(other => are_one_nickname(other, it))).map(it => it.bearer)
 }
 
 fn mentions(typed: Str, nickname: Str) -> Bool {

@@ -319,7 +319,8 @@ fn expect_always_asked(singular: Str, bearers: [Instrument], own: [Nickname]) {
         and bearers.all(it => options.has(it))
     }
 
-    for said in [singular, "{singular}s"] {
+    // The singular is only cut short if each has the plural.
+    for said in own.map(it => it.text) + ["{singular}s"] {
       expect shared_nickname("{said} {rest}", own) is not none
     }
   }

@@ -1,4 +1,5 @@
-import test_tabs { BrowserTab, css, open_tab, role }
+import test_tabs { BrowserTab, css, open_tab, role, wait }
+import ../session { logged, offered }
 
 with test_tabs
 
@@ -42,6 +43,21 @@ test "a double click on Quarantine doesn't also resterilize" {
   tab = open_stock()
   tab.double_click("Quarantine BON-2")
   expect row(tab, "BON-2")[6] == "Quarantined"
+}
+
+test "a key that's pressed twice on Quarantine doesn't also resterilize, but can do so later" {
+  set_time_limit(120s)
+  key = each("enter", "space")
+  tab = open_stock()
+  tab.press_in("Quarantine BON-2", key)
+  tab.press(key)
+  expect logged(tab) == ["09:40 Quarantined BON-2"]
+  tab.type("Time of day", "760")
+  expect offered(tab, "Volkmann") == ["THO-1"]
+  tab.click("Stock")
+  wait(2s)
+  tab.press_in("Resterilize BON-2", key)
+  expect logged(tab)[0] == "12:40 Sent BON-2 to be sterilized again"
 }
 
 test "a resterilized pack is offered once its turnaround is over, and no sooner" {

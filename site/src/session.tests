@@ -54,6 +54,17 @@ test "a double click changes the log just as one click does" {
   expect saved_acts(twice) == saved_acts(once)
 }
 
+// "Undo the latest" is left out, since it says the same at each press and can be meant twice.
+test "a key that's pressed twice changes the log just as one press does" {
+  set_time_limit(120s)
+  ways = ways_to_change_the_log().filter(it => it.last() != "Undo the latest")
+  steps = ways[each(0..ways.size)]
+  (once, twice) = (about_to_finish(steps), about_to_finish(steps, browser: "other"))
+  for tab in [once, twice] { tab.press_in(steps[steps.size - 1], "enter") }
+  twice.press("enter")
+  expect saved_acts(twice) == saved_acts(once)
+}
+
 test "a question or an Undo that has been left waiting never erases another tab's entry" {
   set_time_limit(120s)
   steps: List<Text> = each(

@@ -60,6 +60,66 @@ test "a key that's pressed twice on Quarantine doesn't also resterilize, but can
   expect logged(tab)[0] == "12:40 Sent BON-2 to be sterilized again"
 }
 
+type Press = enter | space | click | held_enter | held_space
+
+fn press(tab: BrowserTab, way: Press, target: Str) {
+  match way {
+    :enter | :space => tab.press_in(target, way.name)
+    :click => tab.click(target)
+    :held_enter | :held_space => {
+      key = if way == :held_enter { "enter" } else { "space" }
+      tab.focus(target)
+      tab.key_down(key)
+      for _ in 0..3 {
+        wait(600ms)
+        tab.key_repeat(key)
+      }
+
+      tab.key_up(key)
+    }
+  }
+}
+
+test "no kind of press resterilizes within a second of Quarantine, and each does after that" {
+  set_time_limit(120s)
+  (way, gap) = (Press.all[each(0..Press.all.size)], each(0ms, 900ms))
+  tab = open_stock()
+  tab.press_in("Quarantine BON-2", "enter")
+  wait(gap)
+  press(tab, way, "Resterilize BON-2")
+  expect row(tab, "BON-2")[6] == "Quarantined"
+  wait(1100ms)
+  press(tab, way, "Resterilize BON-2")
+  expect row(tab, "BON-2")[6] == "Opened, back at 12:40"
+}
+
+test "a run of quick presses only quarantines, however long it lasts" {
+  tab = open_stock()
+  tab.focus("Quarantine BON-2")
+  for _ in 0..4 {
+    tab.press("enter")
+    wait(700ms)
+  }
+
+  expect logged(tab) == ["09:40 Quarantined BON-2"]
+}
+
+test "a key that's held on Quarantine only quarantines" {
+  tab = open_stock()
+  press(tab, each(Press.held_enter, Press.held_space), "Quarantine BON-2")
+  expect logged(tab) == ["09:40 Quarantined BON-2"]
+}
+
+test "a second press does nothing more, though the table is sorted or searched by status" {
+  set_time_limit(120s)
+  tab = open_stock()
+  if each(false, true) { tab.click("Status") } else { tab.type(role(:field, "Search"), "Sealed") }
+  wait(1s)
+  tab.press_in("Quarantine BON-2", "enter")
+  tab.press("enter")
+  expect logged(tab) == ["09:40 Quarantined BON-2"]
+}
+
 test "a resterilized pack is offered once its turnaround is over, and no sooner" {
   tab = open_stock()
   tab.click("Resterilize P-04")

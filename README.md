@@ -49,6 +49,7 @@ Beyond the brief, the page does this:
 - The clock runs from 07:00 to 19:00, and can't go back before the last entry in the log. A new case has to start after now and end by 21:00, in a room that's free, and takes one tray of each kit.
 - **Undo works only while the clock is at the minute of the latest entry.** At any other time it changes nothing, and says which time the clock has to go back to.
 - Only a case that hasn't started can be canceled, only a sealed tray quarantined, and only an expired or quarantined one resterilized.
+- **A double click, a held key or a second press within a second only quarantines a tray.** Resterilize works once its button has been left alone for a second.
 - Opening Add a case dismisses the last act's toast, and that act can still be undone from Log.
 - A save from an older version is played under today's rules. If they refuse it, it's unreadable.
 
@@ -93,6 +94,7 @@ These are its limits:
 - **The preview may draw another tray of the same kit than a case takes,** since it holds the opened tray back where another would do. The same cases wait, for just as long.
 - **Escape empties a half-filled case form,** and drops times that haven't been confirmed, or a nickname that hasn't been added.
 - **A plural is only an added "s",** so "pinches" doesn't find "pinch".
+- **Each press of a key on "Undo the latest" takes back an entry,** however quick, though a double click takes back only one. A toast's Undo gives the focus back, so a second Enter there can quarantine the tray again.
 - **Unsaved changes are lost if the tab is reloaded or closed.** The page warns of that, but the browser doesn't ask first.
 - **Removing a nickname doesn't ask first,** and the only way back is to add it again.
 - **A key in the search box took about 0.08 s longer** with five long nicknames on every instrument, all of which matched.
@@ -174,7 +176,7 @@ The proofs are about the answers that the page works out, and don't rule out its
 - That with none of your nicknames the search answers as it did. search.tests keeps the earlier rules as a model, which shares only the splitting and matching of words and sizes. They're compared on every instrument's names, whole and in pieces, and on generated mixes.
 - That adding or removing a nickname changes nothing about the day, and that nicknames outlast a reload, Undo and starting over.
 - What a kit holds, its washing count and its turnaround.
-- Saving, the Undo buttons, double clicks, and two tabs at once.
+- Saving, the Undo buttons, double clicks and presses, and two tabs at once.
 - Failed saves, which are rules 11 and 12. saving.tests has two tabs take random steps while storage fills and empties, and compares each one's log, shortlist, nicknames and warnings with a plain model.
 - The page itself: its controls, the keyboard, its fit on a phone, and what it draws and says. Page tests read back the lists, figures and timelines.
 

@@ -83,22 +83,36 @@ view StatusBadge(row: Row) {
   </span>
 }
 
+const double_press_ms = 1000.0
+
 view RowButton(row: Row) {
+  var pressed_at: F64? = none
+
+  // Space only clicks when it's let go, however long it has been held.
+  var space_down_at: F64? = none
+
+  // The button changes its job at the first press, so one that follows closely is ignored.
+  fn press(event: PointerEvent) {
+    began_at = @space_down_at.take() else event.time_stamp
+    is_repeat = @pressed_at is some(last) and began_at - last <= double_press_ms
+    @pressed_at = event.time_stamp
+    if event.click_count > 1 { return }
+    if row.status == :sealed {
+      session.record_with_undo(:quarantine(row.code))
+    } else if not is_repeat {
+      session.record_with_undo(:resterilize(row.code))
+    }
+  }
+
   if row.status == :opened { return }
 
-  is_sealed = row.status == :sealed
-  verb = if is_sealed { "Quarantine" } else { "Resterilize" }
+  verb = if row.status == :sealed { "Quarantine" } else { "Resterilize" }
 
-  // The button changes its job at the first click, so the second of a double click is ignored.
   <button
     class="small"
     aria-label="{verb} {row.code}"
-    on.click={
-      if event.click_count > 1 { return }
-      session.record_with_undo(
-        if is_sealed { :quarantine(row.code) } else { :resterilize(row.code) }
-      )
-    }
+    on.keydown.space={if not event.repeat { @space_down_at = event.time_stamp }}
+    on.click={press(event)}
   >
     {verb}
   </button>

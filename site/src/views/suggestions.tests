@@ -55,6 +55,28 @@ test "the page says so if no start today works" {
   expect tab.count(css(".suggestions button")) == 0
 }
 
+test "it only says that no later start works, since an earlier one may" {
+  set_time_limit(120s)
+  tab = open_tab("/")
+  tab.click("Bookings")
+  for (title, room, start) in [("Lobectomy", "OR 1", "17:30"), ("Thymectomy", "OR 4", "18:00")] {
+    tab.click("Add a case")
+    tab.type("Procedure", title)
+    tab.type(css("dialog select"), room)
+    tab.click("Thoracic set")
+    type_times(tab, start, "19:00")
+    tab.click("Book it")
+  }
+
+  sentence = "No later start today works for Thymectomy (OR 4, 18:00)."
+  expect suggested(tab) == [sentence]
+  open_form(tab, "Thymectomy")
+  expect tab.texts(css("dialog .suggested p")) == [sentence]
+  type_times(tab, "11:30", "12:30")
+  tab.click("Confirm")
+  for title in ["Lobectomy", "Thymectomy"] { expect bookings.row(tab, title)[4] == "Covered" }
+}
+
 test "a suggestion can be taken by keyboard, and the focus stays in Bookings once it has gone" {
   set_time_limit(120s)
   tab = open_tab("/")

@@ -18,6 +18,7 @@ import ./schedule
 import ./shortlist { Shortfall }
 import ./suggestion
 import ./trays { Place, Tray }
+import ./wording
 
 const first_minute = 7 * 60
 const last_minute = 19 * 60
@@ -318,11 +319,11 @@ fn expect_same_shortlist(today: Day, model: Model, instrument: Instrument, room:
   expect shortlist.left_out(today, instrument).map(it => it.code) == left_out
 }
 
-// Makes the change at each later mark in a copy of the model, until one works.
-fn Model.start_that_works(self, case: Booking) -> Move? {
+// Makes the change at each mark past `after` in a copy of the model, until one works.
+fn Model.start_that_works(self, case: Booking, after: Int) -> Move? {
   covered = @cases.filter(it => not @short_cases().has(it.id))
   for start in first_minute..closing_minute by 5 {
-    if start <= case.start { continue }
+    if start <= after { continue }
     move = Move { was: case, start, end: try Minute.of(start + case.end - case.start) }
     short = (@after(:retime(move, [])) else continue).short_cases()
     if not short.has(case.id) and not covered.any(it => short.has(it.id)) { return move }
@@ -337,7 +338,15 @@ fn expect_same_suggestion(today: Day, model: Model, pick: Int) {
   expect suggestions.map(it => it.case)
     == model.cases.filter(it => short.has(it.id)).sorted_by(it => it.start)
   if suggestions.get(pick % max(suggestions.size, 1)) is some(suggested) {
-    expect suggested.move == model.start_that_works(suggested.case)
+    case = suggested.case
+    expect suggested.move == model.start_that_works(case, case.start)
+
+    // The sentence rules out no start that works.
+    sentence = wording.suggested_start(suggested)
+    expect sentence.starts_with("No ") == (suggested.move is none)
+    if suggested.move is none and not sentence.contains(" later ") {
+      expect model.start_that_works(case, model.now) is none
+    }
   }
 }
 

@@ -63,7 +63,7 @@ Any case that hasn't ended can have its times changed:
 - **The form shows what the typed times would do:** the cases that are pushed, the opened trays whose return moves, every later or waiting case that would lack a tray, even one that lacks it already, and every later case that would stop being short. A waiting case that's finished now is named as going without. A shortage never stops a change.
 - The change and its pushes are one entry in the log, which gives the old and new times of each. Opening the form dismisses the last act's toast, and that act can still be undone from Log.
 - An open form follows what another tab does, and is refused if its own case has been changed or canceled there.
-- **A later booking that's short gets a suggested start.** It's the first five-minute mark after its present start at which, keeping its length, the change is allowed, the booking has all its trays at its start, and no booking that's covered now becomes short. If there's none today, the page says so.
+- **A later booking that's short gets a suggested start.** It's the first five-minute mark after its present start at which, keeping its length, the change is allowed, the booking has all its trays at its start, and no booking that's covered now becomes short. If there's none, the page says that no later start today works. An earlier one is never suggested, since the patient may not be ready, but can be typed.
 
 An instrument that's been found can be given nicknames of your own:
 

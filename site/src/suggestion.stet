@@ -7,7 +7,7 @@ import ./shortlist
 
 const minutes_between_marks = 5
 
-// `move` is none if no start today works.
+// `move` is none if no later start today works.
 pub data Suggestion { case: Booking, move: Move? }
 
 // One for each later booking that's short, in the order that they start.

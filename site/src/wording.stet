@@ -105,7 +105,7 @@ pub fn moved_return(moved: Return) -> Text {
 
 pub fn suggested_start(suggested: Suggestion) -> Text {
   name = booking_name(suggested.case)
-  move = suggested.move else return "No start today works for {name}."
+  move = suggested.move else return "No later start today works for {name}."
   "{name} would have all its trays if it started at {time(move.start)}."
 }
 

@@ -47,11 +47,11 @@ test "the form has the suggestion too, and it fills in both times" {
     == ["No case would lack a tray.", "Lumpectomy (OR 2, 18:45) would stop being short."]
 }
 
-test "the page says so if no start today works" {
+test "the page says so if no later start today works" {
   tab = open_tab("/")
   set_clock(tab, 12, 40)
   open_tray(tab, "VAS-1", "Potts", "OR 2")
-  expect suggested(tab) == ["No start today works for Liver resection (OR 1, 14:00)."]
+  expect suggested(tab) == ["No later start today works for Liver resection (OR 1, 14:00)."]
   expect tab.count(css(".suggestions button")) == 0
 }
 

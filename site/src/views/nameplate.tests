@@ -186,3 +186,20 @@ test "two nicknames that differ only by an s are one shared nickname" {
     expect tab.is_visible(shared_warning) == is_whole
   }
 }
+
+test "a nickname with a number in it is suggested and found cut short, or in the plural" {
+  set_time_limit(120s)
+  tab = with_nicknames([("Frazier", "Fukushima 3mm"), ("Kocher", "K2")])
+  for typed in ["Fukushima 3", "Fukushima 3m", "Fukushima 3mm", "Fukushima 3mms"] {
+    tab.type(query, typed)
+    expect tab.texts(css(".suggestion strong")) == ["Frazier suction tip"]
+    expect find(tab, typed) == "Frazier suction tip" and tab.count(css(".sources")) == 1
+  }
+
+  for typed in ["K2s", "K2s 18 cm"] {
+    expect find(tab, typed) == "Kocher clamp" and first_source(tab) == ("BON-2", "Free")
+  }
+
+  expect find(tab, "K2s 16 cm") == "Nothing fits “K2s 16 cm” exactly"
+  expect tab.texts(css(".choice strong")) == ["Kocher clamp"]
+}

@@ -407,6 +407,78 @@ test "each nickname that's accepted finds its instrument, and none hides one tha
   expect candidates(spell(asked)).all(it => candidates(spell(asked), own.added).has(it))
 }
 
+// With these, a nickname has numbers, units and marks next to each other more often than not.
+const number_pieces: List<Text> = [
+  "3", "125", "1,5", "½", "mm", "mm", "cm", "Hg", "s", " ", " ", "#", "\"", ".", "pick up",
+]
+
+// Nothing of the page's own has a word that begins with this one's first.
+fn numbered(picks: [u8]) -> Text {
+  rest = picks[..min(picks.size, 5)].map(pick => number_pieces[Int(pick) % number_pieces.size])
+  "Zq{rest.join("")}"
+}
+
+fn is_accepted(text: Str) -> Bool {
+  var own = nicknames.Nicknames()
+  own.add(:allis, text) catch _ { return false }
+  true
+}
+
+test "any nickname goes straight to its instrument cut short or in the plural, even beside its size" (
+  bearer: Instrument,
+  picks: List<u8>,
+) {
+  text = numbered(picks).trim()
+  if not is_accepted(text) { return }
+  own = given([(bearer, text)])
+  for said in cuts_of("{text}s") {
+    for typed in [said, "{said} {bearer.size_label()}", "{bearer.size_label()} {said}"] {
+      expect look_up(typed, own) == :certain(bearer)
+    }
+
+    expect look_up("{said} 99 cm", own) is not :certain(_)
+  }
+
+  expect look_up("{text}s 99 cm", own) == :choice([bearer])
+}
+
+test "any nickname fits its instrument cut short or in the plural, however it begins" (
+  bearer: Instrument,
+  picks: List<u8>,
+) {
+  text = spell(picks).trim()
+  if not is_accepted(text) { return }
+  for said in cuts_of("{text}s") {
+    expect fits_every_word(bearer, said, given([(bearer, text)]))
+  }
+}
+
+test "a nickname with numbers that's shared, as a singular or a plural, always prompts a choice" (
+  picks: List<u8>,
+  is_plural: Bool,
+) {
+  text = numbered(picks).trim()
+  if not is_accepted("{text}s") { return }
+  own = given([(:kocher, text), (:allis, if is_plural { "{text}s" } else { text })])
+  expect_always_asked(text, [:kocher, :allis], own)
+}
+
+test "a shared nickname that begins with millimeters always prompts a choice" {
+  (text, other) = each(("5mm", "5mms"), ("5mmHg", "5mmHg"), ("5mm 3mm", "0.5cm 3mm"))
+  expect_always_asked(text, [:kocher, :allis], given([(:kocher, text), (:allis, other)]))
+}
+
+test "a number that's cut from a nickname isn't taken for a size, or found by itself" {
+  own = given([(:frazier, "Fukushima 3mm"), (:kocher, "Zq 165"), (:kocher, "mm marks")])
+  for typed in ["Fukushima 3 cm", "Fukushima #3", "Fukushima 4", "Zq 16 cm"] {
+    expect look_up(typed, own) is not :certain(_)
+  }
+
+  for typed in ["3", "16", "3 cm", "16 cm", "18 mm"] {
+    expect look_up(typed, own) == look_up(typed)
+  }
+}
+
 test "a nickname of any characters is certain of its instrument, unless another fits" (text: Text) {
   var own = nicknames.Nicknames()
   own.add(:freer, "zq{text}") catch _ { return }

@@ -73,6 +73,7 @@ An instrument that's been found can be given nicknames of your own:
 - **Two that differ only by an added "s" are one shared nickname.** With "pickup" on the Allis, "pickup", "pickups", "pickup 15 cm" and "pick 15" all ask among it and the three forceps. Typed whole, it gets the warning that different instruments go by it. One instrument can still have both forms.
 - It's shown as it was typed, after the page's own, in the heading, the tiles and the suggestions. Only yours can be removed.
 - The search finds it as it does the page's own: in any capitals, with an "s" added, cut short or beside a size. One of several words is also found by any of them, or run together.
+- **It can be cut short anywhere after its first letter, even in a number or a unit,** and goes straight to the shortlist if nothing else could be meant. So "Fukushima 3" and "Fukushima 3mms" find "Fukushima 3mm", and "K2s" finds "K2". A number that's followed by "cm" is still a size, so "Fukushima 3 cm" doesn't fit.
 - **They're saved in this browser, apart from the day,** and are the same in every tab. They aren't in the log, and Undo and starting the day over leave them alone.
 - If another tab changes them, a choice or a search that found nothing is answered again. An instrument that's been found stays on the screen.
 - If they can't be read, the page says so and goes on without any of them, until a new one is added. The day is kept.
@@ -153,7 +154,7 @@ The proofs are about the answers that the page works out, and don't rule out its
 **The search,** for any text and any added nicknames. Reading the page's own nicknames from its catalog is only tested, and so is splitting a search or a nickname into words. Splitting drops capitals, accents and punctuation, and respells "pick ups" and millimeters, so it can hide a nickname. One such as "gator 5" isn't found in "gator 5 mm", which is read as "gator 0.5 cm".
 
 - If some of the typed words in a row spell a nickname that two instruments share, or its plural, the answer is a choice that has both. Either may have it from the page or from you, and may space it differently or have it in the plural. That it also asks when the nickname is cut short, and the warning that it's shared, are only tested. (`shared_nickname_prompts`)
-- A nickname of yours, typed whole, by itself or amid other words, always has its instrument in the answer, which may be a choice. Finding it cut short, and going straight to the shortlist when nothing else could be meant, are only tested. (`added_nickname_finds`)
+- A nickname of yours, typed whole, by itself or amid other words, always has its instrument in the answer, which may be a choice. Finding it cut short or in the plural, and going straight to the shortlist when nothing else could be meant, are only tested. (`added_nickname_finds`)
 - An instrument that fits every typed word is always in the answer, and the search goes straight to a shortlist only when just one does. What counts as fitting a name, a nickname, a size or "forceps" is only tested, and so is the page's asking when the answer is a choice. (`look_up`)
 
 **Your nicknames:**
@@ -172,7 +173,7 @@ The proofs are about the answers that the page works out, and don't rule out its
 - Whole days. model.tests generates days of openings, quarantines, resterilizings, added, canceled and changed cases, Undo and clock moves both ways. After each step it compares the stock, the bookings, the shortages and a shortlist with a plain model, which steps through the minutes and shares only the sample and the kits' tables with the page. It also generates days with too few trays, on which many cases wait. What each change is said to do is compared with the model too, and so are the suggested starts on those crowded days.
 - Which tray a case takes, how each booking stands, the warning of shortages, the trays that are left out, and how many minutes early or late a tray is said to be.
 - The preview's timeline.
-- Recognizing what's typed. Every shared nickname is tried beside each instrument's name, and amid generated text, capitals and punctuation. Every length is tried in each spelling.
+- Recognizing what's typed. Every shared nickname is tried beside each instrument's name, and amid generated text, capitals and punctuation. Every length is tried in each spelling. Generated nicknames with numbers, units and marks are cut short at every place, alone and beside a size.
 - That with none of your nicknames the search answers as it did. search.tests keeps the earlier rules as a model, which shares only the splitting and matching of words and sizes. They're compared on every instrument's names, whole and in pieces, and on generated mixes.
 - That adding or removing a nickname changes nothing about the day, and that nicknames outlast a reload, Undo and starting over.
 - What a kit holds, its washing count and its turnaround.

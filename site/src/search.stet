@@ -192,13 +192,35 @@ fn added_spellings(added: Nickname) -> List<Spelling> {
   claim phrase(added.text) returns _
   claim result.has(spelling(added.instrument, added.text, phrase(added.text)))
 
-  readings(added.text).map(said => spelling(added.instrument, added.text, said.join(" ")))
+  usual = readings(added.text).map(said => spelling(added.instrument, added.text, said.join(" ")))
+  written = split(added.text).join("")
+  if written == usual[0].letters { return usual }
+
+  // "3mm" is respelled and "3mms" isn't, so their letters only agree as they're written.
+  plural = Spelling { ..usual[0], phrase: phrase("{added.text}s") }
+  usual + [plural] + [usual[0], plural].map(it => Spelling { ..it, letters: written })
 }
 
 // An added nickname may be typed word by word, or run together as one.
 fn readings(nickname: Str) -> List<List<Text>> {
   said = words(nickname)
   if said.size > 1 { [said, [said.join("")]] } else { [said] }
+}
+
+// Each run of two or more typed words that's a nickname cut short after a letter, or with an "s"
+// added. They're compared as they're written, since "3m" begins "3mm" but not "0.3 cm".
+fn cut_readings(typed: Str, nickname: Str) -> List<List<Text>> {
+  (said, plural) = (split(typed), split("{nickname}s").join(" "))
+  var found = List<List<Text>>()
+  for from in 0..said.size {
+    for to in from + 2..=said.size {
+      start = said[from..to].join(" ")
+      if not plural.starts_with(start) { break }
+      if start.bytes.any(it => it is 'a'..='z') { found.push(as_in_catalog(said[from..to])) }
+    }
+  }
+
+  found
 }
 
 // The instruments that have a nickname in `typed`, whole or in part. Nothing else about them
@@ -211,9 +233,29 @@ fn called_by(typed: Str, own: [Nickname]) -> List<Instrument> {
   }
 
   known = spellings(own)
+
+  // The words fit these only with the help of a nickname, as in "pickup 20 cm".
+  leaning =
+    Instrument.all.filter(it => fits_every_word(it, typed, own) and not is_described(it, typed))
   heard = known.filter(it => {
-    mentions(typed, it.phrase) or begins(typed, it.phrase) or leans_on(typed, it, own)
+    mentions(typed, it.phrase)
+      or begins(typed, it.phrase)
+      or (leaning.has(it.bearer) and has_a_piece_of(typed, it, own))
   })
+
+  prove every one in known {
+    if mentions(typed, one.phrase) { heard.has(one) }
+  }
+
+  bearers_of(heard, known)
+}
+
+fn bearers_of(heard: [Spelling], known: [Spelling]) -> List<Instrument> {
+  claim every one in heard {
+    every other in known {
+      if are_one_nickname(one, other) { result.has(other.bearer) }
+    }
+  }
 
   known.filter(it => heard.any(other => are_one_nickname(other, it))).map(it => it.bearer)
 }
@@ -228,11 +270,22 @@ fn begins(typed: Str, nickname: Str) -> Bool {
   not start.is_empty() and nickname.starts_with(start)
 }
 
-// The words fit its bearer only with the help of a piece of this nickname, as in "pickup 20 cm".
-fn leans_on(typed: Str, nickname: Spelling, own: [Nickname]) -> Bool {
-  words(typed).any(word => words(nickname.phrase).any(term => is_match(word, term)))
-    and fits_every_word(nickname.bearer, typed, own)
-    and not is_described(nickname.bearer, typed)
+fn has_a_piece_of(typed: Str, nickname: Spelling, own: [Nickname]) -> Bool {
+  if not cut_readings(typed, nickname.shown).is_empty() { return true }
+  terms = [words(nickname.phrase)]
+  pieces = words(typed).filter(word => is_in(word, terms))
+  if pieces.is_empty() { return false }
+
+  // If the Kelly goes by "K2", the "s" of "K2s" is no piece of "snap". But "baby sna" has one,
+  // since "baby snap" does, and so has "s16", which fits the Kelly without a nickname of yours.
+  unrelated = own.filter(it => {
+    it.instrument == nickname.bearer
+      and not words(it.text).any(word => word.size > 1 and is_in(word, terms))
+  })
+
+  cuts = unrelated.flat_map(it => cut_readings(typed, it.text))
+  pieces.any(piece => not cuts.any(cut => cut.has(piece)))
+    or fits_every_word(nickname.bearer, typed, own.filter(it => not unrelated.has(it)))
 }
 
 fn is_described(instrument: Instrument, typed: Str) -> Bool {
@@ -240,7 +293,8 @@ fn is_described(instrument: Instrument, typed: Str) -> Bool {
 }
 
 pub fn fits_every_word(instrument: Instrument, typed: Str, own: [Nickname] = []) -> Bool {
-  added = nicknames.given_to(instrument, own).flat_map(text => readings(text))
+  added =
+    nicknames.given_to(instrument, own).flat_map(text => readings(text) + cut_readings(typed, text))
   synonym = if may_be_called_forceps(instrument, typed, added) { "forceps" } else { "" }
   are_all_in(words(typed), [words("{instrument.label()} {instrument.called} {synonym}")] + added)
 }
@@ -284,10 +338,12 @@ fn is_match(word: Str, term: Str) -> Bool {
 
 pub fn phrase(text: Str) -> Text { words(text).join(" ") }
 
+fn words(text: Str) -> List<Text> { as_in_catalog(split(text)) }
+
 // Splits text into words and numbers, without case, accents or punctuation. So "Péan,12,5cm" is
 // "pean", "12.5" and "cm". Whatever could change the meaning is kept, even if nothing matches it,
 // or the search would be sure of an answer to the rest.
-fn words(text: Str) -> List<Text> {
+fn split(text: Str) -> List<Text> {
   letters = text_search.fold(text).replace(" ½", "½").replace("½", ".5").chars.list()
   var spaced = ""
   for at, letter in letters {
@@ -312,11 +368,11 @@ fn words(text: Str) -> List<Text> {
     }
   }
 
-  as_in_catalog(spaced.words().list())
+  spaced.words().list().map(word => Text(word))
 }
 
 // Respells "pick ups" as "pickups", and "140 mm" as "14 cm".
-fn as_in_catalog(said: [Str]) -> List<Text> {
+fn as_in_catalog(said: [Text]) -> List<Text> {
   var respelled = List<Text>()
   for word in said {
     if respelled.last() == "pick" and is_match(word, "ups") {

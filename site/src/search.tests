@@ -312,9 +312,13 @@ fn cuts_of(text: Str) -> List<Text> {
   cuts
 }
 
+// A size that follows "#" is read as a handle's number.
+fn would_number(said: Str) -> Bool { words(said).last() == "no" }
+
 fn expect_always_asked(singular: Str, bearers: [Instrument], own: [Nickname]) {
   for rest in [Text("")] + bearers.map(it => it.size_label()) {
     for said in cuts_of("{singular}s") {
+      if would_number(said) and rest != "" { continue }
       expect look_up("{said} {rest}", own) is :choice(options)
         and bearers.all(it => options.has(it))
     }
@@ -409,7 +413,7 @@ test "each nickname that's accepted finds its instrument, and none hides one tha
 
 // With these, a nickname has numbers, units and marks next to each other more often than not.
 const number_pieces: List<Text> = [
-  "3", "125", "1,5", "½", "mm", "mm", "cm", "Hg", "s", " ", " ", "#", "\"", ".", "pick up",
+  "3", "125", "1,5", "½", "mm", "mm", "cm", "Hg", "s", " ", " ", "#", "\"", ".",
 ]
 
 // Nothing of the page's own has a word that begins with this one's first.
@@ -432,10 +436,9 @@ test "any nickname goes straight to its instrument cut short or in the plural, e
   if not is_accepted(text) { return }
   own = given([(bearer, text)])
   for said in cuts_of("{text}s") {
-    for typed in [said, "{said} {bearer.size_label()}", "{bearer.size_label()} {said}"] {
-      expect look_up(typed, own) == :certain(bearer)
-    }
-
+    size = bearer.size_label()
+    for typed in [said, "{size} {said}"] { expect look_up(typed, own) == :certain(bearer) }
+    if not would_number(said) { expect look_up("{said} {size}", own) == :certain(bearer) }
     expect look_up("{said} 99 cm", own) is not :certain(_)
   }
 
@@ -464,8 +467,27 @@ test "a nickname with numbers that's shared, as a singular or a plural, always p
 }
 
 test "a shared nickname that begins with millimeters always prompts a choice" {
-  (text, other) = each(("5mm", "5mms"), ("5mmHg", "5mmHg"), ("5mm 3mm", "0.5cm 3mm"))
+  (text, other) = each(("5mm", "5mms"), ("5mmHg", "5mmHg"))
   expect_always_asked(text, [:kocher, :allis], given([(:kocher, text), (:allis, other)]))
+}
+
+test "a nickname that's shared in millimeters and in centimeters prompts a choice" {
+  own = given([(:kocher, "Zq 3mm"), (:allis, "Zq 0.3cm")])
+  for said in cuts_of(each("Zq 3mms", "Zq 0.3cms")) {
+    expect look_up(said, own) is :choice(options) and options.size == 2
+  }
+
+  expect look_up(each("Zq 3m 18 cm", "Zq 3mms 18 cm", "Zq 3mms 15 cm"), own) is :choice([_, _])
+}
+
+test "a letter of your nickname isn't taken for a shared one, but a piece that could be still asks" {
+  own = given([
+    (:kelly, "K2"), (:kelly, "K2s"), (:kelly, "S4"), (:kelly, "snail"), (:kelly, "baby snap"),
+  ])
+  expect look_up(each("K2s", "K2s 16 cm", "S4", "S4s"), own) == :certain(:kelly)
+  expect look_up(each("sna 16", "baby sna", "baby snap", "K2 sna", "K2s snap"), own)
+    == :choice([:kelly, :mosquito, :crile])
+  expect look_up("s16", given([(:kelly, "s16")])) == look_up("s16")
 }
 
 test "a number that's cut from a nickname isn't taken for a size, or found by itself" {

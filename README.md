@@ -95,6 +95,7 @@ These are its limits:
 - **The preview may draw another tray of the same kit than a case takes,** since it holds the opened tray back where another would do. The same cases wait, for just as long.
 - **Escape empties a half-filled case form,** and drops times that haven't been confirmed, or a nickname that hasn't been added.
 - **A plural is only an added "s",** so "pinches" doesn't find "pinch".
+- **A nickname that's cut short finds nothing beside a size that none of its instruments has,** as in "sna 20". A piece that also begins an instrument's name is taken for that name beside its size, so "met 23" doesn't ask.
 - **Each press of a key on "Undo the latest" takes back an entry,** however quick, though a double click takes back only one. A toast's Undo gives the focus back, so a second Enter there can quarantine the tray again.
 - **Unsaved changes are lost if the tab is reloaded or closed.** The page warns of that, but the browser doesn't ask first.
 - **Removing a nickname doesn't ask first,** and the only way back is to add it again.
@@ -185,4 +186,4 @@ The proofs are about the answers that the page works out, and don't rule out its
 
 The rules are in site/src, in files that have no vars or views: `search` finds the instrument, `nicknames` adds and removes yours, `rota` shares out the trays, `shortlist` gives the verdicts, `moves` changes a case's times, `impact` tells what that would do, `suggestion` finds a start that works, and `journal` replays the log over the day in `sample`. The longer proofs are in site/src/proofs. The state is in `session`, `glossary` and `request`, `saving` deals with a save that fails, and the views are in site/src/views.
 
-It uses Stet's look, icons, combobox, tabs, dialog, toasts, tooltips and data_table. The shortlist isn't a data_table, because its order is the answer and mustn't be sorted away. The preview's count sheet and times are plain lists of its tooltips. The suggested starts and what a change would do are sentences, so they aren't tables either. Undo doesn't use extra/undo, which keeps its history in memory, because the saved log is already that history. Nicknames aren't entered in combobox's MultiSelect, which would split one at a comma, add a half-typed one when the focus leaves, and remove one on Backspace. There's no widgets/shortcuts, since the page has no shortcuts.
+It uses Stet's look, icons, combobox, tabs, dialog, toasts, tooltips and data_table. The shortlist isn't a data_table, because its order is the answer and mustn't be sorted away. The preview's count sheet and times are plain lists of its tooltips. The suggested starts and what a change would do are sentences, so they aren't tables either. Undo doesn't use extra/undo, which keeps its history in memory, because the saved log is already that history. Nicknames aren't entered in combobox's MultiSelect, which would split one at a comma, add a half-typed one when the focus leaves, and remove one on Backspace. A failed save doesn't use the slot's own notice, which can be dismissed and doesn't come back. There's no widgets/shortcuts, since the page has no shortcuts.

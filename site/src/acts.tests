@@ -1,13 +1,6 @@
 import ./clock { at }
+import ./day_helpers { after, mid_morning }
 import ./sample
-
-fn mid_morning() -> Day { sample.morning().at(at(9, 40)) }
-
-fn after(take day: Day, act: Act) -> Day {
-  var next = day
-  apply(edit next, act)
-  next
-}
 
 fn status(day: Day, code: Str) -> trays.Status { day.trays[position_of(day, code)].status(day.now) }
 

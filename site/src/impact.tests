@@ -1,16 +1,6 @@
-import ./acts
 import ./clock { at, Minute, time }
-import ./day { Room }
-import ./sample
+import ./day_helpers { mid_morning, opened_at }
 import ./wording
-
-// The sample day at a time, once a tray has been opened for a room then.
-pub fn opened(now: Minute, code: Str, room: Room) -> Day {
-  var day = sample.morning().at(now)
-  tray = day.trays.first_where(it => it.code == code) else panic("no such tray")
-  acts.apply(edit day, :open(code, room, tray.kit.contents()[0].instrument))
-  day
-}
 
 fn ending(day: Day, id: Int, end: Minute) -> Impact {
   of(day, Move { was: day.booking(id), start: day.booking(id).start, end })
@@ -25,14 +15,14 @@ fn lacks(impact: Impact) -> List<Text> {
 }
 
 test "an overrun names the tray that it keeps, and the pushed case that then lacks one" {
-  impact = ending(sample.morning().at(at(9, 40)), 4, at(12, 30))
+  impact = ending(mid_morning(), 4, at(12, 30))
   expect returns(impact) == ["MIN-1 12:30 14:30"] and impact.relieved.is_empty()
   expect lacks(impact)
     == ["Thyroidectomy (OR 2, 13:45) would have no Minor set until 14:30, 45 min late."]
 }
 
 test "a case stops being short only if its tray is back by its start, to the minute" {
-  day = opened(at(9, 40), "HYS-1", :two).at(at(10, 0))
+  day = opened_at(at(9, 40), "HYS-1", :two).at(at(10, 0))
   (enough, not_quite) = (ending(day, 4, at(10, 0)), ending(day, 4, at(10, 1)))
   expect returns(enough) == ["MIN-1 12:30 12:00", "HYS-1 13:00 12:30"]
   expect enough.relieved == [day.booking(10)] and enough.lacks.is_empty()
@@ -42,12 +32,12 @@ test "a case stops being short only if its tray is back by its start, to the min
 }
 
 test "a case that's short already is named, though the change has nothing to do with it" {
-  expect lacks(ending(opened(at(9, 40), "HYS-1", :two), 12, at(11, 0)))
+  expect lacks(ending(opened_at(at(9, 40), "HYS-1", :two), 12, at(11, 0)))
     == ["Hysterectomy (OR 3, 12:30) would have no Hysterectomy set until 13:00, 30 min late."]
 }
 
 test "a waiting case waits until its new end, and goes without if it finishes first" {
-  day = opened(at(12, 0), "HYS-1", :one).at(at(13, 0))
+  day = opened_at(at(12, 0), "HYS-1", :one).at(at(13, 0))
   (end, fate) = each(
     (at(15, 31), "until 15:30, 3 h late."),
     (at(15, 30), "before it ends at 15:30, and would go without."),
@@ -59,7 +49,7 @@ test "a waiting case waits until its new end, and goes without if it finishes fi
 }
 
 test "a tray's return isn't listed if only its case's start moves" {
-  day = opened(at(12, 0), "HYS-1", :three)
+  day = opened_at(at(12, 0), "HYS-1", :three)
   expect of(day, Move { was: day.booking(10), start: at(12, 45), end: at(15, 0) }).returns
     .is_empty()
 }

@@ -1,5 +1,6 @@
 import ./acts
 import ./clock { at, time }
+import ./day_helpers { after, mid_morning }
 import ./sample
 import ./schedule
 import ./wording
@@ -9,14 +10,6 @@ const lumpectomy = 5
 const thyroidectomy = 6
 const hysterectomy = 10
 const carpal_tunnel = 11
-
-fn mid_morning() -> Day { sample.morning().at(at(9, 40)) }
-
-fn after(take day: Day, act: acts.Act) -> Day {
-  var next = day
-  acts.apply(edit next, act)
-  next
-}
 
 fn moved(day: Day, id: Int, start: Minute, end: Minute) -> Day {
   move = Move { was: day.booking(id), start, end }

@@ -1,10 +1,9 @@
 import ./clock { at, Minute }
 import ./day { Booking }
+import ./day_helpers { mid_morning }
 import ./kits { Kit, TraySet }
 import ./sample
 import ./trays { Place }
-
-fn mid_morning() -> Day { sample.morning().at(at(9, 40)) }
 
 fn offer_of(day: Day, code: Str, room: Room) -> Offer {
   assess(day, day.trays.find_where(tray => tray.code == code) else panic("no such tray"), room)

@@ -1,5 +1,6 @@
 import ./acts
 import ./clock { at }
+import ./day_helpers { opened_at }
 import ./impact
 import ./sample
 import ./wording
@@ -10,16 +11,16 @@ fn suggested(day: Day) -> List<(Text, Text?)> {
 
 test "a day with no later booking short has no suggestions, even if a case is waiting" {
   expect suggestions(sample.morning()).is_empty()
-  expect suggestions(impact.opened(at(9, 40), "HYS-1", :two).at(at(12, 30))).is_empty()
+  expect suggestions(opened_at(at(9, 40), "HYS-1", :two).at(at(12, 30))).is_empty()
 }
 
 test "a start is suggested though another booking would still be short" {
-  expect suggested(impact.opened(at(9, 40), "MAJ-2", :four))
+  expect suggested(opened_at(at(9, 40), "MAJ-2", :four))
     == [("Hysterectomy", some("13:00–15:30")), ("Liver resection", some("14:30–18:00"))]
 }
 
 test "a start isn't suggested if it would leave a covered booking short" {
-  day = impact.opened(at(11, 0), "PLA-1", :one)
+  day = opened_at(at(11, 0), "PLA-1", :one)
   expect suggested(day) == [("Lumpectomy", some("18:45–20:00"))]
   sooner = impact.of(day, Move { was: day.booking(5), start: at(15, 15), end: at(16, 30) })
   expect sooner.lacks.map(it => day.booking(it.need.booking).title) == ["Carpal tunnel"]

@@ -1,4 +1,5 @@
 import test_tabs { BrowserTab, css, open_tab, role }
+import ./page_helpers { add_case, search }
 
 with test_tabs
 
@@ -39,11 +40,7 @@ test "clicking and typing at random never breaks the page" {
 fn book_on_a_phone(title: Str) -> BrowserTab {
   tab = open_tab("/")
   tab.resize(360, 800)
-  for step in ["Bookings", "Add a case", "Vascular set"] { tab.click(step) }
-  tab.type("Procedure", title)
-  tab.type("Starts", "18:00")
-  tab.type("Ends", "19:00")
-  tab.click("Book it")
+  add_case(tab, title, "OR 4", ("18:00", "19:00"), "Vascular set")
   tab
 }
 
@@ -63,8 +60,7 @@ test "the widest word that can be typed fits a phone, wherever it's shown" {
   }
 
   for typed in [word[..], "mosquito {word}", "satinsky"] {
-    tab.type("What does the room need?", typed)
-    tab.press("enter")
+    search(tab, typed)
     expect not tab.overflows_horizontally(css("html"))
   }
 

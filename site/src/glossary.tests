@@ -1,6 +1,6 @@
 import test_tabs { BrowserTab, css, open_tab, role, wait }
+import ./page_helpers { add_nickname, details, nothing_for, search, with_gator }
 import ./session { dropped, not_saved }
-import ./views/nameplate { add_nickname, details, find, nothing_for, with_gator }
 
 with test_tabs
 
@@ -15,28 +15,28 @@ test "nicknames aren't in the log, and outlast Undo, starting the day over and a
   for step in ["Undo the latest", "Start the day over", "Start over"] { tab.click(step) }
   expect tab.count(css(".entries li")) == 0
   tab.reload()
-  expect find(tab, "gator") == "Kocher clamp"
+  expect search(tab, "gator") == "Kocher clamp"
 }
 
 test "a nickname is the same in a second tab until it's removed, and the page's own stays" {
   (tab, other) = (with_gator(), open_tab("/"))
-  expect find(other, "gator") == "Kocher clamp"
+  expect search(other, "gator") == "Kocher clamp"
   tab.click("Remove “gator”")
   for either in [tab, other] {
     expect details(either) == "18 cm · “ochsner”"
-    expect find(either, "gator") == nothing_for("gator")
-    expect find(either, "ochsner") == "Kocher clamp"
+    expect search(either, "gator") == nothing_for("gator")
+    expect search(either, "ochsner") == "Kocher clamp"
     expect either.texts(css(".wanted button")) == ["Add a nickname"]
   }
 }
 
 test "a choice, or a search that found nothing, follows another tab's nicknames" {
   (tab, other) = (open_tab("/"), open_tab("/"))
-  expect find(other, "gator 16 cm") == nothing_for("gator 16 cm")
+  expect search(other, "gator 16 cm") == nothing_for("gator 16 cm")
   tab.click("Kocher")
   expect add_nickname(tab, "gator").is_empty()
   expect other.texts(css(".choice strong")) == ["Kocher clamp"]
-  expect find(tab, "allis") == "Allis clamp" and add_nickname(tab, "gator").is_empty()
+  expect search(tab, "allis") == "Allis clamp" and add_nickname(tab, "gator").is_empty()
   expect other.texts(css(".choice strong")) == ["Kocher clamp", "Allis clamp"]
   tab.click("Remove “gator”")
   expect other.texts(css(".choice strong")) == ["Kocher clamp"]
@@ -103,11 +103,11 @@ test "if the nicknames can't be read the page says so, keeps the day, and takes 
   tab = open_tab("/")
   for step in ["Kocher", "Open BON-2 for OR 2"] { tab.click(step) }
   tab.store(:local, key, good)
-  expect find(tab, "gator") == "Kocher clamp" and not tab.is_visible(lost)
+  expect search(tab, "gator") == "Kocher clamp" and not tab.is_visible(lost)
   tab.store(:local, key, text)
   tab.reload()
   expect tab.is_visible(lost) and tab.count(role(:alert)) == 1
-  expect find(tab, "gator") == nothing_for("gator") and find(tab, "ochsner") == "Kocher clamp"
+  expect search(tab, "gator") == nothing_for("gator") and search(tab, "ochsner") == "Kocher clamp"
   expect tab.has_text(css(".left-out"), "BON-2")
   expect add_nickname(tab, "g").size == 1 and tab.stored(:local, key) == text
   expect add_nickname(tab, "gator").is_empty() and not tab.is_visible(lost)
@@ -120,19 +120,19 @@ test "a day that can't be read doesn't take the nicknames with it" {
   tab.reload()
   expect tab.count(role(:alert)) == 1 and not tab.is_visible(lost)
   for step in ["Log", "Start the day over", "Start over", role(:tab, "Search")] { tab.click(step) }
-  expect find(tab, "gator") == "Kocher clamp"
+  expect search(tab, "gator") == "Kocher clamp"
 }
 
 test "after a failed save, a tab goes on from another tab's nicknames and lists what it dropped" {
   (tab, other) = (open_tab("/"), open_tab("/"))
   tab.set_storage_full(true)
-  expect find(tab, "Kocher") == "Kocher clamp" and add_nickname(tab, "gator").is_empty()
+  expect search(tab, "Kocher") == "Kocher clamp" and add_nickname(tab, "gator").is_empty()
   expect tab.is_visible(not_saved)
   tab.set_storage_full(false)
-  expect find(other, "Allis") == "Allis clamp" and add_nickname(other, "gator").is_empty()
-  expect find(tab, "gator") == "Allis clamp"
+  expect search(other, "Allis") == "Allis clamp" and add_nickname(other, "gator").is_empty()
+  expect search(tab, "gator") == "Allis clamp"
   expect dropped(tab) == ["Added the nickname “gator” to Kocher clamp, 18 cm"]
-  expect find(tab, "Deaver") == "Deaver retractor" and add_nickname(tab, "whale").is_empty()
+  expect search(tab, "Deaver") == "Deaver retractor" and add_nickname(tab, "whale").is_empty()
   tab.reload()
-  expect find(tab, "whale") == "Deaver retractor" and find(tab, "gator") == "Allis clamp"
+  expect search(tab, "whale") == "Deaver retractor" and search(tab, "gator") == "Allis clamp"
 }

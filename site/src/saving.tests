@@ -2,9 +2,8 @@
 // of what's saved and what each tab has.
 import random
 import test_tabs { BrowserTab, css, open_tab, role, wait }
-import ./session { dropped, logged, not_saved, offered }
-import ./views/change_times { open_tray }
-import ./views/nameplate { add_nickname, details }
+import ./page_helpers { add_nickname, details, logged, open_tray, shortlist_for }
+import ./session { dropped, not_saved }
 
 with test_tabs
 
@@ -102,7 +101,7 @@ fn expect_as_modeled(steps: [Step]) {
     for side, tab in tabs {
       (entries, added) = (day.tabs[side], own.tabs[side])
       expect logged(tab) == entries.reversed().map(it => it.added)
-      expect offered(tab, "Kocher").sorted()
+      expect shortlist_for(tab, "Kocher").sorted()
         == trays.filter(code => not (day.saved + entries).any(it => it.name == code))
       expect details(tab) == "18 cm · “ochsner”{added.map(it => ", “{it.name}”").join("")}"
       expect tab.is_visible(not_saved) == (entries != day.saved or added != own.saved)

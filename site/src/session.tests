@@ -1,7 +1,6 @@
 import json
 import test_tabs { BrowserTab, css, open_tab, role, wait }
-import ./views/change_times { open_tray }
-import ./views/nameplate { find }
+import ./page_helpers { logged, open_tray, shortlist_for }
 
 with test_tabs
 
@@ -102,8 +101,7 @@ test "a saved entry is either in the log, or the page says that the save couldn'
   tab = open_tab("/")
   tab.store(:local, "which-tray", text)
   if each(false, true) { tab.reload() }
-  tab.click("Log")
-  expect tab.count(css(".entries li")) == Int(text == good)
+  expect logged(tab).size == Int(text == good)
   expect tab.is_visible("The saved day couldn't be read, so this is a fresh one.") == (text != good)
 }
 
@@ -131,17 +129,6 @@ pub const not_saved = "Your changes couldn't be saved on this device."
 
 pub fn dropped(tab: BrowserTab) -> List<Text> { tab.texts(css(".dropped li")) }
 
-pub fn offered(tab: BrowserTab, instrument: Str) -> List<Text> {
-  tab.click(role(:tab, "Search"))
-  _ = find(tab, instrument)
-  tab.texts(css(".source .code"))
-}
-
-pub fn logged(tab: BrowserTab) -> List<Text> {
-  tab.click("Log")
-  tab.texts(css(".entries li"))
-}
-
 const kelly_opened = "09:40 Opened P-03 for OR 2: Kelly clamp, 16 cm"
 
 // There's room again, but nothing has been changed since.
@@ -158,7 +145,7 @@ test "after a failed save, a tab goes on from another tab's save and lists what 
   set_time_limit(120s)
   (tab, other) = (with_p03_unsaved(), open_tab("/"))
   for step in ["Stock", "Quarantine BON-2"] { other.click(step) }
-  expect offered(tab, "Kocher") == ["MIN-2", "MIN-3", "HYS-1", "MAJ-2", "MAJ-3"]
+  expect shortlist_for(tab, "Kocher") == ["MIN-2", "MIN-3", "HYS-1", "MAJ-2", "MAJ-3"]
   expect dropped(tab) == [kelly_opened] and not tab.is_visible(not_saved)
   open_tray(tab, "MIN-2", "Kocher", "OR 2")
   tab.reload()
@@ -179,10 +166,10 @@ test "a tray that's quarantined in the saved day isn't offered while its Undo is
   for step in ["Stock", "Quarantine BON-2"] { tab.click(step) }
   tab.set_storage_full(true)
   tab.click("Undo")
-  expect logged(tab).is_empty() and offered(tab, "Volkmann") == ["THO-1"]
+  expect logged(tab).is_empty() and shortlist_for(tab, "Volkmann") == ["THO-1"]
   tab.set_storage_full(false)
   tab.click("Forward 15 minutes")
-  expect offered(tab, "Volkmann").has("BON-2")
+  expect shortlist_for(tab, "Volkmann").has("BON-2")
 }
 
 test "what's unsaved, and then what's dropped, is told on every screen until it's dismissed" {
@@ -211,14 +198,14 @@ test "what's unsaved, and then what's dropped, is told on every screen until it'
 
 test "a tab with unsaved work that hasn't heard of another's save doesn't open its tray" {
   tab = with_p03_unsaved()
-  expect offered(tab, "Kocher")[0] == "BON-2"
+  expect shortlist_for(tab, "Kocher")[0] == "BON-2"
   var saved = journal.fresh()
   saved.record(:quarantine("BON-2"))
   tab.store(:local, "which-tray", json.encode(saved), is_heard: false)
   tab.click("Open BON-2 for OR 2")
   expect tab.is_visible("Nothing was done, because the day has just changed. Look again.")
   expect saved_log(tab) == saved and dropped(tab) == [kelly_opened]
-  expect not offered(tab, "Kocher").has("BON-2")
+  expect not shortlist_for(tab, "Kocher").has("BON-2")
 }
 
 test "a dropped entry can be logged again, even if that gives the very log that wasn't saved" {
@@ -247,6 +234,6 @@ test "an unsaved resterilizing doesn't bring a tray back, but an unsaved move of
   tab.set_storage_full(true)
   for step in ["Stock", "Resterilize P-06"] { tab.click(step) }
   tab.type("Time of day", "720")
-  expect offered(tab, "Kelly").has("P-03") and not offered(tab, "Mixter").has("P-06")
+  expect shortlist_for(tab, "Kelly").has("P-03") and not shortlist_for(tab, "Mixter").has("P-06")
   expect tab.texts(css(".left-out li")).has("P-06 Opened or quarantined in the saved day")
 }

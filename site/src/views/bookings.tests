@@ -1,14 +1,7 @@
 import test_tabs { BrowserTab, css, open_tab, role }
-import ./charts { drawn_span }
+import ../page_helpers { add_case, booking_row, drawn_span, first_source, offered }
 
 with test_tabs
-
-// The text of each cell in the table's row for a procedure.
-pub fn row(tab: BrowserTab, title: Str) -> List<Text> {
-  cells = tab.texts(css("tbody td"))
-  start = cells.find(title) else return []
-  cells[start..start + 5]
-}
 
 fn leave_hysterectomy_short(tab: BrowserTab) {
   tab.click("Heaney clamp, 21 cm")
@@ -19,10 +12,11 @@ fn leave_hysterectomy_short(tab: BrowserTab) {
 test "each booking shows its room, its trays and how it stands" {
   tab = open_tab("/")
   tab.click("Bookings")
-  expect row(tab, "Skin graft")
+  expect booking_row(tab, "Skin graft")
     == ["Skin graft", "07:45–09:15", "OR 3", "Plastics set (PLA-1)", "Done"]
-  expect row(tab, "Hernia repair")[3..] == ["Minor set (MIN-1)", "Under way"]
-  expect row(tab, "Liver resection")[3..] == ["Major set (MAJ-1), Vascular set (VAS-1)", "Covered"]
+  expect booking_row(tab, "Hernia repair")[3..] == ["Minor set (MIN-1)", "Under way"]
+  expect booking_row(tab, "Liver resection")[3..]
+    == ["Major set (MAJ-1), Vascular set (VAS-1)", "Covered"]
   expect tab.texts(css(".lane[aria-label='OR 4'] .case"))
     == ["Ankle fixation", "Node biopsy", "Wrist fixation"]
   expect tab.count(css(".case")) == 14 and tab.count(css(".shortages")) == 0
@@ -34,13 +28,13 @@ test "a booking that's left short is flagged until it starts, waits for its tray
   tab.click("Bookings")
   expect tab.texts(css(".shortages p"))
     == ["Hysterectomy (OR 3, 12:30) has no Hysterectomy set until 13:00, 30 min late."]
-  expect row(tab, "Hysterectomy")[3..]
+  expect booking_row(tab, "Hysterectomy")[3..]
     == ["Major set (MAJ-3), Hysterectomy set (HYS-1 at 13:00, 30 min late)", "Will be short"]
   expect tab.texts(css(".case[data-standing=short]")) == ["Hysterectomy"]
   tab.type("Time of day", "750")
-  expect row(tab, "Hysterectomy")[4] == "Waiting" and tab.count(css(".shortages")) == 0
+  expect booking_row(tab, "Hysterectomy")[4] == "Waiting" and tab.count(css(".shortages")) == 0
   tab.type("Time of day", "780")
-  expect row(tab, "Hysterectomy")[3..]
+  expect booking_row(tab, "Hysterectomy")[3..]
     == ["Major set (MAJ-3), Hysterectomy set (HYS-1 at 13:00, 30 min late)", "Started short"]
 }
 
@@ -70,10 +64,9 @@ test "a waiting case shows which tray it waits for, and doesn't stop another fro
   tab.type("Time of day", "765")
   tab.click("OR 1")
   tab.click("Potts-Smith scissors, 19 cm")
-  expect (tab.texts(css(".source .code"))[0], tab.texts(css(".source .badge"))[0])
-    == ("THO-1", "Free")
+  expect first_source(tab) == ("THO-1", "Free")
   tab.click("Bookings")
-  expect row(tab, "Hysterectomy")[3..]
+  expect booking_row(tab, "Hysterectomy")[3..]
     == ["Major set (MAJ-3), Hysterectomy set (waiting for HYS-1 until 13:00)", "Waiting"]
   expect not tab.is_visible("Cancel Hysterectomy")
 }
@@ -82,7 +75,7 @@ test "a late case makes the next one late, and each gets its tray at the minute 
   tab = open_tab("/")
   tab.click("OR 4")
   tab.click("Babcock clamp, 20 cm")
-  expect tab.texts(css(".source .code")) == ["HYS-1", "MAJ-2", "MAJ-3"]
+  expect offered(tab) == ["HYS-1", "MAJ-2", "MAJ-3"]
   expect tab.texts(css(".source .badge"))
     == ["Endangers 1 booking", "Endangers 2 bookings", "Endangers 2 bookings"]
   expect tab.texts(css(".source .effect"))[..2] == [
@@ -96,9 +89,9 @@ test "a late case makes the next one late, and each gets its tray at the minute 
 
   tab.type("Time of day", "870")
   tab.click("Bookings")
-  expect row(tab, "Hysterectomy")[1..4]
+  expect booking_row(tab, "Hysterectomy")[1..4]
     == ["12:30–15:00", "OR 3", "Major set (MAJ-1 at 13:00, 30 min late), Hysterectomy set (HYS-1)"]
-  expect row(tab, "Liver resection")[3]
+  expect booking_row(tab, "Liver resection")[3]
     == "Major set (MAJ-2 at 14:30, 30 min late), Vascular set (VAS-1)"
   tab.click("Stock")
   expect tab.texts(css("tbody .badge"))[..2] == ["Opened, back at 18:00", "Opened, back at 20:30"]
@@ -117,7 +110,7 @@ test "a case goes without if no tray is back before it ends" {
   for step in ["Open HYS-1 for OR 1", "Open it anyway", "Bookings"] { tab.click(step) }
   for (minute, fate) in [("895", "goes without"), ("900", "went without")] {
     tab.type("Time of day", minute)
-    expect row(tab, "Hysterectomy")[3..]
+    expect booking_row(tab, "Hysterectomy")[3..]
       == ["Major set (MAJ-3), Hysterectomy set ({fate})", "Started short"]
   }
 }
@@ -127,7 +120,7 @@ test "a case that was going without takes a tray that's resterilized in time" {
   for step in ["Stock", "Quarantine VAS-1"] { tab.click(step) }
   tab.type("Time of day", "870")
   for step in ["Resterilize VAS-2", "Bookings"] { tab.click(step) }
-  expect row(tab, "Liver resection")[3..]
+  expect booking_row(tab, "Liver resection")[3..]
     == ["Major set (MAJ-1), Vascular set (waiting for VAS-2 until 17:00)", "Waiting"]
 }
 
@@ -136,7 +129,7 @@ test "a case that has its own tray takes no other when it starts" {
   tab.type("Time of day", "720")
   tab.click("OR 3")
   tab.click("Babcock clamp, 20 cm")
-  expect tab.texts(css(".source .code")) == ["HYS-1", "MAJ-3"]
+  expect offered(tab) == ["HYS-1", "MAJ-3"]
   expect tab.texts(css(".source .badge")) == ["Free", "Free"]
   expect tab.texts(css(".source .effect"))
     == List<Text>.filled(2, "Hysterectomy (OR 3, 12:30) would use it as its own tray.")
@@ -146,21 +139,11 @@ test "a case that has its own tray takes no other when it starts" {
   expect tab.count(css(".shortages")) == 0
   tab.click("Bookings")
   trays = "Major set (MAJ-3, its own tray since 12:00), Hysterectomy set (HYS-1)"
-  expect row(tab, "Hysterectomy")[3..] == [trays, "Covered"]
+  expect booking_row(tab, "Hysterectomy")[3..] == [trays, "Covered"]
   tab.type("Time of day", "840")
-  expect row(tab, "Hysterectomy")[3..] == [trays, "Under way"]
-  expect row(tab, "Liver resection")[3..]
+  expect booking_row(tab, "Hysterectomy")[3..] == [trays, "Under way"]
+  expect booking_row(tab, "Liver resection")[3..]
     == ["Major set (MAJ-1), Vascular set (VAS-1)", "Under way"]
-}
-
-fn book(tab: BrowserTab, title: Str, room: Str, hours: (Str, Str), set: Str) {
-  tab.click("Add a case")
-  tab.type("Procedure", title)
-  tab.type(css("dialog select"), room)
-  tab.type("Starts", hours.0)
-  tab.type("Ends", hours.1)
-  tab.click(set)
-  tab.click("Book it")
 }
 
 test "a canceled case's own tray keeps its return time, and isn't the next case's" {
@@ -176,8 +159,8 @@ test "a canceled case's own tray keeps its return time, and isn't the next case'
     tab.click(step)
   }
 
-  book(tab, "Myomectomy", "OR 3", ("13:30", "15:30"), "Hysterectomy set")
-  expect row(tab, "Myomectomy")[3..] == ["Hysterectomy set (goes without)", "Will be short"]
+  add_case(tab, "Myomectomy", "OR 3", ("13:30", "15:30"), "Hysterectomy set")
+  expect booking_row(tab, "Myomectomy")[3..] == ["Hysterectomy set (goes without)", "Will be short"]
   tab.click("Stock")
   expect tab.texts(css("tbody .badge"))[12] == "Opened, back at 17:30"
 }
@@ -185,11 +168,10 @@ test "a canceled case's own tray keeps its return time, and isn't the next case'
 test "a case's own tray is still risky if another booking would lose it" {
   tab = open_tab("/")
   tab.type("Time of day", "825")
-  tab.click("Bookings")
-  book(tab, "Emergency", "OR 4", ("14:00", "15:00"), "Vascular set")
-  expect row(tab, "Emergency")[4] == "Will be short"
+  add_case(tab, "Emergency", "OR 4", ("14:00", "15:00"), "Vascular set")
+  expect booking_row(tab, "Emergency")[4] == "Will be short"
   for step in [role(:tab, "Search"), "OR 4", "Potts-Smith scissors, 19 cm"] { tab.click(step) }
-  expect tab.texts(css(".source .code")) == ["THO-1", "VAS-1"]
+  expect offered(tab) == ["THO-1", "VAS-1"]
   expect tab.texts(css(".source .badge")) == ["No added risk", "Endangers 1 booking"]
   expect tab.texts(css(".source .effect"))[1]
     == "Emergency (OR 4, 14:00) would use it as its own tray. "
@@ -203,7 +185,8 @@ test "a case's own tray is still risky if another booking would lose it" {
     tab.click(step)
   }
 
-  expect row(tab, "Emergency")[3..] == ["Vascular set (VAS-1, its own tray since 13:45)", "Covered"]
+  expect booking_row(tab, "Emergency")[3..]
+    == ["Vascular set (VAS-1, its own tray since 13:45)", "Covered"]
   expect tab.texts(css(".case[data-standing=short]")) == ["Liver resection"]
 }
 

@@ -1,53 +1,14 @@
 import test_tabs { BrowserTab, css, open_tab, role }
-import ./bookings
+import ../page_helpers {
+  booking_row, first_source, logged, open_change_times, open_tray, review, search, set_clock,
+  stock_row, type_times,
+}
 
 with test_tabs
 
-pub fn set_clock(tab: BrowserTab, hour: Int, minute: Int) {
-  tab.type("Time of day", "{hour * 60 + minute}")
-}
-
-fn search(tab: BrowserTab, instrument: Str, room: Str) {
-  tab.click(role(:tab, "Search"))
-  tab.click(room)
-  tab.type("What does the room need?", instrument)
-  tab.press("enter")
-}
-
-pub fn open_tray(tab: BrowserTab, code: Str, instrument: Str, room: Str) {
-  search(tab, instrument, room)
-  tab.click(css(".source .code", text: code))
-  tab.click("Open {code} for {room}")
-  if tab.is_visible("Open it anyway") { tab.click("Open it anyway") }
-}
-
-pub fn open_form(tab: BrowserTab, title: Str) {
-  tab.click("Bookings")
-  tab.click("Change times of {title}")
-}
-
-pub fn type_times(tab: BrowserTab, start: Str, end: Str) {
-  tab.type("Starts", start)
-  tab.type("Ends", end)
-}
-
-// All that the form says about the times that are in it.
-pub fn review(tab: BrowserTab) -> List<Text> { tab.texts(css(".review :is(li, p)")) }
-
 fn hours(tab: BrowserTab, titles: [Text]) -> List<Text> {
   tab.click("Bookings")
-  titles.map(title => bookings.row(tab, title)[1])
-}
-
-fn stock_status(tab: BrowserTab, code: Str) -> Text {
-  tab.click("Stock")
-  cells = tab.texts(css("tbody td"))
-  cells[(cells.find(code) else panic("no such tray")) + 6]
-}
-
-fn entries(tab: BrowserTab) -> List<Text> {
-  tab.click("Log")
-  tab.texts(css(".entries li"))
+  titles.map(title => booking_row(tab, title)[1])
 }
 
 const in_or_2: List<Text> = ["Hernia repair", "Lumpectomy", "Thyroidectomy", "Port placement"]
@@ -56,7 +17,7 @@ const as_booked: List<Text> = ["08:45–10:30", "11:15–12:30", "13:15–15:15"
 test "an overrun is shown first, and then is one entry that's saved and undone" {
   set_time_limit(120s)
   tab = open_tab("/")
-  open_form(tab, "Hernia repair")
+  open_change_times(tab, "Hernia repair")
   tab.type("Ends", "12:30")
   expect review(tab) == [
     "Lumpectomy, from 11:15–12:30 to 12:30–13:45",
@@ -65,9 +26,9 @@ test "an overrun is shown first, and then is one entry that's saved and undone" 
     "Thyroidectomy (OR 2, 13:45) would have no Minor set until 14:30, 45 min late.",
   ]
   tab.click("Close")
-  expect hours(tab, in_or_2) == as_booked and entries(tab).is_empty()
+  expect hours(tab, in_or_2) == as_booked and logged(tab).is_empty()
 
-  open_form(tab, "Hernia repair")
+  open_change_times(tab, "Hernia repair")
   expect tab.value("Ends") == "10:30"
   tab.type("Ends", "12:30")
   tab.click("Confirm")
@@ -75,25 +36,26 @@ test "an overrun is shown first, and then is one entry that's saved and undone" 
   expect hours(tab, in_or_2) == ["08:45–12:30", "12:30–13:45", "13:45–15:45", "16:30–18:00"]
   expect tab.texts(css(".shortages p"))
     == ["Thyroidectomy (OR 2, 13:45) has no Minor set until 14:30, 45 min late."]
-  search(tab, "Kelly", "OR 1")
-  expect (tab.texts(css(".source .code"))[0], tab.texts(css(".source .badge"))[0])
-    == ("P-03", "No added risk")
-  expect entries(tab) == [
+  search(tab, "Kelly", room: "OR 1")
+  expect first_source(tab) == ("P-03", "No added risk")
+  expect logged(tab) == [
     "09:40 Changed Hernia repair (OR 2) from 08:45–10:30 to 08:45–12:30, which pushed Lumpectomy "
       + "from 11:15–12:30 to 12:30–13:45 and Thyroidectomy from 13:15–15:15 to 13:45–15:45",
   ]
 
   tab.click("Undo the latest")
   expect hours(tab, in_or_2) == as_booked
-  expect stock_status(tab, "MIN-1") == "Opened, back at 12:30"
+  tab.click("Stock")
+  expect stock_row(tab, "MIN-1")[6] == "Opened, back at 12:30"
 }
 
 test "an extra follows its case, and isn't offered until a turnaround after the new end" {
   set_time_limit(120s)
   tab = open_tab("/")
   open_tray(tab, "P-03", "Kelly", "OR 2")
-  expect stock_status(tab, "P-03") == "Opened, back at 11:45"
-  open_form(tab, "Hernia repair")
+  tab.click("Stock")
+  expect stock_row(tab, "P-03")[6] == "Opened, back at 11:45"
+  open_change_times(tab, "Hernia repair")
   tab.type("Ends", "11:00")
   expect review(tab) == [
     "No case would be pushed back.",
@@ -103,11 +65,10 @@ test "an extra follows its case, and isn't offered until a turnaround after the 
   ]
   tab.click("Confirm")
   set_clock(tab, 12, 10)
-  search(tab, "Kelly", "OR 1")
+  search(tab, "Kelly", room: "OR 1")
   expect tab.texts(css(".left-out li")).has("P-03 Opened, back at 12:15")
   set_clock(tab, 12, 15)
-  expect (tab.texts(css(".source .code"))[0], tab.texts(css(".source .badge"))[0])
-    == ("P-03", "Free")
+  expect first_source(tab) == ("P-03", "Free")
 }
 
 test "finishing now brings trays back sooner, and pulls no case earlier" {
@@ -115,7 +76,7 @@ test "finishing now brings trays back sooner, and pulls no case earlier" {
   tab = open_tab("/")
   open_tray(tab, "HYS-1", "Heaney", "OR 2")
   set_clock(tab, 10, 0)
-  open_form(tab, "Hernia repair")
+  open_change_times(tab, "Hernia repair")
   tab.click("Finish now")
   expect tab.value("Ends") == "10:00"
   expect review(tab) == [
@@ -127,8 +88,8 @@ test "finishing now brings trays back sooner, and pulls no case earlier" {
   ]
   tab.click("Confirm")
   expect hours(tab, in_or_2[..2]) == ["08:45–10:00", "11:15–12:30"]
-  expect bookings.row(tab, "Hernia repair")[4] == "Done" and tab.count(css(".shortages")) == 0
-  search(tab, "Kelly", "OR 2")
+  expect booking_row(tab, "Hernia repair")[4] == "Done" and tab.count(css(".shortages")) == 0
+  search(tab, "Kelly", room: "OR 2")
   expect tab.is_visible("Lumpectomy is next, and ends at 12:30. Washing starts then.")
 }
 
@@ -137,7 +98,7 @@ test "a case that's moved ahead of another pushes it, with its own tray and its 
   tab = open_tab("/")
   set_clock(tab, 12, 0)
   for code in ["HYS-1", "P-05"] { open_tray(tab, code, "Allis", "OR 3") }
-  open_form(tab, "Carpal tunnel")
+  open_change_times(tab, "Carpal tunnel")
   type_times(tab, "12:15", "13:30")
   expect review(tab) == [
     "Hysterectomy, from 12:30–15:00 to 13:30–16:00",
@@ -146,12 +107,12 @@ test "a case that's moved ahead of another pushes it, with its own tray and its 
     "Carpal tunnel (OR 3, 12:15) would have no Plastics set before it ends at 13:30, and would go without.",
   ]
   tab.click("Confirm")
-  expect bookings.row(tab, "Hysterectomy")[1..4] == [
+  expect booking_row(tab, "Hysterectomy")[1..4] == [
     "13:30–16:00",
     "OR 3",
     "Major set (MAJ-3), Hysterectomy set (HYS-1, its own tray since 12:00)",
   ]
-  expect bookings.row(tab, "Carpal tunnel")[3..] == ["Plastics set (goes without)", "Will be short"]
+  expect booking_row(tab, "Carpal tunnel")[3..] == ["Plastics set (goes without)", "Will be short"]
   expect tab.is_visible("Try 16:00 for Carpal tunnel")
 }
 
@@ -161,7 +122,7 @@ test "a case that was going without takes its tray once it runs long enough" {
   set_clock(tab, 12, 0)
   open_tray(tab, "HYS-1", "Heaney", "OR 1")
   set_clock(tab, 13, 0)
-  open_form(tab, "Hysterectomy")
+  open_change_times(tab, "Hysterectomy")
   tab.type("Ends", "16:00")
   expect review(tab) == [
     "No case would be pushed back.",
@@ -169,17 +130,17 @@ test "a case that was going without takes its tray once it runs long enough" {
     "Hysterectomy (OR 3, 12:30) would have no Hysterectomy set until 15:30, 3 h late.",
   ]
   tab.click("Confirm")
-  expect bookings.row(tab, "Hysterectomy")[3..]
+  expect booking_row(tab, "Hysterectomy")[3..]
     == ["Major set (MAJ-3), Hysterectomy set (waiting for HYS-1 until 15:30)", "Waiting"]
   set_clock(tab, 15, 30)
-  search(tab, "Heaney", "OR 1")
+  search(tab, "Heaney", room: "OR 1")
   expect tab.count(css(".source")) == 0
   expect tab.texts(css(".left-out li")) == ["HYS-1 Opened, back at 18:30"]
 }
 
 test "a case that has ended can't be changed, and nor can the start of one that's under way" {
   tab = open_tab("/")
-  open_form(tab, "Lumpectomy")
+  open_change_times(tab, "Lumpectomy")
   expect not tab.is_disabled("Starts") and not tab.is_visible("Finish now")
   tab.click("Close")
   expect not tab.is_visible("Change times of Skin graft")
@@ -208,7 +169,7 @@ test "each refusal gives its reason, names the case that's in the way, and chang
       "That would push Port placement to end at 21:05, and every case has to end by 21:00.",
     ),
   ] {
-    open_form(tab, title)
+    open_change_times(tab, title)
     if start != tab.value("Starts") { tab.type("Starts", start) }
     tab.type("Ends", end)
     tab.click("Confirm")
@@ -216,12 +177,12 @@ test "each refusal gives its reason, names the case that's in the way, and chang
     tab.click("Close")
   }
 
-  expect hours(tab, in_or_2) == as_booked and entries(tab).is_empty()
+  expect hours(tab, in_or_2) == as_booked and logged(tab).is_empty()
 }
 
 test "a push can end at 21:00, and the toast's Undo takes it back" {
   tab = open_tab("/")
-  open_form(tab, "Thyroidectomy")
+  open_change_times(tab, "Thyroidectomy")
   tab.type("Ends", "19:30")
   tab.click("Confirm")
   expect hours(tab, in_or_2[2..]) == ["13:15–19:30", "19:30–21:00"]
@@ -244,25 +205,25 @@ test "a case can be finished by keyboard, and Escape changes nothing" {
 
   tab.press_in("Change times of Hernia repair", "enter")
   tab.press_in("Finish now", "enter")
-  expect bookings.row(tab, "Hernia repair")[1] == "08:45–10:30"
+  expect booking_row(tab, "Hernia repair")[1] == "08:45–10:30"
   for _ in 0..2 { tab.press("tab") }
   expect tab.is_focused("Confirm")
   tab.press("enter")
-  expect bookings.row(tab, "Hernia repair")[1] == "08:45–09:40"
+  expect booking_row(tab, "Hernia repair")[1] == "08:45–09:40"
   expect tab.count(css(".panel:focus-within")) == 1
 }
 
 test "an open form tells what its times would do after another tab's changes" {
   set_time_limit(120s)
   (tab, other) = (open_tab("/"), open_tab("/"))
-  open_form(tab, "Hernia repair")
+  open_change_times(tab, "Hernia repair")
   tab.type("Ends", "11:30")
   expect review(tab)[0] == "Lumpectomy, from 11:15–12:30 to 11:30–12:45"
   other.click("Bookings")
   other.click("Cancel Lumpectomy")
   expect review(tab)[0] == "No case would be pushed back."
   tab.click("Confirm")
-  expect entries(other)[0] == "09:40 Changed Hernia repair (OR 2) from 08:45–10:30 to 08:45–11:30"
+  expect logged(other)[0] == "09:40 Changed Hernia repair (OR 2) from 08:45–10:30 to 08:45–11:30"
 }
 
 type Meanwhile = canceled | pushed | started | ended
@@ -276,13 +237,13 @@ test "a form is refused if another tab has canceled, pushed, started or ended it
     (:ended, "It has ended, so it can't be changed."),
   )
   (tab, other) = (open_tab("/"), open_tab("/"))
-  open_form(tab, "Lumpectomy")
+  open_change_times(tab, "Lumpectomy")
   type_times(tab, "11:30", "12:45")
   other.click("Bookings")
   match meanwhile {
     :canceled => other.click("Cancel Lumpectomy")
     :pushed => {
-      open_form(other, "Hernia repair")
+      open_change_times(other, "Hernia repair")
       other.type("Ends", "11:20")
       other.click("Confirm")
     }
@@ -290,7 +251,7 @@ test "a form is refused if another tab has canceled, pushed, started or ended it
     :ended => set_clock(other, 12, 30)
   }
 
-  before = entries(other)
+  before = logged(other)
   tab.click("Confirm")
-  expect review(tab) == [reason] and not tab.is_disabled("Starts") and entries(other) == before
+  expect review(tab) == [reason] and not tab.is_disabled("Starts") and logged(other) == before
 }

@@ -1,8 +1,7 @@
 import test_tabs { css, open_tab }
+import ../page_helpers { query, search }
 
 with test_tabs
-
-const query = "What does the room need?"
 
 test "the first screen shows every instrument, and one can be picked by sight" {
   tab = open_tab("/")
@@ -13,15 +12,13 @@ test "the first screen shows every instrument, and one can be picked by sight" {
 
 test "a name goes straight to its instrument" {
   tab = open_tab("/")
-  tab.type(query, "kocher")
-  tab.press("enter")
+  search(tab, "kocher")
   expect tab.texts(css(".wanted hgroup > *")) == ["Kocher clamp", "18 cm · “ochsner”"]
 }
 
 test "a shared nickname prompts a choice, however often Enter is pressed" {
   tab = open_tab("/")
-  tab.type(query, "snap 16 cm")
-  tab.press("enter")
+  search(tab, "snap 16 cm")
   tab.press("enter")
   expect tab.texts(css("#answer")) == ["Which “snap” do they mean?"]
   expect tab.texts(css(".choice strong")) == ["Kelly clamp", "Halsted clamp", "Crile clamp"]

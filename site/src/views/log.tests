@@ -1,4 +1,5 @@
 import test_tabs { BrowserTab, css, open_tab, role }
+import ../page_helpers { logged, offered }
 
 with test_tabs
 
@@ -15,9 +16,9 @@ test "as the clock moves, trays leave for their bookings and come back" {
   tab.type("Time of day", "765")
   expect now(tab) == "12:45"
   expect tab.is_visible("Thyroidectomy is next, and ends at 15:15. Washing starts then.")
-  expect tab.texts(css(".source .code")) == ["MIN-1", "BON-2"]
+  expect offered(tab) == ["MIN-1", "BON-2"]
   tab.click("Forward 15 minutes")
-  expect tab.texts(css(".source .code")) == ["MIN-1", "BON-2", "MAJ-1"]
+  expect offered(tab) == ["MIN-1", "BON-2", "MAJ-1"]
 }
 
 test "in the evening every sealed tray is free, and washing starts at once" {
@@ -45,10 +46,8 @@ test "the log lists the latest first, and undoes it first" {
   open_best_kocher(tab)
   tab.click("Forward 15 minutes")
   open_best_kocher(tab)
-  tab.click("Log")
   first = "09:40 Opened BON-2 for OR 2: Kocher clamp, 18 cm"
-  expect tab.texts(css(".entries li"))
-    == ["09:55 Opened MIN-2 for OR 2: Kocher clamp, 18 cm", first]
+  expect logged(tab) == ["09:55 Opened MIN-2 for OR 2: Kocher clamp, 18 cm", first]
   tab.click("Undo the latest")
   expect tab.texts(css(".entries li")) == [first]
   tab.press_in("Undo the latest", "enter")
@@ -69,7 +68,7 @@ test "starting over asks first, and then resets the log and the clock" {
   expect tab.count(css(".entries li")) == 0 and tab.is_disabled("Undo the latest")
   expect now(tab) == "09:40"
   tab.click(role(:tab, "Search"))
-  expect tab.texts(css(".source .code"))[0] == "BON-2"
+  expect offered(tab)[0] == "BON-2"
 }
 
 test "a damaged save gives a fresh day" {
@@ -114,8 +113,7 @@ test "with no room to save, the page says so, and a day can still be logged and 
   tab.set_storage_full(true)
   open_best_kocher(tab)
   expect tab.is_visible("Your changes couldn't be saved on this device.")
-  tab.click("Log")
-  expect tab.count(css(".entries li")) == 1
+  expect logged(tab).size == 1
   tab.click("Start the day over")
   tab.click("Start over")
   expect tab.count(css(".entries li")) == 0 and tab.count(css(".toast")) == 0
@@ -131,5 +129,5 @@ test "Undo doesn't reseal a tray hours later, and says where the clock has to go
   expect tab.is_focused("Undo")
   tab.type("Time of day", "580")
   tab.click("Undo")
-  expect tab.texts(css(".source .code"))[0] == "BON-2"
+  expect offered(tab)[0] == "BON-2"
 }

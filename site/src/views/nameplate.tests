@@ -1,44 +1,13 @@
 import test_tabs { BrowserTab, css, open_tab, role }
+import ../page_helpers {
+  add_nickname, details, first_source, nothing_for, query, search, with_gator, with_nicknames,
+}
 
 with test_tabs
 
-const query = "What does the room need?"
-
-// Returns the answer's heading, or what the page says in its place.
-pub fn find(tab: BrowserTab, typed: Str) -> Text {
-  tab.type(query, typed)
-  tab.press("enter")
-  tab.texts(css("#answer, .finder > .alert")).join("")
-}
-
-pub fn nothing_for(typed: Str) -> Text {
-  "Nothing in stock goes by “{typed}”. Try fewer words, or pick it by sight."
-}
-
-// Tries a nickname for the instrument that's showing, and returns why it's refused.
-pub fn add_nickname(tab: BrowserTab, typed: Str) -> List<Text> {
-  if not tab.is_visible("Nickname") { tab.press_in("Add a nickname", "enter") }
-  tab.type("Nickname", typed)
-  tab.press("enter")
-  tab.texts(css(".new-nickname .alert"))
-}
-
-pub fn details(tab: BrowserTab) -> Text { tab.texts(css(".wanted hgroup p"))[0] }
-
-pub fn with_gator() -> BrowserTab {
-  tab = open_tab("/")
-  tab.click("Kocher")
-  expect add_nickname(tab, "gator").is_empty()
-  tab
-}
-
-fn first_source(tab: BrowserTab) -> (Text, Text) {
-  (tab.texts(css(".source .code"))[0], tab.texts(css(".source .badge"))[0])
-}
-
 test "a nickname is shown after the page's own, and leads to its instrument's shortlist" {
   tab = open_tab("/")
-  expect find(tab, "gator") == nothing_for("gator")
+  expect search(tab, "gator") == nothing_for("gator")
   tab.click("Kocher")
   tab.click("Add a nickname")
   tab.type("Nickname", "gator")
@@ -49,26 +18,26 @@ test "a nickname is shown after the page's own, and leads to its instrument's sh
   expect tab.texts(css(".tile[aria-label^=Kocher] small")) == [line]
   tab.type(query, "GAT")
   expect tab.texts(css(".suggestion small")) == [line]
-  expect find(tab, "gator") == "Kocher clamp" and first_source(tab) == ("BON-2", "Free")
+  expect search(tab, "gator") == "Kocher clamp" and first_source(tab) == ("BON-2", "Free")
 }
 
 test "it's found in capitals, in the plural, cut short or beside its size, and suggested for another" {
   tab = with_gator()
   for typed in ["GATORS", "gat", "gator 18 cm"] {
-    expect find(tab, typed) == "Kocher clamp" and first_source(tab) == ("BON-2", "Free")
+    expect search(tab, typed) == "Kocher clamp" and first_source(tab) == ("BON-2", "Free")
   }
 
-  expect find(tab, "gator 16 cm") == "Nothing fits “gator 16 cm” exactly"
+  expect search(tab, "gator 16 cm") == "Nothing fits “gator 16 cm” exactly"
   expect tab.texts(css(".choice strong")) == ["Kocher clamp"]
 }
 
 test "a nickname is trimmed, shown as it was typed, and found without its hyphen" {
   tab = with_gator()
-  expect find(tab, "Deaver") == "Deaver retractor"
+  expect search(tab, "Deaver") == "Deaver retractor"
   expect add_nickname(tab, "  Whale-Tail ").is_empty()
   expect details(tab) == "30 cm · “question mark”, “Whale-Tail”"
-  expect find(tab, "whale tail") == "Deaver retractor" and first_source(tab).0 == "THO-1"
-  expect find(tab, "gator") == "Kocher clamp"
+  expect search(tab, "whale tail") == "Deaver retractor" and first_source(tab).0 == "THO-1"
+  expect search(tab, "gator") == "Kocher clamp"
 }
 
 test "each refusal gives its reason and changes nothing, and a sixth is refused" {
@@ -95,19 +64,19 @@ test "each refusal gives its reason and changes nothing, and a sixth is refused"
 
 test "a nickname that's given to a second instrument prompts a choice, until one is removed" {
   tab = with_gator()
-  expect find(tab, "allis") == "Allis clamp"
+  expect search(tab, "allis") == "Allis clamp"
   expect add_nickname(tab, "Gator!").is_empty() and details(tab) == "15 cm · “Gator!”"
-  expect find(tab, "gators 15 cm") == "Which “gator” do they mean?"
+  expect search(tab, "gators 15 cm") == "Which “gator” do they mean?"
   expect tab.texts(css(".choice small")) == ["15 cm · “Gator!”", "18 cm · “ochsner”, “gator”"]
   tab.click("Allis clamp, 15 cm")
   expect tab.is_visible("Choose again")
   tab.click("Remove “Gator!”")
-  expect details(tab) == "15 cm" and find(tab, "gator") == "Kocher clamp"
+  expect details(tab) == "15 cm" and search(tab, "gator") == "Kocher clamp"
 }
 
 test "a nickname can be added and removed by keyboard, and Escape adds nothing" {
   tab = open_tab("/")
-  expect find(tab, "kocher") == "Kocher clamp"
+  expect search(tab, "kocher") == "Kocher clamp"
   for key in ["tab", "enter"] { tab.press(key) }
   expect tab.is_focused("Nickname")
   tab.type("Nickname", "lobster")
@@ -152,27 +121,17 @@ test "five of the widest nicknames fit a phone, wherever they're shown" {
 const shared_warning =
   "Different instruments go by that nickname. Check with the room before you open anything."
 
-fn with_nicknames(pairs: [(Text, Text)]) -> BrowserTab {
-  tab = open_tab("/")
-  for (name, nickname) in pairs {
-    _ = find(tab, name)
-    expect add_nickname(tab, nickname).is_empty()
-  }
-
-  tab
-}
-
 test "a nickname whose plural is the page's own prompts a choice, even beside a size" {
   set_time_limit(120s)
   tab = with_nicknames([("Allis", "pickup")])
   all: List<Text> = ["Allis clamp", "Adson forceps", "DeBakey forceps", "Toothed tissue forceps"]
   for typed in ["pickup", "pickups", "pickup 15 cm", "pick 15"] {
-    _ = find(tab, typed)
+    search(tab, typed)
     expect tab.texts(css(".choice strong")) == all
     expect tab.is_visible(shared_warning) == (typed != "pick 15")
   }
 
-  expect find(tab, "Allis 15 cm") == "Allis clamp"
+  expect search(tab, "Allis 15 cm") == "Allis clamp"
 }
 
 test "two nicknames that differ only by an s are one shared nickname" {
@@ -180,7 +139,7 @@ test "two nicknames that differ only by an s are one shared nickname" {
   tab = with_nicknames([("Kocher", "gator"), ("Allis", "gators")])
   for typed in ["gator", "gators", "gator 18 cm", "gat", "gat 15"] {
     is_whole = typed.starts_with("gator")
-    expect find(tab, typed)
+    expect search(tab, typed)
       == if is_whole { "Which “gator” do they mean?" } else { "Which one do they mean?" }
     expect tab.texts(css(".choice strong")).sorted() == ["Allis clamp", "Kocher clamp"]
     expect tab.is_visible(shared_warning) == is_whole
@@ -193,13 +152,13 @@ test "a nickname with a number in it is suggested and found cut short, or in the
   for typed in ["Fukushima 3", "Fukushima 3m", "Fukushima 3mm", "Fukushima 3mms"] {
     tab.type(query, typed)
     expect tab.texts(css(".suggestion strong")) == ["Frazier suction tip"]
-    expect find(tab, typed) == "Frazier suction tip" and tab.count(css(".sources")) == 1
+    expect search(tab, typed) == "Frazier suction tip" and tab.count(css(".sources")) == 1
   }
 
   for typed in ["K2s", "K2s 18 cm"] {
-    expect find(tab, typed) == "Kocher clamp" and first_source(tab) == ("BON-2", "Free")
+    expect search(tab, typed) == "Kocher clamp" and first_source(tab) == ("BON-2", "Free")
   }
 
-  expect find(tab, "K2s 16 cm") == "Nothing fits “K2s 16 cm” exactly"
+  expect search(tab, "K2s 16 cm") == "Nothing fits “K2s 16 cm” exactly"
   expect tab.texts(css(".choice strong")) == ["Kocher clamp"]
 }

@@ -1,24 +1,18 @@
 import test_tabs { BrowserTab, css, open_tab, role }
+import ../page_helpers { offered, open_add_a_case, type_times }
 
 with test_tabs
 
-fn open_form() -> BrowserTab {
-  tab = open_tab("/")
-  tab.click("Bookings")
-  tab.click("Add a case")
-  tab
-}
-
 // Submits the form with these times, and returns what it complains of.
 fn try_times(tab: BrowserTab, start: Str, end: Str) -> List<Text> {
-  tab.type("Starts", start)
-  tab.type("Ends", end)
+  type_times(tab, start, end)
   tab.click("Book it")
   tab.texts(css("form .alert"))
 }
 
 test "a new case makes a free tray risky, and canceling it frees the tray again" {
-  tab = open_form()
+  tab = open_tab("/")
+  open_add_a_case(tab)
   tab.type("Procedure", "Femur nailing")
   tab.click("Bone set")
   expect try_times(tab, "11:30", "12:30").is_empty()
@@ -31,11 +25,12 @@ test "a new case makes a free tray risky, and canceling it frees the tray again"
   tab.double_click("Cancel Femur nailing")
   expect tab.count(css(".case")) == 14
   tab.click(role(:tab, "Search"))
-  expect tab.texts(css(".source .code"))[0] == "BON-2"
+  expect offered(tab)[0] == "BON-2"
 }
 
 test "a case that's added ahead of a room's next one decides when a tray would be back" {
-  tab = open_form()
+  tab = open_tab("/")
+  open_add_a_case(tab)
   tab.type("Procedure", "Wound washout")
   tab.type(css("dialog select"), "OR 1")
   tab.click("Thoracic set")
@@ -50,7 +45,8 @@ test "a case that's added ahead of a room's next one decides when a tray would b
 }
 
 test "the form says what's wrong, and keeps what was typed" {
-  tab = open_form()
+  tab = open_tab("/")
+  open_add_a_case(tab)
   expect tab.is_visible("It's taken 08:00–11:30, 12:30–13:45, 15:30–17:30.")
   expect try_times(tab, "", "") == ["Give the procedure a name."]
   tab.type("Procedure", "Appendectomy")
@@ -68,7 +64,8 @@ test "the form says what's wrong, and keeps what was typed" {
 }
 
 test "a form that's left half filled books nothing, and starts empty the next time" {
-  tab = open_form()
+  tab = open_tab("/")
+  open_add_a_case(tab)
   tab.type("Procedure", "Appendectomy")
   tab.press("escape")
   expect tab.count(css(".case")) == 14

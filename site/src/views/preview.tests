@@ -1,5 +1,5 @@
 import test_tabs { css, open_tab, role, BrowserTab }
-import ./charts { drawn_span }
+import ../page_helpers { drawn_span, offered }
 
 with test_tabs
 
@@ -83,7 +83,7 @@ test "a tray on its last day is still offered, ahead of its twin" {
   tab = open_tab("/")
   tab.type("Time of day", "480")
   tab.click("Iris scissors, 11.5 cm")
-  expect tab.texts(css(".source .code")) == ["SUT-1", "SUT-2"]
+  expect offered(tab) == ["SUT-1", "SUT-2"]
   expect tab.texts(css(".whereabouts small"))[0] == "Expires tonight"
 }
 

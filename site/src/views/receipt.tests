@@ -1,8 +1,7 @@
 import test_tabs { BrowserTab, css, open_tab }
+import ../page_helpers { offered }
 
 with test_tabs
-
-fn offered(tab: BrowserTab) -> List<Text> { tab.texts(css(".source .code")) }
 
 fn preview(tab: BrowserTab, code: Str) {
   tab.click("Kocher")

@@ -1,11 +1,12 @@
 import test_tabs { css, open_tab }
+import ../page_helpers { offered }
 
 with test_tabs
 
 test "the shortlist says where each tray sits, what it sends for washing and what it endangers" {
   tab = open_tab("/")
   tab.click("Kocher")
-  expect tab.texts(css(".source .code")) == ["BON-2", "MIN-2", "MIN-3", "HYS-1", "MAJ-2", "MAJ-3"]
+  expect offered(tab) == ["BON-2", "MIN-2", "MIN-3", "HYS-1", "MAJ-2", "MAJ-3"]
   expect tab.texts(css(".source .place")) == [
     "Rack C, shelf 4", "Rack A, shelf 2", "Rack A, shelf 2", "Rack C, shelf 1", "Rack A, shelf 3",
     "Rack A, shelf 4",
@@ -35,7 +36,7 @@ test "opened, expired and quarantined trays are named apart, with the reason" {
   ]
   tab.click("right angle")
   tab.click("Mixter clamp, 20 cm")
-  expect tab.texts(css(".source .code")) == ["THO-1", "VAS-1", "MAJ-2", "MAJ-3"]
+  expect offered(tab) == ["THO-1", "VAS-1", "MAJ-2", "MAJ-3"]
   expect tab.texts(css(".left-out li"))[1..] == ["VAS-2 Quarantined", "P-06 Quarantined"]
   expect tab.count(css(".left-out button")) == 0
 }

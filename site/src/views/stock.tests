@@ -1,14 +1,7 @@
 import test_tabs { BrowserTab, css, open_tab, role, wait }
-import ../session { logged, offered }
+import ../page_helpers { logged, offered, shortlist_for, stock_row }
 
 with test_tabs
-
-// The text of each cell in the table's row for a tray.
-fn row(tab: BrowserTab, code: Str) -> List<Text> {
-  cells = tab.texts(css("tbody td"))
-  start = cells.find(code) else return []
-  cells[start..start + 7]
-}
 
 fn open_stock() -> BrowserTab {
   tab = open_tab("/")
@@ -19,15 +12,15 @@ fn open_stock() -> BrowserTab {
 fn best_kocher(tab: BrowserTab) -> Text {
   tab.click(role(:tab, "Search"))
   tab.click("Kocher")
-  tab.texts(css(".source .code"))[0]
+  offered(tab)[0]
 }
 
 test "the stock lists each tray's place, size, turnaround, date and state" {
   tab = open_stock()
-  expect row(tab, "VAS-1")
+  expect stock_row(tab, "VAS-1")
     == ["VAS-1", "Vascular set", "Rack B, shelf 3", "28", "2 h 30 min", "88", "Sealed"]
-  expect row(tab, "MAJ-1")[6] == "Opened, back at 13:00"
-  expect row(tab, "PLA-2")[6] == "Expired 3 days ago"
+  expect stock_row(tab, "MAJ-1")[6] == "Opened, back at 13:00"
+  expect stock_row(tab, "PLA-2")[6] == "Expired 3 days ago"
   expect not tab.is_visible("Quarantine MAJ-1") and tab.is_visible("Quarantine MAJ-2")
 }
 
@@ -42,7 +35,7 @@ test "a quarantined tray isn't offered, until that's undone" {
 test "a double click on Quarantine doesn't also resterilize" {
   tab = open_stock()
   tab.double_click("Quarantine BON-2")
-  expect row(tab, "BON-2")[6] == "Quarantined"
+  expect stock_row(tab, "BON-2")[6] == "Quarantined"
 }
 
 test "a key that's pressed twice on Quarantine doesn't also resterilize, but can do so later" {
@@ -53,7 +46,7 @@ test "a key that's pressed twice on Quarantine doesn't also resterilize, but can
   tab.press(key)
   expect logged(tab) == ["09:40 Quarantined BON-2"]
   tab.type("Time of day", "760")
-  expect offered(tab, "Volkmann") == ["THO-1"]
+  expect shortlist_for(tab, "Volkmann") == ["THO-1"]
   tab.click("Stock")
   wait(2s)
   tab.press_in("Resterilize BON-2", key)
@@ -87,10 +80,10 @@ test "no kind of press resterilizes within a second of Quarantine, and each does
   tab.press_in("Quarantine BON-2", "enter")
   wait(gap)
   press(tab, way, "Resterilize BON-2")
-  expect row(tab, "BON-2")[6] == "Quarantined"
+  expect stock_row(tab, "BON-2")[6] == "Quarantined"
   wait(1100ms)
   press(tab, way, "Resterilize BON-2")
-  expect row(tab, "BON-2")[6] == "Opened, back at 12:40"
+  expect stock_row(tab, "BON-2")[6] == "Opened, back at 12:40"
 }
 
 test "a run of quick presses only quarantines, however long it lasts" {
@@ -146,8 +139,7 @@ test "an old Undo doesn't take back something newer" {
   tab.click("Open BON-2 for OR 2")
   tab.click(css(".toast button", text: "Undo"))
   expect tab.is_visible("That can't be undone from here, because the log has changed since.")
-  tab.click("Log")
-  expect tab.count(css(".entries li")) == 2
+  expect logged(tab).size == 2
 }
 
 test "an old Undo doesn't take back what another tab has logged in its place" {
@@ -159,7 +151,7 @@ test "an old Undo doesn't take back what another tab has logged in its place" {
   other.click("Quarantine BON-2")
   tab.click(css(".toast button", text: "Undo"))
   expect tab.is_visible("That can't be undone from here, because the log has changed since.")
-  expect row(tab, "BON-2")[6] == "Quarantined" and row(tab, "THO-1")[6] == "Sealed"
+  expect stock_row(tab, "BON-2")[6] == "Quarantined" and stock_row(tab, "THO-1")[6] == "Sealed"
 }
 
 test "a row's button is in sight on a small laptop" {

@@ -1,6 +1,7 @@
 import test_tabs { BrowserTab, css, open_tab }
-import ./bookings
-import ./change_times { open_form, open_tray, review, set_clock, type_times }
+import ../page_helpers {
+  add_case, booking_row, open_change_times, open_tray, review, set_clock, type_times,
+}
 
 with test_tabs
 
@@ -24,9 +25,9 @@ test "one press fills in a suggested start, and nothing changes until it's confi
     "Liver resection (OR 1, 14:00) would have no Major set until 14:30, 30 min late.",
     "Hysterectomy (OR 3, 13:00) would stop being short.",
   ]
-  expect bookings.row(tab, "Hysterectomy")[1] == "12:30–15:00"
+  expect booking_row(tab, "Hysterectomy")[1] == "12:30–15:00"
   tab.click("Confirm")
-  expect bookings.row(tab, "Hysterectomy")[1] == "13:00–15:30" and suggested(tab).size == 1
+  expect booking_row(tab, "Hysterectomy")[1] == "13:00–15:30" and suggested(tab).size == 1
   expect tab.texts(css(".shortages p"))
     == ["Liver resection (OR 1, 14:00) has no Major set until 14:30, 30 min late."]
 }
@@ -36,7 +37,7 @@ test "the form has the suggestion too, and it fills in both times" {
   tab = open_tab("/")
   set_clock(tab, 11, 0)
   open_tray(tab, "PLA-1", "Iris", "OR 1")
-  open_form(tab, "Lumpectomy")
+  open_change_times(tab, "Lumpectomy")
   type_times(tab, "15:15", "16:30")
   expect review(tab).has(
     "Carpal tunnel (OR 3, 16:00) would have no Plastics set before it ends at 17:15, and would go without."
@@ -58,23 +59,15 @@ test "the page says so if no later start today works" {
 test "it only says that no later start works, since an earlier one may" {
   set_time_limit(120s)
   tab = open_tab("/")
-  tab.click("Bookings")
-  for (title, room, start) in [("Lobectomy", "OR 1", "17:30"), ("Thymectomy", "OR 4", "18:00")] {
-    tab.click("Add a case")
-    tab.type("Procedure", title)
-    tab.type(css("dialog select"), room)
-    tab.click("Thoracic set")
-    type_times(tab, start, "19:00")
-    tab.click("Book it")
-  }
-
+  add_case(tab, "Lobectomy", "OR 1", ("17:30", "19:00"), "Thoracic set")
+  add_case(tab, "Thymectomy", "OR 4", ("18:00", "19:00"), "Thoracic set")
   sentence = "No later start today works for Thymectomy (OR 4, 18:00)."
   expect suggested(tab) == [sentence]
-  open_form(tab, "Thymectomy")
+  open_change_times(tab, "Thymectomy")
   expect tab.texts(css("dialog .suggested p")) == [sentence]
   type_times(tab, "11:30", "12:30")
   tab.click("Confirm")
-  for title in ["Lobectomy", "Thymectomy"] { expect bookings.row(tab, title)[4] == "Covered" }
+  for title in ["Lobectomy", "Thymectomy"] { expect booking_row(tab, title)[4] == "Covered" }
 }
 
 test "a suggestion can be taken by keyboard, and the focus stays in Bookings once it has gone" {
@@ -85,6 +78,6 @@ test "a suggestion can be taken by keyboard, and the focus stays in Bookings onc
   tab.press_in("Try 13:00 for Hysterectomy", "enter")
   expect tab.is_focused("Starts")
   tab.press("enter")
-  expect bookings.row(tab, "Hysterectomy")[1] == "13:00–15:30"
+  expect booking_row(tab, "Hysterectomy")[1] == "13:00–15:30"
   expect tab.count(css(".suggestions")) == 0 and tab.count(css(".panel:focus-within")) == 1
 }

@@ -109,20 +109,21 @@ test "no Undo changes the day unless the clock is at the minute of the latest en
   set_time_limit(120s)
   undos = ways_to_change_the_log().filter(it => it[it.size - 1].starts_with("Undo"))
   steps = undos[each(0..undos.size)]
-  (now, is_moved_here) = each((580, true), (581, false), (585, true), (1140, false))
+  (hour, minute, is_moved_here) = each((9, 40, true), (9, 41, false), (9, 45, true), (19, 0, false))
+  is_too_late = (hour, minute) != (9, 40)
   tab = about_to_finish(steps)
   var moved = saved_log(tab)
-  moved.set_clock(now)
+  moved.set_clock(clock.at(hour, minute))
   if is_moved_here {
-    tab.type("Time of day", "{now}")
+    page_helpers.set_clock(tab, hour, minute)
   } else {
     tab.store(:local, "which-tray", json.encode(moved))
   }
 
   tab.click(steps[steps.size - 1])
-  if now == 580 { _ = moved.entries.pop() }
+  if not is_too_late { _ = moved.entries.pop() }
   expect saved_log(tab) == moved
-  expect tab.is_visible("To undo that, the clock has to go back to 09:40.") == (now != 580)
+  expect tab.is_visible("To undo that, the clock has to go back to 09:40.") == is_too_late
 }
 
 pub const not_saved = "Your changes couldn't be saved on this device."
@@ -233,7 +234,7 @@ test "an unsaved resterilizing doesn't bring a tray back, but an unsaved move of
   open_tray(tab, "P-03", "Kelly", "OR 2")
   tab.set_storage_full(true)
   for step in ["Stock", "Resterilize P-06"] { tab.click(step) }
-  tab.type("Time of day", "720")
+  page_helpers.set_clock(tab, 12, 0)
   expect shortlist_for(tab, "Kelly").has("P-03") and not shortlist_for(tab, "Mixter").has("P-06")
   expect tab.texts(css(".left-out li")).has("P-06 Opened or quarantined in the saved day")
 }

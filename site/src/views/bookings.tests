@@ -1,5 +1,5 @@
 import test_tabs { BrowserTab, css, open_tab, role }
-import ../page_helpers { add_case, booking_row, drawn_span, first_source, offered }
+import ../page_helpers { add_case, booking_row, drawn_span, first_source, offered, set_clock }
 
 with test_tabs
 
@@ -31,9 +31,9 @@ test "a booking that's left short is flagged until it starts, waits for its tray
   expect booking_row(tab, "Hysterectomy")[3..]
     == ["Major set (MAJ-3), Hysterectomy set (HYS-1 at 13:00, 30 min late)", "Will be short"]
   expect tab.texts(css(".case[data-standing=short]")) == ["Hysterectomy"]
-  tab.type("Time of day", "750")
+  set_clock(tab, 12, 30)
   expect booking_row(tab, "Hysterectomy")[4] == "Waiting" and tab.count(css(".shortages")) == 0
-  tab.type("Time of day", "780")
+  set_clock(tab, 13, 0)
   expect booking_row(tab, "Hysterectomy")[3..]
     == ["Major set (MAJ-3), Hysterectomy set (HYS-1 at 13:00, 30 min late)", "Started short"]
 }
@@ -42,7 +42,7 @@ test "a case is drawn at its times, and is done at the minute that it ends" {
   tab = open_tab("/")
   tab.click("Bookings")
   expect drawn_span(tab, ".case[data-standing=done]") == [465.0, 555.0]
-  tab.type("Time of day", "600")
+  set_clock(tab, 10, 0)
   expect tab.texts(css(".case[data-standing=done]")) == ["Bowel resection", "Skin graft"]
 }
 
@@ -50,7 +50,7 @@ test "a tray that comes back late goes to the case that's waiting, and isn't off
   tab = open_tab("/")
   leave_hysterectomy_short(tab)
   tab.click("Find another instrument")
-  tab.type("Time of day", "780")
+  set_clock(tab, 13, 0)
   tab.click("OR 1")
   tab.click("Heaney clamp, 21 cm")
   expect tab.texts(css(".source .badge")).is_empty()
@@ -61,7 +61,7 @@ test "a waiting case shows which tray it waits for, and doesn't stop another fro
   tab = open_tab("/")
   leave_hysterectomy_short(tab)
   tab.click("Find another instrument")
-  tab.type("Time of day", "765")
+  set_clock(tab, 12, 45)
   tab.click("OR 1")
   tab.click("Potts-Smith scissors, 19 cm")
   expect first_source(tab) == ("THO-1", "Free")
@@ -87,7 +87,7 @@ test "a late case makes the next one late, and each gets its tray at the minute 
     tab.click(step)
   }
 
-  tab.type("Time of day", "870")
+  set_clock(tab, 14, 30)
   tab.click("Bookings")
   expect booking_row(tab, "Hysterectomy")[1..4]
     == ["12:30–15:00", "OR 3", "Major set (MAJ-1 at 13:00, 30 min late), Hysterectomy set (HYS-1)"]
@@ -99,7 +99,7 @@ test "a late case makes the next one late, and each gets its tray at the minute 
 
 test "a case goes without if no tray is back before it ends" {
   tab = open_tab("/")
-  tab.type("Time of day", "720")
+  set_clock(tab, 12, 0)
   tab.click("OR 1")
   tab.click("Heaney clamp, 21 cm")
   expect tab.has_text(css(".preview hgroup"), "so it's back at 15:30.")
@@ -108,8 +108,8 @@ test "a case goes without if no tray is back before it ends" {
   ]
   expect drawn_span(tab, ".unmet") == [750.0, 900.0]
   for step in ["Open HYS-1 for OR 1", "Open it anyway", "Bookings"] { tab.click(step) }
-  for (minute, fate) in [("895", "goes without"), ("900", "went without")] {
-    tab.type("Time of day", minute)
+  for (hour, minute, fate) in [(14, 55, "goes without"), (15, 0, "went without")] {
+    set_clock(tab, hour, minute)
     expect booking_row(tab, "Hysterectomy")[3..]
       == ["Major set (MAJ-3), Hysterectomy set ({fate})", "Started short"]
   }
@@ -118,7 +118,7 @@ test "a case goes without if no tray is back before it ends" {
 test "a case that was going without takes a tray that's resterilized in time" {
   tab = open_tab("/")
   for step in ["Stock", "Quarantine VAS-1"] { tab.click(step) }
-  tab.type("Time of day", "870")
+  set_clock(tab, 14, 30)
   for step in ["Resterilize VAS-2", "Bookings"] { tab.click(step) }
   expect booking_row(tab, "Liver resection")[3..]
     == ["Major set (MAJ-1), Vascular set (waiting for VAS-2 until 17:00)", "Waiting"]
@@ -126,7 +126,7 @@ test "a case that was going without takes a tray that's resterilized in time" {
 
 test "a case that has its own tray takes no other when it starts" {
   tab = open_tab("/")
-  tab.type("Time of day", "720")
+  set_clock(tab, 12, 0)
   tab.click("OR 3")
   tab.click("Babcock clamp, 20 cm")
   expect offered(tab) == ["HYS-1", "MAJ-3"]
@@ -140,7 +140,7 @@ test "a case that has its own tray takes no other when it starts" {
   tab.click("Bookings")
   trays = "Major set (MAJ-3, its own tray since 12:00), Hysterectomy set (HYS-1)"
   expect booking_row(tab, "Hysterectomy")[3..] == [trays, "Covered"]
-  tab.type("Time of day", "840")
+  set_clock(tab, 14, 0)
   expect booking_row(tab, "Hysterectomy")[3..] == [trays, "Under way"]
   expect booking_row(tab, "Liver resection")[3..]
     == ["Major set (MAJ-1), Vascular set (VAS-1)", "Under way"]
@@ -148,7 +148,7 @@ test "a case that has its own tray takes no other when it starts" {
 
 test "a canceled case's own tray keeps its return time, and isn't the next case's" {
   tab = open_tab("/")
-  tab.type("Time of day", "720")
+  set_clock(tab, 12, 0)
   for step in [
     "OR 3",
     "Heaney clamp, 21 cm",
@@ -167,7 +167,7 @@ test "a canceled case's own tray keeps its return time, and isn't the next case'
 
 test "a case's own tray is still risky if another booking would lose it" {
   tab = open_tab("/")
-  tab.type("Time of day", "825")
+  set_clock(tab, 13, 45)
   add_case(tab, "Emergency", "OR 4", ("14:00", "15:00"), "Vascular set")
   expect booking_row(tab, "Emergency")[4] == "Will be short"
   for step in [role(:tab, "Search"), "OR 4", "Potts-Smith scissors, 19 cm"] { tab.click(step) }

@@ -1,5 +1,5 @@
 import test_tabs { BrowserTab, css, open_tab, role }
-import ../page_helpers { logged, offered }
+import ../page_helpers { logged, offered, set_clock }
 
 with test_tabs
 
@@ -13,7 +13,7 @@ fn open_best_kocher(tab: BrowserTab) {
 test "as the clock moves, trays leave for their bookings and come back" {
   tab = open_tab("/")
   tab.click("Kocher")
-  tab.type("Time of day", "765")
+  set_clock(tab, 12, 45)
   expect now(tab) == "12:45"
   expect tab.is_visible("Thyroidectomy is next, and ends at 15:15. Washing starts then.")
   expect offered(tab) == ["MIN-1", "BON-2"]
@@ -23,7 +23,7 @@ test "as the clock moves, trays leave for their bookings and come back" {
 
 test "in the evening every sealed tray is free, and washing starts at once" {
   tab = open_tab("/")
-  tab.type("Time of day", "1140")
+  set_clock(tab, 19, 0)
   tab.click("Kocher")
   expect tab.is_disabled("Forward 15 minutes")
   expect tab.is_visible("It has no more cases, so washing would start at once.")
@@ -33,8 +33,8 @@ test "in the evening every sealed tray is free, and washing starts at once" {
 test "the clock can't go back past the last thing logged, until that's undone" {
   tab = open_tab("/")
   open_best_kocher(tab)
-  tab.type("Time of day", "420")
-  expect now(tab) == "09:40" and tab.value("Time of day") == "580"
+  set_clock(tab, 7, 0)
+  expect now(tab) == "09:40" and tab.value("Time of day") == "{9 * 60 + 40}"
   expect tab.is_disabled("Back 15 minutes")
   tab.click("Undo")
   tab.click("Back 15 minutes")
@@ -122,12 +122,12 @@ test "with no room to save, the page says so, and a day can still be logged and 
 test "Undo doesn't reseal a tray hours later, and says where the clock has to go" {
   tab = open_tab("/")
   open_best_kocher(tab)
-  tab.type("Time of day", "720")
+  set_clock(tab, 12, 0)
   tab.click("Undo")
   expect tab.texts(css("#receipt")) == ["Take BON-2 from Rack C, shelf 4 to OR 2"]
   expect tab.is_visible("To undo that, the clock has to go back to 09:40.")
   expect tab.is_focused("Undo")
-  tab.type("Time of day", "580")
+  set_clock(tab, 9, 40)
   tab.click("Undo")
   expect offered(tab)[0] == "BON-2"
 }

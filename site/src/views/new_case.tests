@@ -1,5 +1,5 @@
 import test_tabs { BrowserTab, css, open_tab, role }
-import ../page_helpers { offered, open_add_a_case, type_times }
+import ../page_helpers { offered, open_add_a_case, set_clock, type_times }
 
 with test_tabs
 
@@ -35,7 +35,7 @@ test "a case that's added ahead of a room's next one decides when a tray would b
   tab.type(css("dialog select"), "OR 1")
   tab.click("Thoracic set")
   expect try_times(tab, "10:20", "10:50").is_empty()
-  tab.type("Time of day", "600")
+  set_clock(tab, 10, 0)
   tab.click(role(:tab, "Search"))
   tab.click("OR 1")
   tab.click("Heaney clamp, 21 cm")

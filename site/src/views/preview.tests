@@ -1,5 +1,5 @@
 import test_tabs { css, open_tab, role, BrowserTab }
-import ../page_helpers { drawn_span, offered }
+import ../page_helpers { drawn_span, offered, set_clock }
 
 with test_tabs
 
@@ -81,7 +81,7 @@ test "another kit's shortage isn't drawn against this tray" {
 
 test "a tray on its last day is still offered, ahead of its twin" {
   tab = open_tab("/")
-  tab.type("Time of day", "480")
+  set_clock(tab, 8, 0)
   tab.click("Iris scissors, 11.5 cm")
   expect offered(tab) == ["SUT-1", "SUT-2"]
   expect tab.texts(css(".whereabouts small"))[0] == "Expires tonight"

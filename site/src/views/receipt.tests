@@ -1,5 +1,5 @@
 import test_tabs { BrowserTab, css, open_tab }
-import ../page_helpers { offered }
+import ../page_helpers { offered, set_clock }
 
 with test_tabs
 
@@ -108,7 +108,7 @@ test "a tray that's opened a second time gets a receipt with its new times" {
   tab = open_tab("/")
   preview(tab, "BON-2")
   tab.click("Open BON-2 for OR 2")
-  tab.type("Time of day", "810")
+  set_clock(tab, 13, 30)
   preview(tab, "BON-2")
   tab.click("Open BON-2 for OR 2")
   expect tab.texts(css(".receipt hgroup > p")) == [

@@ -1,5 +1,5 @@
 import test_tabs { css, open_tab }
-import ../page_helpers { offered }
+import ../page_helpers { offered, set_clock }
 
 with test_tabs
 
@@ -62,7 +62,7 @@ test "a single pack that nobody has booked comes first" {
 
 test "a tray that's opened for a case which is setting up doesn't endanger that case" {
   tab = open_tab("/")
-  tab.type("Time of day", "720")
+  set_clock(tab, 12, 0)
   tab.click("OR 3")
   tab.click("Heaney clamp, 21 cm")
   expect tab.texts(css(".source .badge")) == ["Free"]

@@ -1,5 +1,5 @@
 import test_tabs { BrowserTab, css, open_tab, role, wait }
-import ../page_helpers { logged, offered, shortlist_for, stock_row }
+import ../page_helpers { logged, offered, set_clock, shortlist_for, stock_row }
 
 with test_tabs
 
@@ -45,7 +45,7 @@ test "a key that's pressed twice on Quarantine doesn't also resterilize, but can
   tab.press_in("Quarantine BON-2", key)
   tab.press(key)
   expect logged(tab) == ["09:40 Quarantined BON-2"]
-  tab.type("Time of day", "760")
+  set_clock(tab, 12, 40)
   expect shortlist_for(tab, "Volkmann") == ["THO-1"]
   tab.click("Stock")
   wait(2s)
@@ -116,9 +116,9 @@ test "a second press does nothing more, though the table is sorted or searched b
 test "a resterilized pack is offered once its turnaround is over, and no sooner" {
   tab = open_stock()
   tab.click("Resterilize P-04")
-  tab.type("Time of day", "650")
+  set_clock(tab, 10, 50)
   expect best_kocher(tab) != "P-04"
-  tab.type("Time of day", "655")
+  set_clock(tab, 10, 55)
   expect best_kocher(tab) == "P-04"
 }
 

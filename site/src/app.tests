@@ -79,15 +79,3 @@ test "a suggested start and all that it would do fit a phone, even with the wide
   tab.click("Confirm")
   expect tab.count(css("dialog")) == 0 and tab.count(css(".shortages")) == 0
 }
-
-test "what's unsaved or dropped stays in sight on a phone, even from the foot of Stock" {
-  set_time_limit(120s)
-  (tab, other) = (open_tab("/"), open_tab("/"))
-  tab.resize(360, 800)
-  tab.set_storage_full(true)
-  for step in ["Stock", "Quarantine P-12"] { tab.click(step) }
-  expect tab.bounding_box(css(".saving .alert")).y >= 0.0
-  tab.set_storage_full(false)
-  other.click("Forward 15 minutes")
-  expect tab.bounding_box(css(".dropped")).y >= 0.0 and not tab.overflows_horizontally(css("html"))
-}

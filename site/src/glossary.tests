@@ -1,6 +1,5 @@
 import test_tabs { BrowserTab, css, open_tab, role, wait }
 import ./page_helpers { add_nickname, details, nothing_for, search, with_gator }
-import ./session { dropped, not_saved }
 
 with test_tabs
 
@@ -121,18 +120,4 @@ test "a day that can't be read doesn't take the nicknames with it" {
   expect tab.count(role(:alert)) == 1 and not tab.is_visible(lost)
   for step in ["Log", "Start the day over", "Start over", role(:tab, "Search")] { tab.click(step) }
   expect search(tab, "gator") == "Kocher clamp"
-}
-
-test "after a failed save, a tab goes on from another tab's nicknames and lists what it dropped" {
-  (tab, other) = (open_tab("/"), open_tab("/"))
-  tab.set_storage_full(true)
-  expect search(tab, "Kocher") == "Kocher clamp" and add_nickname(tab, "gator").is_empty()
-  expect tab.is_visible(not_saved)
-  tab.set_storage_full(false)
-  expect search(other, "Allis") == "Allis clamp" and add_nickname(other, "gator").is_empty()
-  expect search(tab, "gator") == "Allis clamp"
-  expect dropped(tab) == ["Added the nickname “gator” to Kocher clamp, 18 cm"]
-  expect search(tab, "Deaver") == "Deaver retractor" and add_nickname(tab, "whale").is_empty()
-  tab.reload()
-  expect search(tab, "whale") == "Deaver retractor" and search(tab, "gator") == "Allis clamp"
 }

@@ -1,5 +1,6 @@
 // The steps and readings that the page's tests share.
 import test_tabs { BrowserTab, css, open_tab, role }
+import ./journal { Journal }
 
 pub fn set_clock(tab: BrowserTab, hour: Int, minute: Int) {
   tab.type("Time of day", "{hour * 60 + minute}")
@@ -109,4 +110,9 @@ fn row(tab: BrowserTab, first_cell: Str, width: Int) -> List<Text> {
 pub fn logged(tab: BrowserTab) -> List<Text> {
   tab.click("Log")
   tab.texts(css(".entries li"))
+}
+
+pub fn saved_log(tab: BrowserTab) -> Journal {
+  text = tab.stored(:local, "which-tray") else panic("nothing is saved")
+  journal.read(text) else panic("the save can't be read")
 }

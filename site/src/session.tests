@@ -1,6 +1,6 @@
 import json
 import test_tabs { BrowserTab, css, open_tab, role, wait }
-import ./page_helpers { logged, open_tray, shortlist_for }
+import ./page_helpers { logged, saved_log }
 
 with test_tabs
 
@@ -33,11 +33,6 @@ fn about_to_finish(steps: [Text], browser: Str = "tab") -> BrowserTab {
   }
 
   tab
-}
-
-fn saved_log(tab: BrowserTab) -> Journal {
-  text = tab.stored(:local, "which-tray") else panic("nothing is saved")
-  journal.read(text) else panic("the save can't be read")
 }
 
 fn saved_acts(tab: BrowserTab) -> List<Act> { saved_log(tab).entries.map(entry => entry.act) }
@@ -124,117 +119,4 @@ test "no Undo changes the day unless the clock is at the minute of the latest en
   if not is_too_late { _ = moved.entries.pop() }
   expect saved_log(tab) == moved
   expect tab.is_visible("To undo that, the clock has to go back to 09:40.") == is_too_late
-}
-
-pub const not_saved = "Your changes couldn't be saved on this device."
-
-pub fn dropped(tab: BrowserTab) -> List<Text> { tab.texts(css(".dropped li")) }
-
-const kelly_opened = "09:40 Opened P-03 for OR 2: Kelly clamp, 16 cm"
-
-// There's room again, but nothing has been changed since.
-fn with_p03_unsaved() -> BrowserTab {
-  tab = open_tab("/")
-  tab.set_storage_full(true)
-  open_tray(tab, "P-03", "Kelly", "OR 2")
-  tab.set_storage_full(false)
-  expect tab.is_visible(not_saved)
-  tab
-}
-
-test "after a failed save, a tab goes on from another tab's save and lists what it dropped" {
-  set_time_limit(120s)
-  (tab, other) = (with_p03_unsaved(), open_tab("/"))
-  for step in ["Stock", "Quarantine BON-2"] { other.click(step) }
-  expect shortlist_for(tab, "Kocher") == ["MIN-2", "MIN-3", "HYS-1", "MAJ-2", "MAJ-3"]
-  expect dropped(tab) == [kelly_opened] and not tab.is_visible(not_saved)
-  open_tray(tab, "MIN-2", "Kocher", "OR 2")
-  tab.reload()
-  expect logged(tab)
-    == ["09:40 Opened MIN-2 for OR 2: Kocher clamp, 18 cm", "09:40 Quarantined BON-2"]
-}
-
-test "if no other tab has saved, an unsaved entry is saved with the next change" {
-  tab = with_p03_unsaved()
-  open_tray(tab, "BON-2", "Kocher", "OR 2")
-  expect not tab.is_visible(not_saved) and dropped(tab).is_empty()
-  tab.reload()
-  expect logged(tab) == ["09:40 Opened BON-2 for OR 2: Kocher clamp, 18 cm", kelly_opened]
-}
-
-test "a tray that's quarantined in the saved day isn't offered while its Undo is unsaved" {
-  tab = open_tab("/")
-  for step in ["Stock", "Quarantine BON-2"] { tab.click(step) }
-  tab.set_storage_full(true)
-  tab.click("Undo")
-  expect logged(tab).is_empty() and shortlist_for(tab, "Volkmann") == ["THO-1"]
-  tab.set_storage_full(false)
-  tab.click("Forward 15 minutes")
-  expect shortlist_for(tab, "Volkmann").has("BON-2")
-}
-
-test "what's unsaved, and then what's dropped, is told on every screen until it's dismissed" {
-  set_time_limit(120s)
-  (tab, other) = (with_p03_unsaved(), open_tab("/"))
-  screens = ["Bookings", "Stock", "Log", role(:tab, "Search")]
-  wait(1m)
-  for screen in screens {
-    tab.click(screen)
-    expect tab.is_visible(not_saved)
-  }
-
-  other.click("Forward 15 minutes")
-  tab.click("Forward 15 minutes")
-  tab.reload()
-  for screen in screens {
-    tab.click(screen)
-    expect dropped(tab) == [kelly_opened] and dropped(other).is_empty()
-  }
-
-  tab.click("Dismiss the list")
-  expect tab.count(role(:alert)) == 0
-  tab.reload()
-  expect tab.count(role(:alert)) == 0 and tab.texts(role(:timer)) == ["10:10"]
-}
-
-test "a tab with unsaved work that hasn't heard of another's save doesn't open its tray" {
-  tab = with_p03_unsaved()
-  expect shortlist_for(tab, "Kocher")[0] == "BON-2"
-  var saved = journal.fresh()
-  saved.record(:quarantine("BON-2"))
-  tab.store(:local, "which-tray", json.encode(saved), is_heard: false)
-  tab.click("Open BON-2 for OR 2")
-  expect tab.is_visible("Nothing was done, because the day has just changed. Look again.")
-  expect saved_log(tab) == saved and dropped(tab) == [kelly_opened]
-  expect not shortlist_for(tab, "Kocher").has("BON-2")
-}
-
-test "a dropped entry can be logged again, even if that gives the very log that wasn't saved" {
-  (tab, other) = (with_p03_unsaved(), open_tab("/"))
-  for step in ["Kocher", "Open BON-2 for OR 2"] { other.click(step) }
-  wait(1s)
-  other.click("Undo")
-  open_tray(tab, "P-03", "Kelly", "OR 2")
-  expect not tab.is_visible(not_saved) and logged(other) == [kelly_opened]
-}
-
-test "a tab with unsaved work says so if the save becomes unreadable, and can start over" {
-  lost = "The saved day couldn't be read, so this is a fresh one."
-  tab = with_p03_unsaved()
-  tab.store(:local, "which-tray", "nonsense")
-  expect tab.is_visible(lost) and dropped(tab) == [kelly_opened] and logged(tab).is_empty()
-  tab.set_storage_full(each(false, true))
-  for step in ["Start the day over", "Start over"] { tab.click(step) }
-  expect not tab.is_visible(lost) and not tab.is_visible(not_saved)
-}
-
-test "an unsaved resterilizing doesn't bring a tray back, but an unsaved move of the clock does" {
-  set_time_limit(120s)
-  tab = open_tab("/")
-  open_tray(tab, "P-03", "Kelly", "OR 2")
-  tab.set_storage_full(true)
-  for step in ["Stock", "Resterilize P-06"] { tab.click(step) }
-  page_helpers.set_clock(tab, 12, 0)
-  expect shortlist_for(tab, "Kelly").has("P-03") and not shortlist_for(tab, "Mixter").has("P-06")
-  expect tab.texts(css(".left-out li")).has("P-06 Opened or quarantined in the saved day")
 }

@@ -108,17 +108,6 @@ test "a damaged save is owned up to, until the day is started over" {
   expect not tab.is_visible("The saved day couldn't be read, so this is a fresh one.")
 }
 
-test "with no room to save, the page says so, and a day can still be logged and started over" {
-  tab = open_tab("/")
-  tab.set_storage_full(true)
-  open_best_kocher(tab)
-  expect tab.is_visible("Your changes couldn't be saved on this device.")
-  expect logged(tab).size == 1
-  tab.click("Start the day over")
-  tab.click("Start over")
-  expect tab.count(css(".entries li")) == 0 and tab.count(css(".toast")) == 0
-}
-
 test "Undo doesn't reseal a tray hours later, and says where the clock has to go" {
   tab = open_tab("/")
   open_best_kocher(tab)

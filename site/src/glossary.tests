@@ -4,7 +4,7 @@ import ./page_helpers { add_nickname, details, nothing_for, search, with_gator }
 with test_tabs
 
 const key = "which-tray-nicknames"
-const lost = "Your nicknames couldn't be read, so the search goes on without them."
+const unreadable = "Your nicknames couldn't be read, so the search goes on without them."
 
 test "nicknames aren't in the log, and outlast Undo, starting the day over and a reload" {
   set_time_limit(120s)
@@ -102,14 +102,14 @@ test "if the nicknames can't be read the page says so, keeps the day, and takes 
   tab = open_tab("/")
   for step in ["Kocher", "Open BON-2 for OR 2"] { tab.click(step) }
   tab.store(:local, key, good)
-  expect search(tab, "gator") == "Kocher clamp" and not tab.is_visible(lost)
+  expect search(tab, "gator") == "Kocher clamp" and not tab.is_visible(unreadable)
   tab.store(:local, key, text)
   tab.reload()
-  expect tab.is_visible(lost) and tab.count(role(:alert)) == 1
+  expect tab.is_visible(unreadable) and tab.count(role(:alert)) == 1
   expect search(tab, "gator") == nothing_for("gator") and search(tab, "ochsner") == "Kocher clamp"
   expect tab.has_text(css(".left-out"), "BON-2")
   expect add_nickname(tab, "g").size == 1 and tab.stored(:local, key) == text
-  expect add_nickname(tab, "gator").is_empty() and not tab.is_visible(lost)
+  expect add_nickname(tab, "gator").is_empty() and not tab.is_visible(unreadable)
   expect tab.stored(:local, key) == good
 }
 
@@ -117,7 +117,19 @@ test "a day that can't be read doesn't take the nicknames with it" {
   tab = with_gator()
   tab.store(:local, "which-tray", "nonsense")
   tab.reload()
-  expect tab.count(role(:alert)) == 1 and not tab.is_visible(lost)
+  expect tab.count(role(:alert)) == 1 and not tab.is_visible(unreadable)
   for step in ["Log", "Start the day over", "Start over", role(:tab, "Search")] { tab.click(step) }
   expect search(tab, "gator") == "Kocher clamp"
+}
+
+test "if neither save can be read the page warns of both, and each warning goes with its own save" {
+  tab = open_tab("/")
+  for name in ["which-tray", key] { tab.store(:local, name, "nonsense") }
+  tab.reload()
+  expect tab.texts(css(".alert strong"))
+    == ["The saved day couldn't be read, so this is a fresh one.", unreadable]
+  tab.click("Forward 15 minutes")
+  expect tab.texts(css(".alert strong")) == [unreadable]
+  expect search(tab, "Kocher") == "Kocher clamp" and add_nickname(tab, "gator").is_empty()
+  expect tab.count(role(:alert)) == 0
 }

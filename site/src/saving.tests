@@ -4,7 +4,8 @@ import random
 import test_tabs { BrowserTab, css, open_tab, role, wait }
 import ./journal
 import ./page_helpers {
-  add_nickname, details, logged, open_tray, saved_log, search, set_clock, shortlist_for,
+  add_nickname, details, logged, offered, open_change_times, open_tray, saved_log, search,
+  set_clock, shortlist_for,
 }
 
 with test_tabs
@@ -145,6 +146,47 @@ test "after a failed save, a tab goes on from another tab's nicknames and lists 
   expect search(tab, "Deaver") == "Deaver retractor" and add_nickname(tab, "whale").is_empty()
   tab.reload()
   expect search(tab, "whale") == "Deaver retractor" and search(tab, "gator") == "Allis clamp"
+}
+
+test "another tab's save of the day drops this one's changes to the day, and not to the nicknames" {
+  set_time_limit(120s)
+  (tab, other) = (open_tab("/"), open_tab("/"))
+  tab.set_storage_full(true)
+  open_change_times(tab, "Hernia repair")
+  tab.type("Ends", "11:30")
+  tab.click("Confirm")
+  wait(1s)
+  tab.click("Cancel Port placement")
+  expect search(tab, "Kocher") == "Kocher clamp" and add_nickname(tab, "gator").is_empty()
+  warnings: List<Text> = [
+    "A reload would lose your changes to the day.",
+    "A reload would lose your changes to the nicknames.",
+  ]
+  expect tab.texts(css(".saving p")) == warnings
+
+  tab.set_storage_full(false)
+  other.click("Forward 15 minutes")
+  expect dropped_lines(tab) == [
+    "09:40 Changed Hernia repair (OR 2) from 08:45–10:30 to 08:45–11:30, which pushed Lumpectomy "
+      + "from 11:15–12:30 to 11:30–12:45",
+    "09:40 Canceled Port placement (OR 2, 16:30)",
+  ]
+  expect tab.texts(css(".saving p")) == warnings[1..]
+  expect search(tab, "gator") == "Kocher clamp" and offered(tab)[0] == "BON-2"
+}
+
+test "a tray that's quarantined in the saved day isn't offered while starting over is unsaved" {
+  set_time_limit(120s)
+  tab = open_tab("/")
+  for step in ["Stock", "Quarantine BON-2"] { tab.click(step) }
+  tab.set_storage_full(true)
+  for step in ["Log", "Start the day over", "Start over"] { tab.click(step) }
+  expect logged(tab).is_empty() and tab.is_visible(not_saved)
+  expect shortlist_for(tab, "Volkmann") == ["THO-1"]
+  expect tab.texts(css(".left-out li"))
+    == ["BON-1 Opened, back at 14:30", "BON-2 Opened or quarantined in the saved day"]
+  tab.reload()
+  expect logged(tab) == ["09:40 Quarantined BON-2"]
 }
 
 test "what's unsaved or dropped stays in sight on a phone, even from the foot of Stock" {

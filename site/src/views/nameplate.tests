@@ -126,8 +126,7 @@ test "a nickname whose plural is the page's own prompts a choice, even beside a 
   tab = with_nicknames([("Allis", "pickup")])
   all: List<Text> = ["Allis clamp", "Adson forceps", "DeBakey forceps", "Toothed tissue forceps"]
   for typed in ["pickup", "pickups", "pickup 15 cm", "pick 15"] {
-    search(tab, typed)
-    expect tab.texts(css(".choice strong")) == all
+    expect asked_between(tab, typed) == all
     expect tab.is_visible(shared_warning) == (typed != "pick 15")
   }
 
@@ -161,4 +160,43 @@ test "a nickname with a number in it is suggested and found cut short, or in the
 
   expect search(tab, "K2s 16 cm") == "Nothing fits “K2s 16 cm” exactly"
   expect tab.texts(css(".choice strong")) == ["Kocher clamp"]
+}
+
+// The instruments that a search asks between, if it asks.
+fn asked_between(tab: BrowserTab, typed: Str) -> List<Text> {
+  search(tab, typed)
+  tab.texts(css(".choice strong"))
+}
+
+test "another instrument's name asks, but not beside your instrument's size or spaced differently" {
+  set_time_limit(120s)
+  tab = with_nicknames([("Rochester-Péan", "Kelly"), ("Adson", "De Bakey")])
+  for typed in ["Kelly", "Kelly 16 cm"] {
+    expect asked_between(tab, typed).sorted() == ["Kelly clamp", "Rochester-Péan clamp"]
+  }
+
+  expect asked_between(tab, "DeBakey") == ["Adson forceps", "DeBakey forceps"]
+  for (typed, title) in [("Kelly 22 cm", "Rochester-Péan clamp"), ("De Bakey", "Adson forceps")] {
+    expect search(tab, typed) == title and tab.count(css(".sources")) == 1
+  }
+}
+
+test "a spelling can be refused as a repeat, and still find nothing" {
+  tab = with_nicknames([("Kocher", "bulldog")])
+  expect add_nickname(tab, "bull-dog") == ["It already goes by “bulldog”."]
+  expect search(tab, "bull-dog") == nothing_for("bull-dog")
+  expect search(tab, "Kocher") == "Kocher clamp" and add_nickname(tab, "bull dog").is_empty()
+  expect search(tab, "bull-dog") == "Kocher clamp"
+}
+
+test "a nickname that holds a shared one asks, unless it's run together" {
+  set_time_limit(120s)
+  tab = with_nicknames([("Metzenbaum 23 cm", "long metz")])
+  expect search(tab, "long metz") == "Which “metz” do they mean?"
+  for typed in ["longmetz", "met 23"] {
+    expect search(tab, typed) == "Metzenbaum scissors" and tab.count(css(".sources")) == 1
+    expect details(tab) == "23 cm · “metz”, “long metz”"
+  }
+
+  expect search(tab, "sna 20") == nothing_for("sna 20")
 }

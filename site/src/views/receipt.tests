@@ -1,5 +1,5 @@
 import test_tabs { BrowserTab, css, open_tab }
-import ../page_helpers { offered, set_clock }
+import ../page_helpers { add_case, first_source, offered, set_clock, shortlist_for, stock_row }
 
 with test_tabs
 
@@ -114,6 +114,19 @@ test "a tray that's opened a second time gets a receipt with its new times" {
   expect tab.texts(css(".receipt hgroup > p")) == [
     "It's logged as opened at 13:30. That sends 37 instruments for washing at 15:15, and it's back at 18:15.",
   ]
+}
+
+test "a tray that's back after midnight is said to be back tomorrow" {
+  set_time_limit(120s)
+  tab = open_tab("/")
+  set_clock(tab, 18, 0)
+  add_case(tab, "Washout", "OR 2", ("18:30", "21:00"), "Suture set")
+  expect shortlist_for(tab, "Potts") == ["THO-1"] and first_source(tab) == ("THO-1", "Free")
+  expect tab.has_text(css(".preview hgroup"), "so it's back at 00:30 tomorrow.")
+  tab.click("Open THO-1 for OR 2")
+  expect tab.has_text(css(".receipt hgroup"), "and it's back at 00:30 tomorrow.")
+  tab.click("Stock")
+  expect stock_row(tab, "THO-1")[5..] == ["–", "Opened, back at 00:30 tomorrow"]
 }
 
 test "the shortlist says so when no tray is left" {

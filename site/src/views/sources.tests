@@ -1,5 +1,5 @@
 import test_tabs { css, open_tab }
-import ../page_helpers { offered, set_clock }
+import ../page_helpers { offered, search, set_clock }
 
 with test_tabs
 
@@ -66,4 +66,20 @@ test "a tray that's opened for a case which is setting up doesn't endanger that 
   tab.click("OR 3")
   tab.click("Heaney clamp, 21 cm")
   expect tab.texts(css(".source .badge")) == ["Free"]
+}
+
+test "an own tray ranks by all its washing, and going without ranks the same as being late" {
+  tab = open_tab("/")
+  set_clock(tab, 10, 5)
+  search(tab, "Kocher", room: "OR 1")
+  expect offered(tab) == ["BON-2", "MAJ-2", "MAJ-3", "HYS-1", "MIN-2", "MIN-3"]
+  expect tab.texts(css(".source .badge"))
+    == List<Text>.filled(3, "Free") + List<Text>.filled(3, "Endangers 1 booking")
+  expect tab.texts(css(".source .washing"))[1] == "58 instruments to wash"
+  effects = tab.texts(css(".source .effect"))
+  expect effects[1] == "Open cholecystectomy (OR 1, 11:00) would use it as its own tray."
+  expect effects[3..5] == [
+    "Hysterectomy (OR 3, 12:30) would have no Hysterectomy set before it ends at 15:00, and would go without.",
+    "Thyroidectomy (OR 2, 13:15) would have no Minor set until 14:30, 1 h 15 min late.",
+  ]
 }

@@ -48,6 +48,23 @@ test "the form has the suggestion too, and it fills in both times" {
     == ["No case would lack a tray.", "Lumpectomy (OR 2, 18:45) would stop being short."]
 }
 
+test "a suggested start can take a late booking's tray away, and the form says so" {
+  set_time_limit(120s)
+  tab = open_tab("/")
+  open_tray(tab, "HYS-1", "Heaney", "OR 2")
+  add_case(tab, "Myomectomy", "OR 3", ("17:15", "18:00"), "Hysterectomy set")
+  expect booking_row(tab, "Myomectomy")[3] == "Hysterectomy set (HYS-1 at 17:30, 15 min late)"
+  expect suggested(tab) == [
+    "Hysterectomy (OR 3, 12:30) would have all its trays if it started at 13:00.",
+    "Myomectomy (OR 3, 17:15) would have all its trays if it started at 17:30.",
+  ]
+  tab.click("Try 13:00 for Hysterectomy")
+  expect review(tab)[2..] == [
+    "Myomectomy (OR 3, 17:15) would have no Hysterectomy set before it ends at 18:00, and would go without.",
+    "Hysterectomy (OR 3, 13:00) would stop being short.",
+  ]
+}
+
 test "the page says so if no later start today works" {
   tab = open_tab("/")
   set_clock(tab, 12, 40)

@@ -3,7 +3,7 @@ import json { Json }
 import text_search
 import unicode
 import ./instruments { Instrument }
-import ./search
+import ./terms
 
 const fewest_characters = 2
 const most_characters = 24
@@ -83,7 +83,7 @@ fn flaw_in(text: Str) -> Refusal? {
 
 // A hyphen may stand for a space or for nothing, so "Whale-Tail" is "whale tail" and "whaletail".
 fn are_the_same(one: Str, other: Str) -> Bool {
-  search.phrase(one) == search.phrase(other) or unpunctuated(one) == unpunctuated(other)
+  terms.phrase(one) == terms.phrase(other) or unpunctuated(one) == unpunctuated(other)
 }
 
 fn unpunctuated(text: Str) -> Text {

@@ -1,8 +1,8 @@
 // Works out which instrument someone means by a name, a nickname or a size.
-import text_search
-import unicode
 import ./instruments { Instrument }
 import ./nicknames { Nickname }
+import ./terms { are_all_in, cut_readings, is_in, phrase, split, words }
+import ./word_forms { is_form_of, mentions, plural }
 
 part proofs/search
 
@@ -82,7 +82,7 @@ pub proof fn added_nickname_finds(nickname: Nickname, typed: Str, own: [Nickname
 
   is_mentioned(typed, phrase(nickname.text))
   known = spelling(nickname.instrument, nickname.text, phrase(nickname.text))
-  prove spellings(own).has(known) and mentions(typed, known.phrase)
+  prove spellings(own).has(known) and mentions(phrase(typed), known.phrase)
   prove if called_by(typed, own) returns called { called.has(known.bearer) }
 }
 
@@ -127,9 +127,9 @@ pub fn candidates(typed: Str, own: [Nickname] = []) -> List<Instrument> {
 
 // The nickname in `typed` that several instruments go by, if there's one.
 pub fn shared_nickname(typed: Str, own: [Nickname] = []) -> Text? {
-  known = spellings(own)
+  (said, known) = (phrase(typed), spellings(own))
   shared = known.first_where(it => {
-    mentions(typed, it.phrase)
+    mentions(said, it.phrase)
       and known.any(other => other.bearer != it.bearer and are_one_nickname(it, other))
   })
 
@@ -145,9 +145,7 @@ data Spelling { bearer: Instrument, shown: Text, phrase: Text, letters: Text }
 
 // Nobody can hear a space or a hyphen, and a room may ask for one or for several.
 fn are_one_nickname(one: Spelling, other: Spelling) -> Bool {
-  one.letters == other.letters
-    or one.letters.strip_suffix("s") == other.letters
-    or other.letters.strip_suffix("s") == one.letters
+  word_forms.are_one_name(one.letters, other.letters)
 }
 
 fn spelling(bearer: Instrument, shown: Str, phrase: Str) -> Spelling {
@@ -197,8 +195,8 @@ fn added_spellings(added: Nickname) -> List<Spelling> {
   if written == usual[0].letters { return usual }
 
   // "3mm" is respelled and "3mms" isn't, so their letters only agree as they're written.
-  plural = Spelling { ..usual[0], phrase: phrase("{added.text}s") }
-  usual + [plural] + [usual[0], plural].map(it => Spelling { ..it, letters: written })
+  several = Spelling { ..usual[0], phrase: phrase(plural(added.text)) }
+  usual + [several] + [usual[0], several].map(it => Spelling { ..it, letters: written })
 }
 
 // An added nickname may be typed word by word, or run together as one.
@@ -207,44 +205,30 @@ fn readings(nickname: Str) -> List<List<Text>> {
   if said.size > 1 { [said, [said.join("")]] } else { [said] }
 }
 
-// Each run of two or more typed words that's a nickname cut short after a letter, or with an "s"
-// added. They're compared as they're written, since "3m" begins "3mm" but not "0.3 cm".
-fn cut_readings(typed: Str, nickname: Str) -> List<List<Text>> {
-  (said, plural) = (split(typed), split("{nickname}s").join(" "))
-  var found = List<List<Text>>()
-  for from in 0..said.size {
-    for to in from + 2..=said.size {
-      start = said[from..to].join(" ")
-      if not plural.starts_with(start) { break }
-      if start.bytes.any(it => it is 'a'..='z') { found.push(as_in_catalog(said[from..to])) }
-    }
-  }
-
-  found
-}
-
 // The instruments that have a nickname in `typed`, whole or in part. Nothing else about them
 // counts here, so all those that share a nickname get the same answer.
 fn called_by(typed: Str, own: [Nickname]) -> List<Instrument> {
   claim every one in spellings(own) {
     every other in spellings(own) {
-      if mentions(typed, one.phrase) and are_one_nickname(one, other) { result.has(other.bearer) }
+      if mentions(phrase(typed), one.phrase) and are_one_nickname(one, other) {
+        result.has(other.bearer)
+      }
     }
   }
 
-  known = spellings(own)
+  (said, known) = (phrase(typed), spellings(own))
 
   // The words fit these only with the help of a nickname, as in "pickup 20 cm".
   leaning =
     Instrument.all.filter(it => fits_every_word(it, typed, own) and not is_described(it, typed))
   heard = known.filter(it => {
-    mentions(typed, it.phrase)
-      or begins(typed, it.phrase)
+    mentions(said, it.phrase)
+      or is_form_of(said, it.phrase)
       or (leaning.has(it.bearer) and has_a_piece_of(typed, it, own))
   })
 
   prove every one in known {
-    if mentions(typed, one.phrase) { heard.has(one) }
+    if mentions(said, one.phrase) { heard.has(one) }
   }
 
   bearers_of(heard, known)
@@ -258,16 +242,6 @@ fn bearers_of(heard: [Spelling], known: [Spelling]) -> List<Instrument> {
   }
 
   known.filter(it => heard.any(other => are_one_nickname(other, it))).map(it => it.bearer)
-}
-
-fn mentions(typed: Str, nickname: Str) -> Bool {
-  sentence = " {phrase(typed)} "
-  sentence.contains(" {nickname} ") or sentence.contains(" {nickname}s ")
-}
-
-fn begins(typed: Str, nickname: Str) -> Bool {
-  start = phrase(typed)
-  not start.is_empty() and nickname.starts_with(start)
 }
 
 fn has_a_piece_of(typed: Str, nickname: Spelling, own: [Nickname]) -> Bool {
@@ -303,95 +277,4 @@ pub fn fits_every_word(instrument: Instrument, typed: Str, own: [Nickname] = [])
 fn may_be_called_forceps(instrument: Instrument, typed: Str, added: [List<Text>]) -> Bool {
   names = [words("{instrument.title} {instrument.called}")] + added
   instrument.family == :clamps and words(typed).any(word => is_in(word, names))
-}
-
-// The names are kept apart, so that the end of one and the start of the next don't make a size.
-fn are_all_in(typed: [Text], names: [List<Text>]) -> Bool {
-  not typed.is_empty()
-    and typed.all(word => is_in(word, names))
-    and measures(typed).all(measure => names.any(terms => measures(terms).has(measure)))
-}
-
-fn is_in(word: Str, names: [List<Text>]) -> Bool {
-  names.any(terms => terms.any(term => is_match(word, term)))
-}
-
-// A number that says what it is. Handle no. 3 isn't 3 cm long.
-type Measure = length(F64) | model(F64)
-
-fn measures(said: [Text]) -> List<Measure> {
-  var found = List<Measure>()
-  for at, word in said {
-    number = word.to_float() else continue
-    if said.get(at + 1) == "cm" { found.push(:length(number)) }
-    if at > 0 and said[at - 1] == "no" { found.push(:model(number)) }
-  }
-
-  found
-}
-
-// A word may be cut short or be a plural, but a number has to be whole, or 12 would find 12.5.
-fn is_match(word: Str, term: Str) -> Bool {
-  if word.to_float() is some(number) { return term.to_float() == number }
-  term.starts_with(word) or word == "{term}s"
-}
-
-pub fn phrase(text: Str) -> Text { words(text).join(" ") }
-
-fn words(text: Str) -> List<Text> { as_in_catalog(split(text)) }
-
-// Splits text into words and numbers, without case, accents or punctuation. So "Péan,12,5cm" is
-// "pean", "12.5" and "cm". Whatever could change the meaning is kept, even if nothing matches it,
-// or the search would be sure of an answer to the rest.
-fn split(text: Str) -> List<Text> {
-  letters = text_search.fold(text).replace(" ½", "½").replace("½", ".5").chars.list()
-  var spaced = ""
-  for at, letter in letters {
-    follows_digit = at > 0 and letters[at - 1].is_digit()
-    precedes_digit = letters.get(at + 1) is some(next) and next.is_digit()
-    if letter is '.' | ',' and follows_digit and precedes_digit {
-      spaced.add(".")
-    } else if letter.is_digit() {
-      spaced.push_char(letter)
-    } else if letter is 'a'..='z' {
-      if follows_digit { spaced.add(" ") }
-      spaced.push_char(letter)
-      if precedes_digit { spaced.add(" ") }
-    } else if letter is '#' | '№' {
-      spaced.add(" no ")
-    } else if is_inch_mark(letter, letters[..at]) {
-      spaced.add(" inches ")
-    } else if unicode.is_word_char(letter) or unicode.category(letter) == :other_number {
-      spaced.add(" {letter} ")
-    } else {
-      spaced.add(" ")
-    }
-  }
-
-  spaced.words().list().map(word => Text(word))
-}
-
-// Respells "pick ups" as "pickups", and "140 mm" as "14 cm".
-fn as_in_catalog(said: [Text]) -> List<Text> {
-  var respelled = List<Text>()
-  for word in said {
-    if respelled.last() == "pick" and is_match(word, "ups") {
-      respelled[respelled.size - 1].add(word)
-    } else if word == "mm" and respelled.last()?.to_float() is some(millimeters) {
-      respelled[respelled.size - 1] = "{millimeters / 10.0}"
-      respelled.push("cm")
-    } else {
-      respelled.push(word)
-    }
-  }
-
-  respelled
-}
-
-// A quotation mark that follows a number, and has no earlier one to close.
-fn is_inch_mark(mark: Char, before: [Char]) -> Bool {
-  mark is '"' | '\''
-    and not before.has(mark)
-    and before.last_where(it => it != ' ') is some(last)
-    and last.is_digit()
 }

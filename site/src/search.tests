@@ -1,7 +1,6 @@
+import text_search
 import unicode
-
-expect words(" Péan,12,5cm ") == ["pean", "12.5", "cm"]
-expect words("no.3 kelly16") == ["no", "3", "kelly", "16"]
+import ./terms { is_match, measures }
 
 test "a name finds its instrument, however it's typed" {
   expect look_up(each("kocher", "  KOCHER clamp ", "koch", "clamps kocher")) == :certain(:kocher)
@@ -515,13 +514,13 @@ fn catalog_answer(typed: Str) -> (Answer, Text?) {
   leaning = fitting.filter(it => not are_catalog_terms(typed, it.label()))
   others = Instrument.all.filter(instrument => {
     not fitting.has(instrument) and instrument.nicknames().any(name => {
-      mentions(typed, name)
-        or begins(typed, name)
+      says_whole(typed, name)
+        or says_the_start(typed, name)
         or (has_a_word_of(typed, name) and leaning.any(it => it.nicknames().has(name)))
     })
   })
 
-  spoken = Instrument.all.flat_map(it => it.nicknames()).filter(name => mentions(typed, name))
+  spoken = Instrument.all.flat_map(it => it.nicknames()).filter(name => says_whole(typed, name))
   shared = spoken.first_where(name => spoken.count(other => other == name) > 1)
   match (fitting.size, others.size) {
     (0, 0) => (:unknown, shared)
@@ -537,6 +536,15 @@ fn fits_catalog(instrument: Instrument, typed: Str) -> Bool {
     typed,
     "{instrument.label()} {instrument.called} {if is_forceps { "forceps" } else { "" }}",
   )
+}
+
+fn says_whole(typed: Str, name: Str) -> Bool {
+  sentence = " {words(typed).join(" ")} "
+  sentence.contains(" {name} ") or sentence.contains(" {name}s ")
+}
+
+fn says_the_start(typed: Str, name: Str) -> Bool {
+  not words(typed).is_empty() and name.starts_with(words(typed).join(" "))
 }
 
 fn has_a_word_of(typed: Str, text: Str) -> Bool {

@@ -1,7 +1,7 @@
 part of search
 
 proof fn is_mentioned(typed: Str, nickname: Str) {
-  claim if is_among(nickname, words(typed)) { mentions(typed, nickname) }
+  claim if is_among(nickname, words(typed)) { mentions(phrase(typed), nickname) }
 
   said = words(typed)
   prove every from in 0..said.size {

@@ -1,8 +1,9 @@
 // Works out which instrument someone means by a name, a nickname or a size.
 import ./instruments { Instrument }
 import ./nicknames { Nickname }
-import ./terms { are_all_in, cut_readings, is_in, phrase, split, words }
-import ./word_forms { is_form_of, mentions, plural }
+import ./spellings { are_one_nickname, readings, Spelling }
+import ./terms { are_all_in, cut_readings, is_in, phrase, words }
+import ./word_forms { is_form_of, mentions }
 
 part proofs/search
 
@@ -81,9 +82,8 @@ pub proof fn added_nickname_finds(nickname: Nickname, typed: Str, own: [Nickname
   claim is_offered(nickname.instrument, look_up(typed, own))
 
   is_mentioned(typed, phrase(nickname.text))
-  known = spelling(nickname.instrument, nickname.text, phrase(nickname.text))
-  prove spellings(own).has(known) and mentions(phrase(typed), known.phrase)
-  prove if called_by(typed, own) returns called { called.has(known.bearer) }
+  is_spelled(nickname.instrument, phrase(nickname.text), own)
+  prove if called_by(typed, own) returns called { called.has(nickname.instrument) }
 }
 
 spec fn differ_at_most_by_s(one: Str, other: Str) -> Bool {
@@ -125,98 +125,22 @@ pub fn candidates(typed: Str, own: [Nickname] = []) -> List<Instrument> {
   possible.sorted_by(instrument => not fits_every_word(instrument, typed, own))
 }
 
-// The nickname in `typed` that several instruments go by, if there's one.
-pub fn shared_nickname(typed: Str, own: [Nickname] = []) -> Text? {
-  (said, known) = (phrase(typed), spellings(own))
-  shared = known.first_where(it => {
-    mentions(said, it.phrase)
-      and known.any(other => other.bearer != it.bearer and are_one_nickname(it, other))
-  })
-
-  shared?.shown
-}
-
 spec fn could_mean(instrument: Instrument, typed: Str, own: [Nickname]) -> Bool {
   called_by(typed, own).has(instrument) or fits_every_word(instrument, typed, own)
-}
-
-// One way to type a nickname.
-data Spelling { bearer: Instrument, shown: Text, phrase: Text, letters: Text }
-
-// Nobody can hear a space or a hyphen, and a room may ask for one or for several.
-fn are_one_nickname(one: Spelling, other: Spelling) -> Bool {
-  word_forms.are_one_name(one.letters, other.letters)
-}
-
-fn spelling(bearer: Instrument, shown: Str, phrase: Str) -> Spelling {
-  Spelling { bearer, shown, phrase, letters: phrase.replace(" ", "") }
-}
-
-fn spellings(own: [Nickname]) -> List<Spelling> {
-  claim every bearer: Instrument {
-    every name in bearer.nicknames() { result.has(spelling(bearer, name, name)) }
-  }
-
-  claim every it in own { phrase(it.text) returns _ }
-  claim every it in own {
-    result.has(spelling(it.instrument, it.text, phrase(it.text)))
-  }
-
-  listed = Instrument.all.flat_map(it => listed_spellings(it))
-  added = own.flat_map(it => added_spellings(it))
-  prove every bearer in Instrument.all {
-    every it in listed_spellings(bearer) { listed.has(it) }
-  }
-
-  prove every nickname in own {
-    every it in added_spellings(nickname) { added.has(it) }
-  }
-
-  prove every bearer in Instrument.all {
-    every name in bearer.nicknames() { listed.has(spelling(bearer, name, name)) }
-  }
-
-  prove every it in own { added.has(spelling(it.instrument, it.text, phrase(it.text))) }
-  listed + added
-}
-
-fn listed_spellings(bearer: Instrument) -> List<Spelling> {
-  claim every name in bearer.nicknames() { result.has(spelling(bearer, name, name)) }
-
-  bearer.nicknames().map(name => spelling(bearer, name, name))
-}
-
-fn added_spellings(added: Nickname) -> List<Spelling> {
-  claim phrase(added.text) returns _
-  claim result.has(spelling(added.instrument, added.text, phrase(added.text)))
-
-  usual = readings(added.text).map(said => spelling(added.instrument, added.text, said.join(" ")))
-  written = split(added.text).join("")
-  if written == usual[0].letters { return usual }
-
-  // "3mm" is respelled and "3mms" isn't, so their letters only agree as they're written.
-  several = Spelling { ..usual[0], phrase: phrase(plural(added.text)) }
-  usual + [several] + [usual[0], several].map(it => Spelling { ..it, letters: written })
-}
-
-// An added nickname may be typed word by word, or run together as one.
-fn readings(nickname: Str) -> List<List<Text>> {
-  said = words(nickname)
-  if said.size > 1 { [said, [said.join("")]] } else { [said] }
 }
 
 // The instruments that have a nickname in `typed`, whole or in part. Nothing else about them
 // counts here, so all those that share a nickname get the same answer.
 fn called_by(typed: Str, own: [Nickname]) -> List<Instrument> {
-  claim every one in spellings(own) {
-    every other in spellings(own) {
+  claim every one in spellings.all(own) {
+    every other in spellings.all(own) {
       if mentions(phrase(typed), one.phrase) and are_one_nickname(one, other) {
         result.has(other.bearer)
       }
     }
   }
 
-  (said, known) = (phrase(typed), spellings(own))
+  (said, known) = (phrase(typed), spellings.all(own))
 
   // The words fit these only with the help of a nickname, as in "pickup 20 cm".
   leaning =
@@ -231,17 +155,7 @@ fn called_by(typed: Str, own: [Nickname]) -> List<Instrument> {
     if mentions(said, one.phrase) { heard.has(one) }
   }
 
-  bearers_of(heard, known)
-}
-
-fn bearers_of(heard: [Spelling], known: [Spelling]) -> List<Instrument> {
-  claim every one in heard {
-    every other in known {
-      if are_one_nickname(one, other) { result.has(other.bearer) }
-    }
-  }
-
-  known.filter(it => heard.any(other => are_one_nickname(other, it))).map(it => it.bearer)
+  spellings.bearers_of(heard, known)
 }
 
 fn has_a_piece_of(typed: Str, nickname: Spelling, own: [Nickname]) -> Bool {

@@ -1,5 +1,6 @@
 import text_search
 import unicode
+import ./spellings { shared_nickname }
 import ./terms { is_match, measures }
 
 test "a name finds its instrument, however it's typed" {

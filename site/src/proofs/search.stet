@@ -33,11 +33,7 @@ proof fn joins_at(said: [Text], at: Int) {
 }
 
 proof fn is_spelled(instrument: Instrument, nickname: Str, own: [Nickname]) {
-  claim if spellings(own) returns all and goes_by(instrument, nickname, own) {
-    any known in all {
-      known.bearer == instrument
-        and known.phrase == nickname
-        and known.letters == nickname.replace(" ", "")
-    }
+  claim if spellings.all(own) returns known and goes_by(instrument, nickname, own) {
+    spellings.is_spelled_in(known, instrument, nickname)
   }
 }

@@ -3,6 +3,7 @@ import ../glossary
 import ../instruments { Family, Instrument }
 import ../nicknames
 import ../search
+import ../spellings
 import ./drawing { Drawing }
 
 pub view Catalog(on.pick: Instrument) {
@@ -32,7 +33,7 @@ pub view Choice(typed: Str, options: [Instrument], on.pick: Instrument) {
   <section class="choice" aria-label="Choose an instrument">
     <hgroup>
       <h2 id="answer" tabindex="-1">
-        if search.shared_nickname(typed, glossary.own) is some(nickname) {
+        if spellings.shared_nickname(typed, glossary.own) is some(nickname) {
           "Which “{nickname}” do they mean?"
         } else if options.any(it => search.fits_every_word(it, typed, glossary.own)) {
           "Which one do they mean?"
@@ -41,7 +42,7 @@ pub view Choice(typed: Str, options: [Instrument], on.pick: Instrument) {
         }
       </h2>
       <p>
-        if search.shared_nickname(typed, glossary.own) is not none {
+        if spellings.shared_nickname(typed, glossary.own) is not none {
           "Different instruments go by that nickname. Check with the room before you open anything."
         } else {
           "Pick the instrument, and check its size."

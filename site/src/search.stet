@@ -10,7 +10,7 @@ part proofs/search
 pub type Answer = unknown | certain(Instrument) | choice(List<Instrument>)
 
 // `own` has the nicknames that have been added to the catalog's.
-pub fn look_up(typed: Str, own: [Nickname] = []) -> Answer {
+pub fn look_up(typed: Str, own: [Nickname]) -> Answer {
   spec called = called_by(typed, own)
 
   // A nickname that two instruments share always prompts a choice, and both are in it. That holds
@@ -31,13 +31,8 @@ pub fn look_up(typed: Str, own: [Nickname] = []) -> Answer {
   claim (result is :unknown)
     == every instrument: Instrument { not could_mean(instrument, typed, own) }
 
-  // An instrument that fits every word is never passed over for another, or said not to be stocked.
-  claim every instrument: Instrument {
-    if fits_every_word(instrument, typed, own) {
-      result == :certain(instrument) or (result is :choice(options) and options.has(instrument))
-    }
-  }
-
+  // The answer has just those that could be meant. So one that fits every word is never passed over
+  // for another, or said not to be stocked.
   claim every instrument: Instrument {
     is_offered(instrument, result) == could_mean(instrument, typed, own)
   }
@@ -110,7 +105,7 @@ spec fn is_among(nickname: Str, said: [Text]) -> Bool {
 }
 
 // The instruments that could be meant. Those that fit every word come first.
-pub fn candidates(typed: Str, own: [Nickname] = []) -> List<Instrument> {
+pub fn candidates(typed: Str, own: [Nickname]) -> List<Instrument> {
   claim every instrument: Instrument {
     result.has(instrument) == could_mean(instrument, typed, own)
   }
@@ -158,29 +153,37 @@ fn called_by(typed: Str, own: [Nickname]) -> List<Instrument> {
   spellings.bearers_of(heard, known)
 }
 
+// A typed word is one of the nickname's words, or several in a row are its start. Either may be cut
+// short or in the plural. So "sna 16" has a piece of "snap", and asks among all that go by that.
 fn has_a_piece_of(typed: Str, nickname: Spelling, own: [Nickname]) -> Bool {
   if not cut_readings(typed, nickname.shown).is_empty() { return true }
-  terms = [words(nickname.phrase)]
-  pieces = words(typed).filter(word => is_in(word, terms))
-  if pieces.is_empty() { return false }
-
-  // If the Kelly goes by "K2", the "s" of "K2s" is no piece of "snap". But "baby sna" has one,
-  // since "baby snap" does, and so has "s16", which fits the Kelly without a nickname of yours.
-  unrelated = own.filter(it => {
-    it.instrument == nickname.bearer
-      and not words(it.text).any(word => word.size > 1 and is_in(word, terms))
-  })
-
-  cuts = unrelated.flat_map(it => cut_readings(typed, it.text))
-  pieces.any(piece => not cuts.any(cut => cut.has(piece)))
-    or fits_every_word(nickname.bearer, typed, own.filter(it => not unrelated.has(it)))
+  names = [words(nickname.phrase)]
+  pieces = words(typed).filter(word => is_in(word, names))
+  not pieces.is_empty() and not are_accidental(pieces, typed, nickname, own)
 }
 
+// Splitting can make a piece by accident. If the Kelly goes by "K2", the "s" of "K2s" begins
+// "snap", but nobody said that. So pieces don't count if they're all part of unrelated nicknames
+// that were added to the same instrument, and the typed words only fit it through those.
+fn are_accidental(pieces: [Text], typed: Str, nickname: Spelling, own: [Nickname]) -> Bool {
+  unrelated = own.filter(it => it.instrument == nickname.bearer and not echoes(it, nickname))
+  cuts = unrelated.flat_map(it => cut_readings(typed, it.text))
+  pieces.all(piece => cuts.any(cut => cut.has(piece)))
+    and not fits_every_word(nickname.bearer, typed, own.filter(it => not unrelated.has(it)))
+}
+
+// It has a word of the other, as "baby snap" has of "snap". A single letter isn't a word.
+fn echoes(added: Nickname, other: Spelling) -> Bool {
+  names = [words(other.phrase)]
+  words(added.text).any(word => word.size > 1 and is_in(word, names))
+}
+
+// The words fit its title and size, with no help from a nickname.
 fn is_described(instrument: Instrument, typed: Str) -> Bool {
   are_all_in(words(typed), [words(instrument.label())])
 }
 
-pub fn fits_every_word(instrument: Instrument, typed: Str, own: [Nickname] = []) -> Bool {
+pub fn fits_every_word(instrument: Instrument, typed: Str, own: [Nickname]) -> Bool {
   added =
     nicknames.given_to(instrument, own).flat_map(text => readings(text) + cut_readings(typed, text))
   synonym = if may_be_called_forceps(instrument, typed, added) { "forceps" } else { "" }

@@ -4,25 +4,28 @@ import ./spellings { shared_nickname }
 import ./terms { is_match, measures }
 
 test "a name finds its instrument, however it's typed" {
-  expect look_up(each("kocher", "  KOCHER clamp ", "koch", "clamps kocher")) == :certain(:kocher)
-  expect look_up(each("pean", "Rochester Péan")) == :certain(:pean)
+  expect look_up(each("kocher", "  KOCHER clamp ", "koch", "clamps kocher"), [])
+    == :certain(:kocher)
+  expect look_up(each("pean", "Rochester Péan"), []) == :certain(:pean)
 }
 
 test "every instrument is found first by its own label" {
-  for instrument in Instrument.all { expect look_up(instrument.label()) == :certain(instrument) }
+  for instrument in Instrument.all {
+    expect look_up(instrument.label(), []) == :certain(instrument)
+  }
 }
 
 test "a nickname that only one instrument has finds it" {
-  expect look_up("mosquito") == :certain(:mosquito)
-  expect look_up("Rat-tooth") == :certain(:toothed)
-  expect look_up("towel clips") == :certain(:backhaus)
+  expect look_up("mosquito", []) == :certain(:mosquito)
+  expect look_up("Rat-tooth", []) == :certain(:toothed)
+  expect look_up("towel clips", []) == :certain(:backhaus)
 }
 
 test "a size finds all that have it, and narrows a name" {
-  expect look_up(each("14 cm", "14cm", "14", "14.0")) == :choice([:crile, :weitlaner])
-  expect look_up("metzenbaum 23") == :certain(:long_metzenbaum)
-  expect look_up("12 cm") == :certain(:adson)
-  expect look_up("clamp 12,5") == :certain(:mosquito)
+  expect look_up(each("14 cm", "14cm", "14", "14.0"), []) == :choice([:crile, :weitlaner])
+  expect look_up("metzenbaum 23", []) == :certain(:long_metzenbaum)
+  expect look_up("12 cm", []) == :certain(:adson)
+  expect look_up("clamp 12,5", []) == :certain(:mosquito)
 }
 
 test "every shared nickname prompts a choice of all that share it" {
@@ -36,8 +39,8 @@ test "every shared nickname prompts a choice of all that share it" {
         "a {name.upper_ascii()}!",
         "{name} {instrument.size_label()}",
       ] {
-        expect look_up(typed) is :choice(options) and bearers.all(it => options.has(it))
-        expect shared_nickname(typed) == name
+        expect look_up(typed, []) is :choice(options) and bearers.all(it => options.has(it))
+        expect shared_nickname(typed, []) == name
       }
     }
   }
@@ -60,9 +63,9 @@ const shared_spellings: List<(Text, List<Instrument>)> =
   shared_nicknames + [("pick ups", [:adson, :debakey, :toothed])]
 
 test "a shared nickname offers just those that go by it, and no nickname is left off the list" {
-  for (name, bearers) in shared_spellings { expect look_up(name) == :choice(bearers) }
+  for (name, bearers) in shared_spellings { expect look_up(name, []) == :choice(bearers) }
   for name in Instrument.all.flat_map(it => it.nicknames()) {
-    expect (look_up(name) is :certain(_)) != shared_nicknames.any(it => it.0 == name)
+    expect (look_up(name, []) is :certain(_)) != shared_nicknames.any(it => it.0 == name)
   }
 }
 
@@ -70,7 +73,7 @@ test "a shared nickname prompts a choice beside the full name of any instrument"
   (name, bearers) = shared_spellings[each(0..shared_spellings.size)]
   for instrument in Instrument.all {
     for typed in ["{instrument.label()} {name}", "{name}, {instrument.title}"] {
-      expect look_up(typed) is :choice(options) and bearers.all(it => options.has(it))
+      expect look_up(typed, []) is :choice(options) and bearers.all(it => options.has(it))
     }
   }
 }
@@ -93,33 +96,33 @@ test "a shared nickname prompts a choice amid any text, in any case and with any
   }
 
   typed.add("{if is_plural { "s" } else { "" }}{gaps[between[2]]}{around.1}")
-  expect look_up(typed) is :choice(options) and bearers.all(it => options.has(it))
+  expect look_up(typed, []) is :choice(options) and bearers.all(it => options.has(it))
 }
 
 test "a size can touch a shared nickname, and an accent doesn't hide it" {
-  expect look_up(each("snap16", "16snap", "Snáp 16cm")) == :choice([:kelly, :mosquito, :crile])
+  expect look_up(each("snap16", "16snap", "Snáp 16cm"), []) == :choice([:kelly, :mosquito, :crile])
 }
 
 test "a size puts one bearer of a nickname first, but doesn't choose it" {
-  expect look_up("snap 16 cm") == :choice([:kelly, :mosquito, :crile])
+  expect look_up("snap 16 cm", []) == :choice([:kelly, :mosquito, :crile])
 }
 
 test "half a shared nickname doesn't choose either" {
-  expect look_up("right an") == :choice([:mixter, :langenbeck])
-  expect look_up("sna 16") == :choice([:kelly, :mosquito, :crile])
+  expect look_up("right an", []) == :choice([:mixter, :langenbeck])
+  expect look_up("sna 16", []) == :choice([:kelly, :mosquito, :crile])
 }
 
 test "a nickname with the wrong size is only suggested" {
-  expect look_up("mosquito 20 cm") == :choice([:mosquito])
-  expect shared_nickname("mosquito 20 cm") is none
+  expect look_up("mosquito 20 cm", []) == :choice([:mosquito])
+  expect shared_nickname("mosquito 20 cm", []) is none
 }
 
 test "nothing is found for nothing, or for what isn't stocked" {
-  expect look_up(each("", "  ", "?!", "spoon", "kocher 99")) == :unknown
+  expect look_up(each("", "  ", "?!", "spoon", "kocher 99"), []) == :unknown
 }
 
 test "any text can be looked up" (typed: Text) {
-  expect (look_up(typed) is :unknown) == candidates(typed).is_empty()
+  expect (look_up(typed, []) is :unknown) == candidates(typed, []).is_empty()
 }
 
 test "a size is never taken for a different one" {
@@ -131,12 +134,12 @@ test "a size is never taken for a different one" {
     ("3 cm", Answer.unknown),
     ("鉗子 23", Answer.unknown),
   )
-  expect look_up(typed) == answer
+  expect look_up(typed, []) == answer
 }
 
 test "a handle is found by its number, and quotation marks aren't inches" {
-  expect look_up(each("#3", "no. 3", "scalpel 3", "knife #3 12.5cm")) == :certain(:scalpel)
-  expect look_up(each("\"kocher 18\"", "“kocher 18”")) == :certain(:kocher)
+  expect look_up(each("#3", "no. 3", "scalpel 3", "knife #3 12.5cm"), []) == :certain(:scalpel)
+  expect look_up(each("\"kocher 18\"", "“kocher 18”"), []) == :certain(:kocher)
 }
 
 test "a length finds just the instruments that are that long, however it's written" {
@@ -150,7 +153,7 @@ test "a length finds just the instruments that are that long, however it's writt
 
   for number in spellings {
     for typed in ["{number} cm", "{number}CM"] {
-      expect candidates(typed) == Instrument.all.filter(it => it.millimeters == millimeters)
+      expect candidates(typed, []) == Instrument.all.filter(it => it.millimeters == millimeters)
     }
   }
 }
@@ -158,16 +161,16 @@ test "a length finds just the instruments that are that long, however it's writt
 test "a number that's marked as something else isn't taken for centimeters" {
   number = Instrument.all[each(0..Instrument.all.size)].centimeters()
   for mark in ["\"", "”", "\u{2033}", "''", " \"", " inches", " mm", "¼", "¾ cm"] {
-    expect look_up("{number}{mark}") == :unknown
+    expect look_up("{number}{mark}", []) == :unknown
   }
 
-  for mark in ["#", "# ", "\u{2116}"] { expect look_up("{mark}{number}") == :unknown }
+  for mark in ["#", "# ", "\u{2116}"] { expect look_up("{mark}{number}", []) == :unknown }
 }
 
 test "a word in any script counts, though no instrument has it" (letter: Char, named: Instrument) {
   is_foreign = text_search.fold("{letter}").chars.any(it => it > 'z' and unicode.is_letter(it))
   if is_foreign {
-    expect look_up("{letter} {named.label()}") is not :certain(_)
+    expect look_up("{letter} {named.label()}", []) is not :certain(_)
   }
 }
 
@@ -178,7 +181,7 @@ test "any word of a nickname finds those that go by it" {
     ("clip", Answer.certain(:backhaus)),
     ("pickup 20 cm", Answer.choice([:debakey, :adson, :toothed])),
   )
-  expect look_up(typed) == answer
+  expect look_up(typed, []) == answer
 }
 
 test "any piece of a shared nickname prompts a choice, even beside one bearer's name or size" {
@@ -189,7 +192,7 @@ test "any piece of a shared nickname prompts a choice, even beside one bearer's 
         // "met" is as much the start of a name as of a nickname.
         if bearer.title.lower_ascii().contains(word[..length]) { continue }
         for rest in [bearer.title, bearer.size_label()[..]] {
-          expect look_up("{word[..length]} {rest}") is :choice(options)
+          expect look_up("{word[..length]} {rest}", []) is :choice(options)
             and bearers.all(it => options.has(it))
         }
       }
@@ -209,21 +212,21 @@ test "everyday spellings find what's in stock" {
     ("Deaver forceps", Answer.unknown),
     ("14 mm", Answer.unknown),
   )
-  expect look_up(typed) == answer
+  expect look_up(typed, []) == answer
 }
 
 test "any length in millimeters finds just the instruments that are that long" {
   millimeters = each(0..=320)
   for typed in ["{millimeters} mm", "{millimeters}MM", "{millimeters},0 mm"] {
-    expect candidates(typed) == Instrument.all.filter(it => it.millimeters == millimeters)
+    expect candidates(typed, []) == Instrument.all.filter(it => it.millimeters == millimeters)
   }
 }
 
 test "a size means the same in millimeters, beside any name or nickname" {
   instrument = Instrument.all[each(0..Instrument.all.size)]
   for name in instrument.nicknames() + [instrument.title] {
-    expect look_up("{name} {instrument.millimeters} mm")
-      == look_up("{name} {instrument.size_label()}")
+    expect look_up("{name} {instrument.millimeters} mm", [])
+      == look_up("{name} {instrument.size_label()}", [])
   }
 }
 
@@ -231,22 +234,22 @@ test "a clamp is forceps beside any word of its name or nickname, and nothing el
   instrument = Instrument.all[each(0..Instrument.all.size)]
   for word in "{instrument.title} {instrument.called}".words() {
     for typed in ["{word} forceps", "Forceps, {word}, {instrument.size_label()}"] {
-      expect fits_every_word(instrument, typed) == (instrument.family is :clamps | :forceps)
+      expect fits_every_word(instrument, typed, []) == (instrument.family is :clamps | :forceps)
     }
   }
 }
 
 test "forceps finds no more clamps by itself, or beside just a size" {
-  expect look_up("forceps") == :choice([:foerster, :adson, :debakey, :toothed])
-  expect look_up(each("forceps 16 cm", "160 mm forceps")) == :certain(:toothed)
-  expect look_up("forceps 14 cm") == :unknown
+  expect look_up("forceps", []) == :choice([:foerster, :adson, :debakey, :toothed])
+  expect look_up(each("forceps 16 cm", "160 mm forceps"), []) == :certain(:toothed)
+  expect look_up("forceps 14 cm", []) == :unknown
 }
 
 test "a shared nickname prompts a choice beside forceps, and beside a size in millimeters" {
   (name, bearers) = shared_spellings[each(0..shared_spellings.size)]
   for bearer in bearers {
     for rest in ["forceps", "{bearer.millimeters}mm", "forceps {bearer.millimeters} mm"] {
-      expect look_up("{name} {rest}") is :choice(options) and bearers.all(it => options.has(it))
+      expect look_up("{name} {rest}", []) is :choice(options) and bearers.all(it => options.has(it))
     }
   }
 }
@@ -255,12 +258,12 @@ fn given(pairs: [(Instrument, Text)]) -> List<Nickname> {
   pairs.map(((instrument, text)) => Nickname { instrument, text })
 }
 
-test "an added nickname is found in every way that wheaty is" {
+test "an added nickname is found in every way that the catalog's wheaty is" {
   own = given([(:weitlaner, "Crícket!")])
   form =
     each("*", "*S", "“*”", "* 14 cm", "140mm *", "* 16 cm", "* retractor", "* forceps", "the *")
   (added, listed) = each(("cricket", "wheaty"), ("CRICK", "WHEAT"))
-  expect look_up(form.replace("*", added), own) == look_up(form.replace("*", listed))
+  expect look_up(form.replace("*", added), own) == look_up(form.replace("*", listed), [])
 }
 
 test "an added nickname is found by its words, in any order or run together" {
@@ -275,7 +278,7 @@ test "an added nickname is found by its words, in any order or run together" {
     ("gator whale tail", Answer.choice([:kocher, :deaver])),
   )
   expect look_up(typed, own) == answer
-  expect look_up(typed) == :unknown
+  expect look_up(typed, []) == :unknown
 }
 
 test "an added nickname that another instrument has prompts a choice, in any spelling or piece" {
@@ -381,7 +384,7 @@ test "an added nickname that's another instrument's name prompts a choice" {
 test "a number in an added nickname isn't taken for a length" {
   own = given([(:kocher, "big 16"), (:kocher, "cm marks")])
   expect look_up("big 16", own) == :certain(:kocher)
-  expect look_up("16 cm", own) == look_up("16 cm")
+  expect look_up("16 cm", own) == look_up("16 cm", [])
 }
 
 // These are the words and marks that the search treats specially, and some that it doesn't.
@@ -394,7 +397,7 @@ fn spell(picks: [u8]) -> Text {
   picks[..min(picks.size, 5)].map(pick => pieces[Int(pick) % pieces.size]).join("")
 }
 
-test "each nickname that's accepted finds its instrument, and none hides one that was found before" (
+test "each nickname that's accepted finds its instrument, and none hides what the catalog finds" (
   tries: List<(Instrument, List<u8>)>,
   asked: List<u8>,
 ) {
@@ -408,7 +411,7 @@ test "each nickname that's accepted finds its instrument, and none hides one tha
     expect candidates(nickname.text, own.added).has(nickname.instrument)
   }
 
-  expect candidates(spell(asked)).all(it => candidates(spell(asked), own.added).has(it))
+  expect candidates(spell(asked), []).all(it => candidates(spell(asked), own.added).has(it))
 }
 
 // With these, a nickname has numbers, units and marks next to each other more often than not.
@@ -487,7 +490,7 @@ test "a letter of your nickname isn't taken for a shared one, but a piece that c
   expect look_up(each("K2s", "K2s 16 cm", "S4", "S4s"), own) == :certain(:kelly)
   expect look_up(each("sna 16", "baby sna", "baby snap", "K2 sna", "K2s snap"), own)
     == :choice([:kelly, :mosquito, :crile])
-  expect look_up("s16", given([(:kelly, "s16")])) == look_up("s16")
+  expect look_up("s16", given([(:kelly, "s16")])) == look_up("s16", [])
 }
 
 test "a number that's cut from a nickname isn't taken for a size, or found by itself" {
@@ -497,7 +500,7 @@ test "a number that's cut from a nickname isn't taken for a size, or found by it
   }
 
   for typed in ["3", "16", "3 cm", "16 cm", "18 mm"] {
-    expect look_up(typed, own) == look_up(typed)
+    expect look_up(typed, own) == look_up(typed, [])
   }
 }
 
@@ -509,7 +512,8 @@ test "a nickname of any characters is certain of its instrument, unless another 
     or (found is :choice(options) and options.size > 1 and options[0] == :freer)
 }
 
-// The search as it was before nicknames could be added, with the heading that a choice had.
+// A plain model of the search that knows only the catalog's nicknames. It gives the answer, and the
+// shared nickname that was typed, if any. It shares only `terms` with the code that it checks.
 fn catalog_answer(typed: Str) -> (Answer, Text?) {
   fitting = Instrument.all.filter(it => fits_catalog(it, typed))
   leaning = fitting.filter(it => not are_catalog_terms(typed, it.label()))
@@ -566,7 +570,7 @@ fn ways_to_say(instrument: Instrument) -> List<Text> {
   })
 }
 
-test "with no nickname added, each way to say an instrument is answered as it was before" {
+test "with no nickname added, each way to say an instrument gets the plain model's answer" {
   set_time_limit(120s)
   instrument = Instrument.all[each(0..Instrument.all.size)]
   for said in Set.of(ways_to_say(instrument)) {
@@ -576,7 +580,7 @@ test "with no nickname added, each way to say an instrument is answered as it wa
   }
 }
 
-test "with no nickname added, a mix of names and other text is answered as it was before" (
+test "with no nickname added, a mix of names and other text gets the plain model's answer" (
   names: [(Instrument, u8); 2],
   rest: List<u8>,
 ) {

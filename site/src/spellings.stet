@@ -94,7 +94,7 @@ pub fn bearers_of(heard: [Spelling], known: [Spelling]) -> List<Instrument> {
 }
 
 // The nickname in `typed` that several instruments go by, if there's one.
-pub fn shared_nickname(typed: Str, own: [Nickname] = []) -> Text? {
+pub fn shared_nickname(typed: Str, own: [Nickname]) -> Text? {
   (said, known) = (phrase(typed), all(own))
   shared = known.first_where(it => {
     mentions(said, it.phrase)

@@ -5,7 +5,7 @@ import ./day { Room }
 import ./glossary
 import ./instruments { Instrument }
 import ./journal { Entry, Journal }
-import ./search
+import ./search { Reason }
 import ./session
 import ./shortlist { Offer }
 import ./wording
@@ -14,7 +14,7 @@ import ./wording
 pub type Stage =
   | browsing
   | unknown(typed: Text)
-  | choosing(typed: Text, options: List<Instrument>)
+  | choosing(typed: Text, options: List<Instrument>, reason: Reason)
   | found(instrument: Instrument, asked: Text?)
 
 pub var typed = ""
@@ -41,7 +41,7 @@ pub fn ask(text: Str) {
     :unknown if text.is_blank() => :browsing
     :unknown => :unknown(text.trim())
     :certain(instrument) => :found(instrument, none)
-    :choice(options) => :choosing(text.trim(), options)
+    :choice(options, reason) => :choosing(text.trim(), options, reason)
   }
 }
 

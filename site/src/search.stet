@@ -7,7 +7,16 @@ import ./word_forms { is_form_of, mentions }
 
 part proofs/search
 
-pub type Answer = unknown | certain(Instrument) | choice(List<Instrument>)
+pub type Answer = unknown | certain(Instrument) | choice(List<Instrument>, Reason)
+
+// Why the search asks.
+pub type Reason =
+  // Different instruments go by a nickname that was typed whole.
+  | shared(nickname: Text)
+  // An instrument fits every word, but another could be meant too.
+  | ambiguous
+  // None fits every word, though a nickname was heard.
+  | inexact
 
 // `own` has the nicknames that have been added to the catalog's.
 pub fn look_up(typed: Str, own: [Nickname]) -> Answer {
@@ -17,7 +26,7 @@ pub fn look_up(typed: Str, own: [Nickname]) -> Answer {
   // whatever else is typed beside it, even a size that only one of them has.
   claim every one: Instrument, other: Instrument {
     if one != other and called.has(one) and called.has(other) {
-      result is :choice(options) and options.has(one) and options.has(other)
+      result is :choice(options, _) and options.has(one) and options.has(other)
     }
   }
 
@@ -37,11 +46,18 @@ pub fn look_up(typed: Str, own: [Nickname]) -> Answer {
     is_offered(instrument, result) == could_mean(instrument, typed, own)
   }
 
+  // It never says that nothing fits exactly when something does.
+  claim every instrument: Instrument {
+    if result is :choice(_, :inexact) { not fits_every_word(instrument, typed, own) }
+  }
+
   options = candidates(typed, own)
   if options.is_empty() { return :unknown }
   prove options.has(options[0]) and could_mean(options[0], typed, own)
   if options.size == 1 and fits_every_word(options[0], typed, own) { return :certain(options[0]) }
-  :choice(options)
+  if spellings.shared_nickname(typed, own) is some(name) { return :choice(options, :shared(name)) }
+  has_a_fit = options.any(it => fits_every_word(it, typed, own))
+  :choice(options, if has_a_fit { :ambiguous } else { :inexact })
 }
 
 // The rule on shared nicknames again, but from the nicknames and the typed words alone, so that a
@@ -58,7 +74,7 @@ pub proof fn shared_nickname_prompts(
   require one != other, goes_by(one, nickname, own), goes_by(other, respaced, own)
   require differ_at_most_by_s(nickname.replace(" ", ""), respaced.replace(" ", ""))
   require is_among(nickname, words(typed))
-  claim look_up(typed, own) is :choice(options) and options.has(one) and options.has(other)
+  claim look_up(typed, own) is :choice(options, _) and options.has(one) and options.has(other)
 
   is_mentioned(typed, nickname)
 
@@ -86,7 +102,7 @@ spec fn differ_at_most_by_s(one: Str, other: Str) -> Bool {
 }
 
 spec fn is_offered(instrument: Instrument, answer: Answer) -> Bool {
-  answer == :certain(instrument) or (answer is :choice(options) and options.has(instrument))
+  answer == :certain(instrument) or (answer is :choice(options, _) and options.has(instrument))
 }
 
 spec fn goes_by(instrument: Instrument, nickname: Str, own: [Nickname]) -> Bool {
@@ -183,7 +199,7 @@ fn is_described(instrument: Instrument, typed: Str) -> Bool {
   are_all_in(words(typed), [words(instrument.label())])
 }
 
-pub fn fits_every_word(instrument: Instrument, typed: Str, own: [Nickname]) -> Bool {
+fn fits_every_word(instrument: Instrument, typed: Str, own: [Nickname]) -> Bool {
   added =
     nicknames.given_to(instrument, own).flat_map(text => readings(text) + cut_readings(typed, text))
   synonym = if may_be_called_forceps(instrument, typed, added) { "forceps" } else { "" }

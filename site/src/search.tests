@@ -22,7 +22,8 @@ test "a nickname that only one instrument has finds it" {
 }
 
 test "a size finds all that have it, and narrows a name" {
-  expect look_up(each("14 cm", "14cm", "14", "14.0"), []) == :choice([:crile, :weitlaner])
+  expect look_up(each("14 cm", "14cm", "14", "14.0"), [])
+    == :choice([:crile, :weitlaner], :ambiguous)
   expect look_up("metzenbaum 23", []) == :certain(:long_metzenbaum)
   expect look_up("12 cm", []) == :certain(:adson)
   expect look_up("clamp 12,5", []) == :certain(:mosquito)
@@ -39,7 +40,7 @@ test "every shared nickname prompts a choice of all that share it" {
         "a {name.upper_ascii()}!",
         "{name} {instrument.size_label()}",
       ] {
-        expect look_up(typed, []) is :choice(options) and bearers.all(it => options.has(it))
+        expect look_up(typed, []) is :choice(options, _) and bearers.all(it => options.has(it))
         expect shared_nickname(typed, []) == name
       }
     }
@@ -63,7 +64,10 @@ const shared_spellings: List<(Text, List<Instrument>)> =
   shared_nicknames + [("pick ups", [:adson, :debakey, :toothed])]
 
 test "a shared nickname offers just those that go by it, and no nickname is left off the list" {
-  for (name, bearers) in shared_spellings { expect look_up(name, []) == :choice(bearers) }
+  for (name, bearers) in shared_spellings {
+    expect look_up(name, []) is :choice(options, :shared(_)) and options == bearers
+  }
+
   for name in Instrument.all.flat_map(it => it.nicknames()) {
     expect (look_up(name, []) is :certain(_)) != shared_nicknames.any(it => it.0 == name)
   }
@@ -73,7 +77,7 @@ test "a shared nickname prompts a choice beside the full name of any instrument"
   (name, bearers) = shared_spellings[each(0..shared_spellings.size)]
   for instrument in Instrument.all {
     for typed in ["{instrument.label()} {name}", "{name}, {instrument.title}"] {
-      expect look_up(typed, []) is :choice(options) and bearers.all(it => options.has(it))
+      expect look_up(typed, []) is :choice(options, _) and bearers.all(it => options.has(it))
     }
   }
 }
@@ -96,24 +100,25 @@ test "a shared nickname prompts a choice amid any text, in any case and with any
   }
 
   typed.add("{if is_plural { "s" } else { "" }}{gaps[between[2]]}{around.1}")
-  expect look_up(typed, []) is :choice(options) and bearers.all(it => options.has(it))
+  expect look_up(typed, []) is :choice(options, _) and bearers.all(it => options.has(it))
 }
 
 test "a size can touch a shared nickname, and an accent doesn't hide it" {
-  expect look_up(each("snap16", "16snap", "Snáp 16cm"), []) == :choice([:kelly, :mosquito, :crile])
+  expect look_up(each("snap16", "16snap", "Snáp 16cm"), [])
+    == :choice([:kelly, :mosquito, :crile], :shared("snap"))
 }
 
 test "a size puts one bearer of a nickname first, but doesn't choose it" {
-  expect look_up("snap 16 cm", []) == :choice([:kelly, :mosquito, :crile])
+  expect look_up("snap 16 cm", []) == :choice([:kelly, :mosquito, :crile], :shared("snap"))
 }
 
 test "half a shared nickname doesn't choose either" {
-  expect look_up("right an", []) == :choice([:mixter, :langenbeck])
-  expect look_up("sna 16", []) == :choice([:kelly, :mosquito, :crile])
+  expect look_up("right an", []) == :choice([:mixter, :langenbeck], :ambiguous)
+  expect look_up("sna 16", []) == :choice([:kelly, :mosquito, :crile], :ambiguous)
 }
 
 test "a nickname with the wrong size is only suggested" {
-  expect look_up("mosquito 20 cm", []) == :choice([:mosquito])
+  expect look_up("mosquito 20 cm", []) == :choice([:mosquito], :inexact)
   expect shared_nickname("mosquito 20 cm", []) is none
 }
 
@@ -127,7 +132,7 @@ test "any text can be looked up" (typed: Text) {
 
 test "a size is never taken for a different one" {
   (typed, answer) = each(
-    ("12½ cm", Answer.choice([:mosquito, :scalpel])),
+    ("12½ cm", Answer.choice([:mosquito, :scalpel], :ambiguous)),
     ("11 ½", Answer.certain(:iris)),
     ("11\"", Answer.unknown),
     ("#11", Answer.unknown),
@@ -176,10 +181,10 @@ test "a word in any script counts, though no instrument has it" (letter: Char, n
 
 test "any word of a nickname finds those that go by it" {
   (typed, answer) = each(
-    ("angle", Answer.choice([:mixter, :potts, :langenbeck])),
-    ("curve", Answer.choice([:pean, :mayo_curved])),
+    ("angle", Answer.choice([:mixter, :potts, :langenbeck], :ambiguous)),
+    ("curve", Answer.choice([:pean, :mayo_curved], :ambiguous)),
     ("clip", Answer.certain(:backhaus)),
-    ("pickup 20 cm", Answer.choice([:debakey, :adson, :toothed])),
+    ("pickup 20 cm", Answer.choice([:debakey, :adson, :toothed], :ambiguous)),
   )
   expect look_up(typed, []) == answer
 }
@@ -192,7 +197,7 @@ test "any piece of a shared nickname prompts a choice, even beside one bearer's 
         // "met" is as much the start of a name as of a nickname.
         if bearer.title.lower_ascii().contains(word[..length]) { continue }
         for rest in [bearer.title, bearer.size_label()[..]] {
-          expect look_up("{word[..length]} {rest}", []) is :choice(options)
+          expect look_up("{word[..length]} {rest}", []) is :choice(options, _)
             and bearers.all(it => options.has(it))
         }
       }
@@ -205,10 +210,10 @@ test "everyday spellings find what's in stock" {
     ("Kelly forceps", Answer.certain(:kelly)),
     ("mosquito forceps", Answer.certain(:mosquito)),
     ("Metzenbaum 230 mm", Answer.certain(:long_metzenbaum)),
-    ("snap forceps", Answer.choice([:mosquito, :crile, :kelly])),
-    ("pick-ups", Answer.choice([:adson, :debakey, :toothed])),
-    ("pick ups 200 mm", Answer.choice([:debakey, :adson, :toothed])),
-    ("140 mm", Answer.choice([:crile, :weitlaner])),
+    ("snap forceps", Answer.choice([:mosquito, :crile, :kelly], :shared("snap"))),
+    ("pick-ups", Answer.choice([:adson, :debakey, :toothed], :shared("pickups"))),
+    ("pick ups 200 mm", Answer.choice([:debakey, :adson, :toothed], :shared("pickups"))),
+    ("140 mm", Answer.choice([:crile, :weitlaner], :ambiguous)),
     ("Deaver forceps", Answer.unknown),
     ("14 mm", Answer.unknown),
   )
@@ -240,7 +245,7 @@ test "a clamp is forceps beside any word of its name or nickname, and nothing el
 }
 
 test "forceps finds no more clamps by itself, or beside just a size" {
-  expect look_up("forceps", []) == :choice([:foerster, :adson, :debakey, :toothed])
+  expect look_up("forceps", []) == :choice([:foerster, :adson, :debakey, :toothed], :ambiguous)
   expect look_up(each("forceps 16 cm", "160 mm forceps"), []) == :certain(:toothed)
   expect look_up("forceps 14 cm", []) == :unknown
 }
@@ -249,7 +254,8 @@ test "a shared nickname prompts a choice beside forceps, and beside a size in mi
   (name, bearers) = shared_spellings[each(0..shared_spellings.size)]
   for bearer in bearers {
     for rest in ["forceps", "{bearer.millimeters}mm", "forceps {bearer.millimeters} mm"] {
-      expect look_up("{name} {rest}", []) is :choice(options) and bearers.all(it => options.has(it))
+      expect look_up("{name} {rest}", []) is :choice(options, _)
+        and bearers.all(it => options.has(it))
     }
   }
 }
@@ -270,12 +276,12 @@ test "an added nickname is found by its words, in any order or run together" {
   own = given([(:kocher, "gator"), (:deaver, "Whale-Tail"), (:allis, "Bob's #2, 6\" pick up")])
   (typed, answer) = each(
     ("gator forceps", Answer.certain(:kocher)),
-    ("gator 16 cm", Answer.choice([:kocher])),
+    ("gator 16 cm", Answer.choice([:kocher], :inexact)),
     ("whale tails", Answer.certain(:deaver)),
     ("tail 30 cm", Answer.certain(:deaver)),
     ("WhaleTail", Answer.certain(:deaver)),
     ("bobs", Answer.certain(:allis)),
-    ("gator whale tail", Answer.choice([:kocher, :deaver])),
+    ("gator whale tail", Answer.choice([:kocher, :deaver], :inexact)),
   )
   expect look_up(typed, own) == answer
   expect look_up(typed, []) == :unknown
@@ -284,10 +290,10 @@ test "an added nickname is found by its words, in any order or run together" {
 test "an added nickname that another instrument has prompts a choice, in any spelling or piece" {
   (second, piece) = each(("whale tail", "tail"), ("WHALETAIL", "whalet"))
   own = given([(:kocher, "Whale-Tail"), (:deaver, second)])
-  expect look_up("tail 18 cm", own) == :choice([:kocher, :deaver])
+  expect look_up("tail 18 cm", own) == :choice([:kocher, :deaver], :ambiguous)
   for word in ["whale tail", "whaletails", "whal", piece] {
     for rest in ["", "18 cm", "300 mm", "Deaver", "Kocher forceps"] {
-      expect look_up("{word} {rest}", own) is :choice(options)
+      expect look_up("{word} {rest}", own) is :choice(options, _)
         and options.sorted_by(it => Int(it)) == [:kocher, :deaver]
     }
   }
@@ -301,7 +307,7 @@ test "an added nickname that's the page's own for another instrument prompts a c
     ("CatPaw", "cat paw", [Instrument.senn, :kocher], "cat paw"),
   )
   own = given([(:kocher, added)])
-  expect look_up(typed, own) == :choice(options) and shared_nickname(typed, own) == heading
+  expect look_up(typed, own) == :choice(options, :shared(heading))
 }
 
 // The text cut short at each place after its first letter, and whole.
@@ -322,7 +328,7 @@ fn expect_always_asked(singular: Str, bearers: [Instrument], own: [Nickname]) {
   for rest in [Text("")] + bearers.map(it => it.size_label()) {
     for said in cuts_of("{singular}s") {
       if would_number(said) and rest != "" { continue }
-      expect look_up("{said} {rest}", own) is :choice(options)
+      expect look_up("{said} {rest}", own) is :choice(options, _)
         and bearers.all(it => options.has(it))
     }
 
@@ -353,7 +359,7 @@ test "the singular or plural of one of the page's own is shared with all that ha
     own = given([(:allis, added)])
     for typed in [name, added] {
       for size in [bearer.size_label(), "15 cm"] {
-        expect look_up("{typed} {size}", own) is :choice(options)
+        expect look_up("{typed} {size}", own) is :choice(options, _)
           and options.has(bearer)
           and options.has(:allis)
         expect shared_nickname("{typed} {size}", own) is not none
@@ -377,8 +383,8 @@ test "a nickname isn't shared by being spelled twice for one instrument" {
 
 test "an added nickname that's another instrument's name prompts a choice" {
   own = given([(:kocher, "Kelly")])
-  expect look_up("kelly", own) == :choice([:kelly, :kocher])
-  expect look_up("Kelly clamp, 16 cm", own) == :choice([:kelly, :kocher])
+  expect look_up("kelly", own) == :choice([:kelly, :kocher], :ambiguous)
+  expect look_up("Kelly clamp, 16 cm", own) == :choice([:kelly, :kocher], :ambiguous)
 }
 
 test "a number in an added nickname isn't taken for a length" {
@@ -445,7 +451,7 @@ test "any nickname goes straight to its instrument cut short or in the plural, e
     expect look_up("{said} 99 cm", own) is not :certain(_)
   }
 
-  expect look_up("{text}s 99 cm", own) == :choice([bearer])
+  expect look_up("{text}s 99 cm", own) == :choice([bearer], :inexact)
 }
 
 test "any nickname fits its instrument cut short or in the plural, however it begins" (
@@ -477,10 +483,10 @@ test "a shared nickname that begins with millimeters always prompts a choice" {
 test "a nickname that's shared in millimeters and in centimeters prompts a choice" {
   own = given([(:kocher, "Zq 3mm"), (:allis, "Zq 0.3cm")])
   for said in cuts_of(each("Zq 3mms", "Zq 0.3cms")) {
-    expect look_up(said, own) is :choice(options) and options.size == 2
+    expect look_up(said, own) is :choice(options, _) and options.size == 2
   }
 
-  expect look_up(each("Zq 3m 18 cm", "Zq 3mms 18 cm", "Zq 3mms 15 cm"), own) is :choice([_, _])
+  expect look_up(each("Zq 3m 18 cm", "Zq 3mms 18 cm", "Zq 3mms 15 cm"), own) is :choice([_, _], _)
 }
 
 test "a letter of your nickname isn't taken for a shared one, but a piece that could be still asks" {
@@ -489,7 +495,7 @@ test "a letter of your nickname isn't taken for a shared one, but a piece that c
   ])
   expect look_up(each("K2s", "K2s 16 cm", "S4", "S4s"), own) == :certain(:kelly)
   expect look_up(each("sna 16", "baby sna", "baby snap", "K2 sna", "K2s snap"), own)
-    == :choice([:kelly, :mosquito, :crile])
+    is :choice([:kelly, :mosquito, :crile], _)
   expect look_up("s16", given([(:kelly, "s16")])) == look_up("s16", [])
 }
 
@@ -509,7 +515,7 @@ test "a nickname of any characters is certain of its instrument, unless another 
   own.add(:freer, "zq{text}") catch _ { return }
   found = look_up("zq{text}", own.added)
   expect found == :certain(:freer)
-    or (found is :choice(options) and options.size > 1 and options[0] == :freer)
+    or (found is :choice(options, _) and options.size > 1 and options[0] == :freer)
 }
 
 // A plain model of the search that knows only the catalog's nicknames. It gives the answer, and the
@@ -527,10 +533,15 @@ fn catalog_answer(typed: Str) -> (Answer, Text?) {
 
   spoken = Instrument.all.flat_map(it => it.nicknames()).filter(name => says_whole(typed, name))
   shared = spoken.first_where(name => spoken.count(other => other == name) > 1)
+  reason: Reason = match shared {
+    some(name) => :shared(name)
+    none => if fitting.is_empty() { :inexact } else { :ambiguous }
+  }
+
   match (fitting.size, others.size) {
     (0, 0) => (:unknown, shared)
     (1, 0) => (:certain(fitting[0]), shared)
-    else => (:choice(fitting + others), shared)
+    else => (:choice(fitting + others, reason), shared)
   }
 }
 

@@ -2,8 +2,7 @@
 import ../glossary
 import ../instruments { Family, Instrument }
 import ../nicknames
-import ../search
-import ../spellings
+import ../search { Reason }
 import ./drawing { Drawing }
 
 pub view Catalog(on.pick: Instrument) {
@@ -29,20 +28,18 @@ table heading(family: Family) -> Str {
   :others     => "Needle holders, suction and others"
 }
 
-pub view Choice(typed: Str, options: [Instrument], on.pick: Instrument) {
+pub view Choice(typed: Str, options: [Instrument], reason: Reason, on.pick: Instrument) {
   <section class="choice" aria-label="Choose an instrument">
     <hgroup>
       <h2 id="answer" tabindex="-1">
-        if spellings.shared_nickname(typed, glossary.own) is some(nickname) {
-          "Which “{nickname}” do they mean?"
-        } else if options.any(it => search.fits_every_word(it, typed, glossary.own)) {
-          "Which one do they mean?"
-        } else {
-          "Nothing fits “{typed}” exactly"
+        match reason {
+          :shared(nickname) => "Which “{nickname}” do they mean?"
+          :ambiguous => "Which one do they mean?"
+          :inexact => "Nothing fits “{typed}” exactly"
         }
       </h2>
       <p>
-        if spellings.shared_nickname(typed, glossary.own) is not none {
+        if reason is :shared(_) {
           "Different instruments go by that nickname. Check with the room before you open anything."
         } else {
           "Pick the instrument, and check its size."

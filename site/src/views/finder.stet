@@ -27,7 +27,9 @@ pub view Finder() {
         </p>
         <Catalog on.pick={pick(value)}/>
       }
-      :choosing(typed, options) => <Choice typed={typed} options={options} on.pick={pick(value)}/>
+      :choosing(typed, options, reason) => {
+        <Choice typed={typed} options={options} reason={reason} on.pick={pick(value)}/>
+      }
       :found(instrument, asked) => {
         <Wanted instrument={instrument} asked={asked}/>
         if request.receipt is some(entry) {

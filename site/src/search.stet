@@ -78,12 +78,9 @@ pub proof fn shared_nickname_prompts(
 
   is_mentioned(typed, nickname)
 
-  // The search knows each one's spelling of it.
-  is_spelled(one, nickname, own)
-  is_spelled(other, respaced, own)
-
   // This leads back to the claim in `look_up`.
-  prove called_by(typed, own).has(one) and called_by(typed, own).has(other)
+  is_called(one, nickname, one, nickname, typed, own)
+  is_called(one, nickname, other, respaced, typed, own)
 }
 
 // An added nickname finds its instrument, by itself or amid other words, whatever else is added.
@@ -93,8 +90,8 @@ pub proof fn added_nickname_finds(nickname: Nickname, typed: Str, own: [Nickname
   claim is_offered(nickname.instrument, look_up(typed, own))
 
   is_mentioned(typed, phrase(nickname.text))
-  is_spelled(nickname.instrument, phrase(nickname.text), own)
-  prove if called_by(typed, own) returns called { called.has(nickname.instrument) }
+  (bearer, name) = (nickname.instrument, phrase(nickname.text))
+  is_called(bearer, name, bearer, name, typed, own)
 }
 
 spec fn differ_at_most_by_s(one: Str, other: Str) -> Bool {

@@ -34,17 +34,28 @@ pub fn all(own: [Nickname]) -> List<Spelling> {
   }
 
   prove every bearer in Instrument.all {
-    every name in bearer.nicknames() { is_spelled_in(listed, bearer, name) }
+    every name in bearer.nicknames() { listed.has(spelling(bearer, name, name)) }
   }
 
   prove every it in own { is_spelled_in(added, it.instrument, phrase(it.text)) }
-  listed + added
+  known = listed + added
+  prove every bearer: Instrument {
+    every name in bearer.nicknames() { is_spelled_in(known, bearer, name) }
+  } by {
+    prove Instrument.all[Int(bearer)] == bearer
+    prove known.has(spelling(bearer, name, name))
+    prove spelling(bearer, name, name).spells(bearer, name)
+  }
+
+  known
 }
 
 pub spec fn is_spelled_in(known: [Spelling], bearer: Instrument, name: Str) -> Bool {
-  any it in known {
-    it.bearer == bearer and it.phrase == name and it.letters.has(name.replace(" ", ""))
-  }
+  any it in known { it.spells(bearer, name) }
+}
+
+pub spec fn Spelling.spells(self, bearer: Instrument, name: Str) -> Bool {
+  @bearer == bearer and @phrase == name and @letters.has(name.replace(" ", ""))
 }
 
 fn spelling(bearer: Instrument, shown: Str, phrase: Str) -> Spelling {
@@ -52,7 +63,7 @@ fn spelling(bearer: Instrument, shown: Str, phrase: Str) -> Spelling {
 }
 
 fn listed_spellings(bearer: Instrument) -> List<Spelling> {
-  claim every name in bearer.nicknames() { is_spelled_in(result, bearer, name) }
+  claim every name in bearer.nicknames() { result.has(spelling(bearer, name, name)) }
 
   bearer.nicknames().map(name => spelling(bearer, name, name))
 }
@@ -96,10 +107,12 @@ pub fn bearers_of(heard: [Spelling], known: [Spelling]) -> List<Instrument> {
 // The nickname in `typed` that several instruments go by, if there's one.
 pub fn shared_nickname(typed: Str, own: [Nickname]) -> Text? {
   (said, known) = (phrase(typed), all(own))
-  shared = known.first_where(it => {
-    mentions(said, it.phrase)
-      and known.any(other => other.bearer != it.bearer and are_one_nickname(it, other))
-  })
+  for heard in known {
+    if mentions(said, heard.phrase)
+        and known.any(other => other.bearer != heard.bearer and are_one_nickname(heard, other)) {
+      return heard.shown
+    }
+  }
 
-  shared?.shown
+  none
 }

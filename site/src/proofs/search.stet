@@ -37,3 +37,31 @@ proof fn is_spelled(instrument: Instrument, nickname: Str, own: [Nickname]) {
     spellings.is_spelled_in(known, instrument, nickname)
   }
 }
+
+// Mentioning one's nickname calls the other too, if it goes by the same.
+proof fn is_called(
+  one: Instrument,
+  nickname: Str,
+  other: Instrument,
+  respaced: Str,
+  typed: Str,
+  own: [Nickname],
+) {
+  claim if called_by(typed, own) returns called
+      and goes_by(one, nickname, own)
+      and goes_by(other, respaced, own)
+      and differ_at_most_by_s(nickname.replace(" ", ""), respaced.replace(" ", ""))
+      and mentions(phrase(typed), nickname) {
+    called.has(other)
+  }
+
+  is_spelled(one, nickname, own)
+  is_spelled(other, respaced, own)
+  if spellings.all(own) returns known
+      and known.first_where(it => it.spells(one, nickname)) is some(heard)
+      and known.first_where(it => it.spells(other, respaced)) is some(twin)
+      and differ_at_most_by_s(nickname.replace(" ", ""), respaced.replace(" ", "")) {
+    prove word_forms.are_one_name(nickname.replace(" ", ""), respaced.replace(" ", ""))
+    prove are_one_nickname(heard, twin)
+  }
+}

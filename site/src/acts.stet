@@ -180,7 +180,7 @@ fn resterilize(edit day: Day, position: Size) {
 }
 
 // A case that would leave some booking short is still accepted, since an emergency can't be turned
-// away. The page then warns of the shortage.
+// away. The page then warns of the shortfall.
 fn book(edit day: Day, booking: Booking) {
   spec is_new = every other in (old day).bookings { other.id != booking.id }
   spec is_room_free = every other in (old day).bookings { other.is_clear_of(booking) }
@@ -252,7 +252,7 @@ spec fn has_canceled(before: Day, after: Day, booking: Booking) -> Bool {
     }
 }
 
-// A shortage never stops this, since an overrun is a fact.
+// A shortfall never stops this, since an overrun is a fact.
 fn retime(edit day: Day, move: Move, pushes: [Move]) {
   claim succeeds == (moves.pushes_for(old day, move) returns found and found == pushes)
   claim if succeeds {

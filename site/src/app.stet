@@ -8,7 +8,7 @@ import ./glossary
 import ./request
 import ./saving
 import ./session
-import ./shortlist
+import ./shortfalls
 import ./wording
 import ./views/bookings { Bookings }
 import ./views/clock_dial { ClockDial }
@@ -64,7 +64,7 @@ view Page() {
       </div>
       if session.is_save_unreadable { <LostSave/> }
       if glossary.is_unreadable { <LostNicknames/> }
-      <Shortages/>
+      <Shortfalls/>
       <tabs.Panel id="screens">
         match @screen {
           :search => <Finder/>
@@ -128,16 +128,16 @@ view LostNicknames() {
 }
 
 // This is on every screen, since it's why no tray is being called free.
-view Shortages() {
-  live shortfalls = shortlist.shortfalls(session.today)
+view Shortfalls() {
+  live found = shortfalls.among(:later, session.today)
 
-  if @shortfalls.is_empty() { return }
+  if @found.is_empty() { return }
 
-  <div class="alert danger shortages" role="alert">
+  <div class="alert danger shortfalls" role="alert">
     <Icon name={icons.triangle_alert}/>
     <div>
       <strong>"No tray can be called free while a later booking is short."</strong>
-      for i, shortfall in @shortfalls key i {
+      for i, shortfall in @found key i {
         <p>{wording.shortfall(session.today, shortfall, :will)}</p>
       }
     </div>

@@ -77,5 +77,5 @@ test "a suggested start and all that it would do fit a phone, even with the wide
   expect not tab.overflows_horizontally(css("dialog"))
     and not tab.overflows_horizontally(css("html"))
   tab.click("Confirm")
-  expect tab.count(css("dialog")) == 0 and tab.count(css(".shortages")) == 0
+  expect tab.count(css("dialog")) == 0 and tab.count(css(".shortfalls")) == 0
 }

@@ -63,7 +63,7 @@ test "two tabs with their forms open can't both add the fifth" {
 
 // The saved day, and all that the page shows of the shortlist, the bookings, the stock and the log.
 fn day_as_shown(tab: BrowserTab) -> (Text?, List<Text>) {
-  var shown = tab.texts(css(".sources, .shortages"))
+  var shown = tab.texts(css(".sources, .shortfalls"))
   for screen in ["Bookings", "Stock", "Log"] {
     tab.click(role(:tab, screen))
     shown.extend(tab.texts(css("main")))

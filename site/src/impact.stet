@@ -4,7 +4,7 @@ import ./day { Booking, Day }
 import ./kits { Kit }
 import ./moves { Move }
 import ./rota
-import ./shortlist { Shortfall }
+import ./shortfalls { names, Shortfall }
 
 part proofs/impact
 
@@ -18,7 +18,7 @@ pub data Impact {
   after: Day,
   returns: List<Return>,
   // All that the later and waiting cases would lack, even if they lack it already.
-  lacks: List<Shortfall>,
+  shortfalls: List<Shortfall>,
   // The later cases that would stop being short, with the times that they'd then have.
   relieved: List<Booking>,
 }
@@ -36,7 +36,8 @@ pub fn of(day: Day, move: Move) -> Impact {
 
   claim if succeeds { are_moved_returns(day, result.after, result.returns) }
   claim if succeeds {
-    result.lacks == given_up(result.after, move.booking()) + lacks_of(result.after)
+    result.shortfalls
+      == given_up(result.after, move.booking()) + shortfalls.among(:later_and_waiting, result.after)
   }
 
   claim if succeeds {
@@ -44,23 +45,24 @@ pub fn of(day: Day, move: Move) -> Impact {
       result.relieved.has(case)
         == (result.after.bookings.has(case)
           and day.now < case.start
-          and is_lacking(day, case.id)
-          and not is_lacking(result.after, case.id))
+          and has_a_shortfall(day, case.id)
+          and not has_a_shortfall(result.after, case.id))
     }
   }
 
   pushes = moves.pushes_for(day, move)
   after = moves.carry_out(day, move, pushes)
-  (before, lacks) = (lacks_of(day), lacks_of(after))
+  present = shortfalls.among(:later_and_waiting, day)
+  coming = shortfalls.among(:later_and_waiting, after)
   relieved = after.bookings.filter(case => {
-    case.start > day.now and names(before, case.id) and not names(lacks, case.id)
+    case.start > day.now and names(present, case.id) and not names(coming, case.id)
   })
 
   Impact {
     move,
     pushes,
     returns: moved_returns(day, after),
-    lacks: given_up(after, move.booking()) + lacks,
+    shortfalls: given_up(after, move.booking()) + coming,
     relieved: relieved.sorted_by(case => case.start),
     after,
   }
@@ -78,7 +80,7 @@ pub proof fn impact_comes_true(today: Day, move: Move, time: Minute) {
 
   spec later = after.at(time).trays
 
-  claim every named in told.lacks {
+  claim every named in told.shortfalls {
     if named.arrives_at is some(minute) {
       day.was_supplied(later, named.need, minute) or time < minute
     } else {
@@ -91,7 +93,7 @@ pub proof fn impact_comes_true(today: Day, move: Move, time: Minute) {
     every kit in case.kits {
       need = case.need_for(kit)
       if today.now < case.end or case == move.booking() {
-        (any named in told.lacks { named.need == need })
+        (any named in told.shortfalls { named.need == need })
           or need.has_a_tray(after.trays)
           or (today.now < case.start
             and (time < case.start or day.was_supplied(later, need, case.start)))
@@ -100,59 +102,36 @@ pub proof fn impact_comes_true(today: Day, move: Move, time: Minute) {
   }
 
   moves.stays_consistent(today, after, move, told.pushes)
-  lacks_come_true(after, time)
+  shortfalls_come_true(after, time)
   prove after.bookings.has(move.booking())
   if move.end <= after.now { gets_nothing_more(after, move.booking(), time) }
 }
 
 // The case is waiting for a tray, or will lack one at its start.
-spec fn is_lacking(day: Day, booking: Int) -> Bool {
+spec fn has_a_shortfall(day: Day, booking: Int) -> Bool {
   plan = rota.plan(day.trays, day.needs())
   any index, need in day.needs() { need.booking == booking and plan[index].is_short() }
 }
 
-// What the cases that haven't ended are waiting for, or will lack at their start.
-fn lacks_of(day: Day) -> List<Shortfall> {
-  spec outcomes = rota.plan(day.trays, day.needs())
-  claim every id: Int { names(result, id) == is_lacking(day, id) }
-
-  claim every lack: Shortfall {
-    result.has(lack) == any index, need in day.needs() {
-      outcomes[index].is_short() and lack == shortlist.shortfall_of(need, outcomes[index])
-    }
-  }
-
-  needs = day.needs()
-  plan = rota.plan(day.trays, needs)
-  var lacks = List<Shortfall>()
-  for index, need in needs {
-    if plan[index].is_short() { lacks.push(shortlist.shortfall_of(need, plan[index])) }
-  }
-
-  lacks
-}
-
 // A case that's finished now has no more needs, and goes without whatever it was waiting for.
 fn given_up(day: Day, case: Booking) -> List<Shortfall> {
-  claim every lack in result {
+  claim every shortfall in result {
     case.end <= day.now
-      and lack.arrives_at is none
-      and lack.need == case.need_for(lack.need.kit)
-      and not lack.need.has_a_tray(day.trays)
+      and shortfall.arrives_at is none
+      and shortfall.need == case.need_for(shortfall.need.kit)
+      and not shortfall.need.has_a_tray(day.trays)
   }
 
   claim every kit in case.kits {
     if case.end <= day.now and not case.need_for(kit).has_a_tray(day.trays) {
-      any lack in result { lack.need == case.need_for(kit) }
+      any shortfall in result { shortfall.need == case.need_for(kit) }
     }
   }
 
   if case.end > day.now { return [] }
-  unmet = case.kits.map(kit => case.need_for(kit)).filter(need => not need.has_a_tray(day.trays))
-  unmet.map(need => Shortfall { need, arrives_at: none })
+  needs = case.kits.map(kit => case.need_for(kit)).filter(need => not need.has_a_tray(day.trays))
+  needs.map(need => Shortfall { need, arrives_at: none })
 }
-
-fn names(lacks: [Shortfall], booking: Int) -> Bool { lacks.any(it => it.need.booking == booking) }
 
 // `returns` has each tray that would be ready at another time, and no others.
 spec fn are_moved_returns(before: Day, after: Day, returns: [Return]) -> Bool {

@@ -10,14 +10,14 @@ fn returns(impact: Impact) -> List<Text> {
   impact.returns.map(it => "{it.code} {time(it.was)} {time(it.back_at)}")
 }
 
-fn lacks(impact: Impact) -> List<Text> {
-  impact.lacks.map(it => wording.shortfall(impact.after, it, :would))
+fn shortfall_lines(impact: Impact) -> List<Text> {
+  impact.shortfalls.map(it => wording.shortfall(impact.after, it, :would))
 }
 
 test "an overrun names the tray that it keeps, and the pushed case that then lacks one" {
   impact = ending(mid_morning(), 4, at(12, 30))
   expect returns(impact) == ["MIN-1 12:30 14:30"] and impact.relieved.is_empty()
-  expect lacks(impact)
+  expect shortfall_lines(impact)
     == ["Thyroidectomy (OR 2, 13:45) would have no Minor set until 14:30, 45 min late."]
 }
 
@@ -25,14 +25,14 @@ test "a case stops being short only if its tray is back by its start, to the min
   day = opened_at(at(9, 40), "HYS-1", :two).at(at(10, 0))
   (enough, not_quite) = (ending(day, 4, at(10, 0)), ending(day, 4, at(10, 1)))
   expect returns(enough) == ["MIN-1 12:30 12:00", "HYS-1 13:00 12:30"]
-  expect enough.relieved == [day.booking(10)] and enough.lacks.is_empty()
+  expect enough.relieved == [day.booking(10)] and enough.shortfalls.is_empty()
   expect not_quite.relieved.is_empty()
-  expect lacks(not_quite)
+  expect shortfall_lines(not_quite)
     == ["Hysterectomy (OR 3, 12:30) would have no Hysterectomy set until 12:31, 1 min late."]
 }
 
 test "a case that's short already is named, though the change has nothing to do with it" {
-  expect lacks(ending(opened_at(at(9, 40), "HYS-1", :two), 12, at(11, 0)))
+  expect shortfall_lines(ending(opened_at(at(9, 40), "HYS-1", :two), 12, at(11, 0)))
     == ["Hysterectomy (OR 3, 12:30) would have no Hysterectomy set until 13:00, 30 min late."]
 }
 
@@ -44,7 +44,8 @@ test "a waiting case waits until its new end, and goes without if it finishes fi
     (at(13, 0), "before it ends at 13:00, and would go without."),
   )
   impact = ending(day, 10, end)
-  expect lacks(impact) == ["Hysterectomy (OR 3, 12:30) would have no Hysterectomy set {fate}"]
+  expect shortfall_lines(impact)
+    == ["Hysterectomy (OR 3, 12:30) would have no Hysterectomy set {fate}"]
   expect impact.relieved.is_empty()
 }
 

@@ -15,7 +15,8 @@ import ./kits { Kit, TraySet }
 import ./moves { Move }
 import ./sample
 import ./schedule
-import ./shortlist { Shortfall }
+import ./shortfalls { Shortfall }
+import ./shortlist
 import ./suggestion
 import ./trays { Place, Tray }
 import ./wording
@@ -38,7 +39,7 @@ data Item {
 data Handout { booking: Int, kit: Kit, code: Text, at: Int }
 
 // A kit that a case lacks at its start. `until` is when it comes, or none if the case goes without.
-data Lack { booking: Int, kit: Kit, until: Int? }
+data PlainShortfall { booking: Int, kit: Kit, until: Int? }
 
 data Model {
   now: Int,
@@ -217,37 +218,39 @@ fn holds(kit: Kit, instrument: Instrument) -> Bool {
 }
 
 // What the later cases will lack when they start, if nothing more is done.
-fn Model.shortages(self) -> List<Lack> { @lacks_of(@cases.filter(it => it.start > @now)) }
+fn Model.shortfalls(self) -> List<PlainShortfall> {
+  @shortfalls_of(@cases.filter(it => it.start > @now))
+}
 
 // What these cases lack now, or will when they start.
-fn Model.lacks_of(self, cases: [Booking]) -> List<Lack> {
+fn Model.shortfalls_of(self, cases: [Booking]) -> List<PlainShortfall> {
   night = @at(closing_minute)
-  var lacks = List<Lack>()
+  var found = List<PlainShortfall>()
   for case in cases.sorted_by(it => it.start) {
     for kit in case.kits {
       until = night.handout(case, kit)?.at
       if (until else closing_minute) > max(case.start, @now) {
-        lacks.push(Lack { booking: case.id, kit, until })
+        found.push(PlainShortfall { booking: case.id, kit, until })
       }
     }
   }
 
-  lacks
+  found
 }
 
-fn Model.short_cases(self) -> Set<Int> { Set.of(@shortages().map(it => it.booking)) }
+fn Model.short_cases(self) -> Set<Int> { Set.of(@shortfalls().map(it => it.booking)) }
 
-// The shortages that are new, or that last longer than they were known to.
-fn beyond(shortages: [Lack], known: [Lack]) -> List<Lack> {
-  shortages.filter(it => {
+// The shortfalls that are new, or that last longer than they were known to.
+fn beyond(found: [PlainShortfall], known: [PlainShortfall]) -> List<PlainShortfall> {
+  found.filter(it => {
     before = known.first_where(other => other.booking == it.booking and other.kit == it.kit)
       else return true
     (it.until else closing_minute) > (before.until else closing_minute)
   })
 }
 
-fn as_lack(short: Shortfall) -> Lack {
-  Lack {
+fn as_plain(short: Shortfall) -> PlainShortfall {
+  PlainShortfall {
     booking: short.need.booking,
     kit: short.need.kit,
     until: short.arrives_at.map(minute => Int(minute)),
@@ -265,7 +268,7 @@ fn expect_same_day(today: Day, model: Model) {
     expect tray.ready_at() == if item.is_fit() { some(item.away_until) } else { none }
   }
 
-  expect shortlist.shortfalls(today).map(as_lack) == model.shortages()
+  expect shortfalls.among(:later, today).map(as_plain) == model.shortfalls()
 
   night = model.at(closing_minute)
   listings = schedule.listings(today)
@@ -286,7 +289,7 @@ fn expect_same_day(today: Day, model: Model) {
 
 // Opens each tray in a copy of the model, and sees what comes of it.
 fn expect_same_shortlist(today: Day, model: Model, instrument: Instrument, room: Room) {
-  (offers, known) = (shortlist.shortlist(today, instrument, room), model.shortages())
+  (offers, known) = (shortlist.shortlist(today, instrument, room), model.shortfalls())
   var ranks = List<((Int, Bool, Int, Int), Text)>(), left_out = List<Text>()
   for index, item in model.items {
     if not holds(item.kit, instrument) { continue }
@@ -298,8 +301,9 @@ fn expect_same_shortlist(today: Day, model: Model, instrument: Instrument, room:
     // A case waits on the tray if it would be worse off, were the tray never to come back.
     var lost = copy opened
     lost.items[index].is_quarantined = true
-    short = opened.shortages()
-    (endangered, waiting) = (beyond(short, known), beyond(lost.shortages(), short).first()?.booking)
+    short = opened.shortfalls()
+    (endangered, waiting) =
+      (beyond(short, known), beyond(lost.shortfalls(), short).first()?.booking)
     bookings = Set.of(endangered.map(it => it.booking))
     is_awaited = waiting is some(booking) and not bookings.has(booking)
     washing = item.kit.contents().sum(line => line.count)
@@ -308,10 +312,10 @@ fn expect_same_shortlist(today: Day, model: Model, instrument: Instrument, room:
     offer = offers.first_where(it => it.tray.code == item.code) else panic("it isn't offered")
     expect (offer.verdict == :free) == short.is_empty()
     expect (offer.verdict == :risky) == (bookings.size > 0)
-    expect offer.endangered.map(as_lack) == endangered
+    expect offer.endangered.map(as_plain) == endangered
     expect offer.awaited_by?.booking == waiting
     expect offer.trip.back_at == opened.items[index].away_until
-    expect forecast.forecast(today, offer, room).unmet.map(as_lack)
+    expect forecast.forecast(today, offer, room).shortfalls.map(as_plain)
       == short.filter(it => it.kit == item.kit)
   }
 
@@ -426,8 +430,8 @@ fn expect_same_change(today: Day, model: Model, move: Move) {
       .filter(it => it.1 != it.2)
 
   unfinished = next.cases.filter(it => it.end > next.now or it.id == move.was.id)
-  expect told.lacks.map(as_lack).sorted_by(it => it.booking)
-    == next.lacks_of(unfinished).sorted_by(it => it.booking)
+  expect told.shortfalls.map(as_plain).sorted_by(it => it.booking)
+    == next.shortfalls_of(unfinished).sorted_by(it => it.booking)
 
   (was_short, is_short) = (model.short_cases(), next.short_cases())
   expect told.relieved

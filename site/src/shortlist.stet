@@ -3,6 +3,7 @@ import ./clock { Minute }
 import ./day { Day, Room }
 import ./instruments { Instrument }
 import ./rota { Need, Outcome }
+import ./shortfalls { Shortfall }
 import ./trays { Tray, Trip }
 
 // A tray is free only if every later booking can be met. So while some booking is short for another
@@ -21,13 +22,6 @@ pub data Offer {
   endangered: List<Shortfall>,
   // The first need that no other tray could serve as soon, which relies on this one's return.
   awaited_by: Need?,
-}
-
-// A need that has no tray at its start. `arrives_at` is none if the case goes without.
-pub data Shortfall { need: Need, arrives_at: Minute? }
-
-pub fn shortfall_of(need: Need, outcome: Outcome) -> Shortfall {
-  Shortfall { need, arrives_at: if outcome is :late(_, at) { at } else { none } }
 }
 
 // A booking that's endangered isn't counted again, or a tray that it would get late would rank
@@ -188,7 +182,7 @@ pub fn assess(day: Day, position: Size, room: Room) -> Offer {
   needs = day.needs()
   plan = rota.plan(day.trays_after_opening(position, room), needs, last_resort: position)
   endangered = worse_off(day.now, needs, rota.plan(day.trays, needs), plan)
-  verdict: Verdict = if shortfalls_in(day, plan).is_empty() {
+  verdict: Verdict = if shortfalls.in_plan(:later, day.now, needs, plan).is_empty() {
     :free
   } else if endangered.is_empty() {
     :no_added_risk
@@ -249,7 +243,7 @@ pub proof fn verdict_comes_true(today: Day, position: Size, room: Room, time: Mi
   claim every index, need in needs {
     due = need.waits_until(before[index])
     if (today.now < need.start or is_real) and before[index] is not :without and due <= time {
-      offer.endangered.has(shortfall_of(need, offer.plan[index]))
+      offer.endangered.has(Shortfall.of(need, offer.plan[index]))
         or need.has_a_tray(opened.trays)
         or any minute: Minute { minute <= due and day.was_supplied(later, need, minute) }
     }
@@ -321,7 +315,7 @@ spec fn names_the_losers(
       == range_list(0, needs.size).count(i => loses(now, needs[i], before[i], after[i]))
     and every shortfall: Shortfall {
       named.has(shortfall) == any i in 0..needs.size {
-        loses(now, needs[i], before[i], after[i]) and shortfall == shortfall_of(needs[i], after[i])
+        loses(now, needs[i], before[i], after[i]) and shortfall == Shortfall.of(needs[i], after[i])
       }
     }
 }
@@ -334,37 +328,10 @@ fn worse_off(now: Int, needs: [Need], before: [Outcome], after: [Outcome]) -> Li
   require before.size == needs.size and after.size == needs.size
   claim names_the_losers(now, needs, before, after, result)
 
-  var shortfalls = List<Shortfall>()
+  var found = List<Shortfall>()
   for index, need in needs {
     if need.start > now and need.waits_until(after[index]) > need.waits_until(before[index]) {
-      shortfalls.push(shortfall_of(need, after[index]))
-    }
-  }
-
-  shortfalls
-}
-
-// The later needs that will go short even if nothing more is opened.
-pub fn shortfalls(day: Day) -> List<Shortfall> {
-  shortfalls_in(day, rota.plan(day.trays, day.needs()))
-}
-
-// The same, if the needs are served as `plan` says. A case that's already waiting isn't a later
-// one.
-pub fn shortfalls_in(day: Day, plan: [Outcome]) -> List<Shortfall> {
-  require plan.size == day.needs().size
-  claim result.is_empty()
-    == every index, need in day.needs() { need.start <= day.now or plan[index] is :held | :met(_) }
-  claim every short: Shortfall {
-    result.has(short) == any index, need in day.needs() {
-      day.now < need.start and plan[index].is_short() and short == shortfall_of(need, plan[index])
-    }
-  }
-
-  var found = List<Shortfall>()
-  for index, need in day.needs() {
-    if need.start > day.now and plan[index].is_short() {
-      found.push(shortfall_of(need, plan[index]))
+      found.push(Shortfall.of(need, after[index]))
     }
   }
 

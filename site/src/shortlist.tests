@@ -105,7 +105,7 @@ test "a booking that's short already is endangered if it would wait longer, or g
     ],
   }
 
-  expect shortfalls(day).map(told) == [(3, some(at(9, 30)))]
+  expect shortfalls.among(:later, day).map(told) == [(3, some(at(9, 30)))]
   expect offer_of(day, "SUT", :one).endangered.map(told) == [(2, none), (3, arrives_at)]
 }
 
@@ -135,7 +135,7 @@ test "no tray is called free while any booking is short" {
     if tray.code == "VAS-1" { tray.is_quarantined = true }
   }
 
-  expect shortfalls(day).map(told) == [(3, none)]
+  expect shortfalls.among(:later, day).map(told) == [(3, none)]
   expect offer_of(day, "P-03", :two).verdict == :no_added_risk
   expect offer_of(day, "HYS-1", :two).endangered.map(it => it.need.booking) == [10]
 }
@@ -157,7 +157,7 @@ test "a verdict comes true" (earlier: List<(Pick, Room, Wait)>, last: Pick, room
   before = waits(day)
   after = waits(Day { ..day, trays: day.trays_after_opening(last, room) })
   expect (offer.verdict == :free) == after.all(it => it.need.start <= day.now)
-  expect shortfalls(day) == before.filter(it => it.need.start > day.now)
+  expect shortfalls.among(:later, day) == before.filter(it => it.need.start > day.now)
 
   // That goes for the cases which are waiting already, too.
   expect offer.endangered == after.filter(short => {

@@ -3,7 +3,7 @@ import ./clock
 import ./day { Booking, Day }
 import ./moves { Move }
 import ./rota
-import ./shortlist
+import ./shortfalls { Shortfall }
 
 const minutes_between_marks = 5
 
@@ -59,15 +59,15 @@ spec fn is_first_that_works(day: Day, case: Booking, found: Move?) -> Bool {
 fn short_bookings(day: Day) -> List<Int> {
   claim every id: Int { result.has(id) == is_short(day, id) }
 
-  shortfalls = shortlist.shortfalls(day)
+  found = shortfalls.among(:later, day)
   spec plan = rota.plan(day.trays, day.needs())
   prove every index, need in day.needs() {
     if day.now < need.start and plan[index].is_short() {
-      shortfalls.has(shortlist.shortfall_of(need, plan[index]))
+      found.has(Shortfall.of(need, plan[index]))
     }
   }
 
-  shortfalls.map(it => it.need.booking)
+  found.map(it => it.need.booking)
 }
 
 fn first_that_works(day: Day, case: Booking, short: [Int]) -> Move? {

@@ -23,7 +23,7 @@ test "a start isn't suggested if it would leave a covered booking short" {
   day = opened_at(at(11, 0), "PLA-1", :one)
   expect suggested(day) == [("Lumpectomy", some("18:45–20:00"))]
   sooner = impact.of(day, Move { was: day.booking(5), start: at(15, 15), end: at(16, 30) })
-  expect sooner.lacks.map(it => day.booking(it.need.booking).title) == ["Carpal tunnel"]
+  expect sooner.shortfalls.map(it => day.booking(it.need.booking).title) == ["Carpal tunnel"]
 }
 
 test "a suggestion is on a five-minute mark, though the booking isn't, and can end at 21:00" {

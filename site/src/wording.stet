@@ -9,7 +9,8 @@ import ./moves { Move }
 import ./nicknames { Nickname }
 import ./rota { Need }
 import ./schedule { Supply }
-import ./shortlist { Offer, Shortfall }
+import ./shortfalls { Shortfall }
+import ./shortlist { Offer }
 import ./suggestion { Suggestion }
 import ./trays { Tray }
 
@@ -69,7 +70,7 @@ fn return_for(day: Day, back_at: Int, need: Need) -> Text {
   "Back at {time(back_at)}, {margin} {booking_name(day.booking(need.booking))} needs it."
 }
 
-// How sure a shortage is.
+// How sure a shortfall is.
 pub table Mood | has: Str     | goes: Str {
   will         | "has"        | "will go"
   would        | "would have" | "would go"
@@ -77,11 +78,11 @@ pub table Mood | has: Str     | goes: Str {
 
 pub fn shortfall(day: Day, short: Shortfall, mood: Mood) -> Text {
   need = short.need
-  lack = "{booking_name(day.booking(need.booking))} {mood.has} no {need.kit.title()}"
+  opening = "{booking_name(day.booking(need.booking))} {mood.has} no {need.kit.title()}"
   if short.arrives_at is some(minute) {
-    "{lack} until {time(minute)}, {span(minute - need.start)} late."
+    "{opening} until {time(minute)}, {span(minute - need.start)} late."
   } else {
-    "{lack} before it ends at {time(need.end)}, and {mood.goes} without."
+    "{opening} before it ends at {time(need.end)}, and {mood.goes} without."
   }
 }
 

@@ -1,7 +1,7 @@
 part of rota
 
 // If any plan meets every later need, then so does each that holds nothing back. So `plan` only
-// reports a shortage if every plan has one.
+// reports a shortfall if every plan has one.
 pub proof fn no_plan_does_better(
   trays: [Tray],
   needs: [Need],

@@ -19,20 +19,20 @@ test "each booking shows its room, its trays and how it stands" {
     == ["Major set (MAJ-1), Vascular set (VAS-1)", "Covered"]
   expect tab.texts(css(".lane[aria-label='OR 4'] .case"))
     == ["Ankle fixation", "Node biopsy", "Wrist fixation"]
-  expect tab.count(css(".case")) == 14 and tab.count(css(".shortages")) == 0
+  expect tab.count(css(".case")) == 14 and tab.count(css(".shortfalls")) == 0
 }
 
 test "a booking that's left short is flagged until it starts, waits for its tray, and then goes on record" {
   tab = open_tab("/")
   leave_hysterectomy_short(tab)
   tab.click("Bookings")
-  expect tab.texts(css(".shortages p"))
+  expect tab.texts(css(".shortfalls p"))
     == ["Hysterectomy (OR 3, 12:30) has no Hysterectomy set until 13:00, 30 min late."]
   expect booking_row(tab, "Hysterectomy")[3..]
     == ["Major set (MAJ-3), Hysterectomy set (HYS-1 at 13:00, 30 min late)", "Will be short"]
   expect tab.texts(css(".case[data-standing=short]")) == ["Hysterectomy"]
   set_clock(tab, 12, 30)
-  expect booking_row(tab, "Hysterectomy")[4] == "Waiting" and tab.count(css(".shortages")) == 0
+  expect booking_row(tab, "Hysterectomy")[4] == "Waiting" and tab.count(css(".shortfalls")) == 0
   set_clock(tab, 13, 0)
   expect booking_row(tab, "Hysterectomy")[3..]
     == ["Major set (MAJ-3), Hysterectomy set (HYS-1 at 13:00, 30 min late)", "Started short"]
@@ -106,7 +106,7 @@ test "a case goes without if no tray is back before it ends" {
   expect tab.texts(css(".source .effect")) == [
     "Hysterectomy (OR 3, 12:30) would have no Hysterectomy set before it ends at 15:00, and would go without.",
   ]
-  expect drawn_span(tab, ".unmet") == [750.0, 900.0]
+  expect drawn_span(tab, ".shortfall") == [750.0, 900.0]
   for step in ["Open HYS-1 for OR 1", "Open it anyway", "Bookings"] { tab.click(step) }
   for (hour, minute, fate) in [(14, 55, "goes without"), (15, 0, "went without")] {
     set_clock(tab, hour, minute)
@@ -136,7 +136,7 @@ test "a case that has its own tray takes no other when it starts" {
   tab.click(css(".source .code", text: "MAJ-3"))
   tab.click("Open MAJ-3 for OR 3")
   expect tab.has_text(css(".receipt hgroup"), "at 15:00, and it's back at 18:00.")
-  expect tab.count(css(".shortages")) == 0
+  expect tab.count(css(".shortfalls")) == 0
   tab.click("Bookings")
   trays = "Major set (MAJ-3, its own tray since 12:00), Hysterectomy set (HYS-1)"
   expect booking_row(tab, "Hysterectomy")[3..] == [trays, "Covered"]

@@ -75,10 +75,10 @@ view Effects(impact: Impact) {
     otherwise="No opened tray's return would move."
   />
   <Lines
-    class.alert={not impact.lacks.is_empty()}
-    class.warning={not impact.lacks.is_empty()}
+    class.alert={not impact.shortfalls.is_empty()}
+    class.warning={not impact.shortfalls.is_empty()}
     title="Lacking a tray"
-    lines={impact.lacks.map(lack => wording.shortfall(impact.after, lack, :would))}
+    lines={impact.shortfalls.map(it => wording.shortfall(impact.after, it, :would))}
     otherwise="No case would lack a tray."
   />
   if not impact.relieved.is_empty() {

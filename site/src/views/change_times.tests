@@ -34,7 +34,7 @@ test "an overrun is shown first, and then is one entry that's saved and undone" 
   tab.click("Confirm")
   tab.reload()
   expect hours(tab, in_or_2) == ["08:45–12:30", "12:30–13:45", "13:45–15:45", "16:30–18:00"]
-  expect tab.texts(css(".shortages p"))
+  expect tab.texts(css(".shortfalls p"))
     == ["Thyroidectomy (OR 2, 13:45) has no Minor set until 14:30, 45 min late."]
   search(tab, "Kelly", room: "OR 1")
   expect first_source(tab) == ("P-03", "No added risk")
@@ -88,7 +88,7 @@ test "finishing now brings trays back sooner, and pulls no case earlier" {
   ]
   tab.click("Confirm")
   expect hours(tab, in_or_2[..2]) == ["08:45–10:00", "11:15–12:30"]
-  expect booking_row(tab, "Hernia repair")[4] == "Done" and tab.count(css(".shortages")) == 0
+  expect booking_row(tab, "Hernia repair")[4] == "Done" and tab.count(css(".shortfalls")) == 0
   search(tab, "Kelly", room: "OR 2")
   expect tab.is_visible("Lumpectomy is next, and ends at 12:30. Washing starts then.")
 }

@@ -8,7 +8,7 @@ figure { --use: light-dark(#b9d3ee, #35567c); margin: 0 }
 
 .caption { align-content: center; padding-inline: 0.35rem; font-weight: 600; text-overflow: ellipsis; white-space: nowrap }
 /* The bar is as long as the wait, which may be too short to hold a title, so that goes after it. */
-.caption.unmet { overflow: visible; padding: 0; background: var(--destructive-fill); text-indent: calc(100% + 0.35rem) }
+.caption.shortfall { overflow: visible; padding: 0; background: var(--destructive-fill); text-indent: calc(100% + 0.35rem) }
 
 .unusable {
   position: absolute;

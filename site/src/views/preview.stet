@@ -4,7 +4,8 @@ import ../forecast
 import ../instruments { Instrument }
 import ../request
 import ../session
-import ../shortlist { Offer, Shortfall }
+import ../shortfalls { Shortfall }
+import ../shortlist { Offer }
 import ../trays { Tray, Trip }
 import ../wording
 import ./contents { Contents }
@@ -61,7 +62,7 @@ view Forecast(offer: Offer) {
             if tray.ready_at() is none { <Unusable tray={tray}/> }
           </Lane>
         }
-        for i, short in @future.unmet key i { <Unmet short={short}/> }
+        for i, shortfall in @future.shortfalls key i { <ShortfallLane shortfall={shortfall}/> }
       </Timeline>
     </div>
     <figcaption>
@@ -117,11 +118,11 @@ view Unusable(tray: Tray) {
   <span class="unusable">{wording.status(tray, session.today.now)}</span>
 }
 
-view Unmet(short: Shortfall) {
-  need = short.need
+view ShortfallLane(shortfall: Shortfall) {
+  need = shortfall.need
 
   <Lane label="No tray" is_marked={true}>
-    <Bar from={need.start} to={short.arrives_at else need.end} class="caption unmet">
+    <Bar from={need.start} to={shortfall.arrives_at else need.end} class="caption shortfall">
       {session.today.booking(need.booking).title}
     </Bar>
   </Lane>

@@ -23,7 +23,7 @@ test "the best tray is previewed first, and a spare one isn't counted on again" 
     "Ankle fixation: opened at 08:00, back at 14:30",
     "Wrist fixation: opened at 15:30, back at 20:30",
   ]
-  expect tab.count(css(".unmet")) == 0
+  expect tab.count(css(".shortfall")) == 0
 }
 
 test "a risky tray's preview shows the booking that would have none" {
@@ -31,7 +31,7 @@ test "a risky tray's preview shows the booking that would have none" {
   tab.click("Kocher")
   tab.click(css(".source .code", text: "MAJ-2"))
   expect tab.texts(css(".lane .label")) == ["MAJ-1", "MAJ-2", "MAJ-3", "No tray"]
-  expect tab.texts(css(".unmet")) == ["Hysterectomy"]
+  expect tab.texts(css(".shortfall")) == ["Hysterectomy"]
   expect trips(tab, "MAJ-3") == ["Open cholecystectomy: opened at 11:00, back at 16:00"]
 }
 
@@ -49,7 +49,7 @@ test "a bar is drawn at its times" {
   expect drawn_span(tab, ".marked .used") == [580.0, 630.0]
   expect drawn_span(tab, ".marked .washed") == [580.0, 810.0]
   tab.click(css(".source .code", text: "MAJ-2"))
-  expect drawn_span(tab, ".unmet") == [750.0, 780.0]
+  expect drawn_span(tab, ".shortfall") == [750.0, 780.0]
 }
 
 test "the preview lays out everything that would be washed, and marks the one that's needed" {
@@ -70,7 +70,7 @@ test "the racks mark where the tray sits, and which others are out or unfit" {
   expect tab.texts(css("[data-status=expired]")) == ["PLA-2", "P-04"]
 }
 
-test "another kit's shortage isn't drawn against this tray" {
+test "another kit's shortfall isn't drawn against this tray" {
   tab = open_tab("/")
   tab.click("Stock")
   tab.click("Quarantine VAS-1")

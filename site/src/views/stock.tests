@@ -122,14 +122,14 @@ test "a resterilized pack is offered once its turnaround is over, and no sooner"
   expect best_kocher(tab) == "P-04"
 }
 
-test "resterilizing a spare mends a shortage" {
+test "resterilizing a spare mends a shortfall" {
   tab = open_stock()
   tab.click("Quarantine VAS-1")
-  expect tab.texts(css(".shortages p")) == [
+  expect tab.texts(css(".shortfalls p")) == [
     "Liver resection (OR 1, 14:00) has no Vascular set before it ends at 17:30, and will go without.",
   ]
   tab.click("Resterilize VAS-2")
-  expect tab.count(css(".shortages")) == 0
+  expect tab.count(css(".shortfalls")) == 0
 }
 
 test "an old Undo doesn't take back something newer" {

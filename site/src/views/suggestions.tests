@@ -28,7 +28,7 @@ test "one press fills in a suggested start, and nothing changes until it's confi
   expect booking_row(tab, "Hysterectomy")[1] == "12:30–15:00"
   tab.click("Confirm")
   expect booking_row(tab, "Hysterectomy")[1] == "13:00–15:30" and suggested(tab).size == 1
-  expect tab.texts(css(".shortages p"))
+  expect tab.texts(css(".shortfalls p"))
     == ["Liver resection (OR 1, 14:00) has no Major set until 14:30, 30 min late."]
 }
 

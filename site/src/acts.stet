@@ -3,6 +3,7 @@ import ./clock { Minute }
 import ./day { Booking, Day, Room }
 import ./instruments { Instrument }
 import ./moves { Move }
+import ./times
 import ./trays { Tray }
 
 pub type Act =
@@ -14,23 +15,10 @@ pub type Act =
   // The pushes follow from the move. They're kept so that the log can tell them.
   | retime(move: Move, pushes: List<Move>)
 
-pub type Refusal =
-  | no_such_tray
-  | not_on_offer
-  | not_sealed
-  | not_unfit
-  | no_such_booking
-  | id_taken
-  | kit_repeated
-  | already_started
-  | ends_too_late
-  | room_taken(by: Booking)
-  | already_ended
-  | start_is_fixed
-  | ends_before_now
-  | same_times
-  | pushed_too_late(case: Booking, until: Int)
-  | wrong_pushes
+pub type TrayRefusal = no_such_tray | not_on_offer | not_sealed | not_unfit
+
+// A case may also be refused for its times, with a `times.Refusal`.
+pub type BookingRefusal = id_taken | kit_repeated | no_such_booking | already_started | wrong_pushes
 
 pub fn apply(edit day: Day, act: Act) {
   claim if fails { identical(day, old day) }
@@ -129,7 +117,7 @@ fn open(edit day: Day, position: Size, room: Room, instrument: Instrument) {
 
   if day.trays[position].status(day.now) != :sealed
       or not day.trays[position].kit.holds(instrument) {
-    fail Refusal.not_on_offer
+    fail TrayRefusal.not_on_offer
   }
 
   day.trays = day.trays_after_opening(position, room)
@@ -151,7 +139,7 @@ fn quarantine(edit day: Day, position: Size) {
     every trip in tray.trips { trip.back_at <= day.now }
   }
 
-  if day.trays[position].status(day.now) != :sealed { fail Refusal.not_sealed }
+  if day.trays[position].status(day.now) != :sealed { fail TrayRefusal.not_sealed }
   day.trays[position].is_quarantined = true
 }
 
@@ -174,7 +162,7 @@ fn resterilize(edit day: Day, position: Size) {
     }
   }
 
-  if day.trays[position].status(day.now) is :sealed | :opened { fail Refusal.not_unfit }
+  if day.trays[position].status(day.now) is :sealed | :opened { fail TrayRefusal.not_unfit }
   trip = day.trays[position].trip_for(:resterilizing, day.now, day.now)
   day.trays[position].send_on(trip)
 }
@@ -206,16 +194,9 @@ fn book(edit day: Day, booking: Booking) {
     }
   }
 
-  if day.bookings.any(other => other.id == booking.id) { fail Refusal.id_taken }
-  if booking.repeats_a_kit() { fail Refusal.kit_repeated }
-  if booking.start <= day.now { fail Refusal.already_started }
-  if booking.end > clock.closing_time { fail Refusal.ends_too_late }
-  for other in day.bookings {
-    if other.room == booking.room and other.start < booking.end and booking.start < other.end {
-      fail Refusal.room_taken(other)
-    }
-  }
-
+  if day.bookings.any(other => other.id == booking.id) { fail BookingRefusal.id_taken }
+  if booking.repeats_a_kit() { fail BookingRefusal.kit_repeated }
+  times.check_new(day, booking)
   day.bookings.push(booking)
 }
 
@@ -230,8 +211,8 @@ fn cancel(edit day: Day, booking: Booking) {
     if other.start <= day.now { day.bookings.has(other) }
   }
 
-  position = day.bookings.find(booking) else fail Refusal.no_such_booking
-  if booking.start <= day.now { fail Refusal.already_started }
+  position = day.bookings.find(booking) else fail BookingRefusal.no_such_booking
+  if booking.start <= day.now { fail BookingRefusal.already_started }
   day.bookings.remove(position)
 
   // A case that's booked later may be given this id, and mustn't inherit a tray with it.
@@ -267,7 +248,7 @@ fn retime(edit day: Day, move: Move, pushes: [Move]) {
   claim if fails { identical(day, old day) }
   claim if (old day).is_consistent() { day.is_consistent() }
 
-  if moves.pushes_for(day, move) != pushes { fail Refusal.wrong_pushes }
+  if moves.pushes_for(day, move) != pushes { fail BookingRefusal.wrong_pushes }
   day = moves.carry_out(day, move, pushes)
   proof if (old day).is_consistent() {
     moves.stays_consistent(old day, day, move, pushes)
@@ -284,5 +265,5 @@ spec fn changes_one_tray(before: Day, after: Day, position: Int, tray: Tray) -> 
 }
 
 fn position_of(day: Day, code: Str) -> Size {
-  day.trays.find_where(tray => tray.code == code) else fail Refusal.no_such_tray
+  day.trays.find_where(tray => tray.code == code) else fail TrayRefusal.no_such_tray
 }

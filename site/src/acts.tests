@@ -1,6 +1,7 @@
 import ./clock { at }
 import ./day_helpers { after, mid_morning }
 import ./sample
+import ./times { Refusal }
 
 fn status(day: Day, code: Str) -> trays.Status { day.trays[position_of(day, code)].status(day.now) }
 
@@ -29,12 +30,12 @@ test "a case can fill a room's gap to the minute, whatever the other rooms have"
 test "a new case starts after now, ends by 21:00, and has an id of its own" {
   day = sample.morning().at(at(18, 0))
   expect after(day, :book(case(:one, at(18, 1), at(21, 0)))) succeeds
-  expect after(day, :book(case(:one, at(18, 0), at(21, 0)))) fails Refusal.already_started
+  expect after(day, :book(case(:one, at(18, 0), at(21, 0)))) fails Refusal.start_not_after_now
   expect after(day, :book(case(:one, at(18, 1), at(21, 1)))) fails Refusal.ends_too_late
   expect after(day, :book(Booking {
     ..case(:one, at(18, 1), at(21, 0)),
     id: 1,
-  })) fails Refusal.id_taken
+  })) fails BookingRefusal.id_taken
 }
 
 test "a case can be canceled until the minute that it starts" {
@@ -45,7 +46,7 @@ test "a case can be canceled until the minute that it starts" {
   expect after(
     day.at(each(at(11, 15), at(12, 0), at(13, 0))),
     :cancel(lumpectomy),
-  ) fails Refusal.already_started
+  ) fails BookingRefusal.already_started
 }
 
 test "a canceled case's extra keeps its return time, and goes with no case" {
@@ -58,7 +59,7 @@ test "a canceled case's extra keeps its return time, and goes with no case" {
 
 test "a case isn't canceled in the place of another that had its id" {
   other = Booking { ..mid_morning().booking(5), title: "Appendectomy" }
-  expect after(mid_morning(), :cancel(other)) fails Refusal.no_such_booking
+  expect after(mid_morning(), :cancel(other)) fails BookingRefusal.no_such_booking
 }
 
 test "only a sealed tray can be quarantined" {
@@ -66,7 +67,7 @@ test "only a sealed tray can be quarantined" {
   (code, before) =
     each(("MAJ-1", trays.Status.opened), ("PLA-2", :expired), ("VAS-2", :quarantined))
   expect status(mid_morning(), code) == before
-  expect after(mid_morning(), :quarantine(code)) fails Refusal.not_sealed
+  expect after(mid_morning(), :quarantine(code)) fails TrayRefusal.not_sealed
 }
 
 test "only an expired or quarantined tray can be sterilized again" {
@@ -74,5 +75,5 @@ test "only an expired or quarantined tray can be sterilized again" {
     expect status(after(mid_morning(), :resterilize(code)), code) == :opened
   }
 
-  expect after(mid_morning(), :resterilize(each("MAJ-1", "MAJ-2"))) fails Refusal.not_unfit
+  expect after(mid_morning(), :resterilize(each("MAJ-1", "MAJ-2"))) fails TrayRefusal.not_unfit
 }

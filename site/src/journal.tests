@@ -1,4 +1,4 @@
-import ./acts { Refusal }
+import ./acts { TrayRefusal }
 import ./day { Booking }
 import ./kits { Kit }
 
@@ -14,9 +14,11 @@ test "an opened tray stays open when the day is played again" {
 test "a tray that's opened, expired or without the instrument is refused, and isn't logged" {
   var journal = fresh()
   journal.record(opening("BON-2"))
-  expect journal.record(opening(each("BON-2", "MAJ-1", "P-04", "SUT-2"))) fails Refusal.not_on_offer
-  expect journal.record(:open("VAS-2", :two, :potts)) fails Refusal.not_on_offer
-  expect journal.record(opening("XYZ-9")) fails Refusal.no_such_tray
+  expect journal.record(
+    opening(each("BON-2", "MAJ-1", "P-04", "SUT-2"))
+  ) fails TrayRefusal.not_on_offer
+  expect journal.record(:open("VAS-2", :two, :potts)) fails TrayRefusal.not_on_offer
+  expect journal.record(opening("XYZ-9")) fails TrayRefusal.no_such_tray
   expect journal.entries.size == 1
 }
 

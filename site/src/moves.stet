@@ -1,8 +1,8 @@
 // Changes the times of a case, pushes back those that it runs into, and takes their trays along.
-import ./acts { Refusal }
 import ./clock { Minute }
 import ./day { Booking, Day }
 import ./kits { Kit }
+import ./times { Refusal }
 import ./trays { Tray, Trip }
 
 part proofs/moves
@@ -132,13 +132,13 @@ fn check_times(day: Day, move: Move) {
   claim succeeds == is_well_timed(day, move)
 
   case = move.was
-  if not day.bookings.has(case) { fail Refusal.no_such_booking }
+  if not day.bookings.has(case) { fail Refusal.case_has_changed }
   if case.end <= day.now { fail Refusal.already_ended }
   if case.start <= day.now {
     if move.start != case.start { fail Refusal.start_is_fixed }
     if move.end < day.now { fail Refusal.ends_before_now }
   } else if move.start <= day.now {
-    fail Refusal.already_started
+    fail Refusal.start_not_after_now
   }
 
   if move.booking() == case { fail Refusal.same_times }

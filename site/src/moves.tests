@@ -1,4 +1,4 @@
-import ./acts
+import ./acts { BookingRefusal }
 import ./clock { at, time }
 import ./day_helpers { after, mid_morning }
 import ./sample
@@ -80,7 +80,7 @@ test "each rule on the new times is kept to the minute" {
   expect moved(day.at(at(11, 15)), lumpectomy, at(11, 30), at(12, 30)) fails Refusal.start_is_fixed
   expect moved(day, hernia, at(8, 45), at(9, 39)) fails Refusal.ends_before_now
   expect moved(day, hernia, at(8, 45), at(10, 30)) fails Refusal.same_times
-  expect moved(day, carpal_tunnel, at(9, 40), at(9, 50)) fails Refusal.already_started
+  expect moved(day, carpal_tunnel, at(9, 40), at(9, 50)) fails Refusal.start_not_after_now
   expect moved(day.at(at(11, 0)), carpal_tunnel, at(11, 1), at(11, 30)) succeeds
   expect moved(day, carpal_tunnel, at(16, 0), at(21, 1)) fails Refusal.ends_too_late
   expect moved(day, carpal_tunnel, at(16, 0), at(21, 0)) succeeds
@@ -111,8 +111,8 @@ test "a change is refused if its case or its pushes aren't the day's" {
   day = mid_morning()
   move = Move { was: day.booking(hernia), start: at(8, 45), end: at(12, 30) }
   pushes = pushes_for(day, move)
-  expect after(day, :retime(move, pushes[..each(0, 1)])) fails Refusal.wrong_pushes
-  expect after(after(day, :retime(move, pushes)), :retime(move, [])) fails Refusal.no_such_booking
+  expect after(day, :retime(move, pushes[..each(0, 1)])) fails BookingRefusal.wrong_pushes
+  expect after(after(day, :retime(move, pushes)), :retime(move, [])) fails Refusal.case_has_changed
 }
 
 test "the log gives the old and new times of the case and of each that it pushed" {

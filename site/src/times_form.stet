@@ -1,14 +1,12 @@
 // Turns the times that have been typed for a case into what they'd do, or says what's wrong.
-import ./case_form
 import ./clock { time }
 import ./day { Booking, Day }
+import ./forms { Review }
 import ./impact { Impact }
 import ./moves { Move }
 
 // `case` is as it was when the form was opened, so that no other can be changed in its place.
 pub data TimesForm { case: Booking, start: Text, end: Text }
-
-pub type Review = allowed(Impact) | refused(reason: Text)
 
 pub fn TimesForm.new(case: Booking) -> TimesForm {
   TimesForm { case, start: time(case.start), end: time(case.end) }
@@ -18,7 +16,7 @@ pub fn TimesForm.of(move: Move) -> TimesForm {
   TimesForm { case: move.was, start: time(move.start), end: time(move.end) }
 }
 
-pub fn TimesForm.review(self, day: Day) -> Review {
+pub fn TimesForm.review(self, day: Day) -> Review<Impact> {
   // What's shown is for the form's own case, at the times that were typed.
   claim if result is :allowed(told) {
     told.move.was == @case
@@ -27,11 +25,8 @@ pub fn TimesForm.review(self, day: Day) -> Review {
       and told == impact.of(day, told.move)
   }
 
-  start = clock.parse(@start) else return :refused("Say when it starts.")
-  end = clock.parse(@end) else return :refused("Say when it ends.")
-  if end <= start { return :refused("It has to end after it starts.") }
-
-  :allowed(impact.of(day, Move { was: @case, start, end }) catch refusal {
-    return :refused(case_form.explain(refusal, day))
-  })
+  {
+    (start, end) = forms.read_times(@start, @end)
+    :allowed(impact.of(day, Move { was: @case, start, end }))
+  } catch refusal { :refused(forms.explain(refusal, day)) }
 }

@@ -11,13 +11,13 @@ pub view NewCase(on.close) {
   var problem: Text? = none
 
   fn submit() {
-    booking = @form.booking(session.today) catch refusal {
-      @problem = refusal.message
-      return
+    match @form.review(session.today) {
+      :refused(reason) => @problem = reason
+      :allowed(booking) => {
+        session.record_with_undo(:book(booking))
+        on.close()
+      }
     }
-
-    session.record_with_undo(:book(booking))
-    on.close()
   }
 
   // A click outside doesn't close this kind of dialog, so it can't lose a half-filled form.

@@ -28,5 +28,7 @@ pub fn TimesForm.review(self, day: Day) -> Review<Impact> {
   {
     (start, end) = forms.read_times(@start, @end)
     :allowed(impact.of(day, Move { was: @case, start, end }))
-  } catch refusal { :refused(forms.explain(refusal, day)) }
+  } catch refusal {
+    :refused(forms.explain(refusal, day))
+  }
 }

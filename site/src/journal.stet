@@ -152,13 +152,6 @@ spec fn Journal.allows(self, tray: Tray) -> Bool {
     }
 }
 
-// The codes of the trays that are opened or in quarantine, and would be still at `time`.
-pub fn Journal.keeps_out(self, time: ShiftTime) -> List<Text> {
-  today = @today()
-  out = today.trays.filter(it => it.status(@now) is :opened | :quarantined)
-  out.filter(it => it.status(max(@now, time)) != :sealed).map(it => it.code)
-}
-
 pub fn Journal.record(edit self, act: Act) {
   claim @now == old @now
   claim if succeeds { @entries == old @entries + [Entry { at: @now, act }] }

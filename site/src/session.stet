@@ -24,12 +24,8 @@ pub live today = @log.today()
 pub live is_save_unreadable = @store.is_unreadable
 pub live is_unsaved = @store.is_unsaved
 
-// The codes of the trays that only an unsaved change would put on offer.
-pub live withheld = if @is_unsaved and @store.saved is some(saved) {
-  saved.keeps_out(@log.now)
-} else {
-  []
-}
+// The day that a reload would bring back, while that isn't today.
+pub live saved_day = if @is_unsaved { @store.saved?.today() } else { none }
 
 type Outdated {}
 

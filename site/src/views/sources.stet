@@ -1,6 +1,7 @@
 // The shortlist of trays for one instrument.
 import icons { Icon }
 import ../instruments { Instrument }
+import ../offering
 import ../request
 import ../session
 import ../shortlist { Offer }
@@ -9,24 +10,22 @@ import ../wording
 import ./preview { Preview }
 
 pub view Sources(instrument: Instrument) {
-  live sealed = shortlist.shortlist(session.today, instrument, request.room)
-  live offers = @sealed.filter(it => not session.withheld.has(it.tray.code))
-  live withheld = @sealed.map(it => it.tray).filter(it => session.withheld.has(it.code))
-  live left_out = shortlist.left_out(session.today, instrument)
+  live found = offering.of(session.today, session.saved_day, instrument, request.room)
 
   var chosen: Size? = none
-  live shown = @offers.first_where(offer => offer.position == @chosen) else @offers.first()
+  live shown =
+    @found.offers.first_where(offer => offer.position == @chosen) else @found.offers.first()
 
   // The last row takes up the slack, so a tall preview beside the list doesn't stretch the others.
   <section
     class="sources"
     aria-label="Shortlist"
-    style.grid-template-rows="repeat({@offers.size + 1}, auto) 1fr"
+    style.grid-template-rows="repeat({@found.offers.size + 1}, auto) 1fr"
   >
-    if @offers.is_empty() {
+    if @found.offers.is_empty() {
       <p class="alert warning">"No sealed tray or pack holds one right now."</p>
     }
-    for index, offer in @offers {
+    for index, offer in @found.offers {
       is_shown = offer.position == @shown?.position
       <Source
         rank={index + 1}
@@ -40,7 +39,9 @@ pub view Sources(instrument: Instrument) {
         </div>
       }
     }
-    if @left_out.size + @withheld.size > 0 { <LeftOut trays={@left_out} withheld={@withheld}/> }
+    if @found.left_out.size + @found.withheld.size > 0 {
+      <LeftOut trays={@found.left_out} withheld={@found.withheld}/>
+    }
   </section>
 }
 

@@ -18,21 +18,4 @@ nav :global([role="tablist"]) { border: 0; box-shadow: none }
 main { display: grid; grid-template-columns: minmax(0, 1fr); gap: 1rem; padding: 1rem var(--gutter) }
 main :global([role="tabpanel"]) { margin: 0; padding: 0 }
 
-/* These stay in sight, since the press that isn't saved may be far down the page. */
-.saving {
-  position: sticky;
-  top: 0;
-  z-index: 5;
-  display: grid;
-  gap: 0.5rem;
-  max-height: 35vh;
-  overflow-y: auto;
-  background: var(--sidebar);
-}
-
-.saving:empty { display: none }
-.dropped ul { margin: 0.4rem 0 }
-
-.alert p { margin: 0.2rem 0 0 }
-
 footer { padding: 1rem var(--gutter) 2rem; color: var(--muted-foreground); font-size: 0.87rem; text-align: center }

@@ -4,12 +4,9 @@ import widgets/dialog
 import widgets/tabs
 import widgets/toasts
 import widgets/tooltips
-import ./glossary
 import ./request
-import ./saving
 import ./session
-import ./shortfalls
-import ./wording
+import ./views/alerts { Alerts }
 import ./views/bookings { Bookings }
 import ./views/clock_dial { ClockDial }
 import ./views/finder { Finder }
@@ -58,13 +55,7 @@ view Page() {
       </tabs.Tabs>
     </nav>
     <main>
-      <div class="saving">
-        if session.is_unsaved or glossary.is_unsaved { <Unsaved/> }
-        if not saving.dropped.is_empty() { <Dropped/> }
-      </div>
-      if session.is_save_unreadable { <LostSave/> }
-      if glossary.is_unreadable { <LostNicknames/> }
-      <Shortfalls/>
+      <Alerts/>
       <tabs.Panel id="screens">
         match @screen {
           :search => <Finder/>
@@ -78,68 +69,5 @@ view Page() {
     <dialog.ConfirmDialog/>
     <toasts.ToastList/>
     <tooltips.Tooltips/>
-  </div>
-}
-
-view Unsaved() {
-  <div class="alert warning" role="alert">
-    <Icon name={icons.triangle_alert}/>
-    <div>
-      <strong>"Your changes couldn't be saved on this device."</strong>
-      if session.is_unsaved { <p>"A reload would lose your changes to the day."</p> }
-      if glossary.is_unsaved {
-        <p>"A reload would lose your changes to the nicknames."</p>
-      }
-    </div>
-  </div>
-}
-
-view Dropped() {
-  <div class="alert danger dropped" role="alert">
-    <Icon name={icons.triangle_alert}/>
-    <div>
-      <strong>"These were dropped when another tab saved. Enter them again if need be."</strong>
-      <ul>
-        for i, line in saving.dropped key i { <li>{line}</li> }
-      </ul>
-      <button class="small" on.click={saving.dismiss_dropped()}>"Dismiss the list"</button>
-    </div>
-  </div>
-}
-
-view LostSave() {
-  <div class="alert warning" role="alert">
-    <Icon name={icons.triangle_alert}/>
-    <div>
-      <strong>"The saved day couldn't be read, so this is a fresh one."</strong>
-      <p>"Trays that you opened or quarantined will show as sealed until you log them again."</p>
-    </div>
-  </div>
-}
-
-view LostNicknames() {
-  <div class="alert warning" role="alert">
-    <Icon name={icons.triangle_alert}/>
-    <div>
-      <strong>"Your nicknames couldn't be read, so the search goes on without them."</strong>
-      <p>"You can add them again. This doesn't affect the day."</p>
-    </div>
-  </div>
-}
-
-// This is on every screen, since it's why no tray is being called free.
-view Shortfalls() {
-  live found = shortfalls.among(:later, session.today)
-
-  if @found.is_empty() { return }
-
-  <div class="alert danger shortfalls" role="alert">
-    <Icon name={icons.triangle_alert}/>
-    <div>
-      <strong>"No tray can be called free while a later booking is short."</strong>
-      for i, shortfall in @found key i {
-        <p>{wording.shortfall(session.today, shortfall, :will)}</p>
-      }
-    </div>
   </div>
 }

@@ -114,13 +114,15 @@ test "a dropped entry can be logged again, even if that gives the very log that 
 }
 
 test "a tab with unsaved work says so if the save becomes unreadable, and can start over" {
-  lost = "The saved day couldn't be read, so this is a fresh one."
+  unreadable = "The saved day couldn't be read, so this is a fresh one."
   tab = with_p03_unsaved()
   tab.store(:local, "which-tray", "nonsense")
-  expect tab.is_visible(lost) and dropped_lines(tab) == [kelly_opened] and logged(tab).is_empty()
+  expect tab.is_visible(unreadable)
+    and dropped_lines(tab) == [kelly_opened]
+    and logged(tab).is_empty()
   tab.set_storage_full(each(false, true))
   for step in ["Start the day over", "Start over"] { tab.click(step) }
-  expect not tab.is_visible(lost) and not tab.is_visible(not_saved)
+  expect not tab.is_visible(unreadable) and not tab.is_visible(not_saved)
 }
 
 test "an unsaved resterilizing doesn't bring a tray back, but an unsaved move of the clock does" {

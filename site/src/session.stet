@@ -21,7 +21,7 @@ live store = saving.kept(
 
 pub live log = @store.value
 pub live today = @log.today()
-pub live is_save_unreadable = @store.is_unreadable
+pub live is_unreadable = @store.is_unreadable
 pub live is_unsaved = @store.is_unsaved
 
 // The day that a reload would bring back, while that isn't today.

@@ -1,4 +1,4 @@
-// The stock and the bookings at one moment of the day, and what can be done to them.
+// The stock and the bookings at one moment of the day, and how they move on with the clock.
 import ./clock { Minute }
 import ./kits { Kit }
 import ./rota { Need }

@@ -91,7 +91,10 @@ view RowButton(row: Row) {
   // Space only clicks when it's let go, however long it has been held.
   var space_down_at: F64? = none
 
-  // The button changes its job at the first press, so one that follows closely is ignored.
+  // The button changes its job at the first press, so a second is ignored. That takes two guards.
+  // Keys have no click count, so they need the time, which only stops this button's Resterilize.
+  // The count stops a double click that's slower than that, or whose first click has moved another
+  // row's Quarantine under the pointer.
   fn press(event: PointerEvent) {
     began_at = @space_down_at.take() else event.time_stamp
     is_repeat = @pressed_at is some(last) and began_at - last <= double_press_ms

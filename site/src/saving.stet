@@ -40,15 +40,16 @@ pub helper kept<T: Json + Copy + Equal + Owned>(
 
   pub fn change<E>(make_change: pure fn(edit T) fails E) fails E {
     catch_up()
-    base = @saved else default
     var changed = copy @value
     make_change(edit changed)
     @draft = none
 
     // A save that changed nothing could still cost another tab its draft.
-    if changed == base { return }
+    if changed == (@saved else default) { return }
     slot.set(changed)
-    if slot.has_failed { @draft = Draft { base, value: changed } }
+    if slot.has_failed {
+      @draft = Draft { base: @saved else default, value: slot.value }
+    }
   }
 
   pub fn erase() {

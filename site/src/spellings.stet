@@ -101,7 +101,13 @@ pub fn bearers_of(heard: [Spelling], known: [Spelling]) -> List<Instrument> {
     }
   }
 
-  known.filter(it => heard.any(other => are_one_nickname(other, it))).map(it => it.bearer)
+  var bearers = List<Instrument>()
+  for it in known {
+    if bearers.has(it.bearer) { continue }
+    if heard.any(other => are_one_nickname(other, it)) { bearers.push(it.bearer) }
+  }
+
+  bearers
 }
 
 // The nickname in `typed` that several instruments go by, if there's one.

@@ -69,7 +69,7 @@ An instrument that's been found can be given nicknames of your own:
 
 - **A nickname is trimmed, and has 2 to 24 characters,** with at least one plain letter from a to z, in either case. A letter with its accent is one character, and so is an emoji. An instrument can have five of yours. Each refusal gives its reason, and changes nothing.
 - **One that the instrument already has is refused,** ignoring capitals, accents and punctuation. So after "Whale-Tail", both "whale tail" and "whaletail" are refused, and both find it.
-- **One that another instrument has is accepted, and then prompts a choice,** even if the two are spaced or punctuated differently. So does one that's another instrument's name or a piece of it, so a nickname such as "clamp" makes many searches ask.
+- **One that another instrument has is accepted, and then prompts a choice,** even if the two are spaced or punctuated differently. One that's another instrument's name, or a piece of it, only asks when every typed word fits that other instrument too. So a nickname such as "clamp" makes many searches ask.
 - **Two that differ only by an added "s" are one shared nickname.** With "pickup" on the Allis, "pickup", "pickups", "pickup 15 cm" and "pick 15" all ask among it and the three forceps. Typed whole, it gets the warning that different instruments go by it. One instrument can still have both forms.
 - It's shown as it was typed, after the page's own, in the heading, the tiles and the suggestions. Only yours can be removed.
 - The search finds it as it does the page's own: in any capitals, with an "s" added, cut short or beside a size. One of several words is also found by any of them, or run together.
@@ -89,16 +89,22 @@ These are its limits:
 
 - **A canceled case's opened tray keeps its return time,** and belongs to no case that's booked afterward. There's no way to move a case to another room, to change one that has ended, or to log a tray's return.
 - **"Free" has no margin** for a case that overruns. The page only knows of an overrun once the end is changed, which has to be done before the clock reaches the old end.
-- **A suggested start mends one booking.** It may push others, or keep one that's short already waiting longer. The form shows that before it's confirmed.
+- **A suggested start mends one booking.** It may push others, or leave one that's short already waiting longer or going without. The form shows that before it's confirmed.
 - **Suggestions slow Bookings down if hundreds of cases are short.** A move of the clock there took about 0.03 s with 20 short, 0.7 s with 200 and 4 s with 600.
 - **Cases have no priorities.** The last tray goes to the case that starts first, then to the one booked first, even if the other is an emergency.
+- **Going without ranks the same as being late,** since each endangers one booking.
+- **A case's own tray is ranked by all its washing,** though the case would have opened one anyway.
 - **The preview may draw another tray of the same kit than a case takes,** since it holds the opened tray back where another would do. The same cases wait, for just as long.
 - **Escape empties a half-filled case form,** and drops times that haven't been confirmed, or a nickname that hasn't been added.
 - **A plural is only an added "s",** so "pinches" doesn't find "pinch".
 - **A nickname that's cut short finds nothing beside a size that none of its instruments has,** as in "sna 20". A piece that also begins an instrument's name is taken for that name beside its size, so "met 23" doesn't ask.
+- **A size or a space can settle a nickname that's another instrument's name.** With "Kelly" on the Rochester-Péan, "Kelly 22 cm" goes straight to it. With "De Bakey" on the Adson, "De Bakey" goes straight to it, though "DeBakey" asks.
+- **A spelling can be refused as a repeat, and still find nothing.** After "bulldog", "bull-dog" is refused and isn't found. Adding "bull dog" gets around that.
+- **A nickname that holds a shared one always asks,** as "long metz" does, unless it's typed run together.
+- **On a phone, a warning toast can cover a form's buttons** for about five seconds. If the phone is held sideways, the chart in Bookings cuts "Lumpectomy" short, though the table has it whole.
 - **Each press of a key on "Undo the latest" takes back an entry,** however quick, though a double click takes back only one. A toast's Undo gives the focus back, so a second Enter there can quarantine the tray again.
 - **Unsaved changes are lost if the tab is reloaded or closed.** The page warns of that, but the browser doesn't ask first.
-- **Removing a nickname doesn't ask first,** and the only way back is to add it again.
+- **Removing a nickname doesn't ask first,** and the only way back is to add it again. On a phone, Remove is right beside Add a nickname.
 - **A key in the search box took about 0.08 s longer** with five long nicknames on every instrument, all of which matched.
 
 ## What's proved

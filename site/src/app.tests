@@ -1,7 +1,22 @@
 import test_tabs { BrowserTab, css, open_tab, role }
-import ./page_helpers { add_case, search }
+import ./page_helpers { add_case, first_source, offered, search }
 
 with test_tabs
+
+test "README.md's example runs as it's shown" {
+  tab = open_tab("/")
+  expect tab.texts(role(:timer)) == ["09:40"]
+  search(tab, "Kocher")
+  expect offered(tab).size == 6 and offered(tab)[3] == "HYS-1"
+  expect first_source(tab) == ("BON-2", "Free")
+  expect tab.texts(css(".source .washing"))[0] == "37 instruments to wash"
+  expect tab.texts(css(".source .effect"))[3]
+    .ends_with("Hysterectomy set until 13:00, 30 min late.")
+  tab.click(css(".source .code", text: "BON-2"))
+  tab.click("Open BON-2 for OR 2")
+  expect tab.texts(css("#receipt")) == ["Take BON-2 from Rack C, shelf 4 to OR 2"]
+  expect tab.has_text(css(".receipt hgroup"), "it's back at 13:30.")
+}
 
 test "every screen fits a phone" {
   tab = open_tab("/")

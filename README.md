@@ -12,7 +12,7 @@ You need Stet, whose pages are experimental, and Node 22.15 or later. Start the 
 2. Type `Kocher` in the search box, and press Enter. Six trays are listed. The first is BON-2, which is Free and has 37 instruments to wash. The fourth is HYS-1, which would leave the Hysterectomy waiting 30 minutes for its set.
 3. Pick BON-2, and press **Open BON-2 for OR 2**. The page says "Take BON-2 from Rack C, shelf 4 to OR 2", and that it's back at 13:30.
 
-You can also give an instrument a nickname of your own, or drag the clock to see trays leave and come back. **Bookings** adds, cancels and changes cases, and **Stock** quarantines and resterilizes trays. **Log** undoes things or starts the day over, which lets you try this example again. Everything is saved in your browser.
+You can also search by nickname or size, pick an instrument by sight, give it a nickname of your own, or drag the clock to see trays leave and come back. **Bookings** adds, cancels and changes cases, and **Stock** quarantines and resterilizes trays. **Log** undoes things or starts the day over, which lets you try this example again. Everything is saved in your browser.
 
 ## What's proved and what's only tested
 
@@ -20,14 +20,14 @@ You can also give an instrument a nickname of your own, or drag the clock to see
 
 These are proved:
 
-- **The shortlist has just the sealed trays that hold the instrument,** in the order given below. After a failed save, just those that the saved day has as opened or quarantined are taken off it. (`shortlist`, `offering.of`)
-- **The day follows the log.** A tray that's opened isn't offered, or counted on, until a turnaround after its case ends. An expired or quarantined one stays out until it's resterilized. A case only lacks a tray while none is to be had, and no room has two cases at once. (`Journal.today`, `offers_follow_the_log`, `trays_stay_with_their_case`)
+- **The shortlist has just the sealed trays that hold the instrument,** in the order given below. After a failed save, just those that the saved day has as quarantined or not yet back are taken off it. (`shortlist`, `offering.of`)
+- **The day follows the log.** An opened tray isn't offered for at least its turnaround. If its case is still booked, it isn't offered or counted on until a turnaround after that case ends. An expired or quarantined one stays out until it's resterilized. No room has two cases at once. A case that has started only lacks a kit if each tray of it has been away all along, where one that's now unfit or has since been resterilized counts as away. (`Journal.today`, `offers_follow_the_log`, `trays_stay_with_their_case`)
 - **A tray is called free exactly when** there's some way to give every later booking its trays by its start, once waiting cases have taken theirs. The bookings that it's said to endanger are just those that would wait longer, when cases are served in the order that they start. (`assess`)
 - **What's foretold comes true,** for an opening or a change of times that's followed by one move of the clock. That's how the page plays all the time since the last entry. (`verdict_comes_true`, `impact_comes_true`)
 - **Opening, quarantining, resterilizing, booking, canceling and Undo are each accepted exactly when the rules allow,** and one that's refused changes nothing. A new case has the room, times and sets that were entered. (acts.stet, `Journal.undo`, `CaseForm.review`)
 - **A change of times is only accepted if the rules allow it,** and always is if the room's later cases could also follow it back to back by 21:00. It pushes just the cases that it runs into, and their trays follow them. A suggested start is the first that works, and there's none only if no later one does. (moves.stet, `impact.of`, `suggestions`)
 - **A shared nickname that's typed whole or in the plural prompts a choice** that has each instrument which goes by it. A nickname of yours that's typed whole has its instrument in the answer. The search only goes straight to a shortlist when one instrument fits every word and no other could be meant. (search.stet)
-- **A nickname is accepted exactly when** it keeps to the limits below, and removing one takes away just that one. (nicknames.stet)
+- **A nickname is accepted exactly when** it keeps to the rules below, and removing one takes away just that one. (nicknames.stet)
 - **Opening a tray that was shown as risky, or starting over, needs a yes in a dialog.** This rests on Stet's experimental model of pages. (app.stet)
 
 Everything else is only tested. That includes these:
@@ -83,7 +83,7 @@ The rest are the page's answers to what SPEC.md leaves open.
 - A case takes one tray of each of its kits at the minute that it starts, choosing the one that has waited longest on its shelf. Only a tray of the same kit can stand in for another.
 - A case that starts without a kit waits, and its booked times don't move. It takes the first tray that's back, ahead of every case that starts after it, or else goes without. A tray that's back on the minute that a case starts is in time, and one that's back on the minute that it ends is too late.
 - A new case has to start after now and end by 21:00, in a room that's free. Only one that hasn't started can be canceled.
-- A tray is good through its last day. Only a sealed one can be quarantined, and only an expired or quarantined one resterilized. One that has been sterilized again has a new date.
+- A tray is good through its last day. Only a sealed one can be quarantined, and only an expired or quarantined one resterilized. One that has been sterilized again is sealed, with a new date.
 - A double click, a held key or a second press within a second only quarantines a tray. Resterilize works once its button has been left alone for a second.
 - The clock runs from 07:00 to 19:00, and can't go back before the last entry in the log.
 - Undo works only while the clock is at the minute of the latest entry. At any other time it changes nothing, and says which time the clock has to go back to.
@@ -92,7 +92,7 @@ The rest are the page's answers to what SPEC.md leaves open.
 ### Changing a case's times
 
 - A case that hasn't started can have a new start, after now, and a new end. The start can't fall within another case in its room, but may be the minute that one ends. One that has started, waiting or not, can only have a new end, now or later. The end has to be after the start, and the times have to differ from the present ones.
-- A case keeps its room, its kits, its own trays and its extras, and its place among cases that start together.
+- A changed or pushed case keeps its room, its kits and its place among cases that start together. It keeps its own trays and its extras too, which are back a turnaround after its new end.
 - The room's later cases that it runs into are pushed back in turn, just far enough, and keep their lengths. Nothing is pulled earlier. The change is refused if any case would end after 21:00, and the refusal names the first that would.
 - A case that's without a kit waits until its new end. One that's finished at the very minute that it took a late tray has had that tray, which goes for washing.
 - The form shows the cases that would be pushed, the opened trays whose return would move, and the later cases that would stop being short. It names every later or waiting case that would lack a tray, even one that lacks it already, and a waiting case that's finished now is named as going without. A shortfall never stops a change.

@@ -44,7 +44,6 @@ pub fn all(own: [Nickname]) -> List<Spelling> {
   } by {
     prove Instrument.all[Int(bearer)] == bearer
     prove known.has(spelling(bearer, name, name))
-    prove spelling(bearer, name, name).spells(bearer, name)
   }
 
   known

@@ -55,6 +55,7 @@ proof fn is_called(
     called.has(other)
   }
 
+  // The search knows each one's spelling of it.
   is_spelled(one, nickname, own)
   is_spelled(other, respaced, own)
   if spellings.all(own) returns known

@@ -105,3 +105,17 @@ test "a tab with unsaved work drops it, and goes on with a fresh day" {
   expect tab.texts(css(".dropped li")) == ["09:40 Quarantined MAJ-2"]
   expect logged(tab).is_empty() and warnings(tab)[1..] == [day_fresh]
 }
+
+test "starting over clears an unreadable day, even if the tab's own is empty and at 09:40" {
+  set_time_limit(120s)
+  tab = with_quarantine()
+  tab.click("Undo")
+  tab.store(:local, day_key, refused_day)
+  before = warnings(tab)
+  tab.set_storage_full(each(false, true))
+  for step in ["Log", "Start the day over", "Start over"] { tab.click(step) }
+  expect warnings(tab).is_empty()
+  tab.reload()
+  expect warnings(tab).is_empty()
+  expect before == [day_kept]
+}

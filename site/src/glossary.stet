@@ -20,7 +20,7 @@ live store = saving.kept(
 )
 
 pub live own = @store.value.added
-pub live is_unreadable = @store.is_unreadable
+pub live fallback = @store.fallback
 pub live is_unsaved = @store.is_unsaved
 
 pub fn add(instrument: Instrument, typed: Str) {

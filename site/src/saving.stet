@@ -2,8 +2,11 @@
 import json { Json }
 import storage
 
+// What a tab has gone on with, in place of a save that can't be read.
+pub type Fallback = own_copy | default
+
 // What this tab made of a saved value, and couldn't save.
-pub data Draft<T> { base: T, value: T }
+pub data Draft<T> { base: T, value: T, fallback: Fallback? }
 
 // A change that can't be saved becomes a draft. That's saved with the next change, or is given to
 // `on.drop` if another tab saves first. The caller makes the slot, so that check can see what's
@@ -23,11 +26,30 @@ pub helper kept<T: Json + Copy + Equal + Owned>(
 
   // Reading the day replays its whole log, so the slot's reading is used while there is one. A slot
   // whose save has failed reads nothing more until one works.
-  pub live saved = if slot.has_failed { from_text(try @text) } else { slot.found }
+  pub live saved = if slot.has_failed {
+    from_text(try @text)
+  } else if slot.is_unreadable {
+    none
+  } else {
+    slot.found
+  }
 
-  pub live value = @draft?.value else @saved else default
+  // A slot holds on to its last reading when the save becomes unreadable.
+  live own_copy = if slot.is_unreadable and not slot.has_failed { slot.found } else { none }
+
+  pub live value = @draft?.value else @saved else @own_copy else default
   pub live is_unsaved = @draft is not none
-  pub live is_unreadable = @text is not none and @saved is none
+
+  // This is none unless the save is unreadable. A save that fails leaves it as it was.
+  pub live fallback: Fallback? = if @draft is some(draft) {
+    draft.fallback
+  } else if @own_copy is not none {
+    :own_copy
+  } else if @text is not none and @saved is none {
+    :default
+  } else {
+    none
+  }
 
   // Takes in another tab's save, even one that this tab hasn't been told of yet.
   fn catch_up() {
@@ -42,13 +64,20 @@ pub helper kept<T: Json + Copy + Equal + Owned>(
     catch_up()
     var changed = copy @value
     make_change(edit changed)
+    began_with = copy @fallback
+    is_new = if began_with == :own_copy {
+      @is_unsaved or changed != @value
+    } else {
+      changed != (@saved else default)
+    }
+
     @draft = none
 
     // A save that changed nothing could still cost another tab its draft.
-    if changed == (@saved else default) { return }
+    if not is_new { return }
     slot.set(changed)
     if slot.has_failed {
-      @draft = Draft { base: @saved else default, value: slot.value }
+      @draft = Draft { base: @saved else default, value: slot.value, fallback: began_with }
     }
   }
 

@@ -21,7 +21,7 @@ live store = saving.kept(
 
 pub live log = @store.value
 pub live today = @log.today()
-pub live is_unreadable = @store.is_unreadable
+pub live fallback = @store.fallback
 pub live is_unsaved = @store.is_unsaved
 
 // The day that a reload would bring back, while that isn't today.
@@ -84,8 +84,8 @@ pub fn start_over(entries: List<Entry>) {
     return
   }
 
-  // An unreadable save already reads as a fresh day, so the slot has seen no need to replace it.
-  if @store.is_unreadable { @store.erase() }
+  // An unreadable save is still there if the tab's day was fresh already, or if storage is full.
+  if @fallback is not none { @store.erase() }
 }
 
 fn say_nothing_was_done() {

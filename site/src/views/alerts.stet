@@ -1,7 +1,7 @@
 // The warnings that are shown on every screen.
 import icons { Icon }
 import ../glossary
-import ../saving
+import ../saving { Fallback }
 import ../session
 import ../shortfalls
 import ../wording
@@ -11,19 +11,8 @@ pub view Alerts() {
     if session.is_unsaved or glossary.is_unsaved { <Unsaved/> }
     if not saving.dropped.is_empty() { <Dropped/> }
   </div>
-  if session.is_unreadable {
-    <Alert class="warning" headline="The saved day couldn't be read, so this is a fresh one.">
-      <p>"Trays that you opened or quarantined will show as sealed until you log them again."</p>
-    </Alert>
-  }
-  if glossary.is_unreadable {
-    <Alert
-      class="warning"
-      headline="Your nicknames couldn't be read, so the search goes on without them."
-    >
-      <p>"You can add them again. This doesn't affect the day."</p>
-    </Alert>
-  }
+  if session.fallback is some(fallback) { <UnreadableDay fallback={fallback}/> }
+  if glossary.fallback is some(fallback) { <UnreadableNicknames fallback={fallback}/> }
   <Shortfalls/>
 }
 
@@ -44,6 +33,36 @@ view Dropped() {
     </ul>
     <button class="small" on.click={saving.dismiss_dropped()}>"Dismiss the list"</button>
   </Alert>
+}
+
+view UnreadableDay(fallback: Fallback) {
+  match fallback {
+    :own_copy => <Alert
+      class="warning"
+      headline="The saved day can't be read, and a reload would lose this tab's copy."
+    />
+    :default => <Alert
+      class="warning"
+      headline="The saved day couldn't be read, so this is a fresh one."
+    >
+      <p>"Trays that you opened or quarantined will show as sealed until you log them again."</p>
+    </Alert>
+  }
+}
+
+view UnreadableNicknames(fallback: Fallback) {
+  match fallback {
+    :own_copy => <Alert
+      class="warning"
+      headline="Your saved nicknames can't be read, and a reload would lose this tab's copy."
+    />
+    :default => <Alert
+      class="warning"
+      headline="Your nicknames couldn't be read, so the search goes on without them."
+    >
+      <p>"You can add them again. This doesn't affect the day."</p>
+    </Alert>
+  }
 }
 
 view Shortfalls() {

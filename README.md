@@ -36,6 +36,7 @@ Everything else is only tested. That includes these:
 - Typed text is split into the right words, and those are matched with names, sizes and nicknames, whole or cut short. A slip there could hide a nickname from the search's proofs. What counts as a repeated nickname, and the warning that one is shared, are only tested too. search.tests compares the search over the catalog with a plain model.
 - Each case takes the right tray, a tie goes to the one booked first, the order counts no booking twice, and each refusal gives the right reason. model.tests lives through generated days, and compares the stock, the bookings, the shortlist and the suggested starts with a model that steps through the minutes.
 - Saving works, in two tabs at once and while storage is full, and the shortlist is given the right saved day. saving.tests compares two tabs with a plain model while saves fail at random.
+- Every open tab warns of an unreadable save, in the right words, and starting over clears an unreadable day. unreadable.tests compares two tabs with a plain model while their save is spoiled at random.
 
 Two things are checked as the page runs. A save is only used if it keeps to the rules, and an act, an Undo or starting over is dropped if another tab has changed the log since it was seen.
 
@@ -50,6 +51,7 @@ These must always hold:
 5. A nickname that different instruments share always prompts a choice, whether it's the page's or yours. That holds in every spelling that's known, however it's spaced or punctuated, as a singular or a plural, and beside a size.
 6. A nickname that you've added finds its instrument until you remove it, and changes no tray, booking or verdict.
 7. Nothing that you log or add goes unsaved, or is dropped, without the page saying so.
+8. While a save is unreadable, every open tab says so. None says that the day is fresh, or that your nicknames are gone, when it has kept them.
 
 The rest are the page's answers to what SPEC.md leaves open.
 
@@ -103,7 +105,10 @@ The rest are the page's answers to what SPEC.md leaves open.
 ### Saving
 
 - The day and the nicknames are the same in every tab. They're saved apart, so all that follows goes for each by itself.
-- A day is unreadable if its times go backward or today's rules refuse one of its acts, even if an older version saved it. Nicknames are unreadable if one has the wrong length or no letter, is listed twice, or is an instrument's sixth. The page then goes on with a fresh day or with none of your nicknames, and says so until something new is saved.
+- A day is unreadable if its times go backward or today's rules refuse one of its acts, even if an older version saved it. Nicknames are unreadable if one has the wrong length or no letter, is listed twice, or is an instrument's sixth.
+- An open tab keeps its copy when the save becomes unreadable, and saves all of it with its next change. At once, every screen says "The saved day can't be read, and a reload would lose this tab's copy." or "Your saved nicknames can't be read, and a reload would lose this tab's copy."
+- A page that's opened or reloaded on an unreadable save goes on with a fresh day or with none of your nicknames, and says that instead. So does an open tab if nothing had been saved, or if its own latest save had failed, and it lists any unsaved changes as dropped.
+- Either warning stays until something new is saved in that save's place, by this tab or another. A save that fails leaves it as it is. Starting over always clears an unreadable day, even if storage is full.
 - If a save fails, as when storage is full, every screen says so for as long as anything is unsaved, and that can't be dismissed. The tab keeps its changes, and saves them with the next one once there's room.
 - Once another tab saves, even if it only moved the clock, this one goes on from that save and drops its unsaved changes. They're listed on every screen of this tab until they're dismissed, even after a reload. The list has what was added and what was taken back or removed, but no move of the clock.
 - A tray that only an unsaved change has freed is named below the shortlist, though Stock, Bookings and the other trays' verdicts follow that change. One that the saved day has back by this tab's clock is offered as usual.
@@ -135,6 +140,7 @@ The page has these:
 - Each press of a key on "Undo the latest" takes back an entry, however quick, though a double click takes back only one. A toast's Undo gives the focus back, so a second Enter there can quarantine the tray again.
 - Removing a nickname doesn't ask first, and the only way back is to add it again. On a phone, Remove is right beside Add a nickname.
 - Unsaved changes are lost if the tab is reloaded or closed. The page warns of that, but the browser doesn't ask first.
+- A tab's copy of an unreadable save is also lost if another tab saves or starts over first. The warning then goes, and the copy is only listed as dropped if this tab had tried to save it and failed.
 - On a phone, a warning toast can cover a form's buttons for about five seconds. If the phone is held sideways, the chart in Bookings cuts "Lumpectomy" short, though the table has it whole.
 - Suggestions slow Bookings down if hundreds of cases are short. A move of the clock there took about 0.03 s with 20 short, 0.7 s with 200 and 4 s with 600.
 - A key in the search box took about 0.08 s longer with five long nicknames on every instrument, all of which matched.
